@@ -1,0 +1,90 @@
+// Any set of rights. Each operation is proved to give exactly the rights that its name says.
+import ./block { Block, Right, has_right }
+
+pub type Rights { pub readonly blocks: List<Block> }
+
+pub fn Rights.has(self, right: Right) -> Bool { has_right(@blocks, right) }
+
+pub fn Rights.empty() -> Rights {
+  claim every right: Right { not result.has(right) }
+
+  Rights { blocks: [] }
+}
+
+pub fn Rights.of(block: Block) -> Rights {
+  claim every right: Right { result.has(right) == block.has(right) }
+
+  Rights { blocks: [block] }
+}
+
+pub fn Rights.is_empty(self) -> Bool {
+  claim result == every right: Right { not @has(right) }
+
+  prove if @blocks.first() is some(block) { @has(block.example()) }
+  @blocks.is_empty()
+}
+
+pub fn Rights.union(self, other: Rights) -> Rights {
+  claim every right: Right { result.has(right) == (@has(right) or other.has(right)) }
+
+  var all = copy self
+  for block in other.without(self).blocks { all.add(block) }
+  all
+}
+
+pub fn Rights.shared_with(self, other: Rights) -> Rights {
+  claim every right: Right { result.has(right) == (@has(right) and other.has(right)) }
+
+  var shared = Rights.empty()
+  for mine in @blocks {
+    for theirs in other.blocks {
+      if mine.shared_with(theirs) is some(block) { shared.add(block) }
+    }
+  }
+
+  shared
+}
+
+pub fn Rights.without(self, other: Rights) -> Rights {
+  claim every right: Right { result.has(right) == (@has(right) and not other.has(right)) }
+
+  var rest = copy self
+  for cut in other.blocks { rest = rest.without_block(cut) }
+  rest
+}
+
+fn Rights.without_block(self, cut: Block) -> Rights {
+  claim every right: Right { result.has(right) == (@has(right) and not cut.has(right)) }
+
+  var rest = Rights.empty(), pieces = List<Block>()
+  for at, block in @blocks {
+    invariant every right: Right {
+      (rest.has(right) or has_right(pieces, right))
+        == (has_right(@blocks[..at], right) and not cut.has(right))
+    }
+
+    if block.shared_with(cut) is none {
+      rest.blocks.push(block)
+    } else {
+      pieces.append(block.without(cut))
+    }
+  }
+
+  // Only the new pieces can line up with something that they didn't before.
+  for piece in pieces { rest.add(piece) }
+  rest
+}
+
+// Joins the block to those that it lines up with, so that a list of rights stays short to read.
+fn Rights.add(edit self, block: Block) {
+  claim every right: Right { @has(right) == ((old self).has(right) or block.has(right)) }
+
+  for at, other in @blocks {
+    if other.joined_with(block) is some(joined) {
+      _ = @blocks.remove(at)
+      return @add(joined)
+    }
+  }
+
+  @blocks.push(block)
+}

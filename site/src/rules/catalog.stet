@@ -1,0 +1,119 @@
+// The territories, languages and formats that a contract can name.
+import ./block { Block, first_day, last_day }
+import ./picks { Index, Picks }
+import ./territories { Region }
+
+// The three ways in which a right is divided, apart from its days.
+pub table Axis | label: Str    | whole_name: Str {
+  territory    | "Territories" | "Worldwide"
+  language     | "Languages"   | "All languages"
+  format       | "Formats"     | "All formats"
+}
+
+pub data Entry { code: Text, name: Text }
+
+// Entries that are often sold together, and are named together when they are.
+pub data Group { name: Text, picks: Picks }
+
+const places: List<Entry> =
+  territories.all.map(place => Entry { code: place.code, name: place.name })
+
+const languages: List<Entry> = [
+  Entry { code: "en", name: "English" },
+  Entry { code: "fr", name: "French" },
+  Entry { code: "de", name: "German" },
+  Entry { code: "es", name: "Spanish" },
+  Entry { code: "pt", name: "Portuguese" },
+  Entry { code: "it", name: "Italian" },
+  Entry { code: "nl", name: "Dutch" },
+  Entry { code: "da", name: "Danish" },
+  Entry { code: "no", name: "Norwegian" },
+  Entry { code: "sv", name: "Swedish" },
+  Entry { code: "fi", name: "Finnish" },
+  Entry { code: "pl", name: "Polish" },
+  Entry { code: "cs", name: "Czech" },
+  Entry { code: "el", name: "Greek" },
+  Entry { code: "uk", name: "Ukrainian" },
+  Entry { code: "ru", name: "Russian" },
+  Entry { code: "tr", name: "Turkish" },
+  Entry { code: "ar", name: "Arabic" },
+  Entry { code: "he", name: "Hebrew" },
+  Entry { code: "hi", name: "Hindi" },
+  Entry { code: "zh", name: "Chinese" },
+  Entry { code: "ja", name: "Japanese" },
+  Entry { code: "ko", name: "Korean" },
+  Entry { code: "other", name: "Other languages" },
+]
+
+const formats: List<Entry> = [
+  Entry { code: "print", name: "Print" },
+  Entry { code: "web", name: "Web" },
+  Entry { code: "app", name: "App" },
+  Entry { code: "newsletter", name: "Newsletter" },
+  Entry { code: "social", name: "Social" },
+  Entry { code: "audio", name: "Audio" },
+  Entry { code: "book", name: "Book" },
+]
+
+const territory_groups: List<Group> = Region.all.map(region_group)
+  + [Group { name: "Nordics", picks: Axis.territory.known("DK NO SE FI IS") }]
+
+// Every right that there is, which is what a work's owner starts with.
+pub const everything = Block {
+  territories: Axis.territory.whole(),
+  languages: Axis.language.whole(),
+  formats: Axis.format.whole(),
+  first: first_day,
+  last: last_day,
+}
+
+pub fn Axis.entries(self) -> [Entry] {
+  match self {
+    :territory => places
+    :language => languages
+    :format => formats
+  }
+}
+
+// A group comes before any smaller one that's inside it.
+pub fn Axis.groups(self) -> [Group] {
+  if self is :territory { territory_groups } else { [] }
+}
+
+pub fn Axis.whole(self) -> Picks {
+  var picks = Picks.empty()
+  for index in 0..@entries().size { picks = picks.union(Picks.only(index)) }
+  picks
+}
+
+pub fn Axis.picks_in(self, block: Block) -> Picks {
+  match self {
+    :territory => block.territories
+    :language => block.languages
+    :format => block.formats
+  }
+}
+
+pub fn Axis.codes(self, picks: Picks) -> List<Text> {
+  picks.indexes().map(index => @entries()[index].code)
+}
+
+// Returns none if any of the codes is unknown.
+pub fn Axis.read(self, codes: [Text]) -> Picks? {
+  var indexes = List<Index>()
+  for code in codes {
+    indexes.push(try @entries().find_where(entry => entry.code == code))
+  }
+
+  Picks.of(indexes)
+}
+
+// This is for codes that are written in the source, with spaces between them.
+pub fn Axis.known(self, codes: Str) -> Picks {
+  @read(codes.words().list().map(code => "{code}")) else panic("the catalog has these codes")
+}
+
+fn region_group(region: Region) -> Group {
+  codes = territories.all.filter(place => place.region == region).map(place => place.code)
+  Group { name: region.label, picks: Axis.territory.known(codes.join(" ")) }
+}

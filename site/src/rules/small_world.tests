@@ -1,5 +1,6 @@
 // A world with so few rights that a test can try every one, and generated blocks often overlap.
 import ./block { Block, Right }
+import ./contract { Contract, PartyId, Terms }
 import ./picks { Picks }
 
 // Which of the first two entries of a list are picked.
@@ -37,4 +38,78 @@ pub fn small_rights() -> List<Right> {
   }
 
   rights
+}
+
+// Party 0 is the owner. A deal's buyer is `step` places round a table of five from its seller.
+pub type Seat = Int where 0 <= it <= 4
+pub type Step = Int where 1 <= it <= 4
+pub data Deal { seller: Seat, step: Step, scope: SmallBlock, terms: Terms, ended: SmallDay? }
+
+pub fn contracts_of(deals: [Deal]) -> List<Contract> {
+  var contracts = List<Contract>()
+  for at, deal in deals[..min(deals.size, 10)] {
+    contracts.push(Contract {
+      number: at + 1,
+      seller: deal.seller,
+      buyer: (deal.seller + deal.step) % 5,
+      scope: deal.scope.block(),
+      terms: deal.terms,
+      ended: deal.ended.map(day => day),
+    })
+  }
+
+  contracts
+}
+
+// A plain model, which follows one right at a time backward from the party, and shares no code with
+// the rules.
+pub fn model_holds(
+  contracts: [Contract],
+  origin: PartyId,
+  party: PartyId,
+  right: Right,
+  needs: Terms,
+  visited: [PartyId] = [],
+) -> Bool {
+  if party == origin { return true }
+  contracts.any(contract => {
+    contract.buyer == party
+      and not visited.has(contract.seller)
+      and model_promises(contract, right)
+      and (contract.terms.is_exclusive or not needs.is_exclusive)
+      and (contract.terms.can_pass_on or not needs.can_pass_on)
+      and model_holds(
+        contracts,
+        origin,
+        contract.seller,
+        right,
+        Terms { ..needs, can_pass_on: true },
+        visited: visited + [party],
+      )
+  })
+}
+
+pub fn model_promises(contract: Contract, right: Right) -> Bool {
+  scope = contract.scope
+  scope.territories.has(right.territory)
+    and scope.languages.has(right.language)
+    and scope.formats.has(right.format)
+    and scope.first <= right.day <= scope.last
+    and right.day < (contract.ended else 99)
+}
+
+// A block in the first language and format, for tests that are written by hand.
+pub fn span(territories: Few, first: Int, last: Int) -> Block {
+  one = Few.first.picks()
+  Block { territories: territories.picks(), languages: one, formats: one, first, last }
+}
+
+// Numbers the contracts from 1.
+pub fn wired(deals: [(PartyId, PartyId, Block, Terms)]) -> List<Contract> {
+  var contracts = List<Contract>()
+  for (seller, buyer, scope, terms) in deals {
+    contracts.push(Contract { number: contracts.size + 1, seller, buyer, scope, terms })
+  }
+
+  contracts
 }

@@ -1,0 +1,44 @@
+// A contract, and what it promises on paper. Whether the seller can keep that promise is a question
+// for chain.stet.
+import time { DayNumber }
+import ./block { Block, Right }
+import ./rights { Rights }
+
+pub type PartyId = Int
+
+// This also says what's asked of a holding: that it be exclusive, or free to pass on, or both.
+pub data Terms { is_exclusive: Bool = false, can_pass_on: Bool = false }
+
+pub const to_use = Terms {}
+pub const to_use_alone = Terms { is_exclusive: true }
+pub const to_sell = Terms { can_pass_on: true }
+pub const to_sell_exclusively = Terms { is_exclusive: true, can_pass_on: true }
+
+// A contract that was `ended` early grants nothing on that day or after it.
+pub data Contract {
+  key number: Int,
+  seller: PartyId,
+  buyer: PartyId,
+  scope: Block,
+  terms: Terms,
+  ended: DayNumber? = none,
+} where seller != buyer, "has to be between two different parties"
+
+pub fn Terms.meet(self, needs: Terms) -> Bool {
+  (@is_exclusive or not needs.is_exclusive) and (@can_pass_on or not needs.can_pass_on)
+}
+
+// What a seller needs, to grant rights on these terms.
+pub fn Terms.for_seller(self) -> Terms { Terms { ..self, can_pass_on: true } }
+
+pub fn Contract.promises(self, right: Right) -> Bool {
+  @scope.has(right) and not (@ended is some(day) and right.day >= day)
+}
+
+pub fn Contract.promised(self) -> Rights {
+  claim every right: Right { result.has(right) == @promises(right) }
+
+  last = if @ended is some(day) { min(@scope.last, day - 1) } else { @scope.last }
+  block = Block.of(@scope.territories, @scope.languages, @scope.formats, @scope.first, last)
+  Rights.of(block else return Rights.empty())
+}

@@ -42,7 +42,7 @@ proof fn starts(contracts: [Contract], origin: PartyId, needs: Terms) {
   }
 }
 
-proof fn extends(contracts: [Contract], at: Int, origin: PartyId, needs: Terms) {
+pub proof fn extends(contracts: [Contract], at: Int, origin: PartyId, needs: Terms) {
   require 0 <= at < contracts.size
 
   spec contract = contracts[at]

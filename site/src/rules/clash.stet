@@ -1,0 +1,92 @@
+// Finds the pairs of contracts that can't both be honored, because one of them is exclusive.
+import ./block { Right }
+import ./contract { Contract }
+import ./rights { Rights }
+import ./survey { Survey }
+
+// `first` comes before `second` in the list of contracts.
+pub data Clash { first: Contract, second: Contract, rights: Rights }
+
+// Two grants to the same buyer never clash, and nor do a grant and one that's made under it.
+pub spec fn clash_over(survey: Survey, a: Contract, b: Contract, right: Right) -> Bool {
+  (a.terms.is_exclusive or b.terms.is_exclusive)
+    and a.buyer != b.buyer
+    and survey.competes(a, b.seller, right)
+    and survey.competes(b, a.seller, right)
+}
+
+pub spec fn Clash.is_exact(self, survey: Survey) -> Bool {
+  not @rights.is_empty() and every right: Right {
+    @rights.has(right) == clash_over(survey, @first, @second, right)
+  }
+}
+
+pub spec fn has_all_clashes(
+  clashes: [Clash],
+  survey: Survey,
+  earlier: [Contract],
+  second: Contract,
+) -> Bool {
+  every first in earlier {
+    every right: Right {
+      if clash_over(survey, first, second, right) {
+        any clash in clashes { clash.first == first and clash.second == second }
+      }
+    }
+  }
+}
+
+pub fn find(survey: Survey) -> List<Clash> {
+  // A clash names exactly the territories, languages, formats and days that are shared.
+  claim every clash in result { clash.is_exact(survey) }
+
+  // None is missed.
+  claim every later, contract in survey.contracts {
+    has_all_clashes(result, survey, survey.contracts[..later], contract)
+  }
+
+  var found = List<Clash>()
+  for later, second in survey.contracts {
+    invariant every done in 0..later {
+      has_all_clashes(found, survey, survey.contracts[..done], survey.contracts[done])
+    }
+
+    found.append(clashes_with(survey, survey.contracts[..later], second))
+  }
+
+  found
+}
+
+// The harm to rule out: a seller promises a right to one buyer alone, sells it to another as well,
+// and nobody is told.
+pub proof fn selling_twice_is_a_clash(survey: Survey, a: Contract, b: Contract, right: Right) {
+  require a.seller == b.seller and a.buyer != b.buyer and a.terms.is_exclusive
+  claim clash_over(survey, a, b, right) == (a.promises(right) and b.promises(right))
+  claim clash_over(survey, b, a, right) == (a.promises(right) and b.promises(right))
+}
+
+pub fn Clash.is_by_one_seller(self) -> Bool { @first.seller == @second.seller }
+
+fn clashes_with(survey: Survey, earlier: [Contract], second: Contract) -> List<Clash> {
+  claim every clash in result { clash.is_exact(survey) }
+  claim has_all_clashes(result, survey, earlier, second)
+
+  var found = List<Clash>()
+  for first in earlier {
+    rights = contested(survey, first, second)
+    if not rights.is_empty() { found.push(Clash { first, second, rights }) }
+  }
+
+  found
+}
+
+fn contested(survey: Survey, a: Contract, b: Contract) -> Rights {
+  claim every right: Right { result.has(right) == clash_over(survey, a, b, right) }
+
+  is_exclusive = a.terms.is_exclusive or b.terms.is_exclusive
+  if not is_exclusive or a.buyer == b.buyer or a.scope.shared_with(b.scope) is none {
+    return Rights.empty()
+  }
+
+  survey.competing(a, b.seller).shared_with(survey.competing(b, a.seller))
+}

@@ -89,3 +89,12 @@ pub fn Survey.competing(self, contract: Contract, seller: PartyId) -> Rights {
   if contract.seller == seller { return contract.promised() }
   @delivered(contract).without(@passed_down(contract.buyer, seller))
 }
+
+// Which of these rights get to the party by way of this contract.
+pub fn Survey.supplied(self, contract: Contract, party: PartyId, among: Rights) -> Rights {
+  if party == @owner or party == contract.seller { return Rights.empty() }
+  carried = among.shared_with(@delivered(contract))
+  if carried.is_empty() or party == contract.buyer { return carried }
+  if not contract.terms.can_pass_on { return Rights.empty() }
+  carried.shared_with(Reach.from(@contracts, contract.buyer, to_use).at(party))
+}

@@ -1,0 +1,93 @@
+// Answers whether a party may run the work, and says what's in the way if it may not.
+import ./block { Right }
+import ./chain { Reach, reaches }
+import ./contract { Contract, PartyId, to_use }
+import ./rights { Rights }
+import ./survey { Survey }
+
+// An exclusive that someone else has. If the party itself sold it, it has signed those rights away.
+pub data Obstacle { contract: Contract, rights: Rights }
+
+// Each right that was asked about is `clear`, is `not_held`, or is in one or more of the obstacles.
+pub data Answer { clear: Rights, not_held: Rights, obstacles: List<Obstacle> }
+
+pub type Verdict = yes | in_part | disputed | no
+
+// An exclusive shuts out everyone who doesn't get the right from its buyer, even its own seller.
+pub spec fn shuts_out(survey: Survey, contract: Contract, party: PartyId, right: Right) -> Bool {
+  contract.terms.is_exclusive
+    and survey.delivers(contract, right)
+    and not reaches(survey.contracts, contract.buyer, party, right, to_use)
+}
+
+pub spec fn may_run(survey: Survey, party: PartyId, right: Right) -> Bool {
+  survey.holds(party, right, to_use)
+    and every contract in survey.contracts { not shuts_out(survey, contract, party, right) }
+}
+
+pub fn ask(survey: Survey, party: PartyId, asked: Rights) -> Answer {
+  claim every right: Right {
+    result.clear.has(right) == (asked.has(right) and may_run(survey, party, right))
+  }
+
+  claim every right: Right {
+    result.not_held.has(right) == (asked.has(right) and not survey.holds(party, right, to_use))
+  }
+
+  claim (result.verdict(party) is :yes) == every right: Right {
+    if asked.has(right) { may_run(survey, party, right) }
+  }
+
+  held = asked.shared_with(survey.held(party, to_use))
+  var clear = copy held, obstacles = List<Obstacle>()
+  for at, contract in survey.contracts {
+    invariant every right: Right {
+      clear.has(right)
+        == (held.has(right)
+          and every done in survey.contracts[..at] { not shuts_out(survey, done, party, right) })
+    }
+
+    invariant obstacles.is_empty() == every right: Right {
+      if held.has(right) { clear.has(right) }
+    }
+
+    rights = shut_out(survey, contract, party, held)
+    if rights.is_empty() { continue }
+    clear = clear.without(rights)
+    obstacles.push(Obstacle { contract, rights })
+  }
+
+  Answer { clear, not_held: asked.without(held), obstacles }
+}
+
+// It's only a dispute if the party holds all that it asked for, and sold none of it itself.
+pub fn Answer.verdict(self, party: PartyId) -> Verdict {
+  if @not_held.is_empty() and @obstacles.is_empty() { return :yes }
+  if not @clear.is_empty() { return :in_part }
+  if @not_held.is_empty() and @signed_away_by(party).is_empty() { :disputed } else { :no }
+}
+
+pub fn Answer.signed_away_by(self, party: PartyId) -> Rights {
+  var rights = Rights.empty()
+  for obstacle in @obstacles {
+    if obstacle.contract.seller == party { rights = rights.union(obstacle.rights) }
+  }
+
+  rights
+}
+
+// The contracts that bring any of these rights to the party, by any route.
+pub fn suppliers(survey: Survey, party: PartyId, rights: Rights) -> List<Contract> {
+  survey.contracts.filter(contract => not survey.supplied(contract, party, rights).is_empty())
+}
+
+fn shut_out(survey: Survey, contract: Contract, party: PartyId, among: Rights) -> Rights {
+  claim every right: Right {
+    result.has(right) == (among.has(right) and shuts_out(survey, contract, party, right))
+  }
+
+  if not contract.terms.is_exclusive { return Rights.empty() }
+  taken = among.shared_with(survey.delivered(contract))
+  if taken.is_empty() { return taken }
+  taken.without(Reach.from(survey.contracts, contract.buyer, to_use).at(party))
+}

@@ -1,0 +1,29 @@
+import ./contract { to_sell_exclusively }
+import ./small_world { Deal, Seat, contracts_of, model_holds, small_rights, span, wired }
+
+test "each right that reaches a party is in one holding" (deals: List<Deal>, party: Seat) {
+  contracts = contracts_of(deals)
+  holdings = of(Survey(contracts, 0), party)
+  for right in small_rights() {
+    found = holdings.filter(holding => holding.rights.has(right))
+    expect found.size == if model_holds(contracts, 0, party, right, to_use) { 1 } else { 0 }
+    if found.first() is some(holding) and holding.standing is :exclusive | :shared {
+      expect holding.can_pass_on == model_holds(contracts, 0, party, right, to_sell)
+      expect (holding.standing is :exclusive)
+        == model_holds(contracts, 0, party, right, to_use_alone)
+    }
+  }
+}
+
+test "what a party has sold exclusively is signed away, and what a rival has is disputed" {
+  contracts = wired([
+    (0, 1, span(:first, 1, 30), to_sell_exclusively),
+    (1, 2, span(:first, 1, 10), to_use_alone),
+    (0, 3, span(:first, 21, 30), to_use_alone),
+  ])
+  expect of(Survey(contracts, 0), 1).map(it => (it.standing, it.rights.blocks)) == [
+    (:exclusive, [span(:first, 11, 20)]),
+    (:disputed, [span(:first, 21, 30)]),
+    (:signed_away, [span(:first, 1, 10)]),
+  ]
+}

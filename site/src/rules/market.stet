@@ -1,0 +1,29 @@
+// Lists what a party could still sell.
+import ./block { Right }
+import ./contract { PartyId, Terms }
+import ./rights { Rights }
+import ./survey { Survey }
+
+// Any rival grant rules out an exclusive sale, but only an exclusive rules out an ordinary one.
+pub spec fn is_for_sale(survey: Survey, seller: PartyId, right: Right, is_exclusive: Bool) -> Bool {
+  survey.holds(seller, right, Terms { is_exclusive, can_pass_on: true })
+    and every contract in survey.contracts {
+      not ((is_exclusive or contract.terms.is_exclusive)
+        and survey.competes(contract, seller, right))
+    }
+}
+
+pub fn for_sale(survey: Survey, seller: PartyId, among: Rights, is_exclusive: Bool) -> Rights {
+  claim every right: Right {
+    result.has(right) == (among.has(right) and is_for_sale(survey, seller, right, is_exclusive))
+  }
+
+  var open = among.shared_with(survey.held(seller, Terms { is_exclusive, can_pass_on: true }))
+  for contract in survey.contracts {
+    if is_exclusive or contract.terms.is_exclusive {
+      open = open.without(survey.competing(contract, seller))
+    }
+  }
+
+  open
+}

@@ -1,0 +1,43 @@
+import ./contract { to_sell_exclusively }
+import ./small_world { Few, span, wired }
+
+fn on_ending_the_first(
+  contracts: [Contract],
+  day: DayNumber,
+  party: PartyId,
+) -> List<(Change, List<Block>)> {
+  (before, after) = (Survey(contracts, 0), Survey(end(contracts, 0, day), 0))
+  effects(before, after, contracts[0], day, party).map(it => (it.change, it.rights.blocks))
+}
+
+fn term(territories: Few) -> Block { span(territories, 1, 30) }
+
+test "a buyer further down loses what has no other route, from that day on" {
+  contracts = wired([
+    (0, 1, term(:both), to_sell),
+    (1, 2, term(:both), to_use),
+    (0, 2, term(:first), to_use),
+    (0, 3, term(:both), to_use),
+  ])
+  expect on_ending_the_first(contracts, 11, 1) == [(:loses, [span(:both, 11, 30)])]
+  expect on_ending_the_first(contracts, 11, 2)
+    == [(:loses, [span(:second, 11, 30)]), (:keeps, [span(:first, 11, 30)])]
+  expect on_ending_the_first(contracts, 11, 3).is_empty()
+  expect on_ending_the_first(contracts, 31, 1).is_empty()
+}
+
+test "the other route may be on weaker terms" {
+  contracts = wired([(0, 1, term(:both), to_sell_exclusively), (0, 1, term(:both), to_use)])
+  expect on_ending_the_first(contracts, 0, 1)
+    == [(:loses_exclusivity, [term(:both)]), (:loses_passing_on, [term(:both)])]
+}
+
+test "a circle doesn't keep a right alive once its source has ended" {
+  contracts = wired([
+    (0, 1, term(:both), to_sell),
+    (1, 2, term(:both), to_sell),
+    (2, 1, term(:both), to_sell),
+  ])
+  expect on_ending_the_first(contracts, 1, 1) == [(:loses, [term(:both)])]
+  expect on_ending_the_first(contracts, 1, 2) == [(:loses, [term(:both)])]
+}

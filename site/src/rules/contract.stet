@@ -4,6 +4,8 @@ import time { DayNumber }
 import ./block { Block, Right }
 import ./rights { Rights }
 
+part contract_format
+
 pub type PartyId = Int
 
 // This also says what's asked of a holding: that it be exclusive, or free to pass on, or both.

@@ -1,0 +1,60 @@
+// A contract is saved with codes and dates, so that a file can be read by a person, and doesn't
+// depend on the order of the catalog.
+part of contract
+
+import json { Json }
+import time { Date }
+import ./block { last_day }
+import ./catalog { Axis }
+
+pub data SavedContract is Json {
+  number: Int,
+  seller: PartyId,
+  buyer: PartyId,
+  territories: List<Text>,
+  languages: List<Text>,
+  formats: List<Text>,
+  first_day: Date,
+  last_day: Date?,
+  is_exclusive: Bool,
+  can_pass_on: Bool,
+  ended_from: Date?,
+}
+
+pub Contract is StandIn {
+  rejection = "needs two different parties, known territories, languages and formats, and dates that are in order"
+
+  fn stand_in(self) -> SavedContract {
+    SavedContract {
+      number: @number,
+      seller: @seller,
+      buyer: @buyer,
+      territories: Axis.territory.codes(@scope.territories),
+      languages: Axis.language.codes(@scope.languages),
+      formats: Axis.format.codes(@scope.formats),
+      first_day: Date.from_day_number(@scope.first),
+      last_day: if @scope.last == last_day { none } else { Date.from_day_number(@scope.last) },
+      is_exclusive: @terms.is_exclusive,
+      can_pass_on: @terms.can_pass_on,
+      ended_from: @ended.map(day => Date.from_day_number(day)),
+    }
+  }
+
+  fn from_stand_in(take saved: SavedContract) -> Contract? {
+    if saved.seller == saved.buyer { return none }
+    Contract {
+      number: saved.number,
+      seller: saved.seller,
+      buyer: saved.buyer,
+      scope: try Block.of(
+        try Axis.territory.read(saved.territories),
+        try Axis.language.read(saved.languages),
+        try Axis.format.read(saved.formats),
+        saved.first_day.day_number(),
+        saved.last_day?.day_number() else last_day,
+      ),
+      terms: Terms { is_exclusive: saved.is_exclusive, can_pass_on: saved.can_pass_on },
+      ended: saved.ended_from?.day_number(),
+    }
+  }
+}

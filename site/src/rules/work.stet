@@ -1,0 +1,141 @@
+// What a rights manager enters: works, their parties, and the contracts between those.
+import json { Json }
+import time { DayNumber }
+import unicode
+import ./contract { Contract, PartyId }
+import ./ending
+
+pub const farthest = 100_000
+
+pub type Coordinate = Int where -farthest <= it <= farthest
+
+pub table Role | label: Str {
+  creator      | "Creator"
+  group        | "Media group"
+  title        | "Our title"
+  partner      | "Outside partner"
+}
+
+pub table Kind | label: Str {
+  article      | "Article"
+  photo_essay  | "Photo essay"
+}
+
+// `x` and `y` are the middle of the party's card in the diagram.
+pub data Party is Json { key id: PartyId, name: Text, role: Role, x: Coordinate, y: Coordinate }
+
+// The owner is where every right starts.
+pub type Work {
+  pub key id: Int,
+  pub title: Text,
+  pub kind: Kind,
+  pub readonly owner: PartyId,
+  pub readonly parties: List<Party>,
+  pub readonly contracts: List<Contract>,
+}
+  claim has_party(@parties, @owner), "has to have its owner among its parties"
+  // allow(slow-guard): A work has as many parties as fit in a diagram, so dozens at most.
+  claim every contract in @contracts {
+    has_party(@parties, contract.seller) and has_party(@parties, contract.buyer)
+  },
+    "has a contract with a party that isn't listed"
+
+pub Work is Json
+
+pub data Library is Json { works: List<Work> } where not works.is_empty(), "has no works"
+
+pub fn Work.new(id: Int, title: Str, kind: Kind, owner: Party) -> Work {
+  Work { id, title, kind, owner: owner.id, parties: [owner], contracts: [] }
+}
+
+pub fn has_party(parties: [Party], id: PartyId) -> Bool { parties.any(party => party.id == id) }
+
+pub fn Work.party(self, id: PartyId) -> Party? { @parties.first_where(party => party.id == id) }
+
+pub fn Work.name_of(self, id: PartyId) -> Text { @party(id)?.name else "A removed party" }
+
+pub fn Work.contract(self, number: Int) -> Contract? {
+  @contracts.first_where(contract => contract.number == number)
+}
+
+pub fn Work.next_party_id(self) -> PartyId { next_after(@parties.map(party => party.id)) }
+
+pub fn Work.next_number(self) -> Int { next_after(@contracts.map(contract => contract.number)) }
+
+pub fn Library.next_id(self) -> Int { next_after(@works.map(work => work.id)) }
+
+// Two parties with one name couldn't be told apart in any list.
+pub fn Work.is_name_taken(self, name: Str, by_other_than: PartyId) -> Bool {
+  key = unicode.name_key(name)
+  @parties.any(party => party.id != by_other_than and unicode.name_key(party.name) == key)
+}
+
+// Adds the party, or replaces the one that has its id.
+pub fn Work.put_party(edit self, party: Party) {
+  claim @parties.has(party) and @contracts == old @contracts
+
+  if @parties.find_where(other => other.id == party.id) is some(at) {
+    @parties[at] = party
+  } else {
+    @parties.push(party)
+  }
+}
+
+pub fn Work.set_owner(edit self, id: PartyId) {
+  if has_party(@parties, id) { @owner = id }
+}
+
+// Its contracts go with it. The owner can't be removed.
+pub fn Work.remove_party(edit self, id: PartyId) {
+  if id == @owner { return }
+  @contracts.retain(contract => contract.seller != id and contract.buyer != id)
+  @parties.retain(party => party.id != id)
+}
+
+// Adds the contract, or replaces the one that has its number. Returns false if one of its parties
+// is gone.
+pub fn Work.put_contract(edit self, contract: Contract) -> ignorable Bool {
+  claim if result { @contracts.has(contract) } else { self == old self }
+
+  if not has_party(@parties, contract.seller) or not has_party(@parties, contract.buyer) {
+    return false
+  }
+
+  if @contracts.find_where(other => other.number == contract.number) is some(at) {
+    @contracts[at] = contract
+  } else {
+    @contracts.push(contract)
+  }
+
+  true
+}
+
+pub fn Work.remove_contract(edit self, number: Int) {
+  @contracts.retain(contract => contract.number != number)
+}
+
+pub fn Work.end_contract(edit self, number: Int, day: DayNumber) {
+  at = @contracts.find_where(contract => contract.number == number) else return
+  @contracts = ending.end(@contracts, at, day)
+}
+
+// Reads a file or what the browser has saved. A file that was edited by hand may repeat an id.
+pub fn Library.read(text: Str) -> Library fails Unreadable {
+  library = json.decode<Library>(text) catch error { fail Unreadable { reason: "{error}" } }
+  is_sound = are_distinct(library.works.map(work => work.id)) and library.works.all(work => {
+    are_distinct(work.parties.map(party => party.id))
+      and are_distinct(work.contracts.map(contract => contract.number))
+  })
+
+  if not is_sound {
+    fail Unreadable { reason: "an id or a contract's number is used twice" }
+  }
+
+  library
+}
+
+pub data Unreadable { reason: Text }
+
+fn are_distinct(ids: [Int]) -> Bool { Set.of(ids).size == ids.size }
+
+fn next_after(ids: [Int]) -> Int { (ids.max() else 0) + 1 }

@@ -1,0 +1,40 @@
+import ./sample
+import ./small_world { Deal, contracts_of }
+
+fn ice_road() -> Work { sample.library(2027).works[0] }
+
+fn numbers(work: Work) -> List<Int> { work.contracts.map(contract => contract.number) }
+
+test "a party's contracts go with it, and the owner stays" {
+  var work = ice_road()
+  work.remove_party(1)
+  expect work == ice_road()
+  work.remove_party(2)
+  expect numbers(work) == [2, 7, 8, 9, 10]
+  expect not work.put_contract(ice_road().contracts[0])
+}
+
+test "a name is taken whatever its case, but not by the party that has it" {
+  expect ice_road().is_name_taken("FERNWEH", 5) and not ice_road().is_name_taken("Fernweh", 4)
+}
+
+test "a library reads back as it was written" (deals: List<Deal>) {
+  var library = sample.library(2027)
+  for contract in contracts_of(deals) { library.works[0].put_contract(contract) }
+  expect Library.read(json.encode(library)) == library
+}
+
+test "a file that makes no sense is refused" {
+  text = json.encode(sample.library(2027))
+  (good, bad) = each(
+    (`"JP"`, `"XX"`),
+    (`"seller":3`, `"seller":77`),
+    (`"seller":3`, `"seller":8`),
+    (`"owner":1`, `"owner":77`),
+    (`"number":2`, `"number":1`),
+    (`["ja"]`, `[]`),
+    (`"2027-10-01"`, `"2037-10-01"`),
+  )
+  expect text.contains(good)
+  expect Library.read(text.replace(good, bad)) fails Unreadable { .. }
+}

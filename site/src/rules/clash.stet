@@ -67,6 +67,10 @@ pub proof fn selling_twice_is_a_clash(survey: Survey, a: Contract, b: Contract, 
 
 pub fn Clash.is_by_one_seller(self) -> Bool { @first.seller == @second.seller }
 
+pub fn Clash.involves(self, contract: Contract) -> Bool {
+  @first == contract or @second == contract
+}
+
 fn clashes_with(survey: Survey, earlier: [Contract], second: Contract) -> List<Clash> {
   claim every clash in result { clash.is_exact(survey) }
   claim has_all_clashes(result, survey, earlier, second)

@@ -28,16 +28,16 @@ const ice_road_lines: List<Line> = [
 ]
 
 const ice_road_parties: List<Party> = [
-  Party { id: 1, name: "Ingrid Solheim", role: :creator, x: 520, y: 0 },
-  Party { id: 2, name: "Meridian Media", role: :group, x: 280, y: 170 },
-  Party { id: 3, name: "Northlight Agency", role: :partner, x: 820, y: 170 },
-  Party { id: 4, name: "Fernweh", role: :title, x: 0, y: 390 },
-  Party { id: 5, name: "Alpenblick", role: :partner, x: 190, y: 390 },
-  Party { id: 6, name: "Boussole", role: :title, x: 380, y: 390 },
-  Party { id: 7, name: "Longitude", role: :title, x: 570, y: 390 },
-  Party { id: 8, name: "Kaze Shobo", role: :partner, x: 780, y: 390 },
-  Party { id: 9, name: "Harbor Review", role: :partner, x: 570, y: 570 },
-  Party { id: 10, name: "Tagblatt", role: :partner, x: 0, y: 570 },
+  Party { id: 1, name: "Ingrid Solheim", role: :creator, x: 480, y: 0 },
+  Party { id: 2, name: "Meridian Media", role: :group, x: 285, y: 190 },
+  Party { id: 3, name: "Northlight Agency", role: :partner, x: 810, y: 190 },
+  Party { id: 4, name: "Fernweh", role: :title, x: 0, y: 400 },
+  Party { id: 5, name: "Alpenblick", role: :partner, x: 190, y: 400 },
+  Party { id: 6, name: "Boussole", role: :title, x: 380, y: 400 },
+  Party { id: 7, name: "Longitude", role: :title, x: 570, y: 400 },
+  Party { id: 8, name: "Kaze Shobo", role: :partner, x: 770, y: 400 },
+  Party { id: 9, name: "Harbor Review", role: :partner, x: 570, y: 580 },
+  Party { id: 10, name: "Tagblatt", role: :partner, x: 0, y: 580 },
 ]
 
 const city_lines: List<Line> = [

@@ -1,7 +1,8 @@
-// Puts blocks of rights into words. Nothing is rounded or left out, except by `brief`.
+// Puts blocks of rights into words. Nothing is rounded or left out, except in the brief forms.
 import time { Date, DayNumber }
 import ./block { Block, first_day, last_day }
 import ./catalog { Axis, Group }
+import ./contract { Contract, Terms }
 import ./picks { Picks }
 
 const months: List<Text> = [
@@ -42,8 +43,9 @@ pub fn name(axis: Axis, picks: Picks) -> Text {
 // A few words for a label that has little room.
 pub fn brief(axis: Axis, picks: Picks) -> Text {
   full = name(axis, picks)
-  if full.size <= 16 or picks.size() == 1 { return full }
-  if picks.size() <= 3 and axis is :territory { return axis.codes(picks).join(" ") }
+  room = if axis is :territory { 21 } else { 17 }
+  if full.size <= room or picks.size() == 1 { return full }
+  if picks.size() <= 5 and axis is :territory { return axis.codes(picks).join(" ") }
   "{picks.size()} {axis.label.lower_ascii()}"
 }
 
@@ -60,10 +62,27 @@ pub fn days(block: Block) -> Text {
   "{day(block.first)} – {day(block.last)}"
 }
 
+// The months in which a contract starts and stops, for a label.
+pub fn brief_days(contract: Contract) -> Text {
+  if contract.ended is some(ended) { return "Ended from {day(ended)}" }
+  if contract.scope.last == last_day { return "From {month(contract.scope.first)}" }
+  "{month(contract.scope.first)} – {month(contract.scope.last)}"
+}
+
+pub fn terms(given: Terms) -> Text {
+  exclusivity = if given.is_exclusive { "Exclusive" } else { "Non-exclusive" }
+  "{exclusivity}, {if given.can_pass_on { "may pass on" } else { "own use only" }}"
+}
+
 // Counts both the first day and the last. It's none if the block has no start or no end.
 pub fn day_count(block: Block) -> Text? {
   if block.first == first_day or block.last == last_day { return none }
   (block.last - block.first + 1).with_noun("day", "days")
+}
+
+fn month(number: DayNumber) -> Text {
+  date = Date.from_day_number(number)
+  "{months[date.month - 1]} {date.year}"
 }
 
 fn names(axis: Axis, picks: Picks) -> List<Text> { grouped(axis, picks).map(group => group.name) }

@@ -1,0 +1,13 @@
+.diagram { position: relative; height: 100%; }
+
+.stage {
+  position: absolute;
+  inset: 0;
+  overflow: clip;
+  background: radial-gradient(var(--accent) 1.2px, transparent 1.4px) 0 0 / 22px 22px, var(--canvas);
+  touch-action: none;
+  user-select: none;
+}
+
+.world { position: absolute; inset: 0 auto auto 0; transform-origin: 0 0; }
+.world > svg { position: absolute; width: 1px; height: 1px; max-width: none; overflow: visible; }

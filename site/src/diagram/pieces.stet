@@ -1,0 +1,87 @@
+// The things that the diagram is made of.
+import ../parts/badges { RoleIcon, TroubleIcon }
+import ../rules/contract { Terms }
+import ../rules/wording
+import ../rules/work { Party }
+import ../state/library
+import ../state/review
+import ./geometry { Wire }
+
+pub view Card(party: Party, ...button) {
+  is_owner = party.id == library.work.owner
+  <div class="place" style.left="{party.x}px" style.top="{party.y}px">
+    <button class="plain party role-{party.role.name}" aria-label={party.name} ...>
+      <span class="emblem"><RoleIcon role={party.role}/></span>
+      <strong>{party.name}</strong>
+      <small>
+        if is_owner { "Owns the work" } else { {party.role.label} }
+      </small>
+    </button>
+  </div>
+}
+
+pub view Line(wire: Wire) {
+  (contract, curve) = (wire.contract, wire.curve)
+
+  <g
+    class="wire"
+    class.exclusive={contract.terms.is_exclusive}
+    class.ended={contract.ended is not none}
+    data-number={contract.number}
+    data-trouble={review.trouble_with(contract)}
+  >
+    <path class="line" d={curve.path()}/>
+    <g transform="translate({curve.to.x} {curve.to.y}) rotate({curve.enters.degrees_inward})">
+      <Arrowhead terms={contract.terms}/>
+    </g>
+  </g>
+}
+
+// A second head says that the right may travel further.
+view Arrowhead(terms: Terms) {
+  <path class="head" d="M 1 0 L -10 -6 L -10 6 Z"/>
+  if terms.can_pass_on { <path class="head" d="M -8 0 L -19 -6 L -19 6 Z"/> }
+}
+
+pub view Label(wire: Wire, ...button) {
+  (contract, scope) = (wire.contract, wire.contract.scope)
+  trouble = review.trouble_with(contract)
+  <div class="place" style.left="{wire.label.x}px" style.top="{wire.label.y}px">
+    <button
+      class="plain label"
+      class.ended={contract.ended is not none}
+      data-trouble={trouble}
+      aria-label="Contract {contract.number}"
+      ...
+    >
+      <span class="tag">"#{contract.number}"</span>
+      <strong>{wording.brief(:territory, scope.territories)}</strong>
+      <span>
+        "{wording.brief(:language, scope.languages)} · {wording.brief(:format, scope.formats)}"
+      </span>
+      <span>{wording.brief_days(contract)}</span>
+      if trouble is some(kind) { <span class="flag"><TroubleIcon trouble={kind}/></span> }
+    </button>
+  </div>
+}
+
+pub view Legend() {
+  <ul class="legend" aria-label="Legend">
+    <li><Sample terms={Terms { is_exclusive: true }}/>"Exclusive"</li>
+    <li><Sample terms={Terms {}}/>"Non-exclusive"</li>
+    <li><Sample terms={Terms { can_pass_on: true }}/>"May pass on"</li>
+  </ul>
+}
+
+view Sample(terms: Terms) {
+  <svg
+    class="wire"
+    class.exclusive={terms.is_exclusive}
+    viewBox="-36 -8 38 16"
+    width="32"
+    aria-hidden="true"
+  >
+    <path class="line" d="M -35 0 L -6 0"/>
+    <Arrowhead terms={terms}/>
+  </svg>
+}

@@ -1,6 +1,6 @@
 .diagram { position: relative; height: 100%; }
 
-.stage {
+#stage {
   position: absolute;
   inset: 0;
   overflow: clip;

@@ -1,25 +1,57 @@
 // The diagram of the open work.
-import ../state/library
-import ./geometry
+import page
+import extra/gestures
+import extra/zoomable/buttons
+import ./camera
 import ./pieces { Card, Label, Legend, Line }
+import ./stage
 
 pub view Diagram() {
-  live wires = geometry.wires(library.work.parties, library.work.contracts)
-  live bounds = geometry.bounds(library.work.parties, @wires)
+  task measure {
+    await page.watch_rect("#stage", frame => {
+      if frame is some(box) { stage.resize(box.width, box.height) }
+    })
+  }
 
   <div class="diagram">
-    <div id="stage" class="stage" role="group" aria-label="Diagram">
-      <div
-        class="world"
-        style.transform="translate({24.0 - @bounds.left}px, {24.0 - @bounds.top}px)"
-      >
-        <svg aria-hidden="true">
-          for wire in @wires key wire.contract.number { <Line wire={wire}/> }
-        </svg>
-        for wire in @wires key wire.contract.number { <Label wire={wire}/> }
-        for party in library.work.parties { <Card party={party}/> }
-      </div>
+    <div
+      id="stage"
+      role="group"
+      aria-label="Diagram"
+      on.pointerdown={stage.press(event)}
+      on.pointermove={stage.move(event)}
+      on.pointerup={stage.lift(event)}
+      on.pointercancel={stage.cancel(event)}
+      on.wheel.prevent={stage.follow(gestures.wheel(event))}
+    >
+      <World/>
     </div>
     <Legend/>
+    <buttons.Buttons
+      can_zoom_in={stage.placement.scale < camera.most_scale}
+      can_zoom_out={not stage.is_fitted}
+      on.zoom={if value == 0.0 { stage.fit() } else { stage.zoom(value.sqrt()) }}
+    />
+  </div>
+}
+
+// A piece with an empty `on.pointermove` keeps the pointer while it's pressed, and so keeps its
+// click.
+view World() {
+  place = stage.placement
+
+  <div class="world" style.transform="translate({place.x}px, {place.y}px) scale({place.scale})">
+    <svg aria-hidden="true">
+      for wire in stage.wires key wire.contract.number { <Line wire={wire}/> }
+    </svg>
+    for party in stage.parties {
+      <Card
+        party={party}
+        on.pointerdown={stage.grab_card(party, event)}
+        on.pointermove={}
+        on.keydown={stage.nudge(party, event)}
+      />
+    }
+    for wire in stage.wires key wire.contract.number { <Label wire={wire}/> }
   </div>
 }

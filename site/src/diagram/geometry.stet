@@ -1,6 +1,6 @@
 // Where the cards, the wires and their labels go.
 import ../rules/contract { Contract, PartyId }
-import ../rules/work { Party }
+import ../rules/work { Coordinate, Party, farthest }
 
 pub const card_width = 168.0
 pub const card_height = 56.0
@@ -37,6 +37,15 @@ pub data Wire { contract: Contract, curve: Curve, label: Point }
 data End { number: Int, party: PartyId, edge: Edge, toward: F64 }
 
 pub fn middle(party: Party) -> Point { Point { x: F64(party.x), y: F64(party.y) } }
+
+// Cards snap to a fine grid, so that they're easy to line up.
+pub fn placed(party: Party, at: Point) -> Party {
+  Party { ..party, x: snapped(at.x), y: snapped(at.y) }
+}
+
+fn snapped(position: F64) -> Coordinate {
+  ((position / 5.0).round() * 5.0).to_int_clamped(-farthest, farthest)
+}
 
 pub fn card_area(party: Party) -> Area { around(middle(party), card_width, card_height) }
 

@@ -2,18 +2,71 @@
 import locale
 import storage
 import time { Date }
+import extra/undo
 import ../rules/sample
 import ../rules/work { Library, Work }
 
 pub var today = local_today()
 
-live saved = storage.slot("library", sample.library(@today.year), from_text: read_saved)
+live saved = storage.slot(
+  "library",
+  sample.library(@today.year),
+  from_text: read_saved,
+  on.outside_change: @history.clear(),
+)
+
 var open_id = 1
+
+// Undo also goes back to the work that was changed, so that its effect can be seen.
+var history = undo.History<(Library, Int)>.new(max_steps: 200)
 
 pub live works: List<Work> = @saved.value.works
 pub live work: Work = @works.first_where(it => it.id == @open_id) else @works[0]
 
+pub live can_undo = @history.can_undo()
+pub live can_redo = @history.can_redo()
+pub live is_unreadable = @saved.is_unreadable
+
+// A page that's left open overnight moves on to the new day.
+task keep_the_date {
+  loop {
+    await sleep(10m)
+    @today = local_today()
+  }
+}
+
 pub fn open(id: Int) { @open_id = id }
+
+pub fn change_work(make_change: fn(edit Work)) {
+  var library = copy @saved.value
+  for edit each_work in library.works {
+    if each_work.id == @work.id { make_change(edit each_work) }
+  }
+
+  save(library)
+}
+
+pub fn undo_change() {
+  var state = (copy @saved.value, @work.id)
+  if @history.undo(edit state) { restore(state) }
+}
+
+pub fn redo_change() {
+  var state = (copy @saved.value, @work.id)
+  if @history.redo(edit state) { restore(state) }
+}
+
+// Every change goes through here, as one step that can be undone.
+fn save(library: Library) {
+  if library == @saved.value { return }
+  @history.record((copy @saved.value, @work.id))
+  @saved.set(library)
+}
+
+fn restore(state: (Library, Int)) {
+  @saved.set(state.0)
+  @open_id = state.1
+}
 
 fn read_saved(text: Str) -> Library? {
   Library.read(text) catch _ { none }

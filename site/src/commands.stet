@@ -1,0 +1,22 @@
+// What the keyboard can do.
+import widgets/shortcuts { Command }
+import ./diagram/stage
+import ./state/library
+
+pub type Action = undo | redo | fit | back_out
+
+pub const all: List<Command<Action>> = [
+  Command { id: Action.undo, label: "Undo", keys: "mod+z" },
+  Command { id: Action.redo, label: "Redo", keys: "mod+shift+z" },
+  Command { id: Action.fit, label: "Show the whole diagram", keys: "f" },
+  Command { id: Action.back_out, label: "Cancel a drag", keys: "escape" },
+]
+
+pub fn run(chosen: Action) {
+  match chosen {
+    :undo => library.undo_change()
+    :redo => library.redo_change()
+    :fit => stage.fit()
+    :back_out => stage.let_go()
+  }
+}

@@ -1,0 +1,69 @@
+import test_tabs { BrowserTab, css, open_tab }
+
+with test_tabs
+
+// Where a party's card is in the diagram, whatever the zoom.
+fn place_of(tab: BrowserTab, name: Str) -> Text {
+  style = tab.attribute(css(".place:has(> [aria-label='{name}'])"), "style") else ""
+  style.split(';').list().map(part => "{part.trim()}").sorted().join(" ")
+}
+
+fn start_dragging(tab: BrowserTab, name: Str) {
+  tab.point_at(name, 20.0, 20.0)
+  tab.pointer_down()
+  tab.point_at(name, 120.0, 60.0)
+}
+
+test "a dragged card follows the pointer, is saved, and is one step to undo" {
+  tab = open_tab("/")
+  (place, box, other) =
+    (place_of(tab, "Tagblatt"), tab.bounding_box("Tagblatt"), tab.bounding_box("Fernweh"))
+  start_dragging(tab, "Tagblatt")
+  tab.pointer_up()
+  expect (tab.bounding_box("Tagblatt").x - box.x - 100.0).abs() < 4.0
+  expect tab.bounding_box("Fernweh") == other
+  moved = place_of(tab, "Tagblatt")
+  tab.click("Undo")
+  expect place_of(tab, "Tagblatt") == place and tab.is_disabled("Undo")
+  tab.press("ctrl+shift+z")
+  tab.reload()
+  expect place_of(tab, "Tagblatt") == moved
+}
+
+test "a drag that's interrupted leaves the card where it was" {
+  tab = open_tab("/")
+  place = place_of(tab, "Tagblatt")
+  start_dragging(tab, "Tagblatt")
+  expect place_of(tab, "Tagblatt") != place
+  tab.press("escape")
+  tab.pointer_up()
+  tab.finger_down("Tagblatt", 20.0, 20.0)
+  tab.finger_move("Tagblatt", 90.0, 20.0)
+  tab.cancel_touch()
+  expect place_of(tab, "Tagblatt") == place and tab.is_disabled("Undo")
+}
+
+test "the arrow keys move a card" {
+  tab = open_tab("/")
+  tab.press_in("Tagblatt", "right")
+  expect place_of(tab, "Tagblatt").contains("left: 20px")
+}
+
+test "the background pans, and F shows the whole diagram again" {
+  tab = open_tab("/")
+  x = tab.bounding_box("Fernweh").x
+  tab.point_at(css("#stage"), 10.0, 10.0)
+  tab.pointer_down()
+  tab.point_at(css("#stage"), 60.0, 10.0)
+  tab.pointer_up()
+  expect (tab.bounding_box("Fernweh").x - x - 50.0).abs() < 0.1
+  tab.press("f")
+  expect tab.bounding_box("Fernweh").x == x
+}
+
+test "a change in another tab shows here, and Undo can't erase it" {
+  (first, second) = (open_tab("/"), open_tab("/"))
+  first.press_in("Tagblatt", "right")
+  second.press_in("Tagblatt", "right")
+  expect place_of(first, "Tagblatt").contains("left: 40px") and first.is_disabled("Undo")
+}

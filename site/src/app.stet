@@ -1,9 +1,29 @@
 // Rights Chains follows a work through the contracts that pass it between publishers.
+import extra/panes { Pane, Panes }
 import widgets/shortcuts
 import widgets/tooltips
 import ./commands
 import ./diagram/diagram { Diagram }
+import ./panels/inspector { Inspector }
 import ./top_bar { TopBar }
+
+const narrow = "(width < 760px)"
+
+const side_by_side = [
+  Pane { label: "Work", least: 380 },
+  Pane { label: "Inspector", size: 372, least: 320 },
+]
+
+const stacked = [Pane { label: "Work", least: 120 }, Pane { label: "Inspector", least: 48 }]
+
+var is_narrow = Window.matches_media(narrow)
+
+task follow_the_window {
+  loop {
+    await Window.wait_for(["resize"])
+    @is_narrow = Window.matches_media(narrow)
+  }
+}
 
 view Page() {
   var listener = shortcuts.Listener()
@@ -13,7 +33,17 @@ view Page() {
     on.keydown={if @listener.press(event, commands.all) is some(id) { commands.run(id) }}
   >
     <TopBar/>
-    <main><Diagram/></main>
+    <main>
+      <Panes
+        panes={if @is_narrow { stacked } else { side_by_side }}
+        is_stacked={@is_narrow}
+        key={@is_narrow}
+      >
+        view pane(index) {
+          if index == 0 { <Diagram/> } else { <Inspector/> }
+        }
+      </Panes>
+    </main>
     <tooltips.Tooltips/>
   </div>
 }

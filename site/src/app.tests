@@ -6,8 +6,8 @@ test "the diagram draws each contract's terms, and marks those in trouble" {
   tab = open_tab("/")
   expect tab.texts(css(".party")).size == 10
   expect tab.texts("Contract 4") == ["#4 Austria, Switzerland German · Print Oct 2027 – Mar 2028"]
-  expect tab.texts(css("[data-trouble=clash] .tag")) == ["#3", "#4"]
-  expect tab.texts(css("[data-trouble=overreach] .tag")) == ["#5", "#7", "#8"]
+  expect tab.texts(css(".label[data-trouble=clash] .tag")) == ["#3", "#4"]
+  expect tab.texts(css(".label[data-trouble=overreach] .tag")) == ["#5", "#7", "#8"]
   expect tab.count(css(".wire.exclusive[data-number]")) == 5
   expect tab.count(css(".wire[data-number='2'] .head")) == 2
   expect tab.count(css(".wire[data-number='3'] .head")) == 1

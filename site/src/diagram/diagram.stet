@@ -2,6 +2,8 @@
 import page
 import extra/gestures
 import extra/zoomable/buttons
+import ../rules/contract { Contract }
+import ../state/focus
 import ./camera
 import ./pieces { Card, Label, Legend, Line }
 import ./stage
@@ -42,7 +44,9 @@ view World() {
 
   <div class="world" style.transform="translate({place.x}px, {place.y}px) scale({place.scale})">
     <svg aria-hidden="true">
-      for wire in stage.wires key wire.contract.number { <Line wire={wire}/> }
+      for wire in stage.wires key wire.contract.number {
+        <Line wire={wire} is_dim={is_dim(wire.contract)}/>
+      }
     </svg>
     for party in stage.parties {
       <Card
@@ -52,6 +56,12 @@ view World() {
         on.keydown={stage.nudge(party, event)}
       />
     }
-    for wire in stage.wires key wire.contract.number { <Label wire={wire}/> }
+    for wire in stage.wires key wire.contract.number {
+      <Label wire={wire} is_dim={is_dim(wire.contract)}/>
+    }
   </div>
+}
+
+fn is_dim(contract: Contract) -> Bool {
+  not focus.pointed_at.is_empty() and not focus.pointed_at.has(contract.number)
 }

@@ -1,5 +1,5 @@
 /* The sizes of a card and a label are also in geometry.stet. */
-.place { position: absolute; translate: -50% -50%; transition: opacity 0.2s; }
+.place { position: absolute; translate: -50% -50%; }
 
 .party {
   display: grid;
@@ -71,6 +71,11 @@
 .label strong { padding: 0 10px; color: var(--foreground); font-size: 12px; font-weight: 600; }
 .label.ended { border-style: dashed; border-color: var(--input); }
 .label[data-trouble] { border-color: var(--trouble-mark); background: var(--trouble-soft); }
+
+.wire.dim { opacity: 0.22; }
+.label > * { transition: opacity 0.2s; }
+.label.dim:not(:hover, :focus-visible) { border-color: var(--border); background: var(--canvas); }
+.label.dim:not(:hover, :focus-visible) > * { opacity: 0.4; }
 
 .tag {
   position: absolute;

@@ -20,13 +20,14 @@ pub view Card(party: Party, ...button) {
   </div>
 }
 
-pub view Line(wire: Wire) {
+pub view Line(wire: Wire, is_dim: Bool) {
   (contract, curve) = (wire.contract, wire.curve)
 
   <g
     class="wire"
     class.exclusive={contract.terms.is_exclusive}
     class.ended={contract.ended is not none}
+    class.dim={is_dim}
     data-number={contract.number}
     data-trouble={review.trouble_with(contract)}
   >
@@ -43,12 +44,13 @@ view Arrowhead(terms: Terms) {
   if terms.can_pass_on { <path class="head" d="M -8 0 L -19 -6 L -19 6 Z"/> }
 }
 
-pub view Label(wire: Wire, ...button) {
+pub view Label(wire: Wire, is_dim: Bool, ...button) {
   (contract, scope) = (wire.contract, wire.contract.scope)
   trouble = review.trouble_with(contract)
   <div class="place" style.left="{wire.label.x}px" style.top="{wire.label.y}px">
     <button
       class="plain label"
+      class.dim={is_dim}
       class.ended={contract.ended is not none}
       data-trouble={trouble}
       aria-label="Contract {contract.number}"

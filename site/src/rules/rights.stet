@@ -53,6 +53,15 @@ pub fn Rights.without(self, other: Rights) -> Rights {
   rest
 }
 
+// The widest territories come first, and blocks for the same territories stay together.
+pub fn Rights.in_reading_order(self) -> List<Block> {
+  claim is_permutation(result, @blocks)
+
+  @blocks.sorted_by(
+    it => (-it.territories.size(), it.territories.first(), -it.languages.size(), it.first)
+  )
+}
+
 fn Rights.without_block(self, cut: Block) -> Rights {
   claim every right: Right { result.has(right) == (@has(right) and not cut.has(right)) }
 

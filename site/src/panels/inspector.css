@@ -1,0 +1,12 @@
+aside { display: flex; flex-direction: column; height: 100%; }
+
+.body {
+  display: grid;
+  flex: 1;
+  grid-template-columns: minmax(0, 1fr);
+  align-content: start;
+  gap: 14px;
+  padding: 14px 16px 24px;
+  overflow-y: auto;
+  overflow-wrap: anywhere;
+}

@@ -1,0 +1,34 @@
+// Spells out a set of rights, a block at a time.
+import ../rules/block { Block }
+import ../rules/rights { Rights }
+import ../rules/wording
+
+const shown_at_first = 4
+
+pub view RightsList(rights: Rights) {
+  var shows_all = false
+  live blocks = rights.in_reading_order()
+  live hidden = if @shows_all or @blocks.size <= shown_at_first + 1 {
+    0
+  } else {
+    @blocks.size - shown_at_first
+  }
+
+  <ul class="rights">
+    for i, block in @blocks[..@blocks.size - @hidden] key i { <li><Scope block={block}/></li> }
+  </ul>
+  if @hidden > 0 {
+    <button type="button" class="link more" on.click={@shows_all = true}>
+      "Show {@hidden} more"
+    </button>
+  }
+}
+
+view Scope(block: Block) {
+  <strong>{wording.name(:territory, block.territories)}</strong>
+  <span>"{wording.name(:language, block.languages)} · {wording.name(:format, block.formats)}"</span>
+  <span>
+    {wording.days(block)}
+    if wording.day_count(block) is some(count) { <small>" ({count})"</small> }
+  </span>
+}

@@ -1,0 +1,44 @@
+// Says what a problem is. Each sentence leads up to a list of the rights that it's about.
+import ./clash { Clash }
+import ./overreach { Overreach }
+import ./work { Work }
+
+pub data Story { heading: Text, sentence: Text }
+
+pub fn of_clash(work: Work, clash: Clash) -> Story {
+  (sole, other) = if clash.first.terms.is_exclusive {
+    (clash.first, clash.second)
+  } else {
+    (clash.second, clash.first)
+  }
+
+  promise = "{work.name_of(sole.seller)} promised these to {work.name_of(sole.buyer)} alone"
+  buyer = work.name_of(other.buyer)
+  if clash.is_by_one_seller() {
+    Story { heading: "Sold twice", sentence: "{promise}, and also sold them to {buyer}:" }
+  } else {
+    Story {
+      heading: "Rival grants",
+      sentence: "{promise}, but {work.name_of(other.seller)} sold them to {buyer}:",
+    }
+  }
+}
+
+pub fn of_overreach(work: Work, found: Overreach) -> Story {
+  grant =
+    "{work.name_of(found.contract.seller)} granted these to {work.name_of(found.contract.buyer)}"
+  match found.lack {
+    :never_acquired => Story {
+      heading: "Never acquired",
+      sentence: "{grant}, but doesn't hold them:",
+    }
+    :cannot_pass_on => Story {
+      heading: "Can't be passed on",
+      sentence: "{grant}, but may only use them itself:",
+    }
+    :not_exclusive => Story {
+      heading: "No exclusive to give",
+      sentence: "{grant} exclusively, but has no exclusive to pass on:",
+    }
+  }
+}

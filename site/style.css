@@ -27,3 +27,10 @@
 .role-group { --role-ink: light-dark(#1f5f8b, #9ccbf0); --role-tint: light-dark(#e0eef9, #1c3447); }
 .role-title { --role-ink: light-dark(#17694f, #8fdcbf); --role-tint: light-dark(#dff3ea, #17392e); }
 .role-partner { --role-ink: light-dark(#625b50, #c9c2b6); --role-tint: light-dark(#efece5, #33302b); }
+
+/* A heading and the rights that it's about. */
+.finding { display: grid; gap: 5px; }
+.finding h3 { margin: 0; font-size: 13px; font-weight: 600; }
+
+.tab-bar { flex: none; height: 44px; margin: 0; padding-inline: 12px; }
+.tab-bar [role="tab"] { height: 100%; }

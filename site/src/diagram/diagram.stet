@@ -2,8 +2,8 @@
 import page
 import extra/gestures
 import extra/zoomable/buttons
-import ../rules/contract { Contract }
 import ../state/focus
+import ../state/spotlight
 import ./camera
 import ./pieces { Card, Label, Legend, Line }
 import ./stage
@@ -45,23 +45,21 @@ view World() {
   <div class="world" style.transform="translate({place.x}px, {place.y}px) scale({place.scale})">
     <svg aria-hidden="true">
       for wire in stage.wires key wire.contract.number {
-        <Line wire={wire} is_dim={is_dim(wire.contract)}/>
+        <Line wire={wire} is_dim={spotlight.is_dim(wire.contract)}/>
       }
     </svg>
     for party in stage.parties {
       <Card
         party={party}
+        aria-pressed={focus.panel is :holdings and focus.party.id == party.id}
+        on.click={if not stage.has_dragged(event) { focus.show_party(party.id) }}
         on.pointerdown={stage.grab_card(party, event)}
         on.pointermove={}
         on.keydown={stage.nudge(party, event)}
       />
     }
     for wire in stage.wires key wire.contract.number {
-      <Label wire={wire} is_dim={is_dim(wire.contract)}/>
+      <Label wire={wire} is_dim={spotlight.is_dim(wire.contract)}/>
     }
   </div>
-}
-
-fn is_dim(contract: Contract) -> Bool {
-  not focus.pointed_at.is_empty() and not focus.pointed_at.has(contract.number)
 }

@@ -18,6 +18,8 @@
   cursor: grab;
 }
 
+.party:hover { border-color: var(--role-ink); }
+.party[aria-pressed="true"] { border-color: var(--role-ink); box-shadow: 0 0 0 2px var(--role-ink), 0 0 0 7px var(--role-tint); }
 .party strong { font-family: var(--font-heading); font-size: 14px; }
 .party small { font-size: 11.5px; color: var(--role-ink); }
 

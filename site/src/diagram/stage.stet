@@ -12,6 +12,7 @@ type Grip = nothing | card(PartyId, Point)
 var frame = (900.0, 700.0)
 var pointers = gestures.Pointers.new()
 var grip = Grip.nothing
+var was_tap = true
 
 // Until the person moves the picture, there's none, and the whole diagram is kept in view.
 var chosen_placement: Placement? = none
@@ -71,10 +72,13 @@ pub fn move(event: PointerEvent) {
 }
 
 pub fn lift(event: PointerEvent) {
-  was_tap = @pointers.lift(event)
+  @was_tap = @pointers.lift(event)
   held = replace(edit @grip, :nothing)
-  if not was_tap and held is :card(id, at) { put_card(id, at) }
+  if not @was_tap and held is :card(id, at) { put_card(id, at) }
 }
+
+// The browser ends a drag with a click, which is to be ignored. A key's click has no count.
+pub fn has_dragged(click: PointerEvent) -> Bool { click.click_count > 0 and not @was_tap }
 
 pub fn cancel(event: PointerEvent) {
   @pointers.cancel(event)

@@ -94,6 +94,11 @@ pub fn Axis.picks_in(self, block: Block) -> Picks {
   }
 }
 
+// One entry, or else the whole list.
+pub fn Axis.narrowed_to(self, only: Index?) -> Picks {
+  if only is some(index) { Picks.only(index) } else { @whole() }
+}
+
 pub fn Axis.codes(self, picks: Picks) -> List<Text> {
   picks.indexes().map(index => @entries()[index].code)
 }

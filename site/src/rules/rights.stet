@@ -1,5 +1,6 @@
 // Any set of rights. Each operation is proved to give exactly the rights that its name says.
 import ./block { Block, Right, has_right }
+import ./picks { Picks }
 
 pub type Rights { pub readonly blocks: List<Block> }
 
@@ -51,6 +52,13 @@ pub fn Rights.without(self, other: Rights) -> Rights {
   var rest = copy self
   for cut in other.blocks { rest = rest.without_block(cut) }
   rest
+}
+
+// Every territory in which there's any of these rights.
+pub fn Rights.territories(self) -> Picks {
+  var all = Picks.empty()
+  for block in @blocks { all = all.union(block.territories) }
+  all
 }
 
 // The widest territories come first, and blocks for the same territories stay together.

@@ -1,13 +1,39 @@
 // What the person is looking at.
+import ../rules/contract { PartyId }
+import ../rules/work { Party }
 import ./library
+
+pub table Panel | label: Str {
+  problems      | "Problems"
+  holdings      | "Holdings"
+}
+
+pub var panel = Panel.problems
 
 // The contracts that the diagram picks out, while a problem is pointed at.
 pub var pointed_at: List<Int> = []
 
+var party_id: PartyId? = none
+
+// The party whose holdings are shown. If it's removed, or none was chosen, one of our titles is.
+pub live party: Party = {
+  parties = library.work.parties
+  parties.first_where(it => it.id == @party_id)
+    else parties.first_where(it => it.role is :title)
+    else parties[0]
+}
+
 task start_afresh {
   restart on library.work.id
 
-  @pointed_at = []
+  (@pointed_at, @party_id) = ([], none)
+}
+
+pub fn show_panel(chosen: Panel) { (@panel, @pointed_at) = (chosen, []) }
+
+pub fn show_party(id: PartyId) {
+  @party_id = id
+  show_panel(:holdings)
 }
 
 pub fn point_at(numbers: [Int]) { @pointed_at = numbers }

@@ -1,0 +1,75 @@
+// What one party actually holds.
+import ../parts/party_select { PartySelect }
+import ../parts/rights_list { RightsList }
+import ../parts/territory_map { FilterMap, Shade, Tone }
+import ../rules/block { Block }
+import ../rules/catalog { Axis, everything }
+import ../rules/holdings { Holding, Standing }
+import ../rules/picks { Index }
+import ../rules/rights { Rights }
+import ../rules/territories
+import ../state/focus
+import ../state/review
+
+// A territory that has several standings takes the first of these.
+const by_importance = [Standing.disputed, Standing.exclusive, Standing.shared, Standing.signed_away]
+
+table tone_of(standing: Standing) -> Tone {
+  :exclusive   => :full
+  :shared      => :part
+  :disputed    => :disputed
+  :signed_away => :spent
+}
+
+pub view Holdings() {
+  <div class="row chooser">
+    <PartySelect aria-label="Party" chosen={focus.party.id} on.choose={focus.show_party(value)}/>
+  </div>
+  <Held key={focus.party.id}/>
+}
+
+view Held() {
+  var only: Index? = none
+  live held = holdings.of(review.survey, focus.party.id)
+  live shown = Rights.of(Block { ..everything, territories: Axis.territory.narrowed_to(@only) })
+  live listed = @held
+    .map(it => Holding { ..it, rights: it.rights.shared_with(@shown) })
+    .filter(it => not it.rights.is_empty())
+
+  <FilterMap shades={shades(@held)} only={edit @only}/>
+  for holding in @listed key (holding.standing, holding.can_pass_on) {
+    <section class="finding {holding.standing.name}">
+      <h3>{heading(holding)}</h3>
+      <RightsList rights={holding.rights}/>
+    </section>
+  }
+  if @listed.is_empty() {
+    <p class="muted">
+      "No rights reach {focus.party.name}{if @only is none { "" } else { " there" }}."
+    </p>
+  }
+}
+
+fn heading(holding: Holding) -> Text {
+  match holding.standing {
+    :disputed => "Disputed by someone else's exclusive"
+    :signed_away => "Signed away exclusively"
+    :exclusive if focus.party.id == review.survey.owner => "Owned outright"
+    else =>
+      "{holding.standing.label}, {if holding.can_pass_on { "may pass on" } else { "own use only" }}"
+  }
+}
+
+fn shades(held: [Holding]) -> List<Shade> {
+  places = held.map(holding => (holding.standing, holding.rights.territories()))
+  List.filled_by(territories.all.size, index => {
+    first = by_importance.first_where(
+      it => places.any(((standing, picks)) => standing == it and picks.has(index))
+    )
+    if first is some(standing) {
+      Shade { tone: tone_of(standing), meaning: standing.label }
+    } else {
+      Shade { tone: :blank, meaning: "Nothing held" }
+    }
+  })
+}

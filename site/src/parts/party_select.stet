@@ -1,0 +1,9 @@
+// A select of the open work's parties.
+import ../rules/contract { PartyId }
+import ../state/library
+
+pub view PartySelect(chosen: PartyId, on.choose: PartyId, ...select) {
+  <select value={chosen} on.change={on.choose(value)} ...>
+    for party in library.work.parties { <option value={party.id}>{party.name}</option> }
+  </select>
+}

@@ -1,0 +1,21 @@
+// The contracts that the diagram picks out, to go with what the inspector shows.
+import ../rules/catalog { everything }
+import ../rules/clearance
+import ../rules/contract { Contract }
+import ../rules/rights { Rights }
+import ./focus
+import ./review
+
+// It's none when the whole diagram is lit.
+live lit: List<Int>? = match focus.panel {
+  _ if not focus.pointed_at.is_empty() => focus.pointed_at
+  :problems => none
+  :holdings if focus.party.id == review.survey.owner => none
+  :holdings => numbers(clearance.suppliers(review.survey, focus.party.id, Rights.of(everything)))
+}
+
+pub fn is_dim(contract: Contract) -> Bool {
+  @lit is some(chosen) and not chosen.has(contract.number)
+}
+
+fn numbers(contracts: [Contract]) -> List<Int> { contracts.map(contract => contract.number) }

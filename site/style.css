@@ -10,7 +10,7 @@
 
 .app { display: grid; grid-template: auto minmax(0, 1fr) / minmax(0, 1fr); height: 100dvh; }
 
-/* A trouble and a role each have the same colors wherever they're shown. */
+/* A trouble, a verdict and a role each have the same colors wherever they're shown. */
 [data-trouble="clash"] {
   --trouble-ink: var(--destructive);
   --trouble-mark: var(--destructive);
@@ -22,6 +22,11 @@
   --trouble-mark: var(--warning-mark);
   --trouble-soft: var(--warning-soft);
 }
+
+[data-verdict="yes"] { --verdict-ink: var(--success); }
+[data-verdict="in_part"] { --verdict-ink: var(--warning); }
+[data-verdict="disputed"], [data-verdict="no"] { --verdict-ink: var(--destructive); }
+.flag[data-verdict="no"] { --verdict-ink: var(--input); }
 
 .role-creator { --role-ink: light-dark(#6b3fa0, #cbb0f2); --role-tint: light-dark(#efe7fa, #33264a); }
 .role-group { --role-ink: light-dark(#1f5f8b, #9ccbf0); --role-tint: light-dark(#e0eef9, #1c3447); }

@@ -2,7 +2,9 @@
 import page
 import extra/gestures
 import extra/zoomable/buttons
+import ../rules/contract { PartyId }
 import ../state/focus
+import ../state/question
 import ../state/spotlight
 import ./camera
 import ./pieces { Card, Label, Legend, Line }
@@ -51,8 +53,9 @@ view World() {
     for party in stage.parties {
       <Card
         party={party}
-        aria-pressed={focus.panel is :holdings and focus.party.id == party.id}
-        on.click={if not stage.has_dragged(event) { focus.show_party(party.id) }}
+        verdict={if focus.panel is :question { question.verdict_for(party.id) } else { none }}
+        aria-pressed={focus.panel is not :problems and focus.party.id == party.id}
+        on.click={if not stage.has_dragged(event) { choose(party.id) }}
         on.pointerdown={stage.grab_card(party, event)}
         on.pointermove={}
         on.keydown={stage.nudge(party, event)}
@@ -62,4 +65,8 @@ view World() {
       <Label wire={wire} is_dim={spotlight.is_dim(wire.contract)}/>
     }
   </div>
+}
+
+fn choose(party: PartyId) {
+  if focus.panel is :question { question.turn_to(party) } else { focus.show_party(party) }
 }

@@ -19,7 +19,7 @@
 }
 
 .party:hover { border-color: var(--role-ink); }
-.party[aria-pressed="true"] { border-color: var(--role-ink); box-shadow: 0 0 0 2px var(--role-ink), 0 0 0 7px var(--role-tint); }
+.party[aria-pressed="true"] { border-color: var(--role-ink); box-shadow: 0 0 0 2px var(--role-ink); background: var(--role-tint); }
 .party strong { font-family: var(--font-heading); font-size: 14px; }
 .party small { font-size: 11.5px; color: var(--role-ink); }
 
@@ -99,7 +99,7 @@
   width: 22px;
   height: 22px;
   border-radius: 50%;
-  background: var(--trouble-ink);
+  background: var(--verdict-ink, var(--trouble-ink));
   color: var(--background);
   font-size: 13px;
 }

@@ -1,5 +1,6 @@
 // The things that the diagram is made of.
-import ../parts/badges { RoleIcon, TroubleIcon }
+import ../parts/badges { RoleIcon, TroubleIcon, VerdictIcon }
+import ../rules/clearance { Verdict }
 import ../rules/contract { Terms }
 import ../rules/wording
 import ../rules/work { Party }
@@ -7,7 +8,8 @@ import ../state/library
 import ../state/review
 import ./geometry { Wire }
 
-pub view Card(party: Party, ...button) {
+// A card has a verdict while a question is being asked.
+pub view Card(party: Party, verdict: Verdict?, ...button) {
   is_owner = party.id == library.work.owner
   <div class="place" style.left="{party.x}px" style.top="{party.y}px">
     <button class="plain party role-{party.role.name}" aria-label={party.name} ...>
@@ -17,6 +19,9 @@ pub view Card(party: Party, ...button) {
         if is_owner { "Owns the work" } else { {party.role.label} }
       </small>
     </button>
+    if verdict is some(given) {
+      <span class="flag" data-verdict={given}><VerdictIcon verdict={given}/></span>
+    }
   </div>
 }
 

@@ -1,8 +1,7 @@
-import test_tabs { BrowserTab, css, open_tab }
+import test_tabs { css, open_tab }
+import ../steps { listed }
 
 with test_tabs
-
-fn listed(tab: BrowserTab) -> List<Text> { tab.texts(css(".finding h3, .finding li")) }
 
 test "a party holds only the part of its contract that its seller had" {
   tab = open_tab("/")

@@ -4,6 +4,7 @@ import ../state/focus { Panel }
 import ../state/review
 import ./holdings { Holdings }
 import ./problems { Problems }
+import ./question { Question }
 
 pub view Inspector() {
   <aside aria-label="Inspector">
@@ -25,6 +26,7 @@ pub view Inspector() {
       match focus.panel {
         :problems => <Problems/>
         :holdings => <Holdings/>
+        :question => <Question/>
       }
     </tabs.Panel>
   </aside>

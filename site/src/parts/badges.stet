@@ -1,5 +1,6 @@
-// The small marks that stand for a role or a trouble, wherever it's shown.
+// The small marks that stand for a role, a trouble or a verdict, wherever it's shown.
 import icons { Icon }
+import ../rules/clearance { Verdict }
 import ../rules/work { Role }
 import ../state/review { Trouble }
 
@@ -16,5 +17,14 @@ pub view TroubleIcon(trouble: Trouble) {
   match trouble {
     :clash => <Icon name={icons.zap}/>
     :overreach => <Icon name={icons.triangle_alert}/>
+  }
+}
+
+pub view VerdictIcon(verdict: Verdict) {
+  match verdict {
+    :yes => <Icon name={icons.check}/>
+    :in_part => <Icon name={icons.contrast}/>
+    :disputed => <Icon name={icons.zap}/>
+    :no => <Icon name={icons.x}/>
   }
 }

@@ -54,6 +54,10 @@ pub fn Work.party(self, id: PartyId) -> Party? { @parties.first_where(party => p
 
 pub fn Work.name_of(self, id: PartyId) -> Text { @party(id)?.name else "A removed party" }
 
+pub fn Work.describe(self, contract: Contract) -> Text {
+  "#{contract.number} {@name_of(contract.seller)} → {@name_of(contract.buyer)}"
+}
+
 pub fn Work.contract(self, number: Int) -> Contract? {
   @contracts.first_where(contract => contract.number == number)
 }

@@ -6,6 +6,7 @@ import ./library
 pub table Panel | label: Str {
   problems      | "Problems"
   holdings      | "Holdings"
+  question      | "May it run?"
 }
 
 pub var panel = Panel.problems
@@ -31,9 +32,10 @@ task start_afresh {
 
 pub fn show_panel(chosen: Panel) { (@panel, @pointed_at) = (chosen, []) }
 
+// A question that's being asked turns to this party.
 pub fn show_party(id: PartyId) {
   @party_id = id
-  show_panel(:holdings)
+  show_panel(if @panel is :question { :question } else { :holdings })
 }
 
 pub fn point_at(numbers: [Int]) { @pointed_at = numbers }

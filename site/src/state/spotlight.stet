@@ -4,6 +4,7 @@ import ../rules/clearance
 import ../rules/contract { Contract }
 import ../rules/rights { Rights }
 import ./focus
+import ./question
 import ./review
 
 // It's none when the whole diagram is lit.
@@ -12,6 +13,9 @@ live lit: List<Int>? = match focus.panel {
   :problems => none
   :holdings if focus.party.id == review.survey.owner => none
   :holdings => numbers(clearance.suppliers(review.survey, focus.party.id, Rights.of(everything)))
+  :question => question.answer.map(
+    answer => numbers(question.suppliers + answer.obstacles.map(it => it.contract))
+  )
 }
 
 pub fn is_dim(contract: Contract) -> Bool {

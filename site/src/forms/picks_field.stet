@@ -1,0 +1,51 @@
+// A field for some territories, languages or formats, which are shown as chips.
+import text_search
+import widgets/combobox { MultiSelect, Option }
+import ../rules/catalog { Axis, Group }
+import ../rules/picks { Picks }
+import ../rules/wording
+
+pub view PicksField(id: HtmlName, axis: Axis, picks: Picks, on.change: Picks) {
+  var search = ""
+
+  <div class="field">
+    <label for={id}>{axis.label}</label>
+    if not picks.is_empty() and picks != axis.whole() {
+      <button
+        type="button"
+        class="link"
+        aria-label="All other {axis.label.lower_ascii()}"
+        on.click={on.change(axis.whole().without(picks))}
+      >
+        "All but these"
+      </button>
+    }
+    <MultiSelect
+      id={id}
+      chosen={wording.grouped(axis, picks).map(group => option(axis, group))}
+      options={offered(axis, picks, @search)}
+      on.search={@search = value}
+      on.change={on.change(axis.known(value.map(it => it.value).join(" ")))}
+    />
+  </div>
+}
+
+// What's picked already isn't offered. A code, or the start of a name, is the best match.
+fn offered(axis: Axis, picks: Picks, search: Str) -> List<Option> {
+  typed = text_search.fold(search.trim())
+  singles = axis.whole()
+    .indexes()
+    .map(index => Group { name: axis.entries()[index].name, picks: Picks.only(index) })
+  groups = [Group { name: axis.whole_name, picks: axis.whole() }] + axis.groups() + singles
+  groups
+    .filter(group => not picks.includes(group.picks))
+    .map(group => option(axis, group))
+    .filter(it => text_search.contains(it.label, typed) or text_search.fold(it.value) == typed)
+    .sorted_by(
+      it => (text_search.fold(it.value) != typed, not text_search.fold(it.label).starts_with(typed))
+    )
+}
+
+fn option(axis: Axis, group: Group) -> Option {
+  Option { value: axis.codes(group.picks).join(" "), label: group.name }
+}

@@ -1,0 +1,112 @@
+// Asks whether a party may run the work, and explains the answer.
+import ../forms/picks_field { PicksField }
+import ../parts/badges { VerdictIcon }
+import ../parts/party_select { PartySelect }
+import ../parts/rights_list { RightsList }
+import ../rules/clearance { Answer, Obstacle, Verdict }
+import ../state/focus
+import ../state/library
+import ../state/question
+
+pub view Question() {
+  // These are none while a date is half typed, so an earlier answer isn't left showing.
+  var first = question.draft.first
+  var last = question.draft.last
+
+  draft = question.draft
+
+  <div class="asking">
+    <div class="sentence">
+      "May "
+      <PartySelect aria-label="Party" chosen={focus.party.id} on.choose={focus.show_party(value)}/>
+      " run it in…"
+    </div>
+    <PicksField
+      id="ask-territories"
+      axis={:territory}
+      picks={draft.territories}
+      on.change={question.change(it => it.territories = value)}
+    />
+    <div class="pair">
+      <PicksField
+        id="ask-languages"
+        axis={:language}
+        picks={draft.languages}
+        on.change={question.change(it => it.languages = value)}
+      />
+      <PicksField
+        id="ask-formats"
+        axis={:format}
+        picks={draft.formats}
+        on.change={question.change(it => it.formats = value)}
+      />
+      <label>
+        "On"
+        <input type="date" value={edit @first} on.input={question.change(it => it.first = @first)}/>
+      </label>
+      <label>
+        "Through (optional)"
+        <input type="date" value={edit @last} on.input={question.change(it => it.last = @last)}/>
+      </label>
+    </div>
+  </div>
+  if question.answer is some(answer) {
+    <Explanation answer={answer}/>
+  } else {
+    <p class="alert" role="status">{draft.gap().advice}</p>
+  }
+}
+
+view Explanation(answer: Answer) {
+  verdict = answer.verdict(focus.party.id)
+
+  <p class="verdict" role="status" data-verdict={verdict}>
+    <VerdictIcon verdict={verdict}/>
+    {headline(verdict, focus.party.name)}
+  </p>
+  if not answer.not_held.is_empty() {
+    <section class="finding blocked">
+      <h3>"These don't reach {focus.party.name}"</h3>
+      <RightsList rights={answer.not_held}/>
+    </section>
+  }
+  for obstacle in answer.obstacles key obstacle.contract.number {
+    <section class="finding blocked">
+      <h3>{explain(obstacle)}</h3>
+      <RightsList rights={obstacle.rights}/>
+    </section>
+  }
+  if not answer.clear.is_empty() {
+    <section class="finding clear">
+      <h3>"Clear to run"</h3>
+      <RightsList rights={answer.clear}/>
+    </section>
+  }
+  if not question.suppliers.is_empty() {
+    <section class="finding">
+      <h3>"The rights come through"</h3>
+      <ul class="route">
+        for contract in question.suppliers { <li>{library.work.describe(contract)}</li> }
+      </ul>
+    </section>
+  }
+}
+
+fn headline(verdict: Verdict, name: Str) -> Text {
+  match verdict {
+    :yes => "Yes, {name} may run it."
+    :in_part => "Only in part."
+    :disputed => "Not safely. It's disputed."
+    :no => "No, {name} may not run it."
+  }
+}
+
+fn explain(obstacle: Obstacle) -> Text {
+  contract = obstacle.contract
+  buyer = library.work.name_of(contract.buyer)
+  if contract.seller == focus.party.id {
+    "Signed away to {buyer}, in #{contract.number}"
+  } else {
+    "Exclusive to {buyer}, under #{contract.number}"
+  }
+}

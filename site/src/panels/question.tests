@@ -1,0 +1,74 @@
+import test_tabs { BrowserTab, css, open_tab }
+import ../steps { listed, pick }
+
+with test_tabs
+
+fn asking() -> BrowserTab {
+  tab = open_tab("/")
+  tab.click("May it run?")
+  tab
+}
+
+fn verdict(tab: BrowserTab) -> Text { tab.texts(css(".verdict")).join("") }
+
+test "a title may run the work in its own market, and the route is shown" {
+  tab = asking()
+  expect verdict(tab) == "Yes, Fernweh may run it."
+  expect listed(tab) == [
+    "Clear to run",
+    "Germany, Austria, Switzerland German · Print, Web 1 Mar 2027 (1 day)",
+    "The rights come through",
+    "#1 Ingrid Solheim → Meridian Media",
+    "#3 Meridian Media → Fernweh",
+  ]
+  expect tab.texts(css(".place:has([data-verdict=yes]) strong")) == ["Fernweh"]
+}
+
+test "a run that outlasts the term and meets a rival is split to the day" {
+  tab = asking()
+  tab.type("On", "2027-12-31")
+  tab.type("Through (optional)", "2028-01-02")
+  expect verdict(tab) == "Only in part."
+  expect listed(tab)[..4] == [
+    "These don't reach Fernweh",
+    "Germany, Austria, Switzerland German · Print, Web 1 Jan 2028 – 2 Jan 2028 (2 days)",
+    "Exclusive to Alpenblick, under #4",
+    "Austria, Switzerland German · Print 31 Dec 2027 (1 day)",
+  ]
+}
+
+test "the same question can be put for another party by its card" {
+  tab = asking()
+  tab.click("Meridian Media")
+  expect verdict(tab) == "No, Meridian Media may not run it."
+  expect listed(tab)[0] == "Signed away to Fernweh, in #3"
+}
+
+test "a right that was sold twice is disputed" {
+  tab = asking()
+  tab.type("Party", "Alpenblick")
+  tab.type("On", "2027-11-01")
+  expect verdict(tab) == "Not safely. It's disputed."
+}
+
+test "a territory is found by its code" {
+  tab = asking()
+  pick(tab, "ask-territories", "it")
+  expect listed(tab)[1] == "Italy German · Print, Web 1 Mar 2027 (1 day)"
+}
+
+test "a question that's unfinished gets advice and no verdict" {
+  tab = asking()
+  tab.type("Through (optional)", "2027-02-28")
+  expect tab.is_visible("The last day can't be before the first.") and verdict(tab) == ""
+  tab.press_in(css("#ask-languages"), "backspace")
+  expect tab.is_visible("Choose at least one language.") and tab.count(css("[data-verdict]")) == 0
+}
+
+test "a date that's being corrected keeps its other parts" {
+  tab = asking()
+  tab.press_in("On", "backspace")
+  expect tab.is_visible("Enter the first day.")
+  tab.press("5")
+  expect tab.value("On") == "2027-05-01" and listed(tab)[1].contains("1 May 2027")
+}

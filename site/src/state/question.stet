@@ -1,0 +1,59 @@
+// The question of whether a party may run the work, and its answer.
+import ../forms/scope_draft { ScopeDraft }
+import ../rules/catalog { Axis }
+import ../rules/clearance { Answer, Verdict }
+import ../rules/contract { Contract, PartyId }
+import ../rules/rights { Rights }
+import ./focus
+import ./library
+import ./review
+
+// Until the person changes the question, it's about today, in the party's own market.
+var edited: ScopeDraft? = none
+
+pub live draft: ScopeDraft = @edited else suggestion()
+
+// Here a blank last day means the first day alone.
+pub live asked: Rights? = ScopeDraft {
+  ..@draft,
+  last: if @draft.last is none { @draft.first } else { @draft.last },
+}.block().map(Rights.of)
+
+pub live answer: Answer? =
+  @asked.map(rights => clearance.ask(review.survey, focus.party.id, rights))
+
+pub live suppliers: List<Contract> = if @asked is some(rights) {
+  clearance.suppliers(review.survey, focus.party.id, rights)
+} else {
+  []
+}
+
+pub fn change(make_change: fn(edit ScopeDraft)) {
+  var changed = copy @draft
+  make_change(edit changed)
+  @edited = changed
+}
+
+// Each card shows its verdict on the question as it stands, so choosing one mustn't change that.
+pub fn turn_to(party: PartyId) {
+  @edited = @draft
+  focus.show_party(party)
+}
+
+pub fn verdict_for(party: PartyId) -> Verdict? {
+  clearance.ask(review.survey, party, try @asked).verdict(party)
+}
+
+fn suggestion() -> ScopeDraft {
+  if library.work.contracts.first_where(it => it.buyer == focus.party.id) is some(contract) {
+    return ScopeDraft { ..ScopeDraft.of(contract.scope), first: library.today, last: none }
+  }
+
+  ScopeDraft {
+    territories: Axis.territory.known("GB"),
+    languages: Axis.language.known("en"),
+    formats: Axis.format.known("web"),
+    first: library.today,
+    last: none,
+  }
+}

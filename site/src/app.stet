@@ -1,9 +1,11 @@
 // Rights Chains follows a work through the contracts that pass it between publishers.
 import extra/panes { Pane, Panes }
 import widgets/shortcuts
+import widgets/toasts
 import widgets/tooltips
 import ./commands
 import ./diagram/diagram { Diagram }
+import ./forms/open_form { OpenForm }
 import ./panels/inspector { Inspector }
 import ./top_bar { TopBar }
 
@@ -44,6 +46,8 @@ view Page() {
         }
       </Panes>
     </main>
+    <OpenForm/>
+    <toasts.ToastList/>
     <tooltips.Tooltips/>
   </div>
 }

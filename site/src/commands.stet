@@ -1,6 +1,7 @@
 // What the keyboard can do.
 import widgets/shortcuts { Command }
 import ./diagram/stage
+import ./state/focus
 import ./state/library
 
 pub type Action = undo | redo | fit | back_out
@@ -9,7 +10,7 @@ pub const all: List<Command<Action>> = [
   Command { id: Action.undo, label: "Undo", keys: "mod+z" },
   Command { id: Action.redo, label: "Redo", keys: "mod+shift+z" },
   Command { id: Action.fit, label: "Show the whole diagram", keys: "f" },
-  Command { id: Action.back_out, label: "Cancel a drag", keys: "escape" },
+  Command { id: Action.back_out, label: "Cancel a drag, or go back", keys: "escape" },
 ]
 
 pub fn run(chosen: Action) {
@@ -17,6 +18,8 @@ pub fn run(chosen: Action) {
     :undo => library.undo_change()
     :redo => library.redo_change()
     :fit => stage.fit()
-    :back_out => stage.let_go()
+    :back_out => if not stage.let_go() {
+      focus.show_panel(if focus.contract is none { :problems } else { focus.panel })
+    }
   }
 }

@@ -54,7 +54,9 @@ view World() {
       <Card
         party={party}
         verdict={if focus.panel is :question { question.verdict_for(party.id) } else { none }}
-        aria-pressed={focus.panel is not :problems and focus.party.id == party.id}
+        aria-pressed={
+          focus.contract is none and focus.panel is not :problems and focus.party.id == party.id
+        }
         on.click={if not stage.has_dragged(event) { choose(party.id) }}
         on.pointerdown={stage.grab_card(party, event)}
         on.pointermove={}
@@ -62,7 +64,14 @@ view World() {
       />
     }
     for wire in stage.wires key wire.contract.number {
-      <Label wire={wire} is_dim={spotlight.is_dim(wire.contract)}/>
+      <Label
+        wire={wire}
+        is_dim={spotlight.is_dim(wire.contract)}
+        aria-pressed={focus.contract == wire.contract}
+        on.click={if not stage.has_dragged(event) { focus.show_contract(wire.contract.number) }}
+        on.pointerdown={}
+        on.pointermove={}
+      />
     }
   </div>
 }

@@ -79,6 +79,8 @@
 .label.dim:not(:hover, :focus-visible) { border-color: var(--border); background: var(--canvas); }
 .label.dim:not(:hover, :focus-visible) > * { opacity: 0.4; }
 
+.label[aria-pressed="true"] { box-shadow: 0 0 0 2px var(--trouble-mark, var(--ring)); }
+
 .tag {
   position: absolute;
   inset: -9px auto auto -7px;

@@ -10,3 +10,13 @@ aside { display: flex; flex-direction: column; height: 100%; }
   overflow-y: auto;
   overflow-wrap: anywhere;
 }
+
+header {
+  display: flex;
+  flex: none;
+  align-items: center;
+  justify-content: space-between;
+  height: 44px;
+  padding: 0 16px 0 8px;
+  border-bottom: 1px solid var(--border);
+}

@@ -62,7 +62,9 @@ view Problem(trouble: Trouble, told: Story, contracts: [Contract], rights: Right
     <RightsList rights={rights}/>
     <div class="terms">
       for contract in contracts {
-        <span>"#{contract.number} {library.work.name_of(contract.buyer)}"</span>
+        <button class="link" on.click={focus.show_contract(contract.number)}>
+          "#{contract.number} {library.work.name_of(contract.buyer)}"
+        </button>
         <Timeline contract={contract} marks={[(trouble, rights)]}/>
       }
       <span></span>

@@ -86,7 +86,13 @@ view Explanation(answer: Answer) {
     <section class="finding">
       <h3>"The rights come through"</h3>
       <ul class="route">
-        for contract in question.suppliers { <li>{library.work.describe(contract)}</li> }
+        for contract in question.suppliers {
+          <li>
+            <button class="link" on.click={focus.show_contract(contract.number)}>
+              {library.work.describe(contract)}
+            </button>
+          </li>
+        }
       </ul>
     </section>
   }

@@ -9,11 +9,12 @@ import ./survey { Survey }
 
 part lemmas/ending
 
+// Each label follows a party's name.
 pub table Change    | label: Str {
-  loses             | "Loses"
-  loses_exclusivity | "Keeps, but no longer exclusively"
-  loses_passing_on  | "Keeps, but may no longer pass on"
-  keeps             | "Keeps by another route"
+  loses             | "loses"
+  loses_exclusivity | "keeps these, but no longer exclusively"
+  loses_passing_on  | "keeps these, but may no longer pass them on"
+  keeps             | "keeps these by another route"
 }
 
 pub data Effect { change: Change, rights: Rights }

@@ -1,5 +1,5 @@
 // What the person is looking at.
-import ../rules/contract { PartyId }
+import ../rules/contract { Contract, PartyId }
 import ../rules/work { Party }
 import ./library
 
@@ -15,6 +15,14 @@ pub var panel = Panel.problems
 pub var pointed_at: List<Int> = []
 
 var party_id: PartyId? = none
+var contract_number: Int? = none
+
+// While a contract is open, it takes the place of the panel.
+pub live contract: Contract? = if @contract_number is some(number) {
+  library.work.contract(number)
+} else {
+  none
+}
 
 // The party whose holdings are shown. If it's removed, or none was chosen, one of our titles is.
 pub live party: Party = {
@@ -27,10 +35,17 @@ pub live party: Party = {
 task start_afresh {
   restart on library.work.id
 
-  (@pointed_at, @party_id) = ([], none)
+  (@pointed_at, @party_id, @contract_number) = ([], none, none)
 }
 
-pub fn show_panel(chosen: Panel) { (@panel, @pointed_at) = (chosen, []) }
+pub fn show_panel(chosen: Panel) {
+  @panel = chosen
+  close_contract()
+}
+
+pub fn show_contract(number: Int) { (@contract_number, @pointed_at) = (number, []) }
+
+pub fn close_contract() { (@contract_number, @pointed_at) = (none, []) }
 
 // A question that's being asked turns to this party.
 pub fn show_party(id: PartyId) {

@@ -3,6 +3,7 @@ import locale
 import storage
 import time { Date }
 import extra/undo
+import widgets/toasts
 import ../rules/sample
 import ../rules/work { Library, Work }
 
@@ -12,7 +13,7 @@ live saved = storage.slot(
   "library",
   sample.library(@today.year),
   from_text: read_saved,
-  on.outside_change: @history.clear(),
+  on.outside_change: forget_history(),
 )
 
 var open_id = 1
@@ -56,9 +57,22 @@ pub fn redo_change() {
   if @history.redo(edit state) { restore(state) }
 }
 
+// The offer is withdrawn at the next change, since its button would then undo that one.
+pub action offer_undo(news: Text) {
+  restart if running
+
+  if await toasts.show_with_button(news, "Undo", duration: 6s) { undo_change() }
+}
+
+fn forget_history() {
+  offer_undo.stop()
+  @history.clear()
+}
+
 // Every change goes through here, as one step that can be undone.
 fn save(library: Library) {
   if library == @saved.value { return }
+  offer_undo.stop()
   @history.record((copy @saved.value, @work.id))
   @saved.set(library)
 }
@@ -66,6 +80,7 @@ fn save(library: Library) {
 fn restore(state: (Library, Int)) {
   @saved.set(state.0)
   @open_id = state.1
+  offer_undo.stop()
 }
 
 fn read_saved(text: Str) -> Library? {

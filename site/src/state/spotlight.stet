@@ -10,6 +10,7 @@ import ./review
 // It's none when the whole diagram is lit.
 live lit: List<Int>? = match focus.panel {
   _ if not focus.pointed_at.is_empty() => focus.pointed_at
+  _ if focus.contract is not none => none
   :problems => none
   :holdings if focus.party.id == review.survey.owner => none
   :holdings => numbers(clearance.suppliers(review.survey, focus.party.id, Rights.of(everything)))

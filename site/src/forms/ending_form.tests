@@ -1,0 +1,51 @@
+import test_tabs { BrowserTab, css, open_tab }
+import ../steps { listed }
+
+with test_tabs
+
+fn start_ending(tab: BrowserTab, contract: Str, day: Str) {
+  tab.click(contract)
+  tab.click("End early")
+  tab.type("First day without it", day)
+}
+
+fn preview(tab: BrowserTab) -> List<Text> { tab.texts(css("dialog h3, dialog li")) }
+
+test "ending a contract takes only what has no other route, as its preview says" {
+  tab = open_tab("/")
+  start_ending(tab, "Contract 2", "2028-01-01")
+  expect preview(tab) == [
+    "Northlight Agency loses",
+    "Asia, Oceania All languages · Print, Web 1 Jan 2028 – 31 Dec 2028 (366 days)",
+    "Kaze Shobo loses",
+    "Japan Japanese · Web 1 Jan 2028 – 31 Dec 2028 (366 days)",
+    "Kaze Shobo keeps these by another route",
+    "Japan Japanese · Print 1 Jan 2028 – 31 Dec 2028 (366 days)",
+  ]
+  tab.click("End contract")
+  expect tab.is_visible("Ended early. It grants nothing from 1 Jan 2028 on.")
+  expect tab.texts(css(".label[data-trouble=overreach] .tag")) == ["#5", "#7", "#8", "#9"]
+  tab.reload()
+  tab.click("Kaze Shobo")
+  expect listed(tab)[1..] == [
+    "Japan Japanese · Print, Web 1 Jan 2027 – 31 Dec 2027 (365 days)",
+    "Japan Japanese · Print 1 Jan 2028 – 31 Dec 2029 (731 days)",
+  ]
+}
+
+test "ending an exclusive in time settles its clash, and reinstating it brings that back" {
+  tab = open_tab("/")
+  start_ending(tab, "Contract 3", "2027-10-01")
+  tab.click("End contract")
+  expect tab.count(css(".label[data-trouble=clash]")) == 0
+  tab.click("Reinstate")
+  expect tab.count(css(".label[data-trouble=clash]")) == 2
+}
+
+test "a contract can't be ended after it has run out, and Cancel changes nothing" {
+  tab = open_tab("/")
+  start_ending(tab, "Contract 3", "2028-01-01")
+  expect tab.is_visible("Its last day is 31 Dec 2027 anyway.") and tab.is_disabled("End contract")
+  tab.click("Cancel")
+  expect tab.is_disabled("Undo")
+}

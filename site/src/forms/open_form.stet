@@ -1,0 +1,18 @@
+// Draws whichever dialog is open. A click outside doesn't close one, so that a half-filled form
+// isn't lost by accident.
+import widgets/dialog { AlertDialog }
+import ../state/dialogs
+import ../state/library
+import ./ending_form { EndingForm }
+
+pub view OpenForm() {
+  form = dialogs.form else return
+
+  match form {
+    :ending(number) => if library.work.contract(number) is some(contract) {
+      <AlertDialog aria-label="End a contract" on.close={dialogs.close()}>
+        <EndingForm contract={contract} key={number}/>
+      </AlertDialog>
+    }
+  }
+}

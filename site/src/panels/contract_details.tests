@@ -1,0 +1,32 @@
+import test_tabs { css, open_tab }
+import ../steps { listed }
+
+with test_tabs
+
+test "a contract shows what it says, and what of that arrives" {
+  tab = open_tab("/")
+  tab.click("#7 Harbor Review")
+  expect listed(tab) == [
+    "Non-exclusive, own use only",
+    "United States English · Web 1 Jul 2027 – 30 Jun 2029 (731 days)",
+    "What does reach Harbor Review",
+    "United States English · Web 1 Jul 2027 – 31 Dec 2028 (550 days)",
+  ]
+  tab.click("Contract 8")
+  expect tab.is_visible("Nothing reaches Tagblatt through this contract.")
+  tab.click("Contract 1")
+  expect tab.is_visible("All that it grants reaches Meridian Media.")
+}
+
+test "a deletion can be undone from its toast, but only until the next change" {
+  tab = open_tab("/")
+  tab.click("Contract 4")
+  tab.click("Delete")
+  expect tab.count(css(".label")) == 9 and tab.count(css(".problem")) == 3
+  tab.click(css(".toast button", text: "Undo"))
+  expect tab.count(css(".label")) == 10
+  tab.click("Contract 4")
+  tab.click("Delete")
+  tab.press_in("Tagblatt", "right")
+  expect not tab.is_visible(css(".toast button", text: "Undo"))
+}

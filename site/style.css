@@ -39,3 +39,6 @@
 
 .tab-bar { flex: none; height: 44px; margin: 0; padding-inline: 12px; }
 .tab-bar [role="tab"] { height: 100%; }
+
+dialog.wide { width: 920px; max-width: calc(100vw - 1.5rem); }
+.floating-panel[role="listbox"] { max-height: min(19rem, var(--available-height)); }

@@ -10,4 +10,4 @@
 }
 
 .world { position: absolute; inset: 0 auto auto 0; transform-origin: 0 0; }
-.world > svg { position: absolute; width: 1px; height: 1px; max-width: none; overflow: visible; }
+.world > svg { position: absolute; width: 1px; height: 1px; max-width: none; overflow: visible; pointer-events: none; }

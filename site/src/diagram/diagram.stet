@@ -3,11 +3,14 @@ import page
 import extra/gestures
 import extra/zoomable/buttons
 import ../rules/contract { PartyId }
+import ../rules/work { Party }
+import ../state/dialogs
 import ../state/focus
 import ../state/question
 import ../state/spotlight
 import ./camera
-import ./pieces { Card, Label, Legend, Line }
+import ./geometry { Wire }
+import ./pieces { Card, Label, Legend, Line, LooseWire, Port }
 import ./stage
 
 pub view Diagram() {
@@ -39,8 +42,6 @@ pub view Diagram() {
   </div>
 }
 
-// A piece with an empty `on.pointermove` keeps the pointer while it's pressed, and so keeps its
-// click.
 view World() {
   place = stage.placement
 
@@ -50,30 +51,44 @@ view World() {
         <Line wire={wire} is_dim={spotlight.is_dim(wire.contract)}/>
       }
     </svg>
-    for party in stage.parties {
-      <Card
-        party={party}
-        verdict={if focus.panel is :question { question.verdict_for(party.id) } else { none }}
-        aria-pressed={
-          focus.contract is none and focus.panel is not :problems and focus.party.id == party.id
-        }
-        on.click={if not stage.has_dragged(event) { choose(party.id) }}
-        on.pointerdown={stage.grab_card(party, event)}
-        on.pointermove={}
-        on.keydown={stage.nudge(party, event)}
-      />
-    }
-    for wire in stage.wires key wire.contract.number {
-      <Label
-        wire={wire}
-        is_dim={spotlight.is_dim(wire.contract)}
-        aria-pressed={focus.contract == wire.contract}
-        on.click={if not stage.has_dragged(event) { focus.show_contract(wire.contract.number) }}
-        on.pointerdown={}
-        on.pointermove={}
-      />
-    }
+    for wire in stage.wires key wire.contract.number { <WireLabel wire={wire}/> }
+    for party in stage.parties { <PartyCard party={party}/> }
+    if stage.loose_wire is some(curve) { <svg aria-hidden="true"><LooseWire curve={curve}/></svg> }
   </div>
+}
+
+// An empty `on.pointermove` keeps the pointer on a piece while it's pressed, and so keeps its
+// click.
+view PartyCard(party: Party) {
+  <Card
+    party={party}
+    verdict={if focus.panel is :question { question.verdict_for(party.id) } else { none }}
+    class.target={stage.target == party.id}
+    aria-pressed={
+      focus.contract is none and focus.panel is not :problems and focus.party.id == party.id
+    }
+    on.click={if not stage.has_dragged(event) { choose(party.id) }}
+    on.pointerdown={stage.grab_card(party, event)}
+    on.pointermove={}
+    on.keydown={stage.nudge(party, event)}
+  />
+  <Port
+    party={party}
+    on.click={if not stage.has_dragged(event) { dialogs.write_contract(party.id, none) }}
+    on.pointerdown={stage.grab_wire(party, event)}
+    on.pointermove={}
+  />
+}
+
+view WireLabel(wire: Wire) {
+  <Label
+    wire={wire}
+    is_dim={spotlight.is_dim(wire.contract)}
+    aria-pressed={focus.contract == wire.contract}
+    on.click={if not stage.has_dragged(event) { focus.show_contract(wire.contract.number) }}
+    on.pointerdown={}
+    on.pointermove={}
+  />
 }
 
 fn choose(party: PartyId) {

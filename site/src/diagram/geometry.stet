@@ -106,6 +106,16 @@ fn curves(parties: [Party], contracts: [Contract]) -> List<Curve> {
   })
 }
 
+// The + that a new wire is drawn from.
+pub fn port(party: Party) -> Point {
+  Point { x: F64(party.x) + card_width / 2.0 - 14.0, y: F64(party.y) + card_height / 2.0 }
+}
+
+pub fn loose_wire(seller: Party, tip: Point) -> Curve {
+  from = port(seller)
+  Curve { from, leaves: :bottom, to: tip, enters: if tip.y > from.y { :top } else { :bottom } }
+}
+
 pub fn Curve.path(self) -> Text {
   points = @bend().map(spell)
   "M {points[0]} C {points[1..].join(" ")} L {spell(@to)}"

@@ -41,12 +41,33 @@
   font-size: 16px;
 }
 
+.party.target { border-color: var(--ring); box-shadow: 0 0 0 3px var(--ring); }
+
+.port {
+  display: grid;
+  place-items: center;
+  width: 22px;
+  height: 22px;
+  min-height: 0;
+  padding: 0;
+  border: 1px solid var(--input);
+  border-radius: 50%;
+  background: var(--card);
+  color: var(--muted-foreground);
+  font-size: 13px;
+  cursor: crosshair;
+}
+
+.port:hover, .port:focus-visible { background: var(--primary); color: var(--primary-foreground); }
+
 .wire { color: var(--input); transition: opacity 0.2s; }
 .wire.exclusive { color: var(--ring); }
 .wire[data-trouble] { color: var(--trouble-mark); }
 .line { fill: none; stroke: currentColor; stroke-width: 1.5; }
 .exclusive .line { stroke-width: 3.5; }
 .wire.ended .line { stroke-dasharray: 6 6; }
+.wire.loose { color: var(--ring); }
+.loose .line { stroke-width: 2.5; stroke-dasharray: 5 5; }
 .head { fill: currentColor; stroke: var(--canvas); stroke-width: 1; }
 
 .label {

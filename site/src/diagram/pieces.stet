@@ -1,4 +1,5 @@
 // The things that the diagram is made of.
+import icons { Icon }
 import ../parts/badges { RoleIcon, TroubleIcon, VerdictIcon }
 import ../rules/clearance { Verdict }
 import ../rules/contract { Terms }
@@ -6,7 +7,7 @@ import ../rules/wording
 import ../rules/work { Party }
 import ../state/library
 import ../state/review
-import ./geometry { Wire }
+import ./geometry { Curve, Wire }
 
 // A card has a verdict while a question is being asked.
 pub view Card(party: Party, verdict: Verdict?, ...button) {
@@ -25,8 +26,22 @@ pub view Card(party: Party, verdict: Verdict?, ...button) {
   </div>
 }
 
+pub view Port(party: Party, ...button) {
+  at = geometry.port(party)
+  <div class="place" style.left="{at.x}px" style.top="{at.y}px">
+    <button
+      class="plain port"
+      aria-label="New contract from {party.name}"
+      data-tip="Drag to a buyer"
+      ...
+    >
+      <Icon name={icons.plus}/>
+    </button>
+  </div>
+}
+
 pub view Line(wire: Wire, is_dim: Bool) {
-  (contract, curve) = (wire.contract, wire.curve)
+  contract = wire.contract
 
   <g
     class="wire"
@@ -36,10 +51,18 @@ pub view Line(wire: Wire, is_dim: Bool) {
     data-number={contract.number}
     data-trouble={review.trouble_with(contract)}
   >
-    <path class="line" d={curve.path()}/>
-    <g transform="translate({curve.to.x} {curve.to.y}) rotate({curve.enters.degrees_inward})">
-      <Arrowhead terms={contract.terms}/>
-    </g>
+    <Arrow curve={wire.curve} terms={contract.terms}/>
+  </g>
+}
+
+pub view LooseWire(curve: Curve) {
+  <g class="wire loose"><Arrow curve={curve} terms={Terms {}}/></g>
+}
+
+view Arrow(curve: Curve, terms: Terms) {
+  <path class="line" d={curve.path()}/>
+  <g transform="translate({curve.to.x} {curve.to.y}) rotate({curve.enters.degrees_inward})">
+    <Arrowhead terms={terms}/>
   </g>
 }
 

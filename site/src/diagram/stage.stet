@@ -2,12 +2,13 @@
 import extra/gestures { Motion, Placement }
 import ../rules/contract { PartyId }
 import ../rules/work { Party }
+import ../state/dialogs
 import ../state/library
 import ./camera
-import ./geometry { Point }
+import ./geometry { Curve, Point }
 
 // A dragged card is only saved when it's let go, so a drag is one step to undo.
-type Grip = nothing | card(PartyId, Point)
+type Grip = nothing | card(PartyId, Point) | wire(seller: PartyId, tip: Point)
 
 var frame = (900.0, 700.0)
 var pointers = gestures.Pointers.new()
@@ -27,6 +28,20 @@ pub live placement: Placement =
   @chosen_placement else camera.fitting(geometry.bounds(@parties, @wires), @frame.0, @frame.1)
 
 pub live is_fitted = @chosen_placement is none
+
+// The wire that's being drawn, and the party that it would end at.
+pub live loose_wire: Curve? = if @grip is :wire(id, tip)
+    and library.work.party(id) is some(seller) {
+  geometry.loose_wire(seller, tip)
+} else {
+  none
+}
+
+pub live target: PartyId? = if @grip is :wire(seller, tip) {
+  @parties.last_where(it => it.id != seller and geometry.card_area(it).has(tip))?.id
+} else {
+  none
+}
 
 task fit_each_work {
   restart on library.work.id
@@ -51,6 +66,12 @@ pub fn grab_card(party: Party, event: PointerEvent) {
   }
 }
 
+pub fn grab_wire(seller: Party, event: PointerEvent) {
+  if event.button == 0 and @pointers.count() == 0 {
+    @grip = :wire(seller.id, geometry.port(seller))
+  }
+}
+
 pub fn press(event: PointerEvent) {
   if event.button != 0 { return }
   @pointers.press(event)
@@ -63,6 +84,10 @@ pub fn move(event: PointerEvent) {
   motion = @pointers.move(event) else return
   match copy @grip {
     :nothing => follow(motion)
+    :wire(seller, _) => {
+      (x, y) = @placement.point_under(event.x, event.y)
+      @grip = :wire(seller, Point { x, y })
+    }
     :card(id, at) => {
       hold_still()
       scale = @placement.scale
@@ -73,8 +98,12 @@ pub fn move(event: PointerEvent) {
 
 pub fn lift(event: PointerEvent) {
   @was_tap = @pointers.lift(event)
-  held = replace(edit @grip, :nothing)
-  if not @was_tap and held is :card(id, at) { put_card(id, at) }
+  buyer = copy @target
+  match replace(edit @grip, :nothing) {
+    :card(id, at) if not @was_tap => put_card(id, at)
+    :wire(seller, _) if buyer is not none => dialogs.write_contract(seller, buyer)
+    else => {}
+  }
 }
 
 // The browser ends a drag with a click, which is to be ignored. A key's click has no count.
@@ -87,7 +116,7 @@ pub fn cancel(event: PointerEvent) {
 
 // Puts back whatever is held. Returns false if nothing was.
 pub fn let_go() -> ignorable Bool {
-  @pointers = gestures.Pointers.new()
+  (@pointers, @was_tap) = (gestures.Pointers.new(), false)
   replace(edit @grip, :nothing) is not :nothing
 }
 

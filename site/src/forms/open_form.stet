@@ -3,12 +3,16 @@
 import widgets/dialog { AlertDialog }
 import ../state/dialogs
 import ../state/library
+import ./contract_form { ContractForm }
 import ./ending_form { EndingForm }
 
 pub view OpenForm() {
   form = dialogs.form else return
 
   match form {
+    :contract(draft) => <AlertDialog class="wide" aria-label="Contract" on.close={dialogs.close()}>
+      <ContractForm start={draft} key={draft.number}/>
+    </AlertDialog>
     :ending(number) => if library.work.contract(number) is some(contract) {
       <AlertDialog aria-label="End a contract" on.close={dialogs.close()}>
         <EndingForm contract={contract} key={number}/>

@@ -22,6 +22,7 @@ pub view PicksField(id: HtmlName, axis: Axis, picks: Picks, on.change: Picks) {
     }
     <MultiSelect
       id={id}
+      placeholder={if picks.is_empty() { "Type or choose" } else { "" }}
       chosen={wording.grouped(axis, picks).map(group => option(axis, group))}
       options={offered(axis, picks, @search)}
       on.search={@search = value}

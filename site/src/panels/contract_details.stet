@@ -1,5 +1,6 @@
 // One contract: what it says, what's wrong with it, and what can be done with it.
 import icons { Icon }
+import ../forms/contract_draft { ContractDraft }
 import ../parts/rights_list { RightsList }
 import ../rules/contract { Contract }
 import ../rules/rights { Rights }
@@ -45,6 +46,9 @@ pub view ContractDetails(contract: Contract) {
 
 view Actions(contract: Contract) {
   <div class="row actions">
+    <button on.click={dialogs.open(:contract(ContractDraft.of(contract)))}>
+      <Icon name={icons.pencil}/>"Edit"
+    </button>
     if contract.ended is none {
       <button on.click={dialogs.open(:ending(contract.number))}>
         <Icon name={icons.scissors}/>"End early"

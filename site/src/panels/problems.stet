@@ -17,7 +17,7 @@ pub view Problems() {
     <div class="empty">
       <Icon name={icons.spline}/>
       <h2>"No contracts yet"</h2>
-      <p>"Add a party, and then drag from the + under a seller's card to its buyer."</p>
+      <p>"Add a party, and then drag from the + on a seller's card to its buyer."</p>
     </div>
   } else if review.clashes.is_empty() and review.overreaches.is_empty() {
     <div class="empty">

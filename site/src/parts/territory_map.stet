@@ -40,15 +40,20 @@ pub view FilterMap(shades: [Shade], edit only: Index?) {
     is_filter={true}
     on.pick={@only = if @only == value { none } else { value }}
   />
-  <ul class="key">
-    for shade in Set.of(shades).keys().sorted_by(it => Int(it.tone)) key shade.meaning {
-      <li><i class={shade.tone.name}></i>{shade.meaning}</li>
-    }
-  </ul>
+  <MapKey shades={shades}/>
   if @only is some(index) {
     <p class="narrowed">
       "Showing only {territories.all[index].name}. "
       <button class="link" on.click={@only = none}>"Show everywhere"</button>
     </p>
   }
+}
+
+// Names only the shades that the map has.
+pub view MapKey(shades: [Shade]) {
+  <ul class="key">
+    for shade in Set.of(shades).keys().sorted_by(it => Int(it.tone)) key shade.meaning {
+      <li><i class={shade.tone.name}></i>{shade.meaning}</li>
+    }
+  </ul>
 }

@@ -59,6 +59,10 @@ pub fn Picks.first(self) -> Index {
   @bits.trailing_zeros()
 }
 
+pub fn Picks.toggled(self, index: Index) -> Picks {
+  if @has(index) { @without(Picks.only(index)) } else { @union(Picks.only(index)) }
+}
+
 pub fn Picks.includes(self, other: Picks) -> Bool { other.without(self).is_empty() }
 
 pub fn Picks.size(self) -> Int { @bits.count_ones() }

@@ -1,7 +1,9 @@
 // The dialog that's open, if any.
+import ../forms/contract_draft { ContractDraft }
+import ../rules/contract { PartyId }
 import ./library
 
-pub type Form = ending(number: Int)
+pub type Form = contract(ContractDraft) | ending(number: Int)
 
 pub var form: Form? = none
 
@@ -13,5 +15,9 @@ task close_with_the_work {
 }
 
 pub fn open(chosen: Form) { @form = chosen }
+
+pub fn write_contract(seller: PartyId, buyer: PartyId?) {
+  open(:contract(ContractDraft.blank(seller, buyer, library.today)))
+}
 
 pub fn close() { @form = none }

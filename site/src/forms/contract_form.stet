@@ -1,0 +1,122 @@
+// Writes or edits a contract, and checks it against the others as it's filled in.
+import ../parts/party_select { PartySelect }
+import ../parts/territory_map { MapKey, Shade, TerritoryMap }
+import ../rules/contract { to_sell }
+import ../rules/territories
+import ../state/dialogs
+import ../state/focus
+import ../state/library
+import ../state/review
+import ./contract_check { ContractCheck }
+import ./contract_draft { ContractDraft }
+import ./picks_field { PicksField }
+import ./scope_draft { ScopeDraft }
+
+pub view ContractForm(start: ContractDraft) {
+  var draft = start
+  live contract = @draft.contract(library.work)
+
+  fn submit() {
+    finished = copy @contract else return
+    library.change_work(work => work.put_contract(finished))
+    focus.show_contract(finished.number)
+    dialogs.close()
+  }
+
+  <form class="contract-form" on.submit={submit()}>
+    <h2>
+      if @draft.number is some(number) { "Edit contract #{number}" } else { "New contract" }
+    </h2>
+    <div class="halves">
+      <div class="fields">
+        <Parties draft={edit @draft}/>
+        <ScopeFields scope={edit @draft.scope}/>
+        <label>
+          <input type="checkbox" role="switch" checked={edit @draft.terms.is_exclusive}/>"Exclusive"
+        </label>
+        <label>
+          <input type="checkbox" role="switch" checked={edit @draft.terms.can_pass_on}/>
+          "The buyer may pass these rights on"
+        </label>
+      </div>
+      <div class="aid">
+        <MapField draft={edit @draft}/>
+        <div class="check" role="status">
+          if @contract is some(finished) {
+            <ContractCheck contract={finished}/>
+          } else {
+            <p class="alert">{@draft.advice(library.work)}</p>
+          }
+        </div>
+      </div>
+    </div>
+    <footer>
+      if @contract is none {
+        <small class="narrow-only">{@draft.advice(library.work)}</small>
+      }
+      <button type="button" on.click={dialogs.close()}>"Cancel"</button>
+      <button class="primary" disabled={@contract is none}>"Save contract"</button>
+    </footer>
+  </form>
+}
+
+view Parties(edit draft: ContractDraft) {
+  <div class="pair">
+    <label>"Seller" <PartySelect chosen={@draft.seller} on.choose={@draft.seller = value}/></label>
+    <label>
+      "Buyer"
+      <select value={edit @draft.buyer}>
+        <option value="">"Choose…"</option>
+        for party in library.work.parties { <option value={party.id}>{party.name}</option> }
+      </select>
+    </label>
+  </div>
+}
+
+view ScopeFields(edit scope: ScopeDraft) {
+  <PicksField
+    id="territories"
+    axis={:territory}
+    picks={@scope.territories}
+    on.change={@scope.territories = value}
+  />
+  <PicksField
+    id="languages"
+    axis={:language}
+    picks={@scope.languages}
+    on.change={@scope.languages = value}
+  />
+  <PicksField
+    id="formats"
+    axis={:format}
+    picks={@scope.formats}
+    on.change={@scope.formats = value}
+  />
+  <div class="pair">
+    <label>"First day" <input type="date" value={edit @scope.first}/></label>
+    <label>
+      "Last day, if any" <input type="date" value={edit @scope.last}/>
+    </label>
+  </div>
+}
+
+view MapField(edit draft: ContractDraft) {
+  live sellable = review.survey.held(@draft.seller, to_sell).territories()
+
+  picked = @draft.scope.territories
+  shades = List.filled_by(territories.all.size, index => {
+    if picked.has(index) { return Shade { tone: :full, meaning: "In this contract" } }
+    if @sellable.has(index) {
+      return Shade { tone: :part, meaning: "The seller can pass some on" }
+    }
+
+    Shade { tone: :blank, meaning: "Not the seller's" }
+  })
+
+  <TerritoryMap
+    shades={shades}
+    chosen={picked}
+    on.pick={@draft.scope.territories = @draft.scope.territories.toggled(value)}
+  />
+  <MapKey shades={shades}/>
+}

@@ -1,0 +1,102 @@
+import test_tabs { BrowserTab, css, open_tab }
+import ../steps { listed, pick }
+
+with test_tabs
+
+fn warnings(tab: BrowserTab) -> List<Text> { tab.texts(css(".check h3, .check li, .check .alert")) }
+
+fn fill_in(tab: BrowserTab, territory: Str, language: Str, format: Str) {
+  pick(tab, "territories", territory)
+  pick(tab, "languages", language)
+  pick(tab, "formats", format)
+}
+
+test "a wire that's dragged to a buyer becomes a contract, once it's filled in" {
+  tab = open_tab("/")
+  tab.drag("New contract from Meridian Media", "Tagblatt")
+  expect warnings(tab) == ["Choose at least one territory."] and tab.is_disabled("Save contract")
+  fill_in(tab, "Nordics", "German", "App")
+  tab.click(css("dialog .tile", text: "IS"))
+  tab.click("The buyer may pass these rights on")
+  expect warnings(tab) == ["The seller can grant all of this, and it clashes with nothing."]
+  tab.click("Save contract")
+  expect tab.is_visible("Contract #11")
+    and tab.texts(css("aside h2")) == ["Meridian Media → Tagblatt"]
+  expect listed(tab) == [
+    "Non-exclusive, may pass on",
+    "Nordics except Iceland German · App 1 Mar 2027 – 29 Feb 2028 (366 days)",
+  ]
+}
+
+test "a wire that's dropped on nothing or on its own card, or is escaped, opens no form" {
+  tab = open_tab("/")
+  tab.drag("New contract from Fernweh", "Contract 1")
+  tab.drag("New contract from Fernweh", "Fernweh")
+  tab.hover("New contract from Fernweh")
+  tab.pointer_down()
+  tab.point_at("Boussole", 30.0, 20.0)
+  expect tab.texts(css(".target strong")) == ["Boussole"]
+  tab.press("escape")
+  tab.pointer_up()
+  expect tab.count(css("dialog")) == 0 and tab.count(css(".loose")) == 0
+}
+
+test "a clash and an overreach are shown before the contract is saved" {
+  tab = open_tab("/")
+  tab.click("New contract from Meridian Media")
+  expect warnings(tab) == ["Choose a buyer."]
+  tab.type("Buyer", "Meridian Media")
+  expect warnings(tab) == ["The buyer has to be someone other than the seller."]
+  tab.type("Buyer", "Harbor Review")
+  fill_in(tab, "Canada", "English", "Web")
+  tab.type("Last day, if any", "")
+  expect warnings(tab) == [
+    "Sold twice",
+    "Canada English · Web 1 Mar 2027 – 31 Dec 2028 (672 days)",
+    "Never acquired",
+    "Canada English · Web From 1 Jan 2030",
+  ]
+  tab.click("Cancel")
+  expect tab.count(css(".label")) == 10 and tab.is_disabled("Undo")
+}
+
+test "moving a contract's first day settles its clash" {
+  tab = open_tab("/")
+  tab.click("Contract 4")
+  tab.click("Edit")
+  tab.type("First day", "2029-01-01")
+  expect warnings(tab) == ["The last day can't be before the first."]
+  tab.type("First day", "2028-01-01")
+  tab.click("Save contract")
+  expect tab.count(css(".label")) == 10 and tab.count(css(".label[data-trouble=clash]")) == 0
+}
+
+test "an edit warns of what it would break further down" {
+  tab = open_tab("/")
+  tab.click("Contract 2")
+  tab.click("Edit")
+  tab.click("All other formats")
+  expect warnings(tab)
+    == ["Never acquired", "Japan Japanese · Print, Web 1 Jan 2027 – 31 Dec 2028 (731 days)"]
+}
+
+test "a last day that's half typed isn't saved as no end" {
+  tab = open_tab("/")
+  tab.click("Contract 3")
+  tab.click("Edit")
+  tab.press_in("Last day, if any", "backspace")
+  tab.click("Save contract")
+  expect tab.texts(css(".label[aria-pressed=true]"))[0].ends_with("Jan 2027 – Dec 2027")
+}
+
+test "two tabs that each write a contract keep both" {
+  (first, second) = (open_tab("/"), open_tab("/"))
+  for tab in [first, second] {
+    tab.drag("New contract from Ingrid Solheim", "Tagblatt")
+    fill_in(tab, "Brazil", "German", "Book")
+  }
+
+  first.click("Save contract")
+  second.click("Save contract")
+  expect first.count(css(".label")) == 12
+}

@@ -4,10 +4,10 @@ import widgets/shortcuts
 import widgets/toasts
 import widgets/tooltips
 import ./commands
-import ./diagram/diagram { Diagram }
 import ./forms/open_form { OpenForm }
 import ./panels/inspector { Inspector }
 import ./top_bar { TopBar }
+import ./workspace { Workspace }
 
 const narrow = "(width < 760px)"
 
@@ -42,7 +42,7 @@ view Page() {
         key={@is_narrow}
       >
         view pane(index) {
-          if index == 0 { <Diagram/> } else { <Inspector/> }
+          if index == 0 { <Workspace/> } else { <Inspector/> }
         }
       </Panes>
     </main>

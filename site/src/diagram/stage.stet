@@ -4,6 +4,7 @@ import ../rules/contract { PartyId }
 import ../rules/work { Party }
 import ../state/dialogs
 import ../state/library
+import ./arrange
 import ./camera
 import ./geometry { Curve, Point }
 
@@ -50,6 +51,11 @@ task fit_each_work {
 }
 
 pub fn fit() { @chosen_placement = none }
+
+pub fn tidy() {
+  library.change_work(work => for party in arrange.tidied(work) { work.put_party(party) })
+  fit()
+}
 
 pub fn resize(width: F64, height: F64) { @frame = (width, height) }
 

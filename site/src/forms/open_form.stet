@@ -5,6 +5,7 @@ import ../state/dialogs
 import ../state/library
 import ./contract_form { ContractForm }
 import ./ending_form { EndingForm }
+import ./party_form { PartyForm }
 
 pub view OpenForm() {
   form = dialogs.form else return
@@ -12,6 +13,9 @@ pub view OpenForm() {
   match form {
     :contract(draft) => <AlertDialog class="wide" aria-label="Contract" on.close={dialogs.close()}>
       <ContractForm start={draft} key={draft.number}/>
+    </AlertDialog>
+    :party(id) => <AlertDialog aria-label="Party" on.close={dialogs.close()}>
+      <PartyForm existing={library.work.parties.first_where(it => it.id == id)} key={id}/>
     </AlertDialog>
     :ending(number) => if library.work.contract(number) is some(contract) {
       <AlertDialog aria-label="End a contract" on.close={dialogs.close()}>

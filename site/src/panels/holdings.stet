@@ -1,4 +1,5 @@
 // What one party actually holds.
+import icons { Icon }
 import ../parts/party_select { PartySelect }
 import ../parts/rights_list { RightsList }
 import ../parts/territory_map { FilterMap, Shade, Tone }
@@ -8,7 +9,10 @@ import ../rules/holdings { Holding, Standing }
 import ../rules/picks { Index }
 import ../rules/rights { Rights }
 import ../rules/territories
+import ../rules/work { Party }
+import ../state/dialogs
 import ../state/focus
+import ../state/library
 import ../state/review
 
 // A territory that has several standings takes the first of these.
@@ -24,6 +28,24 @@ table tone_of(standing: Standing) -> Tone {
 pub view Holdings() {
   <div class="row chooser">
     <PartySelect aria-label="Party" chosen={focus.party.id} on.choose={focus.show_party(value)}/>
+    <button
+      class="ghost icon"
+      aria-label="Edit party"
+      data-tip="Edit party"
+      on.click={dialogs.open(:party(focus.party.id))}
+    >
+      <Icon name={icons.pencil}/>
+    </button>
+    if focus.party.id != library.work.owner {
+      <button
+        class="ghost icon"
+        aria-label="Remove party"
+        data-tip="Remove party"
+        on.click={remove(copy focus.party)}
+      >
+        <Icon name={icons.trash_2}/>
+      </button>
+    }
   </div>
   <Held key={focus.party.id}/>
 }
@@ -48,6 +70,16 @@ view Held() {
       "No rights reach {focus.party.name}{if @only is none { "" } else { " there" }}."
     </p>
   }
+}
+
+fn remove(party: Party) {
+  count = library.work.contracts.count(it => it.seller == party.id or it.buyer == party.id)
+  library.change_work(work => work.remove_party(party.id))
+  with_it = if count == 0 { "" } else { " and its {count.with_noun("contract", "contracts")}" }
+  library.offer_undo("Removed {party.name}{with_it}.")
+
+  // Otherwise a second click would remove whichever party is shown next.
+  focus.show_panel(:problems)
 }
 
 fn heading(holding: Holding) -> Text {

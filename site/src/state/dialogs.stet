@@ -3,7 +3,8 @@ import ../forms/contract_draft { ContractDraft }
 import ../rules/contract { PartyId }
 import ./library
 
-pub type Form = contract(ContractDraft) | ending(number: Int)
+// A form with no id adds something new.
+pub type Form = contract(ContractDraft) | ending(number: Int) | party(PartyId?)
 
 pub var form: Form? = none
 

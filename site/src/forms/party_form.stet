@@ -1,0 +1,65 @@
+// Adds a party, or edits one.
+import unicode
+import ../diagram/arrange
+import ../diagram/geometry
+import ../diagram/stage
+import ../rules/work { Party, Role }
+import ../state/dialogs
+import ../state/library
+
+pub view PartyForm(existing: Party?) {
+  var name = existing?.name else ""
+  var role = existing?.role else Role.title
+  var becomes_owner = false
+  live id = existing?.id else library.work.next_party_id()
+  live is_taken = library.work.is_name_taken(@name, @id)
+  live can_save = not unicode.trim(@name).is_empty() and not @is_taken
+
+  fn submit() {
+    if not @can_save { return }
+    place = if existing is some(before) {
+      geometry.middle(before)
+    } else {
+      arrange.free_place(library.work)
+    }
+
+    party =
+      geometry.placed(Party { id: @id, name: unicode.trim(@name), role: @role, x: 0, y: 0 }, place)
+    library.change_work(work => {
+      work.put_party(party)
+      if @becomes_owner { work.set_owner(party.id) }
+    })
+
+    if existing is none { stage.fit() }
+    dialogs.close()
+  }
+
+  <form on.submit={submit()}>
+    <h2>
+      if existing is none { "New party" } else { "Edit party" }
+    </h2>
+    <label>
+      "Name" <input autofocus maxlength="80" aria-invalid={@is_taken} value={edit @name}/>
+    </label>
+    if @is_taken {
+      <p class="danger" role="alert">"Another party has that name."</p>
+    }
+    <label>"Role" <RoleSelect role={edit @role}/></label>
+    if @id != library.work.owner {
+      <label>
+        <input type="checkbox" checked={edit @becomes_owner}/>
+        "Owns the work, in place of {library.work.name_of(library.work.owner)}"
+      </label>
+    }
+    <footer>
+      <button type="button" on.click={dialogs.close()}>"Cancel"</button>
+      <button class="primary" disabled={not @can_save}>"Save party"</button>
+    </footer>
+  </form>
+}
+
+pub view RoleSelect(edit role: Role) {
+  <select value={edit @role}>
+    for choice in Role.all { <option value={choice.name}>{choice.label}</option> }
+  </select>
+}

@@ -42,3 +42,16 @@
 
 dialog.wide { width: 920px; max-width: calc(100vw - 1.5rem); }
 .floating-panel[role="listbox"] { max-height: min(19rem, var(--available-height)); }
+
+/* A view that takes the diagram's place, and scrolls. */
+.sheet {
+  display: grid;
+  grid-auto-rows: max-content;
+  grid-template-columns: minmax(0, 1fr);
+  gap: 16px;
+  height: 100%;
+  padding: 16px 20px 24px;
+  overflow-y: auto;
+}
+
+.sheet table { font-size: 13px; }

@@ -1,0 +1,112 @@
+// What a party could still sell, without overreaching or clashing with anything.
+import browser
+import icons { Icon }
+import time { Date }
+import extra/data_table { column }
+import ../forms/contract_draft { ContractDraft }
+import ../forms/scope_draft { ScopeDraft }
+import ../parts/party_select { PartySelect }
+import ../parts/territory_map { FilterMap }
+import ../rules/block { Block }
+import ../rules/catalog { Axis, everything }
+import ../rules/contract { PartyId, Terms }
+import ../rules/picks { Index }
+import ../state/dialogs
+import ../state/library
+import ../state/review
+import ./offers { Offer, Stock }
+
+const columns = [
+  column("territories", "Territories", cell_class: "wrap"),
+  column("languages", "Languages", cell_class: "wrap"),
+  column("formats", "Formats", cell_class: "wrap"),
+  column("days", "Days", sortable: false),
+  column("basis", "Can be sold as"),
+  data_table.actions_column("Sell", width: 64),
+]
+
+pub view LeftToSell() {
+  var chosen_seller: PartyId? = none
+  var from: Date? = library.today
+  var territory: Index? = none
+  var language: Index? = none
+  var format: Index? = none
+
+  live seller: PartyId = seller_or_default(@chosen_seller)
+  live among = Block {
+    ..everything,
+    languages: Axis.language.narrowed_to(@language),
+    formats: Axis.format.narrowed_to(@format),
+    first: (@from else library.today).day_number(),
+  }
+
+  live stock = Stock.of(review.survey, @seller, @among)
+  live listed =
+    @stock.offers(Block { ..@among, territories: Axis.territory.narrowed_to(@territory) })
+
+  <div class="sheet">
+    <div class="overview">
+      <div class="controls">
+        <label class="whole">
+          "Seller" <PartySelect chosen={@seller} on.choose={@chosen_seller = value}/>
+        </label>
+        <label>"Language" <EntrySelect axis={:language} only={edit @language}/></label>
+        <label>"Format" <EntrySelect axis={:format} only={edit @format}/></label>
+        <label>"From" <input type="date" value={edit @from}/></label>
+        <button disabled={@listed.is_empty()} on.click={download(@listed)}>
+          <Icon name={icons.download}/>"Download CSV"
+        </button>
+        <p class="whole muted">
+          "Anything listed here can be sold to a new buyer without overreaching or clashing."
+        </p>
+      </div>
+      <div class="stack"><FilterMap shades={@stock.shades()} only={edit @territory}/></div>
+    </div>
+    <OfferTable seller={@seller} listed={@listed}/>
+  </div>
+}
+
+view EntrySelect(axis: Axis, edit only: Index?) {
+  <select value={edit @only}>
+    <option value="">"Any"</option>
+    for index, entry in axis.entries() key index { <option value={index}>{entry.name}</option> }
+  </select>
+}
+
+view OfferTable(seller: PartyId, listed: List<Offer>) {
+  live table = data_table.table(offers.rows(listed), row => "{row.position}", columns)
+
+  <data_table.Table
+    table={@table}
+    label="Left to sell"
+    class="in-pane"
+    empty="{library.work.name_of(seller)} has nothing here to sell."
+  >
+    view cell(row, field) {
+      match field {
+        "actions" => <button class="small" on.click={sell(seller, listed[row.position])}>
+          "Sell"
+        </button>
+        else => "{@table.cell_text(row, field)}"
+      }
+    }
+  </data_table.Table>
+  if @table.page_count > 1 { <data_table.Footer table={@table}/> }
+}
+
+// It's usually the media group that does the selling.
+fn seller_or_default(chosen: PartyId?) -> PartyId {
+  parties = library.work.parties
+  parties.first_where(it => it.id == chosen)?.id
+    else parties.first_where(it => it.role is :group)?.id
+    else library.work.owner
+}
+
+fn sell(seller: PartyId, offer: Offer) {
+  terms = Terms { is_exclusive: offer.is_exclusive }
+  dialogs.open(:contract(ContractDraft { seller, scope: ScopeDraft.of(offer.block), terms }))
+}
+
+fn download(listed: [Offer]) {
+  Files.download(File([offers.to_csv(offers.rows(listed))], "left-to-sell.csv"))
+}

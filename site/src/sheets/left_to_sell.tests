@@ -1,0 +1,59 @@
+import test_tabs { BrowserTab, css, open_tab }
+
+with test_tabs
+
+fn selling() -> BrowserTab {
+  tab = open_tab("/")
+  tab.click("Left to sell")
+  tab
+}
+
+fn rows(tab: BrowserTab) -> List<Text> { tab.texts(css("tbody tr")) }
+
+test "what's left is what the seller holds, less its exclusives" {
+  tab = selling()
+  tab.type("Language", "German")
+  tab.type("Format", "Print")
+  tab.click("Austria")
+  expect rows(tab) == ["Austria German Print 1 Apr 2028 – 31 Dec 2029 Exclusive or not Sell"]
+  expect tab.texts(css(".tile.part")) == ["DE", "AT", "CH"] and tab.count(css(".tile.full")) == 22
+  tab.type("From", "2029-06-01")
+  expect rows(tab) == ["Austria German Print 1 Jun 2029 – 31 Dec 2029 Exclusive or not Sell"]
+  expect tab.count(css(".tile.full")) == 25
+}
+
+test "an ordinary licence leaves only ordinary ones to sell while it runs" {
+  tab = selling()
+  tab.type("Seller", "Ingrid Solheim")
+  tab.type("Language", "Japanese")
+  tab.type("Format", "Web")
+  tab.click("Japan")
+  expect rows(tab) == [
+    "Japan Japanese Web From 1 Jan 2029 Exclusive or not Sell",
+    "Japan Japanese Web 1 Mar 2027 – 31 Dec 2028 Non-exclusive only Sell",
+  ]
+  tab.click("Download CSV")
+  expect tab.downloads()[0].text().replace("\"", "").lines()[1..] == [
+    "Japan,Japanese,Web,From 1 Jan 2029,Exclusive or not",
+    "Japan,Japanese,Web,1 Mar 2027 – 31 Dec 2028,Non-exclusive only",
+  ]
+}
+
+test "selling a row raises no problem, and takes it off the list" {
+  tab = selling()
+  tab.type("Language", "Polish")
+  tab.click("Poland")
+  tab.click("Sell")
+  tab.type("Buyer", "Tagblatt")
+  tab.click("Save contract")
+  expect tab.is_visible("Meridian Media has nothing here to sell.")
+  expect tab.texts(css(".sheet .tile.spent")) == ["PL"]
+  tab.click("Back")
+  expect tab.count(css(".problem")) == 4
+}
+
+test "a party that may not pass rights on has nothing to sell" {
+  tab = selling()
+  tab.type("Seller", "Fernweh")
+  expect tab.is_visible("Fernweh has nothing here to sell.") and tab.is_disabled("Download CSV")
+}

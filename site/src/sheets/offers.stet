@@ -1,0 +1,86 @@
+// What's left to sell, as the rows of a table and the shades of a map.
+import csv
+import fields { Fields }
+import ../parts/territory_map { Shade }
+import ../rules/block { Block }
+import ../rules/contract { PartyId, to_sell }
+import ../rules/market
+import ../rules/rights { Rights }
+import ../rules/survey { Survey }
+import ../rules/territories
+import ../rules/wording
+
+// `open` can be sold in some way, and the part of it that's `exclusive` can be sold to one buyer
+// alone.
+pub data Stock { held: Rights, open: Rights, exclusive: Rights }
+
+pub data Offer { block: Block, is_exclusive: Bool }
+
+// `position` is the offer's place in its list.
+pub data OfferRow {
+  position: Int,
+  territories: Text,
+  languages: Text,
+  formats: Text,
+  days: Text,
+  basis: Text,
+}
+
+pub OfferRow is Fields
+
+pub fn Stock.of(survey: Survey, seller: PartyId, among: Block) -> Stock {
+  Stock {
+    held: survey.held(seller, to_sell).shared_with(Rights.of(among)),
+    open: market.for_sale(survey, seller, Rights.of(among), false),
+    exclusive: market.for_sale(survey, seller, Rights.of(among), true),
+  }
+}
+
+// No right is in two offers.
+pub fn Stock.offers(self, among: Block) -> List<Offer> {
+  exclusive = @exclusive.shared_with(Rights.of(among))
+  ordinary = @open.shared_with(Rights.of(among)).without(exclusive)
+  exclusive.in_reading_order().map(block => Offer { block, is_exclusive: true })
+    + ordinary.in_reading_order().map(block => Offer { block, is_exclusive: false })
+}
+
+pub fn Stock.shades(self) -> List<Shade> {
+  (held, open) = (@held.territories(), @open.territories())
+  taken = @held.without(@open).territories()
+  List.filled_by(
+    territories.all.size,
+    index => shade(held.has(index), open.has(index), taken.has(index)),
+  )
+}
+
+table shade(is_held: Bool, has_open: Bool, has_taken: Bool) -> Shade {
+  false | _     | _     => Shade { tone: :blank, meaning: "Nothing to pass on" }
+  true  | false | _     => Shade { tone: :spent, meaning: "Sold out" }
+  true  | true  | true  => Shade { tone: :part, meaning: "Some left" }
+  true  | true  | false => Shade { tone: :full, meaning: "All that it holds is left" }
+}
+
+pub fn rows(offers: [Offer]) -> List<OfferRow> {
+  List.filled_by(offers.size, position => {
+    block = offers[position].block
+    OfferRow {
+      position,
+      territories: wording.name(:territory, block.territories),
+      languages: wording.name(:language, block.languages),
+      formats: wording.name(:format, block.formats),
+      days: wording.days(block),
+      basis: if offers[position].is_exclusive { "Exclusive or not" } else { "Non-exclusive only" },
+    }
+  })
+}
+
+pub fn to_csv(listed: [OfferRow]) -> Text {
+  var writer = csv.Writer.for_people(',')
+  writer.write_row(["Territories", "Languages", "Formats", "Days", "Can be sold as"])
+  for row in listed {
+    writer.write_row([row.territories, row.languages, row.formats, row.days, row.basis])
+  }
+
+  // Excel needs this mark to read the file as UTF-8.
+  "\u{feff}{writer.take_text()}"
+}

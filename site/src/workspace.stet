@@ -3,12 +3,14 @@ import icons { Icon }
 import widgets/tabs
 import ./diagram/diagram { Diagram }
 import ./diagram/stage
+import ./sheets/contract_list { ContractList }
 import ./sheets/left_to_sell { LeftToSell }
 import ./state/dialogs
 import ./state/library
 
 table Sheet    | label: Str {
   diagram      | "Diagram"
+  contracts    | "Timeline"
   left_to_sell | "Left to sell"
 }
 
@@ -32,6 +34,7 @@ pub view Workspace() {
     <tabs.Panel id="sheets" class="shown">
       match @sheet {
         :diagram => <Diagram/>
+        :contracts => <ContractList key={library.work.id}/>
         :left_to_sell => <LeftToSell key={library.work.id}/>
       }
     </tabs.Panel>

@@ -26,7 +26,7 @@ pub view RightsList(rights: Rights) {
 
 view Scope(block: Block) {
   <strong>{wording.name(:territory, block.territories)}</strong>
-  <span>"{wording.name(:language, block.languages)} · {wording.name(:format, block.formats)}"</span>
+  <span>{wording.uses(block)}</span>
   <span>
     {wording.days(block)}
     if wording.day_count(block) is some(count) { <small>" ({count})"</small> }

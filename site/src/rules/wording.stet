@@ -40,6 +40,10 @@ pub fn name(axis: Axis, picks: Picks) -> Text {
   best
 }
 
+pub fn uses(block: Block) -> Text {
+  "{name(:language, block.languages)} · {name(:format, block.formats)}"
+}
+
 // A few words for a label that has little room.
 pub fn brief(axis: Axis, picks: Picks) -> Text {
   full = name(axis, picks)

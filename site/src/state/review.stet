@@ -2,6 +2,7 @@
 import ../rules/clash
 import ../rules/contract { Contract }
 import ../rules/overreach
+import ../rules/rights { Rights }
 import ../rules/survey { Survey }
 import ./library
 
@@ -20,4 +21,10 @@ pub fn trouble_with(contract: Contract) -> Trouble? {
   if @clashes.any(it => it.involves(contract)) { return :clash }
   if @overreaches.any(it => it.contract == contract) { return :overreach }
   none
+}
+
+// The rights of a contract that are in trouble. Clashes come last, so that they're drawn on top.
+pub fn marks_on(contract: Contract) -> List<(Trouble, Rights)> {
+  @overreaches.filter(it => it.contract == contract).map(it => (Trouble.overreach, it.rights))
+    + @clashes.filter(it => it.involves(contract)).map(it => (Trouble.clash, it.rights))
 }

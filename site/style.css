@@ -8,7 +8,8 @@
   --canvas: light-dark(#faf8f3, #171614);
 }
 
-.app { display: grid; grid-template: auto minmax(0, 1fr) / minmax(0, 1fr); height: 100dvh; }
+.app { display: flex; flex-direction: column; height: 100dvh; }
+.app > main { flex: 1; min-height: 0; }
 
 /* A trouble, a verdict and a role each have the same colors wherever they're shown. */
 [data-trouble="clash"] {

@@ -1,7 +1,7 @@
 header {
   display: flex;
   align-items: center;
-  gap: 8px;
+  gap: 6px;
   padding: 8px 12px 8px 16px;
   border-bottom: 1px solid var(--border);
 }
@@ -23,4 +23,11 @@ select {
   max-width: 22rem;
   font-weight: 600;
   text-overflow: ellipsis;
+}
+
+header > :global(button) { flex: none; }
+.alert { margin: 0; border-radius: 0; }
+
+@media (width < 760px) {
+  header { gap: 0; padding-inline: 12px 4px; }
 }

@@ -1,5 +1,9 @@
-// The bar along the top, which chooses the work.
+// The bar along the top, for what concerns a whole work or all of them.
 import icons { Icon }
+import uploads { FileButton }
+import widgets/menus { Menu, MenuItem }
+import ./state/dialogs
+import ./state/files
 import ./state/library
 
 pub view TopBar() {
@@ -9,23 +13,42 @@ pub view TopBar() {
       for work in library.works { <option value={work.id}>{work.title}</option> }
     </select>
     <span class="badge wide-only">{library.work.kind.label}</span>
-    <button
-      class="ghost icon end"
-      aria-label="Undo"
-      data-tip="Undo"
-      disabled={not library.can_undo}
-      on.click={library.undo_change()}
-    >
+    <WorkMenu/>
+    <Tool class="end" label="Undo" disabled={not library.can_undo} on.click={library.undo_change()}>
       <Icon name={icons.undo_2}/>
-    </button>
-    <button
-      class="ghost icon"
-      aria-label="Redo"
-      data-tip="Redo"
-      disabled={not library.can_redo}
-      on.click={library.redo_change()}
-    >
+    </Tool>
+    <Tool label="Redo" disabled={not library.can_redo} on.click={library.redo_change()}>
       <Icon name={icons.redo_2}/>
-    </button>
+    </Tool>
+    <FileButton
+      class="ghost icon"
+      aria-label="Add works from a file"
+      data-tip="Add works from a file"
+      accept=".json,application/json"
+      on.files={for file in value { files.import_works(file) }}
+    >
+      <Icon name={icons.folder_open}/>
+    </FileButton>
   </header>
+  if library.is_unreadable {
+    <p class="alert warning" role="alert">
+      "What this browser had saved can't be read, so these are the samples."
+    </p>
+  }
+}
+
+view WorkMenu() {
+  <Menu class="ghost icon" aria-label="Works">
+    view label() { <Icon name={icons.ellipsis}/> }
+    <MenuItem on.click={dialogs.open(:new_work)}>"New work…"</MenuItem>
+    <MenuItem on.click={dialogs.open(:rename_work)}>"Rename this work…"</MenuItem>
+    <MenuItem disabled={library.works.size == 1} on.click={library.delete_work()}>
+      "Delete this work"
+    </MenuItem>
+    <MenuItem on.click={files.download()}>"Download all works"</MenuItem>
+  </Menu>
+}
+
+view Tool(label: Str, children: view(), ...button) {
+  <button class="ghost icon" aria-label={label} data-tip={label} ...>children()</button>
 }

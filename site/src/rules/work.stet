@@ -66,8 +66,6 @@ pub fn Work.next_party_id(self) -> PartyId { next_after(@parties.map(party => pa
 
 pub fn Work.next_number(self) -> Int { next_after(@contracts.map(contract => contract.number)) }
 
-pub fn Library.next_id(self) -> Int { next_after(@works.map(work => work.id)) }
-
 // Two parties with one name couldn't be told apart in any list.
 pub fn Work.is_name_taken(self, name: Str, by_other_than: PartyId) -> Bool {
   key = unicode.name_key(name)
@@ -121,6 +119,22 @@ pub fn Work.remove_contract(edit self, number: Int) {
 pub fn Work.end_contract(edit self, number: Int, day: DayNumber) {
   at = @contracts.find_where(contract => contract.number == number) else return
   @contracts = ending.end(@contracts, at, day)
+}
+
+// Returns the id that the work is given, or none if the very same one is here already. Nothing is
+// ever replaced, so a different work with the same title gets a number after it.
+pub fn Library.add(edit self, take work: Work) -> Int? {
+  if @works.any(other => other == Work { ..work, id: other.id }) { return none }
+  title = copy work.title
+  var count = 1
+  while @works.any(other => other.title == work.title) {
+    count += 1
+    work.title = "{title} ({count})"
+  }
+
+  id = next_after(@works.map(other => other.id))
+  @works.push(Work { ..work, id })
+  id
 }
 
 // Reads a file or what the browser has saved. A file that was edited by hand may repeat an id.

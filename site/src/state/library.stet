@@ -16,7 +16,7 @@ live saved = storage.slot(
   on.outside_change: forget_history(),
 )
 
-var open_id = 1
+var open_id = Storage.get(:local, "last-opened")?.to_int() else 1
 
 // Undo also goes back to the work that was changed, so that its effect can be seen.
 var history = undo.History<(Library, Int)>.new(max_steps: 200)
@@ -36,7 +36,31 @@ task keep_the_date {
   }
 }
 
-pub fn open(id: Int) { @open_id = id }
+pub fn open(id: Int) {
+  @open_id = id
+  _ = Storage.set(:local, "last-opened", "{id}")
+}
+
+// Opens the first of them that's new, and returns how many were.
+pub fn add_works(more: [Work]) -> Int {
+  var library = copy @saved.value, ids = List<Int>()
+  for one in more {
+    if library.add(one) is some(id) { ids.push(id) }
+  }
+
+  save(library)
+  if ids.first() is some(id) { open(id) }
+  ids.size
+}
+
+// There's always one work left.
+pub fn delete_work() {
+  (title, others) = (copy @work.title, @works.filter(it => it.id != @work.id))
+  if others.is_empty() { return }
+  save(Library { works: others })
+  open(others[0].id)
+  offer_undo("Deleted “{title}”.")
+}
 
 pub fn change_work(make_change: fn(edit Work)) {
   var library = copy @saved.value
@@ -79,7 +103,7 @@ fn save(library: Library) {
 
 fn restore(state: (Library, Int)) {
   @saved.set(state.0)
-  @open_id = state.1
+  open(state.1)
   offer_undo.stop()
 }
 

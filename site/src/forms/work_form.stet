@@ -1,0 +1,85 @@
+// Starts a work, or renames the open one.
+import unicode
+import ../diagram/arrange
+import ../diagram/geometry
+import ../rules/work { Kind, Party, Role, Work }
+import ../state/dialogs
+import ../state/library
+import ./party_form { RoleSelect }
+
+pub view NewWorkForm() {
+  var title = ""
+  var kind = Kind.article
+  var owner_name = ""
+  var owner_role = Role.creator
+  var brings_ours = true
+  live ours = library.work.parties.filter(party => party.role is :group | :title)
+  live can_save = not unicode.trim(@title).is_empty() and not unicode.trim(@owner_name).is_empty()
+
+  fn submit() {
+    if not @can_save { return }
+    owner = Party { id: 1, name: unicode.trim(@owner_name), role: @owner_role, x: 0, y: 0 }
+    var work = Work(0, unicode.trim(@title), @kind, owner)
+    if @brings_ours { bring(edit work, @ours) }
+    _ = library.add_works([work])
+    dialogs.close()
+  }
+
+  <form on.submit={submit()}>
+    <h2>"New work"</h2>
+    <TitleFields title={edit @title} kind={edit @kind}/>
+    <label>"Who owns it" <input maxlength="80" value={edit @owner_name}/></label>
+    <label>"The owner's role" <RoleSelect role={edit @owner_role}/></label>
+    if not @ours.is_empty() {
+      <label>
+        <input type="checkbox" checked={edit @brings_ours}/>
+        "Also start with {@ours.map(party => party.name).join(", ")}"
+      </label>
+    }
+    <Footer label="Create work" can_save={@can_save}/>
+  </form>
+}
+
+pub view RenameForm() {
+  var title = library.work.title
+  var kind = library.work.kind
+  live can_save = not unicode.trim(@title).is_empty()
+
+  fn submit() {
+    if not @can_save { return }
+    library.change_work(work => (work.title, work.kind) = (unicode.trim(@title), @kind))
+    dialogs.close()
+  }
+
+  <form on.submit={submit()}>
+    <h2>"Rename this work"</h2>
+    <TitleFields title={edit @title} kind={edit @kind}/>
+    <Footer label="Save work" can_save={@can_save}/>
+  </form>
+}
+
+view TitleFields(edit title: Text, edit kind: Kind) {
+  <label>"Title" <input autofocus maxlength="120" value={edit @title}/></label>
+  <label>
+    "Kind"
+    <select value={edit @kind}>
+      for choice in Kind.all { <option value={choice.name}>{choice.label}</option> }
+    </select>
+  </label>
+}
+
+view Footer(label: Str, can_save: Bool) {
+  <footer>
+    <button type="button" on.click={dialogs.close()}>"Cancel"</button>
+    <button class="primary" disabled={not can_save}>{label}</button>
+  </footer>
+}
+
+// One of them may be the new work's owner, and isn't added twice.
+fn bring(edit work: Work, parties: [Party]) {
+  for party in parties {
+    id = work.next_party_id()
+    if work.is_name_taken(party.name, id) { continue }
+    work.put_party(geometry.placed(Party { ..party, id }, arrange.free_place(work)))
+  }
+}

@@ -1,0 +1,77 @@
+import test_tabs { BrowserTab, css, open_blank_tab, open_tab }
+
+with test_tabs
+
+fn choose(tab: BrowserTab, item: Str) {
+  tab.click("Works")
+  tab.click(item)
+}
+
+fn titles(tab: BrowserTab) -> List<Text> { tab.texts(css("select[aria-label=Work] option")) }
+
+fn import_file(tab: BrowserTab, contents: [u8]) {
+  tab.add_file("works.json", "application/json", contents)
+  tab.type(css("input[type=file]"), "works.json")
+}
+
+test "a new work starts with its owner and our titles, and is still open after a reload" {
+  tab = open_tab("/")
+  choose(tab, "New work…")
+  tab.type("Title", "Salt")
+  expect tab.is_disabled("Create work")
+  tab.type("Who owns it", "boussole")
+  tab.click("Create work")
+  tab.reload()
+  expect tab.texts(css(".party strong")) == ["boussole", "Meridian Media", "Fernweh", "Longitude"]
+  expect tab.is_visible("No contracts yet")
+}
+
+test "a work can be renamed or deleted, but the last one stays" {
+  tab = open_tab("/")
+  choose(tab, "Delete this work")
+  choose(tab, "Rename this work…")
+  tab.type("Title", "Centuries")
+  tab.click("Save work")
+  expect titles(tab) == ["Centuries"]
+  tab.click("Works")
+  expect tab.is_disabled("Delete this work")
+  tab.press("escape")
+  tab.click("Undo")
+  tab.click("Undo")
+  expect titles(tab).size == 2 and tab.count(css(".party")) == 10
+}
+
+test "a downloaded file brings a changed work into another browser, and replaces nothing" {
+  tab = open_tab("/")
+  tab.click("Contract 4")
+  tab.click("Delete")
+  choose(tab, "Download all works")
+  other = open_tab("/", browser: "laptop")
+  import_file(other, tab.downloads()[0].body)
+  expect other.is_visible("Added 1 work from works.json.") and other.count(css(".label")) == 9
+  expect titles(other)
+    == ["The Last Ice Road", "A City That Plans in Centuries", "The Last Ice Road (2)"]
+}
+
+test "a file of something else is refused" {
+  tab = open_tab("/")
+  import_file(tab, each(`{"works": []}`, "name,price"))
+  expect tab.has_text(css(".toast"), "Nothing was added") and tab.is_disabled("Undo")
+}
+
+test "saved text that can't be read is reported" {
+  tab = open_blank_tab()
+  tab.store(:local, "library", "\{")
+  tab.visit("/")
+  expect tab.is_visible("What this browser had saved can't be read, so these are the samples.")
+}
+
+test "a form closes when another tab deletes what it's about" {
+  (first, second) = (open_tab("/"), open_tab("/"))
+  first.click("Contract 4")
+  first.click(each("Edit", "End early"))
+  expect first.count(css("dialog")) == 1
+  second.click("Contract 4")
+  second.click("Delete")
+  expect first.count(css("dialog")) == 0
+}

@@ -20,3 +20,12 @@ test "another work has its own diagram" {
     == ["Longitude", "Meridian Media", "Fernweh", "El Faro Sur"]
   expect tab.count(css("[data-trouble]")) == 0
 }
+
+test "the keys that the help lists open their forms" {
+  tab = open_tab("/")
+  (key, heading) = each(("?", "How rights travel"), ("p", "New party"), ("c", "New contract"))
+  tab.press(key)
+  expect tab.texts(css("dialog h2")) == [heading] and tab.is_disabled("Undo")
+  tab.press("escape")
+  expect tab.count(css("dialog")) == 0
+}

@@ -29,6 +29,9 @@ pub view TopBar() {
     >
       <Icon name={icons.folder_open}/>
     </FileButton>
+    <Tool label="Help" on.click={dialogs.open(:help)}>
+      <Icon name={icons.circle_question_mark}/>
+    </Tool>
   </header>
   if library.is_unreadable {
     <p class="alert warning" role="alert">

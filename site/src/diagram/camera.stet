@@ -7,8 +7,8 @@ pub const most_scale = 2.0
 
 // The room that's left round a diagram that's shown whole, for the buttons and the legend.
 const side_margin = 20.0
-const top_margin = 28.0
-const bottom_margin = 56.0
+const top_margin = 36.0
+const bottom_margin = 52.0
 
 // Shows all of the area in the middle of a frame, and doesn't blow a small one up.
 pub fn fitting(area: Area, frame_width: F64, frame_height: F64) -> Placement {

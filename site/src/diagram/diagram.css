@@ -11,3 +11,15 @@
 
 .world { position: absolute; inset: 0 auto auto 0; transform-origin: 0 0; }
 .world > svg { position: absolute; width: 1px; height: 1px; max-width: none; overflow: visible; pointer-events: none; }
+
+.hint {
+  position: absolute;
+  inset: 8px auto auto 12px;
+  margin: 0;
+  padding: 1px 8px;
+  border-radius: 6px;
+  background: var(--canvas);
+  color: var(--muted-foreground);
+  font-size: 12px;
+  pointer-events: none;
+}

@@ -33,6 +33,9 @@ pub view Diagram() {
     >
       <World/>
     </div>
+    <p class="hint wide-only">
+      "Click a party or a contract to look into it. Drag from a + to wire a new contract."
+    </p>
     <Legend/>
     <buttons.Buttons
       can_zoom_in={stage.placement.scale < camera.most_scale}

@@ -5,6 +5,7 @@ import ../state/dialogs { Form }
 import ../state/library
 import ./contract_form { ContractForm }
 import ./ending_form { EndingForm }
+import ./help { Help }
 import ./party_form { PartyForm }
 import ./work_form { NewWorkForm, RenameForm }
 
@@ -13,6 +14,7 @@ table name_of(form: Form) -> Str {
   :ending(_)                => "End a contract"
   :party(_)                 => "Party"
   :new_work or :rename_work => "Work details"
+  :help                     => "How rights travel"
 }
 
 pub view OpenForm() {
@@ -34,6 +36,7 @@ pub view OpenForm() {
       />
       :new_work => <NewWorkForm/>
       :rename_work => <RenameForm/>
+      :help => <Help/>
     }
   </AlertDialog>
 }

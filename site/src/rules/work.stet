@@ -124,7 +124,11 @@ pub fn Work.end_contract(edit self, number: Int, day: DayNumber) {
 // Returns the id that the work is given, or none if the very same one is here already. Nothing is
 // ever replaced, so a different work with the same title gets a number after it.
 pub fn Library.add(edit self, take work: Work) -> Int? {
-  if @works.any(other => other == Work { ..work, id: other.id }) { return none }
+  for other in @works {
+    work.id = other.id
+    if work == other { return none }
+  }
+
   title = copy work.title
   var count = 1
   while @works.any(other => other.title == work.title) {

@@ -10,6 +10,7 @@ pub type Form =
   | party(PartyId?)
   | new_work
   | rename_work
+  | help
 
 pub var form: Form? = none
 

@@ -29,3 +29,17 @@ test "the keys that the help lists open their forms" {
   tab.press("escape")
   expect tab.count(css("dialog")) == 0
 }
+
+test "every view fits a phone" {
+  tab = open_tab("/")
+  tab.resize(390, 800)
+  for name in ["Timeline", "Left to sell", "Diagram", "Holdings", "May it run?", "New contract"] {
+    tab.click(name)
+    expect not tab.overflows_horizontally(css("html, .sheet, aside, dialog"))
+  }
+}
+
+test "clicking and typing at random breaks nothing" {
+  set_time_limit(120s)
+  open_tab("/").run_random_steps(150)
+}

@@ -4,7 +4,7 @@ aside { display: flex; flex-direction: column; height: 100%; }
   display: grid;
   flex: 1;
   grid-template-columns: minmax(0, 1fr);
-  align-content: start;
+  grid-auto-rows: max-content;
   gap: 14px;
   padding: 14px 16px 24px;
   overflow-y: auto;

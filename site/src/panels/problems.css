@@ -6,6 +6,10 @@
   border: 1px solid var(--border);
   border-radius: 10px;
   background: var(--card);
+
+  /* A tangled work can have hundreds of these, so only those in view are laid out. */
+  content-visibility: auto;
+  contain-intrinsic-height: auto 200px;
 }
 
 .problem:hover, .problem:focus-within { border-color: var(--trouble-mark); }

@@ -41,6 +41,14 @@ pub fn free_place(work: Work) -> Point {
   Point { x: F64(work.party(work.owner)?.x else 0), y: at.y + row_height }
 }
 
+// Puts the parties side by side, centered some rows under a work's owner at the origin.
+pub fn in_a_row(parties: [Party], row: Int) -> List<Party> {
+  List.filled_by(parties.size, at => {
+    column = F64(at) - F64(parties.size - 1) / 2.0
+    geometry.placed(parties[at], Point { x: column * column_width, y: F64(row) * row_height })
+  })
+}
+
 // Leaves out each contract that would close a circle, or lead back to the owner.
 fn downward_links(work: Work) -> List<Link> {
   var links = List<Link>()

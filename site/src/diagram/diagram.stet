@@ -9,9 +9,9 @@ import ../state/focus
 import ../state/question
 import ../state/spotlight
 import ./camera
-import ./geometry { Wire }
 import ./pieces { Card, Label, Legend, Line, LooseWire, Port }
 import ./stage
+import ./wiring { Wire }
 
 pub view Diagram() {
   task measure {
@@ -29,6 +29,7 @@ pub view Diagram() {
       on.pointermove={stage.move(event)}
       on.pointerup={stage.lift(event)}
       on.pointercancel={stage.cancel(event)}
+      on.contextmenu={stage.let_go()}
       on.wheel.prevent={stage.follow(gestures.wheel(event))}
     >
       <World/>

@@ -7,13 +7,20 @@ import ../rules/wording
 import ../rules/work { Party }
 import ../state/library
 import ../state/review
-import ./geometry { Curve, Wire }
+import ./curve { Curve }
+import ./geometry
+import ./wiring { Wire }
 
 // A card has a verdict while a question is being asked.
 pub view Card(party: Party, verdict: Verdict?, ...button) {
   is_owner = party.id == library.work.owner
   <div class="place" style.left="{party.x}px" style.top="{party.y}px">
-    <button class="plain party role-{party.role.name}" aria-label={party.name} ...>
+    <button
+      class="plain party role-{party.role.name}"
+      aria-label={party.name}
+      data-tip={if party.name.size > 16 { party.name } else { none }}
+      ...
+    >
       <span class="emblem"><RoleIcon role={party.role}/></span>
       <strong>{party.name}</strong>
       <small>

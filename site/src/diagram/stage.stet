@@ -6,7 +6,9 @@ import ../state/dialogs
 import ../state/library
 import ./arrange
 import ./camera
-import ./geometry { Curve, Point }
+import ./curve { Curve }
+import ./geometry { Point }
+import ./wiring
 
 // A dragged card is only saved when it's let go, so a drag is one step to undo.
 type Grip = nothing | card(PartyId, Point) | wire(seller: PartyId, tip: Point)
@@ -23,17 +25,17 @@ pub live parties: List<Party> = library.work.parties.map(party => {
   if @grip is :card(id, at) and id == party.id { geometry.placed(party, at) } else { party }
 })
 
-pub live wires = geometry.wires(@parties, library.work.contracts)
+pub live wires = wiring.wires(@parties, library.work.contracts)
 
-pub live placement: Placement =
-  @chosen_placement else camera.fitting(geometry.bounds(@parties, @wires), @frame.0, @frame.1)
+pub live placement: Placement = @chosen_placement
+  else camera.fitting(geometry.bounds(@parties, @wires.map(wire => wire.label)), @frame.0, @frame.1)
 
 pub live is_fitted = @chosen_placement is none
 
 // The wire that's being drawn, and the party that it would end at.
 pub live loose_wire: Curve? = if @grip is :wire(id, tip)
     and library.work.party(id) is some(seller) {
-  geometry.loose_wire(seller, tip)
+  Curve.loose(geometry.port(seller), tip)
 } else {
   none
 }
@@ -97,7 +99,7 @@ pub fn move(event: PointerEvent) {
     :card(id, at) => {
       hold_still()
       scale = @placement.scale
-      @grip = :card(id, Point { x: at.x + motion.dx / scale, y: at.y + motion.dy / scale })
+      @grip = :card(id, at.moved(motion.dx / scale, motion.dy / scale))
     }
   }
 }
@@ -138,7 +140,7 @@ pub fn nudge(party: Party, event: KeyEvent) {
 
   event.prevent_default()
   hold_still()
-  put_card(party.id, Point { x: F64(party.x) + dx, y: F64(party.y) + dy })
+  put_card(party.id, geometry.middle(party).moved(dx, dy))
 }
 
 fn put_card(id: PartyId, at: Point) {

@@ -1,7 +1,6 @@
 // Starts a work, or renames the open one.
 import unicode
 import ../diagram/arrange
-import ../diagram/geometry
 import ../rules/work { Kind, Party, Role, Work }
 import ../state/dialogs
 import ../state/library
@@ -75,11 +74,13 @@ view Footer(label: Str, can_save: Bool) {
   </footer>
 }
 
-// One of them may be the new work's owner, and isn't added twice.
-fn bring(edit work: Work, parties: [Party]) {
-  for party in parties {
-    id = work.next_party_id()
-    if work.is_name_taken(party.name, id) { continue }
-    work.put_party(geometry.placed(Party { ..party, id }, arrange.free_place(work)))
+// The groups go under the owner, and the titles under those. One of them may be the owner itself.
+fn bring(edit work: Work, ours: [Party]) {
+  others = ours.filter(party => not work.is_name_taken(party.name, work.next_party_id()))
+  (groups, titles) =
+    (others.filter(it => it.role is :group), others.filter(it => it.role is :title))
+  title_row = if groups.is_empty() { 1 } else { 2 }
+  for party in arrange.in_a_row(groups, 1) + arrange.in_a_row(titles, title_row) {
+    work.put_party(Party { ..party, id: work.next_party_id() })
   }
 }

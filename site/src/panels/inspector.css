@@ -1,4 +1,4 @@
-aside { display: flex; flex-direction: column; height: 100%; }
+aside { display: flex; flex-direction: column; height: 100%; outline: none; }
 
 .body {
   display: grid;

@@ -9,7 +9,7 @@ import ./problems { Problems }
 import ./question { Question }
 
 pub view Inspector() {
-  <aside aria-label="Inspector">
+  <aside tabindex="-1" aria-label="Inspector">
     if focus.contract is some(contract) {
       <header>
         <button class="ghost small" on.click={focus.close_contract()}>

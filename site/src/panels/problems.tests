@@ -41,3 +41,14 @@ test "a work with no problems says so" {
   tab.type("Work", "A City That Plans in Centuries")
   expect tab.is_visible("The chain is sound") and tab.count(css(".problem")) == 0
 }
+
+test "a problem that goes away under the pointer leaves nothing dimmed" {
+  tab = open_tab("/")
+  tab.click("Contract 8")
+  tab.click("Delete")
+  tab.click(css("header [aria-label=Undo]"))
+  tab.hover(css("h3", text: "Can't be passed on"))
+  expect tab.count(css(".label.dim")) == 9
+  tab.press("ctrl+shift+z")
+  expect tab.count(css(".label.dim")) == 0
+}

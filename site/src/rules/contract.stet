@@ -33,6 +33,10 @@ pub fn Terms.meet(self, needs: Terms) -> Bool {
 // What a seller needs, to grant rights on these terms.
 pub fn Terms.for_seller(self) -> Terms { Terms { ..self, can_pass_on: true } }
 
+pub fn Contract.is_between(self, one: PartyId, other: PartyId) -> Bool {
+  (@seller, @buyer) == (one, other) or (@seller, @buyer) == (other, one)
+}
+
 pub fn Contract.promises(self, right: Right) -> Bool {
   @scope.has(right) and not (@ended is some(day) and right.day >= day)
 }

@@ -28,14 +28,14 @@ const ice_road_lines: List<Line> = [
 ]
 
 const ice_road_parties: List<Party> = [
-  Party { id: 1, name: "Ingrid Solheim", role: :creator, x: 480, y: 0 },
+  Party { id: 1, name: "Ingrid Solheim", role: :creator, x: 470, y: 0 },
   Party { id: 2, name: "Meridian Media", role: :group, x: 285, y: 190 },
-  Party { id: 3, name: "Northlight Agency", role: :partner, x: 810, y: 190 },
+  Party { id: 3, name: "Northlight Agency", role: :partner, x: 780, y: 190 },
   Party { id: 4, name: "Fernweh", role: :title, x: 0, y: 400 },
   Party { id: 5, name: "Alpenblick", role: :partner, x: 190, y: 400 },
   Party { id: 6, name: "Boussole", role: :title, x: 380, y: 400 },
   Party { id: 7, name: "Longitude", role: :title, x: 570, y: 400 },
-  Party { id: 8, name: "Kaze Shobo", role: :partner, x: 770, y: 400 },
+  Party { id: 8, name: "Kaze Shobo", role: :partner, x: 760, y: 400 },
   Party { id: 9, name: "Harbor Review", role: :partner, x: 570, y: 580 },
   Party { id: 10, name: "Tagblatt", role: :partner, x: 0, y: 580 },
 ]

@@ -38,6 +38,13 @@ task start_afresh {
   (@pointed_at, @party_id, @contract_number) = ([], none, none)
 }
 
+// A problem that's settled while it's pointed at never hears the pointer leave.
+task stop_pointing {
+  restart on library.work.contracts
+
+  @pointed_at = []
+}
+
 pub fn show_panel(chosen: Panel) {
   @panel = chosen
   close_contract()

@@ -1,4 +1,5 @@
 import ../rules/sample
+import ./geometry { card_area, label_area }
 
 test "each wire leaves its seller's card and ends on its buyer's, and no label covers anything" {
   work = sample.library(2027).works[each(0, 1)]
@@ -12,11 +13,19 @@ test "each wire leaves its seller's card and ends on its buyer's, and no label c
     covered.push(label_area(wire.label))
   }
 
-  expect Set.of(drawn.map(wire => spell(wire.curve.to))).size == drawn.size
+  expect Set.of(drawn.map(wire => "{wire.curve.to.x} {wire.curve.to.y}")).size == drawn.size
 }
 
 test "two cards in one place still get a wire that can be drawn" {
   work = sample.library(2027).works[0]
   piled = work.parties.map(party => Party { ..party, x: 0, y: 0 })
   expect wires(piled, work.contracts).all(wire => not wire.curve.path().contains("NaN"))
+}
+
+test "contracts between two cards that are side by side hang clear of them and of each other" {
+  work = sample.library(2027).works[1]
+  pair = [Party { ..work.parties[0], x: 0, y: 0 }, Party { ..work.parties[1], x: 195, y: 0 }]
+  labels = wires(pair, work.contracts[..2]).map(wire => label_area(wire.label))
+  expect labels.all(label => label.top > card_area(pair[0]).bottom)
+  expect labels[0].overlap(labels[1]) == 0.0
 }

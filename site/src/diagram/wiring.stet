@@ -1,0 +1,95 @@
+// Runs a wire for each contract, and finds a place for its label.
+import ../rules/contract { Contract, PartyId }
+import ../rules/work { Party }
+import ./curve { Curve, Edge, Shape }
+import ./geometry { Area, Point, card_height, card_width, label_height, label_width }
+
+// How far along its wire a label may sit, and how far to one side, from the best place to the
+// worst.
+const label_stops: List<F64> = [0.5, 0.6, 0.4, 0.7, 0.3, 0.8, 0.2, 0.9, 0.1]
+const label_shifts: List<F64> = [0.0, 45.0, -45.0]
+
+// Hiding a bit of another wire is as bad as hiding this many square pixels of a card or a label.
+const cost_of_a_dot = 60.0
+
+// Cards that are less than this far above one another have no room for a label between them.
+const least_drop = card_height + label_height + 20.0
+
+pub data Wire { contract: Contract, curve: Curve, label: Point }
+
+// One end of a contract's wire. `toward` orders the ends on an edge, so that they don't cross.
+data End { number: Int, party: PartyId, edge: Edge, toward: F64 }
+
+pub fn wires(parties: [Party], contracts: [Contract]) -> List<Wire> {
+  drawn = curves(parties, contracts)
+  dots = drawn.map(curve => label_stops.map(share => curve.at(share)) + [curve.behind_arrow()])
+  var taken = parties.map(it => Area.around(geometry.middle(it), card_width, card_height + 30.0))
+  var found = List<Wire>()
+  for at, contract in contracts {
+    label = place_label(drawn[at], taken, (dots[..at] + dots[at + 1..]).flat_map(it => it))
+    taken.push(Area.around(label, label_width + 4.0, label_height + 12.0))
+    found.push(Wire { contract, curve: drawn[at], label })
+  }
+
+  found
+}
+
+fn curves(parties: [Party], contracts: [Contract]) -> List<Curve> {
+  places = Map.of(parties, party => (party.id, geometry.middle(party)))
+  pairs = contracts.map(it => {
+    (seller, buyer) = (places[it.seller], places[it.buyer])
+    (end_of(it.number, it.seller, seller, buyer), end_of(it.number, it.buyer, buyer, seller))
+  })
+
+  ends = pairs.flat_map(it => [it.0, it.1]).sorted_by(end => end.toward)
+  pairs.map(((start, finish)) => Curve {
+    from: anchor(start, places[start.party], ends),
+    leaves: start.edge,
+    to: anchor(finish, places[finish.party], ends),
+    enters: finish.edge,
+    shape: shape_of(start, finish, contracts, ends),
+  })
+}
+
+fn end_of(number: Int, party: PartyId, here: Point, there: Point) -> End {
+  (across, down) = (there.x - here.x, there.y - here.y)
+  edge = if down < -least_drop { Edge.top } else { Edge.bottom }
+  End { number, party, edge, toward: across / max(down.abs(), 1.0) }
+}
+
+fn shape_of(start: End, finish: End, contracts: [Contract], ends: [End]) -> Shape {
+  twins = contracts.filter(it => it.is_between(start.party, finish.party))
+  rank = F64(twins.count(it => it.number < start.number))
+  if start.edge == finish.edge { return :hanging(rank) }
+  if twins.size > 1 { return :bowed(rank - F64(twins.size - 1) / 2.0) }
+
+  // A label on the run would hide any other wire that enters beside it.
+  if sharing(finish, ends).size == 1 { :with_run } else { :direct }
+}
+
+fn sharing(end: End, ends: [End]) -> List<End> {
+  ends.filter(other => other.party == end.party and other.edge == end.edge)
+}
+
+// Spreads the ends that share an edge evenly along it.
+fn anchor(end: End, card: Point, ends: [End]) -> Point {
+  neighbors = sharing(end, ends)
+  rank = neighbors.find(end) else panic("an end is on its own edge")
+  along = F64(rank + 1) / F64(neighbors.size + 1) - 0.5
+  card.moved(along * card_width, end.edge.outward * card_height / 2.0)
+}
+
+// A label goes on its wire's run or along its bend, wherever it hides the least.
+fn place_label(curve: Curve, taken: [Area], other_wires: [Point]) -> Point {
+  best = if curve.shape is :with_run { curve.behind_arrow() } else { curve.at(0.5) }
+  if crowding(best, taken, other_wires) == 0.0 { return best }
+  stops = label_stops.map(share => curve.at(share))
+  places = [best] + label_shifts.flat_map(shift => stops.map(stop => stop.moved(shift, 0.0)))
+  places.min_by(place => crowding(place, taken, other_wires)) else best
+}
+
+fn crowding(label: Point, taken: [Area], other_wires: [Point]) -> F64 {
+  area = geometry.label_area(label)
+  hidden_dots = other_wires.count(dot => area.has(dot))
+  taken.sum(other => area.overlap(other)) + F64(hidden_dots) * cost_of_a_dot
+}

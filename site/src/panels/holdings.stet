@@ -16,13 +16,19 @@ import ../state/library
 import ../state/review
 
 // A territory that has several standings takes the first of these.
-const by_importance = [Standing.disputed, Standing.exclusive, Standing.shared, Standing.signed_away]
+const by_importance = [
+  Standing.disputed,
+  Standing.exclusive,
+  Standing.shared,
+  Standing.granted_back,
+  Standing.signed_away,
+]
 
 table tone_of(standing: Standing) -> Tone {
-  :exclusive   => :full
-  :shared      => :part
-  :disputed    => :disputed
-  :signed_away => :spent
+  :exclusive               => :full
+  :shared or :granted_back => :part
+  :disputed                => :disputed
+  :signed_away             => :spent
 }
 
 pub view Holdings() {
@@ -85,6 +91,7 @@ fn remove(party: Party) {
 fn heading(holding: Holding) -> Text {
   match holding.standing {
     :disputed => "Disputed by someone else's exclusive"
+    :granted_back => "Sold exclusively, and granted back"
     :signed_away => "Signed away exclusively"
     :exclusive if focus.party.id == review.survey.owner => "Owned outright"
     else =>

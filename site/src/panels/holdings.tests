@@ -44,3 +44,13 @@ test "a tile narrows the list to its territory" {
     "Japan Japanese · Print 1 Jan 2029 – 31 Dec 2029 (365 days)",
   ]
 }
+
+test "an owner that has sold everything holds what was granted back to it" {
+  tab = open_tab("/")
+  tab.type("Work", "A City That Plans in Centuries")
+  tab.click("Longitude")
+  expect tab.texts(css(".granted_back h3, .granted_back li")) == [
+    "Sold exclusively, and granted back",
+    "United Kingdom, Ireland English · All formats 1 Jan 2027 – 31 Dec 2031 (1,826 days)",
+  ]
+}

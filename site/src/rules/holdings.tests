@@ -27,3 +27,14 @@ test "what a party has sold exclusively is signed away, and what a rival has is 
     (:signed_away, [span(:first, 1, 10)]),
   ]
 }
+
+test "a right that was sold exclusively and granted back isn't called exclusive" {
+  term = span(:first, 1, 30)
+  contracts = wired([
+    (0, 1, term, to_sell_exclusively),
+    (1, 2, term, to_sell_exclusively),
+    (2, 1, term, to_use),
+  ])
+  expect of(Survey(contracts, 0), 1).map(it => (it.standing, it.rights.blocks))
+    == [(:granted_back, [term])]
+}

@@ -41,3 +41,34 @@ test "both ends of a term count" {
 test "each territory has a tile of its own" {
   expect Set.of(territories.all.map(place => place.tile)).size == territories.all.size
 }
+
+// Reads a name as a person would.
+fn meaning(axis: Axis, words: Str) -> Picks {
+  (named, left_out) = words.cut_text(" except ")
+  if left_out is some(rest) { return meaning(axis, named).without(meaning(axis, rest)) }
+  var picks = Picks.empty()
+  for part in named.split_text(", ") {
+    if part == axis.whole_name { picks = axis.whole() }
+    if axis.groups().first_where(it => it.name == part) is some(group) {
+      picks = picks.union(group.picks)
+    }
+
+    if axis.entries().find_where(it => it.name == part) is some(at) {
+      picks = picks.union(Picks.only(at))
+    }
+  }
+
+  picks
+}
+
+test "a name means exactly what was picked" (axis: Axis, regions: [Bool; 8], flipped: List<u8>) {
+  var picks = Picks.empty()
+  for at, group in axis.groups() {
+    if regions[at] { picks = picks.union(group.picks) }
+  }
+
+  for number in flipped { picks = picks.toggled(Int(number) % axis.entries().size) }
+  for chosen in [picks, axis.whole().without(picks)] {
+    expect meaning(axis, name(axis, chosen)) == chosen
+  }
+}

@@ -97,21 +97,6 @@ pub proof fn nothing_comes_from_nowhere(
       and (contract.terms.is_exclusive or not needs.is_exclusive)
       and reaches(contracts, owner, contract.seller, right, Terms { ..needs, can_pass_on: true })
   }
-
-  prove every route: Route {
-    if route.links.last() is some(at)
-        and contracts.get(at) is some(last)
-        and is_route(contracts, route.links, owner, party, right, needs) {
-      is_route(
-        contracts,
-        Route { links: route.links[..route.links.size - 1] }.links,
-        owner,
-        last.seller,
-        right,
-        needs.for_seller(),
-      )
-    }
-  }
 }
 
 // The part of a contract's promise that its seller has here.
@@ -130,7 +115,6 @@ fn spread(contracts: [Contract], origin: PartyId, needs: Terms) -> Reach {
   claim result.is_exact(contracts, origin, needs)
 
   var reach = Reach.starting_at(origin)
-  proof starts(contracts, origin, needs)
   loop {
     invariant reach.is_justified(contracts, origin, needs)
     invariant reach.is_whole_at(origin)
@@ -138,7 +122,6 @@ fn spread(contracts: [Contract], origin: PartyId, needs: Terms) -> Reach {
     var has_grown = false
     for at, contract in contracts {
       invariant reach.is_justified(contracts, origin, needs)
-      invariant reach.is_whole_at(origin)
       invariant has_grown or passes_all(contracts[..at], reach, reach, needs)
 
       if not contract.terms.meet(needs) { continue }

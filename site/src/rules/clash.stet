@@ -47,10 +47,6 @@ pub fn find(survey: Survey) -> List<Clash> {
 
   var found = List<Clash>()
   for later, second in survey.contracts {
-    invariant every done in 0..later {
-      has_all_clashes(found, survey, survey.contracts[..done], survey.contracts[done])
-    }
-
     found.append(clashes_with(survey, survey.contracts[..later], second))
   }
 

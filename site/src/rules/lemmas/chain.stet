@@ -33,13 +33,6 @@ proof fn starts(contracts: [Contract], origin: PartyId, needs: Terms) {
   claim every right: Right {
     if everything.has(right) { reaches(contracts, origin, origin, right, needs) }
   }
-
-  spec empty = Route { links: [] }
-  prove every right: Right {
-    if everything.has(right) {
-      is_route(contracts, empty.links, origin, origin, right, needs)
-    }
-  }
 }
 
 pub proof fn extends(contracts: [Contract], at: Int, origin: PartyId, needs: Terms) {

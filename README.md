@@ -18,7 +18,7 @@ It opens on a sample that has four problems to find.
 - **May it run?** answers for a title, a market and some days, and marks every other party's answer on its card.
 - **Left to sell** lists what a party could still grant. A row can be sold, and the list downloaded as CSV.
 - **End early,** on a contract, shows who would lose what before it's ended.
-- **Timeline** has every contract's term. The ⋯ menu starts a work or downloads them all, every change can be undone, and `?` shows the keys.
+- **Timeline** has every contract's term. The ⋯ menu starts a work or downloads them all, Undo takes changes back, and `?` shows the keys.
 
 ## The rules
 

@@ -100,3 +100,11 @@ test "two tabs that each write a contract keep both" {
   second.click("Save contract")
   expect first.count(css(".label")) == 12
 }
+
+test "the map shades where the chosen seller has something to pass on" {
+  tab = open_tab("/")
+  tab.click("New contract from Longitude")
+  expect tab.texts(css("dialog .tile.part")) == ["CA", "US", "GB", "IE"]
+  tab.type("Seller", "Fernweh")
+  expect tab.count(css("dialog .tile.part")) == 0
+}

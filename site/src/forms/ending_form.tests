@@ -38,6 +38,9 @@ test "ending an exclusive in time settles its clash, and reinstating it brings t
   start_ending(tab, "Contract 3", "2027-10-01")
   tab.click("End contract")
   expect tab.count(css(".label[data-trouble=clash]")) == 0
+  tab.click("Edit")
+  tab.click("Save contract")
+  expect tab.is_visible("Ended early. It grants nothing from 1 Oct 2027 on.")
   tab.click("Reinstate")
   expect tab.count(css(".label[data-trouble=clash]")) == 2
 }

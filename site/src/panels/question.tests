@@ -22,6 +22,7 @@ test "a title may run the work in its own market, and the route is shown" {
     "#3 Meridian Media → Fernweh",
   ]
   expect tab.texts(css(".place:has([data-verdict=yes]) strong")) == ["Fernweh"]
+  expect tab.texts(css(".label:not(.dim) .tag")) == ["#1", "#3"]
 }
 
 test "a run that outlasts the term and meets a rival is split to the day" {

@@ -32,6 +32,9 @@ test "an ordinary licence leaves only ordinary ones to sell while it runs" {
     "Japan Japanese Web From 1 Jan 2029 Exclusive or not Sell",
     "Japan Japanese Web 1 Mar 2027 – 31 Dec 2028 Non-exclusive only Sell",
   ]
+  tab.click(css("tbody tr:nth-child(2) button"))
+  expect not tab.is_checked("Exclusive") and tab.value("Last day, if any") == "2028-12-31"
+  tab.click("Cancel")
   tab.click("Download CSV")
   expect tab.downloads()[0].text().replace("\"", "").lines()[1..] == [
     "Japan,Japanese,Web,From 1 Jan 2029,Exclusive or not",

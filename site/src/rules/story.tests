@@ -1,0 +1,31 @@
+import ./contract { Contract, to_sell, to_use, to_use_alone }
+import ./small_world { span, wired }
+import ./survey { Survey }
+import ./work { Party }
+
+const term = span(:both, 1, 30)
+
+fn stories(contracts: [Contract]) -> List<Text> {
+  var work = Work(1, "A test", :article, Party { id: 0, name: "Ann", role: :creator, x: 0, y: 0 })
+  for at, name in ["Bo", "Cy", "Di"] {
+    work.put_party(Party { id: at + 1, name, role: :title, x: 0, y: 0 })
+  }
+
+  survey = Survey(contracts, 0)
+  told = clash.find(survey).map(it => of_clash(work, it))
+    + overreach.find(survey).map(it => of_overreach(work, it))
+  told.map(story => "{story.heading}. {story.sentence}")
+}
+
+test "a clash is told from the side of the exclusive, whichever came first" {
+  expect stories(wired([(0, 1, term, to_use), (0, 2, term, to_use_alone)]))
+    == ["Sold twice. Ann promised these to Cy alone, and also sold them to Bo:"]
+}
+
+test "a clash between branches names both sellers" {
+  expect stories(wired([(0, 1, term, to_sell), (1, 2, term, to_use_alone), (0, 3, term, to_use)]))
+    == [
+      "Rival grants. Bo promised these to Cy alone, but Ann sold them to Di:",
+      "No exclusive to give. Bo granted these to Cy exclusively, but has no exclusive to pass on:",
+    ]
+}

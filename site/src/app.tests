@@ -43,3 +43,10 @@ test "clicking and typing at random breaks nothing" {
   set_time_limit(120s)
   open_tab("/").run_random_steps(150)
 }
+
+test "a letter that's typed in a select or a field is no shortcut" {
+  tab = open_tab("/")
+  tab.click("May it run?")
+  tab.press_in(each("Party", "Territories"), "p")
+  expect tab.count(css("dialog")) == 0
+}

@@ -67,3 +67,13 @@ test "a change in another tab shows here, and Undo can't erase it" {
   second.press_in("Tagblatt", "right")
   expect place_of(first, "Tagblatt").contains("left: 40px") and first.is_disabled("Undo")
 }
+
+test "a finger can tap a card, and draw a wire" {
+  tab = open_tab("/")
+  tab.tap("Boussole")
+  expect tab.value("Party") == "6"
+  tab.finger_down("New contract from Fernweh", 8.0, 8.0)
+  tab.finger_move("Boussole", 30.0, 20.0)
+  tab.finger_up()
+  expect (tab.value("Seller"), tab.value("Buyer")) == ("4", "6")
+}

@@ -124,7 +124,7 @@ pub fn cancel(event: PointerEvent) {
 
 // Puts back whatever is held. Returns false if nothing was.
 pub fn let_go() -> ignorable Bool {
-  (@pointers, @was_tap) = (gestures.Pointers.new(), false)
+  @pointers = gestures.Pointers.new()
   replace(edit @grip, :nothing) is not :nothing
 }
 

@@ -45,7 +45,8 @@ These hold for any contracts, including ones that go round in a circle, whenever
 | After a contract is ended, a party has a right just if it had a route to it for an earlier day, or one that goes round that contract. | ending.stet |
 | The answer is yes just if the party holds all that was asked, and no exclusive shuts it out. | clearance.stet |
 | What's left to sell is exactly what the seller may pass on, less what a competing grant rules out. | market.stet |
-| A work's owner, and both parties to each of its contracts, are among its parties. | work.stet |
+| A work's owner, and both parties to each of its contracts, are among its parties. No two of its contracts have one number, and no two of its parties one id. | work.stet |
+| Saving or deleting a contract or a party leaves the others as they were, except that a party's contracts go with it. A new one never gets a number that's in use. | work.stet |
 
 ## What's only tested
 

@@ -41,6 +41,19 @@ pub fn ContractDraft.blank(seller: PartyId, buyer: PartyId?, today: Date) -> Con
 
 // Editing a contract that has been ended doesn't reinstate it.
 pub fn ContractDraft.contract(self, work: Work) -> Contract? {
+  // Saving a new contract never replaces an old one.
+  claim if result is some(made) {
+    if @number is some(number) {
+      made.number == number
+    } else {
+      every other in work.contracts { other.number != made.number }
+    }
+  }
+
+  claim if result is some(made) {
+    every other in work.contracts { other.number != made.number or other.ended == made.ended }
+  }
+
   if @party_advice(work) is not none { return none }
   number = @number else work.next_number()
   Contract {

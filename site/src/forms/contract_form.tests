@@ -89,6 +89,17 @@ test "a last day that's half typed isn't saved as no end" {
   expect tab.texts(css(".label[aria-pressed=true]"))[0].ends_with("Jan 2027 – Dec 2027")
 }
 
+test "a contract that's written after a deletion replaces no other" {
+  tab = open_tab("/")
+  tab.click("Contract 3")
+  tab.click("Delete")
+  tab.drag("New contract from Ingrid Solheim", "Tagblatt")
+  fill_in(tab, "Brazil", "German", "Book")
+  tab.click("Save contract")
+  expect tab.texts(css(".label .tag"))
+    == ["#1", "#2", "#4", "#5", "#6", "#7", "#8", "#9", "#10", "#11"]
+}
+
 test "two tabs that each write a contract keep both" {
   (first, second) = (open_tab("/"), open_tab("/"))
   for tab in [first, second] {

@@ -48,3 +48,9 @@ pub fn Contract.promised(self) -> Rights {
   block = Block.of(@scope.territories, @scope.languages, @scope.formats, @scope.first, last)
   Rights.of(block else return Rights.empty())
 }
+
+pub fn has_distinct_numbers(contracts: [Contract]) -> Bool {
+  every later, contract in contracts {
+    every earlier in 0..later { contracts[earlier].number != contract.number }
+  }
+}

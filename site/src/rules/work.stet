@@ -2,7 +2,7 @@
 import json { Json }
 import time { DayNumber }
 import unicode
-import ./contract { Contract, PartyId }
+import ./contract { Contract, PartyId, has_distinct_numbers }
 import ./ending
 
 pub const farthest = 100_000
@@ -39,6 +39,8 @@ pub type Work {
     has_party(@parties, contract.seller) and has_party(@parties, contract.buyer)
   },
     "has a contract with a party that isn't listed"
+  claim has_distinct_ids(@parties), "has two parties with one id"
+  claim has_distinct_numbers(@contracts), "has two contracts with one number"
 
 pub Work is Json
 
@@ -59,12 +61,23 @@ pub fn Work.describe(self, contract: Contract) -> Text {
 }
 
 pub fn Work.contract(self, number: Int) -> Contract? {
+  claim if result is some(found) { @contracts.has(found) and found.number == number }
+  claim every contract in @contracts { contract.number != number or result == contract }
+
   @contracts.first_where(contract => contract.number == number)
 }
 
-pub fn Work.next_party_id(self) -> PartyId { next_after(@parties.map(party => party.id)) }
+pub fn Work.next_party_id(self) -> PartyId {
+  claim not has_party(@parties, result)
 
-pub fn Work.next_number(self) -> Int { next_after(@contracts.map(contract => contract.number)) }
+  next_after(@parties.map(party => party.id))
+}
+
+pub fn Work.next_number(self) -> Int {
+  claim every contract in @contracts { contract.number < result }
+
+  next_after(@contracts.map(contract => contract.number))
+}
 
 // Two parties with one name couldn't be told apart in any list.
 pub fn Work.is_name_taken(self, name: Str, by_other_than: PartyId) -> Bool {
@@ -74,7 +87,14 @@ pub fn Work.is_name_taken(self, name: Str, by_other_than: PartyId) -> Bool {
 
 // Adds the party, or replaces the one that has its id.
 pub fn Work.put_party(edit self, party: Party) {
-  claim @parties.has(party) and @contracts == old @contracts
+  claim @parties
+    == if has_party(old @parties, party.id) {
+      (old @parties).map(other => if other.id == party.id { party } else { other })
+    } else {
+      old @parties + [party]
+    }
+
+  claim identical(self, Work { ..old self, parties: @parties })
 
   if @parties.find_where(other => other.id == party.id) is some(at) {
     @parties[at] = party
@@ -84,11 +104,23 @@ pub fn Work.put_party(edit self, party: Party) {
 }
 
 pub fn Work.set_owner(edit self, id: PartyId) {
+  claim @owner == if has_party(@parties, id) { id } else { old @owner }
+  claim identical(self, Work { ..old self, owner: @owner })
+
   if has_party(@parties, id) { @owner = id }
 }
 
 // Its contracts go with it. The owner can't be removed.
 pub fn Work.remove_party(edit self, id: PartyId) {
+  claim if id == old @owner {
+    identical(self, old self)
+  } else {
+    @parties == (old @parties).filter(party => party.id != id)
+      and @contracts == (old @contracts).filter(it => it.seller != id and it.buyer != id)
+  }
+
+  claim identical(self, Work { ..old self, parties: @parties, contracts: @contracts })
+
   if id == @owner { return }
   @contracts.retain(contract => contract.seller != id and contract.buyer != id)
   @parties.retain(party => party.id != id)
@@ -97,7 +129,24 @@ pub fn Work.remove_party(edit self, id: PartyId) {
 // Adds the contract, or replaces the one that has its number. Returns false if one of its parties
 // is gone.
 pub fn Work.put_contract(edit self, contract: Contract) -> ignorable Bool {
+  claim result == (has_party(@parties, contract.seller) and has_party(@parties, contract.buyer))
   claim if result { @contracts.has(contract) } else { self == old self }
+
+  // Every other contract stays as it was, and where it was.
+  claim if result {
+    @contracts
+      == if (old @contracts).any(other => other.number == contract.number) {
+        (old @contracts).map(other => if other.number == contract.number {
+          contract
+        } else {
+          other
+        })
+      } else {
+        old @contracts + [contract]
+      }
+  }
+
+  claim identical(self, Work { ..old self, contracts: @contracts })
 
   if not has_party(@parties, contract.seller) or not has_party(@parties, contract.buyer) {
     return false
@@ -113,6 +162,9 @@ pub fn Work.put_contract(edit self, contract: Contract) -> ignorable Bool {
 }
 
 pub fn Work.remove_contract(edit self, number: Int) {
+  claim @contracts == (old @contracts).filter(contract => contract.number != number)
+  claim identical(self, Work { ..old self, contracts: @contracts })
+
   @contracts.retain(contract => contract.number != number)
 }
 
@@ -124,6 +176,16 @@ pub fn Work.end_contract(edit self, number: Int, day: DayNumber) {
 // Returns the id that the work is given, or none if the very same one is here already. Nothing is
 // ever replaced, so a different work with the same title gets a number after it.
 pub fn Library.add(edit self, take work: Work) -> Int? {
+  claim if result is some(id) {
+    @works.size == (old @works).size + 1
+      and @works[..@works.size - 1] == old @works
+      and (every other in old @works { other.id != id })
+      and @works.last() is some(added)
+      and added == Work { ..old work, id, title: added.title }
+  } else {
+    identical(self, old self)
+  }
+
   for other in @works {
     work.id = other.id
     if work == other { return none }
@@ -144,19 +206,20 @@ pub fn Library.add(edit self, take work: Work) -> Int? {
 // Reads a file or what the browser has saved. A file that was edited by hand may repeat an id.
 pub fn Library.read(text: Str) -> Library fails Unreadable {
   library = json.decode<Library>(text) catch error { fail Unreadable { reason: "{error}" } }
-  is_sound = are_distinct(library.works.map(work => work.id)) and library.works.all(work => {
-    are_distinct(work.parties.map(party => party.id))
-      and are_distinct(work.contracts.map(contract => contract.number))
-  })
-
-  if not is_sound {
-    fail Unreadable { reason: "an id or a contract's number is used twice" }
+  if not are_distinct(library.works.map(work => work.id)) {
+    fail Unreadable { reason: "two works have one id" }
   }
 
   library
 }
 
 pub data Unreadable { reason: Text }
+
+fn has_distinct_ids(parties: [Party]) -> Bool {
+  every later, party in parties {
+    every earlier in 0..later { parties[earlier].id != party.id }
+  }
+}
 
 fn are_distinct(ids: [Int]) -> Bool { Set.of(ids).size == ids.size }
 

@@ -14,6 +14,17 @@ test "a party's contracts go with it, and the owner stays" {
   expect not work.put_contract(ice_road().contracts[0])
 }
 
+test "after a deletion, a new contract or party replaces none of the others" {
+  var work = ice_road()
+  work.remove_party(5)
+  kept = copy work
+  work.put_contract(Contract { ..work.contracts[0], number: work.next_number() })
+  work.put_party(Party { ..work.parties[0], id: work.next_party_id() })
+  expect numbers(work) == [1, 2, 3, 5, 6, 7, 8, 9, 10, 11]
+  expect work.contracts[..9] == kept.contracts and work.parties[..9] == kept.parties
+  expect work.parties.size == 10
+}
+
 test "a name is taken whatever its case, but not by the party that has it" {
   expect ice_road().is_name_taken("FERNWEH", 5) and not ice_road().is_name_taken("Fernweh", 4)
 }
@@ -32,6 +43,8 @@ test "a file that makes no sense is refused" {
     (`"seller":3`, `"seller":8`),
     (`"owner":1`, `"owner":77`),
     (`"number":2`, `"number":1`),
+    (`"id":2,"title"`, `"id":1,"title"`),
+    (`"parties":[`, `"parties":[{"id":1,"name":"Twin","role":"title","x":0,"y":0},`),
     (`["ja"]`, `[]`),
     (`"2027-10-01"`, `"2037-10-01"`),
   )

@@ -42,7 +42,7 @@ These hold for any contracts, including ones that go round in a circle, whenever
 | The holdings that are listed never overstate what reaches a party, or its terms. | holdings.stet |
 | Every overreach is found, and names exactly the rights that are missing. A contract with none gives its buyer all that it promises. | overreach.stet |
 | Every clash is found, and names exactly the territories, languages, formats and days that are shared. | clash.stet |
-| After a contract is ended, a party has a right just if it had a route to it for an earlier day, or one that goes round that contract. | ending.stet |
+| Ending a contract changes the one with that number, and no other. Afterward a party has a right just if it had a route to it for an earlier day, or one that goes round that contract. | work.stet, ending.stet |
 | The answer is yes just if the party holds all that was asked, and no exclusive shuts it out. | clearance.stet |
 | What's left to sell is exactly what the seller may pass on, less what a competing grant rules out. | market.stet |
 | A work's owner, and both parties to each of its contracts, are among its parties. No two of its contracts have one number, and no two of its parties one id. | work.stet |

@@ -45,6 +45,18 @@ test "ending an exclusive in time settles its clash, and reinstating it brings t
   expect tab.count(css(".label[data-trouble=clash]")) == 2
 }
 
+test "the contract that's ended is the one that was opened, once an earlier one has gone" {
+  tab = open_tab("/")
+  tab.click("Contract 4")
+  tab.click("Delete")
+  start_ending(tab, "Contract 9", "2028-01-01")
+  expect preview(tab)[..2]
+    == ["Kaze Shobo loses", "Japan Japanese · Web 1 Jan 2028 – 31 Dec 2028 (366 days)"]
+  tab.click("End contract")
+  expect tab.texts(css(".label")).filter(it => it.contains("Ended"))
+    == ["#9 Japan Japanese · Print, Web Ended from 1 Jan 2028"]
+}
+
 test "a contract can't be ended after it has run out, and Cancel changes nothing" {
   tab = open_tab("/")
   start_ending(tab, "Contract 3", "2028-01-01")

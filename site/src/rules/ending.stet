@@ -42,26 +42,45 @@ pub spec fn is_ended(before: [Contract], after: [Contract], at: Int, day: DayNum
 
 // Afterward, a party has a right just if it had a route to it that's for an earlier day, or that
 // goes round the contract. So nothing else is lost, and nothing is gained.
+pub spec fn spares_other_routes(
+  before: [Contract],
+  after: [Contract],
+  at: Int,
+  day: DayNumber,
+  owner: PartyId,
+) -> Bool {
+  every party: PartyId {
+    every right: Right {
+      every needs: Terms {
+        reaches(after, owner, party, right, needs) == any route: Route {
+          is_route(before, route.links, owner, party, right, needs)
+            and (right.day < day or not route.links.has(at))
+        }
+      }
+    }
+  }
+}
+
 pub proof fn only_rights_with_no_other_route_are_lost(
   before: [Contract],
   after: [Contract],
   at: Int,
   day: DayNumber,
   owner: PartyId,
-  party: PartyId,
-  right: Right,
-  needs: Terms,
 ) {
   require is_ended(before, after, at, day)
-  claim reaches(after, owner, party, right, needs) == any route: Route {
-    is_route(before, route.links, owner, party, right, needs)
-      and (right.day < day or not route.links.has(at))
-  }
+  claim spares_other_routes(before, after, at, day, owner)
 
-  prove every route: Route {
-    is_route(after, route.links, owner, party, right, needs)
-      == (is_route(before, route.links, owner, party, right, needs)
-        and (right.day < day or not route.links.has(at)))
+  prove every party: PartyId {
+    every right: Right {
+      every needs: Terms {
+        every route: Route {
+          is_route(after, route.links, owner, party, right, needs)
+            == (is_route(before, route.links, owner, party, right, needs)
+              and (right.day < day or not route.links.has(at)))
+        }
+      }
+    }
   } by {
     route_survives(before, after, at, day, route.links, owner, party, right, needs)
   }

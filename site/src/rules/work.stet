@@ -169,8 +169,23 @@ pub fn Work.remove_contract(edit self, number: Int) {
 }
 
 pub fn Work.end_contract(edit self, number: Int, day: DayNumber) {
+  // The contract with that number is the one that's ended, wherever it is in the list.
+  claim every at, contract in old @contracts {
+    if contract.number == number {
+      ending.is_ended(old @contracts, @contracts, at, day)
+        and ending.spares_other_routes(old @contracts, @contracts, at, day, @owner)
+    }
+  }
+
+  claim if every contract in old @contracts { contract.number != number } {
+    identical(self, old self)
+  }
+
+  claim identical(self, Work { ..old self, contracts: @contracts })
+
   at = @contracts.find_where(contract => contract.number == number) else return
   @contracts = ending.end(@contracts, at, day)
+  proof ending.only_rights_with_no_other_route_are_lost(old @contracts, @contracts, at, day, @owner)
 }
 
 // Returns the id that the work is given, or none if the very same one is here already. Nothing is

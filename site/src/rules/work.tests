@@ -25,6 +25,15 @@ test "after a deletion, a new contract or party replaces none of the others" {
   expect work.parties.size == 10
 }
 
+test "a contract is ended by its number, and ending it again brings nothing back" {
+  var work = ice_road()
+  work.remove_contract(1)
+  work.end_contract(3, 21_000)
+  work.end_contract(3, 21_100)
+  work.end_contract(1, 21_200)
+  expect work.contracts.filter_map(it => it.ended.map(day => (it.number, day))) == [(3, 21_000)]
+}
+
 test "a name is taken whatever its case, but not by the party that has it" {
   expect ice_road().is_name_taken("FERNWEH", 5) and not ice_road().is_name_taken("Fernweh", 4)
 }

@@ -8,6 +8,10 @@ It's written in Stet, whose pages are experimental and have been tried mostly in
     stet test           # runs the tests, which need Node 22.15 or later and Chromium
     stet prove          # proves the claims
 
+## An open question
+
+Should a right that's granted back *with leave to pass it on* be the seller's to sell again? The brief doesn't say. The page takes the safer reading, that it isn't: while the first exclusive stands, a second sale is marked as sold twice. To sell it cleanly, narrow that exclusive or end it.
+
 ## Using it
 
 It opens on a sample that has four problems to find.
@@ -28,7 +32,9 @@ A *right* is one territory, language and format on one day. The brief left these
 - A right is exclusive only if every contract on its route is.
 - A grant *overreaches* where its seller never acquired the right, may not pass it on, or promised an exclusive that it doesn't have. The rest of the grant stands.
 - Two grants to different buyers *clash* if either is exclusive. With one seller, that's over all that both promise. With two sellers, it's over what both really deliver, unless one grant is made under the other. The page doesn't decide who wins, so whoever an exclusive shuts out is told that it's disputed.
-- An exclusive shuts out its own seller too, unless the buyer grants the right back.
+- A party has a right *under* a grant if it's the buyer, or gets it from a buyer that's free to pass it on, without the right going back through the seller.
+- An exclusive shuts out everyone who doesn't have the right under it. That includes its own seller, unless someone under it grants the right back. A contract that brought the seller the right to sell is no grant back.
+- A right that's granted back is for the seller's own use, whatever the grant allows. Selling it again is a clash, and the new buyer is told that it's disputed.
 - Ending a contract takes effect from a chosen day, and the grants made under it fall with it.
 - Territories, languages and formats come from fixed lists. A country with no tile is part of an entry such as "Rest of Africa", and can't be sold by itself.
 

@@ -21,7 +21,7 @@ pub view Help() {
       </li>
       <li>
         <strong>"An exclusive shuts out its seller too, "</strong>
-        "unless the buyer grants the right back."
+        "unless the buyer grants the right back. The seller may then use it, but selling it again is still a clash."
       </li>
       <li>
         <strong>"Ending a contract "</strong>

@@ -73,3 +73,15 @@ test "a date that's being corrected keeps its other parts" {
   tab.press("5")
   expect tab.value("On") == "2027-05-01" and listed(tab)[1].contains("1 May 2027")
 }
+
+test "a group that has granted an exclusive back to the owner may not run it there" {
+  tab = asking()
+  tab.type("Work", "A City That Plans in Centuries")
+  expect verdict(tab) == "Yes, Longitude may run it."
+  tab.click("Meridian Media")
+  expect verdict(tab) == "No, Meridian Media may not run it."
+  expect listed(tab)[..2] == [
+    "Signed away to Longitude, in #2",
+    "United Kingdom, Ireland English · All formats 1 Mar 2027 (1 day)",
+  ]
+}

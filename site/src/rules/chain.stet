@@ -40,6 +40,11 @@ pub spec fn reaches(
   }
 }
 
+// Without a party's sales, a route can end at that party but can't go on from it.
+pub spec fn stopping_at(contracts: [Contract], stop: PartyId) -> [Contract] {
+  contracts.filter(contract => contract.seller != stop)
+}
+
 // The rights that reach each party from one origin.
 pub type Reach { by_party: Map<PartyId, Rights> }
 
@@ -79,6 +84,12 @@ pub fn Reach.from(contracts: [Contract], origin: PartyId, needs: Terms) -> Reach
   }
 
   reach
+}
+
+pub fn Reach.up_to(contracts: [Contract], origin: PartyId, stop: PartyId, needs: Terms) -> Reach {
+  claim result.is_exact(stopping_at(contracts, stop), origin, needs)
+
+  Reach.from(contracts.filter(contract => contract.seller != stop), origin, needs)
 }
 
 // The harm to rule out: nobody but the owner has a right unless it was promised to them by someone

@@ -1,7 +1,7 @@
 // Answers whether a party may run the work, and says what's in the way if it may not.
 import ./block { Right }
-import ./chain { Reach, reaches }
-import ./contract { Contract, PartyId, to_use }
+import ./chain { Reach, reaches, stopping_at }
+import ./contract { Contract, PartyId, to_sell, to_use }
 import ./rights { Rights }
 import ./survey { Survey }
 
@@ -17,7 +17,29 @@ pub type Verdict = yes | in_part | disputed | no
 pub spec fn shuts_out(survey: Survey, contract: Contract, party: PartyId, right: Right) -> Bool {
   contract.terms.is_exclusive
     and survey.delivers(contract, right)
-    and not reaches(survey.contracts, contract.buyer, party, right, to_use)
+    and if party == contract.seller {
+      not any back in survey.contracts { grants_back(survey, back, contract, right) }
+    } else {
+      not survey.is_under(contract, party, right, to_use)
+    }
+}
+
+// `back` returns a right to the seller of `sale`, from someone who has it under that sale. In a
+// circle, the contract by which the seller got the right to sell looks just the same, but isn't
+// one.
+pub spec fn grants_back(survey: Survey, back: Contract, sale: Contract, right: Right) -> Bool {
+  is_source = back.terms.can_pass_on
+    and reaches(
+      stopping_at(survey.contracts, sale.seller),
+      survey.owner,
+      back.seller,
+      right,
+      to_sell,
+    )
+  back.buyer == sale.seller
+    and survey.delivers(back, right)
+    and survey.is_under(sale, back.seller, right, to_sell)
+    and not is_source
 }
 
 pub spec fn may_run(survey: Survey, party: PartyId, right: Right) -> Bool {
@@ -89,5 +111,20 @@ fn shut_out(survey: Survey, contract: Contract, party: PartyId, among: Rights) -
   if not contract.terms.is_exclusive { return Rights.empty() }
   taken = among.shared_with(survey.delivered(contract))
   if taken.is_empty() { return taken }
-  taken.without(Reach.from(survey.contracts, contract.buyer, to_use).at(party))
+  if party != contract.seller { return survey.not_under(contract, party, to_use, taken) }
+  var rest = copy taken
+  for back in survey.contracts { rest = rest.without(granted_back(survey, back, contract)) }
+  rest
+}
+
+fn granted_back(survey: Survey, back: Contract, sale: Contract) -> Rights {
+  claim every right: Right { result.has(right) == grants_back(survey, back, sale, right) }
+
+  if back.buyer != sale.seller { return Rights.empty() }
+  delivered = survey.delivered(back)
+  returned = delivered.without(survey.not_under(sale, back.seller, to_sell, delivered))
+  if returned.is_empty() or not back.terms.can_pass_on { return returned }
+  returned.without(
+    Reach.up_to(survey.contracts, survey.owner, sale.seller, to_sell).at(back.seller)
+  )
 }

@@ -1,6 +1,6 @@
 // A world with so few rights that a test can try every one, and generated blocks often overlap.
 import ./block { Block, Right }
-import ./contract { Contract, PartyId, Terms }
+import ./contract { Contract, PartyId, Terms, to_sell, to_sell_exclusively, to_use, to_use_alone }
 import ./picks { Picks }
 
 // Which of the first two entries of a list are picked.
@@ -59,6 +59,42 @@ pub fn contracts_of(deals: [Deal]) -> List<Contract> {
   }
 
   contracts
+}
+
+// Random deals seldom meet on one right, so these are all for the same one, among four parties.
+// They often go round in a circle, or grant it back.
+pub type Corner = Int where 0 <= it <= 3
+pub type Turn = Int where 1 <= it <= 3
+pub data Link { seller: Corner, turn: Turn, terms: Terms }
+
+pub const the_right = Right { territory: 0, language: 0, format: 0, day: 1 }
+
+// Calls `check` with every work of up to three contracts for `the_right`. A work with the same
+// contracts in another order is left out.
+pub fn each_tiny_work(check: fn([Contract])) {
+  var links = List<Link>()
+  for seller in 0..4 {
+    for turn in 1..4 {
+      for terms in [to_use, to_use_alone, to_sell, to_sell_exclusively] {
+        links.push(Link { seller, turn, terms })
+      }
+    }
+  }
+
+  check([])
+  for i, first in links {
+    check(knot_of([first]))
+    for j, second in links[i..] {
+      check(knot_of([first, second]))
+      for third in links[i + j..] { check(knot_of([first, second, third])) }
+    }
+  }
+}
+
+pub fn knot_of(links: [Link]) -> List<Contract> {
+  wired(links[..min(links.size, 8)].map(link => {
+    (link.seller, (link.seller + link.turn) % 4, span(:first, 1, 1), link.terms)
+  }))
 }
 
 // A plain model, which follows one right at a time backward from the party, and shares no code with

@@ -1,10 +1,11 @@
 // Who holds what of one work. It's worked out once, and every question is answered from it.
 import ./block { Right }
-import ./chain { Reach, reaches }
+import ./chain { Reach, reaches, stopping_at }
 import ./contract { Contract, PartyId, Terms, to_sell, to_sell_exclusively, to_use, to_use_alone }
 import ./rights { Rights }
 
-// `onward` has what each buyer could pass down to the others, if it had everything.
+// For each contract's seller and buyer, `onward` has what that buyer could pass down to the others,
+// if it had everything.
 pub type Survey {
   pub readonly contracts: List<Contract>,
   pub readonly owner: PartyId,
@@ -12,21 +13,24 @@ pub type Survey {
   usable_alone: Reach,
   sellable: Reach,
   sellable_exclusively: Reach,
-  onward: Map<PartyId, Reach>,
+  onward: Map<(PartyId, PartyId), Reach>,
 }
   claim @usable.is_exact(@contracts, @owner, to_use)
   claim @usable_alone.is_exact(@contracts, @owner, to_use_alone)
   claim @sellable.is_exact(@contracts, @owner, to_sell)
   claim @sellable_exclusively.is_exact(@contracts, @owner, to_sell_exclusively)
-  claim every buyer, reach in @onward { reach.is_exact(@contracts, buyer, to_sell) }
+  claim every sale, reach in @onward {
+    reach.is_exact(stopping_at(@contracts, sale.0), sale.1, to_sell)
+  }
 
 pub fn Survey.new(contracts: [Contract], owner: PartyId) -> Survey {
   claim result.contracts == contracts and result.owner == owner
 
-  var onward = Map<PartyId, Reach>()
+  var onward = Map<(PartyId, PartyId), Reach>()
   for contract in contracts {
-    if onward.has(contract.buyer) { continue }
-    onward[contract.buyer] = Reach.from(contracts, contract.buyer, to_sell)
+    sale = (contract.seller, contract.buyer)
+    if onward.has(sale) { continue }
+    onward[sale] = Reach.up_to(contracts, contract.buyer, contract.seller, to_sell)
   }
 
   Survey {
@@ -66,28 +70,57 @@ pub fn Survey.delivered(self, contract: Contract) -> Rights {
   @sellable.carried_by(contract)
 }
 
-// What can get from one party to another, and still be free to pass on.
-pub fn Survey.passed_down(self, from: PartyId, to: PartyId) -> Rights {
+// A party has a right under a contract if it's the buyer, or if the buyer is free to pass the right
+// on and does. A route that goes back through the seller doesn't count, since whatever the seller
+// grants next is a second sale.
+pub spec fn Survey.is_under(
+  self,
+  contract: Contract,
+  party: PartyId,
+  right: Right,
+  needs: Terms,
+) -> Bool {
+  party == contract.buyer
+    or (@holds(contract.buyer, right, to_sell)
+      and reaches(stopping_at(@contracts, contract.seller), contract.buyer, party, right, needs))
+}
+
+// Which of these rights the party doesn't have under the contract.
+pub fn Survey.not_under(
+  self,
+  contract: Contract,
+  party: PartyId,
+  needs: Terms,
+  among: Rights,
+) -> Rights {
   claim every right: Right {
-    result.has(right) == reaches(@contracts, from, to, right, to_sell)
+    result.has(right) == (among.has(right) and not @is_under(contract, party, right, needs))
   }
 
-  if @onward.get(from) is some(reach) { return reach.at(to) }
-  Reach.from(@contracts, from, to_sell).at(to)
+  if party == contract.buyer or among.is_empty() { return Rights.empty() }
+  passed_down = if needs == to_sell
+      and @onward.get((contract.seller, contract.buyer)) is some(reach) {
+    reach.at(party)
+  } else {
+    Reach.up_to(@contracts, contract.buyer, contract.seller, needs).at(party)
+  }
+
+  if passed_down.is_empty() { return among }
+  among.without(passed_down.shared_with(@held(contract.buyer, to_sell)))
 }
 
 // A contract competes with a seller's sales if it's that seller's own, or if it delivers the right
 // down another branch. One that the seller's right comes through is no rival.
 pub spec fn Survey.competes(self, contract: Contract, seller: PartyId, right: Right) -> Bool {
   if contract.seller == seller { return contract.promises(right) }
-  @delivers(contract, right) and not reaches(@contracts, contract.buyer, seller, right, to_sell)
+  @delivers(contract, right) and not @is_under(contract, seller, right, to_sell)
 }
 
 pub fn Survey.competing(self, contract: Contract, seller: PartyId) -> Rights {
   claim every right: Right { result.has(right) == @competes(contract, seller, right) }
 
   if contract.seller == seller { return contract.promised() }
-  @delivered(contract).without(@passed_down(contract.buyer, seller))
+  @not_under(contract, seller, to_sell, @delivered(contract))
 }
 
 // Which of these rights get to the party by way of this contract.

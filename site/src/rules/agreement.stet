@@ -1,0 +1,1 @@
+// How the answers to different questions fit together. Nothing here runs.

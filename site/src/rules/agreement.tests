@@ -1,0 +1,146 @@
+// Problems, Holdings, May it run? and Left to sell are worked out apart, and have to tell one story
+// about each right.
+import ./block { Right }
+import ./clash
+import ./clearance { Verdict }
+import ./contract { Contract, PartyId, to_sell, to_sell_exclusively, to_use, to_use_alone }
+import ./holdings { Standing }
+import ./market
+import ./overreach
+import ./rights { Rights }
+import ./small_world { Link, each_tiny_work, knot_of, span, the_right, wired }
+import ./survey { Survey }
+
+const term = span(:first, 1, 1)
+
+// What one party is told about `the_right`.
+data Told {
+  verdict: Verdict,
+  standing: Standing?,
+  can_pass_on: Bool = false,
+  is_for_sale: Bool = false,
+}
+
+fn told(survey: Survey, party: PartyId) -> Told {
+  holding = holdings.of(survey, party).first_where(it => it.rights.has(the_right))
+  Told {
+    verdict: clearance.ask(survey, party, Rights.of(term)).verdict(party),
+    standing: holding?.standing,
+    can_pass_on: holding?.can_pass_on else false,
+    is_for_sale: market.for_sale(survey, party, Rights.of(term), false).has(the_right),
+  }
+}
+
+fn clashes(survey: Survey) -> List<(Int, Int)> {
+  clash.find(survey).map(it => (it.first.number, it.second.number))
+}
+
+fn has_problem(survey: Survey) -> Bool {
+  not clash.find(survey).is_empty() or not overreach.find(survey).is_empty()
+}
+
+fn expect_agreement(contracts: [Contract]) {
+  survey = Survey(contracts, 0)
+  all = List.filled_by(4, party => told(survey, party))
+  for one in all {
+    expect one.verdict == match one.standing {
+      some(:exclusive | :shared | :granted_back) => Verdict.yes
+      some(:disputed) => :disputed
+      some(:signed_away) | none => :no
+    }
+
+    expect one.verdict is :yes or not one.is_for_sale
+  }
+
+  // With no problem listed, nobody is in dispute, somebody may run it, and whoever is told that
+  // it's exclusive has only its own buyers to share it with.
+  if not has_problem(survey) {
+    expect all.all(one => one.verdict is not :disputed) and all.any(one => one.verdict is :yes)
+    for party, one in all {
+      if one.standing is some(:exclusive) and not contracts.any(it => it.seller == party) {
+        expect all.count(other => other.verdict is :yes) == 1
+      }
+    }
+  }
+
+  // Whoever has the right only by the other side of a clash with an exclusive isn't told yes.
+  for found in clash.find(survey) {
+    for (sole, other) in [(found.first, found.second), (found.second, found.first)] {
+      is_only_source = other.buyer != 0 and contracts.count(it => it.buyer == other.buyer) == 1
+      if sole.terms.is_exclusive and is_only_source { expect all[other.buyer].verdict is not :yes }
+    }
+  }
+
+  // A contract that delivers nothing changes nobody's answer.
+  delivering = Survey(contracts.filter(it => survey.delivered(it).has(the_right)), 0)
+  expect List.filled_by(4, party => told(delivering, party)) == all
+}
+
+test "the answers agree in every work of up to three contracts" {
+  set_time_limit(120s)
+  each_tiny_work(contracts => expect_agreement(contracts))
+}
+
+test "the answers agree in larger knots" (links: List<Link>) { expect_agreement(knot_of(links)) }
+
+test "the answers agree in larger knots that have no problem" (links: List<Link>) {
+  var sound = List<Link>()
+  for link in links + links {
+    if has_problem(Survey(knot_of(sound + [link]), 0)) { continue }
+    sound.push(link)
+    expect_agreement(knot_of(sound))
+  }
+}
+
+test "a right that's granted back with leave to pass it on is still sold twice if it's sold again" {
+  survey = Survey(
+    wired([
+      (0, 1, term, to_sell_exclusively),
+      (1, 0, term, each(to_sell, to_sell_exclusively)),
+      (0, 2, term, to_sell),
+      (2, 3, term, to_use),
+    ]),
+    0,
+  )
+  expect clashes(survey) == [(1, 3), (1, 4)]
+  expect told(survey, 0) == Told { verdict: :yes, standing: :granted_back }
+  expect told(survey, 2) == Told { verdict: :disputed, standing: :disputed }
+  expect told(survey, 3) == Told { verdict: :disputed, standing: :disputed }
+}
+
+test "an exclusive that's granted back shuts out the party that granted it" {
+  contracts = wired([
+    (0, 1, term, to_sell_exclusively),
+    (1, 0, term, each(to_use_alone, to_sell_exclusively)),
+  ])
+  survey = Survey(contracts, 0)
+  expect not has_problem(survey)
+  expect told(survey, 0) == Told { verdict: :yes, standing: :granted_back }
+  expect told(survey, 1) == Told { verdict: :no, standing: :signed_away }
+}
+
+test "an exclusive that goes round a circle ends up with one party" {
+  survey = Survey(
+    wired([
+      (0, 1, term, to_sell_exclusively),
+      (1, 2, term, to_sell_exclusively),
+      (2, 0, term, to_sell_exclusively),
+    ]),
+    0,
+  )
+  expect [0, 1, 2].map(party => told(survey, party).verdict) == [:yes, :no, :no]
+}
+
+test "a buyer that may not pass a right on can't grant it back, or settle a dispute" {
+  survey = Survey(
+    wired([
+      (0, 1, term, to_use_alone),
+      (1, 0, term, to_use),
+      (0, 2, term, to_use),
+      (1, 2, term, to_use),
+    ]),
+    0,
+  )
+  expect told(survey, 0) == Told { verdict: :no, standing: :signed_away }
+  expect told(survey, 2) == Told { verdict: :disputed, standing: :disputed }
+}

@@ -47,6 +47,57 @@ pub spec fn may_run(survey: Survey, party: PartyId, right: Right) -> Bool {
     and every contract in survey.contracts { not shuts_out(survey, contract, party, right) }
 }
 
+// The party holds the right, but an exclusive that it sold itself shuts it out.
+pub spec fn has_signed_away(survey: Survey, party: PartyId, right: Right) -> Bool {
+  survey.holds(party, right, to_use) and any contract in survey.contracts {
+    contract.seller == party and shuts_out(survey, contract, party, right)
+  }
+}
+
+// The party holds the right, and only other sellers' exclusives shut it out.
+pub spec fn is_disputed(survey: Survey, party: PartyId, right: Right) -> Bool {
+  survey.holds(party, right, to_use)
+    and not may_run(survey, party, right)
+    and not has_signed_away(survey, party, right)
+}
+
+pub spec fn verdict_on(survey: Survey, party: PartyId, asked: Rights) -> Verdict {
+  if every right: Right { not asked.has(right) or may_run(survey, party, right) } { return :yes }
+  if any right: Right { asked.has(right) and may_run(survey, party, right) } { return :in_part }
+  if every right: Right { not asked.has(right) or is_disputed(survey, party, right) } {
+    return :disputed
+  }
+
+  :no
+}
+
+pub spec fn Obstacle.is_exact(self, survey: Survey, party: PartyId, asked: Rights) -> Bool {
+  survey.contracts.has(@contract) and not @rights.is_empty() and every right: Right {
+    @rights.has(right)
+      == (asked.has(right)
+        and survey.holds(party, right, to_use)
+        and shuts_out(survey, @contract, party, right))
+  }
+}
+
+pub spec fn has_all_obstacles(
+  obstacles: [Obstacle],
+  survey: Survey,
+  contracts: [Contract],
+  party: PartyId,
+  asked: Rights,
+) -> Bool {
+  every contract in contracts {
+    every right: Right {
+      if asked.has(right)
+          and survey.holds(party, right, to_use)
+          and shuts_out(survey, contract, party, right) {
+        any obstacle in obstacles { obstacle.contract == contract }
+      }
+    }
+  }
+}
+
 pub fn ask(survey: Survey, party: PartyId, asked: Rights) -> Answer {
   claim every right: Right {
     result.clear.has(right) == (asked.has(right) and may_run(survey, party, right))
@@ -56,9 +107,16 @@ pub fn ask(survey: Survey, party: PartyId, asked: Rights) -> Answer {
     result.not_held.has(right) == (asked.has(right) and not survey.holds(party, right, to_use))
   }
 
-  claim (result.verdict(party) is :yes) == every right: Right {
-    if asked.has(right) { may_run(survey, party, right) }
+  // Each obstacle names exactly the rights that it takes, and none is missed.
+  claim every obstacle in result.obstacles { obstacle.is_exact(survey, party, asked) }
+  claim has_all_obstacles(result.obstacles, survey, survey.contracts, party, asked)
+
+  claim every right: Right {
+    result.signed_away_by(party).has(right)
+      == (asked.has(right) and has_signed_away(survey, party, right))
   }
+
+  claim result.verdict(party) == verdict_on(survey, party, asked)
 
   held = asked.shared_with(survey.held(party, to_use))
   var clear = copy held, obstacles = List<Obstacle>()
@@ -72,6 +130,9 @@ pub fn ask(survey: Survey, party: PartyId, asked: Rights) -> Answer {
     invariant obstacles.is_empty() == every right: Right {
       if held.has(right) { clear.has(right) }
     }
+
+    invariant every obstacle in obstacles { obstacle.is_exact(survey, party, asked) }
+    invariant has_all_obstacles(obstacles, survey, survey.contracts[..at], party, asked)
 
     rights = shut_out(survey, contract, party, held)
     if rights.is_empty() { continue }
@@ -90,6 +151,12 @@ pub fn Answer.verdict(self, party: PartyId) -> Verdict {
 }
 
 pub fn Answer.signed_away_by(self, party: PartyId) -> Rights {
+  claim every right: Right {
+    result.has(right) == any obstacle in @obstacles {
+      obstacle.contract.seller == party and obstacle.rights.has(right)
+    }
+  }
+
   var rights = Rights.empty()
   for obstacle in @obstacles {
     if obstacle.contract.seller == party { rights = rights.union(obstacle.rights) }

@@ -26,6 +26,17 @@ test "a right that was sold twice is disputed for whoever the exclusive shuts ou
   expect verdict(contracts, 1, term) == :yes and verdict(contracts, 2, term) == :disputed
 }
 
+test "it's no mere dispute if some of it isn't held, or was signed away" {
+  contracts = wired([
+    (0, 1, term, to_use_alone),
+    (0, 2, term, to_sell),
+    (2, 3, span(:first, 1, 1), to_use_alone),
+  ])
+  expect verdict(contracts, 2, span(:first, 2, 30)) == :disputed
+  expect verdict(contracts, 2, span(:first, 2, 31)) == :no
+  expect verdict(contracts, 2, span(:first, 1, 30)) == :no
+}
+
 test "the suppliers are the contracts on some route, and no others" {
   contracts = wired([
     (0, 1, term, to_sell),

@@ -45,13 +45,13 @@ These hold for any contracts, including ones that go round in a circle, whenever
 | Rule | File |
 |-|-|
 | A party holds a right just if an unbroken route brings it from the owner, and each contract but the last allows passing it on. | chain.stet |
-| The holdings that are listed never overstate what reaches a party, or its terms. | holdings.stet |
+| Each right that reaches a party is in just one of its holdings, under the right heading, and no other right is listed. It's listed as the party's to use just if May it run? would say yes, and to pass on just if Left to sell would offer it. | holdings.stet |
 | Every overreach is found, and names exactly the rights that are missing. A contract with none gives its buyer all that it promises. | overreach.stet |
 | Every clash is found, and names exactly the territories, languages, formats and days that are shared. | clash.stet |
 | Ending a contract changes the one with that number, and no other. Afterward a party has a right just if it had a route to it for an earlier day, or one that goes round that contract. | work.stet, ending.stet |
 | The answer is yes just if the party holds all that was asked, and no exclusive shuts it out. It's "in part" if that's so of only some. It's "disputed" if the party holds it all, has signed none away, and is shut out of all of it. Otherwise it's no. | clearance.stet |
 | The reasons given with an answer name exactly what isn't held, and what each exclusive takes. None is missed. | clearance.stet |
-| What's left to sell is exactly what the seller may pass on, less what a competing grant rules out. | market.stet |
+| What's left to sell is exactly what the seller may pass on, less what a competing grant rules out. The seller may run all of it. | market.stet |
 | A work's owner, and both parties to each of its contracts, are among its parties. No two of its contracts have one number, and no two of its parties one id. | work.stet |
 | Saving or deleting a contract or a party leaves the others as they were, except that a party's contracts go with it. A new one never gets a number that's in use. | work.stet |
 
@@ -59,7 +59,6 @@ These hold for any contracts, including ones that go round in a circle, whenever
 
 - What it means for one contract to cover a right and to meet some terms. The proofs share those few lines with the code, so generated works are also compared with a plain search that doesn't.
 - That a right is listed for sale just when selling it to a new buyer would raise no problem, and that in a work with no problems, anyone who shares an exclusive is above or below its buyer.
-- That the holdings leave nothing out, and which are called disputed, signed away or granted back.
 - The route given with an answer, and the preview of an ending.
 - Putting rights into words, the file format, the layout, and all that the page draws and does. Page tests read back its lists, maps and timelines, and try interrupted drags, two tabs, a phone and a hundred contracts.
 

@@ -49,7 +49,7 @@ fn expect_agreement(contracts: [Contract]) {
       some(:signed_away) | none => :no
     }
 
-    expect one.verdict is :yes or not one.is_for_sale
+    expect one.can_pass_on == one.is_for_sale and (one.verdict is :yes or not one.is_for_sale)
   }
 
   // With no problem listed, nobody is in dispute, somebody may run it, and whoever is told that

@@ -1,8 +1,10 @@
 // Sorts what a party holds by how freely it can use it.
 import ./block { Right }
 import ./catalog { everything }
-import ./clearance
+import ./chain
+import ./clearance { has_signed_away, is_disputed, may_run }
 import ./contract { PartyId, to_sell, to_use, to_use_alone }
+import ./market { is_for_sale }
 import ./rights { Rights }
 import ./survey { Survey }
 
@@ -15,11 +17,54 @@ pub table Standing | label: Str {
   signed_away      | "Signed away"
 }
 
-// Only a right that's `exclusive` or `shared` is the party's to pass on.
+// A party `can_pass_on` a right just if it's listed among what that party has left to sell.
 pub data Holding { standing: Standing, can_pass_on: Bool = false, rights: Rights }
 
-// Each right that reaches the party is in just one holding.
+// It's none if the right doesn't reach the party.
+pub spec fn standing_of(survey: Survey, party: PartyId, right: Right) -> Standing? {
+  if not survey.holds(party, right, to_use) { return none }
+  if has_signed_away(survey, party, right) { return :signed_away }
+  if is_disputed(survey, party, right) { return :disputed }
+  if has_sold_exclusively(survey, party, right) { return :granted_back }
+  if survey.holds(party, right, to_use_alone) { :exclusive } else { :shared }
+}
+
+pub spec fn has_sold_exclusively(survey: Survey, seller: PartyId, right: Right) -> Bool {
+  any contract in survey.contracts {
+    contract.seller == seller and contract.terms.is_exclusive and survey.delivers(contract, right)
+  }
+}
+
+pub spec fn Holding.is_exact(self, survey: Survey, party: PartyId) -> Bool {
+  every right: Right {
+    @rights.has(right)
+      == (standing_of(survey, party, right) == @standing
+        and is_for_sale(survey, party, right, false) == @can_pass_on)
+  }
+}
+
 pub fn of(survey: Survey, party: PartyId) -> List<Holding> {
+  // Each right that reaches the party is in just one holding, which has its standing.
+  claim every holding in result {
+    holding.is_exact(survey, party) and not holding.rights.is_empty()
+  }
+
+  claim result.all_distinct(holding => (holding.standing, holding.can_pass_on))
+  claim every right: Right {
+    if survey.holds(party, right, to_use) {
+      any holding in result { holding.rights.has(right) }
+    }
+  }
+
+  // A right is listed as the party's to use just if May it run? would say yes.
+  claim every holding in result {
+    every right: Right {
+      if holding.rights.has(right) {
+        may_run(survey, party, right) == (holding.standing is :exclusive | :shared | :granted_back)
+      }
+    }
+  }
+
   // A holding never overstates what reaches the party, or on what terms.
   claim every holding in result {
     every right: Right {
@@ -31,8 +76,11 @@ pub fn of(survey: Survey, party: PartyId) -> List<Holding> {
     }
   }
 
+  proof chain.only_real_rights_reach(survey.contracts, survey.owner, party, to_use)
+  proof market.what_is_for_sale_may_be_run(survey, party, false)
   answer = clearance.ask(survey, party, Rights.of(everything))
-  (alone, sellable) = (survey.held(party, to_use_alone), survey.held(party, to_sell))
+  alone = survey.held(party, to_use_alone)
+  sellable = market.for_sale(survey, party, answer.clear, false)
   sold = sold_exclusively(survey, party)
   kept = answer.clear.without(sold)
   (exclusive, shared) = (kept.shared_with(alone), kept.without(alone))
@@ -50,6 +98,10 @@ pub fn of(survey: Survey, party: PartyId) -> List<Holding> {
 }
 
 fn sold_exclusively(survey: Survey, seller: PartyId) -> Rights {
+  claim every right: Right {
+    result.has(right) == has_sold_exclusively(survey, seller, right)
+  }
+
   var sold = Rights.empty()
   for contract in survey.contracts {
     if contract.seller == seller and contract.terms.is_exclusive {

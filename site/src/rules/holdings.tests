@@ -1,5 +1,19 @@
-import ./contract { to_sell_exclusively }
-import ./small_world { Deal, Seat, contracts_of, model_holds, small_rights, span, wired }
+import ./contract { Contract, to_sell_exclusively }
+import ./small_world {
+  Deal, Seat, contracts_of, model_holds, model_promises, small_rights, span, wired,
+}
+
+// An exclusive gets to its buyer, and leave to pass the right on doesn't come down from there.
+fn has_exclusive_rival(contracts: [Contract], party: PartyId, right: Right) -> Bool {
+  contracts.any(sale => {
+    others = contracts.filter(it => it.seller != sale.seller)
+    sale.terms.is_exclusive
+      and model_promises(sale, right)
+      and model_holds(contracts, 0, sale.seller, right, to_sell)
+      and not (model_holds(contracts, 0, sale.buyer, right, to_sell)
+        and model_holds(others, sale.buyer, party, right, to_sell))
+  })
+}
 
 test "each right that reaches a party is in one holding" (deals: List<Deal>, party: Seat) {
   contracts = contracts_of(deals)
@@ -8,7 +22,9 @@ test "each right that reaches a party is in one holding" (deals: List<Deal>, par
     found = holdings.filter(holding => holding.rights.has(right))
     expect found.size == if model_holds(contracts, 0, party, right, to_use) { 1 } else { 0 }
     if found.first() is some(holding) and holding.standing is :exclusive | :shared {
-      expect holding.can_pass_on == model_holds(contracts, 0, party, right, to_sell)
+      expect holding.can_pass_on
+        == (model_holds(contracts, 0, party, right, to_sell)
+          and not has_exclusive_rival(contracts, party, right))
       expect (holding.standing is :exclusive)
         == model_holds(contracts, 0, party, right, to_use_alone)
     }
@@ -37,4 +53,18 @@ test "a right that was sold exclusively and granted back isn't called exclusive"
   ])
   expect of(Survey(contracts, 0), 1).map(it => (it.standing, it.rights.blocks))
     == [(:granted_back, [term])]
+}
+
+test "an exclusive that was promised but never delivered isn't called granted back" {
+  term = span(:first, 1, 30)
+  contracts = wired([(0, 1, term, to_use_alone), (1, 2, term, to_use_alone)])
+  expect of(Survey(contracts, 0), 1).map(it => (it.standing, it.rights.blocks))
+    == [(:exclusive, [term])]
+}
+
+test "leave to pass a right on doesn't count if it was given against someone's exclusive" {
+  term = span(:first, 1, 30)
+  contracts =
+    wired([(0, 1, term, to_sell_exclusively), (0, 2, term, to_sell), (1, 2, term, to_use)])
+  expect of(Survey(contracts, 0), 2) == [Holding { standing: :shared, rights: Rights.of(term) }]
 }

@@ -1,6 +1,8 @@
 // Lists what a party could still sell.
 import ./block { Right }
-import ./contract { PartyId, Terms }
+import ./chain { stopping_at }
+import ./clearance { may_run }
+import ./contract { PartyId, Terms, to_sell, to_use }
 import ./rights { Rights }
 import ./survey { Survey }
 
@@ -26,4 +28,34 @@ pub fn for_sale(survey: Survey, seller: PartyId, among: Rights, is_exclusive: Bo
   }
 
   open
+}
+
+// The harm to rule out: a party is told that it can sell a right that it may not even run.
+pub proof fn what_is_for_sale_may_be_run(survey: Survey, seller: PartyId, is_exclusive: Bool) {
+  claim every right: Right {
+    if is_for_sale(survey, seller, right, is_exclusive) { may_run(survey, seller, right) }
+  }
+
+  chain.asking_less(
+    survey.contracts,
+    survey.owner,
+    seller,
+    Terms { is_exclusive, can_pass_on: true },
+    to_use,
+  )
+  prove every contract in survey.contracts {
+    every right: Right {
+      if survey.is_under(contract, seller, right, to_sell) {
+        survey.is_under(contract, seller, right, to_use)
+      }
+    }
+  } by {
+    chain.asking_less(
+      stopping_at(survey.contracts, contract.seller),
+      contract.buyer,
+      seller,
+      to_sell,
+      to_use,
+    )
+  }
 }

@@ -46,8 +46,8 @@ These hold for any contracts, including ones that go round in a circle, whenever
 |-|-|
 | A party holds a right just if an unbroken route brings it from the owner, and each contract but the last allows passing it on. | chain.stet |
 | Each right that reaches a party is in just one of its holdings, under the right heading, and no other right is listed. It's listed as the party's to use just if May it run? would say yes, and to pass on just if Left to sell would offer it. | holdings.stet |
-| Every overreach is found, and names exactly the rights that are missing. A contract with none gives its buyer all that it promises. | overreach.stet |
-| Every clash is found, and names exactly the territories, languages, formats and days that are shared. | clash.stet |
+| Every overreach is found, is listed once, and names exactly the rights that are missing. A contract with none gives its buyer all that it promises. | overreach.stet |
+| Every clash is found, is between two of the work's contracts, is listed once, and names exactly the territories, languages, formats and days that are shared. | clash.stet |
 | Ending a contract changes the one with that number, and no other. Afterward a party has a right just if it had a route to it for an earlier day, or one that goes round that contract. | work.stet, ending.stet |
 | The answer is yes just if the party holds all that was asked, and no exclusive shuts it out. It's "in part" if that's so of only some. It's "disputed" if the party holds it all, has signed none away, and is shut out of all of it. Otherwise it's no. | clearance.stet |
 | The reasons given with an answer name exactly what isn't held, and what each exclusive takes. None is missed. | clearance.stet |

@@ -1,6 +1,6 @@
 // Finds the pairs of contracts that can't both be honored, because one of them is exclusive.
 import ./block { Right }
-import ./contract { Contract }
+import ./contract { Contract, has_distinct_numbers }
 import ./rights { Rights }
 import ./survey { Survey }
 
@@ -36,6 +36,19 @@ pub spec fn has_all_clashes(
   }
 }
 
+pub spec fn Clash.is_among(self, contracts: [Contract]) -> Bool {
+  any later, second in contracts { second == @second and contracts[..later].has(@first) }
+}
+
+// No two contracts are paired twice, in either order.
+pub spec fn has_each_pair_once(clashes: [Clash]) -> Bool {
+  every later, clash in clashes {
+    every other in clashes[..later] {
+      not (other.involves(clash.first) and other.involves(clash.second))
+    }
+  }
+}
+
 pub fn find(survey: Survey) -> List<Clash> {
   // A clash names exactly the territories, languages, formats and days that are shared.
   claim every clash in result { clash.is_exact(survey) }
@@ -45,8 +58,15 @@ pub fn find(survey: Survey) -> List<Clash> {
     has_all_clashes(result, survey, survey.contracts[..later], contract)
   }
 
+  // Both contracts are the work's, and a pair is listed once.
+  claim every clash in result { clash.is_among(survey.contracts) }
+  claim if has_distinct_numbers(survey.contracts) { has_each_pair_once(result) }
+
   var found = List<Clash>()
   for later, second in survey.contracts {
+    invariant every clash in found { clash.is_among(survey.contracts[..later]) }
+    invariant if has_distinct_numbers(survey.contracts) { has_each_pair_once(found) }
+
     found.append(clashes_with(survey, survey.contracts[..later], second))
   }
 
@@ -70,9 +90,13 @@ pub fn Clash.involves(self, contract: Contract) -> Bool {
 fn clashes_with(survey: Survey, earlier: [Contract], second: Contract) -> List<Clash> {
   claim every clash in result { clash.is_exact(survey) }
   claim has_all_clashes(result, survey, earlier, second)
+  claim every clash in result { earlier.has(clash.first) and clash.second == second }
+  claim if has_distinct_numbers(earlier) { result.all_distinct(clash => clash.first) }
 
   var found = List<Clash>()
-  for first in earlier {
+  for at, first in earlier {
+    invariant every clash in found { earlier[..at].has(clash.first) }
+
     rights = contested(survey, first, second)
     if not rights.is_empty() { found.push(Clash { first, second, rights }) }
   }

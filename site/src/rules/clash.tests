@@ -22,6 +22,11 @@ test "these don't clash: no exclusive, one buyer, a grant under a grant, and the
     .is_empty()
 }
 
+test "three buyers of one exclusive make three clashes, each listed once" {
+  contracts = wired([1, 2, 3].map(buyer => (0, buyer, term, to_use_alone)))
+  expect clashes(contracts) == [(1, 2, [term]), (1, 3, [term]), (2, 3, [term])]
+}
+
 test "grants on two branches clash over what both of them deliver" {
   contracts = wired([
     (0, 1, term, to_sell),

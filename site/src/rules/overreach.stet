@@ -1,7 +1,7 @@
 // Finds the contracts that promise more than their sellers can give.
 import ./block { Right }
 import ./chain
-import ./contract { Contract, to_sell, to_sell_exclusively, to_use }
+import ./contract { Contract, has_distinct_numbers, to_sell, to_sell_exclusively, to_use }
 import ./rights { Rights }
 import ./survey { Survey }
 
@@ -40,8 +40,15 @@ pub fn find(survey: Survey) -> List<Overreach> {
     }
   }
 
+  // None is listed twice.
+  claim if has_distinct_numbers(survey.contracts) {
+    result.all_distinct(found => (found.contract.number, found.lack))
+  }
+
   var found = List<Overreach>()
-  for contract in survey.contracts {
+  for at, contract in survey.contracts {
+    invariant every earlier in found { survey.contracts[..at].has(earlier.contract) }
+
     for lack in Lack.all {
       rights = missing(survey, contract, lack)
       if not rights.is_empty() { found.push(Overreach { contract, lack, rights }) }

@@ -1,1 +1,83 @@
-// How the answers to different questions fit together. Nothing here runs.
+// How Problems and May it run? fit together. Nothing here runs. Holdings and Left to sell are tied
+// to the same answers in holdings.stet and market.stet.
+import ./block { Right }
+import ./chain { Route, is_route, leaves_by, reaches, stopping_at }
+import ./clash { clash_over }
+import ./clearance { grants_back, has_signed_away, is_disputed, may_run, shuts_out }
+import ./contract { Contract, PartyId, to_sell, to_sell_exclusively, to_use }
+import ./overreach { Lack, overreaches }
+import ./survey { Survey }
+
+part lemmas/agreement
+
+// Problems lists nothing about this right.
+pub spec fn has_no_problem(survey: Survey, right: Right) -> Bool {
+  every later, contract in survey.contracts {
+    (every lack: Lack { not overreaches(survey, contract, lack, right) })
+      and every earlier in survey.contracts[..later] {
+        not clash_over(survey, earlier, contract, right)
+      }
+  }
+}
+
+// The harm to rule out: a buyer is told yes on the strength of a contract that Problems says
+// clashes with someone else's exclusive. That includes one whose seller had the right granted back.
+pub proof fn a_clashing_grant_alone_gives_no_yes(
+  survey: Survey,
+  sole: Contract,
+  other: Contract,
+  right: Right,
+) {
+  require survey.contracts.has(sole) and sole.terms.is_exclusive and survey.delivers(sole, right)
+  require clash_over(survey, sole, other, right)
+  require every contract in survey.contracts {
+    if contract.buyer == other.buyer and contract.promises(right) { contract == other }
+  }
+
+  claim not may_run(survey, other.buyer, right)
+
+  onward = stopping_at(survey.contracts, sole.seller)
+  if reaches(onward, sole.buyer, other.buyer, right, to_use) {
+    chain.nothing_comes_from_nowhere(onward, sole.buyer, other.buyer, right, to_use)
+  }
+
+  prove shuts_out(survey, sole, other.buyer, right)
+}
+
+// The harm to rule out: a right is exclusive to a buyer that can't pass it on, and someone else is
+// told yes.
+pub proof fn an_exclusive_for_own_use_is_shared_with_nobody(
+  survey: Survey,
+  sole: Contract,
+  party: PartyId,
+  right: Right,
+) {
+  require survey.contracts.has(sole) and sole.terms.is_exclusive and survey.delivers(sole, right)
+  require not survey.holds(sole.buyer, right, to_sell)
+  claim if may_run(survey, party, right) { party == sole.buyer }
+}
+
+// The harm to rule out: a party is told that a right is disputed, and Problems shows no reason.
+pub proof fn a_dispute_has_a_problem(survey: Survey, party: PartyId, right: Right) {
+  require has_no_problem(survey, right)
+  claim not is_disputed(survey, party, right)
+
+  if survey.holds(party, right, to_use) and not has_signed_away(survey, party, right) {
+    prove every sole in survey.contracts { not shuts_out(survey, sole, party, right) } by {
+      if sole.terms.is_exclusive and survey.delivers(sole, right) {
+        prove not overreaches(survey, sole, :not_exclusive, right)
+        prove every route: Route {
+          if is_route(
+            survey.contracts, route.links, survey.owner, sole.seller, right, to_sell_exclusively,
+          ) {
+            reaches(survey.contracts, sole.seller, party, right, to_use)
+          }
+        } by {
+          stays_below_the_route(survey, route.links, sole.seller, party, right)
+        }
+
+        stays_below(survey, sole, party, right)
+      }
+    }
+  }
+}

@@ -6,6 +6,7 @@ import ./contract { Contract, PartyId, Terms }
 import ./rights { Rights }
 
 part lemmas/chain
+part lemmas/routes
 
 // A series of contracts, by their positions in the list.
 pub spec data Route { links: List<Int> }

@@ -29,7 +29,7 @@ spec fn passes_all(contracts: [Contract], sellers: Reach, buyers: Reach, needs: 
   }
 }
 
-proof fn starts(contracts: [Contract], origin: PartyId, needs: Terms) {
+pub proof fn starts(contracts: [Contract], origin: PartyId, needs: Terms) {
   claim every right: Right {
     if everything.has(right) { reaches(contracts, origin, origin, right, needs) }
   }
@@ -100,78 +100,5 @@ proof fn follows(
 
   if links.last() is some(at) and contracts.get(at) is some(last) {
     follows(contracts, reach, links[..links.size - 1], origin, last.seller, right, needs)
-  }
-}
-
-pub proof fn only_real_rights_reach(
-  contracts: [Contract],
-  origin: PartyId,
-  party: PartyId,
-  needs: Terms,
-) {
-  claim every right: Right {
-    if reaches(contracts, origin, party, right, needs) { everything.has(right) }
-  }
-
-  prove every right: Right {
-    every route: Route {
-      if is_route(contracts, route.links, origin, party, right, needs) { everything.has(right) }
-    }
-  } by {
-    route_meets_less(contracts, route.links, origin, party, right, needs, needs)
-  }
-}
-
-// What reaches a party on some terms also reaches it on weaker ones.
-pub proof fn asking_less(
-  contracts: [Contract],
-  origin: PartyId,
-  party: PartyId,
-  more: Terms,
-  less: Terms,
-) {
-  require more.meet(less)
-  claim every right: Right {
-    if reaches(contracts, origin, party, right, more) {
-      reaches(contracts, origin, party, right, less)
-    }
-  }
-
-  prove every right: Right {
-    every route: Route {
-      if is_route(contracts, route.links, origin, party, right, more) {
-        is_route(contracts, route.links, origin, party, right, less)
-      }
-    }
-  } by {
-    route_meets_less(contracts, route.links, origin, party, right, more, less)
-  }
-}
-
-proof fn route_meets_less(
-  contracts: [Contract],
-  links: [Int],
-  origin: PartyId,
-  party: PartyId,
-  right: Right,
-  more: Terms,
-  less: Terms,
-) {
-  require more.meet(less)
-  claim if is_route(contracts, links, origin, party, right, more) {
-    is_route(contracts, links, origin, party, right, less) and everything.has(right)
-  }
-
-  if links.last() is some(at) and contracts.get(at) is some(last) {
-    earlier = links[..links.size - 1]
-    route_meets_less(
-      contracts,
-      earlier,
-      origin,
-      last.seller,
-      right,
-      more.for_seller(),
-      less.for_seller(),
-    )
   }
 }

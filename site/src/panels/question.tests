@@ -78,6 +78,7 @@ test "a group that has granted an exclusive back to the owner may not run it the
   tab = asking()
   tab.type("Work", "A City That Plans in Centuries")
   expect verdict(tab) == "Yes, Longitude may run it."
+  expect tab.texts(css(".route li")) == ["#2 Meridian Media → Longitude"]
   tab.click("Meridian Media")
   expect verdict(tab) == "No, Meridian Media may not run it."
   expect listed(tab)[..2] == [

@@ -2,7 +2,7 @@
 // follow it exactly, however the contracts branch, meet again or go round in a circle.
 import ./block { Right }
 import ./catalog { everything }
-import ./contract { Contract, PartyId, Terms }
+import ./contract { Contract, PartyId, Terms, to_sell, to_use }
 import ./rights { Rights }
 
 part lemmas/chain

@@ -165,9 +165,60 @@ pub fn Answer.signed_away_by(self, party: PartyId) -> Rights {
   rights
 }
 
+// The contract brings the right to the party, or grants it back after the party sold it
+// exclusively.
+pub spec fn is_relied_on(survey: Survey, contract: Contract, party: PartyId, right: Right) -> Bool {
+  survey.supplies(contract, party, right)
+    or (contract.buyer == party and undoes_an_exclusive(survey, contract, survey.contracts, right))
+}
+
+pub spec fn undoes_an_exclusive(
+  survey: Survey,
+  back: Contract,
+  sales: [Contract],
+  right: Right,
+) -> Bool {
+  any sale in sales {
+    sale.terms.is_exclusive
+      and survey.delivers(sale, right)
+      and grants_back(survey, back, sale, right)
+  }
+}
+
+pub fn relied_on(survey: Survey, contract: Contract, party: PartyId, among: Rights) -> Rights {
+  claim every right: Right {
+    result.has(right) == (among.has(right) and is_relied_on(survey, contract, party, right))
+  }
+
+  var rights = survey.supplied(contract, party, among)
+  if contract.buyer != party { return rights }
+  for at, sale in survey.contracts {
+    invariant every right: Right {
+      rights.has(right)
+        == (among.has(right)
+          and (survey.supplies(contract, party, right)
+            or undoes_an_exclusive(survey, contract, survey.contracts[..at], right)))
+    }
+
+    if sale.seller == party and sale.terms.is_exclusive {
+      sold = among.shared_with(survey.delivered(sale))
+      rights = rights.union(sold.shared_with(granted_back(survey, contract, sale)))
+    }
+  }
+
+  rights
+}
+
 // The contracts that bring any of these rights to the party, by any route.
 pub fn suppliers(survey: Survey, party: PartyId, rights: Rights) -> List<Contract> {
-  survey.contracts.filter(contract => not survey.supplied(contract, party, rights).is_empty())
+  claim every contract: Contract {
+    result.has(contract)
+      == (survey.contracts.has(contract) and any right: Right {
+        rights.has(right) and is_relied_on(survey, contract, party, right)
+      })
+  }
+
+  survey.contracts.filter(contract => not relied_on(survey, contract, party, rights).is_empty())
 }
 
 fn shut_out(survey: Survey, contract: Contract, party: PartyId, among: Rights) -> Rights {

@@ -49,6 +49,20 @@ test "the suppliers are the contracts on some route, and no others" {
   expect suppliers(Survey(contracts, 0), 3, Rights.of(term)).map(it => it.number) == [1, 2, 5]
 }
 
+test "a grant back is among the suppliers of the party that needs it, and of nobody else" {
+  survey = Survey(
+    wired([
+      (0, 1, term, to_sell_exclusively),
+      (1, 2, term, to_sell_exclusively),
+      (2, 1, term, to_sell),
+      (1, 3, term, to_use),
+    ]),
+    0,
+  )
+  numbers = [1, 2, 3].map(party => suppliers(survey, party, Rights.of(term)).map(it => it.number))
+  expect numbers == [[1, 3], [1, 2], [1, 4]]
+}
+
 test "two buyers of one exclusive are never both told yes" (scope: SmallBlock, other: SmallBlock) {
   contracts = wired([(0, 1, scope.block(), to_use_alone), (0, 2, other.block(), to_use_alone)])
   survey = Survey(contracts, 0)

@@ -123,11 +123,75 @@ pub fn Survey.competing(self, contract: Contract, seller: PartyId) -> Rights {
   @not_under(contract, seller, to_sell, @delivered(contract))
 }
 
-// Which of these rights get to the party by way of this contract.
+// The right gets to the party by way of this contract, and not by doubling back. So it gets to the
+// seller without passing the buyer or the party, and goes on without passing the seller or the
+// owner.
+pub spec fn Survey.supplies(self, contract: Contract, party: PartyId, right: Right) -> Bool {
+  way_in = stopping_at(stopping_at(@contracts, party), contract.buyer)
+  way_on = stopping_at(stopping_at(@contracts, @owner), contract.seller)
+  party != contract.seller
+    and contract.promises(right)
+    and reaches(way_in, @owner, contract.seller, right, to_sell)
+    and (party == contract.buyer
+      or (contract.terms.can_pass_on and reaches(way_on, contract.buyer, party, right, to_use)))
+}
+
 pub fn Survey.supplied(self, contract: Contract, party: PartyId, among: Rights) -> Rights {
-  if party == @owner or party == contract.seller { return Rights.empty() }
-  carried = among.shared_with(@delivered(contract))
-  if carried.is_empty() or party == contract.buyer { return carried }
-  if not contract.terms.can_pass_on { return Rights.empty() }
-  carried.shared_with(Reach.from(@contracts, contract.buyer, to_use).at(party))
+  claim every right: Right {
+    result.has(right) == (among.has(right) and @supplies(contract, party, right))
+  }
+
+  prove every right: Right {
+    if @supplies(contract, party, right) { @delivers(contract, right) }
+  } by {
+    way_in = stopping_at(stopping_at(@contracts, party), contract.buyer)
+    chain.more_contracts_reach_more(way_in, @contracts, @owner, contract.seller, right, to_sell)
+  }
+
+  (seller, buyer) = (contract.seller, contract.buyer)
+  if party == seller or (party != buyer and not contract.terms.can_pass_on) {
+    return Rights.empty()
+  }
+
+  var carried = among.shared_with(@delivered(contract))
+  if party != buyer and not carried.is_empty() {
+    others = @contracts.filter(it => it.seller != @owner)
+    carried = carried.shared_with(Reach.up_to(others, buyer, seller, to_use).at(party))
+  }
+
+  if carried.is_empty() { return carried }
+  others = @contracts.filter(it => it.seller != party)
+  carried.shared_with(Reach.up_to(others, @owner, buyer, to_sell).at(seller))
+}
+
+// The harm to rule out: a contract is shown as a party's source, when the right doesn't get through
+// it or doesn't get to the party.
+pub proof fn a_supplier_is_on_a_route(
+  survey: Survey,
+  contract: Contract,
+  party: PartyId,
+  right: Right,
+) {
+  require survey.contracts.has(contract) and survey.supplies(contract, party, right)
+  claim survey.delivers(contract, right) and survey.holds(party, right, to_use)
+  claim survey.is_under(contract, party, right, to_use)
+
+  (contracts, owner) = (survey.contracts, survey.owner)
+  way_in = stopping_at(stopping_at(contracts, party), contract.buyer)
+  way_on = stopping_at(stopping_at(contracts, owner), contract.seller)
+  chain.more_contracts_reach_more(way_in, contracts, owner, contract.seller, right, to_sell)
+  chain.carries(contracts, contract, owner, to_use)
+  if party != contract.buyer {
+    chain.carries(contracts, contract, owner, to_sell)
+    chain.more_contracts_reach_more(
+      way_on,
+      stopping_at(contracts, contract.seller),
+      contract.buyer,
+      party,
+      right,
+      to_use,
+    )
+    chain.more_contracts_reach_more(way_on, contracts, contract.buyer, party, right, to_use)
+    chain.routes_join(contracts, owner, contract.buyer, party, right)
+  }
 }

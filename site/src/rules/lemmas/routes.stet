@@ -190,3 +190,43 @@ pub proof fn leaves_for_good(
     }
   }
 }
+
+pub proof fn routes_join(
+  contracts: [Contract],
+  origin: PartyId,
+  middle: PartyId,
+  party: PartyId,
+  right: Right,
+) {
+  require reaches(contracts, origin, middle, right, to_sell)
+    and reaches(contracts, middle, party, right, to_use)
+  claim reaches(contracts, origin, party, right, to_use)
+
+  prove every route: Route {
+    if is_route(contracts, route.links, middle, party, right, to_use) {
+      reaches(contracts, origin, party, right, to_use)
+    }
+  } by {
+    route_goes_on(contracts, route.links, origin, middle, party, right, to_use)
+  }
+}
+
+proof fn route_goes_on(
+  contracts: [Contract],
+  links: [Int],
+  origin: PartyId,
+  middle: PartyId,
+  party: PartyId,
+  right: Right,
+  needs: Terms,
+) {
+  require not needs.is_exclusive and reaches(contracts, origin, middle, right, to_sell)
+  require is_route(contracts, links, middle, party, right, needs)
+  claim reaches(contracts, origin, party, right, needs)
+
+  asking_less(contracts, origin, middle, to_sell, needs)
+  if links.last() is some(at) and contracts.get(at) is some(last) {
+    route_goes_on(contracts, links[..links.size - 1], origin, middle, last.seller, right, to_sell)
+    extends(contracts, at, origin, needs)
+  }
+}

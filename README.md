@@ -49,6 +49,7 @@ These hold for any contracts, including ones that go round in a circle, whenever
 | Every overreach is found, is listed once, and names exactly the rights that are missing. A contract with none gives its buyer all that it promises. | overreach.stet |
 | Every clash is found, is between two of the work's contracts, is listed once, and names exactly the territories, languages, formats and days that are shared. | clash.stet |
 | Ending a contract changes the one with that number, and no other. Afterward a party has a right just if it had a route to it for an earlier day, or one that goes round that contract. | work.stet, ending.stet |
+| The preview of an ending names exactly what a party loses, is shut out of, or keeps on weaker terms. A right that it "keeps by another route" is no worse off, and is under no other heading. | ending.stet |
 | The answer is yes just if the party holds all that was asked, and no exclusive shuts it out. It's "in part" if that's so of only some. It's "disputed" if the party holds it all, has signed none away, and is shut out of all of it. Otherwise it's no. | clearance.stet |
 | The reasons given with an answer name exactly what isn't held, and what each exclusive takes. None is missed. | clearance.stet |
 | The contracts under "The rights come through" are just those that bring the right without doubling back, or grant it back. One that's said to bring it really delivers it, and the party has it under that contract. | clearance.stet, survey.stet |
@@ -62,7 +63,6 @@ These hold for any contracts, including ones that go round in a circle, whenever
 - What it means for one contract to cover a right and to meet some terms. The proofs share those few lines with the code, so generated works are also compared with a plain search that doesn't.
 - That a right is listed for sale just when selling it to a new buyer would raise no problem, and that in a work with no problems, anyone who shares an exclusive is above or below its buyer.
 - That "The rights come through" has every contract that a plain search finds on a route that meets no party twice. It has no others, except that it may also list one on a circle of three or more parties that hangs off such a route.
-- The preview of an ending.
 - Putting rights into words, the file format, the layout, and all that the page draws and does. Page tests read back its lists, maps and timelines, and try interrupted drags, two tabs, a phone and a hundred contracts.
 
 ## The code

@@ -57,6 +57,16 @@ test "the contract that's ended is the one that was opened, once an earlier one 
     == ["#9 Japan Japanese · Print, Web Ended from 1 Jan 2028"]
 }
 
+test "the preview warns an owner that depends on a grant back" {
+  tab = open_tab("/")
+  tab.type("Work", "A City That Plans in Centuries")
+  start_ending(tab, "Contract 2", "2031-01-01")
+  expect preview(tab) == [
+    "Longitude is shut out of these by an exclusive",
+    "United Kingdom, Ireland English · All formats 1 Jan 2031 – 31 Dec 2031 (365 days)",
+  ]
+}
+
 test "a contract can't be ended after it has run out, and Cancel changes nothing" {
   tab = open_tab("/")
   start_ending(tab, "Contract 3", "2028-01-01")

@@ -1,4 +1,3 @@
-import ./contract { to_sell_exclusively }
 import ./small_world { Few, span, wired }
 
 fn on_ending_the_first(
@@ -40,4 +39,33 @@ test "a circle doesn't keep a right alive once its source has ended" {
   ])
   expect on_ending_the_first(contracts, 1, 1) == [(:loses, [term(:both)])]
   expect on_ending_the_first(contracts, 1, 2) == [(:loses, [term(:both)])]
+}
+
+test "a right that can no longer be passed on isn't also listed as kept" {
+  contracts = wired([(0, 1, term(:both), to_sell), (0, 1, term(:both), to_use)])
+  expect on_ending_the_first(contracts, 0, 1) == [(:loses_passing_on, [term(:both)])]
+}
+
+test "an exclusive by one route, and leave to pass it on by another, make no exclusive to sell" {
+  contracts = wired([to_sell_exclusively, to_use_alone, to_sell].map(it => (0, 1, term(:both), it)))
+  expect on_ending_the_first(contracts, 0, 1) == [(:loses_exclusive_sale, [term(:both)])]
+}
+
+test "ending a grant back shuts out the seller, where it has no other" {
+  contracts = wired([
+    (1, 0, term(:both), to_use),
+    (1, 0, term(:first), to_use),
+    (0, 1, term(:both), to_sell_exclusively),
+  ])
+  expect on_ending_the_first(contracts, 11, 0)
+    == [(:is_shut_out, [span(:second, 11, 30)]), (:keeps, [span(:first, 11, 30)])]
+}
+
+test "a route that's disputed isn't one to keep a right by" {
+  contracts = wired([
+    (1, 2, term(:both), to_use),
+    (0, 1, term(:both), to_sell_exclusively),
+    (0, 2, term(:both), to_use),
+  ])
+  expect on_ending_the_first(contracts, 0, 2) == [(:is_shut_out, [term(:both)])]
 }

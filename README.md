@@ -40,10 +40,11 @@ A *right* is one territory, language and format on one day. The brief left these
 
 ## What's proved
 
-These hold for any contracts, including ones that go round in a circle, whenever the calculation returns. That it always returns isn't proved. The files are in site/src/rules.
+These hold for any contracts, including ones that go round in a circle. The files are in site/src/rules.
 
 | Rule | File |
 |-|-|
+| Working out the holdings, problems, answers, sales and previews always ends, and never panics. That doesn't limit how long it takes, or how much memory. | lemmas/progress.stet, and each of those functions |
 | A party holds a right just if an unbroken route brings it from the owner, and each contract but the last allows passing it on. | chain.stet |
 | Each right that reaches a party is in just one of its holdings, under the right heading, and no other right is listed. It's listed as the party's to use just if May it run? would say yes, and to pass on just if Left to sell would offer it. | holdings.stet |
 | Every overreach is found, is listed once, and names exactly the rights that are missing. A contract with none gives its buyer all that it promises. | overreach.stet |

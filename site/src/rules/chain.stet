@@ -7,6 +7,7 @@ import ./rights { Rights }
 
 part lemmas/chain
 part lemmas/routes
+part lemmas/progress
 
 // A series of contracts, by their positions in the list.
 pub spec data Route { links: List<Int> }
@@ -128,11 +129,19 @@ fn spread(contracts: [Contract], origin: PartyId, needs: Terms) -> Reach {
 
   var reach = Reach.starting_at(origin)
   loop {
+    decreases reach.room_left(contracts)
     invariant reach.is_justified(contracts, origin, needs)
     invariant reach.is_whole_at(origin)
 
+    spec room = reach.room_left(contracts)
     var has_grown = false
     for at, contract in contracts {
+      invariant if has_grown {
+        reach.room_left(contracts) < room
+      } else {
+        reach.room_left(contracts) == room
+      }
+
       invariant reach.is_justified(contracts, origin, needs)
       invariant has_grown or passes_all(contracts[..at], reach, reach, needs)
 
@@ -140,7 +149,9 @@ fn spread(contracts: [Contract], origin: PartyId, needs: Terms) -> Reach {
       fresh = reach.carried_by(contract).without(reach.at(contract.buyer))
       if fresh.is_empty() { continue }
       proof extends(contracts, at, origin, needs)
+      spec before = reach
       reach.give(contract.buyer, fresh)
+      proof giving_leaves_less_room(contracts, before, reach, at, fresh.blocks[0].example())
       has_grown = true
     }
 

@@ -50,6 +50,9 @@ pub spec fn has_each_pair_once(clashes: [Clash]) -> Bool {
 }
 
 pub fn find(survey: Survey) -> List<Clash> {
+  claim terminates
+  claim never panics
+
   // A clash names exactly the territories, languages, formats and days that are shared.
   claim every clash in result { clash.is_exact(survey) }
 

@@ -99,6 +99,9 @@ pub spec fn has_all_obstacles(
 }
 
 pub fn ask(survey: Survey, party: PartyId, asked: Rights) -> Answer {
+  claim terminates
+  claim never panics
+
   claim every right: Right {
     result.clear.has(right) == (asked.has(right) and may_run(survey, party, right))
   }
@@ -145,12 +148,18 @@ pub fn ask(survey: Survey, party: PartyId, asked: Rights) -> Answer {
 
 // It's only a dispute if the party holds all that it asked for, and sold none of it itself.
 pub fn Answer.verdict(self, party: PartyId) -> Verdict {
+  claim terminates
+  claim never panics
+
   if @not_held.is_empty() and @obstacles.is_empty() { return :yes }
   if not @clear.is_empty() { return :in_part }
   if @not_held.is_empty() and @signed_away_by(party).is_empty() { :disputed } else { :no }
 }
 
 pub fn Answer.signed_away_by(self, party: PartyId) -> Rights {
+  claim terminates
+  claim never panics
+
   claim every right: Right {
     result.has(right) == any obstacle in @obstacles {
       obstacle.contract.seller == party and obstacle.rights.has(right)
@@ -211,6 +220,9 @@ pub fn relied_on(survey: Survey, contract: Contract, party: PartyId, among: Righ
 
 // The contracts that bring any of these rights to the party, by any route.
 pub fn suppliers(survey: Survey, party: PartyId, rights: Rights) -> List<Contract> {
+  claim terminates
+  claim never panics
+
   claim every contract: Contract {
     result.has(contract)
       == (survey.contracts.has(contract) and any right: Right {

@@ -155,6 +155,9 @@ pub fn effects(
   day: DayNumber,
   party: PartyId,
 ) -> List<Effect> {
+  claim terminates
+  claim never panics
+
   // Each effect names exactly its rights, and none is missed.
   claim every effect in result {
     not effect.rights.is_empty() and every right: Right {

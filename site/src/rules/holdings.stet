@@ -44,6 +44,9 @@ pub spec fn Holding.is_exact(self, survey: Survey, party: PartyId) -> Bool {
 }
 
 pub fn of(survey: Survey, party: PartyId) -> List<Holding> {
+  claim terminates
+  claim never panics
+
   // Each right that reaches the party is in just one holding, which has its standing.
   claim every holding in result {
     holding.is_exact(survey, party) and not holding.rights.is_empty()

@@ -16,6 +16,9 @@ pub spec fn is_for_sale(survey: Survey, seller: PartyId, right: Right, is_exclus
 }
 
 pub fn for_sale(survey: Survey, seller: PartyId, among: Rights, is_exclusive: Bool) -> Rights {
+  claim terminates
+  claim never panics
+
   claim every right: Right {
     result.has(right) == (among.has(right) and is_for_sale(survey, seller, right, is_exclusive))
   }

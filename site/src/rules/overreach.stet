@@ -22,6 +22,9 @@ pub spec fn overreaches(survey: Survey, contract: Contract, lack: Lack, right: R
 }
 
 pub fn find(survey: Survey) -> List<Overreach> {
+  claim terminates
+  claim never panics
+
   // Each one names exactly the rights that are missing.
   claim every found in result {
     survey.contracts.has(found.contract) and not found.rights.is_empty() and every right: Right {

@@ -96,12 +96,35 @@ fn Rights.without_block(self, cut: Block) -> Rights {
 fn Rights.add(edit self, block: Block) {
   claim every right: Right { @has(right) == ((old self).has(right) or block.has(right)) }
 
+  var whole = block
+  loop {
+    decreases @blocks.size
+    invariant every right: Right {
+      (@has(right) or whole.has(right)) == ((old self).has(right) or block.has(right))
+    }
+
+    whole = @take_one_to_join(whole) else break
+  }
+
+  @blocks.push(whole)
+}
+
+// Takes out the first block that lines up with this one, and returns the two of them joined.
+fn Rights.take_one_to_join(edit self, block: Block) -> Block? {
+  claim if result is some(joined) {
+    @blocks.size < (old @blocks).size and every right: Right {
+      (@has(right) or joined.has(right)) == ((old self).has(right) or block.has(right))
+    }
+  } else {
+    identical(self, old self)
+  }
+
   for at, other in @blocks {
     if other.joined_with(block) is some(joined) {
       _ = @blocks.remove(at)
-      return @add(joined)
+      return joined
     }
   }
 
-  @blocks.push(block)
+  none
 }

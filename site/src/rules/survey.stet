@@ -24,6 +24,9 @@ pub type Survey {
   }
 
 pub fn Survey.new(contracts: [Contract], owner: PartyId) -> Survey {
+  claim terminates
+  claim never panics
+
   claim result.contracts == contracts and result.owner == owner
 
   var onward = Map<(PartyId, PartyId), Reach>()

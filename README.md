@@ -54,7 +54,7 @@ These hold for any contracts, including ones that go round in a circle. The file
 | The answer is yes just if the party holds all that was asked, and no exclusive shuts it out. It's "in part" if that's so of only some. It's "disputed" if the party holds it all, has signed none away, and is shut out of all of it. Otherwise it's no. | clearance.stet |
 | The reasons given with an answer name exactly what isn't held, and what each exclusive takes. None is missed. | clearance.stet |
 | The contracts under "The rights come through" are just those that bring the right without doubling back, or grant it back. One that's said to bring it really delivers it, and the party has it under that contract. | clearance.stet, survey.stet |
-| What's left to sell is exactly what the seller may pass on, less what a competing grant rules out. The seller may run all of it. | market.stet |
+| What's left to sell is exactly what the seller may pass on, less what a competing grant rules out. The seller may run all of it, and the table's offers cover just those rights. | market.stet, ../sheets/offers.stet |
 | A right is disputed only if Problems lists something about it. A party whose only contract for a right clashes with an exclusive that's delivered isn't told yes. If an exclusive's buyer can't pass the right on, nobody else is told yes. | agreement.stet |
 | A work's owner, and both parties to each of its contracts, are among its parties. No two of its contracts have one number, and no two of its parties one id. | work.stet |
 | Saving or deleting a contract or a party leaves the others as they were, except that a party's contracts go with it. A new one never gets a number that's in use. | work.stet |

@@ -2,9 +2,9 @@
 import csv
 import fields { Fields }
 import ../parts/territory_map { Shade }
-import ../rules/block { Block }
+import ../rules/block { Block, Right }
 import ../rules/contract { PartyId, to_sell }
-import ../rules/market
+import ../rules/market { is_for_sale }
 import ../rules/rights { Rights }
 import ../rules/survey { Survey }
 import ../rules/territories
@@ -29,6 +29,11 @@ pub data OfferRow {
 pub OfferRow is Fields
 
 pub fn Stock.of(survey: Survey, seller: PartyId, among: Block) -> Stock {
+  claim every right: Right {
+    result.open.has(right) == (among.has(right) and is_for_sale(survey, seller, right, false))
+      and result.exclusive.has(right) == (among.has(right) and is_for_sale(survey, seller, right, true))
+  }
+
   Stock {
     held: survey.held(seller, to_sell).shared_with(Rights.of(among)),
     open: market.for_sale(survey, seller, Rights.of(among), false),
@@ -36,8 +41,20 @@ pub fn Stock.of(survey: Survey, seller: PartyId, among: Block) -> Stock {
   }
 }
 
+pub spec fn is_offered(offers: [Offer], right: Right, is_exclusive: Bool) -> Bool {
+  any offer in offers { offer.is_exclusive == is_exclusive and offer.block.has(right) }
+}
+
 // No right is in two offers.
 pub fn Stock.offers(self, among: Block) -> List<Offer> {
+  claim every right: Right {
+    is_offered(result, right, true) == (among.has(right) and @exclusive.has(right))
+  }
+
+  claim every right: Right {
+    is_offered(result, right, false) == (among.has(right) and @open.has(right) and not @exclusive.has(right))
+  }
+
   exclusive = @exclusive.shared_with(Rights.of(among))
   ordinary = @open.shared_with(Rights.of(among)).without(exclusive)
   exclusive.in_reading_order().map(block => Offer { block, is_exclusive: true })

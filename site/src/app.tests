@@ -1,4 +1,5 @@
 import test_tabs { css, open_tab }
+import ./steps { listed, pick }
 
 with test_tabs
 
@@ -19,6 +20,46 @@ test "another work has its own diagram" {
   expect tab.texts(css(".party strong"))
     == ["Longitude", "Meridian Media", "Fernweh", "El Faro Sur"]
   expect tab.count(css("[data-trouble]")) == 0
+}
+
+test "every panel tells one story about a right that's granted back and sold again" {
+  tab = open_tab("/")
+  tab.type("Work", "A City That Plans in Centuries")
+  tab.click("Contract 2")
+  tab.click("Edit")
+  tab.click("The buyer may pass these rights on")
+  tab.click("Save contract")
+  tab.click("New contract from Longitude")
+  tab.type("Buyer", "El Faro Sur")
+  pick(tab, "territories", "Ireland")
+  pick(tab, "languages", "English")
+  pick(tab, "formats", "Web")
+  tab.click("The buyer may pass these rights on")
+  tab.click("Save contract")
+  sold = "Ireland English · Web 1 Mar 2027 – 29 Feb 2028 (366 days)"
+  tab.click("Back")
+  expect tab.texts(css(".problem h3, .problem li")) == ["Sold twice", sold]
+
+  tab.click("El Faro Sur")
+  expect tab.texts(css(".finding.disputed li")) == [sold]
+  tab.click("Longitude")
+  tab.click("Ireland")
+  expect listed(tab).has("Sold exclusively, and granted back")
+
+  tab.click("May it run?")
+  expect tab.texts(css(".verdict")) == ["Yes, Longitude may run it."]
+  tab.click("El Faro Sur")
+  expect tab.texts(css(".verdict")) == ["No, El Faro Sur may not run it."]
+  expect listed(tab)[listed(tab).size - 4..] == [
+    "Exclusive to Meridian Media, under #1",
+    "Ireland English · Web 1 Mar 2027 (1 day)",
+    "The rights come through",
+    "#5 Longitude → El Faro Sur",
+  ]
+
+  tab.click("Left to sell")
+  tab.type("Seller", "El Faro Sur")
+  expect tab.is_visible("El Faro Sur has nothing here to sell.")
 }
 
 test "the keys that the help lists open their forms" {

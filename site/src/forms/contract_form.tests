@@ -89,6 +89,20 @@ test "a last day that's half typed isn't saved as no end" {
   expect tab.texts(css(".label[aria-pressed=true]"))[0].ends_with("Jan 2027 – Dec 2027")
 }
 
+test "a contract with no last day still has none after a reload and an edit" {
+  tab = open_tab("/")
+  tab.click("Contract 10")
+  tab.click("Edit")
+  tab.type("Last day, if any", "")
+  tab.click("Save contract")
+  tab.reload()
+  tab.click("Contract 10")
+  tab.click("Edit")
+  expect tab.value("Last day, if any") == ""
+  tab.click("Save contract")
+  expect listed(tab) == ["Non-exclusive, own use only", "Japan Japanese · Print From 1 Jan 2027"]
+}
+
 test "a contract that's written after a deletion replaces no other" {
   tab = open_tab("/")
   tab.click("Contract 3")

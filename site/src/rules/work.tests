@@ -1,3 +1,4 @@
+import ./catalog { everything }
 import ./sample
 import ./small_world { Deal, contracts_of }
 
@@ -41,6 +42,12 @@ test "a name is taken whatever its case, but not by the party that has it" {
 test "a library reads back as it was written" (deals: List<Deal>) {
   var library = sample.library(2027)
   for contract in contracts_of(deals) { library.works[0].put_contract(contract) }
+  expect Library.read(json.encode(library)) == library
+}
+
+test "a contract for everything, at any time, reads back as it was written" {
+  var library = sample.library(2027)
+  library.works[0].put_contract(Contract { ..library.works[0].contracts[0], scope: everything })
   expect Library.read(json.encode(library)) == library
 }
 

@@ -31,7 +31,8 @@ pub OfferRow is Fields
 pub fn Stock.of(survey: Survey, seller: PartyId, among: Block) -> Stock {
   claim every right: Right {
     result.open.has(right) == (among.has(right) and is_for_sale(survey, seller, right, false))
-      and result.exclusive.has(right) == (among.has(right) and is_for_sale(survey, seller, right, true))
+      and result.exclusive.has(right)
+        == (among.has(right) and is_for_sale(survey, seller, right, true))
   }
 
   Stock {
@@ -42,7 +43,9 @@ pub fn Stock.of(survey: Survey, seller: PartyId, among: Block) -> Stock {
 }
 
 pub spec fn is_offered(offers: [Offer], right: Right, is_exclusive: Bool) -> Bool {
-  any offer in offers { offer.is_exclusive == is_exclusive and offer.block.has(right) }
+  any offer in offers {
+    offer.is_exclusive == is_exclusive and offer.block.has(right)
+  }
 }
 
 // No right is in two offers.
@@ -52,7 +55,8 @@ pub fn Stock.offers(self, among: Block) -> List<Offer> {
   }
 
   claim every right: Right {
-    is_offered(result, right, false) == (among.has(right) and @open.has(right) and not @exclusive.has(right))
+    is_offered(result, right, false)
+      == (among.has(right) and @open.has(right) and not @exclusive.has(right))
   }
 
   exclusive = @exclusive.shared_with(Rights.of(among))

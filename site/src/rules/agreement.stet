@@ -65,6 +65,7 @@ pub proof fn a_dispute_has_a_problem(survey: Survey, party: PartyId, right: Righ
   if survey.holds(party, right, to_use) and not has_signed_away(survey, party, right) {
     prove every sole in survey.contracts { not shuts_out(survey, sole, party, right) } by {
       if sole.terms.is_exclusive and survey.delivers(sole, right) {
+        // So the seller has the right by a line of exclusives.
         prove not overreaches(survey, sole, :not_exclusive, right)
         prove every route: Route {
           if is_route(

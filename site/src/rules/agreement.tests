@@ -1,6 +1,5 @@
 // Problems, Holdings, May it run? and Left to sell are worked out apart, and have to tell one story
 // about each right.
-import ./block { Right }
 import ./clash
 import ./clearance { Verdict }
 import ./contract { Contract, PartyId, to_sell, to_sell_exclusively, to_use, to_use_alone }

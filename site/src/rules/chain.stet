@@ -75,7 +75,6 @@ pub fn Reach.from(contracts: [Contract], origin: PartyId, needs: Terms) -> Reach
   sellable = spread(contracts, origin, needs.for_seller())
   if needs.can_pass_on { return sellable }
   var reach = Reach.starting_at(origin)
-  proof starts(contracts, origin, needs)
   for at, contract in contracts {
     invariant reach.is_justified(contracts, origin, needs)
     invariant reach.is_whole_at(origin)

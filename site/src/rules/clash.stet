@@ -68,7 +68,6 @@ pub fn find(survey: Survey) -> List<Clash> {
   var found = List<Clash>()
   for later, second in survey.contracts {
     invariant every clash in found { clash.is_among(survey.contracts[..later]) }
-    invariant if has_distinct_numbers(survey.contracts) { has_each_pair_once(found) }
 
     found.append(clashes_with(survey, survey.contracts[..later], second))
   }

@@ -134,9 +134,6 @@ pub fn ask(survey: Survey, party: PartyId, asked: Rights) -> Answer {
       if held.has(right) { clear.has(right) }
     }
 
-    invariant every obstacle in obstacles { obstacle.is_exact(survey, party, asked) }
-    invariant has_all_obstacles(obstacles, survey, survey.contracts[..at], party, asked)
-
     rights = shut_out(survey, contract, party, held)
     if rights.is_empty() { continue }
     clear = clear.without(rights)

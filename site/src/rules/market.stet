@@ -52,13 +52,5 @@ pub proof fn what_is_for_sale_may_be_run(survey: Survey, seller: PartyId, is_exc
         survey.is_under(contract, seller, right, to_use)
       }
     }
-  } by {
-    chain.asking_less(
-      stopping_at(survey.contracts, contract.seller),
-      contract.buyer,
-      seller,
-      to_sell,
-      to_use,
-    )
   }
 }

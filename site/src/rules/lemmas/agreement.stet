@@ -23,7 +23,6 @@ proof fn stays_below_the_route(
   if links.last() is some(at) and survey.contracts.get(at) is some(last) {
     earlier = Route { links: links[..links.size - 1] }
     stays_below_the_route(survey, earlier.links, last.seller, party, right)
-    chain.asking_less(survey.contracts, survey.owner, last.seller, to_sell_exclusively, to_sell)
     stays_below(survey, last, party, right)
   }
 }
@@ -43,7 +42,6 @@ proof fn stays_below(survey: Survey, sole: Contract, party: PartyId, right: Righ
       }
     } by {
       chain.only_real_rights_reach(contracts, survey.owner, party, to_use)
-      chain.starts(contracts, sole.buyer, to_sell)
       chain.more_contracts_reach_more(onward, contracts, sole.buyer, back.seller, right, to_sell)
       chain.carries(contracts, back, sole.buyer, to_use)
     }
@@ -64,18 +62,11 @@ proof fn stays_below(survey: Survey, sole: Contract, party: PartyId, right: Righ
           and reaches(onward, sole.buyer, party, right, to_use)
       }
     } by {
-      has_one_buyer(survey, sole, sale, right)
+      // A sale to anyone else would be a clash.
+      prove sale.buyer == sole.buyer
       if sale.terms.can_pass_on { chain.carries(contracts, sale, survey.owner, to_sell) }
     }
 
     chain.more_contracts_reach_more(onward, contracts, sole.buyer, party, right, to_use)
   }
-}
-
-proof fn has_one_buyer(survey: Survey, sole: Contract, sale: Contract, right: Right) {
-  require has_no_problem(survey, right)
-    and survey.contracts.has(sole)
-    and survey.contracts.has(sale)
-  require sole.terms.is_exclusive and sole.promises(right) and sale.promises(right)
-  claim if sale.seller == sole.seller { sale.buyer == sole.buyer }
 }

@@ -29,7 +29,7 @@ spec fn passes_all(contracts: [Contract], sellers: Reach, buyers: Reach, needs: 
   }
 }
 
-pub proof fn starts(contracts: [Contract], origin: PartyId, needs: Terms) {
+proof fn starts(contracts: [Contract], origin: PartyId, needs: Terms) {
   claim every right: Right {
     if everything.has(right) { reaches(contracts, origin, origin, right, needs) }
   }

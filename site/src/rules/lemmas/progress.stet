@@ -73,20 +73,7 @@ proof fn giving_leaves_less_room(
   require after.has(contracts[at].buyer, fresh) and not before.has(contracts[at].buyer, fresh)
   claim after.room_left(contracts) < before.room_left(contracts)
 
-  prove every contract in contracts {
-    after.lacks(contract.buyer, all_rights()) <= before.lacks(contract.buyer, all_rights())
-  } by {
-    lacks_less(before, after, contract.buyer, all_rights(), fresh)
-  }
-
   lacks_less(before, after, contracts[at].buyer, all_rights(), fresh)
-  sum_le(
-    contracts.without(at),
-    it => after.lacks(it.buyer, all_rights()),
-    it => before.lacks(it.buyer, all_rights()),
-  )
-  sum_without(contracts, at, it => after.lacks(it.buyer, all_rights()))
-  sum_without(contracts, at, it => before.lacks(it.buyer, all_rights()))
 }
 
 proof fn lacks_less(before: Reach, after: Reach, party: PartyId, rights: [Right], fresh: Right) {

@@ -122,7 +122,6 @@ proof fn route_is_kept(
   require is_route(fewer, links, origin, party, right, needs)
   claim reaches(more, origin, party, right, needs)
 
-  starts(more, origin, needs)
   if links.last() is some(at) and fewer.get(at) is some(last) {
     route_is_kept(
       fewer,
@@ -169,7 +168,6 @@ pub proof fn leaves_for_good(
     onward = stopping_at(contracts, origin)
     if last.seller == origin {
       starts(onward, party, needs)
-      prove leaves_by(contracts, last, party, right, needs)
     } else {
       leaves_for_good(
         contracts,
@@ -224,7 +222,6 @@ proof fn route_goes_on(
   require is_route(contracts, links, middle, party, right, needs)
   claim reaches(contracts, origin, party, right, needs)
 
-  asking_less(contracts, origin, middle, to_sell, needs)
   if links.last() is some(at) and contracts.get(at) is some(last) {
     route_goes_on(contracts, links[..links.size - 1], origin, middle, last.seller, right, to_sell)
     extends(contracts, at, origin, needs)

@@ -8,9 +8,10 @@ It's written in Stet, whose pages are experimental and have been tried mostly in
     stet test           # runs the tests, which need Node 22.15 or later and Chromium
     stet prove          # proves the claims
 
-## An open question
+## Open questions
 
-Should a right that's granted back *with leave to pass it on* be the seller's to sell again? The brief doesn't say. The page takes the safer reading, that it isn't: while the first exclusive stands, a second sale is marked as sold twice. To sell it cleanly, narrow that exclusive or end it.
+- Should a right that's granted back *with leave to pass it on* be the seller's to sell again? The brief doesn't say. The page takes the safer reading, that it isn't: while the first exclusive stands, a second sale is marked as sold twice. To sell it cleanly, narrow that exclusive or end it.
+- Should contracts have a date of signing? They have none, so an exclusive that two parties sell back and forth is taken to rest with the one nearer the owner. To move it again, end the contract that brought it back.
 
 ## Using it
 
@@ -44,30 +45,40 @@ These hold for any contracts, including ones that go round in a circle. The file
 
 | Rule | File |
 |-|-|
-| Working out the holdings, problems, answers, sales and previews always ends, and never panics. That doesn't limit how long it takes, or how much memory. | lemmas/progress.stet, and each of those functions |
 | A party holds a right just if an unbroken route brings it from the owner, and each contract but the last allows passing it on. | chain.stet |
-| Each right that reaches a party is in just one of its holdings, under the right heading, and no other right is listed. It's listed as the party's to use just if May it run? would say yes, and to pass on just if Left to sell would offer it. | holdings.stet |
+| Working out the holdings, problems, answers, what's left to sell and a preview always ends, and never panics. | lemmas/progress.stet has the reason |
+| Each right that reaches a party is in just one of its holdings, with the standing that the rules above give it, and no other right is listed. It's listed as the party's to use just if May it run? would say yes, and to pass on just if it's left to sell. | holdings.stet |
 | Every overreach is found, is listed once, and names exactly the rights that are missing. A contract with none gives its buyer all that it promises. | overreach.stet |
 | Every clash is found, is between two of the work's contracts, is listed once, and names exactly the territories, languages, formats and days that are shared. | clash.stet |
-| Ending a contract changes the one with that number, and no other. Afterward a party has a right just if it had a route to it for an earlier day, or one that goes round that contract. | work.stet, ending.stet |
-| The preview of an ending names exactly what a party loses, is shut out of, or keeps on weaker terms. A right that it "keeps by another route" is no worse off, and is under no other heading. | ending.stet |
 | The answer is yes just if the party holds all that was asked, and no exclusive shuts it out. It's "in part" if that's so of only some. It's "disputed" if the party holds it all, has signed none away, and is shut out of all of it. Otherwise it's no. | clearance.stet |
 | The reasons given with an answer name exactly what isn't held, and what each exclusive takes. None is missed. | clearance.stet |
-| The contracts under "The rights come through" are just those that bring the right without doubling back, or grant it back. One that's said to bring it really delivers it, and the party has it under that contract. | clearance.stet, survey.stet |
+| "The rights come through" lists a contract just if the right gets to its seller without passing its buyer or the party, and goes on to the party without passing its seller or the owner, or if it's a grant back to the party. | clearance.stet, survey.stet |
+| A right is disputed only if Problems lists something about it. A party whose only contract for a right clashes with an exclusive that's delivered isn't told yes. If such an exclusive's buyer can't pass the right on, nobody else is told yes. | agreement.stet |
 | What's left to sell is exactly what the seller may pass on, less what a competing grant rules out. The seller may run all of it, and the table's offers cover just those rights. | market.stet, ../sheets/offers.stet |
-| A right is disputed only if Problems lists something about it. A party whose only contract for a right clashes with an exclusive that's delivered isn't told yes. If an exclusive's buyer can't pass the right on, nobody else is told yes. | agreement.stet |
+| Ending a contract changes the one with that number, and no other. Afterward a party has a right just if it had a route to it for an earlier day, or one that goes round that contract. | work.stet, ending.stet |
+| Given the work before and after an ending, the preview names exactly what a party loses, is shut out of, or keeps on weaker terms. A right that it "keeps by another route" is no worse off, and is under no other heading. | ending.stet |
 | A work's owner, and both parties to each of its contracts, are among its parties. No two of its contracts have one number, and no two of its parties one id. | work.stet |
-| Saving or deleting a contract or a party leaves the others as they were, except that a party's contracts go with it. A new one never gets a number that's in use. | work.stet |
+| Saving or deleting a contract or a party leaves the others as they were, except that a party's contracts go with it. A new contract never gets a number that's in use, and editing one doesn't reinstate it. | work.stet, ../forms/contract_draft.stet |
+
+The proofs stop at these functions. They don't say that the page hands them the right work, party or day, or draws what they return. They set no limit on time or memory, and assume that neither runs out.
+
+## What's checked as it runs
+
+- A file, or what the browser has saved, is refused if a work repeats an id or a contract's number, or names a party that it doesn't list. So is one in which two works have one id.
+- Numbering a new contract, party or work is guarded against overflow, which only a file that was edited by hand could cause.
 
 ## What's only tested
 
 - What it means for one contract to cover a right and to meet some terms. The proofs share those few lines with the code, so generated works are also compared with a plain search that doesn't.
-- That a right is listed for sale just when selling it to a new buyer would raise no problem, and that in a work with no problems, anyone who shares an exclusive is above or below its buyer.
-- That "The rights come through" has every contract that a plain search finds on a route that meets no party twice. It has no others, except that it may also list one on a circle of three or more parties that hangs off such a route.
+- That a right is listed for sale just when selling it to a new buyer would raise no problem.
+- That in a work with no problems, somebody may run each right, and anyone who shares an exclusive is above or below its buyer. Also that a contract which delivers nothing changes nobody's answer. The panels are compared in every work of up to three contracts for one right among four parties, and in larger random ones.
+- That "The rights come through" has every contract that a plain search finds on a route that meets no party twice. Apart from grants back it has no others, except that it may list one on a circle of three or more parties that hangs off such a route.
+- That the lines of one list of rights don't overlap.
+- Which problems the contract form warns of, and that the preview of an ending goes through every party.
 - Putting rights into words, the file format, the layout, and all that the page draws and does. Page tests read back its lists, maps and timelines, and try interrupted drags, two tabs, a phone and a hundred contracts.
 
 ## The code
 
-In site/src, rules/ has no vars or views. state/ has what's saved and what's derived from it, and diagram/, panels/, sheets/, forms/ and parts/ draw it.
+In site/src, rules/ has no vars or views, and rules/lemmas/ has the longer proofs. state/ has what's saved and what's derived from it, and diagram/, panels/, sheets/, forms/ and parts/ draw it.
 
 It uses Stet's look, data_table, panes, gestures, undo, uploads, icons, dialog, toasts, tabs, menus, tooltips, shortcuts and MultiSelect. Of extra/zoomable it has only the buttons, since its frame is for a picture with edges and the diagram has none. The rights in the side panel are short lists in sentences, and not tables.

@@ -1,4 +1,4 @@
-import test_tabs { BrowserTab, css, open_tab }
+import test_tabs { BrowserTab, css, open_blank_tab, open_tab, wait }
 import ../steps { listed, pick }
 
 with test_tabs
@@ -7,6 +7,21 @@ fn asking() -> BrowserTab {
   tab = open_tab("/")
   tab.click("May it run?")
   tab
+}
+
+// A test starts at 09:00 UTC, which is 23:00 there.
+fn asking_an_hour_before_midnight() -> BrowserTab {
+  tab = open_blank_tab()
+  tab.set_time_zone("Pacific/Kiritimati")
+  tab.visit("/")
+  tab.set_frame_rate(1)
+  tab.click("May it run?")
+  tab
+}
+
+fn press_keys(tab: BrowserTab, field: Str, keys: Str) {
+  tab.focus(field)
+  for key in keys.words() { tab.press(key) }
 }
 
 fn verdict(tab: BrowserTab) -> Text { tab.texts(css(".verdict")).join("") }
@@ -85,4 +100,19 @@ test "a group that has granted an exclusive back to the owner may not run it the
     "Signed away to Longitude, in #2",
     "United Kingdom, Ireland English · All formats 1 Mar 2027 (1 day)",
   ]
+}
+
+test "a run through 31 June gets no yes for its first day alone" {
+  tab = asking()
+  press_keys(tab, "Through (optional)", "0 6 3 1 2 0 2 8")
+  expect verdict(tab) == "" and tab.count(css("[data-verdict]")) == 0
+  expect tab.is_visible("The last day isn't a date. Correct it, or clear it.")
+  tab.type("Through (optional)", "2028-06-30")
+  expect verdict(tab) == "Only in part."
+}
+
+test "a question that's left open overnight shows the day that it's answered for" {
+  tab = asking_an_hour_before_midnight()
+  wait(71m)
+  expect listed(tab)[1].ends_with("2 Mar 2027 (1 day)") and tab.value("On") == "2027-03-02"
 }

@@ -1,4 +1,6 @@
 import test_tabs { BrowserTab, css, open_blank_tab, open_tab, wait }
+import time { Date }
+import ../rules/wording
 import ../steps { listed, pick }
 
 with test_tabs
@@ -115,4 +117,52 @@ test "a question that's left open overnight shows the day that it's answered for
   tab = asking_an_hour_before_midnight()
   wait(71m)
   expect listed(tab)[1].ends_with("2 Mar 2027 (1 day)") and tab.value("On") == "2027-03-02"
+}
+
+table DayField | label: Str {
+  first        | "On"
+  last         | "Through (optional)"
+}
+
+table Slip    | keys: Str {
+  half_typed  | "backspace 0 6"
+  no_such_day | "0 6 3 1 2 0 2 7"
+  short_year  | "0 6 1 5 2 7"
+}
+
+type Month = Int where 3 <= it <= 9
+type Step = enter(DayField, Month) | mistype(DayField, Slip) | clear(DayField) | leave | sleep
+
+// What a person reads in the two fields. It's none unless they make a run of days.
+fn days_on_screen(tab: BrowserTab) -> Text? {
+  if tab.count(css(".asking input:invalid")) > 0 { return none }
+  first = try Date.parse(tab.value(DayField.first.label))
+  last = Date.parse(tab.value(DayField.last.label)) else first
+  if last < first { return none }
+  (from, to) = (wording.day(first.day_number()), wording.day(last.day_number()))
+  if first == last { from } else { "{from} – {to}" }
+}
+
+// Fernweh is clear on all of these days, so its answer has one line, with all that was asked.
+test "there's an answer just when the fields show some days, and it's for those" (
+  steps: [Step; 4],
+) {
+  set_time_limit(120s)
+  tab = asking_an_hour_before_midnight()
+  for step in steps {
+    match step {
+      :enter(field, month) => tab.type(field.label, "2027-0{month}-15")
+      :mistype(field, slip) => {
+        tab.focus("Party")
+        press_keys(tab, field.label, slip.keys)
+      }
+      :clear(field) => tab.type(field.label, "")
+      :leave => for panel in ["Holdings", "May it run?"] { tab.click(panel) }
+      :sleep => wait(71m)
+    }
+
+    answered = tab.texts(css(".clear li span:last-child")).map(it => "{it.cut_text(" (").0}")
+    expect answered.first() == days_on_screen(tab)
+    expect (tab.count(css("[data-verdict]")) > 0) == (answered.size == 1)
+  }
 }

@@ -8,11 +8,9 @@ import ../state/focus
 import ../state/library
 import ../state/question
 
-pub view Question() {
-  // These are none while a date is half typed, so an earlier answer isn't left showing.
-  var first = question.draft.first
-  var last = question.draft.last
+const mistyped_last_day = "#ask-last:invalid"
 
+pub view Question() {
   draft = question.draft
 
   <div class="asking">
@@ -40,21 +38,50 @@ pub view Question() {
         picks={draft.formats}
         on.change={question.change(it => it.formats = value)}
       />
-      <label>
-        "On"
-        <input type="date" value={edit @first} on.input={question.change(it => it.first = @first)}/>
-      </label>
-      <label>
-        "Through (optional)"
-        <input type="date" value={edit @last} on.input={question.change(it => it.last = @last)}/>
-      </label>
+      <Days/>
     </div>
   </div>
   if question.answer is some(answer) {
     <Explanation answer={answer}/>
+  } else if question.is_last_mistyped {
+    <p class="alert" role="status">"The last day isn't a date. Correct it, or clear it."</p>
   } else {
     <p class="alert" role="status">{draft.gap().advice}</p>
   }
+}
+
+view Days() {
+  // These are none while a date is half typed, so an earlier answer isn't left showing.
+  var first = question.draft.first
+  var last = question.draft.last
+
+  task follow_the_date {
+    restart on library.today
+
+    @first = question.draft.first
+  }
+
+  // A field sends no input event as it goes from blank to a day that doesn't exist.
+  task watch_for_a_slip {
+    loop {
+      question.mark_last_day(not Window.find(mistyped_last_day, "id").is_empty())
+      await Window.wait_for_match(mistyped_last_day)
+    }
+  }
+
+  <label>
+    "On"
+    <input type="date" value={edit @first} on.input={question.change(it => it.first = @first)}/>
+  </label>
+  <label>
+    "Through (optional)"
+    <input
+      id="ask-last"
+      type="date"
+      value={edit @last}
+      on.input={question.change(it => it.last = @last)}
+    />
+  </label>
 }
 
 view Explanation(answer: Answer) {

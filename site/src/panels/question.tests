@@ -1,3 +1,4 @@
+import random
 import test_tabs { BrowserTab, css, open_blank_tab, open_tab, wait }
 import time { Date }
 import ../rules/wording
@@ -130,8 +131,12 @@ table Slip    | keys: Str {
   short_year  | "0 6 1 5 2 7"
 }
 
-type Month = Int where 3 <= it <= 9
-type Step = enter(DayField, Month) | mistype(DayField, Slip) | clear(DayField) | leave | sleep
+type Step = enter(DayField, month: Int) | mistype(DayField, Slip) | clear(DayField) | leave | sleep
+
+const edits: List<Step> = DayField.all.flat_map(field => {
+  [Step.enter(field, 4), :enter(field, 8), :clear(field), :leave]
+    + Slip.all.map(slip => Step.mistype(field, slip))
+})
 
 // What a person reads in the two fields. It's none unless they make a run of days.
 fn days_on_screen(tab: BrowserTab) -> Text? {
@@ -144,10 +149,12 @@ fn days_on_screen(tab: BrowserTab) -> Text? {
 }
 
 // Fernweh is clear on all of these days, so its answer has one line, with all that was asked.
-test "there's an answer just when the fields show some days, and it's for those" (
-  steps: [Step; 4],
-) {
+test "there's an answer just when the fields show some days, and it's for those" {
   set_time_limit(120s)
+  seed = each(0..3)
+  var rng = random.new(seed), steps = edits + edits
+  rng.shuffle(edit steps)
+  steps.insert(seed, :sleep)
   tab = asking_an_hour_before_midnight()
   for step in steps {
     match step {

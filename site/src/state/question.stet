@@ -13,11 +13,17 @@ var edited: ScopeDraft? = none
 
 pub live draft: ScopeDraft = @edited else suggestion()
 
+// The draft has no last day then either, but it mustn't be taken for a blank.
+pub var is_last_mistyped = false
+
 // Here a blank last day means the first day alone.
-pub live asked: Rights? = ScopeDraft {
-  ..@draft,
-  last: if @draft.last is none { @draft.first } else { @draft.last },
-}.block().map(Rights.of)
+pub live asked: Rights? = if @is_last_mistyped {
+  none
+} else {
+  ScopeDraft { ..@draft, last: if @draft.last is none { @draft.first } else { @draft.last } }
+    .block()
+    .map(Rights.of)
+}
 
 pub live answer: Answer? =
   @asked.map(rights => clearance.ask(review.survey, focus.party.id, rights))
@@ -33,6 +39,8 @@ pub fn change(make_change: fn(edit ScopeDraft)) {
   make_change(edit changed)
   @edited = changed
 }
+
+pub fn mark_last_day(is_mistyped: Bool) { @is_last_mistyped = is_mistyped }
 
 // Each card shows its verdict on the question as it stands, so choosing one mustn't change that.
 pub fn turn_to(party: PartyId) {

@@ -9,3 +9,16 @@ pub fn pick(tab: BrowserTab, field: Str, name: Str) {
 
 // The headings and the blocks of rights that are listed.
 pub fn listed(tab: BrowserTab) -> List<Text> { tab.texts(css(".finding h3, .finding li")) }
+
+// Chooses an item of the ⋯ menu.
+pub fn choose(tab: BrowserTab, item: Str) {
+  tab.click("Works")
+  tab.click(item)
+}
+
+pub fn titles(tab: BrowserTab) -> List<Text> { tab.texts(css("select[aria-label=Work] option")) }
+
+pub fn import_file(tab: BrowserTab, contents: [u8]) {
+  tab.add_file("works.json", "application/json", contents)
+  tab.type(css("input[type=file]"), "works.json")
+}

@@ -1,18 +1,7 @@
-import test_tabs { BrowserTab, css, open_blank_tab, open_tab }
+import test_tabs { css, open_blank_tab, open_tab }
+import ./steps { choose, import_file, titles }
 
 with test_tabs
-
-fn choose(tab: BrowserTab, item: Str) {
-  tab.click("Works")
-  tab.click(item)
-}
-
-fn titles(tab: BrowserTab) -> List<Text> { tab.texts(css("select[aria-label=Work] option")) }
-
-fn import_file(tab: BrowserTab, contents: [u8]) {
-  tab.add_file("works.json", "application/json", contents)
-  tab.type(css("input[type=file]"), "works.json")
-}
 
 test "a new work starts with its owner and our titles, and is still open after a reload" {
   tab = open_tab("/")

@@ -1,4 +1,7 @@
+import json
 import test_tabs { BrowserTab, css, open_tab }
+import ../rules/contract { Contract }
+import ../steps { choose, import_file, pick }
 
 with test_tabs
 
@@ -16,4 +19,77 @@ test "a tab that couldn't save doesn't erase what another has saved since" {
   first.press_in("Tagblatt", "right")
   second.reload()
   expect second.count(css(".label")) == 9
+}
+
+type Change =
+  | move_card
+  | tidy
+  | add_party
+  | remove_party
+  | add_contract
+  | end_contract
+  | delete_contract
+  | new_work
+  | rename_work
+  | delete_work
+  | add_works
+  | undo
+
+fn make(tab: BrowserTab, change: Change) {
+  match change {
+    :move_card => tab.press_in("Tagblatt", "right")
+    :tidy => tab.click("Tidy")
+    :add_party => {
+      tab.click("Add party")
+      tab.type("Name", "Cahiers")
+      tab.click("Save party")
+    }
+    :remove_party => for target in ["Tagblatt", "Remove party"] { tab.click(target) }
+    :add_contract => {
+      tab.click("New contract")
+      tab.type("Buyer", "Tagblatt")
+      for (field, name) in [("territories", "Peru"), ("languages", "Dutch"), ("formats", "Book")] {
+        pick(tab, field, name)
+      }
+
+      tab.click("Save contract")
+    }
+    :end_contract => for target in ["Contract 3", "End early", "End contract"] { tab.click(target) }
+    :delete_contract => delete_contract(tab, 3)
+    :new_work => {
+      choose(tab, "New work…")
+      tab.type("Title", "Salt")
+      tab.type("Who owns it", "Ann")
+      tab.click("Create work")
+    }
+    :rename_work => {
+      choose(tab, "Rename this work…")
+      tab.type("Title", "Salt")
+      tab.click("Save work")
+    }
+    :delete_work => choose(tab, "Delete this work")
+    :add_works => import_file(tab, json.encode(sample.library(2030)))
+    :undo => tab.click("Undo")
+  }
+}
+
+test "no change is saved over one that this tab hasn't heard of, and the person is told" {
+  change = each(Change.all)
+  tab = open_tab("/")
+  tab.press_in("Fernweh", "right")
+  var theirs = sample.library(2027)
+  theirs.works[0].put_contract(Contract { ..theirs.works[0].contracts[9], number: 11 })
+  tab.store(:local, "library", json.encode(theirs), is_heard: false)
+  make(tab, change)
+  expect tab.stored(:local, "library") == json.encode(theirs)
+  expect tab.count(css(".label")) == 11
+  expect tab.texts(css(".toast")).map(it => "{it.cut('.').0}")
+    == ["Another tab had just changed your works, so this wasn't saved"]
+
+  // What was typed in a form is still there to save.
+  if change is :add_party | :add_contract | :end_contract | :new_work | :rename_work {
+    tab.click(css("dialog footer button:last-child"))
+    both = Library.read(tab.stored(:local, "library") else "")
+    expect both != theirs and both.works[0].contract(11) == theirs.works[0].contract(11)
+  }
 }

@@ -55,7 +55,7 @@ task fit_each_work {
 pub fn fit() { @chosen_placement = none }
 
 pub fn tidy() {
-  library.change_work(work => for party in arrange.tidied(work) { work.put_party(party) })
+  _ = library.change_work(work => for party in arrange.tidied(work) { work.put_party(party) })
   fit()
 }
 
@@ -145,7 +145,7 @@ pub fn nudge(party: Party, event: KeyEvent) {
 
 fn put_card(id: PartyId, at: Point) {
   party = geometry.placed(library.work.party(id) else return, at)
-  library.change_work(work => work.put_party(party))
+  _ = library.change_work(work => work.put_party(party))
 }
 
 // Fitting the picture while a card moves would slide it out from under the pointer.

@@ -18,7 +18,7 @@ pub view ContractForm(start: ContractDraft) {
 
   fn submit() {
     finished = copy @contract else return
-    library.change_work(work => work.put_contract(finished))
+    if not library.change_work(work => work.put_contract(finished)) { return }
     focus.show_contract(finished.number)
     dialogs.close()
   }

@@ -22,7 +22,7 @@ pub view EndingForm(contract: Contract) {
 
   fn submit() {
     ended = @day else return
-    library.change_work(work => work.end_contract(contract.number, ended))
+    if not library.change_work(work => work.end_contract(contract.number, ended)) { return }
     library.offer_undo("Contract #{contract.number} grants nothing from {wording.day(ended)} on.")
     dialogs.close()
   }

@@ -25,11 +25,12 @@ pub view PartyForm(existing: Party?) {
 
     party =
       geometry.placed(Party { id: @id, name: unicode.trim(@name), role: @role, x: 0, y: 0 }, place)
-    library.change_work(work => {
+    is_saved = library.change_work(work => {
       work.put_party(party)
       if @becomes_owner { work.set_owner(party.id) }
     })
 
+    if not is_saved { return }
     if existing is none { stage.fit() }
     dialogs.close()
   }

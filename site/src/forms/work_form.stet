@@ -20,8 +20,7 @@ pub view NewWorkForm() {
     owner = Party { id: 1, name: unicode.trim(@owner_name), role: @owner_role, x: 0, y: 0 }
     var work = Work(0, unicode.trim(@title), @kind, owner)
     if @brings_ours { bring(edit work, @ours) }
-    _ = library.add_works([work])
-    dialogs.close()
+    if library.add_works([work]) is not none { dialogs.close() }
   }
 
   <form on.submit={submit()}>
@@ -46,8 +45,9 @@ pub view RenameForm() {
 
   fn submit() {
     if not @can_save { return }
-    library.change_work(work => (work.title, work.kind) = (unicode.trim(@title), @kind))
-    dialogs.close()
+    if library.change_work(work => (work.title, work.kind) = (unicode.trim(@title), @kind)) {
+      dialogs.close()
+    }
   }
 
   <form on.submit={submit()}>

@@ -63,11 +63,11 @@ view Actions(contract: Contract) {
 }
 
 fn reinstate(contract: Contract) {
-  library.change_work(work => work.put_contract(Contract { ..contract, ended: none }))
+  _ = library.change_work(work => work.put_contract(Contract { ..contract, ended: none }))
 }
 
 fn delete(number: Int) {
-  library.change_work(work => work.remove_contract(number))
+  if not library.change_work(work => work.remove_contract(number)) { return }
   library.offer_undo("Deleted contract #{number}.")
   focus.close_contract()
 }

@@ -80,7 +80,7 @@ view Held() {
 
 fn remove(party: Party) {
   count = library.work.contracts.count(it => it.seller == party.id or it.buyer == party.id)
-  library.change_work(work => work.remove_party(party.id))
+  if not library.change_work(work => work.remove_party(party.id)) { return }
   with_it = if count == 0 { "" } else { " and its {count.with_noun("contract", "contracts")}" }
   library.offer_undo("Removed {party.name}{with_it}.")
 

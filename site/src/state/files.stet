@@ -16,7 +16,7 @@ pub action import_works(file: File) {
   name = Files.name(file)
   text = await Files.read_text(file) else return refuse(name, "it isn't text")
   found = Library.read(text) catch problem { return refuse(name, problem.reason) }
-  added = library.add_works(found.works)
+  added = library.add_works(found.works) else return
   if added == 0 {
     toasts.show("Every work in {name} is here already.")
   } else {

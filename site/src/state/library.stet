@@ -41,14 +41,14 @@ pub fn open(id: Int) {
   _ = Storage.set(:local, "last-opened", "{id}")
 }
 
-// Opens the first of them that's new, and returns how many were.
-pub fn add_works(more: [Work]) -> Int {
+// Opens the first of them that's new, and returns how many were. It's none if it was refused.
+pub fn add_works(more: [Work]) -> Int? {
   var library = copy @saved.value, ids = List<Int>()
   for one in more {
     if library.add(one) is some(id) { ids.push(id) }
   }
 
-  save(library)
+  if not save(library) { return none }
   if ids.first() is some(id) { open(id) }
   ids.size
 }
@@ -56,13 +56,13 @@ pub fn add_works(more: [Work]) -> Int {
 // There's always one work left.
 pub fn delete_work() {
   (title, others) = (copy @work.title, @works.filter(it => it.id != @work.id))
-  if others.is_empty() { return }
-  save(Library { works: others })
+  if others.is_empty() or not save(Library { works: others }) { return }
   open(others[0].id)
   offer_undo("Deleted “{title}”.")
 }
 
-pub fn change_work(make_change: fn(edit Work)) {
+// Returns false if it was refused.
+pub fn change_work(make_change: fn(edit Work)) -> Bool {
   var library = copy @saved.value
   for edit each_work in library.works {
     if each_work.id == @work.id { make_change(edit each_work) }
@@ -94,17 +94,38 @@ fn forget_history() {
 }
 
 // Every change goes through here, as one step that can be undone.
-fn save(library: Library) {
-  if library == @saved.value { return }
-  offer_undo.stop()
-  @history.record((copy @saved.value, @work.id))
-  @saved.set(library)
+fn save(library: Library) -> Bool {
+  if library == @saved.value { return true }
+  before = (copy @saved.value, @work.id)
+  if not write(library) { return false }
+  @history.record(before)
+  true
 }
 
 fn restore(state: (Library, Int)) {
-  @saved.set(state.0)
-  open(state.1)
+  if write(state.0) { open(state.1) }
+}
+
+// A change is refused if the works that it was made from are no longer the newest, since it would
+// erase what another tab did.
+fn write(library: Library) -> Bool {
   offer_undo.stop()
+  seen = copy @saved.value
+  is_written = @saved.change(newest => {
+    if newest != seen { return false }
+    newest = library
+    true
+  })
+
+  if not is_written {
+    forget_history()
+    toasts.show(
+      "Another tab had just changed your works, so this wasn't saved. Try it again.",
+      kind: :error,
+    )
+  }
+
+  is_written
 }
 
 fn read_saved(text: Str) -> Library? {

@@ -1,0 +1,30 @@
+import test_tabs { BrowserTab, css, open_tab }
+import ../steps { choose }
+
+with test_tabs
+
+fn is_warned(tab: BrowserTab) -> Bool {
+  tab.is_visible("Another tab has changed this since you opened it. Saving would undo that change.")
+}
+
+test "a contract's form warns before it puts back dates that another tab has corrected" {
+  (first, second) = (open_tab("/"), open_tab("/"))
+  for tab in [first, second] {
+    tab.click("Contract 4")
+    tab.click("Edit")
+  }
+
+  second.type("First day", "2028-01-01")
+  expect not is_warned(first)
+  second.click("Save contract")
+  expect is_warned(first)
+}
+
+test "a form stays open when another tab brings back the work that was open before" {
+  (first, second) = (open_tab("/"), open_tab("/"))
+  choose(second, "Delete this work")
+  first.click("Add party")
+  first.type("Name", "Cahiers")
+  second.press("ctrl+z")
+  expect first.count(css("dialog")) == 1 and first.value("Name") == "Cahiers"
+}

@@ -28,3 +28,34 @@ test "a form stays open when another tab brings back the work that was open befo
   second.press("ctrl+z")
   expect first.count(css("dialog")) == 1 and first.value("Name") == "Cahiers"
 }
+
+type Editor = contract | party | work
+
+fn open_editor(tab: BrowserTab, editor: Editor) {
+  match editor {
+    :contract => for target in ["Contract 4", "Edit"] { tab.click(target) }
+    :party => for target in ["Alpenblick", "Edit party"] { tab.click(target) }
+    :work => choose(tab, "Rename this work…")
+  }
+}
+
+test "a form warns just when saving it untouched would undo what another tab did" {
+  mine = each(Editor.all)
+  (theirs, field, text) = each(
+    (Editor.contract, "Buyer", "Tagblatt"),
+    (Editor.contract, "Last day, if any", ""),
+    (Editor.party, "Name", "Gipfel"),
+    (Editor.party, "Role", "Creator"),
+    (Editor.work, "Title", "Ice"),
+    (Editor.work, "Kind", "Article"),
+  )
+  (first, second) = (open_tab("/"), open_tab("/"))
+  open_editor(first, mine)
+  open_editor(second, theirs)
+  second.type(field, text)
+  second.click(css("dialog .primary"))
+  second.press_in("Alpenblick", "right")
+  (was_warned, before) = (is_warned(first), second.stored(:local, "library"))
+  first.click(css("dialog .primary"))
+  expect was_warned == (second.stored(:local, "library") != before)
+}

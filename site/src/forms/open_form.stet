@@ -25,6 +25,11 @@ pub view OpenForm() {
     aria-label={name_of(form)}
     on.close={dialogs.close()}
   >
+    if dialogs.is_overtaken {
+      <p class="alert warning" role="alert">
+        "Another tab has changed this since you opened it. Saving would undo that change."
+      </p>
+    }
     match form {
       :contract(draft) => <ContractForm start={draft} key={draft.number}/>
       :ending(number) => if library.work.contract(number) is some(contract) {

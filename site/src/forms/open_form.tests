@@ -54,7 +54,8 @@ test "a form warns just when saving it untouched would undo what another tab did
   open_editor(second, theirs)
   second.type(field, text)
   second.click(css("dialog .primary"))
-  second.press_in("Alpenblick", "right")
+  card = if field == "Name" { text } else { "Alpenblick" }
+  second.press_in(css(".party", showing: card), "right")
   (was_warned, before) = (is_warned(first), second.stored(:local, "library"))
   first.click(css("dialog .primary"))
   expect was_warned == (second.stored(:local, "library") != before)

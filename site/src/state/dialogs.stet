@@ -1,6 +1,7 @@
 // The dialog that's open, if any.
 import ../forms/contract_draft { ContractDraft }
 import ../rules/contract { PartyId }
+import ../rules/work { Kind, Role }
 import ./library
 
 // A form with no id adds something new.
@@ -14,14 +15,25 @@ pub type Form =
 
 pub var form: Form? = none
 
-// Whether the contract or the party that's being edited still exists.
-live has_subject = match @form {
-  some(:contract(draft)) =>
-    not (draft.number is some(number) and library.work.contract(number) is none)
-  some(:ending(number)) => library.work.contract(number) is not none
-  some(:party(some(id))) => library.work.party(id) is not none
-  else => true
+// What a form would write over.
+type Subject = nothing | contract(ContractDraft) | party(Text, Role) | work(Text, Kind)
+
+var subject_when_opened: Subject? = none
+
+// It's none if the contract or the party that's being edited no longer exists.
+live subject: Subject? = match @form {
+  some(:contract(draft)) if draft.number is some(number) =>
+    library.work.contract(number).map(it => Subject.contract(ContractDraft.of(it)))
+  some(:ending(number)) => library.work.contract(number).map(_ => Subject.nothing)
+  some(:party(some(id))) => library.work.party(id).map(it => Subject.party(it.name, it.role))
+  some(:rename_work) => Subject.work(library.work.title, library.work.kind)
+  else => Subject.nothing
 }
+
+live has_subject = @subject is not none
+
+// Whether another tab has changed it since the form was opened.
+pub live is_overtaken = @subject != @subject_when_opened
 
 // Another tab can delete what a dialog is about.
 task close_with_its_subject {
@@ -30,7 +42,10 @@ task close_with_its_subject {
   close()
 }
 
-pub fn open(chosen: Form) { @form = chosen }
+pub fn open(chosen: Form) {
+  @form = chosen
+  @subject_when_opened = @subject
+}
 
 pub fn write_contract(seller: PartyId, buyer: PartyId?) {
   open(:contract(ContractDraft.blank(seller, buyer, library.today)))

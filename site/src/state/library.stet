@@ -36,6 +36,13 @@ task keep_the_date {
   }
 }
 
+// If another tab deletes the open work, the one that takes its place stays open.
+task keep_the_open_work {
+  restart on @work.id
+
+  @open_id = @work.id
+}
+
 pub fn open(id: Int) {
   @open_id = id
   _ = Storage.set(:local, "last-opened", "{id}")

@@ -133,3 +133,12 @@ test "the map shades where the chosen seller has something to pass on" {
   tab.type("Seller", "Fernweh")
   expect tab.count(css("dialog .tile.part")) == 0
 }
+
+test "Enter after a territory that isn't listed doesn't save the contract without it" {
+  tab = open_tab("/")
+  tab.click("Contract 4")
+  tab.click("Edit")
+  tab.click("Exclusive")
+  pick(tab, "territories", "Liechtenstein")
+  expect tab.count(css("dialog")) == 1 and tab.stored(:local, "library") is none
+}

@@ -142,3 +142,15 @@ test "Enter after a territory that isn't listed doesn't save the contract withou
   pick(tab, "territories", "Liechtenstein")
   expect tab.count(css("dialog")) == 1 and tab.stored(:local, "library") is none
 }
+
+test "Enter after any text in a list's field adds a chip or leaves the text, and never saves" {
+  field = each("territories", "languages", "formats")
+  text = each("xyz", "Austria", "German", "Print", "a", "Web, App")
+  tab = open_tab("/")
+  tab.click("Contract 4")
+  tab.click("Edit")
+  chips = tab.texts(css("dialog .fields"))
+  pick(tab, field, text)
+  expect tab.count(css("dialog")) == 1
+  expect (tab.value(css("#{field}")) == text) != (tab.texts(css("dialog .fields")) != chips)
+}

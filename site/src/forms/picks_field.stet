@@ -8,7 +8,11 @@ import ../rules/wording
 pub view PicksField(id: HtmlName, axis: Axis, picks: Picks, on.change: Picks) {
   var search = ""
 
-  <div class="field">
+  // Enter is for picking. With nothing to pick, it would send the form without what was typed.
+  <div
+    class="field"
+    on.keydown={if event.key == "Enter" and event.in_text_field { event.prevent_default() }}
+  >
     <label for={id}>{axis.label}</label>
     if not picks.is_empty() and picks != axis.whole() {
       <button

@@ -69,3 +69,22 @@ test "a route that's disputed isn't one to keep a right by" {
   ])
   expect on_ending_the_first(contracts, 0, 2) == [(:is_shut_out, [term(:both)])]
 }
+
+test "a right whose other route to pass it on clashes with an exclusive isn't simply kept" {
+  contracts = wired([
+    (1, 2, term(:both), to_sell),
+    (0, 1, term(:both), to_sell_exclusively),
+    (1, 2, term(:both), to_use),
+    (0, 2, term(:both), to_sell),
+  ])
+  expect on_ending_the_first(contracts, 0, 2) == [(:loses_passing_on, [term(:both)])]
+}
+
+test "nor is one that could be sold exclusively, and then has a rival" {
+  contracts = wired([
+    (1, 2, term(:both), to_sell),
+    (0, 1, term(:both), to_sell),
+    (0, 2, term(:both), to_sell_exclusively),
+  ])
+  expect on_ending_the_first(contracts, 0, 2) == [(:loses_exclusive_sale, [term(:both)])]
+}

@@ -5,6 +5,7 @@ import ./catalog { everything }
 import ./chain { Route, is_route, reaches }
 import ./clearance { is_relied_on, may_run }
 import ./contract { Contract, PartyId, Terms, to_sell, to_sell_exclusively, to_use, to_use_alone }
+import ./market { is_for_sale }
 import ./rights { Rights }
 import ./survey { Survey }
 
@@ -185,6 +186,16 @@ pub fn effects(
     }
   }
 
+  // And another: a right goes from what the party has left to sell, with no warning.
+  claim every right: Right {
+    every is_exclusive: Bool {
+      if is_for_sale(before, party, right, is_exclusive)
+          and not is_for_sale(after, party, right, is_exclusive) {
+        any effect in result { effect.change is not :keeps and effect.rights.has(right) }
+      }
+    }
+  }
+
   proof chain.only_real_rights_reach(after.contracts, after.owner, party, to_use)
   shut_out = newly_shut_out(before, after, party)
   kept = after.held(party, to_use).without(shut_out)
@@ -219,6 +230,12 @@ pub proof fn what_is_kept_is_unharmed(
   claim after.holds(party, right, to_use)
   claim if before.holds(party, right, needs) { after.holds(party, right, needs) }
   claim if may_run(before, party, right) { may_run(after, party, right) }
+  claim every is_exclusive: Bool {
+    if is_for_sale(before, party, right, is_exclusive) {
+      is_for_sale(after, party, right, is_exclusive)
+    }
+  }
+
   claim every change: Change {
     undergoes(before, after, party, change, right) == (change is :keeps)
   }

@@ -20,9 +20,10 @@ pub var is_last_mistyped = false
 pub live asked: Rights? = if @is_last_mistyped {
   none
 } else {
-  ScopeDraft { ..@draft, last: if @draft.last is none { @draft.first } else { @draft.last } }
-    .block()
-    .map(Rights.of)
+  ScopeDraft {
+    ..@draft,
+    last: if @draft.last is none { @draft.first } else { @draft.last },
+  }.block().map(Rights.of)
 }
 
 pub live answer: Answer? =

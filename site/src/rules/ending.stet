@@ -108,6 +108,19 @@ pub fn lost(before: Survey, after: Survey, party: PartyId, needs: Terms) -> Righ
   before.held(party, needs).without(after.held(party, needs))
 }
 
+// The party has lost its leave to sell the right, or has it only by a route that would clash.
+pub spec fn is_off_the_market(
+  before: Survey,
+  after: Survey,
+  party: PartyId,
+  right: Right,
+  is_exclusive: Bool,
+) -> Bool {
+  is_lost(before, after, party, right, Terms { is_exclusive, can_pass_on: true })
+    or (is_for_sale(before, party, right, is_exclusive)
+      and not is_for_sale(after, party, right, is_exclusive))
+}
+
 pub spec fn undergoes(
   before: Survey,
   after: Survey,
@@ -117,8 +130,8 @@ pub spec fn undergoes(
 ) -> Bool {
   is_shut_out = may_run(before, party, right) and not may_run(after, party, right)
   not_alone = is_lost(before, after, party, right, to_use_alone)
-  not_sellable = is_lost(before, after, party, right, to_sell)
-  not_sellable_alone = is_lost(before, after, party, right, to_sell_exclusively)
+  not_sellable = is_off_the_market(before, after, party, right, false)
+  not_sellable_alone = is_off_the_market(before, after, party, right, true)
   if not after.holds(party, right, to_use) {
     return change is :loses and before.holds(party, right, to_use)
   }
@@ -197,12 +210,14 @@ pub fn effects(
   }
 
   proof chain.only_real_rights_reach(after.contracts, after.owner, party, to_use)
+  proof market.what_is_for_sale_may_be_run(before, party, false)
+  proof market.what_is_for_sale_may_be_run(before, party, true)
   shut_out = newly_shut_out(before, after, party)
   kept = after.held(party, to_use).without(shut_out)
   not_alone = lost(before, after, party, to_use_alone).shared_with(kept)
-  not_sellable = lost(before, after, party, to_sell).shared_with(kept)
+  not_sellable = off_the_market(before, after, party, kept, false)
   on_same_terms = kept.without(not_alone).without(not_sellable)
-  not_sellable_alone = lost(before, after, party, to_sell_exclusively).shared_with(on_same_terms)
+  not_sellable_alone = off_the_market(before, after, party, on_same_terms, true)
   relied_on =
     clearance.relied_on(before, contract, party, Rights.of(Block { ..everything, first: day }))
   [
@@ -241,6 +256,25 @@ pub proof fn what_is_kept_is_unharmed(
   }
 
   prove needs == to_use or needs == to_use_alone or needs == to_sell or needs == to_sell_exclusively
+}
+
+fn off_the_market(
+  before: Survey,
+  after: Survey,
+  party: PartyId,
+  among: Rights,
+  is_exclusive: Bool,
+) -> Rights {
+  claim every right: Right {
+    result.has(right)
+      == (among.has(right) and is_off_the_market(before, after, party, right, is_exclusive))
+  }
+
+  was_open = market.for_sale(before, party, among, is_exclusive)
+  closed = was_open.without(market.for_sale(after, party, was_open, is_exclusive))
+  lost(before, after, party, Terms { is_exclusive, can_pass_on: true })
+    .shared_with(among)
+    .union(closed)
 }
 
 // These still reach the party, as an owner's always do, but it may no longer run them.

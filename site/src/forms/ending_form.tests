@@ -74,3 +74,14 @@ test "a contract can't be ended after it has run out, and Cancel changes nothing
   tab.click("Cancel")
   expect tab.is_disabled("Undo")
 }
+
+test "the form of an ended contract doesn't vouch for the days that were cut off" {
+  tab = open_tab("/")
+  start_ending(tab, "Contract 7", "2029-01-01")
+  tab.click("End contract")
+  tab.click("Edit")
+  expect tab.texts(css(".check .alert")) == [
+    "Ended early. It grants nothing from 1 Jan 2029 on, so only earlier days are checked.",
+    "The seller can grant those days, and they clash with nothing.",
+  ]
+}

@@ -30,3 +30,16 @@ test "a deletion can be undone from its toast, but only until the next change" {
   tab.press_in("Tagblatt", "right")
   expect not tab.is_visible(css(".toast button", text: "Undo"))
 }
+
+test "an exclusive that its seller never had isn't said to reach the buyer" {
+  tab = open_tab("/")
+  for target in ["Contract 9", "Edit", "Exclusive", "Save contract"] { tab.click(target) }
+  expect tab.texts(css("aside .success")).is_empty()
+  expect tab.is_visible("It all reaches Kaze Shobo, but not all of it exclusively.")
+  for target in ["Kaze Shobo", "May it run?", "Ingrid Solheim"] {
+    tab.click(css(".party, [role=tab]", showing: target))
+  }
+
+  expect listed(tab)[0]
+    == "Promised to Kaze Shobo alone in #9, by a seller with no exclusive to give"
+}

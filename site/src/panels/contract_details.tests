@@ -1,4 +1,7 @@
-import test_tabs { css, open_tab }
+import json
+import test_tabs { css, open_blank_tab, open_tab }
+import ../rules/contract { to_sell, to_sell_exclusively, to_use, to_use_alone }
+import ../rules/sample
 import ../steps { listed }
 
 with test_tabs
@@ -42,4 +45,29 @@ test "an exclusive that its seller never had isn't said to reach the buyer" {
 
   expect listed(tab)[0]
     == "Promised to Kaze Shobo alone in #9, by a seller with no exclusive to give"
+}
+
+// Northlight buys on one set of terms in #2, and sells to Kaze on another in #9.
+test "a contract is vouched for, or called exclusive, just when its seller's terms back it" {
+  bought = each(to_use, to_use_alone, to_sell, to_sell_exclusively)
+  sold = each(to_use, to_use_alone)
+  var samples = sample.library(2027)
+  edit work = samples.works[0]
+  work.put_contract(Contract { ..work.contracts[1], terms: bought })
+  work.put_contract(Contract { ..work.contracts[8], terms: sold })
+  tab = open_blank_tab()
+  tab.store(:local, "library", json.encode(samples))
+  tab.visit("/")
+  is_backed = bought.can_pass_on and (bought.is_exclusive or not sold.is_exclusive)
+
+  tab.click("Contract 9")
+  expect tab.is_visible("All that it grants reaches Kaze Shobo.") == is_backed
+  tab.click("Edit")
+  expect tab.is_visible(css(".check .success")) == is_backed
+  tab.click("Cancel")
+  for target in ["Kaze Shobo", "May it run?", "Ingrid Solheim"] {
+    tab.click(css(".party, [role=tab]", showing: target))
+  }
+
+  expect listed(tab).has("Exclusive to Kaze Shobo, under #9") == (is_backed and sold.is_exclusive)
 }

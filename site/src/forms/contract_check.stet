@@ -8,12 +8,18 @@ import ../rules/overreach
 import ../rules/rights { Rights }
 import ../rules/story { Story }
 import ../rules/survey { Survey }
+import ../rules/wording
 import ../state/library
 import ../state/review { Trouble }
 
 pub view ContractCheck(contract: Contract) {
   live warnings = warnings_for(contract)
 
+  if contract.ended is some(day) {
+    <p class="alert">
+      "Ended early. It grants nothing from {wording.day(day)} on, so only earlier days are checked."
+    </p>
+  }
   for i, (trouble, told, rights) in @warnings key i {
     <section class="finding" data-trouble={trouble}>
       <h3><TroubleIcon trouble={trouble}/>" {told.heading}"</h3>
@@ -22,7 +28,13 @@ pub view ContractCheck(contract: Contract) {
     </section>
   }
   if @warnings.is_empty() {
-    <p class="alert success">"The seller can grant all of this, and it clashes with nothing."</p>
+    <p class="alert success">
+      if contract.ended is none {
+        "The seller can grant all of this, and it clashes with nothing."
+      } else {
+        "The seller can grant those days, and they clash with nothing."
+      }
+    </p>
   }
 }
 

@@ -14,6 +14,7 @@ import ./problems { ProblemCards }
 pub view ContractDetails(contract: Contract) {
   (promised, delivered) = (contract.promised(), review.survey.delivered(contract))
   (seller, buyer) = (library.work.name_of(contract.seller), library.work.name_of(contract.buyer))
+  overreaches = review.overreaches.filter(it => it.contract == contract)
 
   <h2>
     <button class="link" on.click={focus.show_party(contract.seller)}>{seller}</button>
@@ -30,12 +31,14 @@ pub view ContractDetails(contract: Contract) {
   <Actions contract={contract}/>
   <ProblemCards
     clashes={review.clashes.filter(it => it.involves(contract))}
-    overreaches={review.overreaches.filter(it => it.contract == contract)}
+    overreaches={overreaches}
   />
   if delivered.is_empty() {
     <p class="muted">"Nothing reaches {buyer} through this contract."</p>
-  } else if promised.without(delivered).is_empty() {
+  } else if overreaches.is_empty() {
     <p class="success"><Icon name={icons.check}/>" All that it grants reaches {buyer}."</p>
+  } else if promised.without(delivered).is_empty() {
+    <p class="muted">"It all reaches {buyer}, but not all of it exclusively."</p>
   } else {
     <section class="finding">
       <h3>"What does reach {buyer}"</h3>

@@ -4,9 +4,12 @@ import ../parts/badges { VerdictIcon }
 import ../parts/party_select { PartySelect }
 import ../parts/rights_list { RightsList }
 import ../rules/clearance { Answer, Obstacle, Verdict }
+import ../rules/contract { to_sell_exclusively }
+import ../rules/rights { Rights }
 import ../state/focus
 import ../state/library
 import ../state/question
+import ../state/review
 
 const mistyped_last_day = "#ask-last:invalid"
 
@@ -98,10 +101,12 @@ view Explanation(answer: Answer) {
     </section>
   }
   for obstacle in answer.obstacles key obstacle.contract.number {
-    <section class="finding blocked">
-      <h3>{explain(obstacle)}</h3>
-      <RightsList rights={obstacle.rights}/>
-    </section>
+    for (heading, rights) in explain(obstacle) key heading {
+      <section class="finding blocked">
+        <h3>{heading}</h3>
+        <RightsList rights={rights}/>
+      </section>
+    }
   }
   if not answer.clear.is_empty() {
     <section class="finding clear">
@@ -134,12 +139,17 @@ fn headline(verdict: Verdict, name: Str) -> Text {
   }
 }
 
-fn explain(obstacle: Obstacle) -> Text {
-  contract = obstacle.contract
-  buyer = library.work.name_of(contract.buyer)
-  if contract.seller == focus.party.id {
-    "Signed away to {buyer}, in #{contract.number}"
-  } else {
-    "Exclusive to {buyer}, under #{contract.number}"
-  }
+// An exclusive that overreaches is in the way too, but its buyer doesn't hold it.
+fn explain(obstacle: Obstacle) -> List<(Text, Rights)> {
+  Obstacle { contract, rights } = obstacle
+  (buyer, number) = (library.work.name_of(contract.buyer), contract.number)
+  if contract.seller == focus.party.id { return [("Signed away to {buyer}, in #{number}", rights)] }
+  backed = review.survey.held(contract.seller, to_sell_exclusively)
+  [
+    ("Exclusive to {buyer}, under #{number}", rights.shared_with(backed)),
+    (
+      "Promised to {buyer} alone in #{number}, by a seller with no exclusive to give",
+      rights.without(backed),
+    ),
+  ].filter(part => not part.1.is_empty())
 }

@@ -64,3 +64,16 @@ test "a form closes when another tab deletes what it's about" {
   second.click("Delete")
   expect first.count(css("dialog")) == 0
 }
+
+test "saved text that can't be read can be downloaded, even after the samples have been changed" {
+  text = each("\{", `{"works": [{"title": "A year of contracts"}]}`)
+  tab = open_blank_tab()
+  tab.store(:local, "library", text)
+  tab.visit("/")
+  tab.click("Download it")
+  tab.press_in("Tagblatt", "right")
+  choose(tab, "Download what couldn't be read")
+  tab.reload()
+  choose(tab, "Download what couldn't be read")
+  expect tab.downloads().map(file => file.text()) == [text, text, text]
+}

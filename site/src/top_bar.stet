@@ -35,7 +35,9 @@ pub view TopBar() {
   </header>
   if library.is_unreadable {
     <p class="alert warning" role="alert">
-      "What this browser had saved can't be read, so these are the samples."
+      <span>"What this browser had saved can't be read, so these are the samples."</span>
+      " "
+      <button class="link" on.click={files.download_unread()}>"Download it"</button>
     </p>
   }
 }
@@ -49,6 +51,9 @@ view WorkMenu() {
       "Delete this work"
     </MenuItem>
     <MenuItem on.click={files.download()}>"Download all works"</MenuItem>
+    if library.unread is not none {
+      <MenuItem on.click={files.download_unread()}>"Download what couldn't be read"</MenuItem>
+    }
   </Menu>
 }
 

@@ -10,6 +10,10 @@ pub fn download() {
   Files.download(File([text], "rights-chains-{library.today}.json"))
 }
 
+pub fn download_unread() {
+  if library.unread is some(text) { Files.download(File([text], "rights-chains-unread.json")) }
+}
+
 pub action import_works(file: File) {
   queue if running
 

@@ -13,7 +13,7 @@ live saved = storage.slot(
   "library",
   sample.library(@today.year),
   from_text: read_saved,
-  on.outside_change: forget_history(),
+  on.outside_change: catch_up(),
 )
 
 var open_id = Storage.get(:local, "last-opened")?.to_int() else 1
@@ -27,6 +27,9 @@ pub live work: Work = @works.first_where(it => it.id == @open_id) else @works[0]
 pub live can_undo = @history.can_undo()
 pub live can_redo = @history.can_redo()
 pub live is_unreadable = @saved.is_unreadable
+
+// Saved text that couldn't be read. It's still there after the samples are saved in its place.
+pub var unread: Text? = find_unread()
 
 // A page that's left open overnight moves on to the new day.
 task keep_the_date {
@@ -95,7 +98,9 @@ pub action offer_undo(news: Text) {
   if await toasts.show_with_button(news, "Undo", duration: 6s) { undo_change() }
 }
 
-fn forget_history() {
+// The history is forgotten, since Undo would erase what another tab did.
+fn catch_up() {
+  @unread = find_unread()
   offer_undo.stop()
   @history.clear()
 }
@@ -125,7 +130,7 @@ fn write(library: Library) -> Bool {
   })
 
   if not is_written {
-    forget_history()
+    catch_up()
     toasts.show(
       "Another tab had just changed your works, so this wasn't saved. Try it again.",
       kind: :error,
@@ -137,6 +142,12 @@ fn write(library: Library) -> Bool {
 
 fn read_saved(text: Str) -> Library? {
   Library.read(text) catch _ { none }
+}
+
+fn find_unread() -> Text? {
+  ["library", "library.unread"]
+    .filter_map(name => Storage.get(:local, name))
+    .first_where(text => read_saved(text) is none)
 }
 
 fn local_today() -> Date { locale.local_date(Clock.now()) else time.date(Clock.now()) }

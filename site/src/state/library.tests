@@ -1,5 +1,5 @@
 import json
-import test_tabs { BrowserTab, css, open_tab }
+import test_tabs { BrowserTab, css, open_blank_tab, open_tab }
 import ../rules/contract { Contract }
 import ../steps { choose, import_file, pick }
 
@@ -92,4 +92,18 @@ test "no change is saved over one that this tab hasn't heard of, and the person 
     both = Library.read(tab.stored(:local, "library") else "")
     expect both != theirs and both.works[0].contract(11) == theirs.works[0].contract(11)
   }
+}
+
+// A test can't kill its browser, so this only checks that the works are where Stet protects them.
+test "a change is saved where it outlasts a crash, along with works that were kept elsewhere" {
+  var earlier = sample.library(2027)
+  earlier.works[1].title = "Ours"
+  tab = open_blank_tab()
+  tab.store(:local, "library", json.encode(earlier))
+  tab.visit("/")
+  delete_contract(tab, 8)
+  earlier.works[0].remove_contract(8)
+  expect tab.stored(:unsent, "library") == json.encode(earlier)
+  tab.reload()
+  expect tab.count(css(".label")) == 9
 }

@@ -1,13 +1,14 @@
 // A work that's far larger and more tangled than a real one, with contracts drawn at random.
 import json
 import random { Rng }
-import test_tabs { css, open_blank_tab }
+import test_tabs { css }
 import ./diagram/arrange
 import ./rules/block { Block }
 import ./rules/catalog { Axis }
 import ./rules/contract { Contract, Terms }
 import ./rules/picks { Picks }
 import ./rules/work { Library, Party, Work }
+import ./steps { open_with }
 
 fn some_of(axis: Axis, edit rng: Rng) -> Picks {
   if rng.below(4) == 0 { return axis.whole() }
@@ -52,9 +53,7 @@ fn tangled(party_count: Int, contract_count: Int) -> Text {
 }
 
 test "a tangle of a hundred contracts can be opened and looked through" with test_tabs {
-  tab = open_blank_tab()
-  tab.store(:local, "library", tangled(30, 100))
-  tab.visit("/")
+  tab = open_with(tangled(30, 100))
   expect tab.count(css(".label")) == 100
   tab.click("Holdings")
   tab.type("Party", "Party 0")

@@ -1,5 +1,13 @@
 // Steps that several page tests take.
-import test_tabs { BrowserTab, css }
+import test_tabs { BrowserTab, TabStorageArea, css, open_tab }
+
+// Opens the page in a browser that has this text saved as its works.
+pub fn open_with(text: Str, area: TabStorageArea = :unsent) -> BrowserTab {
+  tab = open_tab("/")
+  tab.store(area, "library", text, is_heard: false)
+  tab.reload()
+  tab
+}
 
 // Adds a chip to a field of territories, languages or formats.
 pub fn pick(tab: BrowserTab, field: Str, name: Str) {

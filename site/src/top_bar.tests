@@ -1,5 +1,5 @@
-import test_tabs { css, open_blank_tab, open_tab }
-import ./steps { choose, import_file, titles }
+import test_tabs { TabStorageArea, css, open_tab }
+import ./steps { choose, import_file, open_with, titles }
 
 with test_tabs
 
@@ -49,9 +49,7 @@ test "a file of something else is refused" {
 }
 
 test "saved text that can't be read is reported" {
-  tab = open_blank_tab()
-  tab.store(:local, "library", "\{")
-  tab.visit("/")
+  tab = open_with("\{", area: each(TabStorageArea.unsent, TabStorageArea.local))
   expect tab.is_visible("What this browser had saved can't be read, so these are the samples.")
 }
 
@@ -67,9 +65,7 @@ test "a form closes when another tab deletes what it's about" {
 
 test "saved text that can't be read can be downloaded, even after the samples have been changed" {
   text = each("\{", `{"works": [{"title": "A year of contracts"}]}`)
-  tab = open_blank_tab()
-  tab.store(:local, "library", text)
-  tab.visit("/")
+  tab = open_with(text, area: each(TabStorageArea.unsent, TabStorageArea.local))
   tab.click("Download it")
   tab.press_in("Tagblatt", "right")
   choose(tab, "Download what couldn't be read")

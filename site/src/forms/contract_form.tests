@@ -140,7 +140,7 @@ test "Enter after a territory that isn't listed doesn't save the contract withou
   tab.click("Edit")
   tab.click("Exclusive")
   pick(tab, "territories", "Liechtenstein")
-  expect tab.count(css("dialog")) == 1 and tab.stored(:local, "library") is none
+  expect tab.count(css("dialog")) == 1 and tab.stored(:unsent, "library") is none
 }
 
 test "Enter after any text in a list's field adds a chip or leaves the text, and never saves" {

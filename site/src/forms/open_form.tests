@@ -56,7 +56,7 @@ test "a form warns just when saving it untouched would undo what another tab did
   second.click(css("dialog .primary"))
   card = if field == "Name" { text } else { "Alpenblick" }
   second.press_in(css(".party", showing: card), "right")
-  (was_warned, before) = (is_warned(first), second.stored(:local, "library"))
+  (was_warned, before) = (is_warned(first), second.stored(:unsent, "library"))
   first.click(css("dialog .primary"))
-  expect was_warned == (second.stored(:local, "library") != before)
+  expect was_warned == (second.stored(:unsent, "library") != before)
 }

@@ -1,8 +1,8 @@
 import json
-import test_tabs { css, open_blank_tab, open_tab }
+import test_tabs { css, open_tab }
 import ../rules/contract { to_sell, to_sell_exclusively, to_use, to_use_alone }
 import ../rules/sample
-import ../steps { listed }
+import ../steps { listed, open_with }
 
 with test_tabs
 
@@ -55,9 +55,7 @@ test "a contract is vouched for, or called exclusive, just when its seller's ter
   edit work = samples.works[0]
   work.put_contract(Contract { ..work.contracts[1], terms: bought })
   work.put_contract(Contract { ..work.contracts[8], terms: sold })
-  tab = open_blank_tab()
-  tab.store(:local, "library", json.encode(samples))
-  tab.visit("/")
+  tab = open_with(json.encode(samples))
   is_backed = bought.can_pass_on and (bought.is_exclusive or not sold.is_exclusive)
 
   tab.click("Contract 9")

@@ -9,9 +9,15 @@ import ../rules/work { Library, Work }
 
 pub var today = local_today()
 
+// Works used to be kept in `:local`. Those that are there stand in until the first save.
+var local_text = Storage.get(:local, "library")
+live local_works = read_saved(@local_text else "")
+
+// This area, unlike `:local`, keeps the last minute's saves if the browser is killed.
 live saved = storage.slot(
   "library",
-  sample.library(@today.year),
+  @local_works else sample.library(@today.year),
+  area: :unsent,
   from_text: read_saved,
   on.outside_change: catch_up(),
 )
@@ -26,7 +32,9 @@ pub live work: Work = @works.first_where(it => it.id == @open_id) else @works[0]
 
 pub live can_undo = @history.can_undo()
 pub live can_redo = @history.can_redo()
+
 pub live is_unreadable = @saved.is_unreadable
+  or (@saved.found is none and @local_text is not none and @local_works is none)
 
 // Saved text that couldn't be read. It's still there after the samples are saved in its place.
 pub var unread: Text? = find_unread()
@@ -146,7 +154,8 @@ fn read_saved(text: Str) -> Library? {
 
 fn find_unread() -> Text? {
   ["library", "library.unread"]
-    .filter_map(name => Storage.get(:local, name))
+    .flat_map(name => [Storage.get(:unsent, name), Storage.get(:local, name)])
+    .filter_map(text => text)
     .first_where(text => read_saved(text) is none)
 }
 

@@ -1,7 +1,7 @@
 import json
-import test_tabs { BrowserTab, css, open_blank_tab, open_tab }
+import test_tabs { BrowserTab, css, open_tab }
 import ../rules/contract { Contract }
-import ../steps { choose, import_file, pick }
+import ../steps { choose, import_file, open_with, pick }
 
 with test_tabs
 
@@ -79,9 +79,9 @@ test "no change is saved over one that this tab hasn't heard of, and the person 
   tab.press_in("Fernweh", "right")
   var theirs = sample.library(2027)
   theirs.works[0].put_contract(Contract { ..theirs.works[0].contracts[9], number: 11 })
-  tab.store(:local, "library", json.encode(theirs), is_heard: false)
+  tab.store(:unsent, "library", json.encode(theirs), is_heard: false)
   make(tab, change)
-  expect tab.stored(:local, "library") == json.encode(theirs)
+  expect tab.stored(:unsent, "library") == json.encode(theirs)
   expect tab.count(css(".label")) == 11
   expect tab.texts(css(".toast")).map(it => "{it.cut('.').0}")
     == ["Another tab had just changed your works, so this wasn't saved"]
@@ -89,7 +89,7 @@ test "no change is saved over one that this tab hasn't heard of, and the person 
   // What was typed in a form is still there to save.
   if change is :add_party | :add_contract | :end_contract | :new_work | :rename_work {
     tab.click(css("dialog footer button:last-child"))
-    both = Library.read(tab.stored(:local, "library") else "")
+    both = Library.read(tab.stored(:unsent, "library") else "")
     expect both != theirs and both.works[0].contract(11) == theirs.works[0].contract(11)
   }
 }
@@ -98,9 +98,7 @@ test "no change is saved over one that this tab hasn't heard of, and the person 
 test "a change is saved where it outlasts a crash, along with works that were kept elsewhere" {
   var earlier = sample.library(2027)
   earlier.works[1].title = "Ours"
-  tab = open_blank_tab()
-  tab.store(:local, "library", json.encode(earlier))
-  tab.visit("/")
+  tab = open_with(json.encode(earlier), area: :local)
   delete_contract(tab, 8)
   earlier.works[0].remove_contract(8)
   expect tab.stored(:unsent, "library") == json.encode(earlier)

@@ -105,3 +105,12 @@ test "a change is saved where it outlasts a crash, along with works that were ke
   tab.reload()
   expect tab.count(css(".label")) == 9
 }
+
+test "Redo shows the work that it changes" {
+  tab = open_tab("/")
+  delete_contract(tab, 8)
+  tab.type("Work", "A City That Plans in Centuries")
+  tab.click(css("header [aria-label=Undo]"))
+  tab.click("Redo")
+  expect tab.value("Work") == "1" and tab.count(css(".label")) == 9
+}

@@ -1,7 +1,7 @@
 import json
 import test_tabs { BrowserTab, css, open_tab }
 import ../rules/contract { Contract }
-import ../steps { choose, import_file, open_with, pick }
+import ../steps { choose, import_file, open_with, pick, titles }
 
 with test_tabs
 
@@ -113,4 +113,20 @@ test "Redo shows the work that it changes" {
   tab.click(css("header [aria-label=Undo]"))
   tab.click("Redo")
   expect tab.value("Work") == "1" and tab.count(css(".label")) == 9
+}
+
+test "each Undo and Redo shows its work, whichever was open" {
+  looks = [each(0, 1), each(0, 1), each(0, 1)]
+  tab = open_tab("/")
+  for title in titles(tab) {
+    tab.type("Work", title)
+    tab.press_in("Fernweh", "right")
+  }
+
+  steps = [("Undo", "2"), ("Undo", "1"), ("Redo", "1"), ("Redo", "2"), ("Undo", "2"), ("Undo", "1")]
+  for at, (button, changed) in steps {
+    tab.type("Work", titles(tab)[looks[at % 3]])
+    tab.click(button)
+    expect tab.value("Work") == changed
+  }
 }

@@ -24,7 +24,7 @@ live saved = storage.slot(
 
 var open_id = Storage.get(:local, "last-opened")?.to_int() else 1
 
-// Undo also goes back to the work that was changed, so that its effect can be seen.
+// Each step has the works, and the id of the one that was open.
 var history = undo.History<(Library, Int)>.new(max_steps: 200)
 
 pub live works: List<Work> = @saved.value.works
@@ -122,8 +122,12 @@ fn save(library: Library) -> Bool {
   true
 }
 
+// It opens the work that changes, so that the effect can be seen. If the step only takes works
+// away, it opens the one that was open back then.
 fn restore(state: (Library, Int)) {
-  if write(state.0) { open(state.1) }
+  (library, open_then) = state
+  changed = library.works.first_where(it => not @works.has(it))?.id
+  if write(library) { open(changed else open_then) }
 }
 
 // A change is refused if the works that it was made from are no longer the newest, since it would

@@ -1,4 +1,6 @@
+import json
 import test_tabs { TabStorageArea, css, open_tab }
+import ./rules/sample
 import ./steps { choose, import_file, open_with, titles }
 
 with test_tabs
@@ -72,4 +74,10 @@ test "saved text that can't be read can be downloaded, even after the samples ha
   tab.reload()
   choose(tab, "Download what couldn't be read")
   expect tab.downloads().map(file => file.text()) == [text, text, text]
+}
+
+test "a file with a misspelled last day isn't read as contracts that never end" {
+  tab = open_tab("/")
+  import_file(tab, json.encode(sample.library(2027)).replace("last_day", "last_date"))
+  expect tab.has_text(css(".toast"), "Nothing was added") and titles(tab).size == 2
 }

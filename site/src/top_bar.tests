@@ -81,3 +81,9 @@ test "a file with a misspelled last day isn't read as contracts that never end" 
   import_file(tab, json.encode(sample.library(2027)).replace("last_day", "last_date"))
   expect tab.has_text(css(".toast"), "Nothing was added") and titles(tab).size == 2
 }
+
+test "works that a later version has saved with another field still open" {
+  text = json.encode(sample.library(2027))
+    .replace(`"title":"The Last Ice Road"`, `"title":"Ours","notes":""`)
+  expect titles(open_with(text))[0] == "Ours"
+}

@@ -218,9 +218,16 @@ pub fn Library.add(edit self, take work: Work) -> Int? {
   id
 }
 
-// Reads a file or what the browser has saved. A file that was edited by hand may repeat an id.
-pub fn Library.read(text: Str) -> Library fails Unreadable {
-  library = json.decode<Library>(text) catch error { fail Unreadable { reason: "{error}" } }
+// Reads a file or what the browser has saved. A file that was edited by hand may repeat an id, or
+// misspell a name. That mustn't be skipped, since a contract with no `last_day` never ends.
+pub fn Library.read(text: Str, skips_unknown_names: Bool = false) -> Library fails Unreadable {
+  library = json.decode_strict<Library>(
+    text,
+    ignores_unknown_names: skips_unknown_names,
+  ) catch error {
+    fail Unreadable { reason: "{error}" }
+  }
+
   if not are_distinct(library.works.map(work => work.id)) {
     fail Unreadable { reason: "two works have one id" }
   }

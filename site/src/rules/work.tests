@@ -62,6 +62,9 @@ test "a file that makes no sense is refused" {
     (`"id":2,"title"`, `"id":1,"title"`),
     (`"parties":[`, `"parties":[{"id":1,"name":"Twin","role":"title","x":0,"y":0},`),
     (`["ja"]`, `[]`),
+    (`"last_day"`, `"last_date"`),
+    (`"can_pass_on"`, `"ended":"2027-06-01","can_pass_on"`),
+    (`"can_pass_on"`, `"can_pass_on":true,"can_pass_on"`),
     (`"2027-10-01"`, `"2037-10-01"`),
   )
   expect text.contains(good)

@@ -152,8 +152,9 @@ fn write(library: Library) -> Bool {
   is_written
 }
 
+// A later version of the page may have saved fields that this one doesn't know.
 fn read_saved(text: Str) -> Library? {
-  Library.read(text) catch _ { none }
+  Library.read(text, skips_unknown_names: true) catch _ { none }
 }
 
 fn find_unread() -> Text? {

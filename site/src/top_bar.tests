@@ -87,3 +87,23 @@ test "works that a later version has saved with another field still open" {
     .replace(`"title":"The Last Ice Road"`, `"title":"Ours","notes":""`)
   expect titles(open_with(text))[0] == "Ours"
 }
+
+test "a file that's opened twice adds its work once" {
+  tab = open_tab("/")
+  text = json.encode(sample.library(2027)).replace("Kaze", "Kaza")
+  for _ in 0..2 { import_file(tab, text) }
+  expect titles(tab).size == 3 and tab.is_visible("Every work in works.json is here already.")
+}
+
+test "creating a work that's here already says so" {
+  tab = open_tab("/")
+  for _ in 0..2 {
+    tab.type("Work", "The Last Ice Road")
+    choose(tab, "New work…")
+    tab.type("Title", "Salt")
+    tab.type("Who owns it", "Ann")
+    tab.click("Create work")
+  }
+
+  expect titles(tab).size == 3 and tab.is_visible("“Salt” is here already.")
+}

@@ -198,7 +198,9 @@ pub fn Library.add(edit self, take work: Work) -> Int? {
       and @works.last() is some(added)
       and added == Work { ..old work, id, title: added.title }
   } else {
-    identical(self, old self)
+    identical(self, old self) and any other in @works {
+      other == Work { ..old work, id: other.id, title: other.title }
+    }
   }
 
   for other in @works {

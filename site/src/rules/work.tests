@@ -70,3 +70,15 @@ test "a file that makes no sense is refused" {
   expect text.contains(good)
   expect Library.read(text.replace(good, bad)) fails Unreadable { .. }
 }
+
+test "works that have been added once are all here already" (drafts: List<(Bool, Kind, u8)>) {
+  works = drafts.map(((is_numbered, kind, x)) => {
+    owner = Party { id: 1, name: "Ann", role: :creator, x: x % 3, y: 0 }
+    Work(0, if is_numbered { "Salt (2)" } else { "Salt" }, kind, owner)
+  })
+
+  var library = sample.library(2027)
+  for work in works { _ = library.add(work) }
+  for work in works { expect library.add(work) is none }
+  expect Set.of(library.works.map(work => work.title)).size == library.works.size
+}

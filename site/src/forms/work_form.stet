@@ -1,5 +1,6 @@
 // Starts a work, or renames the open one.
 import unicode
+import widgets/toasts
 import ../diagram/arrange
 import ../rules/work { Kind, Party, Role, Work }
 import ../state/dialogs
@@ -20,7 +21,9 @@ pub view NewWorkForm() {
     owner = Party { id: 1, name: unicode.trim(@owner_name), role: @owner_role, x: 0, y: 0 }
     var work = Work(0, unicode.trim(@title), @kind, owner)
     if @brings_ours { bring(edit work, @ours) }
-    if library.add_works([work]) is not none { dialogs.close() }
+    added = library.add_works([work]) else return
+    if added == 0 { toasts.show("“{work.title}” is here already.") }
+    dialogs.close()
   }
 
   <form on.submit={submit()}>

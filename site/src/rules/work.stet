@@ -188,8 +188,8 @@ pub fn Work.end_contract(edit self, number: Int, day: DayNumber) {
   proof ending.only_rights_with_no_other_route_are_lost(old @contracts, @contracts, at, day, @owner)
 }
 
-// Returns the id that the work is given, or none if the very same one is here already. Nothing is
-// ever replaced, so a different work with the same title gets a number after it.
+// Returns the id that the work is given, or none if it's here already, with or without a number.
+// Nothing is ever replaced, so a different work with the same title gets a number after it.
 pub fn Library.add(edit self, take work: Work) -> Int? {
   claim if result is some(id) {
     @works.size == (old @works).size + 1
@@ -203,14 +203,14 @@ pub fn Library.add(edit self, take work: Work) -> Int? {
     }
   }
 
-  for other in @works {
-    work.id = other.id
-    if work == other { return none }
-  }
-
   title = copy work.title
   var count = 1
   while @works.any(other => other.title == work.title) {
+    for other in @works {
+      work.id = other.id
+      if work == other { return none }
+    }
+
     count += 1
     work.title = "{title} ({count})"
   }

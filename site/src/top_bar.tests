@@ -1,7 +1,7 @@
 import json
 import test_tabs { TabStorageArea, css, open_tab }
 import ./rules/sample
-import ./steps { choose, import_file, open_with, titles }
+import ./steps { choose, import_file, open_with, pick, titles }
 
 with test_tabs
 
@@ -106,4 +106,17 @@ test "creating a work that's here already says so" {
   }
 
   expect titles(tab).size == 3 and tab.is_visible("“Salt” is here already.")
+}
+
+test "a contract can be added to a work from a file that has the largest number" {
+  tab = open_tab("/")
+  text = json.encode(sample.library(2027))
+  import_file(tab, text.replace(`"number":10`, "\"number\":{Int.max_value()}"))
+  tab.drag("New contract from Ingrid Solheim", "Tagblatt")
+  for (field, name) in [("territories", "Peru"), ("languages", "Dutch"), ("formats", "Book")] {
+    pick(tab, field, name)
+  }
+
+  tab.click("Save contract")
+  expect tab.count(css(".label")) == 11
 }

@@ -247,4 +247,9 @@ fn has_distinct_ids(parties: [Party]) -> Bool {
 
 fn are_distinct(ids: [Int]) -> Bool { Set.of(ids).size == ids.size }
 
-fn next_after(ids: [Int]) -> Int { (ids.max() else 0) + 1 }
+fn next_after(ids: [Int]) -> Int {
+  claim never panics
+  claim not ids.has(result)
+
+  (ids.max() else 0) + 1
+}

@@ -74,7 +74,9 @@ pub fn Work.next_party_id(self) -> PartyId {
 }
 
 pub fn Work.next_number(self) -> Int {
-  claim every contract in @contracts { contract.number < result }
+  claim every contract in @contracts { contract.number != result }
+  claim (every contract in @contracts { contract.number < result })
+    or any contract in @contracts { contract.number == Int.max_value() }
 
   next_after(@contracts.map(contract => contract.number))
 }
@@ -247,9 +249,21 @@ fn has_distinct_ids(parties: [Party]) -> Bool {
 
 fn are_distinct(ids: [Int]) -> Bool { Set.of(ids).size == ids.size }
 
+// A file that was edited by hand may have the largest Int. The first gap will do then.
 fn next_after(ids: [Int]) -> Int {
   claim never panics
   claim not ids.has(result)
 
-  (ids.max() else 0) + 1
+  if (ids.max() else 0).checked_add(1) is some(next) { return next }
+  in_order = ids.sorted()
+  var gap = 1
+  for at, id in in_order {
+    invariant gap <= at + 1
+    invariant every done in in_order[..at] { done < gap }
+
+    if id > gap { break }
+    if id == gap { gap += 1 }
+  }
+
+  gap
 }

@@ -77,3 +77,16 @@ test "a finger can tap a card, and draw a wire" {
   tab.finger_up()
   expect (tab.value("Seller"), tab.value("Buyer")) == ("4", "6")
 }
+
+test "the keyboard can pan to a card that zooming has put out of sight" {
+  tab = open_tab("/")
+  for _ in 0..2 { tab.press_in("Zoom in", "enter") }
+  (stage, place) = (tab.bounding_box(css("#stage")), place_of(tab, "Tagblatt"))
+  expect not tab.bounding_box("Tagblatt").overlaps(stage)
+  for key in ["left", "down"] {
+    for _ in 0..4 { tab.press_in(css("#stage"), key) }
+  }
+
+  expect tab.bounding_box("Tagblatt").overlaps(stage)
+  expect place_of(tab, "Tagblatt") == place and tab.is_disabled("Undo")
+}

@@ -60,3 +60,14 @@ test "a party that may not pass rights on has nothing to sell" {
   tab.type("Seller", "Fernweh")
   expect tab.is_visible("Fernweh has nothing here to sell.") and tab.is_disabled("Download CSV")
 }
+
+test "the list can be narrowed to one territory without a pointer" {
+  tab = selling()
+  tab.type("Language", "Polish")
+  tab.type(css(".sheet .narrowed select"), "Poland")
+  expect rows(tab)
+    == ["Poland Polish Print, Web, App 1 Mar 2027 – 31 Dec 2029 Exclusive or not Sell"]
+  expect tab.texts(css(".sheet .tile[aria-pressed=true]")) == ["PL"]
+  tab.type(css(".sheet .narrowed select"), "Any")
+  expect rows(tab)[0].starts_with("North America, Europe")
+}

@@ -7,6 +7,7 @@
   background: radial-gradient(var(--accent) 1.2px, transparent 1.4px) 0 0 / 22px 22px, var(--canvas);
   touch-action: none;
   user-select: none;
+  outline-offset: -2px;
 }
 
 .world { position: absolute; inset: 0 auto auto 0; transform-origin: 0 0; }

@@ -25,6 +25,8 @@ pub view Diagram() {
       id="stage"
       role="group"
       aria-label="Diagram"
+      tabindex="0"
+      on.keydown={stage.steer(event)}
       on.pointerdown={stage.press(event)}
       on.pointermove={stage.move(event)}
       on.pointerup={stage.lift(event)}

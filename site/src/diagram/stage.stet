@@ -67,6 +67,13 @@ pub fn zoom(scale: F64) {
   follow(Motion { x: @frame.0 / 2.0, y: @frame.1 / 2.0, scale })
 }
 
+// The arrow keys pan, and + and - zoom, while the stage itself has the focus.
+pub fn steer(event: KeyEvent) {
+  motion = gestures.key(event, @frame.0, @frame.1) else return
+  event.prevent_default()
+  follow(motion)
+}
+
 // A card hears a press before the stage does.
 pub fn grab_card(party: Party, event: PointerEvent) {
   if event.button == 0 and @pointers.count() == 0 {

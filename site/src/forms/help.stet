@@ -31,6 +31,7 @@ pub view Help() {
     <p class="muted">
       "A term includes its first day and its last. Your works stay in this browser. The page checks what you enter, and isn't legal advice."
     </p>
+    <p class="muted">"The arrow keys pan the diagram, or move a card, whichever has the focus."</p>
     <shortcuts.Sheet commands={commands.all}/>
     <button class="primary" on.click={dialogs.close()}>"Close"</button>
   </div>

@@ -34,4 +34,5 @@
 .key { display: flex; flex-wrap: wrap; gap: 2px 14px; margin: 0; padding: 0; list-style: none; }
 .key li { display: flex; align-items: center; gap: 5px; margin: 0; color: var(--muted-foreground); font-size: 12px; }
 .key i { width: 12px; height: 12px; border-radius: 3px; }
-.narrowed { margin: 0; font-size: 13px; }
+.narrowed { display: flex; flex-direction: row; align-items: center; gap: 8px; margin: 0; font-size: 13px; }
+.narrowed :global(select) { flex: 0 1 14rem; min-width: 0; }

@@ -1,6 +1,7 @@
 // The world as a tile for each territory.
 import ../rules/picks { Index, Picks }
 import ../rules/territories
+import ./entry_select { EntrySelect }
 
 pub type Tone = full | part | spent | disputed | blank
 
@@ -32,7 +33,7 @@ pub view TerritoryMap(shades: [Shade], chosen: Picks, is_filter: Bool = false, o
 }
 
 // A map with its key. A click narrows what's listed with it to one territory, and another widens
-// it.
+// it. The select does the same for the keyboard.
 pub view FilterMap(shades: [Shade], edit only: Index?) {
   <TerritoryMap
     shades={shades}
@@ -41,12 +42,7 @@ pub view FilterMap(shades: [Shade], edit only: Index?) {
     on.pick={@only = if @only == value { none } else { value }}
   />
   <MapKey shades={shades}/>
-  if @only is some(index) {
-    <p class="narrowed">
-      "Showing only {territories.all[index].name}. "
-      <button class="link" on.click={@only = none}>"Show everywhere"</button>
-    </p>
-  }
+  <label class="narrowed">"Territory" <EntrySelect axis={:territory} only={edit @only}/></label>
 }
 
 // Names only the shades that the map has.

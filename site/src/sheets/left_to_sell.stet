@@ -5,6 +5,7 @@ import time { Date }
 import extra/data_table { column }
 import ../forms/contract_draft { ContractDraft }
 import ../forms/scope_draft { ScopeDraft }
+import ../parts/entry_select { EntrySelect }
 import ../parts/party_select { PartySelect }
 import ../parts/territory_map { FilterMap }
 import ../rules/block { Block }
@@ -64,13 +65,6 @@ pub view LeftToSell() {
     </div>
     <OfferTable seller={@seller} listed={@listed}/>
   </div>
-}
-
-view EntrySelect(axis: Axis, edit only: Index?) {
-  <select value={edit @only}>
-    <option value="">"Any"</option>
-    for index, entry in axis.entries() key index { <option value={index}>{entry.name}</option> }
-  </select>
 }
 
 view OfferTable(seller: PartyId, listed: List<Offer>) {

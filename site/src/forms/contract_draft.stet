@@ -2,7 +2,7 @@
 import time { Date }
 import ../rules/contract { Contract, PartyId, Terms }
 import ../rules/picks { Picks }
-import ../rules/work { Work }
+import ../rules/work { Work, has_party }
 import ./scope_draft { ScopeDraft }
 
 // A new contract gets its number when it's saved.
@@ -41,6 +41,22 @@ pub fn ContractDraft.blank(seller: PartyId, buyer: PartyId?, today: Date) -> Con
 
 // Editing a contract that has been ended doesn't reinstate it.
 pub fn ContractDraft.contract(self, work: Work) -> Contract? {
+  // There's a contract just if the form names two of the work's parties and some right.
+  claim (result is not none)
+    == (@buyer is some(buyer)
+      and buyer != @seller
+      and has_party(work.parties, @seller)
+      and has_party(work.parties, buyer)
+      and @scope.block() is not none)
+
+  // It says what the form says.
+  claim if result is some(made) {
+    made.seller == @seller
+      and made.buyer == @buyer
+      and made.terms == @terms
+      and made.scope == @scope.block()
+  }
+
   // Saving a new contract never replaces an old one.
   claim if result is some(made) {
     if @number is some(number) {

@@ -1,6 +1,6 @@
 // A block of rights as it stands in a form, where it may be unfinished.
 import time { Date }
-import ../rules/block { Block, first_day, last_day }
+import ../rules/block { Block, Right, first_day, last_day }
 import ../rules/picks { Picks }
 
 pub data ScopeDraft {
@@ -31,6 +31,16 @@ pub fn ScopeDraft.of(block: Block) -> ScopeDraft {
 
 // A blank last day means that there's no end.
 pub fn ScopeDraft.block(self) -> Block? {
+  claim every right: Right {
+    (result is some(block) and block.has(right))
+      == (@territories.has(right.territory)
+        and @languages.has(right.language)
+        and @formats.has(right.format)
+        and @first is some(from)
+        and from.day_number() <= right.day
+        and not (@last is some(to) and to.day_number() < right.day))
+  }
+
   first = try @first
   Block.of(
     @territories,

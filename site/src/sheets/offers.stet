@@ -48,7 +48,7 @@ pub spec fn is_offered(offers: [Offer], right: Right, is_exclusive: Bool) -> Boo
   }
 }
 
-// No right is in two offers.
+// No right is offered on both bases.
 pub fn Stock.offers(self, among: Block) -> List<Offer> {
   claim every right: Right {
     is_offered(result, right, true) == (among.has(right) and @exclusive.has(right))

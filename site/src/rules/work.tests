@@ -1,6 +1,9 @@
 import ./catalog { everything }
 import ./sample
 import ./small_world { Deal, contracts_of }
+import ./wording
+
+const saved_works: Str = embed "saved_works.json"
 
 fn ice_road() -> Work { sample.library(2027).works[0] }
 
@@ -81,4 +84,28 @@ test "works that have been added once are all here already" (drafts: List<(Bool,
   for work in works { _ = library.add(work) }
   for work in works { expect library.add(work) is none }
   expect Set.of(library.works.map(work => work.title)).size == library.works.size
+}
+
+// The sample stands for what people have saved, so it mustn't be edited to make this pass.
+test "a file that was saved earlier still means the same" {
+  work = Library.read(saved_works).works[0]
+  expect (work.title, work.kind, work.name_of(work.owner)) == ("Salt", :photo_essay, "Ann")
+  expect work.parties.map(party => party.role) == [:group, :creator, :title, :partner]
+  lines = work.contracts.map(it => {
+    places = wording.name(:territory, it.scope.territories)
+    ending = if it.ended is some(day) { wording.day(day) } else { "not ended" }
+    [
+      work.describe(it),
+      places,
+      wording.uses(it.scope),
+      wording.days(it.scope),
+      wording.terms(it.terms),
+      ending,
+    ].join("; ")
+  })
+
+  expect lines == [
+    "#1 Ann → Mer & Côte; Worldwide; All languages · All formats; From 1 Jan 2027; Exclusive, own use only; not ended",
+    "#3 Mer & Côte → Shio; Japan, Rest of Asia; Japanese · Print, Book; 1 Feb 2027 – 29 Feb 2028; Non-exclusive, may pass on; 24 Dec 2027",
+  ]
 }

@@ -10,8 +10,10 @@ It's written in Stet, whose pages are experimental and have been tried mostly in
 
 ## Open questions
 
+- Should an exclusive that its seller never had shut out anyone beyond that seller and its other buyers? Today it does. If an agency with a non-exclusive licence promises Japan to one buyer alone, the grant is marked "No exclusive to give", but the owner and its other buyers are also told that Japan is disputed, and it goes from what the owner has left to sell. That's the cautious reading. The other is that such a promise binds only the agency, so that they're told yes.
 - Should a right that's granted back *with leave to pass it on* be the seller's to sell again? The brief doesn't say. The page takes the safer reading, that it isn't: while the first exclusive stands, a second sale is marked as sold twice. To sell it cleanly, narrow that exclusive or end it.
-- Should contracts have a date of signing? They have none, so an exclusive that two parties sell back and forth is taken to rest with the one nearer the owner. To move it again, end the contract that brought it back.
+- Should contracts have a date of signing? They have none, so the page can't tell which came last, and **can give a wrong yes with no problem listed** in two cases. An exclusive that's sold, bought back and sold again is taken to rest with the party nearer the owner. And a party that grants an exclusive back to its seller is still told yes if it also has an older licence for its own use from that seller. For now, end the contract that was superseded.
+- Do you need territories and languages beyond the lists? Ghana and Senegal are both "Rest of Africa", so a licence for one gives a yes for the other, and an exclusive for each shows as a clash. The same goes for "Other languages".
 
 ## Using it
 
@@ -24,6 +26,8 @@ It opens on a sample that has four problems to find.
 - **Left to sell** lists what a party could still grant. A row can be sold, and the list downloaded as CSV.
 - **End early,** on a contract, shows who would lose what before it's ended.
 - **Timeline** has every contract's term. The ⋯ menu starts a work or downloads them all, Undo takes changes back, and `?` shows the keys.
+
+Tabs share the works. A form warns if another tab changes what it's editing, and a change that would erase another tab's is refused. Undo goes back 200 steps, until the page is reloaded or another tab saves. If what the browser has saved can't be read, the ⋯ menu offers it as a download.
 
 ## The rules
 
@@ -56,16 +60,18 @@ These hold for any contracts, including ones that go round in a circle. The file
 | A right is disputed only if Problems lists something about it. A party whose only contract for a right clashes with an exclusive that's delivered isn't told yes. If such an exclusive's buyer can't pass the right on, nobody else is told yes. | agreement.stet |
 | What's left to sell is exactly what the seller may pass on, less what a competing grant rules out. The seller may run all of it, and the table's offers cover just those rights. | market.stet, ../sheets/offers.stet |
 | Ending a contract changes the one with that number, and no other. Afterward a party has a right just if it had a route to it for an earlier day, or one that goes round that contract. | work.stet, ending.stet |
-| Given the work before and after an ending, the preview names exactly what a party loses, is shut out of, or keeps on weaker terms. A right that it "keeps by another route" is no worse off, and is under no other heading. | ending.stet |
+| Given the work before and after an ending, the preview names exactly what a party loses, is shut out of, or keeps on weaker terms. Whatever it could run or sell before, and can't afterward, is under one of those headings. A right that it "keeps by another route" reaches it on the same terms, can be run and sold as before, and is under no other heading. | ending.stet |
 | A work's owner, and both parties to each of its contracts, are among its parties. No two of its contracts have one number, and no two of its parties one id. | work.stet |
 | Saving or deleting a contract or a party leaves the others as they were, except that a party's contracts go with it. A new contract never gets a number that's in use, and editing one doesn't reinstate it. | work.stet, ../forms/contract_draft.stet |
+| The contract that's made from a form's values has their parties, terms, territories, languages, formats and days. | ../forms/contract_draft.stet, ../forms/scope_draft.stet |
+| Adding a work leaves the others as they were. It's only left out if there's one that differs in nothing but its id and title. | work.stet |
 
 The proofs stop at these functions. They don't say that the page hands them the right work, party or day, or draws what they return. They set no limit on time or memory, and assume that neither runs out.
 
 ## What's checked as it runs
 
-- A file, or what the browser has saved, is refused if a work repeats an id or a contract's number, or names a party that it doesn't list. So is one in which two works have one id.
-- Numbering a new contract, party or work is guarded against overflow, which only a file that was edited by hand could cause.
+- A file, or what the browser has saved, is refused if a work repeats an id or a contract's number, or names a party that it doesn't list. So is one in which two works have one id, and a file with a field that the page doesn't know.
+- A change is saved only over the works that it was made from. A browser has no lock for this, so two tabs that save within a few milliseconds may still lose one change.
 
 ## What's only tested
 
@@ -74,6 +80,8 @@ The proofs stop at these functions. They don't say that the page hands them the 
 - That in a work with no problems, somebody may run each right, and anyone who shares an exclusive is above or below its buyer. Also that a contract which delivers nothing changes nobody's answer. The panels are compared in every work of up to three contracts for one right among four parties, and in larger random ones.
 - That "The rights come through" has every contract that a plain search finds on a route that meets no party twice. Apart from grants back it has no others, except that it may list one on a circle of three or more parties that hangs off such a route.
 - That the lines of one list of rights don't overlap.
+- That May it run? answers for the days in its fields, and that a work which is added twice is kept once.
+- That the works are saved in the area that Stet keeps through a crash. Killing the browser was only tried by hand.
 - Which problems the contract form warns of, and that the preview of an ending goes through every party.
 - Putting rights into words, the file format, the layout, and all that the page draws and does. Page tests read back its lists, maps and timelines, and try interrupted drags, two tabs, a phone and a hundred contracts.
 

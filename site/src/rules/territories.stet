@@ -1,6 +1,7 @@
 // The world, divided so that every place is in exactly one territory. A file names a territory by
-// its code, so these can be reordered. There's room for 64, but a new one would be missing from every
-// contract that has been saved, even a worldwide one, so reading a file would have to fill it in.
+// its code, so these can be reordered. There's room for 64, but a new one would be missing from
+// every contract that has been saved, even a worldwide one, so reading a file would have to fill it
+// in.
 
 pub table Region | label: Str {
   north_america  | "North America"

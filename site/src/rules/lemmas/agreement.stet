@@ -42,8 +42,26 @@ proof fn stays_below(survey: Survey, sole: Contract, party: PartyId, right: Righ
       }
     } by {
       chain.only_real_rights_reach(contracts, survey.owner, party, to_use)
-      chain.more_contracts_reach_more(onward, contracts, sole.buyer, back.seller, right, to_sell)
-      chain.carries(contracts, back, sole.buyer, to_use)
+      if grants_back(survey, back, sole, right) {
+        // If the buyer grants it back itself, the route to that grant has no links.
+        if back.seller == sole.buyer {
+          prove is_route(
+            contracts,
+            Route { links: [] }.links,
+            sole.buyer,
+            back.seller,
+            right,
+            to_sell,
+          )
+        } else {
+          chain.more_contracts_reach_more(
+            onward, contracts, sole.buyer, back.seller, right, to_sell,
+          )
+        }
+
+        prove reaches(contracts, sole.buyer, back.seller, right, to_sell)
+        chain.carries(contracts, back, sole.buyer, to_use)
+      }
     }
   } else {
     prove every route: Route {

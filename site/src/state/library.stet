@@ -11,12 +11,13 @@ pub var today = local_today()
 
 // Works used to be kept in `:local`. Those that are there stand in until the first save.
 var local_text = Storage.get(:local, "library")
-live local_works = read_saved(@local_text else "")
+var local_works = read_saved(@local_text else "")
+var first_works = @local_works else sample.library(@today.year)
 
 // This area, unlike `:local`, keeps the last minute's saves if the browser is killed.
 live saved = storage.slot(
   "library",
-  @local_works else sample.library(@today.year),
+  @first_works,
   area: :unsent,
   from_text: read_saved,
   on.outside_change: catch_up(),

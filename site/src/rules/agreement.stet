@@ -36,6 +36,7 @@ pub proof fn a_clashing_grant_alone_gives_no_yes(
 
   claim not may_run(survey, other.buyer, right)
 
+  // If the other buyer had the right under the exclusive, its one contract would have brought it.
   onward = stopping_at(survey.contracts, sole.seller)
   if reaches(onward, sole.buyer, other.buyer, right, to_use) {
     chain.nothing_comes_from_nowhere(onward, sole.buyer, other.buyer, right, to_use)

@@ -47,7 +47,6 @@ pub fn Picks.without(self, other: Picks) -> Picks {
 pub fn Picks.is_empty(self) -> Bool {
   claim result == every index: Index { not @has(index) }
 
-  prove if @bits != 0 { @has(@bits.trailing_zeros()) }
   @bits == 0
 }
 

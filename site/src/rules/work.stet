@@ -258,7 +258,6 @@ fn next_after(ids: [Int]) -> Int {
   in_order = ids.sorted()
   var gap = 1
   for at, id in in_order {
-    invariant gap <= at + 1
     invariant every done in in_order[..at] { done < gap }
 
     if id > gap { break }

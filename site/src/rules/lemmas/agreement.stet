@@ -59,6 +59,7 @@ proof fn stays_below(survey: Survey, sole: Contract, party: PartyId, right: Righ
           )
         }
 
+        // Either way, the grant back is the last link of a route from the buyer.
         prove reaches(contracts, sole.buyer, back.seller, right, to_sell)
         chain.carries(contracts, back, sole.buyer, to_use)
       }

@@ -11,9 +11,7 @@ It's written in Stet, whose pages are experimental and have been tried mostly in
 ## Open questions
 
 - Should an exclusive that its seller never had shut out anyone beyond that seller and its other buyers? Today it does. If an agency with a non-exclusive licence promises Japan to one buyer alone, the grant is marked "No exclusive to give", but the owner and its other buyers are also told that Japan is disputed, and it goes from what the owner has left to sell. That's the cautious reading. The other is that such a promise binds only the agency, so that they're told yes.
-- Should a right that's granted back *with leave to pass it on* be the seller's to sell again? The brief doesn't say. The page takes the safer reading, that it isn't: while the first exclusive stands, a second sale is marked as sold twice. To sell it cleanly, narrow that exclusive or end it.
 - Should contracts have a date of signing? They have none, so the page can't tell which came last, and **can give a wrong yes with no problem listed** in two cases. An exclusive that's sold, bought back and sold again is taken to rest with the party nearer the owner. And a party that grants an exclusive back to its seller is still told yes if it also has an older licence for its own use from that seller. For now, end the contract that was superseded.
-- Do you need territories and languages beyond the lists? Ghana and Senegal are both "Rest of Africa", so a licence for one gives a yes for the other, and an exclusive for each shows as a clash. The same goes for "Other languages".
 
 ## Using it
 
@@ -39,9 +37,12 @@ A *right* is one territory, language and format on one day. The brief left these
 - Two grants to different buyers *clash* if either is exclusive. With one seller, that's over all that both promise. With two sellers, it's over what both really deliver, unless one grant is made under the other. The page doesn't decide who wins, so whoever an exclusive shuts out is told that it's disputed.
 - A party has a right *under* a grant if it's the buyer, or gets it from a buyer that's free to pass it on, without the right going back through the seller.
 - An exclusive shuts out everyone who doesn't have the right under it. That includes its own seller, unless someone under it grants the right back. A contract that brought the seller the right to sell is no grant back.
-- A right that's granted back is for the seller's own use, whatever the grant allows. Selling it again is a clash, and the new buyer is told that it's disputed.
+- A right that's granted back is for the seller's own use, whatever the grant allows. Selling it to another buyer is "Sold twice", and that buyer is told that it's disputed. To record a buy-back for resale, end or narrow the first contract.
 - Ending a contract takes effect from a chosen day, and the grants made under it fall with it.
 - Territories, languages and formats come from fixed lists. A country with no tile is part of an entry such as "Rest of Africa", and can't be sold by itself.
+- If the rights that May it run? clears, or those of a clash in Problems, include a "Rest of…" territory or "Other languages", one sentence names those entries and says to check what the contracts really cover. It changes no verdict. A territory is left out if the rights have its whole region, in each language and format and on each day that they have the territory. So is "Other languages", if they have every language in the same way.
+- "The rights come through" may list an extra contract, on a circle of three or more parties. That changes no verdict.
+- "Delete this work" asks first, naming the work and how many parties and contracts go with it. Cancel has the focus. The question is withdrawn if another tab changes or deletes that work.
 
 ## What's proved
 

@@ -1,0 +1,62 @@
+// What the page says of an exclusive that its seller has bought back.
+import test_tabs { css }
+import ./deals { day, grant, japan, left_to_sell, open_work, problems, verdicts }
+import ./rules/block { Block }
+import ./rules/contract { to_sell_exclusively, to_use, to_use_alone }
+
+with test_tabs
+
+const sold_again = [
+  grant(:owner, :agency, to_sell_exclusively),
+  grant(:agency, :owner, to_sell_exclusively),
+  grant(:owner, :agency, to_sell_exclusively, scope: Block { ..japan, first: day("2027-03-01") }),
+]
+
+test "an exclusive that's sold, bought back and sold again is unclear until the old ones end" {
+  tab = open_work(sold_again)
+  expect verdicts(tab, [:owner, :agency]) == "disputed no"
+  expect verdicts(tab, [:owner], date: "2027-02-28") == "yes"
+  expect problems(tab) == [
+    "Order unclear",
+    "Japan Japanese · Print 1 Mar 2027 – 31 Dec 2027 (306 days)",
+    "#1 Agency",
+    "#3 Agency",
+  ]
+  for number in [1, 2] {
+    tab.click("Contract {number}")
+    tab.click("End early")
+    tab.type("First day without it", "2027-03-01")
+    tab.click("End contract")
+    tab.click("Back")
+  }
+
+  expect problems(tab).is_empty()
+  expect verdicts(tab, [:owner, :agency]) == "no yes"
+}
+
+test "an older licence gives no yes to a party that granted its exclusive back" {
+  tab = open_work([
+    grant(:owner, :agency, to_use, scope: Block { ..japan, last: day("2027-06-30") }),
+    grant(:owner, :agency, to_sell_exclusively),
+    grant(:agency, :owner, to_use_alone),
+  ])
+  expect verdicts(tab, [:owner, :agency]) == "disputed disputed"
+  expect verdicts(tab, [:owner, :agency], date: "2027-07-01") == "yes no"
+  expect problems(tab) == [
+    "Order unclear",
+    "Japan Japanese · Print 1 Jan 2027 – 30 Jun 2027 (181 days)",
+    "#1 Agency",
+    "#2 Agency",
+  ]
+  expect left_to_sell(tab, :owner) == ["From 1 Jan 2028", "Exclusive or not"]
+  expect left_to_sell(tab, :agency).is_empty()
+}
+
+test "two grants back of one sale aren't unclear" {
+  tab = open_work([
+    grant(:owner, :agency, to_sell_exclusively),
+    grant(:agency, :owner, to_use_alone),
+    grant(:agency, :owner, to_use),
+  ])
+  expect verdicts(tab, [:owner, :agency]) == "yes no" and problems(tab).is_empty()
+}

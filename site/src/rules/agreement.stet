@@ -58,6 +58,25 @@ pub proof fn an_exclusive_for_own_use_is_shared_with_nobody(
   claim if may_run(survey, party, right) { party == sole.buyer }
 }
 
+// The harm to rule out: an exclusive has gone both ways between two parties, and one of them is
+// told yes, though a second contract with the buyer may have been signed before the buy-back or
+// after it.
+pub proof fn a_buy_back_of_unknown_order_gives_no_yes(
+  survey: Survey,
+  sale: Contract,
+  back: Contract,
+  other: Contract,
+  right: Right,
+) {
+  require survey.contracts.has(sale) and survey.contracts.has(back) and survey.contracts.has(other)
+  require sale.terms.is_exclusive and survey.delivers(sale, right)
+  require back.terms.is_exclusive and back.seller == sale.buyer
+  require grants_back(survey, back, sale, right)
+  require other.number != sale.number and other.promises(right)
+  require other.seller == sale.seller and other.buyer == sale.buyer
+  claim not may_run(survey, sale.seller, right) and not may_run(survey, sale.buyer, right)
+}
+
 // The harm to rule out: a party is told that a right is disputed, and Problems shows no reason.
 pub proof fn a_dispute_has_a_problem(survey: Survey, party: PartyId, right: Right) {
   require has_no_problem(survey, right)

@@ -1,13 +1,14 @@
 // Problems, Holdings, May it run? and Left to sell are worked out apart, and have to tell one story
 // about each right.
+import ./block { Block }
 import ./clash
 import ./clearance { Verdict }
-import ./contract { Contract, PartyId, to_sell, to_sell_exclusively, to_use, to_use_alone }
+import ./contract { Contract, PartyId, Terms, to_sell, to_sell_exclusively, to_use, to_use_alone }
 import ./holdings { Standing }
 import ./market
 import ./overreach
 import ./rights { Rights }
-import ./small_world { Link, each_tiny_work, knot_of, span, the_right, wired }
+import ./small_world { Link, Turn, each_tiny_work, knot_of, span, the_right, wired }
 import ./survey { Survey }
 
 const term = span(:first, 1, 1)
@@ -89,6 +90,49 @@ test "the answers agree in larger knots that have no problem" (links: List<Link>
     sound.push(link)
     expect_agreement(knot_of(sound))
   }
+}
+
+// The owner's exclusive is handed on, whole, one contract after another, so it's the last buyer's
+// alone. A seller who will get it back may have let its buyer use it first. The page isn't told the
+// order, so it may decline to answer, but it mustn't say yes to anyone else without a warning.
+fn expect_no_wrong_yes(turns: [Turn], licence_at: Int?, last_terms: Terms) {
+  var holders: List<PartyId> = [0]
+  for at, turn in turns { holders.push((holders[at] + turn) % 4) }
+  var signed = List<(PartyId, PartyId, Block, Terms)>()
+  for at in 0..turns.size {
+    (seller, buyer) = (holders[at], holders[at + 1])
+    if at == licence_at {
+      if not holders[at + 1..].has(seller) { return }
+      signed.push((seller, buyer, term, to_use))
+    }
+
+    signed.push(
+      (seller, buyer, term, if at == turns.size - 1 { last_terms } else { to_sell_exclusively })
+    )
+  }
+
+  for entered in [signed, signed.reversed()] {
+    survey = Survey(wired(entered), 0)
+    if has_problem(survey) { continue }
+    for party in 0..4 {
+      expect (told(survey, party).verdict is :yes) == (party == holders.last())
+    }
+  }
+}
+
+fn try_histories(turns: [Turn]) {
+  for last_terms in [to_use_alone, to_sell_exclusively] {
+    expect_no_wrong_yes(turns, none, last_terms)
+    for at in 0..turns.size { expect_no_wrong_yes(turns, at, last_terms) }
+  }
+
+  if turns.size == 5 { return }
+  for turn in 1..=3 { try_histories(turns + [turn]) }
+}
+
+test "however an exclusive changes hands, there's a problem listed or a yes for its last buyer alone" {
+  set_time_limit(120s)
+  try_histories([])
 }
 
 test "a right that's granted back with leave to pass it on is still sold twice if it's sold again" {

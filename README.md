@@ -11,7 +11,6 @@ It's written in Stet, whose pages are experimental and have been tried mostly in
 ## Open questions
 
 - Should an exclusive that its seller never had shut out anyone beyond that seller and its other buyers? Today it does. If an agency with a non-exclusive licence promises Japan to one buyer alone, the grant is marked "No exclusive to give", but the owner and its other buyers are also told that Japan is disputed, and it goes from what the owner has left to sell. That's the cautious reading. The other is that such a promise binds only the agency, so that they're told yes.
-- Should contracts have a date of signing? They have none, so the page can't tell which came last, and **can give a wrong yes with no problem listed** in two cases. An exclusive that's sold, bought back and sold again is taken to rest with the party nearer the owner. And a party that grants an exclusive back to its seller is still told yes if it also has an older licence for its own use from that seller. For now, end the contract that was superseded.
 
 ## Using it
 
@@ -38,6 +37,8 @@ A *right* is one territory, language and format on one day. The brief left these
 - A party has a right *under* a grant if it's the buyer, or gets it from a buyer that's free to pass it on, without the right going back through the seller.
 - An exclusive shuts out everyone who doesn't have the right under it. That includes its own seller, unless someone under it grants the right back. A contract that brought the seller the right to sell is no grant back.
 - A right that's granted back is for the seller's own use, whatever the grant allows. Selling it to another buyer is "Sold twice", and that buyer is told that it's disputed. To record a buy-back for resale, end or narrow the first contract.
+- Contracts have no date of signing, and the page doesn't guess their order. An exclusive is *bought back* if it's granted back to its seller by exclusives all the way, directly or through other parties. If that seller has another contract giving the same buyer the same right, the two are a clash of their own kind, "Order unclear". Neither party may run or sell that right: a yes becomes disputed, and a no stays a no. Ending the superseded contracts settles it.
+- Two grants back of one sale aren't unclear. A non-exclusive grant back stands whenever it was signed, so if a later sale has superseded one, **its buyer is told yes until you end it.**
 - Ending a contract takes effect from a chosen day, and the grants made under it fall with it.
 - Territories, languages and formats come from fixed lists. A country with no tile is part of an entry such as "Rest of Africa", and can't be sold by itself.
 - If the rights that May it run? clears, or those of a clash in Problems, include a "Rest of…" territory or "Other languages", one sentence names those entries and says to check what the contracts really cover. It changes no verdict. A territory is left out if the rights have its whole region, in each language and format and on each day that they have the territory. So is "Other languages", if they have every language in the same way.

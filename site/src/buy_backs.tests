@@ -1,8 +1,9 @@
 // What the page says of an exclusive that its seller has bought back.
 import test_tabs { css }
-import ./deals { day, grant, japan, left_to_sell, open_work, problems, verdicts }
+import ./deals { day, grant, holdings, japan, left_to_sell, open_work, problems, show, verdicts }
 import ./rules/block { Block }
 import ./rules/contract { to_sell_exclusively, to_use, to_use_alone }
+import ./steps { listed, pick }
 
 with test_tabs
 
@@ -59,4 +60,51 @@ test "two grants back of one sale aren't unclear" {
     grant(:agency, :owner, to_use),
   ])
   expect verdicts(tab, [:owner, :agency]) == "yes no" and problems(tab).is_empty()
+}
+
+test "Problems gives advice, and May it run? and Holdings give the reason" {
+  tab = open_work(
+    sold_again + [grant(:owner, :osaka, to_use, scope: Block { ..japan, first: 0, last: 0 })]
+  )
+  show(tab, "May it run?", :owner)
+  tab.type("On", "2027-02-28")
+  tab.type("Through (optional)", "2027-03-02")
+  expect listed(tab)[..4] == [
+    "Order unclear between #1, #3 and a buy-back",
+    "Japan Japanese · Print 1 Mar 2027 – 2 Mar 2027 (2 days)",
+    "Clear to run",
+    "Japan Japanese · Print 28 Feb 2027 (1 day)",
+  ]
+  expect tab.texts(css(".label:not(.dim) .tag")) == ["#1", "#2", "#3"]
+  show(tab, "Holdings", :owner)
+  expect tab.texts(css(".order_unclear h3, .order_unclear li, .granted_back li, .tile.disputed"))
+    == [
+      "JP",
+      "Japan Japanese · Print 1 Jan 2027 – 28 Feb 2027 (59 days)",
+      "Disputed, since the order of a buy-back is unclear",
+      "Japan Japanese · Print 1 Mar 2027 – 31 Dec 2027 (306 days)",
+    ]
+  expect holdings(tab, :agency)
+    == ["Signed away exclusively", "Japan Japanese · Print 1 Jan 2027 – 31 Dec 2027 (365 days)"]
+  tab.click("Problems 1")
+  expect tab.texts(css(".problem p")) == [
+    "Owner granted these to Agency twice, and also bought them back exclusively. "
+      + "The page can't tell which came last. "
+      + "End whichever contracts were superseded, which may include the grant back:",
+  ]
+}
+
+test "the form warns of an unclear order, whichever of the contracts is entered last" {
+  var entered: List<deals.Grant> = sold_again
+  last = entered.remove(each(0..3))
+  tab = open_work(entered)
+  tab.click("New contract from {last.seller.label}")
+  tab.type("Buyer", last.buyer.label)
+  for (field, name) in [("territories", "Japan"), ("languages", "Japanese"), ("formats", "Print")] {
+    pick(tab, field, name)
+  }
+
+  tab.click("Exclusive")
+  expect tab.texts(css(".check h3, .check li"))[..2]
+    == ["Order unclear", "Japan Japanese · Print 1 Mar 2027 – 31 Dec 2027 (306 days)"]
 }

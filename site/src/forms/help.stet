@@ -21,7 +21,11 @@ pub view Help() {
       </li>
       <li>
         <strong>"An exclusive shuts out its seller too, "</strong>
-        "unless the buyer grants the right back. The seller may then use it, but selling it again is still a clash."
+        "unless the buyer grants the right back. The seller may then use it, but selling it to another buyer is still a clash."
+      </li>
+      <li>
+        <strong>"The order is unclear "</strong>
+        "if a seller buys an exclusive back exclusively, and has a second contract giving that buyer the same right. Neither may run it until the superseded contracts are ended."
       </li>
       <li>
         <strong>"Ending a contract "</strong>

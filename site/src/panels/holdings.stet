@@ -18,6 +18,7 @@ import ../state/review
 // A territory that has several standings takes the first of these.
 const by_importance = [
   Standing.disputed,
+  Standing.order_unclear,
   Standing.exclusive,
   Standing.shared,
   Standing.granted_back,
@@ -27,7 +28,7 @@ const by_importance = [
 table tone_of(standing: Standing) -> Tone {
   :exclusive               => :full
   :shared or :granted_back => :part
-  :disputed                => :disputed
+  :disputed or :order_unclear => :disputed
   :signed_away             => :spent
 }
 
@@ -91,6 +92,7 @@ fn remove(party: Party) {
 fn heading(holding: Holding) -> Text {
   match holding.standing {
     :disputed => "Disputed by someone else's exclusive"
+    :order_unclear => "Disputed, since the order of a buy-back is unclear"
     :granted_back => "Sold exclusively, and granted back"
     :signed_away => "Signed away exclusively"
     :exclusive if focus.party.id == review.survey.owner => "Owned outright"

@@ -108,6 +108,12 @@ view Explanation(answer: Answer) {
       </section>
     }
   }
+  for pair in question.unclear_pairs key (pair.first.number, pair.second.number) {
+    <section class="finding blocked">
+      <h3>"Order unclear between #{pair.first.number}, #{pair.second.number} and a buy-back"</h3>
+      <RightsList rights={pair.rights}/>
+    </section>
+  }
   if not answer.clear.is_empty() {
     <section class="finding clear">
       <h3>"Clear to run"</h3>

@@ -45,7 +45,7 @@ fn expect_agreement(contracts: [Contract]) {
   for one in all {
     expect one.verdict == match one.standing {
       some(:exclusive | :shared | :granted_back) => Verdict.yes
-      some(:disputed) => :disputed
+      some(:disputed | :order_unclear) => :disputed
       some(:signed_away) | none => :no
     }
 

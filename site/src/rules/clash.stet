@@ -1,5 +1,7 @@
-// Finds the pairs of contracts that can't both be honored, because one of them is exclusive.
+// Finds the pairs of contracts that can't both be honored, because one of them is exclusive, or
+// whose order matters and isn't known.
 import ./block { Right }
+import ./buy_back { is_unclear }
 import ./contract { Contract, has_distinct_numbers }
 import ./rights { Rights }
 import ./survey { Survey }
@@ -7,10 +9,14 @@ import ./survey { Survey }
 // `first` comes before `second` in the list of contracts.
 pub data Clash { first: Contract, second: Contract, rights: Rights }
 
-// Two grants to the same buyer never clash, and nor do a grant and one that's made under it.
+// Two grants to the same buyer clash only if their order is unclear. A grant doesn't clash with one
+// that's made under it.
 pub spec fn clash_over(survey: Survey, a: Contract, b: Contract, right: Right) -> Bool {
+  if a.buyer == b.buyer {
+    return is_unclear(survey, a, b, right) or is_unclear(survey, b, a, right)
+  }
+
   (a.terms.is_exclusive or b.terms.is_exclusive)
-    and a.buyer != b.buyer
     and survey.competes(a, b.seller, right)
     and survey.competes(b, a.seller, right)
 }
@@ -85,6 +91,8 @@ pub proof fn selling_twice_is_a_clash(survey: Survey, a: Contract, b: Contract, 
 
 pub fn Clash.is_by_one_seller(self) -> Bool { @first.seller == @second.seller }
 
+pub fn Clash.is_order_unclear(self) -> Bool { @first.buyer == @second.buyer }
+
 pub fn Clash.involves(self, contract: Contract) -> Bool {
   @first == contract or @second == contract
 }
@@ -110,8 +118,10 @@ fn contested(survey: Survey, a: Contract, b: Contract) -> Rights {
   claim every right: Right { result.has(right) == clash_over(survey, a, b, right) }
 
   is_exclusive = a.terms.is_exclusive or b.terms.is_exclusive
-  if not is_exclusive or a.buyer == b.buyer or a.scope.shared_with(b.scope) is none {
-    return Rights.empty()
+  if not is_exclusive or a.scope.shared_with(b.scope) is none { return Rights.empty() }
+  if a.buyer == b.buyer {
+    promised = a.promised()
+    return buy_back.unclear(survey, a, b, promised).union(buy_back.unclear(survey, b, a, promised))
   }
 
   survey.competing(a, b.seller).shared_with(survey.competing(b, a.seller))

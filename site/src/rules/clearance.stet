@@ -1,5 +1,6 @@
 // Answers whether a party may run the work, and says what's in the way if it may not.
 import ./block { Right }
+import ./buy_back { is_unclear_for }
 import ./chain { Reach, reaches, stopping_at }
 import ./contract { Contract, PartyId, to_sell, to_use }
 import ./rights { Rights }
@@ -8,8 +9,9 @@ import ./survey { Survey }
 // An exclusive that someone else has. If the party itself sold it, it has signed those rights away.
 pub data Obstacle { contract: Contract, rights: Rights }
 
-// Each right that was asked about is `clear`, is `not_held`, or is in one or more of the obstacles.
-pub data Answer { clear: Rights, not_held: Rights, obstacles: List<Obstacle> }
+// Each right that was asked about is `clear`, is `not_held`, or is blocked. It's blocked if it's in
+// any of the obstacles, or if a buy-back has left it `unclear`.
+pub data Answer { clear: Rights, not_held: Rights, obstacles: List<Obstacle>, unclear: Rights }
 
 pub type Verdict = yes | in_part | disputed | no
 
@@ -42,9 +44,14 @@ pub spec fn grants_back(survey: Survey, back: Contract, sale: Contract, right: R
     and not is_source
 }
 
+pub spec fn is_shut_out(survey: Survey, party: PartyId, right: Right) -> Bool {
+  any contract in survey.contracts { shuts_out(survey, contract, party, right) }
+}
+
 pub spec fn may_run(survey: Survey, party: PartyId, right: Right) -> Bool {
   survey.holds(party, right, to_use)
-    and every contract in survey.contracts { not shuts_out(survey, contract, party, right) }
+    and not is_shut_out(survey, party, right)
+    and not is_unclear_for(survey, party, right)
 }
 
 // The party holds the right, but an exclusive that it sold itself shuts it out.
@@ -54,7 +61,7 @@ pub spec fn has_signed_away(survey: Survey, party: PartyId, right: Right) -> Boo
   }
 }
 
-// The party holds the right, and only other sellers' exclusives shut it out.
+// The party holds the right, and is stopped only by other sellers' exclusives or an unclear order.
 pub spec fn is_disputed(survey: Survey, party: PartyId, right: Right) -> Bool {
   survey.holds(party, right, to_use)
     and not may_run(survey, party, right)
@@ -110,6 +117,13 @@ pub fn ask(survey: Survey, party: PartyId, asked: Rights) -> Answer {
     result.not_held.has(right) == (asked.has(right) and not survey.holds(party, right, to_use))
   }
 
+  claim every right: Right {
+    result.unclear.has(right)
+      == (asked.has(right)
+        and survey.holds(party, right, to_use)
+        and is_unclear_for(survey, party, right))
+  }
+
   // Each obstacle names exactly the rights that it takes, and none is missed.
   claim every obstacle in result.obstacles { obstacle.is_exact(survey, party, asked) }
   claim has_all_obstacles(result.obstacles, survey, survey.contracts, party, asked)
@@ -117,6 +131,11 @@ pub fn ask(survey: Survey, party: PartyId, asked: Rights) -> Answer {
   claim every right: Right {
     result.signed_away_by(party).has(right)
       == (asked.has(right) and has_signed_away(survey, party, right))
+  }
+
+  claim every right: Right {
+    result.only_unclear().has(right)
+      == (result.unclear.has(right) and not is_shut_out(survey, party, right))
   }
 
   claim result.verdict(party) == verdict_on(survey, party, asked)
@@ -140,7 +159,8 @@ pub fn ask(survey: Survey, party: PartyId, asked: Rights) -> Answer {
     obstacles.push(Obstacle { contract, rights })
   }
 
-  Answer { clear, not_held: asked.without(held), obstacles }
+  unclear = buy_back.unclear_for(survey, party, held)
+  Answer { clear: clear.without(unclear), not_held: asked.without(held), obstacles, unclear }
 }
 
 // It's only a dispute if the party holds all that it asked for, and sold none of it itself.
@@ -148,7 +168,7 @@ pub fn Answer.verdict(self, party: PartyId) -> Verdict {
   claim terminates
   claim never panics
 
-  if @not_held.is_empty() and @obstacles.is_empty() { return :yes }
+  if @not_held.is_empty() and @obstacles.is_empty() and @unclear.is_empty() { return :yes }
   if not @clear.is_empty() { return :in_part }
   if @not_held.is_empty() and @signed_away_by(party).is_empty() { :disputed } else { :no }
 }
@@ -168,6 +188,21 @@ pub fn Answer.signed_away_by(self, party: PartyId) -> Rights {
     if obstacle.contract.seller == party { rights = rights.union(obstacle.rights) }
   }
 
+  rights
+}
+
+// What would be clear, if the order of a buy-back weren't in doubt.
+pub fn Answer.only_unclear(self) -> Rights {
+  claim terminates
+  claim never panics
+
+  claim every right: Right {
+    result.has(right)
+      == (@unclear.has(right) and every obstacle in @obstacles { not obstacle.rights.has(right) })
+  }
+
+  var rights = copy @unclear
+  for obstacle in @obstacles { rights = rights.without(obstacle.rights) }
   rights
 }
 
@@ -244,7 +279,7 @@ fn shut_out(survey: Survey, contract: Contract, party: PartyId, among: Rights) -
   rest
 }
 
-fn granted_back(survey: Survey, back: Contract, sale: Contract) -> Rights {
+pub fn granted_back(survey: Survey, back: Contract, sale: Contract) -> Rights {
   claim every right: Right { result.has(right) == grants_back(survey, back, sale, right) }
 
   if back.buyer != sale.seller { return Rights.empty() }

@@ -77,7 +77,8 @@ test "each right that's asked about is accounted for" (
 ) {
   answer = ask(Survey(contracts_of(deals), 0), party, Rights.of(asked.block()))
   for right in small_rights() {
-    is_blocked = answer.obstacles.any(obstacle => obstacle.rights.has(right))
+    is_blocked =
+      answer.unclear.has(right) or answer.obstacles.any(obstacle => obstacle.rights.has(right))
     places = [answer.clear.has(right), answer.not_held.has(right), is_blocked]
     expect places.count(it => it) == if asked.block().has(right) { 1 } else { 0 }
   }

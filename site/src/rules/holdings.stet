@@ -2,18 +2,20 @@
 import ./block { Right }
 import ./catalog { everything }
 import ./chain
-import ./clearance { has_signed_away, is_disputed, may_run }
+import ./clearance { has_signed_away, is_disputed, is_shut_out, may_run }
 import ./contract { PartyId, to_sell, to_use, to_use_alone }
 import ./market { is_for_sale }
 import ./rights { Rights }
 import ./survey { Survey }
 
 // A right is `granted_back` if the party sold it exclusively, and the buyer let it go on using it.
+// One that's `order_unclear` is in dispute too, though no exclusive shuts the party out.
 pub table Standing | label: Str {
   exclusive        | "Exclusive"
   shared           | "Non-exclusive"
   granted_back     | "Granted back"
   disputed         | "Disputed"
+  order_unclear    | "Disputed, order unclear"
   signed_away      | "Signed away"
 }
 
@@ -24,7 +26,10 @@ pub data Holding { standing: Standing, can_pass_on: Bool = false, rights: Rights
 pub spec fn standing_of(survey: Survey, party: PartyId, right: Right) -> Standing? {
   if not survey.holds(party, right, to_use) { return none }
   if has_signed_away(survey, party, right) { return :signed_away }
-  if is_disputed(survey, party, right) { return :disputed }
+  if is_disputed(survey, party, right) {
+    return if is_shut_out(survey, party, right) { :disputed } else { :order_unclear }
+  }
+
   if has_sold_exclusively(survey, party, right) { return :granted_back }
   if survey.holds(party, right, to_use_alone) { :exclusive } else { :shared }
 }
@@ -87,7 +92,8 @@ pub fn of(survey: Survey, party: PartyId) -> List<Holding> {
   sold = sold_exclusively(survey, party)
   kept = answer.clear.without(sold)
   (exclusive, shared) = (kept.shared_with(alone), kept.without(alone))
-  blocked = survey.held(party, to_use).without(answer.clear)
+  only_unclear = answer.only_unclear()
+  blocked = survey.held(party, to_use).without(answer.clear).without(only_unclear)
   signed_away = blocked.shared_with(answer.signed_away_by(party))
   [
     Holding { standing: :exclusive, can_pass_on: true, rights: exclusive.shared_with(sellable) },
@@ -96,6 +102,7 @@ pub fn of(survey: Survey, party: PartyId) -> List<Holding> {
     Holding { standing: :shared, rights: shared.without(sellable) },
     Holding { standing: :granted_back, rights: answer.clear.shared_with(sold) },
     Holding { standing: :disputed, rights: blocked.without(signed_away) },
+    Holding { standing: :order_unclear, rights: only_unclear },
     Holding { standing: :signed_away, rights: signed_away },
   ].filter(holding => not holding.rights.is_empty())
 }

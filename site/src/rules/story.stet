@@ -6,6 +6,7 @@ import ./work { Work }
 pub data Story { heading: Text, sentence: Text }
 
 pub fn of_clash(work: Work, clash: Clash) -> Story {
+  if clash.is_order_unclear() { return of_unclear_order(work, clash) }
   (sole, other) = if clash.first.terms.is_exclusive {
     (clash.first, clash.second)
   } else {
@@ -21,6 +22,16 @@ pub fn of_clash(work: Work, clash: Clash) -> Story {
       heading: "Rival grants",
       sentence: "{promise}, but {work.name_of(other.seller)} sold them to {buyer}:",
     }
+  }
+}
+
+fn of_unclear_order(work: Work, clash: Clash) -> Story {
+  (seller, buyer) = (work.name_of(clash.first.seller), work.name_of(clash.first.buyer))
+  facts = "{seller} granted these to {buyer} twice, and also bought them back exclusively."
+  advice = "End whichever contracts were superseded, which may include the grant back:"
+  Story {
+    heading: "Order unclear",
+    sentence: "{facts} The page can't tell which came last. {advice}",
   }
 }
 

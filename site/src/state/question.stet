@@ -1,6 +1,7 @@
 // The question of whether a party may run the work, and its answer.
 import ../forms/scope_draft { ScopeDraft }
 import ../rules/catalog { Axis }
+import ../rules/clash { Clash }
 import ../rules/clearance { Answer, Verdict }
 import ../rules/contract { Contract, PartyId }
 import ../rules/rights { Rights }
@@ -31,6 +32,16 @@ pub live answer: Answer? =
 
 pub live suppliers: List<Contract> = if @asked is some(rights) {
   clearance.suppliers(review.survey, focus.party.id, rights)
+} else {
+  []
+}
+
+// The party's pairs of contracts whose order is unclear, each with its share of the answer.
+pub live unclear_pairs: List<Clash> = if @answer is some(given) {
+  review.clashes
+    .filter(it => it.is_order_unclear() and [it.first.seller, it.first.buyer].has(focus.party.id))
+    .map(it => Clash { ..it, rights: it.rights.shared_with(given.unclear) })
+    .filter(it => not it.rights.is_empty())
 } else {
   []
 }

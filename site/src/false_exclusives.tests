@@ -1,0 +1,46 @@
+// What the page says of an exclusive that its seller never had.
+import test_tabs
+import ./deals { grant, holdings, left_to_sell, open_work, problems, verdicts }
+import ./rules/contract { to_sell, to_sell_exclusively, to_use, to_use_alone }
+
+with test_tabs
+
+const all_year = "Japan Japanese · Print 1 Jan 2027 – 31 Dec 2027 (365 days)"
+
+const false_promise = [
+  grant(:owner, :agency, to_sell),
+  grant(:agency, :tokyo, to_use_alone),
+  grant(:owner, :osaka, to_use),
+]
+
+const by_kyoto = [grant(:agency, :kyoto, to_sell), grant(:kyoto, :nara, to_use)]
+
+test "an agency's false promise doesn't stop the owner or the owner's buyer" {
+  tab = open_work(false_promise)
+  expect verdicts(tab, [:owner, :osaka, :tokyo, :agency]) == "yes yes yes no"
+  expect problems(tab) == ["No exclusive to give", all_year, "#2 Tokyo"]
+  expect holdings(tab, :owner)
+    == ["Owned outright", "Worldwide All languages · All formats At any time"]
+  expect left_to_sell(tab, :owner)
+    == ["From 1 Jan 2028", "Exclusive or not", "1 Mar 2027 – 31 Dec 2027", "Non-exclusive only"]
+}
+
+test "it does stop those who have the right from the agency" {
+  tab = open_work(false_promise[..] + by_kyoto)
+  expect verdicts(tab, [:kyoto, :nara, :owner, :osaka, :tokyo]) == "disputed disputed yes yes yes"
+  expect problems(tab) == [
+    "Sold twice", all_year, "#2 Tokyo", "#4 Kyoto",
+    "Rival grants", all_year, "#2 Tokyo", "#5 Nara",
+    "No exclusive to give", all_year, "#2 Tokyo",
+  ]
+  expect left_to_sell(tab, :kyoto).is_empty()
+}
+
+test "an agency that does have the exclusive shuts out the owner's buyer too" {
+  tab = open_work([grant(:owner, :agency, to_sell_exclusively)] + false_promise[1..])
+  expect verdicts(tab, [:tokyo, :osaka, :owner, :agency]) == "yes disputed no no"
+  expect problems(tab) == [
+    "Sold twice", all_year, "#1 Agency", "#3 Osaka",
+    "Rival grants", all_year, "#2 Tokyo", "#3 Osaka",
+  ]
+}

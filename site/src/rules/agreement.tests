@@ -8,7 +8,7 @@ import ./holdings { Standing }
 import ./market
 import ./overreach
 import ./rights { Rights }
-import ./small_world { Link, Turn, each_tiny_work, knot_of, span, the_right, wired }
+import ./small_world { Link, Turn, each_tiny_work, knot_of, model_holds, span, the_right, wired }
 import ./survey { Survey }
 
 const term = span(:first, 1, 1)
@@ -133,6 +133,38 @@ fn try_histories(turns: [Turn]) {
 test "however an exclusive changes hands, there's a problem listed or a yes for its last buyer alone" {
   set_time_limit(120s)
   try_histories([])
+}
+
+// Whoever has no line of contracts from the seller is told just what it would be if the seller
+// hadn't called its grant exclusive, and its own grants have the same clashes.
+fn expect_outsiders_unharmed(contracts: [Contract]) {
+  survey = Survey(contracts, 0)
+  lines = contracts.map(it => Contract { ..it, terms: to_sell })
+  for found in overreach.find(survey).filter(it => it.lack is :not_exclusive) {
+    var corrected: List<Contract> = contracts
+    corrected[found.contract.number - 1].terms.is_exclusive = false
+    honest = Survey(corrected, 0)
+    for party in 0..4 {
+      if model_holds(lines, found.contract.seller, party, the_right, to_use) { continue }
+      expect told(survey, party) == told(honest, party)
+      own = contracts.filter(it => it.seller == party).map(it => it.number)
+      expect clashes(survey).filter(it => own.has(it.0) or own.has(it.1))
+        == clashes(honest).filter(it => own.has(it.0) or own.has(it.1))
+    }
+  }
+}
+
+test "a false exclusive harms no outsider, in every work of up to three contracts" {
+  set_time_limit(120s)
+  each_tiny_work(contracts => expect_outsiders_unharmed(contracts))
+}
+
+test "a false exclusive harms no outsider, in larger knots" (links: List<Link>, can_pass_on: Bool) {
+  false_promise = [
+    Link { seller: 0, turn: 1, terms: to_sell },
+    Link { seller: 1, turn: 1, terms: Terms { is_exclusive: true, can_pass_on } },
+  ]
+  expect_outsiders_unharmed(knot_of(false_promise[..] + links))
 }
 
 test "a right that's granted back with leave to pass it on is still sold twice if it's sold again" {

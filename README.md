@@ -8,10 +8,6 @@ It's written in Stet, whose pages are experimental and have been tried mostly in
     stet test           # runs the tests, which need Node 22.15 or later and Chromium
     stet prove          # proves the claims
 
-## Open questions
-
-- Should an exclusive that its seller never had shut out anyone beyond that seller and its other buyers? Today it does. If an agency with a non-exclusive licence promises Japan to one buyer alone, the grant is marked "No exclusive to give", but the owner and its other buyers are also told that Japan is disputed, and it goes from what the owner has left to sell. That's the cautious reading. The other is that such a promise binds only the agency, so that they're told yes.
-
 ## Using it
 
 It opens on a sample that has four problems to find.
@@ -36,6 +32,7 @@ A *right* is one territory, language and format on one day. The brief left these
 - Two grants to different buyers *clash* if either is exclusive. With one seller, that's over all that both promise. With two sellers, it's over what both really deliver, unless one grant is made under the other. The page doesn't decide who wins, so whoever an exclusive shuts out is told that it's disputed.
 - A party has a right *under* a grant if it's the buyer, or gets it from a buyer that's free to pass it on, without the right going back through the seller.
 - An exclusive shuts out everyone who doesn't have the right under it. That includes its own seller, unless someone under it grants the right back. A contract that brought the seller the right to sell is no grant back.
+- Where a grant has "No exclusive to give", it shuts out fewer: of those, only its seller, and any party that has the right under another of that seller's grants, even one with a second route. It's still "Sold twice" with that seller's other grants. Against another seller's grant, it counts as exclusive only if it shuts that seller out.
 - A right that's granted back is for the seller's own use, whatever the grant allows. Selling it to another buyer is "Sold twice", and that buyer is told that it's disputed. To record a buy-back for resale, end or narrow the first contract.
 - Contracts have no date of signing, and the page doesn't guess their order. An exclusive is *bought back* if it's granted back to its seller by exclusives all the way, directly or through other parties. If that seller has another contract giving the same buyer the same right, the two are a clash of their own kind, "Order unclear". Neither party may run or sell that right: a yes becomes disputed, and a no stays a no. Ending the superseded contracts settles it.
 - Two grants back of one sale aren't unclear. A non-exclusive grant back stands whenever it was signed, so if a later sale has superseded one, **its buyer is told yes until you end it.**

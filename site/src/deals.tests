@@ -1,5 +1,5 @@
-// Small works for page tests. Unless a test says otherwise, a contract is for Japan, in Japanese and
-// in print, all through 2027.
+// Small works for page tests. Unless a test says otherwise, a contract is for Japan, in Japanese
+// and in print, all through 2027.
 import json
 import test_tabs { BrowserTab, css }
 import time { Date, DayNumber }
@@ -11,13 +11,13 @@ import ./rules/work { Library, Party, Work }
 import ./steps { listed, open_with }
 
 pub table Who | label: Str {
-  owner | "Owner"
-  agency | "Agency"
-  tokyo | "Tokyo"
-  osaka | "Osaka"
-  kyoto | "Kyoto"
-  nara | "Nara"
-  accra | "Accra"
+  owner       | "Owner"
+  agency      | "Agency"
+  tokyo       | "Tokyo"
+  osaka       | "Osaka"
+  kyoto       | "Kyoto"
+  nara        | "Nara"
+  accra       | "Accra"
 }
 
 pub data Grant { seller: Who, buyer: Who, terms: Terms, scope: Block }
@@ -61,10 +61,12 @@ pub fn show(tab: BrowserTab, panel: Str, who: Who) {
 pub fn verdicts(tab: BrowserTab, parties: [Who], date: Str = "2027-03-01") -> Text {
   tab.click("May it run?")
   tab.type("On", date)
-  parties.map(who => {
-    tab.type("Party", who.label)
-    tab.attribute(css(".verdict"), "data-verdict") else panic("there's a verdict")
-  }).join(" ")
+  parties
+    .map(who => {
+      tab.type("Party", who.label)
+      tab.attribute(css(".verdict"), "data-verdict") else panic("there's a verdict")
+    })
+    .join(" ")
 }
 
 // Each problem's heading, rights and contracts.
@@ -89,4 +91,6 @@ pub fn left_to_sell(tab: BrowserTab, who: Who) -> List<Text> {
   tab.texts(css("tbody td:nth-child(4), tbody td:nth-child(5)"))
 }
 
-fn party(who: Who) -> Party { Party { id: Int(who), name: who.label, role: :partner, x: 0, y: 0 } }
+fn party(who: Who) -> Party {
+  Party { id: Int(who), name: who.label, role: :partner, x: 0, y: 0 }
+}

@@ -1,7 +1,9 @@
 // What the page says of an exclusive that its seller never had.
-import test_tabs
-import ./deals { grant, holdings, left_to_sell, open_work, problems, verdicts }
+import test_tabs { css }
+import ./deals { day, grant, holdings, japan, left_to_sell, open_work, problems, verdicts }
+import ./rules/block { Block }
 import ./rules/contract { to_sell, to_sell_exclusively, to_use, to_use_alone }
+import ./steps { listed }
 
 with test_tabs
 
@@ -43,4 +45,41 @@ test "an agency that does have the exclusive shuts out the owner's buyer too" {
     "Sold twice", all_year, "#1 Agency", "#3 Osaka",
     "Rival grants", all_year, "#2 Tokyo", "#3 Osaka",
   ]
+}
+
+test "a second route doesn't free the agency's other buyer, until the agency's grant ends" {
+  tab = open_work(
+    false_promise[..]
+      + [grant(:agency, :osaka, to_use, scope: Block { ..japan, last: day("2027-03-01") })]
+  )
+  expect verdicts(tab, [:owner, :osaka]) == "yes disputed"
+  expect listed(tab)[0] == "Promised to Tokyo alone in #2, by a seller with no exclusive to give"
+  expect verdicts(tab, [:owner, :osaka], date: "2027-03-02") == "yes yes"
+}
+
+test "an exclusive that's backed for half the year shuts out the owner's buyer for that half" {
+  half = Block { ..japan, last: day("2027-06-30") }
+  tab = open_work(false_promise[..] + [grant(:owner, :agency, to_sell_exclusively, scope: half)])
+  expect verdicts(tab, [:owner, :osaka], date: "2027-06-30") == "no disputed"
+  expect verdicts(tab, [:owner, :osaka], date: "2027-07-01") == "yes yes"
+  expect problems(tab)[4..] == [
+    "Rival grants",
+    "Japan Japanese · Print 1 Jan 2027 – 30 Jun 2027 (181 days)",
+    "#2 Tokyo",
+    "#3 Osaka",
+    "No exclusive to give",
+    "Japan Japanese · Print 1 Jul 2027 – 31 Dec 2027 (184 days)",
+    "#2 Tokyo",
+  ]
+}
+
+test "End early doesn't say that a false exclusive shuts out a party with a licence from the owner" {
+  tab = open_work([
+    grant(:owner, :agency, to_sell),
+    grant(:agency, :tokyo, to_sell_exclusively),
+    grant(:tokyo, :osaka, to_use),
+    grant(:owner, :osaka, to_use),
+  ])
+  for target in ["Contract 3", "End early"] { tab.click(target) }
+  expect tab.texts(css("dialog h3")) == ["Osaka keeps these by another route"]
 }

@@ -46,6 +46,6 @@ fn warnings_for(contract: Contract) -> List<(Trouble, Story, Rights)> {
   clashes = clash.find(survey).filter(it => it.involves(contract) or not review.clashes.has(it))
   overreaches =
     overreach.find(survey).filter(it => it.contract == contract or not review.overreaches.has(it))
-  clashes.map(it => (Trouble.clash, story.of_clash(work, it), it.rights))
+  clashes.map(it => (Trouble.clash, story.of_clash(work, survey, it), it.rights))
     + overreaches.map(it => (Trouble.overreach, story.of_overreach(work, it), it.rights))
 }

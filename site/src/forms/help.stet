@@ -24,6 +24,10 @@ pub view Help() {
         "unless the buyer grants the right back. The seller may then use it, but selling it to another buyer is still a clash."
       </li>
       <li>
+        <strong>"An exclusive that its seller never had "</strong>
+        "binds only that seller, and those who have the right from it."
+      </li>
+      <li>
         <strong>"The order is unclear "</strong>
         "if a seller buys an exclusive back exclusively, and has a second contract giving that buyer the same right. Neither may run it until the superseded contracts are ended."
       </li>

@@ -43,8 +43,7 @@ test "an exclusive that its seller never had isn't said to reach the buyer" {
     tab.click(css(".party, [role=tab]", showing: target))
   }
 
-  expect listed(tab)[0]
-    == "Promised to Kaze Shobo alone in #9, by a seller with no exclusive to give"
+  expect listed(tab) == ["Clear to run", "Japan Japanese · Print, Web 1 Mar 2027 (1 day)"]
 }
 
 // Northlight buys on one set of terms in #2, and sells to Kaze on another in #9.

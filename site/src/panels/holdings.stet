@@ -26,10 +26,10 @@ const by_importance = [
 ]
 
 table tone_of(standing: Standing) -> Tone {
-  :exclusive               => :full
-  :shared or :granted_back => :part
+  :exclusive                  => :full
+  :shared or :granted_back    => :part
   :disputed or :order_unclear => :disputed
-  :signed_away             => :spent
+  :signed_away                => :spent
 }
 
 pub view Holdings() {

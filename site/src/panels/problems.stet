@@ -33,7 +33,7 @@ pub view ProblemCards(clashes: [Clash], overreaches: [Overreach]) {
   for clash in clashes key (clash.first.number, clash.second.number) {
     <Problem
       trouble={:clash}
-      told={story.of_clash(library.work, clash)}
+      told={story.of_clash(library.work, review.survey, clash)}
       contracts={[clash.first, clash.second]}
       rights={clash.rights}
     />

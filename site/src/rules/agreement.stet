@@ -5,6 +5,7 @@ import ./chain { Route, is_route, leaves_by, reaches, stopping_at }
 import ./clash { clash_over }
 import ./clearance { grants_back, has_signed_away, is_disputed, may_run, shuts_out }
 import ./contract { Contract, PartyId, to_sell, to_sell_exclusively, to_use }
+import ./market { is_for_sale }
 import ./overreach { Lack, overreaches }
 import ./survey { Survey }
 
@@ -22,6 +23,8 @@ pub spec fn has_no_problem(survey: Survey, right: Right) -> Bool {
 
 // The harm to rule out: a buyer is told yes on the strength of a contract that Problems says
 // clashes with someone else's exclusive. That includes one whose seller had the right granted back.
+// An exclusive that its seller never had only counts for a buyer who has the right from that
+// seller.
 pub proof fn a_clashing_grant_alone_gives_no_yes(
   survey: Survey,
   sole: Contract,
@@ -30,6 +33,8 @@ pub proof fn a_clashing_grant_alone_gives_no_yes(
 ) {
   require survey.contracts.has(sole) and sole.terms.is_exclusive and survey.delivers(sole, right)
   require clash_over(survey, sole, other, right)
+  require survey.holds(sole.seller, right, to_sell_exclusively)
+    or survey.has_from(sole.seller, other.buyer, right)
   require every contract in survey.contracts {
     if contract.buyer == other.buyer and contract.promises(right) { contract == other }
   }
@@ -54,8 +59,35 @@ pub proof fn an_exclusive_for_own_use_is_shared_with_nobody(
   right: Right,
 ) {
   require survey.contracts.has(sole) and sole.terms.is_exclusive and survey.delivers(sole, right)
+  require survey.holds(sole.seller, right, to_sell_exclusively)
   require not survey.holds(sole.buyer, right, to_sell)
   claim if may_run(survey, party, right) { party == sole.buyer }
+}
+
+// The harm to rule out: a seller promises an exclusive that it never had, and that stops a party
+// from running or selling the right, though none of that seller's sales leads to it.
+pub proof fn a_false_exclusive_stops_no_outsider(survey: Survey, party: PartyId, right: Right) {
+  require every sole in survey.contracts {
+    if sole.terms.is_exclusive and sole.promises(right) {
+      not survey.holds(sole.seller, right, to_sell_exclusively)
+        and party != sole.seller
+        and every sale in survey.contracts {
+          if sale.seller == sole.seller and sale.promises(right) {
+            party != sale.buyer
+              and not reaches(
+                stopping_at(survey.contracts, sale.seller),
+                sale.buyer,
+                party,
+                right,
+                to_use,
+              )
+          }
+        }
+    }
+  }
+
+  claim may_run(survey, party, right) == survey.holds(party, right, to_use)
+  claim is_for_sale(survey, party, right, false) == survey.holds(party, right, to_sell)
 }
 
 // The harm to rule out: an exclusive has gone both ways between two parties, and one of them is

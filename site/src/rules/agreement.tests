@@ -63,11 +63,16 @@ fn expect_agreement(contracts: [Contract]) {
     }
   }
 
-  // Whoever has the right only by the other side of a clash with an exclusive isn't told yes.
+  // Whoever has the right only by the other side of a clash with an exclusive isn't told yes, if
+  // that exclusive is a real one or by the same seller.
   for found in clash.find(survey) {
     for (sole, other) in [(found.first, found.second), (found.second, found.first)] {
       is_only_source = other.buyer != 0 and contracts.count(it => it.buyer == other.buyer) == 1
-      if sole.terms.is_exclusive and is_only_source { expect all[other.buyer].verdict is not :yes }
+      binds = found.is_by_one_seller()
+        or model_holds(contracts, 0, sole.seller, the_right, to_sell_exclusively)
+      if sole.terms.is_exclusive and binds and is_only_source {
+        expect all[other.buyer].verdict is not :yes
+      }
     }
   }
 

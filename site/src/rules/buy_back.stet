@@ -1,7 +1,7 @@
 // Contracts have no date of signing. So if a seller has bought an exclusive back, there's no
 // telling whether its other contracts with that buyer came before the buy-back or after it.
 import ./block { Right }
-import ./chain { Reach, reaches, stopping_at }
+import ./chain { Reach, Route, is_route, reaches, stopping_at }
 import ./clearance { grants_back }
 import ./contract { Contract, PartyId, to_sell_exclusively }
 import ./rights { Rights }
@@ -65,6 +65,37 @@ pub fn unclear_for(survey: Survey, party: PartyId, among: Rights) -> Rights {
   }
 
   rights
+}
+
+// This is why neither party has the right left to sell.
+pub proof fn both_have_sold_an_exclusive(survey: Survey, party: PartyId, right: Right) {
+  require is_unclear_for(survey, party, right)
+  claim any sold in survey.contracts {
+    sold.seller == party and sold.terms.is_exclusive and sold.promises(right)
+  }
+
+  prove every sale in survey.contracts {
+    every back in survey.contracts {
+      every route: Route {
+        if back.seller != party
+            and is_route(
+              stopping_at(survey.contracts, sale.seller),
+              route.links,
+              party,
+              back.seller,
+              right,
+              to_sell_exclusively,
+            ) {
+          any sold in survey.contracts {
+            sold.seller == party and sold.terms.is_exclusive and sold.promises(right)
+          }
+        }
+      }
+    }
+  } by {
+    onward = stopping_at(survey.contracts, sale.seller)
+    chain.begins_with_a_sale(onward, route.links, party, back.seller, right, to_sell_exclusively)
+  }
 }
 
 fn bought_back(survey: Survey, back: Contract, sale: Contract, among: Rights) -> Rights {

@@ -2,6 +2,7 @@
 // whose order matters and isn't known.
 import ./block { Right }
 import ./buy_back { is_unclear }
+import ./clearance { is_exclusive_against }
 import ./contract { Contract, has_distinct_numbers }
 import ./rights { Rights }
 import ./survey { Survey }
@@ -16,7 +17,8 @@ pub spec fn clash_over(survey: Survey, a: Contract, b: Contract, right: Right) -
     return is_unclear(survey, a, b, right) or is_unclear(survey, b, a, right)
   }
 
-  (a.terms.is_exclusive or b.terms.is_exclusive)
+  (is_exclusive_against(survey, a, b.seller, right)
+      or is_exclusive_against(survey, b, a.seller, right))
     and survey.competes(a, b.seller, right)
     and survey.competes(b, a.seller, right)
 }
@@ -124,5 +126,7 @@ fn contested(survey: Survey, a: Contract, b: Contract) -> Rights {
     return buy_back.unclear(survey, a, b, promised).union(buy_back.unclear(survey, b, a, promised))
   }
 
-  survey.competing(a, b.seller).shared_with(survey.competing(b, a.seller))
+  shared = survey.competing(a, b.seller).shared_with(survey.competing(b, a.seller))
+  allowed_by_a = clearance.not_exclusive_against(survey, a, b.seller, shared)
+  shared.without(clearance.not_exclusive_against(survey, b, a.seller, allowed_by_a))
 }

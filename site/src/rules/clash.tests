@@ -29,12 +29,22 @@ test "three buyers of one exclusive make three clashes, each listed once" {
 
 test "grants on two branches clash over what both of them deliver" {
   contracts = wired([
-    (0, 1, term, to_sell),
+    (0, 1, term, to_sell_exclusively),
     (0, 2, span(:first, 20, 30), to_sell),
     (1, 3, term, to_use_alone),
     (2, 4, term, to_use_alone),
   ])
   expect clashes(contracts).has((3, 4, [span(:first, 20, 30)]))
+}
+
+test "two exclusives that neither seller had to give don't clash" {
+  contracts = wired([
+    (0, 1, term, to_sell),
+    (0, 2, term, to_sell),
+    (1, 3, term, to_use_alone),
+    (2, 4, term, to_use_alone),
+  ])
+  expect clashes(contracts).is_empty()
 }
 
 test "an exclusive that has been ended frees the days after it" {

@@ -2,7 +2,7 @@
 import ./block { Right }
 import ./buy_back { is_unclear_for }
 import ./chain { Reach, reaches, stopping_at }
-import ./contract { Contract, PartyId, to_sell, to_use }
+import ./contract { Contract, PartyId, to_sell, to_sell_exclusively, to_use }
 import ./rights { Rights }
 import ./survey { Survey }
 
@@ -16,6 +16,8 @@ pub data Answer { clear: Rights, not_held: Rights, obstacles: List<Obstacle>, un
 pub type Verdict = yes | in_part | disputed | no
 
 // An exclusive shuts out everyone who doesn't get the right from its buyer, even its own seller.
+// But if that seller had no exclusive to give, it binds only itself and those who have the right
+// from it.
 pub spec fn shuts_out(survey: Survey, contract: Contract, party: PartyId, right: Right) -> Bool {
   contract.terms.is_exclusive
     and survey.delivers(contract, right)
@@ -23,7 +25,23 @@ pub spec fn shuts_out(survey: Survey, contract: Contract, party: PartyId, right:
       not any back in survey.contracts { grants_back(survey, back, contract, right) }
     } else {
       not survey.is_under(contract, party, right, to_use)
+        and (survey.holds(contract.seller, right, to_sell_exclusively)
+          or survey.has_from(contract.seller, party, right))
     }
+}
+
+// Whether the contract counts as exclusive against this seller's grants. If it's by another seller,
+// who had no exclusive to give, it has to shut this one out.
+pub spec fn is_exclusive_against(
+  survey: Survey,
+  contract: Contract,
+  seller: PartyId,
+  right: Right,
+) -> Bool {
+  contract.terms.is_exclusive
+    and (seller == contract.seller
+      or survey.holds(contract.seller, right, to_sell_exclusively)
+      or shuts_out(survey, contract, seller, right))
 }
 
 // `back` returns a right to the seller of `sale`, from someone who has it under that sale. In a
@@ -265,6 +283,23 @@ pub fn suppliers(survey: Survey, party: PartyId, rights: Rights) -> List<Contrac
   survey.contracts.filter(contract => not relied_on(survey, contract, party, rights).is_empty())
 }
 
+pub fn not_exclusive_against(
+  survey: Survey,
+  contract: Contract,
+  seller: PartyId,
+  among: Rights,
+) -> Rights {
+  claim every right: Right {
+    result.has(right)
+      == (among.has(right) and not is_exclusive_against(survey, contract, seller, right))
+  }
+
+  if not contract.terms.is_exclusive { return among }
+  if seller == contract.seller or among.is_empty() { return Rights.empty() }
+  unbacked = among.without(survey.held(contract.seller, to_sell_exclusively))
+  unbacked.without(shut_out(survey, contract, seller, unbacked))
+}
+
 fn shut_out(survey: Survey, contract: Contract, party: PartyId, among: Rights) -> Rights {
   claim every right: Right {
     result.has(right) == (among.has(right) and shuts_out(survey, contract, party, right))
@@ -273,7 +308,13 @@ fn shut_out(survey: Survey, contract: Contract, party: PartyId, among: Rights) -
   if not contract.terms.is_exclusive { return Rights.empty() }
   taken = among.shared_with(survey.delivered(contract))
   if taken.is_empty() { return taken }
-  if party != contract.seller { return survey.not_under(contract, party, to_use, taken) }
+  if party != contract.seller {
+    outside = survey.not_under(contract, party, to_use, taken)
+    unbacked = outside.without(survey.held(contract.seller, to_sell_exclusively))
+    if unbacked.is_empty() { return outside }
+    return outside.without(survey.not_from(contract.seller, party, unbacked))
+  }
+
   var rest = copy taken
   for back in survey.contracts { rest = rest.without(granted_back(survey, back, contract)) }
   rest

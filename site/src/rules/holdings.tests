@@ -1,17 +1,41 @@
-import ./contract { Contract, to_sell_exclusively }
+import ./contract { Contract, Terms, to_sell_exclusively }
 import ./small_world {
   Deal, Seat, contracts_of, model_holds, model_promises, small_rights, span, wired,
 }
 
-// An exclusive gets to its buyer, and leave to pass the right on doesn't come down from there.
+fn is_under(
+  contracts: [Contract],
+  sale: Contract,
+  party: PartyId,
+  right: Right,
+  needs: Terms,
+) -> Bool {
+  others = contracts.filter(it => it.seller != sale.seller)
+  model_promises(sale, right)
+    and (party == sale.buyer or model_holds(contracts, 0, sale.buyer, right, to_sell))
+    and model_holds(others, sale.buyer, party, right, needs)
+}
+
+// The seller had the exclusive to give, or the party is that seller, or has the right only under
+// its other grants.
+fn binds(contracts: [Contract], sale: Contract, party: PartyId, right: Right) -> Bool {
+  sources = contracts.filter(
+    it => it.seller == sale.seller and is_under(contracts, it, party, right, to_use)
+  )
+  model_holds(contracts, 0, sale.seller, right, to_sell_exclusively)
+    or party == sale.seller
+    or (not sources.is_empty() and not sources.has(sale))
+}
+
+// An exclusive that binds the party gets to its buyer, and leave to pass the right on doesn't come
+// down from there.
 fn has_exclusive_rival(contracts: [Contract], party: PartyId, right: Right) -> Bool {
   contracts.any(sale => {
-    others = contracts.filter(it => it.seller != sale.seller)
     sale.terms.is_exclusive
       and model_promises(sale, right)
       and model_holds(contracts, 0, sale.seller, right, to_sell)
-      and not (model_holds(contracts, 0, sale.buyer, right, to_sell)
-        and model_holds(others, sale.buyer, party, right, to_sell))
+      and binds(contracts, sale, party, right)
+      and not is_under(contracts, sale, party, right, to_sell)
   })
 }
 

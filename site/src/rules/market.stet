@@ -1,16 +1,18 @@
 // Lists what a party could still sell.
 import ./block { Right }
+import ./buy_back { is_unclear_for }
 import ./chain { stopping_at }
-import ./clearance { may_run }
+import ./clearance { is_exclusive_against, may_run }
 import ./contract { PartyId, Terms, to_sell, to_use }
 import ./rights { Rights }
 import ./survey { Survey }
 
-// Any rival grant rules out an exclusive sale, but only an exclusive rules out an ordinary one.
+// Any rival grant rules out an exclusive sale, but only one that counts as exclusive rules out an
+// ordinary one.
 pub spec fn is_for_sale(survey: Survey, seller: PartyId, right: Right, is_exclusive: Bool) -> Bool {
   survey.holds(seller, right, Terms { is_exclusive, can_pass_on: true })
     and every contract in survey.contracts {
-      not ((is_exclusive or contract.terms.is_exclusive)
+      not ((is_exclusive or is_exclusive_against(survey, contract, seller, right))
         and survey.competes(contract, seller, right))
     }
 }
@@ -25,8 +27,12 @@ pub fn for_sale(survey: Survey, seller: PartyId, among: Rights, is_exclusive: Bo
 
   var open = among.shared_with(survey.held(seller, Terms { is_exclusive, can_pass_on: true }))
   for contract in survey.contracts {
-    if is_exclusive or contract.terms.is_exclusive {
+    if is_exclusive {
       open = open.without(survey.competing(contract, seller))
+    } else if contract.terms.is_exclusive {
+      rival = survey.competing(contract, seller)
+      allowed = clearance.not_exclusive_against(survey, contract, seller, rival)
+      open = open.without(rival.without(allowed))
     }
   }
 
@@ -46,6 +52,14 @@ pub proof fn what_is_for_sale_may_be_run(survey: Survey, seller: PartyId, is_exc
     Terms { is_exclusive, can_pass_on: true },
     to_use,
   )
+  prove every right: Right {
+    if is_unclear_for(survey, seller, right) {
+      not is_for_sale(survey, seller, right, is_exclusive)
+    }
+  } by {
+    buy_back.both_have_sold_an_exclusive(survey, seller, right)
+  }
+
   prove every contract in survey.contracts {
     every right: Right {
       if survey.is_under(contract, seller, right, to_sell) {

@@ -1,18 +1,18 @@
 // Says what a problem is. Each sentence leads up to a list of the rights that it's about.
 import ./clash { Clash }
+import ./clearance
 import ./overreach { Overreach }
+import ./survey { Survey }
 import ./work { Work }
 
 pub data Story { heading: Text, sentence: Text }
 
-pub fn of_clash(work: Work, clash: Clash) -> Story {
+// It's told from the side of a grant that counts as exclusive.
+pub fn of_clash(work: Work, survey: Survey, clash: Clash) -> Story {
   if clash.is_order_unclear() { return of_unclear_order(work, clash) }
-  (sole, other) = if clash.first.terms.is_exclusive {
-    (clash.first, clash.second)
-  } else {
-    (clash.second, clash.first)
-  }
-
+  Clash { first, second, rights } = clash
+  allowed_by_first = clearance.not_exclusive_against(survey, first, second.seller, rights)
+  (sole, other) = if allowed_by_first.is_empty() { (first, second) } else { (second, first) }
   promise = "{work.name_of(sole.seller)} promised these to {work.name_of(sole.buyer)} alone"
   buyer = work.name_of(other.buyer)
   if clash.is_by_one_seller() {

@@ -1,6 +1,5 @@
 import ./contract { Contract, to_sell, to_use, to_use_alone }
 import ./small_world { span, wired }
-import ./survey { Survey }
 import ./work { Party }
 
 const term = span(:both, 1, 30)
@@ -12,7 +11,7 @@ fn stories(contracts: [Contract]) -> List<Text> {
   }
 
   survey = Survey(contracts, 0)
-  told = clash.find(survey).map(it => of_clash(work, it))
+  told = clash.find(survey).map(it => of_clash(work, survey, it))
     + overreach.find(survey).map(it => of_overreach(work, it))
   told.map(story => "{story.heading}. {story.sentence}")
 }
@@ -22,10 +21,15 @@ test "a clash is told from the side of the exclusive, whichever came first" {
     == ["Sold twice. Ann promised these to Cy alone, and also sold them to Bo:"]
 }
 
-test "a clash between branches names both sellers" {
-  expect stories(wired([(0, 1, term, to_sell), (1, 2, term, to_use_alone), (0, 3, term, to_use)]))
+test "a clash between branches names both sellers, and starts with the exclusive that counts" {
+  expect stories(wired([
+    (0, 1, term, to_sell),
+    (1, 2, term, to_use_alone),
+    (0, 3, term, to_use_alone),
+  ]))
     == [
-      "Rival grants. Bo promised these to Cy alone, but Ann sold them to Di:",
+      "Sold twice. Ann promised these to Di alone, and also sold them to Bo:",
+      "Rival grants. Ann promised these to Di alone, but Bo sold them to Cy:",
       "No exclusive to give. Bo granted these to Cy exclusively, but has no exclusive to pass on:",
     ]
 }

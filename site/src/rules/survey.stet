@@ -5,7 +5,7 @@ import ./contract { Contract, PartyId, Terms, to_sell, to_sell_exclusively, to_u
 import ./rights { Rights }
 
 // For each contract's seller and buyer, `onward` has what that buyer could pass down to the others,
-// if it had everything.
+// to use or to sell, if it had everything.
 pub type Survey {
   pub readonly contracts: List<Contract>,
   pub readonly owner: PartyId,
@@ -13,14 +13,14 @@ pub type Survey {
   usable_alone: Reach,
   sellable: Reach,
   sellable_exclusively: Reach,
-  onward: Map<(PartyId, PartyId), Reach>,
+  onward: Map<(PartyId, PartyId, Terms), Reach>,
 }
   claim @usable.is_exact(@contracts, @owner, to_use)
   claim @usable_alone.is_exact(@contracts, @owner, to_use_alone)
   claim @sellable.is_exact(@contracts, @owner, to_sell)
   claim @sellable_exclusively.is_exact(@contracts, @owner, to_sell_exclusively)
   claim every sale, reach in @onward {
-    reach.is_exact(stopping_at(@contracts, sale.0), sale.1, to_sell)
+    reach.is_exact(stopping_at(@contracts, sale.0), sale.1, sale.2)
   }
 
 pub fn Survey.new(contracts: [Contract], owner: PartyId) -> Survey {
@@ -29,11 +29,13 @@ pub fn Survey.new(contracts: [Contract], owner: PartyId) -> Survey {
 
   claim result.contracts == contracts and result.owner == owner
 
-  var onward = Map<(PartyId, PartyId), Reach>()
+  var onward = Map<(PartyId, PartyId, Terms), Reach>()
   for contract in contracts {
-    sale = (contract.seller, contract.buyer)
-    if onward.has(sale) { continue }
-    onward[sale] = Reach.up_to(contracts, contract.buyer, contract.seller, to_sell)
+    for needs in [to_use, to_sell] {
+      sale = (contract.seller, contract.buyer, needs)
+      if onward.has(sale) { continue }
+      onward[sale] = Reach.up_to(contracts, contract.buyer, contract.seller, needs)
+    }
   }
 
   Survey {
@@ -101,8 +103,7 @@ pub fn Survey.not_under(
   }
 
   if party == contract.buyer or among.is_empty() { return Rights.empty() }
-  passed_down = if needs == to_sell
-      and @onward.get((contract.seller, contract.buyer)) is some(reach) {
+  passed_down = if @onward.get((contract.seller, contract.buyer, needs)) is some(reach) {
     reach.at(party)
   } else {
     Reach.up_to(@contracts, contract.buyer, contract.seller, needs).at(party)
@@ -110,6 +111,29 @@ pub fn Survey.not_under(
 
   if passed_down.is_empty() { return among }
   among.without(passed_down.shared_with(@held(contract.buyer, to_sell)))
+}
+
+// The party has the right under one of this seller's grants, whatever other routes it has.
+pub spec fn Survey.has_from(self, seller: PartyId, party: PartyId, right: Right) -> Bool {
+  any grant in @contracts {
+    grant.seller == seller and grant.promises(right) and @is_under(grant, party, right, to_use)
+  }
+}
+
+// Which of these rights the party doesn't have from the seller.
+pub fn Survey.not_from(self, seller: PartyId, party: PartyId, among: Rights) -> Rights {
+  claim every right: Right {
+    result.has(right) == (among.has(right) and not @has_from(seller, party, right))
+  }
+
+  var rest = copy among
+  for grant in @contracts {
+    if grant.seller != seller { continue }
+    granted = among.shared_with(grant.promised())
+    rest = rest.without(granted.without(@not_under(grant, party, to_use, granted)))
+  }
+
+  rest
 }
 
 // A contract competes with a seller's sales if it's that seller's own, or if it delivers the right

@@ -15,7 +15,11 @@ live lit: List<Int>? = match focus.panel {
   :holdings if focus.party.id == review.survey.owner => none
   :holdings => numbers(clearance.suppliers(review.survey, focus.party.id, Rights.of(everything)))
   :question => question.answer.map(
-    answer => numbers(question.suppliers + answer.obstacles.map(it => it.contract) + question.unclear_pairs.flat_map(it => [it.first, it.second]))
+    answer => numbers(
+      question.suppliers
+        + answer.obstacles.map(it => it.contract)
+        + question.unclear_pairs.flat_map(it => [it.first, it.second])
+    )
   )
 }
 

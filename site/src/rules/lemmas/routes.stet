@@ -227,3 +227,29 @@ proof fn route_goes_on(
     extends(contracts, at, origin, needs)
   }
 }
+
+// A route to anyone else begins with a sale by its origin.
+pub proof fn begins_with_a_sale(
+  contracts: [Contract],
+  links: [Int],
+  origin: PartyId,
+  party: PartyId,
+  right: Right,
+  needs: Terms,
+) {
+  require party != origin and is_route(contracts, links, origin, party, right, needs)
+  claim any sale in contracts {
+    sale.seller == origin and sale.promises(right) and sale.terms.meet(needs)
+  }
+
+  if links.last() is some(at) and contracts.get(at) is some(last) and last.seller != origin {
+    begins_with_a_sale(
+      contracts,
+      links[..links.size - 1],
+      origin,
+      last.seller,
+      right,
+      needs.for_seller(),
+    )
+  }
+}

@@ -120,3 +120,13 @@ test "a contract can be added to a work from a file that has the largest number"
   tab.click("Save contract")
   expect tab.count(css(".label")) == 11
 }
+
+test "a slip on Delete this work loses nothing" {
+  tab = open_tab("/")
+  choose(tab, "Delete this work")
+  expect titles(tab).size == 2 and tab.is_focused("Cancel")
+  tab.press(each("enter", "escape"))
+  expect tab.count(css("dialog")) == 0
+  tab.reload()
+  expect titles(tab).size == 2
+}

@@ -1,13 +1,18 @@
 // Rights Chains follows a work through the contracts that pass it between publishers.
 import extra/panes { Pane, Panes }
+import widgets/dialog
 import widgets/shortcuts
 import widgets/toasts
 import widgets/tooltips
 import ./commands
 import ./forms/open_form { OpenForm }
 import ./panels/inspector { Inspector }
+import ./state/library
 import ./top_bar { TopBar }
 import ./workspace { Workspace }
+
+// No control deletes a work until the person has agreed to it.
+claim before library.delete_work() { dialog.confirm returned true }
 
 const narrow = "(width < 760px)"
 

@@ -7,7 +7,8 @@ import ./state/library
 
 pub type Action = add_party | add_contract | undo | redo | fit | back_out | help
 
-pub const all: List<Command<Action>> = [
+// As a const, its keys would have to be parsed in the proof of app.stet's claim, which gets stuck.
+pub live all: List<Command<Action>> = [
   Command { id: Action.add_party, label: "Add a party", keys: "p" },
   Command { id: Action.add_contract, label: "Write a contract", keys: "c" },
   Command { id: Action.undo, label: "Undo", keys: "mod+z" },

@@ -24,6 +24,11 @@ pub fn choose(tab: BrowserTab, item: Str) {
   tab.click(item)
 }
 
+pub fn delete_open_work(tab: BrowserTab) {
+  choose(tab, "Delete this work")
+  tab.click("Delete work")
+}
+
 pub fn titles(tab: BrowserTab) -> List<Text> { tab.texts(css("select[aria-label=Work] option")) }
 
 pub fn import_file(tab: BrowserTab, contents: [u8]) {

@@ -1,6 +1,7 @@
 // The bar along the top, for what concerns a whole work or all of them.
 import icons { Icon }
 import uploads { FileButton }
+import widgets/dialog
 import widgets/menus { Menu, MenuItem }
 import ./state/dialogs
 import ./state/files
@@ -47,7 +48,7 @@ view WorkMenu() {
     view label() { <Icon name={icons.ellipsis}/> }
     <MenuItem on.click={dialogs.open(:new_work)}>"New work…"</MenuItem>
     <MenuItem on.click={dialogs.open(:rename_work)}>"Rename this work…"</MenuItem>
-    <MenuItem disabled={library.works.size == 1} on.click={library.delete_work()}>
+    <MenuItem disabled={library.works.size == 1} on.click={ask_to_delete()}>
       "Delete this work"
     </MenuItem>
     <MenuItem on.click={files.download()}>"Download all works"</MenuItem>
@@ -55,6 +56,27 @@ view WorkMenu() {
       <MenuItem on.click={files.download_unread()}>"Download what couldn't be read"</MenuItem>
     }
   </Menu>
+}
+
+action ask_to_delete() {
+  skip if running
+
+  parties = library.work.parties.size.with_noun("party", "parties")
+  contracts = library.work.contracts.size.with_noun("contract", "contracts")
+  is_agreed = await dialog.confirm(
+    "Delete “{library.work.title}”?",
+    detail: "Its {parties} and {contracts} will go with it.",
+    accept: "Delete work",
+    is_destructive: true,
+  )
+  if is_agreed { library.delete_work() }
+}
+
+// Once another tab has changed or deleted the work, a yes would take something that wasn't named.
+task withdraw_the_question {
+  restart on library.work
+
+  ask_to_delete.stop()
 }
 
 view Tool(label: Str, children: view(), ...button) {

@@ -1,7 +1,7 @@
 import json
 import test_tabs { TabStorageArea, css, open_tab }
 import ./rules/sample
-import ./steps { choose, import_file, open_with, pick, titles }
+import ./steps { choose, delete_open_work, import_file, open_with, pick, titles }
 
 with test_tabs
 
@@ -19,7 +19,7 @@ test "a new work starts with its owner and our titles, and is still open after a
 
 test "a work can be renamed or deleted, but the last one stays" {
   tab = open_tab("/")
-  choose(tab, "Delete this work")
+  delete_open_work(tab)
   choose(tab, "Rename this work…")
   tab.type("Title", "Centuries")
   tab.click("Save work")
@@ -129,4 +129,42 @@ test "a slip on Delete this work loses nothing" {
   expect tab.count(css("dialog")) == 0
   tab.reload()
   expect titles(tab).size == 2
+}
+
+test "the question names what will go, and Undo brings it back" {
+  tab = open_tab("/")
+  tab.click("Contract 4")
+  tab.click("Delete")
+  before = tab.stored(:unsent, "library")
+  choose(tab, "Delete this work")
+  expect tab.is_visible("Delete “The Last Ice Road”?")
+  expect tab.is_visible("Its 10 parties and 9 contracts will go with it.")
+  tab.press("escape")
+  delete_open_work(tab)
+  expect titles(tab) == ["A City That Plans in Centuries"]
+  tab.click(each(css(".toast button", text: "Undo"), css("header [aria-label=Undo]")))
+  expect tab.stored(:unsent, "library") == before and tab.value("Work") == "1"
+}
+
+test "the question is withdrawn if another tab changes or deletes that work, but not another" {
+  (first, second) = (open_tab("/"), open_tab("/"))
+  choose(first, "Delete this work")
+  second.type("Work", "A City That Plans in Centuries")
+  second.press_in("Fernweh", "right")
+  expect first.is_visible("Delete work")
+  second.type("Work", "The Last Ice Road")
+  if each(true, false) {
+    delete_open_work(second)
+  } else {
+    for target in ["Contract 4", "Delete"] { second.click(target) }
+  }
+
+  expect first.count(css("dialog")) == 0
+}
+
+test "the page's keys do nothing behind the question" {
+  tab = open_tab("/")
+  choose(tab, "Delete this work")
+  tab.press("p")
+  expect tab.count(css("dialog")) == 1 and tab.is_focused("Cancel")
 }

@@ -1,5 +1,5 @@
 import test_tabs { BrowserTab, css, open_tab }
-import ../steps { choose }
+import ../steps { choose, delete_open_work }
 
 with test_tabs
 
@@ -22,7 +22,7 @@ test "a contract's form warns before it puts back dates that another tab has cor
 
 test "a form stays open when another tab brings back the work that was open before" {
   (first, second) = (open_tab("/"), open_tab("/"))
-  choose(second, "Delete this work")
+  delete_open_work(second)
   first.click("Add party")
   first.type("Name", "Cahiers")
   second.press("ctrl+z")

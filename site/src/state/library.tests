@@ -1,7 +1,7 @@
 import json
 import test_tabs { BrowserTab, css, open_tab }
 import ../rules/contract { Contract }
-import ../steps { choose, import_file, open_with, pick, titles }
+import ../steps { choose, delete_open_work, import_file, open_with, pick, titles }
 
 with test_tabs
 
@@ -67,7 +67,7 @@ fn make(tab: BrowserTab, change: Change) {
       tab.type("Title", "Salt")
       tab.click("Save work")
     }
-    :delete_work => choose(tab, "Delete this work")
+    :delete_work => delete_open_work(tab)
     :add_works => import_file(tab, json.encode(sample.library(2030)))
     :undo => tab.click("Undo")
   }

@@ -1,7 +1,7 @@
 // Lists the clashes and the overreaching grants.
 import icons { Icon }
 import ../parts/badges { TroubleIcon }
-import ../parts/rights_list { RightsList }
+import ../parts/rights_list { Caution, RightsList }
 import ../parts/timeline { Timeline, Years }
 import ../rules/clash { Clash }
 import ../rules/contract { Contract }
@@ -60,6 +60,7 @@ view Problem(trouble: Trouble, told: Story, contracts: [Contract], rights: Right
     <h3><TroubleIcon trouble={trouble}/>{told.heading}</h3>
     <p>{told.sentence}</p>
     <RightsList rights={rights}/>
+    if trouble is :clash { <Caution rights={rights}/> }
     <div class="terms">
       for contract in contracts {
         <button class="link" on.click={focus.show_contract(contract.number)}>

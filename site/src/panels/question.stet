@@ -2,7 +2,7 @@
 import ../forms/picks_field { PicksField }
 import ../parts/badges { VerdictIcon }
 import ../parts/party_select { PartySelect }
-import ../parts/rights_list { RightsList }
+import ../parts/rights_list { Caution, RightsList }
 import ../rules/clearance { Answer, Obstacle, Verdict }
 import ../rules/contract { to_sell_exclusively }
 import ../rules/rights { Rights }
@@ -118,6 +118,7 @@ view Explanation(answer: Answer) {
     <section class="finding clear">
       <h3>"Clear to run"</h3>
       <RightsList rights={answer.clear}/>
+      <Caution rights={answer.clear}/>
     </section>
   }
   if not question.suppliers.is_empty() {

@@ -13,3 +13,4 @@
 .rights strong { font-weight: 600; }
 .rights small { color: var(--muted-foreground); }
 .more { justify-self: start; font-size: 13px; }
+.caution { margin: 0; color: var(--warning); font-size: 13px; line-height: 1.4; }

@@ -1,5 +1,6 @@
 // Spells out a set of rights, a block at a time.
 import ../rules/block { Block }
+import ../rules/caution
 import ../rules/rights { Rights }
 import ../rules/wording
 
@@ -22,6 +23,10 @@ pub view RightsList(rights: Rights) {
       "Show {@hidden} more"
     </button>
   }
+}
+
+pub view Caution(rights: Rights) {
+  if caution.about(rights) is some(sentence) { <p class="caution">{sentence}</p> }
 }
 
 view Scope(block: Block) {

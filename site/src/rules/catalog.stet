@@ -15,6 +15,10 @@ pub data Entry { code: Text, name: Text }
 // Entries that are often sold together, and are named together when they are.
 pub data Group { name: Text, picks: Picks }
 
+// An entry that stands for many countries or languages, and the region or the list that it
+// completes.
+pub data CatchAll { axis: Axis, index: Index, whole: Picks }
+
 const places: List<Entry> =
   territories.all.map(place => Entry { code: place.code, name: place.name })
 
@@ -57,6 +61,11 @@ const formats: List<Entry> = [
 
 const territory_groups: List<Group> = Region.all.map(region_group)
   + [Group { name: "Nordics", picks: Axis.territory.known("DK NO SE FI IS") }]
+
+pub const catch_alls: List<CatchAll> = territories.all
+    .filter(place => place.code.ends_with("+"))
+    .map(place => catch_all(:territory, place.code, region_group(place.region).picks))
+  + [catch_all(:language, "other", Axis.language.whole())]
 
 // Every right that there is, which is what a work's owner starts with.
 pub const everything = Block {
@@ -116,6 +125,10 @@ pub fn Axis.read(self, codes: [Text]) -> Picks? {
 // This is for codes that are written in the source, with spaces between them.
 pub fn Axis.known(self, codes: Str) -> Picks {
   @read(codes.words().list().map(code => "{code}")) else panic("the catalog has these codes")
+}
+
+fn catch_all(axis: Axis, code: Str, whole: Picks) -> CatchAll {
+  CatchAll { axis, index: axis.known(code).first(), whole }
 }
 
 fn region_group(region: Region) -> Group {

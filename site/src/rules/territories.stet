@@ -13,7 +13,8 @@ pub table Region | label: Str {
   oceania        | "Oceania"
 }
 
-// `tile` is the territory's column and row on the map.
+// `tile` is the territory's column and row on the map. A code that ends in + is the rest of a
+// region.
 pub data Territory { code: Text, name: Text, region: Region, tile: (Int, Int) }
 
 pub const all: List<Territory> = [

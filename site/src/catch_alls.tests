@@ -1,0 +1,50 @@
+// What the page says of an entry that stands for many countries or languages.
+import test_tabs { BrowserTab, css }
+import ./deals { grant, japan, open_work, problems, verdicts }
+import ./rules/block { Block }
+import ./rules/catalog { Axis }
+import ./rules/contract { to_use, to_use_alone }
+import ./steps { listed, pick }
+
+with test_tabs
+
+const sentence =
+  "“Rest of Africa” stands for many, so check which countries the contracts really cover."
+
+fn on_the_web(territories: Str) -> Block {
+  Block {
+    ..japan,
+    territories: Axis.territory.known(territories),
+    languages: Axis.language.known("en"),
+    formats: Axis.format.known("web"),
+  }
+}
+
+fn cautions(tab: BrowserTab) -> List<Text> { tab.texts(css(".caution")) }
+
+test "a yes for the rest of Africa says to check the countries, and a no doesn't" {
+  tab = open_work([grant(:owner, :accra, to_use, scope: on_the_web("AF+"))])
+  expect verdicts(tab, [:accra]) == "yes" and cautions(tab) == [sentence]
+  expect verdicts(tab, [:accra], date: "2028-01-01") == "no" and cautions(tab).is_empty()
+}
+
+test "a yes for all of Africa, or for Nigeria, needs no checking" {
+  tab = open_work([grant(:owner, :accra, to_use, scope: on_the_web("MA EG NG KE ZA AF+"))])
+  expect listed(tab)[1] == "Africa English · Web 1 Mar 2027 (1 day)"
+  expect verdicts(tab, [:accra]) == "yes" and cautions(tab).is_empty()
+  tab.press_in(css("#ask-territories"), "backspace")
+  pick(tab, "ask-territories", "Nigeria")
+  expect listed(tab)[1] == "Nigeria English · Web 1 Mar 2027 (1 day)"
+  expect verdicts(tab, [:accra]) == "yes" and cautions(tab).is_empty()
+}
+
+test "a clash says so if its own rights have the entry, and an overreach doesn't" {
+  second = each("AF+", "NG")
+  tab = open_work([
+    grant(:owner, :accra, to_use_alone, scope: on_the_web("NG AF+")),
+    grant(:owner, :agency, to_use, scope: on_the_web(second)),
+    grant(:tokyo, :osaka, to_use, scope: on_the_web("AS+")),
+  ])
+  expect problems(tab)[0] == "Sold twice" and problems(tab)[4] == "Never acquired"
+  expect cautions(tab).join("") == if second == "AF+" { sentence } else { "" }
+}

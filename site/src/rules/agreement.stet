@@ -106,6 +106,12 @@ pub proof fn a_buy_back_of_unknown_order_gives_no_yes(
   require grants_back(survey, back, sale, right)
   require other.number != sale.number and other.promises(right)
   require other.seller == sale.seller and other.buyer == sale.buyer
+
+  // The seller's own right doesn't come from the buyer, or its two contracts might be grants back.
+  require every source in survey.contracts {
+    source.seller != sale.buyer or not survey.supplies(source, sale.seller, right)
+  }
+
   claim not may_run(survey, sale.seller, right) and not may_run(survey, sale.buyer, right)
 }
 

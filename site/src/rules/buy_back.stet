@@ -17,7 +17,18 @@ pub spec fn buys_back(survey: Survey, back: Contract, sale: Contract, right: Rig
       or reaches(onward, sale.buyer, back.seller, right, to_sell_exclusively))
 }
 
+// Both are grants back of one exclusive, which brought their seller the right to sell.
+pub spec fn return_one_sale(survey: Survey, a: Contract, b: Contract, right: Right) -> Bool {
+  any first in survey.contracts {
+    first.terms == to_sell_exclusively
+      and survey.supplies(first, a.seller, right)
+      and grants_back(survey, a, first, right)
+      and grants_back(survey, b, first, right)
+  }
+}
+
 // `sale` is an exclusive that's bought back, and `other` gives the same buyer the same right.
+// Two grants back of one sale look like that if the right is sold again, but aren't unclear.
 pub spec fn is_unclear(survey: Survey, sale: Contract, other: Contract, right: Right) -> Bool {
   other != sale
     and other.seller == sale.seller
@@ -26,6 +37,7 @@ pub spec fn is_unclear(survey: Survey, sale: Contract, other: Contract, right: R
     and sale.terms.is_exclusive
     and survey.delivers(sale, right)
     and any back in survey.contracts { buys_back(survey, back, sale, right) }
+    and not return_one_sale(survey, sale, other, right)
 }
 
 // The party is the seller or the buyer of two such contracts.
@@ -46,11 +58,18 @@ pub fn unclear(survey: Survey, sale: Contract, other: Contract, among: Rights) -
   in_both = among.shared_with(other.promised()).shared_with(survey.delivered(sale))
   if in_both.is_empty() { return in_both }
   var rights = Rights.empty()
-  for back in survey.contracts {
+  for at, back in survey.contracts {
+    invariant every right: Right {
+      rights.has(right)
+        == (in_both.has(right)
+          and any done in survey.contracts[..at] { buys_back(survey, done, sale, right) })
+    }
+
     rights = rights.union(bought_back(survey, back, sale, in_both))
   }
 
-  rights
+  if rights.is_empty() { return rights }
+  rights.without(returned_by_both(survey, sale, other))
 }
 
 pub fn unclear_for(survey: Survey, party: PartyId, among: Rights) -> Rights {
@@ -96,6 +115,20 @@ pub proof fn both_have_sold_an_exclusive(survey: Survey, party: PartyId, right: 
     onward = stopping_at(survey.contracts, sale.seller)
     chain.begins_with_a_sale(onward, route.links, party, back.seller, right, to_sell_exclusively)
   }
+}
+
+fn returned_by_both(survey: Survey, a: Contract, b: Contract) -> Rights {
+  claim every right: Right { result.has(right) == return_one_sale(survey, a, b, right) }
+
+  var rights = Rights.empty()
+  for first in survey.contracts {
+    if first.terms != to_sell_exclusively or first.seller != a.buyer { continue }
+    by_a = clearance.granted_back(survey, a, first)
+    by_both = by_a.shared_with(clearance.granted_back(survey, b, first))
+    rights = rights.union(survey.supplied(first, a.seller, by_both))
+  }
+
+  rights
 }
 
 fn bought_back(survey: Survey, back: Contract, sale: Contract, among: Rights) -> Rights {

@@ -29,6 +29,21 @@ fn model_is_bought_back(contracts: [Contract], sale: Contract, right: Right) -> 
     })
 }
 
+fn model_are_grants_back(contracts: [Contract], a: Contract, b: Contract, right: Right) -> Bool {
+  others = contracts.filter(it => it.seller != a.buyer)
+  is_a_source = (a.terms.can_pass_on or b.terms.can_pass_on)
+    and model_holds(others, 0, a.seller, right, to_sell)
+  not is_a_source and contracts.any(first => {
+    way_in = contracts.filter(it => it.seller != a.seller and it.seller != first.buyer)
+    first.seller == a.buyer
+      and first.terms == to_sell_exclusively
+      and model_promises(first, right)
+      and model_holds(way_in, 0, first.seller, right, to_sell)
+      and model_holds(others, first.buyer, a.seller, right, to_sell)
+      and model_holds(others.filter(it => it.seller != 0), first.buyer, a.seller, right, to_use)
+  })
+}
+
 fn expect_as_modeled(contracts: [Contract], rights: [Right]) {
   (survey, all) = (Survey(contracts, 0), Rights.of(everything))
   listed = unclear_pairs(contracts)
@@ -38,6 +53,7 @@ fn expect_as_modeled(contracts: [Contract], rights: [Right]) {
     for at, b in giving {
       for a in giving[..at].filter(it => it.seller == b.seller and it.buyer == b.buyer) {
         if not [a, b].any(sale => model_is_bought_back(contracts, sale, right)) { continue }
+        if model_are_grants_back(contracts, a, b, right) { continue }
         expected.push((a.number, b.number))
         for party in [a.seller, a.buyer] {
           expect not clearance.ask(survey, party, all).clear.has(right)
@@ -84,4 +100,14 @@ test "a buy-back through another party is unclear only where it's exclusive all 
   } else {
     expect found.is_empty()
   }
+}
+
+test "two grants back of one sale aren't unclear, even if the right is sold again" {
+  contracts = wired([
+    (0, 1, term, to_sell_exclusively),
+    (1, 0, term, to_use_alone),
+    (1, 0, term, to_use),
+    (0, 1, term, each(to_use_alone, to_sell_exclusively)),
+  ])
+  expect unclear_pairs(contracts) == [(1, 4, Rights.of(term))]
 }

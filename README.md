@@ -8,12 +8,17 @@ It's written in Stet, whose pages are experimental and have been tried mostly in
     stet test           # runs the tests, which need Node 22.15 or later and Chromium
     stet prove          # proves the claims
 
+## Open questions
+
+- Should "Order unclear" also cover a second contract further along a circle? Owner sells an exclusive to Agency, Agency to Tokyo, and Tokyo back to Owner. If Tokyo also has an older licence from Agency for its own use, **Tokyo is told yes with no problem listed.** The rule doesn't apply, since the exclusive went back to Owner and not to Agency, and the licence counts as a grant back to Tokyo. For now, end that licence.
+- Should it cover a resale that gets to the first buyer through another party? Owner buys an exclusive back from Agency and sells it to Tokyo, which sells it to Agency. That's listed as "Sold twice", but Owner is still told yes.
+
 ## Using it
 
 It opens on a sample that has four problems to find.
 
 - **Draw.** Add parties, and drag from the + on a seller's card to its buyer. The form warns of any problem before you save.
-- **Problems** lists each clash and overreach, with its exact rights.
+- **Problems** lists each clash, unclear order and overreach, with its exact rights.
 - **Holdings** shows what the party that you click has, and lights the contracts that bring it.
 - **May it run?** answers for a title, a market and some days, and marks every other party's answer on its card.
 - **Left to sell** lists what a party could still grant. A row can be sold, and the list downloaded as CSV.
@@ -29,8 +34,8 @@ A *right* is one territory, language and format on one day. The brief left these
 - Every right starts with the work's one owner. A term includes its first day and its last.
 - A right is exclusive only if every contract on its route is.
 - A grant *overreaches* where its seller never acquired the right, may not pass it on, or promised an exclusive that it doesn't have. The rest of the grant stands.
-- Two grants to different buyers *clash* if either is exclusive. With one seller, that's over all that both promise. With two sellers, it's over what both really deliver, unless one grant is made under the other. The page doesn't decide who wins, so whoever an exclusive shuts out is told that it's disputed.
-- A party has a right *under* a grant if it's the buyer, or gets it from a buyer that's free to pass it on, without the right going back through the seller.
+- Two grants to different buyers *clash* if either counts as exclusive. With one seller, that's over all that both promise. With two sellers, it's over what both really deliver, unless one grant is made under the other. The page doesn't decide who wins, so whoever an exclusive shuts out is told that it's disputed.
+- A party has a right *under* a grant if it's the buyer, or gets it from a buyer that's free to pass it on (by that grant or another), without the right going back through the seller.
 - An exclusive shuts out everyone who doesn't have the right under it. That includes its own seller, unless someone under it grants the right back. A contract that brought the seller the right to sell is no grant back.
 - Where a grant has "No exclusive to give", it shuts out fewer: of those, only its seller, and any party that has the right under another of that seller's grants, even one with a second route. It's still "Sold twice" with that seller's other grants. Against another seller's grant, it counts as exclusive only if it shuts that seller out.
 - A right that's granted back is for the seller's own use, whatever the grant allows. Selling it to another buyer is "Sold twice", and that buyer is told that it's disputed. To record a buy-back for resale, end or narrow the first contract.
@@ -52,11 +57,13 @@ These hold for any contracts, including ones that go round in a circle. The file
 | Working out the holdings, problems, answers, what's left to sell and a preview always ends, and never panics. | lemmas/progress.stet has the reason |
 | Each right that reaches a party is in just one of its holdings, with the standing that the rules above give it, and no other right is listed. It's listed as the party's to use just if May it run? would say yes, and to pass on just if it's left to sell. | holdings.stet |
 | Every overreach is found, is listed once, and names exactly the rights that are missing. A contract with none gives its buyer all that it promises. | overreach.stet |
-| Every clash is found, is between two of the work's contracts, is listed once, and names exactly the territories, languages, formats and days that are shared. | clash.stet |
-| The answer is yes just if the party holds all that was asked, and no exclusive shuts it out. It's "in part" if that's so of only some. It's "disputed" if the party holds it all, has signed none away, and is shut out of all of it. Otherwise it's no. | clearance.stet |
-| The reasons given with an answer name exactly what isn't held, and what each exclusive takes. None is missed. | clearance.stet |
+| Every clash, including an unclear order, is found, is between two of the work's contracts, is listed once, and names exactly the territories, languages, formats and days that are shared. | clash.stet |
+| The answer is yes just if the party holds all that was asked, no exclusive shuts it out, and it's party to no unclear order. It's "in part" if that's so of only some. It's "disputed" if the party holds it all, has signed none away, and may run none of it. Otherwise it's no. | clearance.stet |
+| The reasons given with an answer name exactly what isn't held, what each exclusive takes, and what an unclear order takes. None is missed. | clearance.stet |
 | "The rights come through" lists a contract just if the right gets to its seller without passing its buyer or the party, and goes on to the party without passing its seller or the owner, or if it's a grant back to the party. | clearance.stet, survey.stet |
-| A right is disputed only if Problems lists something about it. A party whose only contract for a right clashes with an exclusive that's delivered isn't told yes. If such an exclusive's buyer can't pass the right on, nobody else is told yes. | agreement.stet |
+| A right is disputed only if Problems lists something about it. A party whose only contract for a right clashes with an exclusive that's delivered isn't told yes, if that exclusive's seller had it to give or the party has the right from that seller. If the seller had it to give and the buyer can't pass it on, nobody else is told yes. | agreement.stet |
+| If a buyer grants an exclusive straight back exclusively, and has a second contract for it from that seller, neither is told yes. This leaves out a seller whose own right comes through that buyer. | agreement.stet |
+| If no exclusive for a right was its seller's to give, a party may run what it holds and sell what it may pass on, unless it's one of those sellers or their sales lead to it. | agreement.stet |
 | What's left to sell is exactly what the seller may pass on, less what a competing grant rules out. The seller may run all of it, and the table's offers cover just those rights. | market.stet, ../sheets/offers.stet |
 | Ending a contract changes the one with that number, and no other. Afterward a party has a right just if it had a route to it for an earlier day, or one that goes round that contract. | work.stet, ending.stet |
 | Given the work before and after an ending, the preview names exactly what a party loses, is shut out of, or keeps on weaker terms. Whatever it could run or sell before, and can't afterward, is under one of those headings. A right that it "keeps by another route" reaches it on the same terms, can be run and sold as before, and is under no other heading. | ending.stet |
@@ -64,6 +71,7 @@ These hold for any contracts, including ones that go round in a circle. The file
 | Saving or deleting a contract or a party leaves the others as they were, except that a party's contracts go with it. A new contract never gets a number that's in use, and editing one doesn't reinstate it. | work.stet, ../forms/contract_draft.stet |
 | The contract that's made from a form's values has their parties, terms, territories, languages, formats and days. | ../forms/contract_draft.stet, ../forms/scope_draft.stet |
 | Adding a work leaves the others as they were. It's only left out if there's one that differs in nothing but its id and title. | work.stet |
+| The function that deletes a work is only called after a yes to a question. | ../app.stet |
 
 The proofs stop at these functions. They don't say that the page hands them the right work, party or day, or draws what they return. They set no limit on time or memory, and assume that neither runs out.
 
@@ -75,6 +83,10 @@ The proofs stop at these functions. They don't say that the page hands them the 
 ## What's only tested
 
 - What it means for one contract to cover a right and to meet some terms. The proofs share those few lines with the code, so generated works are also compared with a plain search that doesn't.
+- That when an exclusive changes hands up to five times among four parties, a problem is listed or its last buyer alone is told yes. That includes one older licence, from a seller that gets the exclusive back. Unclear orders are also compared with a plain model.
+- That a party with no line of contracts from the seller of a false exclusive is told just what it would be if that grant were non-exclusive, whatever other exclusives there are.
+- Which two contracts May it run? names for an unclear order, and the sentence about "Rest of…" and "Other languages".
+- That the question before a deletion names the work that goes, and that Cancel has the focus.
 - That a right is listed for sale just when selling it to a new buyer would raise no problem.
 - That in a work with no problems, somebody may run each right, and anyone who shares an exclusive is above or below its buyer. Also that a contract which delivers nothing changes nobody's answer. The panels are compared in every work of up to three contracts for one right among four parties, and in larger random ones.
 - That "The rights come through" has every contract that a plain search finds on a route that meets no party twice. Apart from grants back it has no others, except that it may list one on a circle of three or more parties that hangs off such a route.

@@ -95,6 +95,15 @@ pub fn of(survey: Survey, party: PartyId) -> List<Holding> {
   only_unclear = answer.only_unclear()
   blocked = survey.held(party, to_use).without(answer.clear).without(only_unclear)
   signed_away = blocked.shared_with(answer.signed_away_by(party))
+
+  // Without this step, the proof needs the longer search.
+  prove every right: Right {
+    only_unclear.has(right) == (standing_of(survey, party, right) == Standing.order_unclear)
+      and signed_away.has(right) == (standing_of(survey, party, right) == Standing.signed_away)
+      and blocked.has(right)
+        == (standing_of(survey, party, right) is some(:disputed | :signed_away))
+  }
+
   [
     Holding { standing: :exclusive, can_pass_on: true, rights: exclusive.shared_with(sellable) },
     Holding { standing: :exclusive, rights: exclusive.without(sellable) },

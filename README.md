@@ -8,10 +8,12 @@ It's written in Stet, whose pages are experimental and have been tried mostly in
     stet test           # runs the tests, which need Node 22.15 or later and Chromium
     stet prove          # proves the claims
 
-## Open questions
+## Limits
 
-- Should "Order unclear" also cover a second contract further along a circle? Owner sells an exclusive to Agency, Agency to Tokyo, and Tokyo back to Owner. If Tokyo also has an older licence from Agency for its own use, **Tokyo is told yes with no problem listed.** The rule doesn't apply, since the exclusive went back to Owner and not to Agency, and the licence counts as a grant back to Tokyo. For now, end that licence.
-- Should it cover a resale that gets to the first buyer through another party? Owner buys an exclusive back from Agency and sells it to Tokyo, which sells it to Agency. That's listed as "Sold twice", but Owner is still told yes.
+"Order unclear" doesn't reach these two buy-backs, so each gives a wrong yes until you end a contract.
+
+- Owner sells an exclusive to Agency, Agency to Tokyo, and Tokyo back to Owner. If Tokyo also has an older licence from Agency for its own use, **Tokyo is told yes with no problem listed,** since the licence counts as a grant back. End that licence.
+- Owner buys an exclusive back from Agency and sells it to Tokyo, which sells it to Agency. That's listed as "Sold twice", but **Owner is still told yes.** End Owner's first sale to Agency, and Agency's grant back.
 
 ## Using it
 
@@ -31,7 +33,7 @@ Tabs share the works. A form warns if another tab changes what it's editing, and
 
 A *right* is one territory, language and format on one day. The brief left these open, and this is how the page reads it:
 
-- Every right starts with the work's one owner. A term includes its first day and its last.
+- Every right starts with its element's owner. A term includes its first day and its last.
 - A right is exclusive only if every contract on its route is.
 - A grant *overreaches* where its seller never acquired the right, may not pass it on, or promised an exclusive that it doesn't have. The rest of the grant stands.
 - Two grants to different buyers *clash* if either counts as exclusive. With one seller, that's over all that both promise. With two sellers, it's over what both really deliver, unless one grant is made under the other. The page doesn't decide who wins, so whoever an exclusive shuts out is told that it's disputed.
@@ -46,6 +48,28 @@ A *right* is one territory, language and format on one day. The brief left these
 - If the rights that May it run? clears, or those of a clash in Problems, include a "Rest of…" territory or "Other languages", one sentence names those entries and says to check what the contracts really cover. It changes no verdict. A territory is left out if the rights have its whole region, in each language and format and on each day that they have the territory. So is "Other languages", if they have every language in the same way.
 - "The rights come through" may list an extra contract, on a circle of three or more parties. That changes no verdict.
 - "Delete this work" asks first, naming the work and how many parties and contracts go with it. Cancel has the focus. The question is withdrawn if another tab changes or deletes that work.
+
+### Elements
+
+A work has one or more *elements*, such as Text and Photographs, and a contract covers one or more of them. Three things always hold:
+
+- Each element gets the answers that it would as a work of its own. Every rule above applies to it separately, from its owner and through the contracts that cover it.
+- Nobody is told yes, or offered a sale, for several elements unless each alone allows it in the same territory, language, format and day.
+- Works that were saved before there were elements open with every answer as before.
+
+And in detail:
+
+- An element has an owner among the parties, and a name that no other element has, whatever its case. No owner can be removed, and the last element stays.
+- A new work, or one from an older save or file, has one element: "Text" for an article, and "Photographs" for a photo essay. Changing the kind later doesn't rename it. A work of one element names it nowhere but under "Elements…".
+- A new element is covered by just the contracts that you tick. Removing one deletes the contracts that cover nothing else, so it asks first and counts them. The question is withdrawn if another tab changes that work.
+- A new contract starts with the elements that its seller owns or has bought, or else all. "Has bought" goes by the contracts as they're written, even ones that have ended or deliver nothing. The ticks follow the seller until you change one.
+- A problem is listed once for its contracts, and says which rights are for which elements. Elements with just the same rights are named together.
+- May it run? clears a right only if it's clear for every chosen element. The answer is yes if all that's asked is clear, and "in part" if some is. If none is, it's disputed where the party holds everything asked and has signed none away, and otherwise no. Short of a yes, it names the chosen elements that would get a yes alone.
+- Left to sell lists what can be sold for all the chosen elements together, and says "Exclusive or not" only if that's so for each. The contract form's map shades what the seller can pass on for all the ticked ones.
+- Those two choices start with every element, and start over when one is added or removed. With none chosen, there's no answer and nothing to sell.
+- Ending a contract ends it for all its elements. In a work of several, "can no longer run the whole piece" has exactly what a party could run of every element before, and can't afterward.
+- While an element is highlighted, the diagram lights just its contracts, except while you point at a problem.
+- Tidy puts the owners at the top, wraps a row of more than seven, and leaves no label or card over another.
 
 ## What's proved
 

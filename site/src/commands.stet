@@ -23,7 +23,7 @@ pub fn run(chosen: Action) {
   was_dragging = stage.let_go()
   match chosen {
     :add_party => dialogs.open(:party(none))
-    :add_contract => dialogs.write_contract(library.work.owner, none)
+    :add_contract => dialogs.write_contract(library.work.first_owner(), none)
     :undo => library.undo_change()
     :redo => library.redo_change()
     :fit => stage.fit()

@@ -55,7 +55,7 @@ view Tools() {
       class="primary small"
       aria-label="New contract"
       disabled={library.work.parties.size < 2}
-      on.click={dialogs.write_contract(library.work.owner, none)}
+      on.click={dialogs.write_contract(library.work.first_owner(), none)}
     >
       <Icon name={icons.file_plus}/><span>"New contract"</span>
     </button>

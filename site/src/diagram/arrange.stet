@@ -19,7 +19,7 @@ pub fn tidied(work: Work) -> List<Party> {
   var columns = Map<PartyId, F64>(), next_column = 0.0
   for root in work.parties
       .filter(it => not parents.has(it.id))
-      .sorted_by(it => it.id != work.owner) {
+      .sorted_by(it => it.id != work.first_owner()) {
     hang(root.id, parents, edit columns, edit next_column)
   }
 
@@ -35,10 +35,10 @@ pub fn tidied(work: Work) -> List<Party> {
 pub fn free_place(work: Work) -> Point {
   last = work.parties.max_by(it => (it.y, it.x)) else panic("a work has an owner")
   is_wired =
-    last.id == work.owner or work.contracts.any(it => it.buyer == last.id or it.seller == last.id)
+    last.id == work.first_owner() or work.contracts.any(it => it.buyer == last.id or it.seller == last.id)
   at = geometry.middle(last)
   if not is_wired { return Point { x: at.x + column_width, y: at.y } }
-  Point { x: F64(work.party(work.owner)?.x else 0), y: at.y + row_height }
+  Point { x: F64(work.party(work.first_owner())?.x else 0), y: at.y + row_height }
 }
 
 // Puts the parties side by side, centered some rows under a work's owner at the origin.
@@ -57,7 +57,7 @@ fn downward_links(work: Work) -> List<Link> {
       [contract.buyer],
       party => links.filter(it => it.seller == party).map(it => it.buyer),
     )
-    if contract.buyer != work.owner and not below.has(contract.seller) {
+    if contract.buyer != work.first_owner() and not below.has(contract.seller) {
       links.push(Link { seller: contract.seller, buyer: contract.buyer })
     }
   }

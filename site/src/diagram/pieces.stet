@@ -13,7 +13,7 @@ import ./wiring { Wire }
 
 // A card has a verdict while a question is being asked.
 pub view Card(party: Party, verdict: Verdict?, ...button) {
-  is_owner = party.id == library.work.owner
+  is_owner = party.id == library.work.first_owner()
   <div class="place" style.left="{party.x}px" style.top="{party.y}px">
     <button
       class="plain party role-{party.role.name}"

@@ -42,7 +42,7 @@ pub view ContractCheck(contract: Contract) {
 fn warnings_for(contract: Contract) -> List<(Trouble, Story, Rights)> {
   var work = copy library.work
   work.put_contract(contract)
-  survey = Survey(work.contracts, work.owner)
+  survey = Survey(work.contracts, work.first_owner())
   clashes = clash.find(survey).filter(it => it.involves(contract) or not review.clashes.has(it))
   overreaches =
     overreach.find(survey).filter(it => it.contract == contract or not review.overreaches.has(it))

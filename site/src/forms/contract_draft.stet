@@ -76,6 +76,7 @@ pub fn ContractDraft.contract(self, work: Work) -> Contract? {
     number,
     seller: @seller,
     buyer: try @buyer,
+    elements: work.elements.map(it => it.id),
     scope: try @scope.block(),
     terms: @terms,
     ended: work.contract(number)?.ended,

@@ -61,7 +61,7 @@ view Effects(affected: [(Party, List<Effect>)]) {
 fn affected(contract: Contract, day: DayNumber) -> List<(Party, List<Effect>)> {
   var work = copy library.work
   work.end_contract(contract.number, day)
-  after = Survey(work.contracts, work.owner)
+  after = Survey(work.contracts, work.first_owner())
   work.parties
     .map(party => (party, ending.effects(review.survey, after, contract, day, party.id)))
     .filter(it => not it.1.is_empty())

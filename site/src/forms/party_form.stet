@@ -27,7 +27,7 @@ pub view PartyForm(existing: Party?) {
       geometry.placed(Party { id: @id, name: unicode.trim(@name), role: @role, x: 0, y: 0 }, place)
     is_saved = library.change_work(work => {
       work.put_party(party)
-      if @becomes_owner { work.set_owner(party.id) }
+      if @becomes_owner { work.set_owner(work.elements[0].id, party.id) }
     })
 
     if not is_saved { return }
@@ -46,10 +46,10 @@ pub view PartyForm(existing: Party?) {
       <p class="danger" role="alert">"Another party has that name."</p>
     }
     <label>"Role" <RoleSelect role={edit @role}/></label>
-    if @id != library.work.owner {
+    if @id != library.work.first_owner() {
       <label>
         <input type="checkbox" checked={edit @becomes_owner}/>
-        "Owns the work, in place of {library.work.name_of(library.work.owner)}"
+        "Owns the work, in place of {library.work.name_of(library.work.first_owner())}"
       </label>
     }
     <footer>

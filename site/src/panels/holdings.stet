@@ -43,7 +43,7 @@ pub view Holdings() {
     >
       <Icon name={icons.pencil}/>
     </button>
-    if focus.party.id != library.work.owner {
+    if not library.work.is_owner(focus.party.id) {
       <button
         class="ghost icon"
         aria-label="Remove party"

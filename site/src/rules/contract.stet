@@ -7,6 +7,7 @@ import ./rights { Rights }
 part contract_format
 
 pub type PartyId = Int
+pub type ElementId = Int
 
 // This also says what's asked of a holding: that it be exclusive, or free to pass on, or both.
 pub data Terms { is_exclusive: Bool = false, can_pass_on: Bool = false }
@@ -21,6 +22,7 @@ pub data Contract {
   key number: Int,
   seller: PartyId,
   buyer: PartyId,
+  elements: List<ElementId>,
   scope: Block,
   terms: Terms,
   ended: DayNumber? = none,
@@ -36,6 +38,8 @@ pub fn Terms.for_seller(self) -> Terms { Terms { ..self, can_pass_on: true } }
 pub fn Contract.is_between(self, one: PartyId, other: PartyId) -> Bool {
   (@seller, @buyer) == (one, other) or (@seller, @buyer) == (other, one)
 }
+
+pub fn Contract.covers(self, element: ElementId) -> Bool { @elements.has(element) }
 
 pub fn Contract.promises(self, right: Right) -> Bool {
   @scope.has(right) and not (@ended is some(day) and right.day >= day)

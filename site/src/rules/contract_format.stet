@@ -7,10 +7,12 @@ import time { Date }
 import ./block { last_day }
 import ./catalog { Axis }
 
+// `elements` is left out of a work that was saved before there were any.
 pub data SavedContract is Json {
   number: Int,
   seller: PartyId,
   buyer: PartyId,
+  elements: List<ElementId> = [],
   territories: List<Text>,
   languages: List<Text>,
   formats: List<Text>,
@@ -29,6 +31,7 @@ pub Contract is StandIn {
       number: @number,
       seller: @seller,
       buyer: @buyer,
+      elements: @elements,
       territories: Axis.territory.codes(@scope.territories),
       languages: Axis.language.codes(@scope.languages),
       formats: Axis.format.codes(@scope.formats),
@@ -46,6 +49,7 @@ pub Contract is StandIn {
       number: saved.number,
       seller: saved.seller,
       buyer: saved.buyer,
+      elements: saved.elements,
       scope: try Block.of(
         try Axis.territory.read(saved.territories),
         try Axis.language.read(saved.languages),

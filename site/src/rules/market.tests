@@ -32,7 +32,7 @@ test "a right is listed just when selling it to a newcomer would raise no mark" 
   contracts = contracts_of(deals)
   scope = SmallBlock { territories: :both, languages: :both, formats: :both, days: (0, 4) }.block()
   listed = for_sale(Survey(contracts, 0), seller, Rights.of(scope), terms.is_exclusive)
-  sale = Contract { number: 99, seller, buyer: 5, scope, terms }
+  sale = Contract { number: 99, seller, buyer: 5, elements: [1], scope, terms }
   after = Survey(contracts + [sale], 0)
   marked = overreach.find(after).filter(it => it.contract == sale).map(it => it.rights)
     + clash.find(after).filter(it => it.second == sale).map(it => it.rights)

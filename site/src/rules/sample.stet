@@ -4,7 +4,7 @@ import ./block { Block }
 import ./catalog { Axis }
 import ./contract { Contract, PartyId, Terms, to_sell, to_sell_exclusively, to_use, to_use_alone }
 import ./picks { Picks }
-import ./work { Library, Party, Work }
+import ./work { Library, Party, Work, first_element_id }
 
 // A month, as the number of years from now and its number in that year.
 type Month = (Int, Int)
@@ -73,7 +73,7 @@ fn fill(edit work: Work, parties: [Party], lines: [Line], year: Int) {
       last: start_of(year + last.0, last.1).with_day(31).day_number(),
     }
 
-    work.put_contract(Contract { number: work.next_number(), seller, buyer, scope, terms })
+    work.put_contract(Contract { number: work.next_number(), seller, buyer, elements: [first_element_id], scope, terms })
   }
 }
 

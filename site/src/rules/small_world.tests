@@ -52,6 +52,7 @@ pub fn contracts_of(deals: [Deal]) -> List<Contract> {
       number: at + 1,
       seller: deal.seller,
       buyer: (deal.seller + deal.step) % 5,
+      elements: [1],
       scope: deal.scope.block(),
       terms: deal.terms,
       ended: deal.ended.map(day => day),
@@ -144,7 +145,7 @@ pub fn span(territories: Few, first: Int, last: Int) -> Block {
 pub fn wired(deals: [(PartyId, PartyId, Block, Terms)]) -> List<Contract> {
   var contracts = List<Contract>()
   for (seller, buyer, scope, terms) in deals {
-    contracts.push(Contract { number: contracts.size + 1, seller, buyer, scope, terms })
+    contracts.push(Contract { number: contracts.size + 1, seller, buyer, elements: [1], scope, terms })
   }
 
   contracts

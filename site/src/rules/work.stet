@@ -1,11 +1,15 @@
-// What a rights manager enters: works, their parties, and the contracts between those.
+// What a rights manager enters: works, their elements and parties, and the contracts between those.
 import json { Json }
 import time { DayNumber }
 import unicode
-import ./contract { Contract, PartyId, has_distinct_numbers }
+import ./contract { Contract, ElementId, PartyId, has_distinct_numbers }
+import ./element { Element, can_be_told_apart, has_element }
 import ./ending
 
+part work_format
+
 pub const farthest = 100_000
+pub const first_element_id: ElementId = 1
 
 pub type Coordinate = Int where -farthest <= it <= farthest
 
@@ -16,24 +20,30 @@ pub table Role | label: Str {
   partner      | "Outside partner"
 }
 
-pub table Kind | label: Str {
-  article      | "Article"
-  photo_essay  | "Photo essay"
+pub table Kind | label: Str    | element_name: Str {
+  article      | "Article"     | "Text"
+  photo_essay  | "Photo essay" | "Photographs"
 }
 
 // `x` and `y` are the middle of the party's card in the diagram.
 pub data Party is Json { key id: PartyId, name: Text, role: Role, x: Coordinate, y: Coordinate }
 
-// The owner is where every right starts.
 pub type Work {
   pub key id: Int,
   pub title: Text,
   pub kind: Kind,
-  pub readonly owner: PartyId,
+  pub readonly elements: List<Element>,
   pub readonly parties: List<Party>,
   pub readonly contracts: List<Contract>,
 }
-  claim has_party(@parties, @owner), "has to have its owner among its parties"
+  claim not @elements.is_empty(), "has no elements"
+  claim can_be_told_apart(@elements), "has two elements with one id or one name"
+  // allow(slow-guard): A work has only a few elements.
+  claim every element in @elements { has_party(@parties, element.owner) },
+    "has an element whose owner isn't listed"
+  // allow(slow-guard): A work has only a few elements.
+  claim every contract in @contracts { covers_only(contract, @elements) },
+    "has a contract for no element, or for one that isn't listed"
   // allow(slow-guard): A work has as many parties as fit in a diagram, so dozens at most.
   claim every contract in @contracts {
     has_party(@parties, contract.seller) and has_party(@parties, contract.buyer)
@@ -42,13 +52,33 @@ pub type Work {
   claim has_distinct_ids(@parties), "has two parties with one id"
   claim has_distinct_numbers(@contracts), "has two contracts with one number"
 
-pub Work is Json
-
-pub data Library is Json { works: List<Work> } where not works.is_empty(), "has no works"
+pub data Library { works: List<Work> } where not works.is_empty(), "has no works"
+pub Library is Json { is_saved = true }
 
 pub fn Work.new(id: Int, title: Str, kind: Kind, owner: Party) -> Work {
-  Work { id, title, kind, owner: owner.id, parties: [owner], contracts: [] }
+  Work {
+    id,
+    title,
+    kind,
+    elements: [kind.first_element(owner.id)],
+    parties: [owner],
+    contracts: [],
+  }
 }
+
+fn Kind.first_element(self, owner: PartyId) -> Element {
+  Element { id: first_element_id, name: @element_name, owner }
+}
+
+// It covers at least one of these elements, and no other.
+pub fn covers_only(contract: Contract, elements: [Element]) -> Bool {
+  not contract.elements.is_empty() and contract.elements.all(id => has_element(elements, id))
+}
+
+// Whoever owns the first element is the seller that a form suggests.
+pub fn Work.first_owner(self) -> PartyId { @elements[0].owner }
+
+pub fn Work.is_owner(self, id: PartyId) -> Bool { @elements.any(element => element.owner == id) }
 
 pub fn has_party(parties: [Party], id: PartyId) -> Bool { parties.any(party => party.id == id) }
 
@@ -105,16 +135,22 @@ pub fn Work.put_party(edit self, party: Party) {
   }
 }
 
-pub fn Work.set_owner(edit self, id: PartyId) {
-  claim @owner == if has_party(@parties, id) { id } else { old @owner }
-  claim identical(self, Work { ..old self, owner: @owner })
+pub fn Work.set_owner(edit self, element: ElementId, owner: PartyId) {
+  claim @elements == (old @elements).map(it => if it.id == element and has_party(@parties, owner) {
+    Element { ..it, owner }
+  } else {
+    it
+  })
 
-  if has_party(@parties, id) { @owner = id }
+  claim identical(self, Work { ..old self, elements: @elements })
+
+  if not has_party(@parties, owner) { return }
+  if @elements.find_where(it => it.id == element) is some(at) { @elements[at].owner = owner }
 }
 
-// Its contracts go with it. The owner can't be removed.
+// Its contracts go with it. No owner can be removed.
 pub fn Work.remove_party(edit self, id: PartyId) {
-  claim if id == old @owner {
+  claim if any element in old @elements { element.owner == id } {
     identical(self, old self)
   } else {
     @parties == (old @parties).filter(party => party.id != id)
@@ -123,15 +159,18 @@ pub fn Work.remove_party(edit self, id: PartyId) {
 
   claim identical(self, Work { ..old self, parties: @parties, contracts: @contracts })
 
-  if id == @owner { return }
+  if @is_owner(id) { return }
   @contracts.retain(contract => contract.seller != id and contract.buyer != id)
   @parties.retain(party => party.id != id)
 }
 
 // Adds the contract, or replaces the one that has its number. Returns false if one of its parties
-// is gone.
+// or elements is gone, or it covers none.
 pub fn Work.put_contract(edit self, contract: Contract) -> ignorable Bool {
-  claim result == (has_party(@parties, contract.seller) and has_party(@parties, contract.buyer))
+  claim result
+    == (has_party(@parties, contract.seller)
+      and has_party(@parties, contract.buyer)
+      and covers_only(contract, @elements))
   claim if result { @contracts.has(contract) } else { self == old self }
 
   // Every other contract stays as it was, and where it was.
@@ -154,6 +193,7 @@ pub fn Work.put_contract(edit self, contract: Contract) -> ignorable Bool {
     return false
   }
 
+  if not covers_only(contract, @elements) { return false }
   if @contracts.find_where(other => other.number == contract.number) is some(at) {
     @contracts[at] = contract
   } else {
@@ -175,7 +215,7 @@ pub fn Work.end_contract(edit self, number: Int, day: DayNumber) {
   claim every at, contract in old @contracts {
     if contract.number == number {
       ending.is_ended(old @contracts, @contracts, at, day)
-        and ending.spares_other_routes(old @contracts, @contracts, at, day, @owner)
+        and ending.spares_other_routes(old @contracts, @contracts, at, day, @first_owner())
     }
   }
 
@@ -187,7 +227,13 @@ pub fn Work.end_contract(edit self, number: Int, day: DayNumber) {
 
   at = @contracts.find_where(contract => contract.number == number) else return
   @contracts = ending.end(@contracts, at, day)
-  proof ending.only_rights_with_no_other_route_are_lost(old @contracts, @contracts, at, day, @owner)
+  proof ending.only_rights_with_no_other_route_are_lost(
+    old @contracts,
+    @contracts,
+    at,
+    day,
+    @first_owner(),
+  )
 }
 
 // Returns the id that the work is given, or none if it's here already, with or without a number.

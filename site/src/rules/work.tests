@@ -5,6 +5,9 @@ import ./wording
 
 const saved_works: Str = embed "saved_works.json"
 
+// The samples for 2027, as the page downloaded them before there were elements.
+pub const samples_before_elements: Str = embed "samples_before_elements.json"
+
 fn ice_road() -> Work { sample.library(2027).works[0] }
 
 fn numbers(work: Work) -> List<Int> { work.contracts.map(contract => contract.number) }
@@ -65,6 +68,11 @@ test "a file that makes no sense is refused" {
     (`"id":2,"title"`, `"id":1,"title"`),
     (`"parties":[`, `"parties":[{"id":1,"name":"Twin","role":"title","x":0,"y":0},`),
     (`["ja"]`, `[]`),
+    (`"elements":[1]`, `"elements":[]`),
+    (`"elements":[1]`, `"elements":[1,77]`),
+    (`"elements":[1],`, ""),
+    (`"elements":[{`, `"elements":[{"id":1,"name":"Map","owner":1},{`),
+    (`"elements":[{`, `"elements":[{"id":7,"name":"TEXT","owner":1},{`),
     (`"last_day"`, `"last_date"`),
     (`"can_pass_on"`, `"ended":"2027-06-01","can_pass_on"`),
     (`"can_pass_on"`, `"can_pass_on":true,"can_pass_on"`),
@@ -89,7 +97,7 @@ test "works that have been added once are all here already" (drafts: List<(Bool,
 // The sample stands for what people have saved, so it mustn't be edited to make this pass.
 test "a file that was saved earlier still means the same" {
   work = Library.read(saved_works).works[0]
-  expect (work.title, work.kind, work.name_of(work.owner)) == ("Salt", :photo_essay, "Ann")
+  expect (work.title, work.kind, work.name_of(work.first_owner())) == ("Salt", :photo_essay, "Ann")
   expect work.parties.map(party => party.role) == [:group, :creator, :title, :partner]
   lines = work.contracts.map(it => {
     places = wording.name(:territory, it.scope.territories)
@@ -108,4 +116,23 @@ test "a file that was saved earlier still means the same" {
     "#1 Ann → Mer & Côte; Worldwide; All languages · All formats; From 1 Jan 2027; Exclusive, own use only; not ended",
     "#3 Mer & Côte → Shio; Japan, Rest of Asia; Japanese · Print, Book; 1 Feb 2027 – 29 Feb 2028; Non-exclusive, may pass on; 24 Dec 2027",
   ]
+}
+
+test "a work from before there were elements has one, which its kind names" {
+  works = Library.read(samples_before_elements).works
+  expect works.map(work => work.elements.map(it => (it.name, work.name_of(it.owner))))
+    == [[("Photographs", "Ingrid Solheim")], [("Text", "Longitude")]]
+  expect works == sample.library(2027).works[..2]
+}
+
+test "a file from before there were elements is still refused if it makes no sense" {
+  (good, bad) = each(
+    (`"owner": 1`, `"owner": 77`),
+    (`"seller": 3`, `"seller": 77`),
+    (`"number": 2`, `"number": 1`),
+    (`"last_day"`, `"last_date"`),
+    (`"seller": 3`, `"elements": [2], "seller": 3`),
+  )
+  expect samples_before_elements.contains(good)
+  expect Library.read(samples_before_elements.replace(good, bad)) fails Unreadable { .. }
 }

@@ -93,7 +93,7 @@ fn seller_or_default(chosen: PartyId?) -> PartyId {
   parties = library.work.parties
   parties.first_where(it => it.id == chosen)?.id
     else parties.first_where(it => it.role is :group)?.id
-    else library.work.owner
+    else library.work.first_owner()
 }
 
 fn sell(seller: PartyId, offer: Offer) {

@@ -11,7 +11,7 @@ pub type Trouble = clash | overreach
 
 // These two keep a change of layout from working everything out again.
 live contracts = library.work.contracts
-live owner = library.work.owner
+live owner = library.work.first_owner()
 
 pub live survey = Survey(@contracts, @owner)
 pub live clashes = clash.find(@survey).sorted_by(it => not it.is_by_one_seller())

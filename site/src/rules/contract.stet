@@ -41,6 +41,16 @@ pub fn Contract.is_between(self, one: PartyId, other: PartyId) -> Bool {
 
 pub fn Contract.covers(self, element: ElementId) -> Bool { @elements.has(element) }
 
+pub fn Contract.is_only_for(self, element: ElementId) -> Bool { @elements.all(it => it == element) }
+
+pub fn Contract.also_for(self, element: ElementId) -> Contract {
+  Contract { ..self, elements: @elements + [element] }
+}
+
+pub fn Contract.not_for(self, element: ElementId) -> Contract {
+  Contract { ..self, elements: @elements.filter(it => it != element) }
+}
+
 pub fn Contract.promises(self, right: Right) -> Bool {
   @scope.has(right) and not (@ended is some(day) and right.day >= day)
 }

@@ -6,6 +6,7 @@ import ./contract { Contract, ElementId, PartyId, has_distinct_numbers }
 import ./element { Element, can_be_told_apart, has_element }
 import ./ending
 
+part work_elements
 part work_format
 
 pub const farthest = 100_000
@@ -133,19 +134,6 @@ pub fn Work.put_party(edit self, party: Party) {
   } else {
     @parties.push(party)
   }
-}
-
-pub fn Work.set_owner(edit self, element: ElementId, owner: PartyId) {
-  claim @elements == (old @elements).map(it => if it.id == element and has_party(@parties, owner) {
-    Element { ..it, owner }
-  } else {
-    it
-  })
-
-  claim identical(self, Work { ..old self, elements: @elements })
-
-  if not has_party(@parties, owner) { return }
-  if @elements.find_where(it => it.id == element) is some(at) { @elements[at].owner = owner }
 }
 
 // Its contracts go with it. No owner can be removed.

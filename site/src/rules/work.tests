@@ -136,3 +136,39 @@ test "a file from before there were elements is still refused if it makes no sen
   expect samples_before_elements.contains(good)
   expect Library.read(samples_before_elements.replace(good, bad)) fails Unreadable { .. }
 }
+
+fn covering(work: Work, element: ElementId) -> List<Int> {
+  work.contracts.filter(it => it.covers(element)).map(it => it.number)
+}
+
+test "an element is covered by just the contracts that were named, and its owner stays" {
+  var work = ice_road()
+  expect work.add_element("Text", 3, [2, 9, 77])
+  expect covering(work, 2) == [2, 9] and covering(work, 1) == numbers(ice_road())
+  kept = copy work
+  work.remove_party(3)
+  expect work == kept
+  expect Library.read(json.encode(Library { works: [work] })).works == [work]
+}
+
+test "an element needs a name of its own, and an owner that's listed" {
+  var work = ice_road()
+  expect not work.add_element("PHOTOGRAPHS", 3, []) and not work.add_element("Text", 77, [])
+  work.add_element("Text", 3, [])
+  work.rename_element(2, "photographs")
+  work.set_owner(2, 77)
+  expect work.element(2) == Element { id: 2, name: "Text", owner: 3 }
+  work.rename_element(2, "TEXT")
+  work.set_owner(2, 1)
+  expect work.elements.map(it => (it.name, it.owner)) == [("Photographs", 1), ("TEXT", 1)]
+}
+
+test "an element takes with it the contracts that cover nothing else, and the last one stays" {
+  var work = ice_road()
+  work.add_element("Text", 3, [2, 9])
+  work.remove_element(1)
+  expect work.contracts.map(it => (it.number, it.elements)) == [(2, [2]), (9, [2])]
+  kept = copy work
+  work.remove_element(2)
+  expect work == kept and not work.put_contract(ice_road().contracts[0])
+}

@@ -25,6 +25,13 @@ pub fn Rights.is_empty(self) -> Bool {
   @blocks.is_empty()
 }
 
+// The same rights may be cut into blocks in different ways.
+pub fn Rights.is_same_as(self, other: Rights) -> Bool {
+  claim result == every right: Right { @has(right) == other.has(right) }
+
+  @without(other).is_empty() and other.without(self).is_empty()
+}
+
 pub fn Rights.union(self, other: Rights) -> Rights {
   claim every right: Right { result.has(right) == (@has(right) or other.has(right)) }
 

@@ -1,0 +1,75 @@
+// The clashes and overreaches of all a work's elements, each listed once.
+import ./block { Right }
+import ./clash { clash_over }
+import ./contract { Contract }
+import ./element { Element }
+import ./findings { Findings, Shares }
+import ./overreach { Lack, overreaches }
+import ./survey { Survey }
+import ./surveys { ElementSurvey }
+
+// A clash's `first` comes before its `second` in the list of contracts.
+pub type Fault = clash(first: Contract, second: Contract) | overreach(Contract, Lack)
+
+pub data Problem { fault: Fault, shares: Shares }
+
+pub fn Fault.contracts(self) -> List<Contract> {
+  match self {
+    :clash(first, second) => [first, second]
+    :overreach(contract, _) => [contract]
+  }
+}
+
+pub fn Fault.involves(self, contract: Contract) -> Bool {
+  match self {
+    :clash(first, second) => first == contract or second == contract
+    :overreach(only, _) => only == contract
+  }
+}
+
+pub spec fn is_at_fault(survey: Survey, fault: Fault, right: Right) -> Bool {
+  match fault {
+    :clash(first, second) => clash_over(survey, first, second, right)
+      and any later, contract in survey.contracts {
+        contract == second and survey.contracts[..later].has(first)
+      }
+    :overreach(contract, lack) =>
+      survey.contracts.has(contract) and overreaches(survey, contract, lack, right)
+  }
+}
+
+pub fn find(surveys: [ElementSurvey]) -> Findings<Fault> {
+  claim terminates
+  claim never panics
+
+  // A problem names a right for an element just if that element's own survey has it.
+  claim every fault: Fault {
+    every element: Element {
+      every right: Right {
+        result.has(fault, element, right) == any one in surveys {
+          one.element == element and is_at_fault(one.survey, fault, right)
+        }
+      }
+    }
+  }
+
+  var found = Findings<Fault>()
+  for ElementSurvey { element, survey } in surveys {
+    for it in clash.find(survey) { found.add(:clash(it.first, it.second), element, it.rights) }
+    for it in overreach.find(survey) {
+      found.add(:overreach(it.contract, it.lack), element, it.rights)
+    }
+  }
+
+  found
+}
+
+// The clashes come first. Each kind is in the order of the contracts, whatever its elements are.
+pub fn in_order(found: Findings<Fault>, contracts: [Contract]) -> List<Problem> {
+  var places = Map<Int, Int>()
+  for at, contract in contracts { places[contract.number] = at }
+  found.list().map(((fault, shares)) => Problem { fault, shares }).sorted_by(it => match it.fault {
+    :clash(first, second) => (0, places[second.number], places[first.number])
+    :overreach(contract, lack) => (1, places[contract.number], Int(lack))
+  })
+}

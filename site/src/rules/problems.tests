@@ -1,0 +1,43 @@
+import ./contract { to_sell, to_use }
+import ./small_piece { Piece }
+import ./small_world { span, wired }
+
+// A problem's contracts, by number, and what the seller lacks.
+fn subject_of(fault: Fault) -> (List<Int>, Lack?) {
+  lack = if fault is :overreach(_, it) { some(it) } else { none }
+  (fault.contracts().map(it => it.number).sorted(), lack)
+}
+
+test "each element has the problems that it would as a work of its own" (piece: Piece) {
+  work = piece.work()
+  listed = in_order(find(piece.surveys()), work.contracts)
+  expect Set.of(listed.map(it => subject_of(it.fault))).size == listed.size
+  expect listed.all(it => not it.shares.is_empty())
+  for element in work.elements {
+    survey = piece.alone(element.id).survey
+    expected = clash.find(survey).map(it => (Fault.clash(it.first, it.second), it.rights))
+      + overreach.find(survey).map(it => (Fault.overreach(it.contract, it.lack), it.rights))
+    own = listed.filter(it => it.shares.all.any(share => share.elements.has(element)))
+    expect own.map(it => subject_of(it.fault)) == expected.map(it => subject_of(it.0))
+    for at, problem in own {
+      expect problem.shares.rights_for(element).is_same_as(expected[at].1)
+    }
+  }
+}
+
+test "elements are named together just where a problem has the same rights for them" {
+  elements = ["Text", "Photographs", "Map"]
+  var contracts = wired([
+    (0, 1, span(:both, 1, 10), to_sell),
+    (0, 1, span(:both, 1, 20), to_sell),
+    (1, 2, span(:both, 1, 30), to_use),
+  ])
+  (contracts[0].elements, contracts[1].elements, contracts[2].elements) = ([1, 3], [2], [1, 2, 3])
+  each_one = surveys.of_each(
+    [1, 2, 3].map(id => Element { id, name: elements[id - 1], owner: 0 }),
+    contracts,
+  )
+  [problem] = in_order(find(each_one), contracts) else panic("there's one problem")
+  expect problem.shares.all.map(it => (it.elements.map(element => element.name), it.rights.blocks))
+    == [(["Text", "Map"], [span(:both, 11, 30)]), (["Photographs"], [span(:both, 21, 30)])]
+}

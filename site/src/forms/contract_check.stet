@@ -1,13 +1,12 @@
 // Says what would be wrong if a contract were saved. It can be saved anyway, since it may well have
 // been signed like that.
 import ../parts/badges { TroubleIcon }
-import ../parts/rights_list { RightsList }
-import ../rules/clash
+import ../parts/rights_list { SharesList }
 import ../rules/contract { Contract }
-import ../rules/overreach
-import ../rules/rights { Rights }
+import ../rules/findings { Shares }
+import ../rules/problems
 import ../rules/story { Story }
-import ../rules/survey { Survey }
+import ../rules/surveys
 import ../rules/wording
 import ../state/library
 import ../state/review { Trouble }
@@ -20,11 +19,11 @@ pub view ContractCheck(contract: Contract) {
       "Ended early. It grants nothing from {wording.day(day)} on, so only earlier days are checked."
     </p>
   }
-  for i, (trouble, told, rights) in @warnings key i {
+  for i, (trouble, told, shares) in @warnings key i {
     <section class="finding" data-trouble={trouble}>
       <h3><TroubleIcon trouble={trouble}/>" {told.heading}"</h3>
       <p>{told.sentence}</p>
-      <RightsList rights={rights}/>
+      <SharesList shares={shares}/>
     </section>
   }
   if @warnings.is_empty() {
@@ -39,13 +38,11 @@ pub view ContractCheck(contract: Contract) {
 }
 
 // These are the contract's own problems, and any that it would cause further down the chain.
-fn warnings_for(contract: Contract) -> List<(Trouble, Story, Rights)> {
+fn warnings_for(contract: Contract) -> List<(Trouble, Story, Shares)> {
   var work = copy library.work
   work.put_contract(contract)
-  survey = Survey(work.contracts, work.first_owner())
-  clashes = clash.find(survey).filter(it => it.involves(contract) or not review.clashes.has(it))
-  overreaches =
-    overreach.find(survey).filter(it => it.contract == contract or not review.overreaches.has(it))
-  clashes.map(it => (Trouble.clash, story.of_clash(work, survey, it), it.rights))
-    + overreaches.map(it => (Trouble.overreach, story.of_overreach(work, it), it.rights))
+  by_element = surveys.of_each(work.elements, work.contracts)
+  due = problems.due_to(contract, review.found, problems.find(by_element))
+  problems.in_order(due, work.contracts)
+    .map(it => (review.trouble_of(it.fault), story.of(work, by_element, it), it.shares))
 }

@@ -1,8 +1,9 @@
 // One contract: what it says, what's wrong with it, and what can be done with it.
 import icons { Icon }
 import ../forms/contract_draft { ContractDraft }
-import ../parts/rights_list { RightsList }
+import ../parts/rights_list { ElementNames, RightsList, SharesList }
 import ../rules/contract { Contract }
+import ../rules/findings { Shares }
 import ../rules/rights { Rights }
 import ../rules/wording
 import ../state/dialogs
@@ -12,9 +13,9 @@ import ../state/review
 import ./problems { ProblemCards }
 
 pub view ContractDetails(contract: Contract) {
-  (promised, delivered) = (contract.promised(), review.survey.delivered(contract))
+  (own, delivered) = (review.problems_of(contract), delivered_by(contract))
   (seller, buyer) = (library.work.name_of(contract.seller), library.work.name_of(contract.buyer))
-  overreaches = review.overreaches.filter(it => it.contract == contract)
+  lacks = own.filter_map(it => if it.fault is :overreach(_, lack) { some(lack) } else { none })
 
   <h2>
     <button class="link" on.click={focus.show_party(contract.seller)}>{seller}</button>
@@ -23,26 +24,24 @@ pub view ContractDetails(contract: Contract) {
   </h2>
   <section class="finding">
     <h3>{wording.terms(contract.terms)}</h3>
+    <ElementNames elements={library.work.elements_of(contract)}/>
     <RightsList rights={Rights.of(contract.scope)}/>
   </section>
   if contract.ended is some(day) {
     <p class="alert">"Ended early. It grants nothing from {wording.day(day)} on."</p>
   }
   <Actions contract={contract}/>
-  <ProblemCards
-    clashes={review.clashes.filter(it => it.involves(contract))}
-    overreaches={overreaches}
-  />
+  <ProblemCards shown={own}/>
   if delivered.is_empty() {
     <p class="muted">"Nothing reaches {buyer} through this contract."</p>
-  } else if overreaches.is_empty() {
+  } else if lacks.is_empty() {
     <p class="success"><Icon name={icons.check}/>" All that it grants reaches {buyer}."</p>
-  } else if promised.without(delivered).is_empty() {
+  } else if lacks == [:not_exclusive] {
     <p class="muted">"It all reaches {buyer}, but not all of it exclusively."</p>
   } else {
     <section class="finding">
       <h3>"What does reach {buyer}"</h3>
-      <RightsList rights={delivered}/>
+      <SharesList shares={delivered}/>
     </section>
   }
 }
@@ -63,6 +62,12 @@ view Actions(contract: Contract) {
       <Icon name={icons.trash_2}/>"Delete"
     </button>
   </div>
+}
+
+fn delivered_by(contract: Contract) -> Shares {
+  var shares = Shares.empty()
+  for it in review.surveys_of(contract) { shares.add(it.element, it.survey.delivered(contract)) }
+  shares
 }
 
 fn reinstate(contract: Contract) {

@@ -35,7 +35,7 @@ view Panels() {
   >
     view label(panel) {
       {panel.label}
-      count = review.clashes.size + review.overreaches.size
+      count = review.listed.size
       if panel is :problems and count > 0 { " " <span class="badge danger">"{count}"</span> }
     }
   </tabs.Tabs>

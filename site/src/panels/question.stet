@@ -118,7 +118,7 @@ view Explanation(answer: Answer) {
     <section class="finding clear">
       <h3>"Clear to run"</h3>
       <RightsList rights={answer.clear}/>
-      <Caution rights={answer.clear}/>
+      <Caution about={[answer.clear]}/>
     </section>
   }
   if not question.suppliers.is_empty() {

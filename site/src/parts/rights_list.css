@@ -14,3 +14,4 @@
 .rights small { color: var(--muted-foreground); }
 .more { justify-self: start; font-size: 13px; }
 .caution { margin: 0; color: var(--warning); font-size: 13px; line-height: 1.4; }
+.elements { margin: 2px 0 -2px; color: var(--primary-text); font: 600 12px var(--font-sans); }

@@ -1,8 +1,11 @@
 // Spells out a set of rights, a block at a time.
 import ../rules/block { Block }
 import ../rules/caution
+import ../rules/element { Element }
+import ../rules/findings { Shares }
 import ../rules/rights { Rights }
 import ../rules/wording
+import ../state/library
 
 const shown_at_first = 4
 
@@ -25,8 +28,20 @@ pub view RightsList(rights: Rights) {
   }
 }
 
-pub view Caution(rights: Rights) {
-  if caution.about(rights) is some(sentence) { <p class="caution">{sentence}</p> }
+pub view SharesList(shares: Shares) {
+  for share in shares.all key share.elements.map(it => it.id) {
+    <ElementNames elements={share.elements}/>
+    <RightsList rights={share.rights}/>
+  }
+}
+
+// A work of one element doesn't name it.
+pub view ElementNames(elements: [Element]) {
+  if library.work.has_several_elements() { <h4 class="elements">{wording.elements(elements)}</h4> }
+}
+
+pub view Caution(about: [Rights]) {
+  if caution.about_any(about) is some(sentence) { <p class="caution">{sentence}</p> }
 }
 
 view Scope(block: Block) {

@@ -4,9 +4,10 @@ import ./block { Block }
 import ./catalog { CatchAll, catch_alls }
 import ./rights { Rights }
 
-// It's none if no entry needs checking.
-pub fn about(rights: Rights) -> Text? {
-  vague = catch_alls.filter(entry => needs_checking(entry, rights))
+// It's none if no entry needs checking. Each set is judged by itself, so all of Africa for one
+// element doesn't vouch for another.
+pub fn about_any(sets: [Rights]) -> Text? {
+  vague = catch_alls.filter(entry => sets.any(rights => needs_checking(entry, rights)))
   (first, last) = (try vague.first(), try vague.last())
   earlier = vague[..vague.size - 1].map(quoted).join(", ")
   subject = if vague.size == 1 {

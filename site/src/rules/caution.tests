@@ -2,6 +2,8 @@ import ./catalog { Axis, everything }
 
 const named_africa = "MA EG NG KE ZA"
 
+fn about(rights: Rights) -> Text? { about_any([rights]) }
+
 fn market(territories: Str, languages: Str, last: Int = 9) -> Rights {
   Rights.of(Block {
     ..everything,
@@ -43,4 +45,9 @@ test "a region may be in pieces, but has to be whole wherever the rest of it is 
   expect about(rest.union(market(named_africa, "en fr", last: 8))) == about(rest)
   expect about(rest.union(market(named_africa, "fr"))) == about(rest)
   expect about(rest.union(market("MA EG NG KE", "en"))) == about(rest)
+}
+
+test "a whole region for one element doesn't vouch for the rest of it for another" {
+  rest = market("AF+", "en")
+  expect about_any([market("{named_africa} AF+", "en"), rest]) == about(rest)
 }

@@ -3,7 +3,7 @@ import ./block { Right }
 import ./clash { clash_over }
 import ./contract { Contract }
 import ./element { Element }
-import ./findings { Findings, Shares }
+import ./findings { Findings, Share, Shares }
 import ./overreach { Lack, overreaches }
 import ./survey { Survey }
 import ./surveys { ElementSurvey }
@@ -20,11 +20,21 @@ pub fn Fault.contracts(self) -> List<Contract> {
   }
 }
 
+// No two of a work's problems have the same one, and it doesn't change when a contract is edited.
+pub fn Fault.id(self) -> (List<Int>, Lack?) {
+  lack = if self is :overreach(_, it) { some(it) } else { none }
+  (@contracts().map(contract => contract.number), lack)
+}
+
 pub fn Fault.involves(self, contract: Contract) -> Bool {
   match self {
     :clash(first, second) => first == contract or second == contract
     :overreach(only, _) => only == contract
   }
+}
+
+pub fn Fault.is_by_one_seller(self) -> Bool {
+  self is :clash(first, second) and first.seller == second.seller
 }
 
 pub spec fn is_at_fault(survey: Survey, fault: Fault, right: Right) -> Bool {
@@ -62,6 +72,27 @@ pub fn find(surveys: [ElementSurvey]) -> Findings<Fault> {
   }
 
   found
+}
+
+// What's found now, and either involves the contract or wasn't so for that element before.
+pub fn due_to(
+  contract: Contract,
+  before: Findings<Fault>,
+  now: Findings<Fault>,
+) -> Findings<Fault> {
+  var due = Findings<Fault>()
+  for fault, shares in now.by_subject {
+    earlier = before.by_subject.get(fault) else Shares.empty()
+    for Share { elements, rights } in shares.all {
+      for element in elements {
+        if fault.involves(contract) or not earlier.rights_for(element).is_same_as(rights) {
+          due.add(fault, element, rights)
+        }
+      }
+    }
+  }
+
+  due
 }
 
 // The clashes come first. Each kind is in the order of the contracts, whatever its elements are.

@@ -2,23 +2,17 @@ import ./contract { to_sell, to_use }
 import ./small_piece { Piece }
 import ./small_world { span, wired }
 
-// A problem's contracts, by number, and what the seller lacks.
-fn subject_of(fault: Fault) -> (List<Int>, Lack?) {
-  lack = if fault is :overreach(_, it) { some(it) } else { none }
-  (fault.contracts().map(it => it.number).sorted(), lack)
-}
-
 test "each element has the problems that it would as a work of its own" (piece: Piece) {
   work = piece.work()
   listed = in_order(find(piece.surveys()), work.contracts)
-  expect Set.of(listed.map(it => subject_of(it.fault))).size == listed.size
+  expect Set.of(listed.map(it => (it.fault.id().0.sorted(), it.fault.id().1))).size == listed.size
   expect listed.all(it => not it.shares.is_empty())
   for element in work.elements {
     survey = piece.alone(element.id).survey
     expected = clash.find(survey).map(it => (Fault.clash(it.first, it.second), it.rights))
       + overreach.find(survey).map(it => (Fault.overreach(it.contract, it.lack), it.rights))
     own = listed.filter(it => it.shares.all.any(share => share.elements.has(element)))
-    expect own.map(it => subject_of(it.fault)) == expected.map(it => subject_of(it.0))
+    expect own.map(it => it.fault.id()) == expected.map(it => it.0.id())
     for at, problem in own {
       expect problem.shares.rights_for(element).is_same_as(expected[at].1)
     }

@@ -1,21 +1,41 @@
 // Says what a problem is. Each sentence leads up to a list of the rights that it's about.
-import ./clash { Clash }
 import ./clearance
-import ./overreach { Overreach }
-import ./survey { Survey }
+import ./contract { Contract }
+import ./findings { Shares }
+import ./overreach { Lack }
+import ./problems { Problem }
+import ./surveys { ElementSurvey }
 import ./work { Work }
 
 pub data Story { heading: Text, sentence: Text }
 
+pub fn of(work: Work, surveys: [ElementSurvey], problem: Problem) -> Story {
+  match problem.fault {
+    :clash(first, second) if first.buyer == second.buyer => of_unclear_order(work, first)
+    :clash(first, second) if is_the_exclusive(surveys, first, second, problem.shares) =>
+      of_clash(work, first, second)
+    :clash(first, second) => of_clash(work, second, first)
+    :overreach(contract, lack) => of_overreach(work, contract, lack)
+  }
+}
+
+fn is_the_exclusive(
+  surveys: [ElementSurvey],
+  sole: Contract,
+  other: Contract,
+  shares: Shares,
+) -> Bool {
+  surveys.all(it => {
+    rights = shares.rights_for(it.element)
+    clearance.not_exclusive_against(it.survey, sole, other.seller, rights).is_empty()
+  })
+}
+
 // It's told from the side of a grant that counts as exclusive.
-pub fn of_clash(work: Work, survey: Survey, clash: Clash) -> Story {
-  if clash.is_order_unclear() { return of_unclear_order(work, clash) }
-  Clash { first, second, rights } = clash
-  allowed_by_first = clearance.not_exclusive_against(survey, first, second.seller, rights)
-  (sole, other) = if allowed_by_first.is_empty() { (first, second) } else { (second, first) }
+fn of_clash(work: Work, sole: Contract, other: Contract) -> Story {
   promise = "{work.name_of(sole.seller)} promised these to {work.name_of(sole.buyer)} alone"
   buyer = work.name_of(other.buyer)
-  if clash.is_by_one_seller() {
+  if sole.seller == other.seller {
     Story { heading: "Sold twice", sentence: "{promise}, and also sold them to {buyer}:" }
   } else {
     Story {
@@ -25,8 +45,8 @@ pub fn of_clash(work: Work, survey: Survey, clash: Clash) -> Story {
   }
 }
 
-fn of_unclear_order(work: Work, clash: Clash) -> Story {
-  (seller, buyer) = (work.name_of(clash.first.seller), work.name_of(clash.first.buyer))
+fn of_unclear_order(work: Work, sale: Contract) -> Story {
+  (seller, buyer) = (work.name_of(sale.seller), work.name_of(sale.buyer))
   facts = "{seller} granted these to {buyer} twice, and also bought them back exclusively."
   advice = "End whichever contracts were superseded, which may include the grant back:"
   Story {
@@ -35,10 +55,9 @@ fn of_unclear_order(work: Work, clash: Clash) -> Story {
   }
 }
 
-pub fn of_overreach(work: Work, found: Overreach) -> Story {
-  grant =
-    "{work.name_of(found.contract.seller)} granted these to {work.name_of(found.contract.buyer)}"
-  match found.lack {
+fn of_overreach(work: Work, contract: Contract, lack: Lack) -> Story {
+  grant = "{work.name_of(contract.seller)} granted these to {work.name_of(contract.buyer)}"
+  match lack {
     :never_acquired => Story {
       heading: "Never acquired",
       sentence: "{grant}, but doesn't hold them:",

@@ -1,4 +1,4 @@
-import ./contract { Contract, to_sell, to_use, to_use_alone }
+import ./contract { to_sell, to_use, to_use_alone }
 import ./small_world { span, wired }
 import ./work { Party }
 
@@ -10,9 +10,8 @@ fn stories(contracts: [Contract]) -> List<Text> {
     work.put_party(Party { id: at + 1, name, role: :title, x: 0, y: 0 })
   }
 
-  survey = Survey(contracts, 0)
-  told = clash.find(survey).map(it => of_clash(work, survey, it))
-    + overreach.find(survey).map(it => of_overreach(work, it))
+  each_one = surveys.of_each(work.elements, contracts)
+  told = problems.in_order(problems.find(each_one), contracts).map(it => of(work, each_one, it))
   told.map(story => "{story.heading}. {story.sentence}")
 }
 

@@ -3,6 +3,7 @@ import time { Date, DayNumber }
 import ./block { Block, first_day, last_day }
 import ./catalog { Axis, Group }
 import ./contract { Contract, Terms }
+import ./element { Element }
 import ./picks { Picks }
 
 const months: List<Text> = [
@@ -71,6 +72,12 @@ pub fn brief_days(contract: Contract) -> Text {
   if contract.ended is some(ended) { return "Ended from {day(ended)}" }
   if contract.scope.last == last_day { return "From {month(contract.scope.first)}" }
   "{month(contract.scope.first)} – {month(contract.scope.last)}"
+}
+
+pub fn elements(named: [Element]) -> Text {
+  last = named.last() else return ""
+  if named.size == 1 { return last.name }
+  "{named[..named.size - 1].map(element => element.name).join(", ")} and {last.name}"
 }
 
 pub fn terms(given: Terms) -> Text {

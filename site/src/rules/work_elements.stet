@@ -5,6 +5,10 @@ pub fn Work.element(self, id: ElementId) -> Element? { @elements.first_where(it 
 
 pub fn Work.has_several_elements(self) -> Bool { @elements.size > 1 }
 
+pub fn Work.elements_of(self, contract: Contract) -> List<Element> {
+  @elements.filter(it => contract.covers(it.id))
+}
+
 pub fn Work.is_element_name_taken(self, name: Str, by_other_than: ElementId?) -> Bool {
   @elements.any(it => it.id != by_other_than and it.is_named(name))
 }

@@ -87,7 +87,7 @@ view Term(contract: Contract) {
       {wording.days(contract.scope)}
       if contract.ended is some(day) { ", ended from {wording.day(day)}" }
     </small>
-    <Timeline contract={contract} marks={review.marks_on(contract)}/>
+    <Timeline contract={contract} marks={review.marks(review.problems_of(contract))}/>
     <Years/>
   </div>
 }

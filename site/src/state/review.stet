@@ -1,9 +1,9 @@
 // What the rules make of the open work.
 import ../rules/clash
 import ../rules/contract { Contract }
-import ../rules/overreach
+import ../rules/problems { Fault, Problem }
 import ../rules/rights { Rights }
-import ../rules/survey { Survey }
+import ../rules/surveys { ElementSurvey }
 import ./library
 
 // The worst that's wrong with a contract.
@@ -11,20 +11,33 @@ pub type Trouble = clash | overreach
 
 // These two keep a change of layout from working everything out again.
 live contracts = library.work.contracts
-live owner = library.work.first_owner()
+live elements = library.work.elements
 
-pub live survey = Survey(@contracts, @owner)
+pub live by_element: List<ElementSurvey> = surveys.of_each(@elements, @contracts)
+pub live survey = @by_element[0].survey
 pub live clashes = clash.find(@survey).sorted_by(it => not it.is_by_one_seller())
-pub live overreaches = overreach.find(@survey)
+pub live found = problems.find(@by_element)
+pub live listed: List<Problem> =
+  problems.in_order(@found, @contracts).sorted_by(it => not it.fault.is_by_one_seller())
 
-pub fn trouble_with(contract: Contract) -> Trouble? {
-  if @clashes.any(it => it.involves(contract)) { return :clash }
-  if @overreaches.any(it => it.contract == contract) { return :overreach }
-  none
+pub fn trouble_of(fault: Fault) -> Trouble { if fault is :clash(_, _) { :clash } else { :overreach } }
+
+pub fn surveys_of(contract: Contract) -> List<ElementSurvey> {
+  @by_element.filter(it => contract.covers(it.element.id))
 }
 
-// The rights of a contract that are in trouble. Clashes come last, so that they're drawn on top.
-pub fn marks_on(contract: Contract) -> List<(Trouble, Rights)> {
-  @overreaches.filter(it => it.contract == contract).map(it => (Trouble.overreach, it.rights))
-    + @clashes.filter(it => it.involves(contract)).map(it => (Trouble.clash, it.rights))
+pub fn problems_of(contract: Contract) -> List<Problem> {
+  @listed.filter(it => it.fault.involves(contract))
+}
+
+// The clashes are listed first.
+pub fn trouble_with(contract: Contract) -> Trouble? {
+  @listed.first_where(it => it.fault.involves(contract)).map(it => trouble_of(it.fault))
+}
+
+// The rights that are in trouble. Clashes come last, so that they're drawn on top.
+pub fn marks(shown: [Problem]) -> List<(Trouble, Rights)> {
+  shown
+    .flat_map(it => it.shares.all.map(share => (trouble_of(it.fault), share.rights)))
+    .sorted_by(it => it.0 is :clash)
 }

@@ -82,6 +82,25 @@ pub fn findings(tab: BrowserTab, within: Str = "aside") -> List<Text> {
   tab.texts(css("{within} .finding :is(h3, h4, li)"))
 }
 
+// Ticks or unticks an element in May it run?, Left to sell or a dialog.
+pub fn tick(tab: BrowserTab, within: Str, element: Str) {
+  tab.click(css("{within} .element-ticks label", text: element))
+}
+
+pub fn ticked(tab: BrowserTab, within: Str) -> List<Text> {
+  tab.texts(css("{within} .element-ticks label:has(:checked)"))
+}
+
+// The question starts with the market of Fernweh's first contract.
+pub fn ask(tab: BrowserTab, name: Name, date: Str = "2027-03-01") {
+  tab.click("May it run?")
+  tab.type("On", date)
+  tab.type("Party", name.label)
+}
+
+// The verdict, and then what may run alone.
+pub fn answer(tab: BrowserTab) -> List<Text> { tab.texts(css(".verdict, .alone")) }
+
 fn party(name: Name) -> Party {
   Party { id: Int(name), name: name.label, role: name.role, x: 0, y: 0 }
 }

@@ -20,3 +20,4 @@
 .clear { --rights-fill: var(--success-soft); }
 .route { display: grid; gap: 2px; margin: 0; padding: 0; font-size: 13px; list-style: none; }
 .route li { margin: 0; }
+.alone { margin: 0; font-weight: 600; }

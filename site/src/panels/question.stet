@@ -1,15 +1,19 @@
 // Asks whether a party may run the work, and explains the answer.
 import ../forms/picks_field { PicksField }
 import ../parts/badges { VerdictIcon }
+import ../parts/element_ticks { ElementTicks }
 import ../parts/party_select { PartySelect }
-import ../parts/rights_list { Caution, RightsList }
-import ../rules/clearance { Answer, Obstacle, Verdict }
+import ../parts/rights_list { Caution, ElementNames, RightsList, SharesList }
+import ../rules/clearance { Obstacle, Verdict }
 import ../rules/contract { to_sell_exclusively }
+import ../rules/findings { Findings, Shares }
+import ../rules/joint { JointAnswer }
 import ../rules/rights { Rights }
+import ../rules/survey { Survey }
+import ../rules/wording
 import ../state/focus
 import ../state/library
 import ../state/question
-import ../state/review
 
 const mistyped_last_day = "#ask-last:invalid"
 
@@ -43,9 +47,12 @@ pub view Question() {
       />
       <Days/>
     </div>
+    <ElementTicks ticked={question.chosen.map(it => it.element.id)} on.change={question.tick(value)}/>
   </div>
   if question.answer is some(answer) {
     <Explanation answer={answer}/>
+  } else if question.chosen.is_empty() {
+    <p class="alert" role="status">{element_ticks.advice}</p>
   } else if question.is_last_mistyped {
     <p class="alert" role="status">"The last day isn't a date. Correct it, or clear it."</p>
   } else {
@@ -87,36 +94,32 @@ view Days() {
   </label>
 }
 
-view Explanation(answer: Answer) {
-  verdict = answer.verdict(focus.party.id)
+view Explanation(answer: JointAnswer) {
+  verdict = answer.verdict
 
   <p class="verdict" role="status" data-verdict={verdict}>
     <VerdictIcon verdict={verdict}/>
     {headline(verdict, focus.party.name)}
   </p>
-  if not answer.not_held.is_empty() {
-    <section class="finding blocked">
-      <h3>"These don't reach {focus.party.name}"</h3>
-      <RightsList rights={answer.not_held}/>
-    </section>
+  if verdict is not :yes and answer.by_element.size > 1 {
+    <p class="alone">
+      if answer.alone.is_empty() {
+        "None of these elements would get a yes alone."
+      } else {
+        "{wording.elements(answer.alone)} alone may run."
+      }
+    </p>
   }
-  for obstacle in answer.obstacles key obstacle.contract.number {
-    for (heading, rights) in explain(obstacle) key heading {
-      <section class="finding blocked">
-        <h3>{heading}</h3>
-        <RightsList rights={rights}/>
-      </section>
-    }
-  }
-  for pair in question.unclear_pairs key (pair.first.number, pair.second.number) {
+  for (heading, shares) in reasons(answer) key heading {
     <section class="finding blocked">
-      <h3>"Order unclear between #{pair.first.number}, #{pair.second.number} and a buy-back"</h3>
-      <RightsList rights={pair.rights}/>
+      <h3>{heading}</h3>
+      <SharesList shares={shares}/>
     </section>
   }
   if not answer.clear.is_empty() {
     <section class="finding clear">
       <h3>"Clear to run"</h3>
+      <ElementNames elements={answer.by_element.map(it => it.0)}/>
       <RightsList rights={answer.clear}/>
       <Caution about={[answer.clear]}/>
     </section>
@@ -125,11 +128,14 @@ view Explanation(answer: Answer) {
     <section class="finding">
       <h3>"The rights come through"</h3>
       <ul class="route">
-        for contract in question.suppliers {
+        for (contract, elements) in question.suppliers key contract.number {
           <li>
             <button class="link" on.click={focus.show_contract(contract.number)}>
               {library.work.describe(contract)}
             </button>
+            if library.work.has_several_elements() {
+              " " <small class="muted">{wording.elements(elements)}</small>
+            }
           </li>
         }
       </ul>
@@ -146,17 +152,35 @@ fn headline(verdict: Verdict, name: Str) -> Text {
   }
 }
 
+// What's in the way, under a heading for each reason.
+fn reasons(answer: JointAnswer) -> List<(Text, Shares)> {
+  var found = Findings<Text>()
+  for (element, given) in answer.by_element {
+    found.add("These don't reach {focus.party.name}", element, given.not_held)
+  }
+
+  for at, (element, given) in answer.by_element {
+    for (heading, rights) in given.obstacles.flat_map(it => explain(question.chosen[at].survey, it)) {
+      found.add(heading, element, rights)
+    }
+  }
+
+  found.list() + question.unclear_pairs.map(((pair, shares)) => {
+    ("Order unclear between #{pair.0.number}, #{pair.1.number} and a buy-back", shares)
+  })
+}
+
 // An exclusive that overreaches is in the way too, but its buyer doesn't hold it.
-fn explain(obstacle: Obstacle) -> List<(Text, Rights)> {
+fn explain(survey: Survey, obstacle: Obstacle) -> List<(Text, Rights)> {
   Obstacle { contract, rights } = obstacle
   (buyer, number) = (library.work.name_of(contract.buyer), contract.number)
   if contract.seller == focus.party.id { return [("Signed away to {buyer}, in #{number}", rights)] }
-  backed = review.survey.held(contract.seller, to_sell_exclusively)
+  backed = survey.held(contract.seller, to_sell_exclusively)
   [
     ("Exclusive to {buyer}, under #{number}", rights.shared_with(backed)),
     (
       "Promised to {buyer} alone in #{number}, by a seller with no exclusive to give",
       rights.without(backed),
     ),
-  ].filter(part => not part.1.is_empty())
+  ]
 }

@@ -53,6 +53,17 @@ pub fn Rights.shared_with(self, other: Rights) -> Rights {
   shared
 }
 
+// The rights that are in every one of the sets. With no sets, there are none.
+pub fn shared_by(sets: [Rights]) -> Rights {
+  claim every right: Right {
+    result.has(right) == (not sets.is_empty() and every one in sets { one.has(right) })
+  }
+
+  var shared = copy (sets.first() else return Rights.empty())
+  for one in sets[1..] { shared = shared.shared_with(one) }
+  shared
+}
+
 pub fn Rights.without(self, other: Rights) -> Rights {
   claim every right: Right { result.has(right) == (@has(right) and not other.has(right)) }
 

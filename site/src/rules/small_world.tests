@@ -40,6 +40,16 @@ pub fn small_rights() -> List<Right> {
   rights
 }
 
+pub fn block_of(right: Right) -> Block {
+  Block {
+    territories: Picks.only(right.territory),
+    languages: Picks.only(right.language),
+    formats: Picks.only(right.format),
+    first: right.day,
+    last: right.day,
+  }
+}
+
 // Party 0 is the owner. A deal's buyer is `step` places round a table of five from its seller.
 pub type Seat = Int where 0 <= it <= 4
 pub type Step = Int where 1 <= it <= 4

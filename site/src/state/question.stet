@@ -1,9 +1,11 @@
 // The question of whether a party may run the work, and its answer.
 import ../forms/scope_draft { ScopeDraft }
 import ../rules/catalog { Axis }
-import ../rules/clash { Clash }
-import ../rules/clearance { Answer, Verdict }
-import ../rules/contract { Contract, PartyId }
+import ../rules/clearance { Verdict }
+import ../rules/contract { Contract, ElementId, PartyId }
+import ../rules/element { Element }
+import ../rules/findings { Findings }
+import ../rules/joint { JointAnswer }
 import ../rules/rights { Rights }
 import ./focus
 import ./library
@@ -11,14 +13,16 @@ import ./review
 
 // Until the person changes the question, it's about today, in the party's own market.
 var edited: ScopeDraft? = none
+var ticked: List<ElementId>? = none
 
+pub live chosen = review.chosen(@ticked)
 pub live draft: ScopeDraft = @edited else suggestion()
 
 // The draft has no last day then either, but it mustn't be taken for a blank.
 pub var is_last_mistyped = false
 
 // Here a blank last day means the first day alone.
-pub live asked: Rights? = if @is_last_mistyped {
+pub live asked: Rights? = if @is_last_mistyped or @chosen.is_empty() {
   none
 } else {
   ScopeDraft {
@@ -27,23 +31,36 @@ pub live asked: Rights? = if @is_last_mistyped {
   }.block().map(Rights.of)
 }
 
-pub live answer: Answer? =
-  @asked.map(rights => clearance.ask(review.survey, focus.party.id, rights))
+pub live answer: JointAnswer? = @asked.map(rights => joint.ask(@chosen, focus.party.id, rights))
 
-pub live suppliers: List<Contract> = if @asked is some(rights) {
-  clearance.suppliers(review.survey, focus.party.id, rights)
+// Each contract that the rights come through, with the chosen elements that it brings.
+pub live suppliers: List<(Contract, List<Element>)> = if @asked is some(rights) {
+  routes = @chosen.map(it => (it.element, clearance.suppliers(it.survey, focus.party.id, rights)))
+  library.work.contracts
+    .map(contract => (contract, routes.filter(it => it.1.has(contract)).map(it => it.0)))
+    .filter(it => not it.1.is_empty())
 } else {
   []
 }
 
 // The party's pairs of contracts whose order is unclear, each with its share of the answer.
-pub live unclear_pairs: List<Clash> = if @answer is some(given) {
-  review.clashes
-    .filter(it => it.is_order_unclear() and [it.first.seller, it.first.buyer].has(focus.party.id))
-    .map(it => Clash { ..it, rights: it.rights.shared_with(given.unclear) })
-    .filter(it => not it.rights.is_empty())
-} else {
-  []
+pub live unclear_pairs = {
+  var pairs = Findings<(Contract, Contract)>()
+  for problem in review.listed {
+    :clash(first, second) = problem.fault else continue
+    if first.buyer != second.buyer or not [first.seller, first.buyer].has(focus.party.id) { continue }
+    for (element, given) in @answer?.by_element else [] {
+      pairs.add((first, second), element, problem.shares.rights_for(element).shared_with(given.unclear))
+    }
+  }
+
+  pairs.list()
+}
+
+task choose_every_element {
+  restart on library.element_ids
+
+  @ticked = none
 }
 
 pub fn change(make_change: fn(edit ScopeDraft)) {
@@ -51,6 +68,8 @@ pub fn change(make_change: fn(edit ScopeDraft)) {
   make_change(edit changed)
   @edited = changed
 }
+
+pub fn tick(ids: [ElementId]) { @ticked = ids }
 
 pub fn mark_last_day(is_mistyped: Bool) { @is_last_mistyped = is_mistyped }
 
@@ -61,7 +80,7 @@ pub fn turn_to(party: PartyId) {
 }
 
 pub fn verdict_for(party: PartyId) -> Verdict? {
-  clearance.ask(review.survey, party, try @asked).verdict(party)
+  joint.ask(@chosen, party, try @asked).verdict
 }
 
 fn suggestion() -> ScopeDraft {

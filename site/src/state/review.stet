@@ -1,6 +1,5 @@
 // What the rules make of the open work.
-import ../rules/clash
-import ../rules/contract { Contract }
+import ../rules/contract { Contract, ElementId }
 import ../rules/problems { Fault, Problem }
 import ../rules/rights { Rights }
 import ../rules/surveys { ElementSurvey }
@@ -15,12 +14,16 @@ live elements = library.work.elements
 
 pub live by_element: List<ElementSurvey> = surveys.of_each(@elements, @contracts)
 pub live survey = @by_element[0].survey
-pub live clashes = clash.find(@survey).sorted_by(it => not it.is_by_one_seller())
 pub live found = problems.find(@by_element)
 pub live listed: List<Problem> =
   problems.in_order(@found, @contracts).sorted_by(it => not it.fault.is_by_one_seller())
 
 pub fn trouble_of(fault: Fault) -> Trouble { if fault is :clash(_, _) { :clash } else { :overreach } }
+
+// Until a choice is made, every element is chosen.
+pub fn chosen(ids: List<ElementId>?) -> List<ElementSurvey> {
+  @by_element.filter(it => ids?.has(it.element.id) else true)
+}
 
 pub fn surveys_of(contract: Contract) -> List<ElementSurvey> {
   @by_element.filter(it => contract.covers(it.element.id))

@@ -3,6 +3,7 @@ import ../rules/catalog { everything }
 import ../rules/clearance
 import ../rules/contract { Contract }
 import ../rules/rights { Rights }
+import ../rules/survey { Survey }
 import ./focus
 import ./question
 import ./review
@@ -12,19 +13,24 @@ live lit: List<Int>? = match focus.panel {
   _ if not focus.pointed_at.is_empty() => focus.pointed_at
   _ if focus.contract is not none => none
   :problems => none
-  :holdings if focus.party.id == review.survey.owner => none
-  :holdings => numbers(clearance.suppliers(review.survey, focus.party.id, Rights.of(everything)))
+  :holdings => numbers(review.by_element.flat_map(it => behind_holdings(it.survey)))
   :question => question.answer.map(
     answer => numbers(
-      question.suppliers
-        + answer.obstacles.map(it => it.contract)
-        + question.unclear_pairs.flat_map(it => [it.first, it.second])
+      question.suppliers.map(it => it.0)
+        + answer.by_element.flat_map(it => it.1.obstacles).map(it => it.contract)
+        + question.unclear_pairs.flat_map(((pair, _)) => [pair.0, pair.1])
     )
   )
 }
 
 pub fn is_dim(contract: Contract) -> Bool {
   @lit is some(chosen) and not chosen.has(contract.number)
+}
+
+// All of an element's contracts concern its owner.
+fn behind_holdings(survey: Survey) -> List<Contract> {
+  if focus.party.id == survey.owner { return survey.contracts }
+  clearance.suppliers(survey, focus.party.id, Rights.of(everything))
 }
 
 fn numbers(contracts: [Contract]) -> List<Int> { contracts.map(contract => contract.number) }

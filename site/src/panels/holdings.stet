@@ -1,10 +1,12 @@
 // What one party actually holds.
 import icons { Icon }
 import ../parts/party_select { PartySelect }
-import ../parts/rights_list { RightsList }
+import ../parts/rights_list { SharesList }
 import ../parts/territory_map { FilterMap, Shade, Tone }
 import ../rules/block { Block }
 import ../rules/catalog { Axis, everything }
+import ../rules/contract { PartyId }
+import ../rules/findings { Findings }
 import ../rules/holdings { Holding, Standing }
 import ../rules/picks { Index }
 import ../rules/rights { Rights }
@@ -59,17 +61,25 @@ pub view Holdings() {
 
 view Held() {
   var only: Index? = none
-  live held = holdings.of(review.survey, focus.party.id)
+  live held = review.by_element
+    .flat_map(one => holdings.of(one.survey, focus.party.id).map(it => (one.element, it)))
+    .sorted_by(it => (Int(it.1.standing), not it.1.can_pass_on))
   live shown = Rights.of(Block { ..everything, territories: Axis.territory.narrowed_to(@only) })
-  live listed = @held
-    .map(it => Holding { ..it, rights: it.rights.shared_with(@shown) })
-    .filter(it => not it.rights.is_empty())
+  live listed = {
+    var found = Findings<(Standing, Text)>()
+    for (element, holding) in @held {
+      subject = (holding.standing, heading(holding, element.owner))
+      found.add(subject, element, holding.rights.shared_with(@shown))
+    }
 
-  <FilterMap shades={shades(@held)} only={edit @only}/>
-  for holding in @listed key (holding.standing, holding.can_pass_on) {
-    <section class="finding {holding.standing.name}">
-      <h3>{heading(holding)}</h3>
-      <RightsList rights={holding.rights}/>
+    found.list()
+  }
+
+  <FilterMap shades={shades(@held.map(it => it.1))} only={edit @only}/>
+  for ((standing, words), shares) in @listed key words {
+    <section class="finding {standing.name}">
+      <h3>{words}</h3>
+      <SharesList shares={shares}/>
     </section>
   }
   if @listed.is_empty() {
@@ -89,13 +99,13 @@ fn remove(party: Party) {
   focus.show_panel(:problems)
 }
 
-fn heading(holding: Holding) -> Text {
+fn heading(holding: Holding, owner: PartyId) -> Text {
   match holding.standing {
     :disputed => "Disputed by someone else's exclusive"
     :order_unclear => "Disputed, since the order of a buy-back is unclear"
     :granted_back => "Sold exclusively, and granted back"
     :signed_away => "Signed away exclusively"
-    :exclusive if focus.party.id == review.survey.owner => "Owned outright"
+    :exclusive if focus.party.id == owner => "Owned outright"
     else =>
       "{holding.standing.label}, {if holding.can_pass_on { "may pass on" } else { "own use only" }}"
   }

@@ -1,5 +1,7 @@
 import test_tabs { css, open_tab }
+import ../rules/contract { to_sell_exclusively }
 import ../steps { listed }
+import ../two_owners { base, findings, open_piece, sale }
 
 with test_tabs
 
@@ -53,4 +55,27 @@ test "an owner that has sold everything holds what was granted back to it" {
     "Sold exclusively, and granted back",
     "United Kingdom, Ireland English · All formats 1 Jan 2027 – 31 Dec 2031 (1,826 days)",
   ]
+}
+
+test "each heading names its elements, and what they have" {
+  tab = open_piece(base)
+  tab.click("Fernweh")
+  expect findings(tab) == [
+    "Non-exclusive, own use only",
+    "Text",
+    "Germany German · Print 1 Jan 2027 – 31 Dec 2027 (365 days)",
+    "Photographs",
+    "Germany German · Print 1 Jan 2027 – 30 Jun 2027 (181 days)",
+  ]
+  tab.click("Group")
+  expect tab.texts(css(".finding :is(h3, h4)"))
+    == ["Exclusive, may pass on", "Text", "Non-exclusive, may pass on", "Photographs"]
+  expect tab.texts(css(".label:not(.dim) .tag")) == ["#1", "#2"]
+}
+
+test "an owner owns its own element outright, and not one that it has bought" {
+  tab = open_piece([sale(:photographer, :writer, :photographs, to_sell_exclusively)])
+  tab.click("Writer")
+  expect tab.texts(css(".finding :is(h3, h4)"))
+    == ["Owned outright", "Text", "Exclusive, may pass on", "Photographs"]
 }

@@ -92,6 +92,8 @@
 
 .label:hover { border-color: var(--ring); }
 .label strong { padding: 0 10px; color: var(--foreground); font-size: 12px; font-weight: 600; }
+.label:has(.covers) { font-size: 11px; line-height: 1.15; }
+.covers { padding: 0 10px; color: var(--primary-text); font-weight: 600; }
 .label.ended { border-style: dashed; border-color: var(--input); }
 .label[data-trouble] { border-color: var(--trouble-mark); background: var(--trouble-soft); }
 

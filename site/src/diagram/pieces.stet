@@ -82,16 +82,19 @@ view Arrowhead(terms: Terms) {
 pub view Label(wire: Wire, is_dim: Bool, ...button) {
   (contract, scope) = (wire.contract, wire.contract.scope)
   trouble = review.trouble_with(contract)
+  elements = library.work.only_elements_of(contract).map(it => wording.elements(it))
   <div class="place" style.left="{wire.label.x}px" style.top="{wire.label.y}px">
     <button
       class="plain label"
       class.dim={is_dim}
       class.ended={contract.ended is not none}
       data-trouble={trouble}
+      data-tip={if elements is some(names) and names.size > 24 { names } else { none }}
       aria-label="Contract {contract.number}"
       ...
     >
       <span class="tag">"#{contract.number}"</span>
+      if elements is some(names) { <span class="covers">{names}</span> }
       <strong>{wording.brief(:territory, scope.territories)}</strong>
       <span>
         "{wording.brief(:language, scope.languages)} · {wording.brief(:format, scope.formats)}"

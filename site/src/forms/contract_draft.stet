@@ -1,15 +1,18 @@
 // A contract as it stands in its form.
 import time { Date }
-import ../rules/contract { Contract, PartyId, Terms }
+import ../rules/contract { Contract, ElementId, PartyId, Terms }
+import ../rules/element { Element }
 import ../rules/picks { Picks }
 import ../rules/work { Work, has_party }
 import ./scope_draft { ScopeDraft }
 
-// A new contract gets its number when it's saved.
+// A new contract gets its number when it's saved. Until its `elements` are chosen, they follow its
+// seller.
 pub data ContractDraft {
   number: Int? = none,
   seller: PartyId,
   buyer: PartyId? = none,
+  elements: List<ElementId>? = none,
   scope: ScopeDraft,
   terms: Terms = Terms {},
 }
@@ -19,6 +22,7 @@ pub fn ContractDraft.of(contract: Contract) -> ContractDraft {
     number: contract.number,
     seller: contract.seller,
     buyer: contract.buyer,
+    elements: contract.elements,
     scope: ScopeDraft.of(contract.scope),
     terms: contract.terms,
   }
@@ -39,20 +43,41 @@ pub fn ContractDraft.blank(seller: PartyId, buyer: PartyId?, today: Date) -> Con
   ContractDraft { seller, buyer, scope }
 }
 
+// Another tab may have removed one that was chosen.
+pub fn ContractDraft.ticked(self, work: Work) -> List<ElementId> {
+  claim every id: ElementId {
+    result.has(id) == any element in work.elements {
+      element.id == id and if @elements is some(chosen) {
+        chosen.has(id)
+      } else {
+        owns_or_has_bought(work, @seller, element)
+          or every other in work.elements { not owns_or_has_bought(work, @seller, other) }
+      }
+    }
+  }
+
+  all = work.elements.map(it => it.id)
+  if @elements is some(chosen) { return all.filter(id => chosen.has(id)) }
+  own = work.elements.filter(it => owns_or_has_bought(work, @seller, it))
+  if own.is_empty() { all } else { own.map(it => it.id) }
+}
+
 // Editing a contract that has been ended doesn't reinstate it.
 pub fn ContractDraft.contract(self, work: Work) -> Contract? {
-  // There's a contract just if the form names two of the work's parties and some right.
+  // There's a contract just if the form names two of the work's parties, an element and some right.
   claim (result is not none)
     == (@buyer is some(buyer)
       and buyer != @seller
       and has_party(work.parties, @seller)
       and has_party(work.parties, buyer)
+      and not @ticked(work).is_empty()
       and @scope.block() is not none)
 
   // It says what the form says.
   claim if result is some(made) {
     made.seller == @seller
       and made.buyer == @buyer
+      and made.elements == @ticked(work)
       and made.terms == @terms
       and made.scope == @scope.block()
   }
@@ -70,13 +95,13 @@ pub fn ContractDraft.contract(self, work: Work) -> Contract? {
     every other in work.contracts { other.number != made.number or other.ended == made.ended }
   }
 
-  if @party_advice(work) is not none { return none }
+  if @party_advice(work) is not none or @ticked(work).is_empty() { return none }
   number = @number else work.next_number()
   Contract {
     number,
     seller: @seller,
     buyer: try @buyer,
-    elements: work.elements.map(it => it.id),
+    elements: @ticked(work),
     scope: try @scope.block(),
     terms: @terms,
     ended: work.contract(number)?.ended,
@@ -85,7 +110,12 @@ pub fn ContractDraft.contract(self, work: Work) -> Contract? {
 
 // The first thing to mend in a draft that makes no contract.
 pub fn ContractDraft.advice(self, work: Work) -> Text {
-  @party_advice(work) else @scope.gap().advice
+  @party_advice(work)
+    else if @ticked(work).is_empty() { scope_draft.choose_an_element } else { @scope.gap().advice }
+}
+
+fn owns_or_has_bought(work: Work, party: PartyId, element: Element) -> Bool {
+  element.owner == party or work.contracts.any(it => it.buyer == party and it.covers(element.id))
 }
 
 fn ContractDraft.party_advice(self, work: Work) -> Text? {

@@ -1,7 +1,9 @@
 // Writes or edits a contract, and checks it against the others as it's filled in.
+import ../parts/element_ticks { ElementTicks }
 import ../parts/party_select { PartySelect }
 import ../parts/territory_map { MapKey, Shade, TerritoryMap }
 import ../rules/contract { to_sell }
+import ../rules/rights
 import ../rules/territories
 import ../state/dialogs
 import ../state/focus
@@ -30,6 +32,7 @@ pub view ContractForm(start: ContractDraft) {
     <div class="halves">
       <div class="fields">
         <Parties draft={edit @draft}/>
+        <ElementTicks ticked={@draft.ticked(library.work)} on.change={@draft.elements = value}/>
         <ScopeFields scope={edit @draft.scope}/>
         <label>
           <input type="checkbox" role="switch" checked={edit @draft.terms.is_exclusive}/>"Exclusive"
@@ -101,7 +104,9 @@ view ScopeFields(edit scope: ScopeDraft) {
 }
 
 view MapField(edit draft: ContractDraft) {
-  live sellable = review.survey.held(@draft.seller, to_sell).territories()
+  live sellable = rights.shared_by(
+    review.chosen(@draft.ticked(library.work)).map(it => it.survey.held(@draft.seller, to_sell))
+  ).territories()
 
   picked = @draft.scope.territories
   shades = List.filled_by(territories.all.size, index => {

@@ -11,6 +11,8 @@ pub data ScopeDraft {
   last: Date?,
 }
 
+pub const choose_an_element = "Choose at least one element."
+
 pub table Gap | advice: Str {
   territories | "Choose at least one territory."
   languages   | "Choose at least one language."

@@ -1,5 +1,6 @@
 // Asks whether a party may run the work, and explains the answer.
 import ../forms/picks_field { PicksField }
+import ../forms/scope_draft { choose_an_element }
 import ../parts/badges { VerdictIcon }
 import ../parts/element_ticks { ElementTicks }
 import ../parts/party_select { PartySelect }
@@ -52,7 +53,7 @@ pub view Question() {
   if question.answer is some(answer) {
     <Explanation answer={answer}/>
   } else if question.chosen.is_empty() {
-    <p class="alert" role="status">{element_ticks.advice}</p>
+    <p class="alert" role="status">{choose_an_element}</p>
   } else if question.is_last_mistyped {
     <p class="alert" role="status">"The last day isn't a date. Correct it, or clear it."</p>
   } else {

@@ -2,8 +2,6 @@
 import ../rules/contract { ElementId }
 import ../state/library
 
-pub const advice = "Choose at least one element."
-
 // A work of one element has no choice to make, unless another tab has removed all that was ticked.
 pub view ElementTicks(ticked: [ElementId], on.change: List<ElementId>) {
   ids = library.work.elements.map(element => element.id)

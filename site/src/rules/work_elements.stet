@@ -9,6 +9,12 @@ pub fn Work.elements_of(self, contract: Contract) -> List<Element> {
   @elements.filter(it => contract.covers(it.id))
 }
 
+// What a contract's label names. It's none if the contract covers every element.
+pub fn Work.only_elements_of(self, contract: Contract) -> List<Element>? {
+  covered = @elements_of(contract)
+  if covered.size == @elements.size { none } else { covered }
+}
+
 pub fn Work.is_element_name_taken(self, name: Str, by_other_than: ElementId?) -> Bool {
   @elements.any(it => it.id != by_other_than and it.is_named(name))
 }

@@ -14,6 +14,7 @@ data ContractRow {
   number: Int,
   parties: Text,
   terms: Text,
+  elements: Text,
   territories: Text,
   uses: Text,
   start: Date,
@@ -24,7 +25,7 @@ ContractRow is Fields
 const columns = [
   column("number", "No.", width: 72),
   column("parties", "Seller and buyer", cell_class: "wrap", also_shows: ["terms"]),
-  column("territories", "Rights", cell_class: "wrap", also_shows: ["uses"]),
+  column("territories", "Rights", cell_class: "wrap", also_shows: ["elements", "uses"]),
   column("start", "Term", searchable: false),
 ]
 
@@ -63,7 +64,11 @@ pub view ContractList() {
             </button>
             <small>{row.terms}</small>
           </div>
-          "territories" => <div class="lines">{row.territories}<small>{row.uses}</small></div>
+          "territories" => <div class="lines">
+            if not row.elements.is_empty() { <strong>{row.elements}</strong> }
+            {row.territories}
+            <small>{row.uses}</small>
+          </div>
           else => <Term contract={contract}/>
         }
       }
@@ -97,6 +102,7 @@ fn row_of(contract: Contract) -> ContractRow {
     number: contract.number,
     parties: "{library.work.name_of(contract.seller)} → {library.work.name_of(contract.buyer)}",
     terms: wording.terms(contract.terms),
+    elements: wording.elements(library.work.only_elements_of(contract) else []),
     territories: wording.name(:territory, contract.scope.territories),
     uses: wording.uses(contract.scope),
     start: Date.from_day_number(contract.scope.first),

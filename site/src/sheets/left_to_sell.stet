@@ -4,14 +4,17 @@ import icons { Icon }
 import time { Date }
 import extra/data_table { column }
 import ../forms/contract_draft { ContractDraft }
-import ../forms/scope_draft { ScopeDraft }
+import ../forms/scope_draft { ScopeDraft, choose_an_element }
+import ../parts/element_ticks { ElementTicks }
 import ../parts/entry_select { EntrySelect }
 import ../parts/party_select { PartySelect }
 import ../parts/territory_map { FilterMap }
 import ../rules/block { Block }
 import ../rules/catalog { Axis, everything }
-import ../rules/contract { PartyId, Terms }
+import ../rules/contract { ElementId, PartyId, Terms }
+import ../rules/element { Element }
 import ../rules/picks { Index }
+import ../rules/wording
 import ../state/dialogs
 import ../state/library
 import ../state/review
@@ -28,12 +31,15 @@ const columns = [
 
 pub view LeftToSell() {
   var chosen_seller: PartyId? = none
+  var ticked: List<ElementId>? = none
   var from: Date? = library.today
   var territory: Index? = none
   var language: Index? = none
   var format: Index? = none
 
   live seller: PartyId = seller_or_default(@chosen_seller)
+  live chosen = review.chosen(@ticked)
+  live elements = @chosen.map(it => it.element)
   live among = Block {
     ..everything,
     languages: Axis.language.narrowed_to(@language),
@@ -41,9 +47,15 @@ pub view LeftToSell() {
     first: (@from else library.today).day_number(),
   }
 
-  live stock = Stock.of(review.survey, @seller, @among)
+  live stock = Stock.of(@chosen, @seller, @among)
   live listed =
     @stock.offers(Block { ..@among, territories: Axis.territory.narrowed_to(@territory) })
+
+  task choose_every_element {
+    restart on library.element_ids
+
+    @ticked = none
+  }
 
   <div class="sheet">
     <div class="overview">
@@ -51,10 +63,11 @@ pub view LeftToSell() {
         <label class="whole">
           "Seller" <PartySelect chosen={@seller} on.choose={@chosen_seller = value}/>
         </label>
+        <ElementTicks ticked={@elements.map(it => it.id)} on.change={@ticked = value}/>
         <label>"Language" <EntrySelect axis={:language} only={edit @language}/></label>
         <label>"Format" <EntrySelect axis={:format} only={edit @format}/></label>
         <label>"From" <input type="date" value={edit @from}/></label>
-        <button disabled={@listed.is_empty()} on.click={download(@listed)}>
+        <button disabled={@listed.is_empty()} on.click={download(@listed, @elements)}>
           <Icon name={icons.download}/>"Download CSV"
         </button>
         <p class="whole muted">
@@ -63,22 +76,28 @@ pub view LeftToSell() {
       </div>
       <div class="stack"><FilterMap shades={@stock.shades()} only={edit @territory}/></div>
     </div>
-    <OfferTable seller={@seller} listed={@listed}/>
+    <OfferTable seller={@seller} elements={@elements} listed={@listed}/>
   </div>
 }
 
-view OfferTable(seller: PartyId, listed: List<Offer>) {
+view OfferTable(seller: PartyId, elements: [Element], listed: List<Offer>) {
   live table = data_table.table(offers.rows(listed), row => "{row.position}", columns)
 
   <data_table.Table
     table={@table}
     label="Left to sell"
     class="in-pane"
-    empty="{library.work.name_of(seller)} has nothing here to sell."
+    empty={
+      if elements.is_empty() {
+        choose_an_element
+      } else {
+        "{library.work.name_of(seller)} has nothing here to sell."
+      }
+    }
   >
     view cell(row, field) {
       match field {
-        "actions" => <button class="small" on.click={sell(seller, listed[row.position])}>
+        "actions" => <button class="small" on.click={sell(seller, elements, listed[row.position])}>
           "Sell"
         </button>
         else => "{@table.cell_text(row, field)}"
@@ -96,11 +115,18 @@ fn seller_or_default(chosen: PartyId?) -> PartyId {
     else library.work.first_owner()
 }
 
-fn sell(seller: PartyId, offer: Offer) {
+fn sell(seller: PartyId, chosen: [Element], offer: Offer) {
   terms = Terms { is_exclusive: offer.is_exclusive }
-  dialogs.open(:contract(ContractDraft { seller, scope: ScopeDraft.of(offer.block), terms }))
+  elements = chosen.map(element => element.id)
+  dialogs.open(:contract(ContractDraft {
+    seller,
+    elements,
+    scope: ScopeDraft.of(offer.block),
+    terms,
+  }))
 }
 
-fn download(listed: [Offer]) {
-  Files.download(File([offers.to_csv(offers.rows(listed))], "left-to-sell.csv"))
+fn download(listed: [Offer], chosen: [Element]) {
+  names = if library.work.has_several_elements() { some(wording.elements(chosen)) } else { none }
+  Files.download(File([offers.to_csv(offers.rows(listed), names)], "left-to-sell.csv"))
 }

@@ -1,4 +1,6 @@
 import test_tabs { BrowserTab, css, open_tab }
+import ../rules/contract { to_sell_exclusively, to_use_alone }
+import ../two_owners { base, open_piece, sale, tick, ticked }
 
 with test_tabs
 
@@ -36,7 +38,8 @@ test "an ordinary licence leaves only ordinary ones to sell while it runs" {
   expect not tab.is_checked("Exclusive") and tab.value("Last day, if any") == "2028-12-31"
   tab.click("Cancel")
   tab.click("Download CSV")
-  expect tab.downloads()[0].text().replace("\"", "").lines()[1..] == [
+  expect tab.downloads()[0].text().replace("\"", "").lines() == [
+    "Territories,Languages,Formats,Days,Can be sold as",
     "Japan,Japanese,Web,From 1 Jan 2029,Exclusive or not",
     "Japan,Japanese,Web,1 Mar 2027 – 31 Dec 2028,Non-exclusive only",
   ]
@@ -70,4 +73,51 @@ test "the list can be narrowed to one territory without a pointer" {
   expect tab.texts(css(".sheet .tile[aria-pressed=true]")) == ["PL"]
   tab.type(css(".sheet .narrowed select"), "Any")
   expect rows(tab)[0].starts_with("North America, Europe")
+}
+
+test "what's left for both elements is what's left for each, on the weaker basis" {
+  tab = open_piece(base)
+  tab.click("Left to sell")
+  expect rows(tab)
+    == ["Germany, Austria German Print 1 Mar 2027 – 30 Jun 2027 Non-exclusive only Sell"]
+  tab.click("Download CSV")
+  expect tab.downloads()[0].text().replace("\"", "").lines() == [
+    "Territories,Languages,Formats,Days,Can be sold as,Elements",
+    "Germany, Austria,German,Print,1 Mar 2027 – 30 Jun 2027,Non-exclusive only,Text and Photographs",
+  ]
+  expect tab.downloads()[0].body.starts_with("\u{feff}")
+  tab.click("Sell")
+  tab.type("Buyer", "Rival")
+  expect ticked(tab, "dialog") == ["Text", "Photographs"]
+  expect tab.texts(css(".check > *"))
+    == ["The seller can grant all of this, and it clashes with nothing."]
+  tab.click("Cancel")
+  tab.type("Seller", "Writer")
+  expect tab.is_visible("Writer has nothing here to sell.")
+}
+
+test "one element alone has more left, and Sell fills in just that one" {
+  tab = open_piece(base)
+  tab.click("Left to sell")
+  tick(tab, ".sheet", "Photographs")
+  expect rows(tab) == [
+    "Austria, Switzerland German Print, Web 1 Mar 2027 – 31 Dec 2027 Exclusive or not Sell",
+    "Germany German Web 1 Mar 2027 – 31 Dec 2027 Exclusive or not Sell",
+    "Germany German Print 1 Mar 2027 – 31 Dec 2027 Non-exclusive only Sell",
+  ]
+  tab.click(css("tbody tr:first-child button"))
+  expect ticked(tab, "dialog") == ["Text"]
+  tab.click("Cancel")
+  tick(tab, ".sheet", "Text")
+  expect tab.is_visible("Choose at least one element.") and tab.is_disabled("Download CSV")
+}
+
+test "the text in one country and the photographs in another leave nothing to sell for both" {
+  tab = open_piece([
+    sale(:writer, :group, :text, to_sell_exclusively),
+    sale(:photographer, :group, :photographs, to_sell_exclusively, places: "AT"),
+    sale(:photographer, :rival, :photographs, to_use_alone),
+  ])
+  tab.click("Left to sell")
+  expect tab.is_visible("Group has nothing here to sell.")
 }

@@ -3,10 +3,12 @@ import csv
 import fields { Fields }
 import ../parts/territory_map { Shade }
 import ../rules/block { Block, Right }
+import ../rules/clearance { may_run }
 import ../rules/contract { PartyId, to_sell }
+import ../rules/joint { may_run_all }
 import ../rules/market { is_for_sale }
-import ../rules/rights { Rights }
-import ../rules/survey { Survey }
+import ../rules/rights { Rights, shared_by }
+import ../rules/surveys { ElementSurvey }
 import ../rules/territories
 import ../rules/wording
 
@@ -28,17 +30,47 @@ pub data OfferRow {
 
 pub OfferRow is Fields
 
-pub fn Stock.of(survey: Survey, seller: PartyId, among: Block) -> Stock {
+// With no element chosen, nothing is for sale.
+pub spec fn is_for_sale_together(
+  chosen: [ElementSurvey],
+  seller: PartyId,
+  right: Right,
+  is_exclusive: Bool,
+) -> Bool {
+  not chosen.is_empty()
+    and every one in chosen { is_for_sale(one.survey, seller, right, is_exclusive) }
+}
+
+pub fn Stock.of(chosen: [ElementSurvey], seller: PartyId, among: Block) -> Stock {
   claim every right: Right {
-    result.open.has(right) == (among.has(right) and is_for_sale(survey, seller, right, false))
+    result.open.has(right)
+        == (among.has(right) and is_for_sale_together(chosen, seller, right, false))
       and result.exclusive.has(right)
-        == (among.has(right) and is_for_sale(survey, seller, right, true))
+        == (among.has(right) and is_for_sale_together(chosen, seller, right, true))
   }
 
+  // The harm to rule out: a seller is offered a sale of a piece that it may not even run.
+  claim every right: Right {
+    if result.open.has(right) or result.exclusive.has(right) { may_run_all(chosen, seller, right) }
+  }
+
+  prove every one in chosen {
+    every right: Right {
+      if is_for_sale(one.survey, seller, right, false)
+          or is_for_sale(one.survey, seller, right, true) {
+        may_run(one.survey, seller, right)
+      }
+    }
+  } by {
+    market.what_is_for_sale_may_be_run(one.survey, seller, false)
+    market.what_is_for_sale_may_be_run(one.survey, seller, true)
+  }
+
+  all = Rights.of(among)
   Stock {
-    held: survey.held(seller, to_sell).shared_with(Rights.of(among)),
-    open: market.for_sale(survey, seller, Rights.of(among), false),
-    exclusive: market.for_sale(survey, seller, Rights.of(among), true),
+    held: shared_by(chosen.map(it => it.survey.held(seller, to_sell).shared_with(all))),
+    open: shared_by(chosen.map(it => market.for_sale(it.survey, seller, all, false))),
+    exclusive: shared_by(chosen.map(it => market.for_sale(it.survey, seller, all, true))),
   }
 }
 
@@ -95,11 +127,15 @@ pub fn rows(offers: [Offer]) -> List<OfferRow> {
   })
 }
 
-pub fn to_csv(listed: [OfferRow]) -> Text {
+// The last column names the elements, unless the work has only one.
+pub fn to_csv(listed: [OfferRow], elements: Text?) -> Text {
   var writer = csv.Writer.for_people(',')
-  writer.write_row(["Territories", "Languages", "Formats", "Days", "Can be sold as"])
+  headings: List<Text> = ["Territories", "Languages", "Formats", "Days", "Can be sold as"]
+  writer.write_row(if elements is none { headings } else { headings + ["Elements"] })
   for row in listed {
-    writer.write_row([row.territories, row.languages, row.formats, row.days, row.basis])
+    var cells: List<Text> = [row.territories, row.languages, row.formats, row.days, row.basis]
+    if elements is some(names) { cells.push(names) }
+    writer.write_row(cells)
   }
 
   // Excel needs this mark to read the file as UTF-8.

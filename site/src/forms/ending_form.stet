@@ -1,14 +1,20 @@
 // Ends a contract early, after showing who would lose what.
 import time { Date, DayNumber }
-import ../parts/rights_list { RightsList }
+import ../parts/rights_list { RightsList, SharesList }
 import ../rules/contract { Contract }
-import ../rules/ending { Effect }
-import ../rules/survey { Survey }
+import ../rules/ending { Change }
+import ../rules/findings { Findings, Shares }
+import ../rules/joint
+import ../rules/rights { Rights }
+import ../rules/surveys { ElementSurvey }
 import ../rules/wording
 import ../rules/work { Party }
 import ../state/dialogs
 import ../state/library
 import ../state/review
+
+// `whole_piece` is what the party can no longer run with every element.
+data Affected { party: Party, effects: List<(Change, Shares)>, whole_piece: Rights }
 
 pub view EndingForm(contract: Contract) {
   var date: Date? = Date.from_day_number(
@@ -29,6 +35,9 @@ pub view EndingForm(contract: Contract) {
 
   <form on.submit={submit()}>
     <h2>"End {library.work.describe(contract)}"</h2>
+    if library.work.has_several_elements() {
+      <p>"This ends it for {wording.elements(library.work.elements_of(contract))}."</p>
+    }
     <label>"First day without it" <input type="date" required value={edit @date}/></label>
     if @day is some(ended) {
       <Effects affected={affected(contract, ended)}/>
@@ -44,13 +53,19 @@ pub view EndingForm(contract: Contract) {
   </form>
 }
 
-view Effects(affected: [(Party, List<Effect>)]) {
+view Effects(affected: [Affected]) {
   <div class="effects">
-    for (party, effects) in affected key party.id {
-      for effect in effects key effect.change {
-        <section class="finding {effect.change.name}">
-          <h3>"{party.name} {effect.change.label}"</h3>
-          <RightsList rights={effect.rights}/>
+    for Affected { party, effects, whole_piece } in affected key party.id {
+      for (change, shares) in effects key change {
+        <section class="finding {change.name}">
+          <h3>"{party.name} {change.label}"</h3>
+          <SharesList shares={shares}/>
+        </section>
+      }
+      if not whole_piece.is_empty() {
+        <section class="finding loses">
+          <h3>"{party.name} can no longer run the whole piece"</h3>
+          <RightsList rights={whole_piece}/>
         </section>
       }
     }
@@ -58,11 +73,36 @@ view Effects(affected: [(Party, List<Effect>)]) {
   </div>
 }
 
-fn affected(contract: Contract, day: DayNumber) -> List<(Party, List<Effect>)> {
+fn affected(contract: Contract, day: DayNumber) -> List<Affected> {
   var work = copy library.work
   work.end_contract(contract.number, day)
-  after = Survey(work.contracts, work.first_owner())
+  after = surveys.of_each(work.elements, work.contracts)
   work.parties
-    .map(party => (party, ending.effects(review.survey, after, contract, day, party.id)))
-    .filter(it => not it.1.is_empty())
+    .map(party => Affected {
+      party,
+      effects: effects_on(party, after, contract, day),
+      whole_piece: if work.has_several_elements() {
+        joint.lost(review.by_element, after, party.id)
+      } else {
+        Rights.empty()
+      },
+    })
+    .filter(it => not it.effects.is_empty() or not it.whole_piece.is_empty())
+}
+
+fn effects_on(
+  party: Party,
+  after: [ElementSurvey],
+  contract: Contract,
+  day: DayNumber,
+) -> List<(Change, Shares)> {
+  var found = Findings<Change>()
+  for at, before in review.by_element {
+    if not contract.covers(before.element.id) { continue }
+    for effect in ending.effects(before.survey, after[at].survey, contract, day, party.id) {
+      found.add(effect.change, before.element, effect.rights)
+    }
+  }
+
+  found.list().sorted_by(it => Int(it.0))
 }

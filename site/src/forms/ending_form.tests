@@ -1,5 +1,7 @@
 import test_tabs { BrowserTab, css, open_tab }
+import ../rules/contract { to_use }
 import ../steps { listed }
+import ../two_owners { base, findings, open_piece, sale }
 
 with test_tabs
 
@@ -84,4 +86,47 @@ test "the form of an ended contract doesn't vouch for the days that were cut off
     "Ended early. It grants nothing from 1 Jan 2029 on, so only earlier days are checked.",
     "The seller can grant those days, and they clash with nothing.",
   ]
+}
+
+test "the preview names the elements, and where the whole piece can no longer run" {
+  tab = open_piece(
+    base + [sale(:photographer, :fernweh, :photographs, to_use, first: "2027-06-01")]
+  )
+  start_ending(tab, "Contract 2", "2027-04-01")
+  expect tab.is_visible("This ends it for Photographs.")
+  quarter = "Germany, Austria German · Print 1 Apr 2027 – 30 Jun 2027 (91 days)"
+  spring = "Germany German · Print 1 Apr 2027 – 31 May 2027 (61 days)"
+  expect findings(tab, within: "dialog") == [
+    "Group loses",
+    "Photographs",
+    quarter,
+    "Group can no longer run the whole piece",
+    quarter,
+    "Fernweh loses",
+    "Photographs",
+    spring,
+    "Fernweh keeps these by another route",
+    "Photographs",
+    "Germany German · Print 1 Jun 2027 – 30 Jun 2027 (30 days)",
+    "Fernweh can no longer run the whole piece",
+    spring,
+  ]
+}
+
+test "a contract ends for all its elements, and the whole piece is lost only where it could run" {
+  tab = open_piece(base)
+  start_ending(tab, "Contract 3", "2027-06-01")
+  june = "Germany German · Print 1 Jun 2027 – 30 Jun 2027 (30 days)"
+  expect findings(tab, within: "dialog") == [
+    "Fernweh loses",
+    "Text",
+    "Germany German · Print 1 Jun 2027 – 31 Dec 2027 (214 days)",
+    "Photographs",
+    june,
+    "Fernweh can no longer run the whole piece",
+    june,
+  ]
+  for target in ["End contract", "Back", "Fernweh"] { tab.click(target) }
+  expect findings(tab)[1..]
+    == ["Text and Photographs", "Germany German · Print 1 Jan 2027 – 31 May 2027 (151 days)"]
 }

@@ -1,5 +1,7 @@
 // Answers whether a party may run several elements together.
 import ./block { Right }
+import ./catalog { everything }
+import ./chain
 import ./clearance { Answer, Verdict, has_signed_away, may_run, verdict_on }
 import ./contract { PartyId, to_use }
 import ./element { Element }
@@ -77,4 +79,25 @@ pub fn ask(chosen: [ElementSurvey], party: PartyId, asked: Rights) -> JointAnswe
 
   alone = by_element.filter(it => it.1.verdict(party) is :yes).map(it => it.0)
   JointAnswer { by_element, clear, verdict, alone }
+}
+
+// Where and when the party could run every element before a change, and can't afterward.
+pub fn lost(before: [ElementSurvey], after: [ElementSurvey], party: PartyId) -> Rights {
+  require not before.is_empty() and not after.is_empty()
+  claim terminates
+  claim never panics
+
+  claim every right: Right {
+    result.has(right)
+      == (may_run_all(before, party, right) and not may_run_all(after, party, right))
+  }
+
+  proof chain.only_real_rights_reach(
+    before[0].survey.contracts,
+    before[0].survey.owner,
+    party,
+    to_use,
+  )
+  could_run = ask(before, party, Rights.of(everything)).clear
+  could_run.without(ask(after, party, could_run).clear)
 }

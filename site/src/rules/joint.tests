@@ -1,5 +1,6 @@
+import ./ending
 import ./small_piece { Mix, Piece, ids_in }
-import ./small_world { SmallBlock, block_of, small_rights, span, wired }
+import ./small_world { SmallBlock, SmallDay, block_of, small_rights, span, wired }
 import ./contract { Contract, to_use_alone }
 
 // A plain model, from the README's words, which asks about one right of one element at a time.
@@ -51,4 +52,26 @@ test "elements that are each clear only where the other is disputed are disputed
   answer = ask(chosen, 1, Rights.of(span(:both, 1, 1)))
   expect answer.by_element.map(it => it.1.verdict(1)) == [:in_part, :in_part]
   expect answer.verdict == :disputed and answer.alone.is_empty()
+}
+
+test "a party loses the whole piece just where it could run it, and some element's preview says so" (
+  piece: Piece,
+  day: SmallDay,
+) {
+  var work = piece.work()
+  ended = copy (work.contracts.first() else return)
+  work.end_contract(ended.number, day)
+  (before, after) = (piece.surveys(), surveys.of_each(work.elements, work.contracts))
+  for party in 0..5 {
+    gone = lost(before, after, party)
+    losses = ended.elements
+      .flat_map(
+        id => ending.effects(before[id - 1].survey, after[id - 1].survey, ended, day, party)
+      )
+      .filter(it => it.change is :loses | :is_shut_out)
+    for right in small_rights() {
+      could_run = verdicts_alone(before, party, right).all(it => it is :yes)
+      expect gone.has(right) == (could_run and losses.any(it => it.rights.has(right)))
+    }
+  }
 }

@@ -13,7 +13,6 @@ live contracts = library.work.contracts
 live elements = library.work.elements
 
 pub live by_element: List<ElementSurvey> = surveys.of_each(@elements, @contracts)
-pub live survey = @by_element[0].survey
 pub live found = problems.find(@by_element)
 pub live listed: List<Problem> =
   problems.in_order(@found, @contracts).sorted_by(it => not it.fault.is_by_one_seller())

@@ -7,12 +7,14 @@ import widgets/tooltips
 import ./commands
 import ./forms/open_form { OpenForm }
 import ./panels/inspector { Inspector }
+import ./rules/work { Work }
 import ./state/library
 import ./top_bar { TopBar }
 import ./workspace { Workspace }
 
-// No control deletes a work until the person has agreed to it.
+// No control deletes a work or removes an element until the person has agreed to it.
 claim before library.delete_work() { dialog.confirm returned true }
+claim before Work.remove_element(_, _) { dialog.confirm returned true }
 
 const narrow = "(width < 760px)"
 

@@ -56,7 +56,6 @@ test "the text in one country and the photographs in another make a no" {
     sale(:photographer, :rival, :photographs, to_use_alone),
   ])
   expect problems(tab).is_empty()
-  tab.click("Group")
   ask(tab, :group)
   pick(tab, "ask-territories", "Austria")
   expect answer(tab)

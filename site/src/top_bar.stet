@@ -48,6 +48,7 @@ view WorkMenu() {
     view label() { <Icon name={icons.ellipsis}/> }
     <MenuItem on.click={dialogs.open(:new_work)}>"New work…"</MenuItem>
     <MenuItem on.click={dialogs.open(:rename_work)}>"Rename this work…"</MenuItem>
+    <MenuItem on.click={dialogs.open(:elements)}>"Elements…"</MenuItem>
     <MenuItem disabled={library.works.size == 1} on.click={ask_to_delete()}>
       "Delete this work"
     </MenuItem>

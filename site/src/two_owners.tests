@@ -91,11 +91,11 @@ pub fn ticked(tab: BrowserTab, within: Str) -> List<Text> {
   tab.texts(css("{within} .element-ticks label:has(:checked)"))
 }
 
-// The question starts with the market of Fernweh's first contract.
+// The first question is about the market of the party's first contract, and later ones keep that.
 pub fn ask(tab: BrowserTab, name: Name, date: Str = "2027-03-01") {
   tab.click("May it run?")
-  tab.type("On", date)
   tab.type("Party", name.label)
+  tab.type("On", date)
 }
 
 // The verdict, and then what may run alone.

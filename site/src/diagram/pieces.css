@@ -21,7 +21,7 @@
 .party:hover { border-color: var(--role-ink); }
 .party[aria-pressed="true"] { border-color: var(--role-ink); box-shadow: 0 0 0 2px var(--role-ink); background: var(--role-tint); }
 .party strong { font-family: var(--font-heading); font-size: 14px; }
-.party small { font-size: 11.5px; color: var(--role-ink); }
+.party small { max-height: 2lh; overflow: hidden; overflow-wrap: anywhere; font-size: 11.5px; color: var(--role-ink); }
 
 .party strong, .label strong, .label > span:not(.flag, .tag) {
   overflow: hidden;

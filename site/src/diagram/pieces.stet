@@ -13,24 +13,28 @@ import ./wiring { Wire }
 
 // A card has a verdict while a question is being asked.
 pub view Card(party: Party, verdict: Verdict?, ...button) {
-  is_owner = party.id == library.work.first_owner()
+  caption = caption_of(party)
   <div class="place" style.left="{party.x}px" style.top="{party.y}px">
     <button
       class="plain party role-{party.role.name}"
       aria-label={party.name}
-      data-tip={if party.name.size > 16 { party.name } else { none }}
+      data-tip={if caption.size > 30 { "{party.name}: {caption}" } else if party.name.size > 16 { party.name } else { none }}
       ...
     >
       <span class="emblem"><RoleIcon role={party.role}/></span>
       <strong>{party.name}</strong>
-      <small>
-        if is_owner { "Owns the work" } else { {party.role.label} }
-      </small>
+      <small>{caption}</small>
     </button>
     if verdict is some(given) {
       <span class="flag" data-verdict={given}><VerdictIcon verdict={given}/></span>
     }
   </div>
+}
+
+fn caption_of(party: Party) -> Text {
+  owned = library.work.elements.filter(element => element.owner == party.id)
+  if owned.is_empty() { return party.role.label }
+  if library.work.has_several_elements() { "Owns {wording.elements(owned)}" } else { "Owns the work" }
 }
 
 pub view Port(party: Party, ...button) {

@@ -4,6 +4,8 @@ import widgets/dialog { AlertDialog }
 import ../state/dialogs { Form }
 import ../state/library
 import ./contract_form { ContractForm }
+import ./element_form { ElementForm }
+import ./element_list { ElementList }
 import ./ending_form { EndingForm }
 import ./help { Help }
 import ./party_form { PartyForm }
@@ -13,6 +15,7 @@ table name_of(form: Form) -> Str {
   :contract(_)              => "Contract"
   :ending(_)                => "End a contract"
   :party(_)                 => "Party"
+  :elements or :element(_)  => "Elements"
   :new_work or :rename_work => "Work details"
   :help                     => "How rights travel"
 }
@@ -39,6 +42,8 @@ pub view OpenForm() {
         existing={library.work.parties.first_where(it => it.id == id)}
         key={id}
       />
+      :elements => <ElementList/>
+      :element(id) => <ElementForm existing={library.work.elements.first_where(it => it.id == id)} key={id}/>
       :new_work => <NewWorkForm/>
       :rename_work => <RenameForm/>
       :help => <Help/>

@@ -3,6 +3,7 @@ import unicode
 import ../diagram/arrange
 import ../diagram/geometry
 import ../diagram/stage
+import ../rules/contract { ElementId }
 import ../rules/work { Party, Role }
 import ../state/dialogs
 import ../state/library
@@ -10,7 +11,7 @@ import ../state/library
 pub view PartyForm(existing: Party?) {
   var name = existing?.name else ""
   var role = existing?.role else Role.title
-  var becomes_owner = false
+  var will_own: List<ElementId> = []
   live id = existing?.id else library.work.next_party_id()
   live is_taken = library.work.is_name_taken(@name, @id)
   live can_save = not unicode.trim(@name).is_empty() and not @is_taken
@@ -27,7 +28,7 @@ pub view PartyForm(existing: Party?) {
       geometry.placed(Party { id: @id, name: unicode.trim(@name), role: @role, x: 0, y: 0 }, place)
     is_saved = library.change_work(work => {
       work.put_party(party)
-      if @becomes_owner { work.set_owner(work.elements[0].id, party.id) }
+      for element in @will_own { work.set_owner(element, party.id) }
     })
 
     if not is_saved { return }
@@ -46,10 +47,21 @@ pub view PartyForm(existing: Party?) {
       <p class="danger" role="alert">"Another party has that name."</p>
     }
     <label>"Role" <RoleSelect role={edit @role}/></label>
-    if @id != library.work.first_owner() {
+    for element in library.work.elements.filter(it => it.owner != @id) {
+      owned = if library.work.has_several_elements() { element.name } else { "the work" }
       <label>
-        <input type="checkbox" checked={edit @becomes_owner}/>
-        "Owns the work, in place of {library.work.name_of(library.work.first_owner())}"
+        <input
+          type="checkbox"
+          checked={@will_own.has(element.id)}
+          on.change={
+            if checked {
+              @will_own.push(element.id)
+            } else {
+              @will_own.retain(it => it != element.id)
+            }
+          }
+        />
+        "Owns {owned}, in place of {library.work.name_of(element.owner)}"
       </label>
     }
     <footer>

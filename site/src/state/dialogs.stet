@@ -1,6 +1,6 @@
 // The dialog that's open, if any.
 import ../forms/contract_draft { ContractDraft }
-import ../rules/contract { PartyId }
+import ../rules/contract { ElementId, PartyId }
 import ../rules/work { Kind, Role }
 import ./library
 
@@ -9,6 +9,8 @@ pub type Form =
   | contract(ContractDraft)
   | ending(number: Int)
   | party(PartyId?)
+  | elements
+  | element(ElementId?)
   | new_work
   | rename_work
   | help
@@ -16,16 +18,17 @@ pub type Form =
 pub var form: Form? = none
 
 // What a form would write over.
-type Subject = nothing | contract(ContractDraft) | party(Text, Role) | work(Text, Kind)
+type Subject = nothing | contract(ContractDraft) | party(Text, Role) | element(Text, PartyId) | work(Text, Kind)
 
 var subject_when_opened: Subject? = none
 
-// It's none if the contract or the party that's being edited no longer exists.
+// It's none if the contract, party or element that's being edited no longer exists.
 live subject: Subject? = match @form {
   some(:contract(draft)) if draft.number is some(number) =>
     library.work.contract(number).map(it => Subject.contract(ContractDraft.of(it)))
   some(:ending(number)) => library.work.contract(number).map(_ => Subject.nothing)
   some(:party(some(id))) => library.work.party(id).map(it => Subject.party(it.name, it.role))
+  some(:element(some(id))) => library.work.element(id).map(it => Subject.element(it.name, it.owner))
   some(:rename_work) => Subject.work(library.work.title, library.work.kind)
   else => Subject.nothing
 }

@@ -31,7 +31,8 @@ var history = undo.History<(Library, Int)>.new(max_steps: 200)
 pub live works: List<Work> = @saved.value.works
 pub live work: Work = @works.first_where(it => it.id == @open_id) else @works[0]
 
-// A choice of elements starts over when this changes, since the same id may then be another element.
+// A choice of elements starts over when this changes, since the same id may then be another
+// element.
 pub live element_ids = (@work.id, @work.elements.map(element => element.id))
 
 pub live can_undo = @history.can_undo()

@@ -26,6 +26,7 @@ type Change =
   | tidy
   | add_party
   | remove_party
+  | add_element
   | add_contract
   | end_contract
   | delete_contract
@@ -45,6 +46,13 @@ fn make(tab: BrowserTab, change: Change) {
       tab.click("Save party")
     }
     :remove_party => for target in ["Tagblatt", "Remove party"] { tab.click(target) }
+    :add_element => {
+      choose(tab, "Elements…")
+      tab.click("Add element")
+      tab.type("Name", "Map")
+      tab.type("Owner", "Tagblatt")
+      tab.click("Save element")
+    }
     :add_contract => {
       tab.click("New contract")
       tab.type("Buyer", "Tagblatt")
@@ -87,7 +95,8 @@ test "no change is saved over one that this tab hasn't heard of, and the person 
     == ["Another tab had just changed your works, so this wasn't saved"]
 
   // What was typed in a form is still there to save.
-  if change is :add_party | :add_contract | :end_contract | :new_work | :rename_work {
+  if change is :add_party | :add_element | :add_contract | :end_contract | :new_work
+      | :rename_work {
     tab.click(css("dialog footer button:last-child"))
     both = Library.read(tab.stored(:unsent, "library") else "")
     expect both != theirs and both.works[0].contract(11) == theirs.works[0].contract(11)

@@ -73,6 +73,7 @@ test "the keys that the help lists open their forms" {
 
 test "every view fits a phone" {
   tab = open_tab("/")
+  tab.type("Work", each("The Last Ice Road", "The Salt Harvest"))
   tab.resize(390, 800)
   for name in ["Timeline", "Left to sell", "Diagram", "Holdings", "May it run?", "New contract"] {
     tab.click(name)
@@ -82,7 +83,9 @@ test "every view fits a phone" {
 
 test "clicking and typing at random breaks nothing" {
   set_time_limit(120s)
-  open_tab("/").run_random_steps(150)
+  tab = open_tab("/")
+  tab.type("Work", each("The Last Ice Road", "The Salt Harvest"))
+  tab.run_random_steps(150)
 }
 
 test "a letter that's typed in a select or a field is no shortcut" {
@@ -90,4 +93,34 @@ test "a letter that's typed in a select or a field is no shortcut" {
   tab.click("May it run?")
   tab.press_in(each("Party", "Territories"), "p")
   expect tab.count(css("dialog")) == 0
+}
+
+test "the third sample has two owners, and photographs that run out first" {
+  tab = open_tab("/")
+  tab.type("Work", "The Salt Harvest")
+  expect tab.texts(css(".party small"))[..2] == ["Owns Text", "Owns Photographs"]
+  expect tab.texts(css(".problem :is(h3, h4, li)")) == [
+    "Never acquired",
+    "Photographs",
+    "Germany, Austria German · Print 1 Jul 2027 – 31 Dec 2027 (184 days)",
+  ]
+}
+
+test "a highlight lights just one element's contracts, until another work is opened" {
+  tab = open_tab("/")
+  expect not tab.is_visible("Highlight")
+  tab.type("Work", "The Salt Harvest")
+  for (choice, lit) in [
+    ("Highlight Photographs", "#2 #3 #5"),
+    ("No highlight", "#1 #2 #3 #4 #5"),
+    ("Highlight Text", "#1 #3 #4"),
+  ] {
+    tab.type("Highlight", choice)
+    expect tab.texts(css(".label:not(.dim) .tag")).join(" ") == lit
+  }
+
+  expect tab.count(css(".wire.dim")) == 2
+  tab.type("Highlight", "Highlight Photographs")
+  tab.type("Work", "The Last Ice Road")
+  expect tab.count(css(".dim")) == 0
 }

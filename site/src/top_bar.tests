@@ -19,7 +19,7 @@ test "a new work starts with its owner and our titles, and is still open after a
 
 test "a work can be renamed or deleted, but the last one stays" {
   tab = open_tab("/")
-  delete_open_work(tab)
+  for _ in 0..2 { delete_open_work(tab) }
   choose(tab, "Rename this work…")
   tab.type("Title", "Centuries")
   tab.click("Save work")
@@ -27,9 +27,8 @@ test "a work can be renamed or deleted, but the last one stays" {
   tab.click("Works")
   expect tab.is_disabled("Delete this work")
   tab.press("escape")
-  tab.click("Undo")
-  tab.click("Undo")
-  expect titles(tab).size == 2 and tab.count(css(".party")) == 10
+  for _ in 0..3 { tab.click("Undo") }
+  expect titles(tab).size == 3 and tab.count(css(".party")) == 10
 }
 
 test "a downloaded file brings a changed work into another browser, and replaces nothing" {
@@ -40,8 +39,12 @@ test "a downloaded file brings a changed work into another browser, and replaces
   other = open_tab("/", browser: "laptop")
   import_file(other, tab.downloads()[0].body)
   expect other.is_visible("Added 1 work from works.json.") and other.count(css(".label")) == 9
-  expect titles(other)
-    == ["The Last Ice Road", "A City That Plans in Centuries", "The Last Ice Road (2)"]
+  expect titles(other) == [
+    "The Last Ice Road",
+    "A City That Plans in Centuries",
+    "The Salt Harvest",
+    "The Last Ice Road (2)",
+  ]
 }
 
 test "a file of something else is refused" {
@@ -79,7 +82,7 @@ test "saved text that can't be read can be downloaded, even after the samples ha
 test "a file with a misspelled last day isn't read as contracts that never end" {
   tab = open_tab("/")
   import_file(tab, json.encode(sample.library(2027)).replace("last_day", "last_date"))
-  expect tab.has_text(css(".toast"), "Nothing was added") and titles(tab).size == 2
+  expect tab.has_text(css(".toast"), "Nothing was added") and titles(tab).size == 3
 }
 
 test "works that a later version has saved with another field still open" {
@@ -92,7 +95,7 @@ test "a file that's opened twice adds its work once" {
   tab = open_tab("/")
   text = json.encode(sample.library(2027)).replace("Kaze", "Kaza")
   for _ in 0..2 { import_file(tab, text) }
-  expect titles(tab).size == 3 and tab.is_visible("Every work in works.json is here already.")
+  expect titles(tab).size == 4 and tab.is_visible("Every work in works.json is here already.")
 }
 
 test "creating a work that's here already says so" {
@@ -105,7 +108,7 @@ test "creating a work that's here already says so" {
     tab.click("Create work")
   }
 
-  expect titles(tab).size == 3 and tab.is_visible("“Salt” is here already.")
+  expect titles(tab).size == 4 and tab.is_visible("“Salt” is here already.")
 }
 
 test "a contract can be added to a work from a file that has the largest number" {
@@ -124,11 +127,11 @@ test "a contract can be added to a work from a file that has the largest number"
 test "a slip on Delete this work loses nothing" {
   tab = open_tab("/")
   choose(tab, "Delete this work")
-  expect titles(tab).size == 2 and tab.is_focused("Cancel")
+  expect titles(tab).size == 3 and tab.is_focused("Cancel")
   tab.press(each("enter", "escape"))
   expect tab.count(css("dialog")) == 0
   tab.reload()
-  expect titles(tab).size == 2
+  expect titles(tab).size == 3
 }
 
 test "the question names what will go, and Undo brings it back" {
@@ -141,7 +144,7 @@ test "the question names what will go, and Undo brings it back" {
   expect tab.is_visible("Its 10 parties and 9 contracts will go with it.")
   tab.press("escape")
   delete_open_work(tab)
-  expect titles(tab) == ["A City That Plans in Centuries"]
+  expect titles(tab) == ["A City That Plans in Centuries", "The Salt Harvest"]
   tab.click(each(css(".toast button", text: "Undo"), css("header [aria-label=Undo]")))
   expect tab.stored(:unsent, "library") == before and tab.value("Work") == "1"
 }

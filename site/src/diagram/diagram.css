@@ -24,3 +24,5 @@
   font-size: 12px;
   pointer-events: none;
 }
+
+.highlight { position: absolute; inset: 6px 12px auto auto; width: auto; max-width: 14rem; height: 28px; min-height: 0; padding-block: 0; font-size: 12px; text-overflow: ellipsis; }

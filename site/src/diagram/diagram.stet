@@ -6,6 +6,7 @@ import ../rules/contract { PartyId }
 import ../rules/work { Party }
 import ../state/dialogs
 import ../state/focus
+import ../state/library
 import ../state/question
 import ../state/spotlight
 import ./camera
@@ -39,6 +40,7 @@ pub view Diagram() {
     <p class="hint wide-only">
       "Click a party or a contract to look into it. Drag from a + to wire a new contract."
     </p>
+    if library.work.has_several_elements() { <Highlight/> }
     <Legend/>
     <buttons.Buttons
       can_zoom_in={stage.placement.scale < camera.most_scale}
@@ -46,6 +48,13 @@ pub view Diagram() {
       on.zoom={if value == 0.0 { stage.fit() } else { stage.zoom(value.sqrt()) }}
     />
   </div>
+}
+
+view Highlight() {
+  <select class="highlight" aria-label="Highlight" value={spotlight.element} on.change={spotlight.highlight(value)}>
+    <option value="">"No highlight"</option>
+    for element in library.work.elements { <option value={element.id}>"Highlight {element.name}"</option> }
+  </select>
 }
 
 view World() {

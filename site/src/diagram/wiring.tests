@@ -2,7 +2,7 @@ import ../rules/sample
 import ./geometry { card_area, label_area }
 
 test "each wire leaves its seller's card and ends on its buyer's, and no label covers anything" {
-  work = sample.library(2027).works[each(0, 1)]
+  work = sample.library(2027).works[each(0, 1, 2)]
   drawn = wires(work.parties, work.contracts)
   var covered = work.parties.map(card_area)
   for wire in drawn {

@@ -12,6 +12,10 @@ pub view Help() {
         "A right goes further only through contracts that allow passing it on, and is exclusive only if each of them is."
       </li>
       <li>
+        <strong>"Text and photographs can have different owners. "</strong>
+        "Add them under Elements, in the ⋯ menu. Each element follows these rules by itself, and a piece may run only where all of them may."
+      </li>
+      <li>
         <strong>"A grant overreaches "</strong>
         "where its seller never acquired the right, may not pass it on, or has no exclusive to give."
       </li>

@@ -2,7 +2,7 @@
 import time { Date }
 import ./block { Block }
 import ./catalog { Axis }
-import ./contract { Contract, PartyId, Terms, to_sell, to_sell_exclusively, to_use, to_use_alone }
+import ./contract { Contract, ElementId, PartyId, Terms, to_sell, to_sell_exclusively, to_use, to_use_alone }
 import ./picks { Picks }
 import ./work { Library, Party, Work, first_element_id }
 
@@ -54,27 +54,56 @@ const city_parties: List<Party> = [
   Party { id: 4, name: "El Faro Sur", role: :partner, x: 300, y: 430 },
 ]
 
+// The photographs run out half a year before the text does, and Meridian has sold both for the
+// whole year. Boussole has its own licence from the photographer.
+const salt_lines: List<(Line, List<ElementId>)> = [
+  ((1, 3, "Europe", "", "print,web", (0, 1), (1, 12), to_sell_exclusively), [1]),
+  ((2, 3, "DE,AT,CH", "de", "print,web", (0, 1), (0, 6), to_sell), [2]),
+  ((3, 4, "DE,AT", "de", "print", (0, 1), (0, 12), to_use), [1, 2]),
+  ((3, 5, "FR,BE", "fr", "print,web", (0, 1), (0, 12), to_use_alone), [1]),
+  ((2, 5, "FR", "fr", "print,web", (0, 1), (0, 12), to_use), [2]),
+]
+
+const salt_parties: List<Party> = [
+  Party { id: 1, name: "Amara Okafor", role: :creator, x: 0, y: 0 },
+  Party { id: 2, name: "Jonas Lindqvist", role: :creator, x: 400, y: 0 },
+  Party { id: 3, name: "Meridian Media", role: :group, x: 110, y: 240 },
+  Party { id: 4, name: "Fernweh", role: :title, x: 0, y: 480 },
+  Party { id: 5, name: "Boussole", role: :title, x: 400, y: 480 },
+]
+
 pub fn library(year: Int) -> Library {
   var ice_road = Work(1, "The Last Ice Road", :photo_essay, ice_road_parties[0])
   var city = Work(2, "A City That Plans in Centuries", :article, city_parties[0])
   fill(edit ice_road, ice_road_parties, ice_road_lines, year)
   fill(edit city, city_parties, city_lines, year)
-  Library { works: [ice_road, city] }
+  Library { works: [ice_road, city, salt_harvest(year)] }
+}
+
+fn salt_harvest(year: Int) -> Work {
+  var work = Work(3, "The Salt Harvest", :article, salt_parties[0])
+  for party in salt_parties { work.put_party(party) }
+  work.add_element("Photographs", salt_parties[1].id, [])
+  for (line, elements) in salt_lines { sign(edit work, line, elements, year) }
+  work
 }
 
 fn fill(edit work: Work, parties: [Party], lines: [Line], year: Int) {
   for party in parties { work.put_party(party) }
-  for (seller, buyer, territories, languages, formats, first, last, terms) in lines {
-    scope = Block {
-      territories: picks(:territory, territories),
-      languages: picks(:language, languages),
-      formats: picks(:format, formats),
-      first: start_of(year + first.0, first.1).day_number(),
-      last: start_of(year + last.0, last.1).with_day(31).day_number(),
-    }
+  for line in lines { sign(edit work, line, [first_element_id], year) }
+}
 
-    work.put_contract(Contract { number: work.next_number(), seller, buyer, elements: [first_element_id], scope, terms })
+fn sign(edit work: Work, line: Line, elements: [ElementId], year: Int) {
+  (seller, buyer, territories, languages, formats, first, last, terms) = line
+  scope = Block {
+    territories: picks(:territory, territories),
+    languages: picks(:language, languages),
+    formats: picks(:format, formats),
+    first: start_of(year + first.0, first.1).day_number(),
+    last: start_of(year + last.0, last.1).with_day(31).day_number(),
   }
+
+  work.put_contract(Contract { number: work.next_number(), seller, buyer, elements, scope, terms })
 }
 
 // The names are codes or groups, with commas between them. A blank stands for all.

@@ -127,7 +127,7 @@ test "Redo shows the work that it changes" {
 test "each Undo and Redo shows its work, whichever was open" {
   looks = [each(0, 1), each(0, 1), each(0, 1)]
   tab = open_tab("/")
-  for title in titles(tab) {
+  for title in titles(tab)[..2] {
     tab.type("Work", title)
     tab.press_in("Fernweh", "right")
   }

@@ -1,16 +1,21 @@
-// The contracts that the diagram picks out, to go with what the inspector shows.
+// The contracts that the diagram picks out, for an element or for what the inspector shows.
 import ../rules/catalog { everything }
 import ../rules/clearance
-import ../rules/contract { Contract }
+import ../rules/contract { Contract, ElementId }
 import ../rules/rights { Rights }
 import ../rules/survey { Survey }
 import ./focus
+import ./library
 import ./question
 import ./review
+
+// The element whose contracts the person has asked to see.
+pub var element: ElementId? = none
 
 // It's none when the whole diagram is lit.
 live lit: List<Int>? = match focus.panel {
   _ if not focus.pointed_at.is_empty() => focus.pointed_at
+  _ if @element is some(id) => numbers(library.work.contracts.filter(it => it.covers(id)))
   _ if focus.contract is not none => none
   :problems => none
   :holdings => numbers(review.by_element.flat_map(it => behind_holdings(it.survey)))
@@ -22,6 +27,14 @@ live lit: List<Int>? = match focus.panel {
     )
   )
 }
+
+task light_every_element {
+  restart on library.element_ids
+
+  @element = none
+}
+
+pub fn highlight(chosen: ElementId?) { @element = chosen }
 
 pub fn is_dim(contract: Contract) -> Bool {
   @lit is some(chosen) and not chosen.has(contract.number)

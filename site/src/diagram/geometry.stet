@@ -12,6 +12,8 @@ pub data Area { left: F64, top: F64, right: F64, bottom: F64 }
 
 pub fn Point.moved(self, across: F64, down: F64) -> Point { Point { x: @x + across, y: @y + down } }
 
+pub fn Point.distance_to(self, other: Point) -> F64 { (@x - other.x).hypot(@y - other.y) }
+
 pub fn Area.around(point: Point, width: F64, height: F64) -> Area {
   Area {
     left: point.x - width / 2.0,

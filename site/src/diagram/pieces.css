@@ -68,6 +68,7 @@
 .wire.ended .line { stroke-dasharray: 6 6; }
 .wire.loose { color: var(--ring); }
 .loose .line { stroke-width: 2.5; stroke-dasharray: 5 5; }
+.leader { stroke: currentColor; stroke-width: 1.5; stroke-dasharray: 2 3; }
 .head { fill: currentColor; stroke: var(--canvas); stroke-width: 1; }
 
 .label {

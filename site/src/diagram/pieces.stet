@@ -63,6 +63,10 @@ pub view Line(wire: Wire, is_dim: Bool) {
     data-trouble={review.trouble_with(contract)}
   >
     <Arrow curve={wire.curve} terms={contract.terms}/>
+    if wire.leader is some(start) {
+      <line class="leader" x1={start.x} y1={start.y} x2={wire.label.x} y2={wire.label.y}/>
+      <circle cx={start.x} cy={start.y} r="4" fill="currentColor"/>
+    }
   </g>
 }
 

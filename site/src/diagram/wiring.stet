@@ -15,7 +15,11 @@ const cost_of_a_dot = 60.0
 // Cards that are less than this far above one another have no room for a label between them.
 const least_drop = card_height + label_height + 20.0
 
-pub data Wire { contract: Contract, curve: Curve, label: Point }
+// A label's number stands this far out from its top.
+const tag_height = 9.0
+
+// A label that has no room on its wire is tied to it by a line from `leader`.
+pub data Wire { contract: Contract, curve: Curve, label: Point, leader: Point? }
 
 // One end of a contract's wire. `toward` orders the ends on an edge, so that they don't cross.
 data End { number: Int, party: PartyId, edge: Edge, toward: F64 }
@@ -24,11 +28,15 @@ pub fn wires(parties: [Party], contracts: [Contract]) -> List<Wire> {
   drawn = curves(parties, contracts)
   dots = drawn.map(curve => label_stops.map(share => curve.at(share)) + [curve.behind_arrow()])
   var taken = parties.map(it => Area.around(geometry.middle(it), card_width, card_height + 30.0))
-  var found = List<Wire>()
+  var covered = parties.map(geometry.card_area), found = List<Wire>()
   for at, contract in contracts {
-    label = place_label(drawn[at], taken, (dots[..at] + dots[at + 1..]).flat_map(it => it))
+    curve = drawn[at]
+    on_wire = place_label(curve, covered, taken, (dots[..at] + dots[at + 1..]).flat_map(it => it))
+    label = on_wire else nearest_free(curve.at(0.5), covered)
+    leader = if on_wire is none { dots[at].min_by(dot => dot.distance_to(label)) } else { none }
+    covered.push(geometry.label_area(label))
     taken.push(Area.around(label, label_width + 4.0, label_height + 12.0))
-    found.push(Wire { contract, curve: drawn[at], label })
+    found.push(Wire { contract, curve, label, leader })
   }
 
   found
@@ -79,13 +87,38 @@ fn anchor(end: End, card: Point, ends: [End]) -> Point {
   card.moved(along * card_width, end.edge.outward * card_height / 2.0)
 }
 
-// A label goes on its wire's run or along its bend, wherever it hides the least.
-fn place_label(curve: Curve, taken: [Area], other_wires: [Point]) -> Point {
+// A label goes on its wire's run or along its bend, wherever it crowds the least. It never goes
+// over the cards and labels that are `covered`.
+fn place_label(curve: Curve, covered: [Area], taken: [Area], other_wires: [Point]) -> Point? {
   best = if curve.shape is :with_run { curve.behind_arrow() } else { curve.at(0.5) }
-  if crowding(best, taken, other_wires) == 0.0 { return best }
+  if is_free(best, covered) and crowding(best, taken, other_wires) == 0.0 { return best }
   stops = label_stops.map(share => curve.at(share))
   places = [best] + label_shifts.flat_map(shift => stops.map(stop => stop.moved(shift, 0.0)))
-  places.min_by(place => crowding(place, taken, other_wires)) else best
+  places
+    .filter(place => is_free(place, covered))
+    .min_by(place => crowding(place, taken, other_wires))
+}
+
+// Tries wider and wider rings, so it ends at the latest when one is outside the diagram.
+fn nearest_free(start: Point, covered: [Area]) -> Point {
+  var ring = 1
+  loop {
+    var places = List<Point>()
+    for along in -ring..ring {
+      for (across, down) in [(along, -ring), (ring, along), (-along, ring), (-ring, -along)] {
+        places.push(start.moved(F64(across) * label_width / 2.0, F64(down) * label_height * 0.6))
+      }
+    }
+
+    free = places.filter(place => is_free(place, covered))
+    if free.min_by(place => place.distance_to(start)) is some(place) { return place }
+    ring += 1
+  }
+}
+
+fn is_free(label: Point, covered: [Area]) -> Bool {
+  area = Area.around(label, label_width + 4.0, label_height + 2.0 * tag_height)
+  covered.all(other => area.overlap(other) == 0.0)
 }
 
 fn crowding(label: Point, taken: [Area], other_wires: [Point]) -> F64 {

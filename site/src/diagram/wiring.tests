@@ -1,4 +1,5 @@
 import ../rules/sample
+import ../rules/small_world { Deal, contracts_of }
 import ./geometry { card_area, label_area }
 
 test "each wire leaves its seller's card and ends on its buyer's, and no label covers anything" {
@@ -10,6 +11,7 @@ test "each wire leaves its seller's card and ends on its buyer's, and no label c
       and card_area(seller).has(wire.curve.from)
     expect work.party(wire.contract.buyer) is some(buyer) and card_area(buyer).has(wire.curve.to)
     expect covered.all(area => area.overlap(label_area(wire.label)) == 0.0)
+    expect wire.leader is none
     covered.push(label_area(wire.label))
   }
 
@@ -28,4 +30,27 @@ test "contracts between two cards that are side by side hang clear of them and o
   labels = wires(pair, work.contracts[..2]).map(wire => label_area(wire.label))
   expect labels.all(label => label.top > card_area(pair[0]).bottom)
   expect labels[0].overlap(labels[1]) == 0.0
+}
+
+test "no label covers a card or another label, wherever the cards are" (
+  places: [(u8, u8); 5],
+  deals: List<Deal>,
+) {
+  parties = List.filled_by(5, id => {
+    Party { id, name: "{id}", role: :title, x: Int(places[id].0) * 3, y: Int(places[id].1) * 3 }
+  })
+
+  var covered = parties.map(card_area)
+  for wire in wires(parties, contracts_of(deals)) {
+    expect covered.all(area => area.overlap(label_area(wire.label)) == 0.0)
+    covered.push(label_area(wire.label))
+
+    // It's on its wire, or else tied to it.
+    on_wire = label_stops.map(share => wire.curve.at(share)) + [wire.curve.behind_arrow()]
+    expect on_wire.any(dot => if wire.leader is some(start) {
+      start == dot
+    } else {
+      label_area(wire.label).has(dot)
+    })
+  }
 }

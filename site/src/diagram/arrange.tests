@@ -1,5 +1,8 @@
+import ../rules/contract { to_sell }
 import ../rules/sample
-import ../rules/small_world { Deal, contracts_of }
+import ../rules/small_piece { Piece }
+import ../rules/small_world { Deal, contracts_of, span, wired }
+import ./wiring
 
 fn work_with(deals: [Deal]) -> Work {
   var work = Work(1, "A test", :article, Party { id: 0, name: "0", role: :creator, x: 0, y: 0 })
@@ -28,4 +31,60 @@ test "no card covers another, as they're added or once they're tidied" (deals: L
 test "a buyer goes below the lowest of its sellers" {
   expect tidied(sample.library(2027).works[0]).map(it => it.y / 200)
     == [0, 1, 1, 2, 2, 2, 2, 2, 3, 3]
+}
+
+// Party 0 owns the work. Each pair is a contract's seller and buyer.
+pub fn work_between(party_count: Int, pairs: [(PartyId, PartyId)]) -> Work {
+  parties =
+    List.filled_by(party_count, id => Party { id, name: "Party {id}", role: :title, x: 0, y: 0 })
+  var work = Work(1, "A test", :article, parties[0])
+  for party in parties { work.put_party(party) }
+  for contract in wired(pairs.map(it => (it.0, it.1, span(:both, 20_819, 21_183), to_sell))) {
+    work.put_contract(contract)
+  }
+
+  work
+}
+
+fn row_sizes(parties: [Party]) -> List<Int> {
+  Set.of(parties.map(it => it.y)).keys().sorted().map(y => parties.count(it => it.y == y))
+}
+
+fn expect_tidy(work: Work) {
+  parties = tidied(work)
+  areas = parties.map(geometry.card_area)
+    + wiring.wires(parties, work.contracts).map(wire => geometry.label_area(wire.label))
+  for at, area in areas { expect areas[..at].all(other => area.overlap(other) == 0.0) }
+  expect parties.all(it => it.y >= 0 and (it.y == 0 or not work.is_owner(it.id)))
+  expect parties.all(it => 0 <= it.x <= 6 * 195)
+}
+
+test "the owners are at the top and nothing overlaps, even where they buy from each other" (
+  piece: Piece,
+) {
+  expect_tidy(piece.work())
+}
+
+test "a large work is no wider than seven cards, and nothing overlaps" (
+  pairs: List<(u8, u8)>,
+  owner: u8,
+) {
+  var work =
+    work_between(24, pairs.map(it => (Int(it.0) % 8, Int(it.1) % 24)).filter(it => it.0 != it.1))
+  work.add_element("Photographs", Int(owner) % 24, [])
+  expect_tidy(work)
+}
+
+test "twenty buyers of one seller make three rows" {
+  copies = each(1, 2)
+  work = work_between(21, List.filled_by(20 * copies, at => (0, at % 20 + 1)))
+  expect_tidy(work)
+  expect row_sizes(tidied(work)) == [1, 7, 7, 6]
+}
+
+test "three contracts between two parties and a fourth beside them have their labels on their wires" {
+  pairs = [(0, 1), each((0, 1), (1, 0)), (0, 1), each((0, 2), (1, 2), (2, 1))]
+  work = work_between(3, if each(true, false) { pairs[..] } else { pairs.reversed() })
+  expect_tidy(work)
+  expect wiring.wires(tidied(work), work.contracts).all(wire => wire.leader is none)
 }

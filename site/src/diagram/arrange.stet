@@ -1,17 +1,13 @@
 // Lays the parties out as a tree, with the owners at the top and each buyer below its sellers.
 import graph
 import ../rules/contract { PartyId }
-import ../rules/work { Party, Work }
-import ./geometry { Point }
+import ../rules/work { Party, Work, farthest }
+import ./detours
+import ./geometry { Point, column_width, most_in_a_row }
 
-const column_width = 195.0
 const row_height = 200.0
 
-// A row that's any longer can't be read when the whole diagram is shown.
-const most_in_a_row = 7
-
-// What one more label adds to the space between two rows, and what a wire that hangs there does.
-const room_for_a_label = 70.0
+// What a wire that hangs between two level cards adds to the space under them.
 const room_to_hang = 95.0
 
 data Link { seller: PartyId, buyer: PartyId }
@@ -20,6 +16,10 @@ pub fn tidied(work: Work) -> List<Party> {
   links = downward_links(work)
   var rows = rows_of(work.parties, links)
 
+  // A party takes a column for each label above it.
+  widths =
+    Map.of(work.parties, it => (it.id, detours.label_columns(wire_counts(work, rows, it.id).0)))
+
   // A buyer hangs under the lowest of its sellers.
   var parents = Map<PartyId, PartyId>()
   for link in links.sorted_by(it => rows[it.seller]) { parents[link.buyer] = link.seller }
@@ -27,16 +27,19 @@ pub fn tidied(work: Work) -> List<Party> {
   for root in work.parties
       .filter(it => not parents.has(it.id))
       .sorted_by(it => not work.is_owner(it.id)) {
-    hang(root.id, parents, edit columns, edit next_column)
+    hang(root.id, parents, widths, edit columns, edit next_column)
   }
 
-  if next_column > F64(most_in_a_row) {
-    lines = wrapped(work, rows, columns)
-    widest = lines.map(line => line.size).max() else 0
-    for row, line in lines {
+  // A very large work would be a tower if its rows didn't grow with it.
+  longest =
+    max(most_in_a_row, (F64(widths.values().sum()) * 1.2).sqrt().to_int_clamped(0, farthest))
+  if next_column > F64(longest) {
+    for row, line in wrapped(work, rows, columns, widths, longest) {
       // Whole columns leave lanes between the cards, for the wires to the rows below.
-      for at, id in line {
-        (rows[id], columns[id]) = (row, F64(at + (widest - line.size) / 2))
+      var column = (longest - line.sum(id => widths[id])) / 2
+      for id in line {
+        (rows[id], columns[id]) = (row, F64(column) + F64(widths[id] - 1) / 2.0)
+        column += widths[id]
       }
     }
   }
@@ -67,46 +70,57 @@ fn is_wired(work: Work, party: PartyId) -> Bool {
   work.is_owner(party) or work.contracts.any(it => it.buyer == party or it.seller == party)
 }
 
-// Cuts each row of the tree into even lines. In a row, those who sell come last, next to their
-// buyers. The owners come before all, and the parties with no contracts after all.
-fn wrapped(work: Work, rows: Map<PartyId, Int>, columns: Map<PartyId, F64>) -> List<List<PartyId>> {
-  ids = work.parties.map(party => party.id).sorted_by(id => columns[id])
-  tiers = Map.of(ids, id => (id, if is_wired(work, id) { rows[id] } else { ids.size }))
-  var lines = List<List<PartyId>>()
-  for row in 0..=ids.size {
-    members = ids.filter(id => tiers[id] == row)
-    if members.is_empty() { continue }
-    length = if row == 0 {
-      most_in_a_row
-    } else {
-      members.size.ceil_div(members.size.ceil_div(most_in_a_row))
-    }
+// How many of the party's wires go to the rows above it, and how many to others in its own row.
+fn wire_counts(work: Work, rows: Map<PartyId, Int>, party: PartyId) -> (Int, Int) {
+  others = work.contracts
+    .filter(it => it.seller == party or it.buyer == party)
+    .map(it => rows[if it.seller == party { it.buyer } else { it.seller }])
+  (others.count(row => row < rows[party]), others.count(row => row == rows[party]))
+}
 
-    by_turn =
-      members.sorted_by(id => (not work.is_owner(id), work.contracts.any(it => it.seller == id)))
-    for line in by_turn.chunks(length) { lines.push(line.sorted_by(id => columns[id])) }
+// Cuts each row of the tree into lines of at most `longest` columns. In a row, those who sell come
+// last, next to their buyers. The owners come before all, and those with no contracts after all.
+fn wrapped(
+  work: Work,
+  rows: Map<PartyId, Int>,
+  columns: Map<PartyId, F64>,
+  widths: Map<PartyId, Int>,
+  longest: Int,
+) -> List<List<PartyId>> {
+  tiers =
+    Map.of(work.parties, it => (it.id, if is_wired(work, it.id) { rows[it.id] } else { rows.size }))
+  by_turn = tiers.keys().sorted_by(id => {
+    (tiers[id], not work.is_owner(id), work.contracts.any(it => it.seller == id), columns[id])
+  })
+
+  var lines = List<List<PartyId>>()
+  for id in by_turn {
+    if lines.last() is some(line)
+        and tiers[line[0]] == tiers[id]
+        and line.sum(it => widths[it]) + widths[id] <= longest {
+      lines[lines.size - 1].push(id)
+    } else {
+      lines.push([id])
+    }
   }
 
-  lines
+  lines.map(line => line.sorted_by(id => columns[id]))
 }
 
 // How far down each row is. There's room above a card for the labels of all the wires that come
 // down to it, and below it for those to others in its row.
 fn heights(work: Work, rows: Map<PartyId, Int>) -> List<F64> {
   count = (rows.values().max() else 0) + 1
-  var from_above = List.filled(count, 1), level = List.filled(count, 0)
+  var from_above = List.filled(count, 0), level = List.filled(count, 0)
   for id, row in rows {
-    others = work.contracts
-      .filter(it => it.seller == id or it.buyer == id)
-      .map(it => rows[if it.seller == id { it.buyer } else { it.seller }])
-    from_above[row] = max(from_above[row], others.count(other => other < row))
-    level[row] = max(level[row], others.count(other => other == row))
+    (up, across) = wire_counts(work, rows, id)
+    (from_above[row], level[row]) = (max(from_above[row], up), max(level[row], across))
   }
 
   var tops: List<F64> = [0.0]
   for row in 1..count {
-    more = F64(from_above[row] - 1) * room_for_a_label + F64(level[row - 1]) * room_to_hang
-    tops.push(tops[row - 1] + row_height + more)
+    rise = if from_above[row] > 1 { detours.rise_to_fan_out(from_above[row]) } else { row_height }
+    tops.push(tops[row - 1] + rise + F64(level[row - 1]) * room_to_hang)
   }
 
   tops
@@ -141,18 +155,21 @@ fn rows_of(parties: [Party], links: [Link]) -> Map<PartyId, Int> {
   rows
 }
 
-// A party with no buyers takes the next column, and any other is centered over its buyers.
+// A party with no buyers takes the next columns, and any other is centered over its buyers.
 fn hang(
   party: PartyId,
   parents: Map<PartyId, PartyId>,
+  widths: Map<PartyId, Int>,
   edit columns: Map<PartyId, F64>,
   edit next_column: F64,
 ) {
-  first_column = copy next_column
+  (first_column, placed) = (copy next_column, columns.size)
   for child, parent in parents {
-    if parent == party { hang(child, parents, edit columns, edit next_column) }
+    if parent == party { hang(child, parents, widths, edit columns, edit next_column) }
   }
 
-  next_column = max(next_column, first_column + 1.0)
+  spare = max(first_column + F64(widths[party]) - next_column, 0.0)
+  for below in columns.keys()[placed..] { columns[below] += spare / 2.0 }
+  next_column += spare
   columns[party] = (first_column + next_column - 1.0) / 2.0
 }

@@ -56,7 +56,7 @@ fn expect_tidy(work: Work) {
     + wiring.wires(parties, work.contracts).map(wire => geometry.label_area(wire.label))
   for at, area in areas { expect areas[..at].all(other => area.overlap(other) == 0.0) }
   expect parties.all(it => it.y >= 0 and (it.y == 0 or not work.is_owner(it.id)))
-  expect parties.all(it => 0 <= it.x <= 6 * 195)
+  if work.contracts.size <= 25 { expect parties.all(it => 0 <= it.x <= 6 * 195) }
 }
 
 test "the owners are at the top and nothing overlaps, even where they buy from each other" (
@@ -65,21 +65,27 @@ test "the owners are at the top and nothing overlaps, even where they buy from e
   expect_tidy(piece.work())
 }
 
-test "a large work is no wider than seven cards, and nothing overlaps" (
-  pairs: List<(u8, u8)>,
-  owner: u8,
-) {
+test "a large work is wrapped, and nothing overlaps" (pairs: List<(u8, u8)>, owner: u8) {
   var work =
     work_between(24, pairs.map(it => (Int(it.0) % 8, Int(it.1) % 24)).filter(it => it.0 != it.1))
   work.add_element("Photographs", Int(owner) % 24, [])
   expect_tidy(work)
 }
 
-test "twenty buyers of one seller make three rows" {
+test "twenty buyers of one seller are wrapped, and their wires go between the cards" {
   copies = each(1, 2)
   work = work_between(21, List.filled_by(20 * copies, at => (0, at % 20 + 1)))
   expect_tidy(work)
-  expect row_sizes(tidied(work)) == [1, 7, 7, 6]
+  expected: List<Int> = if copies == 1 { [1, 7, 7, 6] } else { [1, 3, 3, 3, 3, 3, 3, 2] }
+  expect row_sizes(tidied(work)) == expected
+  cards = tidied(work).map(geometry.card_area)
+  for wire in wiring.wires(tidied(work), work.contracts) {
+    for step in 1..200 {
+      expect not cards.any(card => card.has(wire.curve.at(F64(step) / 200.0)))
+    }
+
+    expect wire.leader is none
+  }
 }
 
 test "three contracts between two parties and a fourth beside them have their labels on their wires" {

@@ -1,7 +1,14 @@
 // The shape of a wire.
-import ./geometry { Point, label_height, label_width }
+import ./geometry { Area, Point, label_height, label_width }
 
-const arrow_length = 26.0
+pub const arrow_length = 26.0
+
+// The drop in which a wire turns into a lane, or out of it.
+const turn_length = 50.0
+
+// A bend is tried against the cards at dots this far apart, or further if it's very long.
+const dot_gap = 8.0
+const most_dots = 200
 
 // `outward` is the way out of the card, where down is positive.
 pub table Edge | outward: F64 | degrees_inward: Int {
@@ -14,6 +21,9 @@ pub type Shape =
   | with_run                   // It ends in a straight run, which carries its label.
   | bowed(labels_aside: F64)   // It makes room for others between the same two cards.
   | hanging(labels_down: F64)  // It hangs under two cards that are level.
+
+  // It goes straight through a label above its lower card, and may come down a lane to get there.
+  | through(label: Point, lane: F64?)
 
 // A wire leaves one card and enters another at right angles.
 pub data Curve { from: Point, leaves: Edge, to: Point, enters: Edge, shape: Shape }
@@ -40,6 +50,30 @@ pub fn Curve.at(self, share: F64) -> Point {
   point_on(bends[index], along - F64(index))
 }
 
+// This is for a wire that goes up or down, each of whose bends keeps between its own ends.
+pub fn Curve.passes_under(self, areas: [Area]) -> Bool {
+  @bends().any(bend => {
+    (start, end) = (bend[0], bend[3])
+    near = areas.filter(it => {
+      it.top <= max(start.y, end.y) and min(start.y, end.y) <= it.bottom and it.left <= max(start.x, end.x) and min(start.x, end.x) <= it.right
+    })
+
+    if near.is_empty() { return false }
+    count = (start.distance_to(end) / dot_gap).to_int_clamped(1, most_dots)
+    for at in 0..=count {
+      dot = point_on(bend, F64(at) / F64(count))
+      if near.any(it => it.has(dot)) { return true }
+    }
+
+    false
+  })
+}
+
+// There's room to turn into a lane and out of it again, above this label.
+pub fn Curve.can_take_a_lane_to(self, label: Point) -> Bool {
+  label.y - label_height / 2.0 - min(@from.y, @to.y) > 2.0 * turn_length
+}
+
 // Where a label sits if it's just behind the arrowhead.
 pub fn Curve.behind_arrow(self) -> Point { @before_end(arrow_length + label_height / 2.0) }
 
@@ -61,6 +95,17 @@ fn Curve.bends(self) -> List<Bend> {
     :hanging(labels_down) => {
       low = max(@from.y, end.y) + 50.0 + labels_down * label_height * 1.7
       [[@from, Point { ..@from, y: low }, Point { ..end, y: low }, end]]
+    }
+    :through(label, lane) => {
+      (top, bottom) = (label.moved(0.0, -label_height / 2.0), label.moved(0.0, label_height / 2.0))
+      var turns: List<Point> = [top, bottom]
+      if lane is some(x) {
+        turns = [Point { x, y: min(@from.y, @to.y) + turn_length }, Point { x, y: top.y - turn_length }] + turns
+      }
+
+      if @enters is :bottom { turns.reverse() }
+      points = [@from] + turns + [end]
+      List.filled_by(points.size - 1, at => swerve(points[at], points[at + 1]))
     }
   }
 }

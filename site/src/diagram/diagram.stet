@@ -51,9 +51,16 @@ pub view Diagram() {
 }
 
 view Highlight() {
-  <select class="highlight" aria-label="Highlight" value={spotlight.element} on.change={spotlight.highlight(value)}>
+  <select
+    class="highlight"
+    aria-label="Highlight"
+    value={spotlight.element}
+    on.change={spotlight.highlight(value)}
+  >
     <option value="">"No highlight"</option>
-    for element in library.work.elements { <option value={element.id}>"Highlight {element.name}"</option> }
+    for element in library.work.elements {
+      <option value={element.id}>"Highlight {element.name}"</option>
+    }
   </select>
 }
 

@@ -1,4 +1,8 @@
+import json
 import test_tabs { BrowserTab, css, open_tab }
+import ../rules/work { Library }
+import ../steps { open_with }
+import ./arrange { work_between }
 
 with test_tabs
 
@@ -89,4 +93,19 @@ test "the keyboard can pan to a card that zooming has put out of sight" {
 
   expect tab.bounding_box("Tagblatt").overlaps(stage)
   expect place_of(tab, "Tagblatt") == place and tab.is_disabled("Undo")
+}
+
+test "after Tidy the page draws no label or card over another, and large enough to read" {
+  pairs: List<(Int, Int)> =
+    each([(0, 1), (1, 0), (0, 1), (0, 2)], List.filled_by(20, at => (0, at + 1)))
+  var work = work_between(Set.of(pairs.map(it => it.1) + [0]).size, pairs)
+  work.add_element("A very long name for some photographs", 0, [1, 2])
+  tab = open_with(json.encode(Library { works: [work] }))
+  tab.resize(1400, 850)
+  tab.click("Tidy")
+  boxes = work.parties.map(it => tab.bounding_box(css(".party[aria-label='{it.name}']")))
+    + work.contracts.map(it => tab.bounding_box("Contract {it.number}"))
+  for at, box in boxes {
+    expect box.height > 36.0 and not boxes[..at].any(it => it.overlaps(box))
+  }
 }

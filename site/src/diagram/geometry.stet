@@ -6,6 +6,13 @@ pub const card_height = 56.0
 pub const label_width = 180.0
 pub const label_height = 56.0
 
+// Tidy gives each card or label a column. More than seven of those can't be read in one look.
+pub const column_width = 195.0
+pub const most_in_a_row = 7
+
+// How far one row of labels is above another.
+pub const label_pitch = 70.0
+
 pub data Point { x: F64, y: F64 }
 
 pub data Area { left: F64, top: F64, right: F64, bottom: F64 }

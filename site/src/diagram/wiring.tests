@@ -47,6 +47,8 @@ test "no label covers a card or another label, wherever the cards are" (
 
     // It's on its wire, or else tied to it.
     on_wire = label_stops.map(share => wire.curve.at(share)) + [wire.curve.behind_arrow()]
+
+    if wire.curve.shape is :through(own, _) and own == wire.label { continue }
     expect on_wire.any(dot => if wire.leader is some(start) {
       start == dot
     } else {

@@ -42,7 +42,14 @@ pub fn open_work(grants: [Grant]) -> BrowserTab {
   for Grant { seller, buyer, terms, scope } in grants {
     for who in [seller, buyer] { work.put_party(party(who)) }
     number = work.next_number()
-    work.put_contract(Contract { number, seller: Int(seller), buyer: Int(buyer), elements: [1], scope, terms })
+    work.put_contract(Contract {
+      number,
+      seller: Int(seller),
+      buyer: Int(buyer),
+      elements: [1],
+      scope,
+      terms,
+    })
   }
 
   for placed in arrange.tidied(work) { work.put_party(placed) }

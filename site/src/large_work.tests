@@ -45,7 +45,14 @@ fn tangled(party_count: Int, contract_count: Int) -> Text {
     }
 
     terms = Terms { is_exclusive: rng.below(2) == 0, can_pass_on: rng.below(4) > 0 }
-    work.put_contract(Contract { number, seller: rng.below(1 + buyer / 3), buyer, elements: [1], scope, terms })
+    work.put_contract(Contract {
+      number,
+      seller: rng.below(1 + buyer / 3),
+      buyer,
+      elements: [1],
+      scope,
+      terms,
+    })
   }
 
   for party in arrange.tidied(work) { work.put_party(party) }

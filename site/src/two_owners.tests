@@ -60,7 +60,14 @@ pub fn work_of(sales: [Sale]) -> Work {
   work.add_element("Photographs", Int(Name.photographer), [])
   for at, it in sales {
     (seller, buyer, elements) = (Int(it.seller), Int(it.buyer), it.cover.ids)
-    work.put_contract(Contract { number: at + 1, seller, buyer, elements, scope: it.scope, terms: it.terms })
+    work.put_contract(Contract {
+      number: at + 1,
+      seller,
+      buyer,
+      elements,
+      scope: it.scope,
+      terms: it.terms,
+    })
   }
 
   for placed in arrange.tidied(work) { work.put_party(placed) }

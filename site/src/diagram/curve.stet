@@ -55,7 +55,10 @@ pub fn Curve.passes_under(self, areas: [Area]) -> Bool {
   @bends().any(bend => {
     (start, end) = (bend[0], bend[3])
     near = areas.filter(it => {
-      it.top <= max(start.y, end.y) and min(start.y, end.y) <= it.bottom and it.left <= max(start.x, end.x) and min(start.x, end.x) <= it.right
+      it.top <= max(start.y, end.y)
+        and min(start.y, end.y) <= it.bottom
+        and it.left <= max(start.x, end.x)
+        and min(start.x, end.x) <= it.right
     })
 
     if near.is_empty() { return false }
@@ -100,7 +103,10 @@ fn Curve.bends(self) -> List<Bend> {
       (top, bottom) = (label.moved(0.0, -label_height / 2.0), label.moved(0.0, label_height / 2.0))
       var turns: List<Point> = [top, bottom]
       if lane is some(x) {
-        turns = [Point { x, y: min(@from.y, @to.y) + turn_length }, Point { x, y: top.y - turn_length }] + turns
+        turns = [
+          Point { x, y: min(@from.y, @to.y) + turn_length },
+          Point { x, y: top.y - turn_length },
+        ] + turns
       }
 
       if @enters is :bottom { turns.reverse() }

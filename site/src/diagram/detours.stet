@@ -1,6 +1,8 @@
 // Keeps wires apart where several come down to one card, and takes them round cards in their way.
 import ./curve { Curve, arrow_length }
-import ./geometry { Area, Point, card_height, card_width, column_width, label_height, label_pitch, most_in_a_row }
+import ./geometry {
+  Area, Point, card_height, card_width, column_width, label_height, label_pitch, most_in_a_row,
+}
 
 // The drop in which wires that have fanned out come together again.
 const gathering_length = 44.0
@@ -11,8 +13,8 @@ const lane_columns: List<F64> = [0.5, -0.5, 1.5, -1.5]
 // Wires that share a lane keep this far to one side of its middle, in turn.
 const lane_shifts: List<F64> = [0.0, -7.0, 7.0]
 
-// A wire as its lower card sees it. `rises` says how far each of the wires at that edge goes up, and
-// `rank` is this one's place among them.
+// A wire as its lower card sees it. `rises` says how far each of the wires at that edge goes up,
+// and `rank` is this one's place among them.
 pub data Descent { curve: Curve, card: Point, rank: Int, rises: List<F64>, other_cards: List<Area> }
 
 pub fn label_columns(count: Int) -> Int { count.clamp(1, most_in_a_row) }
@@ -58,7 +60,9 @@ fn Descent.can_fan_out(self) -> Bool {
   rise = rise_to_fan_out(@rises.size)
   width = F64(label_columns(@rises.size)) * column_width
   room = Area.around(@card.moved(0.0, (card_height - rise) / 2.0), width, rise - card_height)
-  @rises.size > 1 and @rises.all(it => it >= rise) and @other_cards.all(it => it.overlap(room) == 0.0)
+  @rises.size > 1
+    and @rises.all(it => it >= rise)
+    and @other_cards.all(it => it.overlap(room) == 0.0)
 }
 
 // A wire that passes under a card or a label seems to belong to it. So it comes down a lane to its

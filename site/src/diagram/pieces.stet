@@ -18,7 +18,15 @@ pub view Card(party: Party, verdict: Verdict?, ...button) {
     <button
       class="plain party role-{party.role.name}"
       aria-label={party.name}
-      data-tip={if caption.size > 30 { "{party.name}: {caption}" } else if party.name.size > 16 { party.name } else { none }}
+      data-tip={
+        if caption.size > 30 {
+          "{party.name}: {caption}"
+        } else if party.name.size > 16 {
+          party.name
+        } else {
+          none
+        }
+      }
       ...
     >
       <span class="emblem"><RoleIcon role={party.role}/></span>
@@ -34,7 +42,11 @@ pub view Card(party: Party, verdict: Verdict?, ...button) {
 fn caption_of(party: Party) -> Text {
   owned = library.work.elements.filter(element => element.owner == party.id)
   if owned.is_empty() { return party.role.label }
-  if library.work.has_several_elements() { "Owns {wording.elements(owned)}" } else { "Owns the work" }
+  if library.work.has_several_elements() {
+    "Owns {wording.elements(owned)}"
+  } else {
+    "Owns the work"
+  }
 }
 
 pub view Port(party: Party, ...button) {

@@ -72,7 +72,9 @@ fn curves(parties: [Party], contracts: [Contract]) -> List<Curve> {
       card: places[lower.party],
       rank: rank_of(lower, beside),
       rises: beside.map(it => it.rise),
-      other_cards: parties.filter(it => it.id != start.party and it.id != finish.party).map(geometry.card_area),
+      other_cards: parties
+        .filter(it => it.id != start.party and it.id != finish.party)
+        .map(geometry.card_area),
     }
   }))
 }

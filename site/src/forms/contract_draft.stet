@@ -47,12 +47,13 @@ pub fn ContractDraft.blank(seller: PartyId, buyer: PartyId?, today: Date) -> Con
 pub fn ContractDraft.ticked(self, work: Work) -> List<ElementId> {
   claim every id: ElementId {
     result.has(id) == any element in work.elements {
-      element.id == id and if @elements is some(chosen) {
-        chosen.has(id)
-      } else {
-        owns_or_has_bought(work, @seller, element)
-          or every other in work.elements { not owns_or_has_bought(work, @seller, other) }
-      }
+      element.id == id
+        and if @elements is some(chosen) {
+          chosen.has(id)
+        } else {
+          owns_or_has_bought(work, @seller, element)
+            or every other in work.elements { not owns_or_has_bought(work, @seller, other) }
+        }
     }
   }
 

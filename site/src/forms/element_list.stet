@@ -13,7 +13,9 @@ pub view ElementList() {
       for element in library.work.elements { <Row element={element}/> }
     </ul>
     <footer class="row">
-      <button autofocus on.click={dialogs.open(:element(none))}><Icon name={icons.plus}/>"Add element"</button>
+      <button autofocus on.click={dialogs.open(:element(none))}>
+        <Icon name={icons.plus}/>"Add element"
+      </button>
       <button class="primary end" on.click={dialogs.close()}>"Close"</button>
     </footer>
   </div>
@@ -22,7 +24,12 @@ pub view ElementList() {
 view Row(element: Element) {
   <li>
     <div>{element.name}<small>"Owned by {library.work.name_of(element.owner)}"</small></div>
-    <button class="ghost icon" aria-label="Edit {element.name}" data-tip="Edit" on.click={dialogs.open(:element(element.id))}>
+    <button
+      class="ghost icon"
+      aria-label="Edit {element.name}"
+      data-tip="Edit"
+      on.click={dialogs.open(:element(element.id))}
+    >
       <Icon name={icons.pencil}/>
     </button>
     <button
@@ -47,7 +54,12 @@ action ask_to_remove(element: Element) {
     else => "{count} contracts cover nothing else, and will go with it."
   }
 
-  is_agreed = await dialog.confirm("Remove “{element.name}”?", detail: detail, accept: "Remove element", is_destructive: true)
+  is_agreed = await dialog.confirm(
+    "Remove “{element.name}”?",
+    detail: detail,
+    accept: "Remove element",
+    is_destructive: true,
+  )
   if is_agreed and library.change_work(work => work.remove_element(element.id)) {
     library.offer_undo("Removed {element.name}.")
     dialogs.close()

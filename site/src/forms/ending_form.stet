@@ -36,7 +36,9 @@ pub view EndingForm(contract: Contract) {
   <form on.submit={submit()}>
     <h2>"End {library.work.describe(contract)}"</h2>
     if library.work.has_several_elements() {
-      <p class="covered">"This ends it for {wording.elements(library.work.elements_of(contract))}."</p>
+      <p class="covered">
+        "This ends it for {wording.elements(library.work.elements_of(contract))}."
+      </p>
     }
     <label>"First day without it" <input type="date" required value={edit @date}/></label>
     if @day is some(ended) {

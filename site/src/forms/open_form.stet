@@ -43,7 +43,10 @@ pub view OpenForm() {
         key={id}
       />
       :elements => <ElementList/>
-      :element(id) => <ElementForm existing={library.work.elements.first_where(it => it.id == id)} key={id}/>
+      :element(id) => <ElementForm
+        existing={library.work.elements.first_where(it => it.id == id)}
+        key={id}
+      />
       :new_work => <NewWorkForm/>
       :rename_work => <RenameForm/>
       :help => <Help/>

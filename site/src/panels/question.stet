@@ -48,7 +48,10 @@ pub view Question() {
       />
       <Days/>
     </div>
-    <ElementTicks ticked={question.chosen.map(it => it.element.id)} on.change={question.tick(value)}/>
+    <ElementTicks
+      ticked={question.chosen.map(it => it.element.id)}
+      on.change={question.tick(value)}
+    />
   </div>
   if question.answer is some(answer) {
     <Explanation answer={answer}/>
@@ -161,7 +164,9 @@ fn reasons(answer: JointAnswer) -> List<(Text, Shares)> {
   }
 
   for at, (element, given) in answer.by_element {
-    for (heading, rights) in given.obstacles.flat_map(it => explain(question.chosen[at].survey, it)) {
+    for (heading, rights) in given.obstacles.flat_map(
+      it => explain(question.chosen[at].survey, it)
+    ) {
       found.add(heading, element, rights)
     }
   }

@@ -14,7 +14,11 @@ pub view ElementTicks(ticked: [ElementId], on.change: List<ElementId>) {
           <input
             type="checkbox"
             checked={ticked.has(element.id)}
-            on.change={on.change(ids.filter(id => if id == element.id { checked } else { ticked.has(id) }))}
+            on.change={on.change(ids.filter(id => if id == element.id {
+              checked
+            } else {
+              ticked.has(id)
+            }))}
           />
           {element.name}
         </label>

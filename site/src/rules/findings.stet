@@ -23,7 +23,8 @@ pub spec fn Shares.has(self, element: Element, right: Right) -> Bool {
 pub fn Shares.add(edit self, added: Element, rights: Rights) {
   claim every element: Element {
     every right: Right {
-      @has(element, right) == ((old self).has(element, right) or (element == added and rights.has(right)))
+      @has(element, right)
+        == ((old self).has(element, right) or (element == added and rights.has(right)))
     }
   }
 
@@ -53,8 +54,6 @@ pub spec fn Findings.has(self, subject: T, element: Element, right: Right) -> Bo
 }
 
 pub fn Findings.add(edit self, under: T, added: Element, rights: Rights) {
- 
-
   claim every subject: T {
     every element: Element {
       every right: Right {
@@ -65,7 +64,9 @@ pub fn Findings.add(edit self, under: T, added: Element, rights: Rights) {
     }
   }
 
-  if not rights.is_empty() { @by_subject.get_or_insert(under, Shares.empty()).add(added, rights) }
+  if not rights.is_empty() {
+    @by_subject.get_or_insert(under, Shares.empty()).add(added, rights)
+  }
 }
 
 pub fn Findings.list(self) -> List<(T, Shares)> {

@@ -2,7 +2,9 @@
 import time { Date }
 import ./block { Block }
 import ./catalog { Axis }
-import ./contract { Contract, ElementId, PartyId, Terms, to_sell, to_sell_exclusively, to_use, to_use_alone }
+import ./contract {
+  Contract, ElementId, PartyId, Terms, to_sell, to_sell_exclusively, to_use, to_use_alone,
+}
 import ./picks { Picks }
 import ./work { Library, Party, Work, first_element_id }
 

@@ -155,7 +155,14 @@ pub fn span(territories: Few, first: Int, last: Int) -> Block {
 pub fn wired(deals: [(PartyId, PartyId, Block, Terms)]) -> List<Contract> {
   var contracts = List<Contract>()
   for (seller, buyer, scope, terms) in deals {
-    contracts.push(Contract { number: contracts.size + 1, seller, buyer, elements: [1], scope, terms })
+    contracts.push(Contract {
+      number: contracts.size + 1,
+      seller,
+      buyer,
+      elements: [1],
+      scope,
+      terms,
+    })
   }
 
   contracts

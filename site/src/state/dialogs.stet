@@ -18,7 +18,12 @@ pub type Form =
 pub var form: Form? = none
 
 // What a form would write over.
-type Subject = nothing | contract(ContractDraft) | party(Text, Role) | element(Text, PartyId) | work(Text, Kind)
+type Subject =
+  | nothing
+  | contract(ContractDraft)
+  | party(Text, Role)
+  | element(Text, PartyId)
+  | work(Text, Kind)
 
 var subject_when_opened: Subject? = none
 

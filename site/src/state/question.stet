@@ -48,9 +48,16 @@ pub live unclear_pairs = {
   var pairs = Findings<(Contract, Contract)>()
   for problem in review.listed {
     :clash(first, second) = problem.fault else continue
-    if first.buyer != second.buyer or not [first.seller, first.buyer].has(focus.party.id) { continue }
+    if first.buyer != second.buyer or not [first.seller, first.buyer].has(focus.party.id) {
+      continue
+    }
+
     for (element, given) in @answer?.by_element else [] {
-      pairs.add((first, second), element, problem.shares.rights_for(element).shared_with(given.unclear))
+      pairs.add(
+        (first, second),
+        element,
+        problem.shares.rights_for(element).shared_with(given.unclear),
+      )
     }
   }
 
@@ -79,9 +86,7 @@ pub fn turn_to(party: PartyId) {
   focus.show_party(party)
 }
 
-pub fn verdict_for(party: PartyId) -> Verdict? {
-  joint.ask(@chosen, party, try @asked).verdict
-}
+pub fn verdict_for(party: PartyId) -> Verdict? { joint.ask(@chosen, party, try @asked).verdict }
 
 fn suggestion() -> ScopeDraft {
   if library.work.contracts.first_where(it => it.buyer == focus.party.id) is some(contract) {

@@ -14,10 +14,13 @@ live elements = library.work.elements
 
 pub live by_element: List<ElementSurvey> = surveys.of_each(@elements, @contracts)
 pub live found = problems.find(@by_element)
+
 pub live listed: List<Problem> =
   problems.in_order(@found, @contracts).sorted_by(it => not it.fault.is_by_one_seller())
 
-pub fn trouble_of(fault: Fault) -> Trouble { if fault is :clash(_, _) { :clash } else { :overreach } }
+pub fn trouble_of(fault: Fault) -> Trouble {
+  if fault is :clash(_, _) { :clash } else { :overreach }
+}
 
 // Until a choice is made, every element is chosen.
 pub fn chosen(ids: List<ElementId>?) -> List<ElementSurvey> {

@@ -164,11 +164,8 @@ fn reasons(answer: JointAnswer) -> List<(Text, Shares)> {
   }
 
   for at, (element, given) in answer.by_element {
-    for (heading, rights) in given.obstacles.flat_map(
-      it => explain(question.chosen[at].survey, it)
-    ) {
-      found.add(heading, element, rights)
-    }
+    survey = question.chosen[at].survey
+    found.add_each(element, given.obstacles.flat_map(it => explain(survey, it)))
   }
 
   found.list() + question.unclear_pairs.map(((pair, shares)) => {

@@ -69,6 +69,27 @@ pub fn Findings.add(edit self, under: T, added: Element, rights: Rights) {
   }
 }
 
+pub fn Findings.add_each(edit self, added: Element, lines: [(T, Rights)]) {
+  claim every subject: T {
+    every element: Element {
+      every right: Right {
+        @has(subject, element, right)
+          == ((old self).has(subject, element, right)
+            or (element == added and any line in lines { line.0 == subject and line.1.has(right) }))
+      }
+    }
+  }
+
+  for (subject, rights) in lines { @add(subject, added, rights) }
+}
+
 pub fn Findings.list(self) -> List<(T, Shares)> {
+  claim result.all_distinct(it => it.0)
+  claim every subject: T {
+    every shares: Shares {
+      result.has((subject, shares)) == (@by_subject.get(subject) == shares)
+    }
+  }
+
   @by_subject.map((subject, shares) => (subject, shares))
 }

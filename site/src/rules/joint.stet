@@ -6,6 +6,7 @@ import ./clearance { Answer, Verdict, has_signed_away, may_run, verdict_on }
 import ./contract { PartyId, to_use }
 import ./element { Element }
 import ./rights { Rights }
+import ./survey { Survey }
 import ./surveys { ElementSurvey }
 
 // The reasons are in `by_element`. `alone` has the elements that would get a yes by themselves.
@@ -26,15 +27,16 @@ pub spec fn joint_verdict_on(chosen: [ElementSurvey], party: PartyId, asked: Rig
   }
 
   if any right: Right { asked.has(right) and may_run_all(chosen, party, right) } { return :in_part }
-  keeps_it_all = every one in chosen {
-    every right: Right {
-      if asked.has(right) {
-        one.survey.holds(party, right, to_use) and not has_signed_away(one.survey, party, right)
-      }
+  if every one in chosen { keeps(one.survey, party, asked) } { :disputed } else { :no }
+}
+
+// The party holds everything asked, and has signed none of it away.
+pub spec fn keeps(survey: Survey, party: PartyId, asked: Rights) -> Bool {
+  every right: Right {
+    if asked.has(right) {
+      survey.holds(party, right, to_use) and not has_signed_away(survey, party, right)
     }
   }
-
-  if keeps_it_all { :disputed } else { :no }
 }
 
 pub fn ask(chosen: [ElementSurvey], party: PartyId, asked: Rights) -> JointAnswer {
@@ -65,20 +67,37 @@ pub fn ask(chosen: [ElementSurvey], party: PartyId, asked: Rights) -> JointAnswe
   }
 
   by_element = chosen.map(it => (it.element, clearance.ask(it.survey, party, asked)))
-  answers = by_element.map(it => it.1)
-  clear = rights.shared_by(answers.map(it => it.clear))
-  verdict: Verdict = if answers.all(it => it.verdict(party) is :yes) {
-    :yes
-  } else if not clear.is_empty() {
-    :in_part
-  } else if answers.all(it => it.not_held.is_empty() and it.signed_away_by(party).is_empty()) {
-    :disputed
-  } else {
-    :no
+  clear = rights.shared_by(by_element.map(it => it.1.clear))
+  var alone = List<Element>(), is_all_clear = true, keeps_it_all = true
+  for at, (element, answer) in by_element {
+    invariant is_all_clear
+      == every one in chosen[..at] { verdict_on(one.survey, party, asked) is :yes }
+    invariant keeps_it_all == every one in chosen[..at] { keeps(one.survey, party, asked) }
+    invariant every listed: Element {
+      alone.has(listed) == any one in chosen[..at] {
+        one.element == listed and verdict_on(one.survey, party, asked) is :yes
+      }
+    }
+
+    if answer.verdict(party) is :yes { alone.push(element) } else { is_all_clear = false }
+    if not answer.not_held.is_empty() or not answer.signed_away_by(party).is_empty() {
+      keeps_it_all = false
+    }
   }
 
-  alone = by_element.filter(it => it.1.verdict(party) is :yes).map(it => it.0)
-  JointAnswer { by_element, clear, verdict, alone }
+  JointAnswer {
+    by_element,
+    clear,
+    verdict: verdict_of(is_all_clear, not clear.is_empty(), keeps_it_all),
+    alone,
+  }
+}
+
+table verdict_of(is_all_clear: Bool, is_any_clear: Bool, keeps_it_all: Bool) -> Verdict {
+  true  | _     | _     => :yes
+  false | true  | _     => :in_part
+  false | false | true  => :disputed
+  false | false | false => :no
 }
 
 // Where and when the party could run every element before a change, and can't afterward.

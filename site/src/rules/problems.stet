@@ -5,6 +5,7 @@ import ./contract { Contract }
 import ./element { Element }
 import ./findings { Findings, Share, Shares }
 import ./overreach { Lack, overreaches }
+import ./rights { Rights }
 import ./survey { Survey }
 import ./surveys { ElementSurvey }
 
@@ -64,14 +65,33 @@ pub fn find(surveys: [ElementSurvey]) -> Findings<Fault> {
   }
 
   var found = Findings<Fault>()
-  for ElementSurvey { element, survey } in surveys {
-    for it in clash.find(survey) { found.add(:clash(it.first, it.second), element, it.rights) }
-    for it in overreach.find(survey) {
-      found.add(:overreach(it.contract, it.lack), element, it.rights)
+  for at, next in surveys {
+    invariant every fault: Fault {
+      every element: Element {
+        every right: Right {
+          found.has(fault, element, right) == any one in surveys[..at] {
+            one.element == element and is_at_fault(one.survey, fault, right)
+          }
+        }
+      }
     }
+
+    found.add_each(next.element, faults_of(next.survey))
   }
 
   found
+}
+
+fn faults_of(survey: Survey) -> List<(Fault, Rights)> {
+  claim every fault: Fault {
+    every right: Right {
+      (any line in result { line.0 == fault and line.1.has(right) })
+        == is_at_fault(survey, fault, right)
+    }
+  }
+
+  clash.find(survey).map(it => (Fault.clash(it.first, it.second), it.rights))
+    + overreach.find(survey).map(it => (Fault.overreach(it.contract, it.lack), it.rights))
 }
 
 // What's found now, and either involves the contract or wasn't so for that element before.

@@ -6,6 +6,7 @@ import ./contract { Contract, ElementId, PartyId, has_distinct_numbers }
 import ./element { Element, can_be_told_apart, has_element }
 import ./ending
 
+part lemmas/work
 part work_elements
 part work_format
 
@@ -198,13 +199,33 @@ pub fn Work.remove_contract(edit self, number: Int) {
   @contracts.retain(contract => contract.number != number)
 }
 
+pub spec fn is_ended_for(
+  element: Element,
+  all_before: [Contract],
+  all_after: [Contract],
+  number: Int,
+  day: DayNumber,
+) -> Bool {
+  before = all_before.filter(it => it.covers(element.id))
+  after = all_after.filter(it => it.covers(element.id))
+  (after == before or any contract in before { contract.number == number })
+    and every at, contract in before {
+      if contract.number == number {
+        ending.is_ended(before, after, at, day)
+          and ending.spares_other_routes(before, after, at, day, element.owner)
+      }
+    }
+}
+
 pub fn Work.end_contract(edit self, number: Int, day: DayNumber) {
   // The contract with that number is the one that's ended, wherever it is in the list.
   claim every at, contract in old @contracts {
-    if contract.number == number {
-      ending.is_ended(old @contracts, @contracts, at, day)
-        and ending.spares_other_routes(old @contracts, @contracts, at, day, @first_owner())
-    }
+    if contract.number == number { ending.is_ended(old @contracts, @contracts, at, day) }
+  }
+
+  // It ends for each of its elements as it would in a work of that one, and no other is touched.
+  claim every element in @elements {
+    is_ended_for(element, old @contracts, @contracts, number, day)
   }
 
   claim if every contract in old @contracts { contract.number != number } {
@@ -215,13 +236,11 @@ pub fn Work.end_contract(edit self, number: Int, day: DayNumber) {
 
   at = @contracts.find_where(contract => contract.number == number) else return
   @contracts = ending.end(@contracts, at, day)
-  proof ending.only_rights_with_no_other_route_are_lost(
-    old @contracts,
-    @contracts,
-    at,
-    day,
-    @first_owner(),
-  )
+  prove every element in @elements {
+    is_ended_for(element, old @contracts, @contracts, number, day)
+  } by {
+    ends_for_each(element, old @contracts, @contracts, at, day)
+  }
 }
 
 // Returns the id that the work is given, or none if it's here already, with or without a number.

@@ -1,5 +1,5 @@
 // What the page says of an exclusive that its seller has bought back.
-import test_tabs { css }
+import test_tabs { BrowserTab, css }
 import ./deals { day, grant, holdings, japan, left_to_sell, open_work, problems, show, verdicts }
 import ./rules/block { Block }
 import ./rules/contract { to_sell_exclusively, to_use, to_use_alone }
@@ -107,4 +107,35 @@ test "the form warns of an unclear order, whichever of the contracts is entered 
   tab.click("Exclusive")
   expect tab.texts(css(".check h3, .check li"))[..2]
     == ["Order unclear", "Japan Japanese · Print 1 Mar 2027 – 31 Dec 2027 (306 days)"]
+}
+
+fn end_from_march(tab: BrowserTab, numbers: [Int]) {
+  for number in numbers {
+    for target in ["Contract {number}", "End early", "End contract", "Back"] { tab.click(target) }
+  }
+}
+
+// These are the README's two limits.
+test "an older licence further round a circle gives a wrong yes, until it's ended" {
+  tab = open_work([
+    grant(:agency, :tokyo, to_use),
+    grant(:owner, :agency, to_sell_exclusively),
+    grant(:agency, :tokyo, to_sell_exclusively),
+    grant(:tokyo, :owner, to_sell_exclusively),
+  ])
+  expect verdicts(tab, [:owner, :agency, :tokyo]) == "yes no yes" and problems(tab).is_empty()
+  end_from_march(tab, [1])
+  expect verdicts(tab, [:owner, :agency, :tokyo]) == "yes no no"
+}
+
+test "a resale that gets back to the first buyer gives a wrong yes, until the old two are ended" {
+  tab = open_work([
+    grant(:owner, :agency, to_sell_exclusively),
+    grant(:agency, :owner, to_sell_exclusively),
+    grant(:owner, :tokyo, to_sell_exclusively),
+    grant(:tokyo, :agency, to_sell_exclusively),
+  ])
+  expect verdicts(tab, [:owner]) == "yes" and problems(tab)[0] == "Sold twice"
+  end_from_march(tab, [1, 2])
+  expect verdicts(tab, [:owner, :agency, :tokyo]) == "no yes no"
 }

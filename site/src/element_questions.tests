@@ -1,5 +1,5 @@
 // What May it run? says of a work with two owners.
-import test_tabs { BrowserTab, css }
+import test_tabs { BrowserTab, css, open_tab }
 import ./rules/contract { to_sell, to_sell_exclusively, to_use, to_use_alone }
 import ./steps { pick }
 import ./two_owners { answer, ask, base, findings, open_piece, problems, sale, tick, ticked }
@@ -106,4 +106,15 @@ test "an unclear order is a reason only for the element that was bought back" {
   expect answer(tab) == ["Not safely. It's disputed.", "Photographs alone may run."]
   expect tab.texts(css(".blocked :is(h3, h4)"))
     == ["Order unclear between #1, #3 and a buy-back", "Text"]
+}
+
+test "another work starts with all its elements chosen" {
+  tab = open_tab("/")
+  tab.type("Work", "The Salt Harvest")
+  ask(tab, :fernweh)
+  tick(tab, "aside", "Text")
+  tab.type("Work", "The Last Ice Road")
+  expect answer(tab) == ["Yes, Fernweh may run it."]
+  tab.type("Work", "The Salt Harvest")
+  expect ticked(tab, "aside") == ["Text", "Photographs"]
 }

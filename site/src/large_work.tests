@@ -9,6 +9,7 @@ import ./rules/contract { Contract, Terms }
 import ./rules/picks { Picks }
 import ./rules/work { Library, Party, Work }
 import ./steps { open_with }
+import ./two_owners { tick }
 
 fn some_of(axis: Axis, edit rng: Rng) -> Picks {
   if rng.below(4) == 0 { return axis.whole() }
@@ -25,7 +26,7 @@ fn some_of(axis: Axis, edit rng: Rng) -> Picks {
   picks
 }
 
-fn tangled(party_count: Int, contract_count: Int) -> Text {
+fn tangled(party_count: Int, contract_count: Int, element_count: Int = 1) -> Text {
   var rng = random.new(7)
   var work =
     Work(1, "A tangle", :article, Party { id: 0, name: "Party 0", role: :creator, x: 0, y: 0 })
@@ -33,6 +34,7 @@ fn tangled(party_count: Int, contract_count: Int) -> Text {
     work.put_party(Party { id, name: "Party {id}", role: :title, x: 0, y: 0 })
   }
 
+  for at in 1..element_count { work.add_element("Element {at}", at, []) }
   for number in 1..=contract_count {
     buyer = 1 + number % (party_count - 1)
     first = 20_800 + rng.below(700)
@@ -44,12 +46,14 @@ fn tangled(party_count: Int, contract_count: Int) -> Text {
       last: first + 200 + rng.below(1500),
     }
 
+    elements =
+      work.elements.map(it => it.id).filter(id => element_count == 1 or (number + id) % 4 > 0)
     terms = Terms { is_exclusive: rng.below(2) == 0, can_pass_on: rng.below(4) > 0 }
     work.put_contract(Contract {
       number,
       seller: rng.below(1 + buyer / 3),
       buyer,
-      elements: [1],
+      elements,
       scope,
       terms,
     })
@@ -60,7 +64,8 @@ fn tangled(party_count: Int, contract_count: Int) -> Text {
 }
 
 test "a tangle of a hundred contracts can be opened and looked through" with test_tabs {
-  tab = open_with(tangled(30, 100))
+  set_time_limit(120s)
+  tab = open_with(tangled(30, 100, element_count: each(1, 3)))
   expect tab.count(css(".label")) == 100
   tab.click("Holdings")
   tab.type("Party", "Party 0")
@@ -68,5 +73,9 @@ test "a tangle of a hundred contracts can be opened and looked through" with tes
   tab.click("May it run?")
   expect tab.count(css(".flag[data-verdict]")) == 30
   tab.click("Left to sell")
+  if tab.is_visible("Elements") {
+    for name in ["Element 1", "Element 2"] { tick(tab, ".sheet", name) }
+  }
+
   expect tab.count(css("tbody tr")) == 25
 }

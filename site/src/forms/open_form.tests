@@ -20,6 +20,22 @@ test "a contract's form warns before it puts back dates that another tab has cor
   expect is_warned(first)
 }
 
+test "an element's form warns if another tab changes it, and closes if that removes it" {
+  (first, second) = (open_tab("/"), open_tab("/"))
+  for tab in [first, second] {
+    tab.type("Work", "The Salt Harvest")
+    choose(tab, "Elements…")
+    tab.click("Edit Text")
+  }
+
+  second.type("Owner", "Fernweh")
+  expect not is_warned(first)
+  second.click("Save element")
+  expect is_warned(first)
+  for target in ["Remove Text", "Remove element"] { second.click(target) }
+  expect first.count(css("dialog")) == 0
+}
+
 test "a form stays open when another tab brings back the work that was open before" {
   (first, second) = (open_tab("/"), open_tab("/"))
   delete_open_work(second)

@@ -1,6 +1,7 @@
 import json
-import test_tabs { BrowserTab, css, open_tab }
+import test_tabs { BrowserTab, TabStorageArea, css, open_tab }
 import ../rules/contract { Contract }
+import ../rules/work { samples_before_elements }
 import ../steps { choose, delete_open_work, import_file, open_with, pick, titles }
 
 with test_tabs
@@ -138,4 +139,15 @@ test "each Undo and Redo shows its work, whichever was open" {
     tab.click(button)
     expect tab.value("Work") == changed
   }
+}
+
+test "works that were saved before there were elements open, and are kept through the next save" {
+  ours = samples_before_elements.replace("Kaze", "Kaza")
+  tab = open_with(ours, area: each(TabStorageArea.unsent, TabStorageArea.local))
+  expect titles(tab).size == 2 and tab.is_visible("Kaza Shobo") and tab.count(css(".problem")) == 4
+  delete_contract(tab, 8)
+  tab.reload()
+  var expected = Library.read(ours)
+  expected.works[0].remove_contract(8)
+  expect tab.stored(:unsent, "library") == json.encode(expected) and tab.count(css(".problem")) == 3
 }

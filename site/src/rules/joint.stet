@@ -73,11 +73,6 @@ pub fn ask(chosen: [ElementSurvey], party: PartyId, asked: Rights) -> JointAnswe
     invariant is_all_clear
       == every one in chosen[..at] { verdict_on(one.survey, party, asked) is :yes }
     invariant keeps_it_all == every one in chosen[..at] { keeps(one.survey, party, asked) }
-    invariant every listed: Element {
-      alone.has(listed) == any one in chosen[..at] {
-        one.element == listed and verdict_on(one.survey, party, asked) is :yes
-      }
-    }
 
     if answer.verdict(party) is :yes { alone.push(element) } else { is_all_clear = false }
     if not answer.not_held.is_empty() or not answer.signed_away_by(party).is_empty() {

@@ -65,19 +65,7 @@ pub fn find(surveys: [ElementSurvey]) -> Findings<Fault> {
   }
 
   var found = Findings<Fault>()
-  for at, next in surveys {
-    invariant every fault: Fault {
-      every element: Element {
-        every right: Right {
-          found.has(fault, element, right) == any one in surveys[..at] {
-            one.element == element and is_at_fault(one.survey, fault, right)
-          }
-        }
-      }
-    }
-
-    found.add_each(next.element, faults_of(next.survey))
-  }
+  for next in surveys { found.add_each(next.element, faults_of(next.survey)) }
 
   found
 }

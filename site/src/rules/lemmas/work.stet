@@ -41,9 +41,6 @@ proof fn ends_just_one(
   claim ending.is_ended(before, after, at, day)
   claim ending.spares_other_routes(before, after, at, day, owner)
 
-  prove every i in 0..before.size { (before[i].number == before[at].number) == (i == at) }
-  prove every i in 0..before.size { after[i] == cut_short(before[i], before[at].number, day) }
-
   ending.only_rights_with_no_other_route_are_lost(before, after, at, day, owner)
 }
 

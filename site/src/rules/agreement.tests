@@ -68,7 +68,7 @@ fn expect_agreement(contracts: [Contract]) {
   for found in clash.find(survey) {
     for (sole, other) in [(found.first, found.second), (found.second, found.first)] {
       is_only_source = other.buyer != 0 and contracts.count(it => it.buyer == other.buyer) == 1
-      binds = found.is_by_one_seller()
+      binds = sole.seller == other.seller
         or model_holds(contracts, 0, sole.seller, the_right, to_sell_exclusively)
       if sole.terms.is_exclusive and binds and is_only_source {
         expect all[other.buyer].verdict is not :yes

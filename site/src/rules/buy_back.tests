@@ -11,7 +11,7 @@ const term = span(:both, 1, 30)
 
 fn unclear_pairs(contracts: [Contract]) -> List<(Int, Int, Rights)> {
   clash.find(Survey(contracts, 0))
-    .filter(it => it.is_order_unclear())
+    .filter(it => it.first.buyer == it.second.buyer)
     .map(it => (it.first.number, it.second.number, it.rights))
 }
 

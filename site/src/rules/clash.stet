@@ -91,10 +91,6 @@ pub proof fn selling_twice_is_a_clash(survey: Survey, a: Contract, b: Contract, 
   claim clash_over(survey, b, a, right) == (a.promises(right) and b.promises(right))
 }
 
-pub fn Clash.is_by_one_seller(self) -> Bool { @first.seller == @second.seller }
-
-pub fn Clash.is_order_unclear(self) -> Bool { @first.buyer == @second.buyer }
-
 pub fn Clash.involves(self, contract: Contract) -> Bool {
   @first == contract or @second == contract
 }

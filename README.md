@@ -17,17 +17,18 @@ It's written in Stet, whose pages are experimental and have been tried mostly in
 
 ## Using it
 
-It opens on a sample that has four problems to find.
+A first visit opens on a sample that has four problems to find. The third sample, "The Salt Harvest", has a writer and a photographer. A browser that has saved works already keeps just those.
 
 - **Draw.** Add parties, and drag from the + on a seller's card to its buyer. The form warns of any problem before you save.
+- **Elements…,** in the ⋯ menu, adds, renames, reassigns and removes the parts of a work that have their own owners. In a work of several, the list at the top of the diagram highlights one's contracts.
 - **Problems** lists each clash, unclear order and overreach, with its exact rights.
 - **Holdings** shows what the party that you click has, and lights the contracts that bring it.
-- **May it run?** answers for a title, a market and some days, and marks every other party's answer on its card.
+- **May it run?** answers for a title, a market, some days and some elements, and marks every other party's answer on its card.
 - **Left to sell** lists what a party could still grant. A row can be sold, and the list downloaded as CSV.
 - **End early,** on a contract, shows who would lose what before it's ended.
 - **Timeline** has every contract's term. The ⋯ menu starts a work or downloads them all, Undo takes changes back, and `?` shows the keys.
 
-Tabs share the works. A form warns if another tab changes what it's editing, and a change that would erase another tab's is refused. Undo goes back 200 steps, until the page is reloaded or another tab saves. If what the browser has saved can't be read, the ⋯ menu offers it as a download.
+Tabs share the works. A form warns if another tab changes what it's editing, and a change that would erase another tab's is refused. Undo goes back 200 steps, until the page is reloaded or another tab saves. If what the browser has saved can't be read, the ⋯ menu offers it as a download. A copy of the page from before there were elements can't read what this one saves, so reload any tab that has been open since then.
 
 ## The rules
 
@@ -69,14 +70,20 @@ And in detail:
 - Those two choices start with every element, and start over when one is added or removed. With none chosen, there's no answer and nothing to sell.
 - Ending a contract ends it for all its elements. In a work of several, "can no longer run the whole piece" has exactly what a party could run of every element before, and can't afterward.
 - While an element is highlighted, the diagram lights just its contracts, except while you point at a problem.
-- Tidy puts the owners at the top, wraps a row of more than seven, and leaves no label or card over another.
+- Tidy puts the owners at the top, and leaves no label or card over another. A card takes a column for each label above it, and a row wraps after seven columns, or more in a work of over fifty contracts or so.
+- Wherever the cards are, a label covers no card or other label. One that has no room on its wire stands beside it, tied by a dotted line. A wire that would pass under a card goes round it, if there's a clear lane.
 
 ## What's proved
 
-These hold for any contracts, including ones that go round in a circle. The files are in site/src/rules.
+These hold for any contracts, including ones that go round in a circle. The files are in site/src/rules. A row that doesn't mention elements is about one element, with its own owner and contracts.
 
 | Rule | File |
 |-|-|
+| Each element's answers are worked out from its owner and the contracts that cover it, and from no others. | surveys.stet |
+| A right is clear for the chosen elements just if the party may run it for each of them. The answer, and which elements would get a yes alone, are as the rules above say. There's no yes unless each element alone gets one. | joint.stet |
+| A right is left to sell for the chosen elements just if it is for each of them, and exclusively just if that's so for each. The seller may run all of it, for all of them. | ../sheets/offers.stet |
+| A problem names a right for an element just if that element by itself has that problem with that right. | problems.stet, findings.stet |
+| Given the work before and after an ending, "can no longer run the whole piece" has exactly the rights that the party could run for every element, and can't afterward. | joint.stet |
 | A party holds a right just if an unbroken route brings it from the owner, and each contract but the last allows passing it on. | chain.stet |
 | Working out the holdings, problems, answers, what's left to sell and a preview always ends, and never panics. | lemmas/progress.stet has the reason |
 | Each right that reaches a party is in just one of its holdings, with the standing that the rules above give it, and no other right is listed. It's listed as the party's to use just if May it run? would say yes, and to pass on just if it's left to sell. | holdings.stet |
@@ -89,19 +96,21 @@ These hold for any contracts, including ones that go round in a circle. The file
 | If a buyer grants an exclusive straight back exclusively, and has a second contract for it from that seller, neither is told yes. This leaves out a seller whose own right comes through that buyer. | agreement.stet |
 | If no exclusive for a right was its seller's to give, a party may run what it holds and sell what it may pass on, unless it's one of those sellers or their sales lead to it. | agreement.stet |
 | What's left to sell is exactly what the seller may pass on, less what a competing grant rules out. The seller may run all of it, and the table's offers cover just those rights. | market.stet, ../sheets/offers.stet |
-| Ending a contract changes the one with that number, and no other. Afterward a party has a right just if it had a route to it for an earlier day, or one that goes round that contract. | work.stet, ending.stet |
+| Ending a contract changes the one with that number, and no other. Afterward a party has a right to one of its elements just if it had a route to it for an earlier day, or one that goes round that contract. | work.stet, ending.stet |
 | Given the work before and after an ending, the preview names exactly what a party loses, is shut out of, or keeps on weaker terms. Whatever it could run or sell before, and can't afterward, is under one of those headings. A right that it "keeps by another route" reaches it on the same terms, can be run and sold as before, and is under no other heading. | ending.stet |
-| A work's owner, and both parties to each of its contracts, are among its parties. No two of its contracts have one number, and no two of its parties one id. | work.stet |
+| A work has at least one element. Each element's owner, and both parties to each contract, are among its parties. A contract covers one or more of its elements, and no others. No two contracts have one number, no two parties one id, and no two elements one id or name. | work.stet |
+| A new element is covered by just the contracts that were named. Renaming or reassigning one changes nothing else. Removing one deletes just the contracts that cover nothing else, and no other element loses a contract. | work_elements.stet |
+| An older work, once it has been read, becomes one with the same parties and contracts. They all cover one element, which the old owner owns. | work_format.stet |
 | Saving or deleting a contract or a party leaves the others as they were, except that a party's contracts go with it. A new contract never gets a number that's in use, and editing one doesn't reinstate it. | work.stet, ../forms/contract_draft.stet |
-| The contract that's made from a form's values has their parties, terms, territories, languages, formats and days. | ../forms/contract_draft.stet, ../forms/scope_draft.stet |
+| The contract that's made from a form's values has their parties, elements, terms, territories, languages, formats and days. Until elements are chosen, they're those that the seller owns or has bought, or else all. | ../forms/contract_draft.stet, ../forms/scope_draft.stet |
 | Adding a work leaves the others as they were. It's only left out if there's one that differs in nothing but its id and title. | work.stet |
-| The function that deletes a work is only called after a yes to a question. | ../app.stet |
+| The functions that delete a work and remove an element are only called after a yes to a question. | ../app.stet |
 
 The proofs stop at these functions. They don't say that the page hands them the right work, party or day, or draws what they return. They set no limit on time or memory, and assume that neither runs out.
 
 ## What's checked as it runs
 
-- A file, or what the browser has saved, is refused if a work repeats an id or a contract's number, or names a party that it doesn't list. So is one in which two works have one id, and a file with a field that the page doesn't know.
+- A file, or what the browser has saved, is refused if a work repeats an id or a contract's number, or an element's name, or names a party or an element that it doesn't list, or has a contract for no element. So is one in which two works have one id, and a file with a field that the page doesn't know.
 - A change is saved only over the works that it was made from. A browser has no lock for this, so two tabs that save within a few milliseconds may still lose one change.
 
 ## What's only tested
@@ -109,8 +118,11 @@ The proofs stop at these functions. They don't say that the page hands them the 
 - What it means for one contract to cover a right and to meet some terms. The proofs share those few lines with the code, so generated works are also compared with a plain search that doesn't.
 - That when an exclusive changes hands up to five times among four parties, a problem is listed or its last buyer alone is told yes. That includes one older licence, from a seller that gets the exclusive back. Unclear orders are also compared with a plain model.
 - That a party with no line of contracts from the seller of a false exclusive is told just what it would be if that grant were non-exclusive, whatever other exclusives there are.
+- That each element's problems, and the answers for several, are those of separate works of one element. The proof says which contracts an element's answers come from, and these tests build the separate works. They also check that two contracts aren't listed as two problems, one each way round.
+- That Holdings, the reasons for an answer and the preview of an ending put each element's rights under the right heading and name.
+- That files and saves from before there were elements are read as they were.
 - Which two contracts May it run? names for an unclear order, and the sentence about "Rest of…" and "Other languages".
-- That the question before a deletion names the work that goes, and that Cancel has the focus.
+- That the question before a deletion names the work that goes, that the one before removing an element counts its contracts, and that Cancel has the focus.
 - That a right is listed for sale just when selling it to a new buyer would raise no problem.
 - That in a work with no problems, somebody may run each right, and anyone who shares an exclusive is above or below its buyer. Also that a contract which delivers nothing changes nobody's answer. The panels are compared in every work of up to three contracts for one right among four parties, and in larger random ones.
 - That "The rights come through" has every contract that a plain search finds on a route that meets no party twice. Apart from grants back it has no others, except that it may list one on a circle of three or more parties that hangs off such a route.
@@ -118,10 +130,10 @@ The proofs stop at these functions. They don't say that the page hands them the 
 - That May it run? answers for the days in its fields, and that a work which is added twice is kept once.
 - That the works are saved in the area that Stet keeps through a crash. Killing the browser was only tried by hand.
 - Which problems the contract form warns of, and that the preview of an ending goes through every party.
-- Putting rights into words, the file format, the layout, and all that the page draws and does. Page tests read back its lists, maps and timelines, and try interrupted drags, two tabs, a phone and a hundred contracts.
+- Putting rights into words, the file format, the layout, and all that the page draws and does. Page tests read back its lists, maps and timelines, and try interrupted drags, two tabs, a phone and a hundred contracts. That nothing overlaps after Tidy is tried on generated works, and measured in a browser for twenty buyers and for three contracts between two parties.
 
 ## The code
 
 In site/src, rules/ has no vars or views, and rules/lemmas/ has the longer proofs. state/ has what's saved and what's derived from it, and diagram/, panels/, sheets/, forms/ and parts/ draw it.
 
-It uses Stet's look, data_table, panes, gestures, undo, uploads, icons, dialog, toasts, tabs, menus, tooltips, shortcuts and MultiSelect. Of extra/zoomable it has only the buttons, since its frame is for a picture with edges and the diagram has none. The rights in the side panel are short lists in sentences, and not tables.
+It uses Stet's look, data_table, panes, gestures, undo, uploads, icons, dialog, toasts, tabs, menus, tooltips, shortcuts and MultiSelect. Of extra/zoomable it has only the buttons, since its frame is for a picture with edges and the diagram has none. The rights in the side panel are short lists in sentences, and not tables, and so is the list of elements. Elements are chosen by checkboxes and not by MultiSelect, since there are only a few, and one that's left out should stay in view.

@@ -25,7 +25,7 @@ A first visit opens on a sample that has four problems to find. The third sample
 - **Holdings** shows what the party that you click has, and lights the contracts that bring it.
 - **May it run?** answers for a title, a market, some days and some elements, and marks every other party's answer on its card.
 - **Left to sell** lists what a party could still grant. A row can be sold, and the list downloaded as CSV.
-- **End early,** on a contract, shows who would lose what before it's ended.
+- **End early,** on a contract, shows who would lose what before it's ended. It lists the contracts that fall with it, and one tick ends those too.
 - **Timeline** has every contract's term. The ⋯ menu starts a work or downloads them all, Undo takes changes back, and `?` shows the keys.
 
 Tabs share the works. A form warns if another tab changes what it's editing, and a change that would erase another tab's is refused. Undo goes back 200 steps, until the page is reloaded or another tab saves. If what the browser has saved can't be read, the ⋯ menu offers it as a download. A copy of the page from before there were elements can't read what this one saves, so reload any tab that has been open since then.
@@ -44,11 +44,26 @@ A *right* is one territory, language and format on one day. The brief left these
 - A right that's granted back is for the seller's own use, whatever the grant allows. Selling it to another buyer is "Sold twice", and that buyer is told that it's disputed. To record a buy-back for resale, end or narrow the first contract.
 - Contracts have no date of signing, and the page doesn't guess their order. An exclusive is *bought back* if it's granted back to its seller by exclusives all the way, directly or through other parties. If that seller has another contract giving the same buyer the same right, the two are a clash of their own kind, "Order unclear". Neither party may run or sell that right: a yes becomes disputed, and a no stays a no. Ending the superseded contracts settles it.
 - Two grants back of one sale aren't unclear. A non-exclusive grant back stands whenever it was signed, so if a later sale has superseded one, **its buyer is told yes until you end it.**
-- Ending a contract takes effect from a chosen day, and the grants made under it fall with it.
+- Ending a contract takes effect from a chosen day, and the grants made under it lose whatever has no other route.
 - Territories, languages and formats come from fixed lists. A country with no tile is part of an entry such as "Rest of Africa", and can't be sold by itself.
 - If the rights that May it run? clears, or those of a clash in Problems, include a "Rest of…" territory or "Other languages", one sentence names those entries and says to check what the contracts really cover. It changes no verdict. A territory is left out if the rights have its whole region, in each language and format and on each day that they have the territory. So is "Other languages", if they have every language in the same way.
 - "The rights come through" may list an extra contract, on a circle of three or more parties. That changes no verdict.
 - "Delete this work" asks first, naming the work and how many parties and contracts go with it. Cancel has the focus. The question is withdrawn if another tab changes or deletes that work.
+
+### Contracts that fall
+
+A contract *falls* with one that's ended if it would have delivered something on the chosen day or later, and now delivers nothing from that day on. End early lists those in order of number, however far down the chain they are. If there are any, it offers "Also end the contracts that fall with it". Three things always hold:
+
+- With the tick, exactly the listed contracts and the chosen one are ended, all from the chosen day. Nothing else about any contract changes.
+- No answer changes for a day before the chosen one.
+- The tick takes no right from anyone, beyond what ending the one contract takes.
+
+And in detail:
+
+- **A contract that still delivers anything doesn't fall,** whether that's one territory, some later days or one of its elements. So a sale of Text and Photographs stays when only the photographer withdraws, and has a problem for Photographs. Ending it would take the text away too.
+- One that hasn't begun can fall, and so can one that was ended from a later day. One that's over by then doesn't. Nor does one that would deliver nothing from that day on anyway, which keeps its problem.
+- The box is unticked whenever the dialog opens, and keeps its tick while you try other days. The button and the notice count the chosen contract too.
+- One Undo takes the whole step back. Reinstate acts on one contract, and clears its ending altogether, even if it had a later one before.
 
 ### Elements
 
@@ -69,6 +84,7 @@ And in detail:
 - Left to sell lists what can be sold for all the chosen elements together, and says "Exclusive or not" only if that's so for each. The contract form's map shades what the seller can pass on for all the ticked ones.
 - Those two choices start with every element, and start over when one is added or removed. With none chosen, there's no answer and nothing to sell.
 - Ending a contract ends it for all its elements. In a work of several, "can no longer run the whole piece" has exactly what a party could run of every element before, and can't afterward.
+- When the whole diagram is fitted to its frame, it's clear of the highlight list, and so are the marks on its cards.
 - While an element is highlighted, the diagram lights just its contracts, except while you point at a problem.
 - Tidy puts the owners at the top, and leaves no label or card over another. A card takes a column for each label above it, and a row wraps after seven columns, or more in a work of over fifty contracts or so.
 - Wherever the cards are, a label covers no card or other label. One that has no room on its wire stands beside it, tied by a dotted line. A wire that would pass under a card goes round it, if there's a clear lane.

@@ -51,6 +51,11 @@ pub fn Contract.not_for(self, element: ElementId) -> Contract {
   Contract { ..self, elements: @elements.filter(it => it != element) }
 }
 
+// Ending it again never brings anything back.
+pub fn Contract.ended_from(self, day: DayNumber) -> Contract {
+  Contract { ..self, ended: min(@ended else day, day) }
+}
+
 pub fn Contract.promises(self, right: Right) -> Bool {
   @scope.has(right) and not (@ended is some(day) and right.day >= day)
 }

@@ -23,13 +23,13 @@ pub table Change       | label: Str {
 
 pub data Effect { change: Change, rights: Rights }
 
-// The contract grants nothing from `day` on. Ending it again never brings anything back.
+// The contract grants nothing from `day` on.
 pub fn end(contracts: [Contract], at: Size, day: DayNumber) -> List<Contract> {
   require at < contracts.size
   claim is_ended(contracts, result, at, day)
 
   var after: List<Contract> = contracts
-  after[at].ended = min(contracts[at].ended else day, day)
+  after[at] = contracts[at].ended_from(day)
   after
 }
 

@@ -36,6 +36,13 @@ pub fn Piece.surveys(self, mix: Mix = 7) -> List<ElementSurvey> {
   surveys.of_each(work.elements, work.contracts).filter(it => ids_in(mix).has(it.element.id))
 }
 
+// A work of one element, which party 0 owns.
+pub fn work_with(contracts: [Contract]) -> Work {
+  var work = with_five_parties(0)
+  for contract in contracts { expect work.put_contract(contract) }
+  work
+}
+
 fn with_five_parties(owner: Seat) -> Work {
   parties = List.filled_by(5, id => Party { id, name: "{id}", role: :title, x: 0, y: 0 })
   var work = Work(1, "A test", :article, parties[owner])

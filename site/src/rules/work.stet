@@ -2,12 +2,17 @@
 import json { Json }
 import time { DayNumber }
 import unicode
-import ./contract { Contract, ElementId, PartyId, has_distinct_numbers }
+import ./block { Block, Right }
+import ./catalog { everything }
+import ./chain { Reach, reaches }
+import ./contract { Contract, ElementId, PartyId, has_distinct_numbers, to_sell }
 import ./element { Element, can_be_told_apart, has_element }
 import ./ending
+import ./rights { Rights }
 
 part lemmas/work
 part work_elements
+part work_falling
 part work_format
 
 pub const farthest = 100_000

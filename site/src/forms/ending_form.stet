@@ -1,4 +1,4 @@
-// Ends a contract early, after showing who would lose what.
+// Ends a contract early, after showing who would lose what, and which contracts would fall with it.
 import time { Date, DayNumber }
 import ../parts/rights_list { RightsList, SharesList }
 import ../rules/contract { Contract }
@@ -26,10 +26,31 @@ pub view EndingForm(contract: Contract) {
     none
   }
 
+  var is_ticked = false
+  live falling: List<Contract> = if @day is some(ended) {
+    library.work.falling_with(contract.number, ended)
+  } else {
+    []
+  }
+
+  live count = if @is_ticked { 1 + @falling.size } else { 1 }
+
   fn submit() {
-    ended = @day else return
-    if not library.change_work(work => work.end_contract(contract.number, ended)) { return }
-    library.offer_undo("Contract #{contract.number} grants nothing from {wording.day(ended)} on.")
+    (ended, ended_count) = (@day else return, @count)
+    is_saved = library.change_work(work => if ended_count > 1 {
+      work.end_with_falling(contract.number, ended)
+    } else {
+      work.end_contract(contract.number, ended)
+    })
+
+    if not is_saved { return }
+    subject = if ended_count > 1 {
+      "Ended {ended_count} contracts. They grant"
+    } else {
+      "Contract #{contract.number} grants"
+    }
+
+    library.offer_undo("{subject} nothing from {wording.day(ended)} on.")
     dialogs.close()
   }
 
@@ -41,6 +62,9 @@ pub view EndingForm(contract: Contract) {
       </p>
     }
     <label>"First day without it" <input type="date" required value={edit @date}/></label>
+    if not @falling.is_empty() {
+      <Falling contracts={@falling} is_ticked={edit @is_ticked}/>
+    }
     if @day is some(ended) {
       <Effects affected={affected(contract, ended)}/>
     } else if @date is not none {
@@ -50,9 +74,23 @@ pub view EndingForm(contract: Contract) {
     }
     <footer>
       <button type="button" on.click={dialogs.close()}>"Cancel"</button>
-      <button class="danger" disabled={@day is none}>"End contract"</button>
+      <button class="danger" disabled={@day is none}>
+        if @count > 1 { "End {@count} contracts" } else { "End contract" }
+      </button>
     </footer>
   </form>
+}
+
+view Falling(contracts: [Contract], edit is_ticked: Bool) {
+  <div class="falling">
+    <label>
+      <input type="checkbox" checked={edit @is_ticked}/>
+      "Also end the contracts that fall with it"
+    </label>
+    <ul aria-label="Contracts that fall with it">
+      for contract in contracts { <li>{library.work.describe(contract)}</li> }
+    </ul>
+  </div>
 }
 
 view Effects(affected: [Affected]) {

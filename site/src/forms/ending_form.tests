@@ -5,13 +5,13 @@ import ../two_owners { base, findings, open_piece, sale }
 
 with test_tabs
 
-fn start_ending(tab: BrowserTab, contract: Str, day: Str) {
+pub fn start_ending(tab: BrowserTab, contract: Str, day: Str) {
   tab.click(contract)
   tab.click("End early")
   tab.type("First day without it", day)
 }
 
-fn preview(tab: BrowserTab) -> List<Text> { tab.texts(css("dialog h3, dialog li")) }
+pub fn preview(tab: BrowserTab) -> List<Text> { tab.texts(css("dialog .effects :is(h3, li)")) }
 
 test "ending a contract takes only what has no other route, as its preview says" {
   tab = open_tab("/")

@@ -37,7 +37,7 @@ pub view Help() {
       </li>
       <li>
         <strong>"Ending a contract "</strong>
-        "takes away, from that day on, only the rights that have no other route."
+        "takes away, from that day on, only the rights that have no other route. A contract that this leaves with nothing to deliver falls with it, and can be ended in the same step."
       </li>
     </ul>
     <p class="muted">

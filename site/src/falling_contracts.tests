@@ -1,0 +1,219 @@
+// Ending a contract together with those that fall with it. Unless a test says otherwise, a contract
+// is for Germany, in German and in print, all through 2027, and may be passed on.
+import json
+import test_tabs { BrowserTab, css, open_tab }
+import ./deals { day, problems }
+import ./diagram/arrange
+import ./forms/ending_form { preview, start_ending }
+import ./rules/block { Block }
+import ./rules/catalog { Axis }
+import ./rules/contract { Contract, to_sell }
+import ./rules/work { Library, Party, Work }
+import ./steps { open_with }
+
+with test_tabs
+
+const box = "Also end the contracts that fall with it"
+const second_half = "Germany German · Print 1 Jul 2027 – 31 Dec 2027 (184 days)"
+const three_ended: List<Text> = ["#1 1 Jul 2027", "#2 1 Jul 2027", "#3 1 Jul 2027"]
+
+fn chain() -> Work {
+  names: List<Text> = ["Owner", "Group", "Agency", "Tagblatt", "Fernweh"]
+  parties = List.filled_by(5, id => Party { id, name: names[id], role: :partner, x: 0, y: 0 })
+  var work = Work(1, "A piece", :article, parties[0])
+  for party in parties { work.put_party(party) }
+  for (seller, buyer) in [(0, 1), (1, 2), (2, 3), (1, 4)] {
+    scope = Block {
+      territories: Axis.territory.known("DE"),
+      languages: Axis.language.known("de"),
+      formats: Axis.format.known("print"),
+      first: day("2027-01-01"),
+      last: day(if buyer == 4 { "2027-03-31" } else { "2027-12-31" }),
+    }
+
+    number = work.next_number()
+    work.put_contract(Contract { number, seller, buyer, elements: [1], scope, terms: to_sell })
+  }
+
+  for placed in arrange.tidied(work) { work.put_party(placed) }
+  work
+}
+
+fn open_work(work: Work) -> BrowserTab { open_with(json.encode(Library { works: [work] })) }
+
+fn falling(tab: BrowserTab) -> List<Text> { tab.texts(css(".falling li")) }
+
+// The number of each contract that's ended, and the day, as its label gives them.
+fn ended(tab: BrowserTab) -> List<Text> {
+  tab.texts(css(".label.ended")).map(it => "{it.cut(' ').0} {it.cut_text("Ended from ").1 else ""}")
+}
+
+fn verdict(tab: BrowserTab, party: Str, date: Str) -> Text? {
+  if tab.is_visible("Back") { tab.click("Back") }
+  tab.click("May it run?")
+  tab.type("Party", party)
+  tab.type("On", date)
+  tab.attribute(css(".verdict"), "data-verdict")
+}
+
+fn end_all(tab: BrowserTab, count: Int) {
+  tab.click(box)
+  tab.click("End {count} contracts")
+}
+
+fn problems_now(tab: BrowserTab) -> List<Text> {
+  tab.click("Back")
+  problems(tab)
+}
+
+test "without the tick, the contracts that fall are listed and not ended" {
+  tab = open_work(chain())
+  start_ending(tab, "Contract 1", "2027-07-01")
+  expect not tab.is_checked(box)
+  expect falling(tab) == ["#2 Group → Agency", "#3 Agency → Tagblatt"]
+  tab.click("End contract")
+  expect tab.is_visible("Contract #1 grants nothing from 1 Jul 2027 on.")
+  expect ended(tab) == ["#1 1 Jul 2027"]
+  expect problems_now(tab)
+    == ["Never acquired", second_half, "#2 Agency", "Never acquired", second_half, "#3 Tagblatt"]
+}
+
+test "with the tick they're ended in one step, for one element or two" {
+  var work = chain()
+  if each(false, true) { work.add_element("Photographs", 0, [1, 2, 3, 4]) }
+  tab = open_work(work)
+  start_ending(tab, "Contract 1", "2027-07-01")
+  losses = preview(tab)
+  tab.click(box)
+  expect falling(tab) == ["#2 Group → Agency", "#3 Agency → Tagblatt"]
+  expect preview(tab) == losses and losses.has("Tagblatt loses")
+  tab.click("End 3 contracts")
+  expect tab.is_visible("Ended 3 contracts. They grant nothing from 1 Jul 2027 on.")
+  expect ended(tab) == three_ended and problems_now(tab).is_empty()
+  expect verdict(tab, "Tagblatt", "2027-06-30") == "yes"
+  expect verdict(tab, "Tagblatt", "2027-07-01") == "no"
+  tab.click(css("button[aria-label=Undo]"))
+  expect ended(tab).is_empty() and tab.is_disabled("Undo")
+  tab.click("Redo")
+  expect ended(tab) == three_ended
+  tab.reload()
+  expect ended(tab) == three_ended
+}
+
+test "the list follows the day, and Cancel forgets the tick" {
+  tab = open_work(chain())
+  start_ending(tab, "Contract 1", "2027-03-31")
+  expect falling(tab) == ["#2 Group → Agency", "#3 Agency → Tagblatt", "#4 Group → Fernweh"]
+  tab.click(box)
+  expect tab.is_visible("End 4 contracts")
+  tab.type("First day without it", "2028-01-01")
+  expect not tab.is_visible(box) and tab.is_disabled("End contract")
+  tab.type("First day without it", "2027-04-01")
+  expect falling(tab) == ["#2 Group → Agency", "#3 Agency → Tagblatt"]
+  expect tab.is_checked(box) and tab.is_visible("End 3 contracts")
+  tab.click("Cancel")
+  expect ended(tab).is_empty() and tab.is_disabled("Undo")
+  tab.click("End early")
+  expect not tab.is_checked(box) and tab.is_visible("End contract")
+  tab.click("Cancel")
+  start_ending(tab, "Contract 3", "2027-04-01")
+  expect not tab.is_visible(box) and falling(tab).is_empty()
+}
+
+test "a contract that was ended from a later day is ended from the chosen one" {
+  var work = chain()
+  work.end_contract(2, day("2027-10-01"))
+  tab = open_work(work)
+  start_ending(tab, "Contract 1", "2027-07-01")
+  end_all(tab, 3)
+  expect ended(tab) == three_ended
+}
+
+test "nothing falls under a contract that was ended earlier, even if the box had been ticked" {
+  var work = chain()
+  work.end_contract(2, day("2027-05-01"))
+  tab = open_work(work)
+  start_ending(tab, "Contract 1", "2027-04-01")
+  if each(false, true) { tab.click(box) }
+  tab.type("First day without it", "2027-07-01")
+  expect not tab.is_visible(box)
+  tab.click("End contract")
+  expect tab.is_visible("Contract #1 grants nothing from 1 Jul 2027 on.")
+  expect ended(tab) == ["#1 1 Jul 2027", "#2 1 May 2027"]
+  expect problems_now(tab) == [
+    "Never acquired",
+    "Germany German · Print 1 May 2027 – 31 Dec 2027 (245 days)",
+    "#3 Tagblatt",
+  ]
+}
+
+test "Reinstate brings back just the one contract" {
+  tab = open_work(chain())
+  start_ending(tab, "Contract 1", "2027-07-01")
+  end_all(tab, 3)
+  tab.click("Reinstate")
+  expect ended(tab) == three_ended[1..]
+  expect verdict(tab, "Group", "2027-07-01") == "yes"
+  expect verdict(tab, "Agency", "2027-07-01") == "no"
+}
+
+test "one that hasn't begun falls, and one that delivered nothing keeps its problem" {
+  tab = open_tab("/")
+  start_ending(tab, "Contract 1", "2027-07-01")
+  expect falling(tab) == [
+    "#3 Meridian Media → Fernweh",
+    "#4 Meridian Media → Alpenblick",
+    "#5 Meridian Media → Boussole",
+    "#6 Meridian Media → Longitude",
+    "#7 Longitude → Harbor Review",
+  ]
+  end_all(tab, 6)
+  expect ended(tab) == [1, 3, 4, 5, 6, 7].map(number => "#{number} 1 Jul 2027")
+  expect problems_now(tab) == [
+    "Never acquired",
+    "France, Belgium, Switzerland French · Audio 1 Mar 2027 – 30 Jun 2027 (122 days)",
+    "#5 Boussole",
+    "Never acquired",
+    "Germany German · Web 1 Jul 2027 – 30 Sep 2027 (92 days)",
+    "#8 Tagblatt",
+    "Can't be passed on",
+    "Germany German · Web 1 Apr 2027 – 30 Jun 2027 (91 days)",
+    "#8 Tagblatt",
+  ]
+}
+
+test "a contract that overreached falls too, and the other problems stay" {
+  tab = open_tab("/")
+  cards = tab.texts(css(".problem"))
+  others = cards.filter(it => not it.contains("#7 Harbor Review"))
+  start_ending(tab, "Contract 6", "2028-01-01")
+  expect falling(tab) == ["#7 Longitude → Harbor Review"]
+  end_all(tab, 2)
+  tab.click("Back")
+  expect (cards.size, others.size) == (4, 3) and tab.texts(css(".problem")) == others
+}
+
+test "a sale of two elements falls only once neither is delivered" {
+  tab = open_tab("/")
+  tab.type("Work", "The Salt Harvest")
+  start_ending(tab, "Contract 2", "2027-04-01")
+  expect preview(tab).has("Fernweh loses") and not tab.is_visible(box)
+  tab.click("Cancel")
+
+  // The photographs run out on 30 June.
+  start_ending(tab, "Contract 1", "2027-06-30")
+  expect falling(tab) == ["#4 Meridian Media → Boussole"]
+  tab.type("First day without it", "2027-07-01")
+  expect falling(tab) == ["#3 Meridian Media → Fernweh", "#4 Meridian Media → Boussole"]
+}
+
+test "the list follows another tab's change, and what's ended is what it shows" {
+  (first, second) = (open_work(chain()), open_tab("/"))
+  start_ending(first, "Contract 1", "2027-07-01")
+  first.click(box)
+  start_ending(second, "Contract 3", "2027-06-01")
+  second.click("End contract")
+  expect falling(first) == ["#2 Group → Agency"]
+  first.click("End 2 contracts")
+  expect ended(second) == ["#1 1 Jul 2027", "#2 1 Jul 2027", "#3 1 Jun 2027"]
+}

@@ -3,7 +3,7 @@
 import json
 import test_tabs { BrowserTab, css, open_tab }
 import ./deals { day, problems }
-import ./diagram/arrange
+import ./diagram/arrange { work_between }
 import ./forms/ending_form { preview, start_ending }
 import ./rules/block { Block }
 import ./rules/catalog { Axis }
@@ -216,4 +216,25 @@ test "the list follows another tab's change, and what's ended is what it shows" 
   expect falling(first) == ["#2 Group → Agency"]
   first.click("End 2 contracts")
   expect ended(second) == ["#1 1 Jul 2027", "#2 1 Jul 2027", "#3 1 Jun 2027"]
+}
+
+test "twenty sales fall at once, and the box and the button stay in view" {
+  pairs = [(0, 1)] + List.filled_by(20, at => (1, at + 2))
+  var work = work_between(22, pairs)
+  work.put_contract(Contract { ..work.contracts[0], terms: to_sell })
+  tab = open_work(work)
+  (width, height) = each((1280, 720), (390, 700))
+  tab.resize(width, height)
+  tab.press_in("Contract 1", "enter")
+  tab.click("End early")
+  tab.click(box)
+  expect falling(tab).map(it => "{it.cut(' ').0}") == List.filled_by(20, at => "#{at + 2}")
+  for target in [box, "End 21 contracts"] {
+    place = tab.bounding_box(target)
+    expect place.y > 0.0 and place.y + place.height < F64(height)
+  }
+
+  expect not tab.overflows_horizontally(css("dialog"))
+  tab.click("End 21 contracts")
+  expect ended(tab).size == 21 and tab.count(css(".label[data-trouble]")) == 0
 }

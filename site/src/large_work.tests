@@ -79,3 +79,14 @@ test "a tangle of a hundred contracts can be opened and looked through" with tes
 
   expect tab.count(css("tbody tr")) == 25
 }
+
+test "in a tangle of a hundred contracts, just those that are listed end with one" with test_tabs {
+  set_time_limit(120s)
+  tab = open_with(tangled(30, 100, element_count: 3))
+  tab.press_in("Contract 29", "enter")
+  tab.click("End early")
+  tab.click("Also end the contracts that fall with it")
+  listed = tab.texts(css(".falling li")).map(it => "{it.cut(' ').0}")
+  tab.click("End {listed.size + 1} contracts")
+  expect tab.texts(css(".label.ended .tag")).sorted() == (listed + ["#29"]).sorted()
+}

@@ -84,7 +84,7 @@ And in detail:
 - Left to sell lists what can be sold for all the chosen elements together, and says "Exclusive or not" only if that's so for each. The contract form's map shades what the seller can pass on for all the ticked ones.
 - Those two choices start with every element, and start over when one is added or removed. With none chosen, there's no answer and nothing to sell.
 - Ending a contract ends it for all its elements. In a work of several, "can no longer run the whole piece" has exactly what a party could run of every element before, and can't afterward.
-- When the whole diagram is fitted to its frame, it's clear of the highlight list, and so are the marks on its cards.
+- When the whole diagram is fitted to its frame, it's clear of the highlight list, and so are the marks on its cards. One that's too large to fit at the smallest zoom still runs off the edges.
 - While an element is highlighted, the diagram lights just its contracts, except while you point at a problem.
 - Tidy puts the owners at the top, and leaves no label or card over another. A card takes a column for each label above it, and a row wraps after seven columns, or more in a work of over fifty contracts or so.
 - Wherever the cards are, a label covers no card or other label. One that has no room on its wire stands beside it, tied by a dotted line. A wire that would pass under a card goes round it, if there's a clear lane.

@@ -25,4 +25,5 @@
   pointer-events: none;
 }
 
+/* camera.stet leaves room for this. */
 .highlight { position: absolute; inset: 6px 12px auto auto; width: auto; max-width: 14rem; height: 28px; min-height: 0; padding-block: 0; font-size: 12px; text-overflow: ellipsis; }

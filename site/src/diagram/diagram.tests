@@ -109,3 +109,16 @@ test "after Tidy the page draws no label or card over another, and large enough 
     expect box.height > 36.0 and not boxes[..at].any(it => it.overlaps(box))
   }
 }
+
+test "the fitted diagram keeps its cards and their marks below the highlight list" {
+  tab = open_tab("/")
+  (width, height) = each((1100, 720), (1400, 760), (390, 800))
+  tab.resize(width, height)
+  tab.type("Work", "The Salt Harvest")
+  tab.click("May it run?")
+  list = tab.bounding_box("Highlight")
+  for name in ["Amara Okafor", "Jonas Lindqvist"] {
+    mark = tab.bounding_box(css(".party[aria-label='{name}'] + .flag"))
+    expect mark.y > list.y + list.height
+  }
+}

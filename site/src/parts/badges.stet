@@ -6,7 +6,7 @@ import ../state/review { Trouble }
 
 pub view RoleIcon(role: Role) {
   match role {
-    :creator => <Icon name={icons.camera}/>
+    :creator => <Icon name={icons.lightbulb}/>
     :group => <Icon name={icons.building_2}/>
     :title => <Icon name={icons.book_open}/>
     :partner => <Icon name={icons.handshake}/>

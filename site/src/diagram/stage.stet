@@ -27,8 +27,12 @@ pub live parties: List<Party> = library.work.parties.map(party => {
 
 pub live wires = wiring.wires(@parties, library.work.contracts)
 
-pub live placement: Placement = @chosen_placement
-  else camera.fitting(geometry.bounds(@parties, @wires.map(wire => wire.label)), @frame.0, @frame.1, library.work.has_several_elements())
+pub live placement: Placement = @chosen_placement else camera.fitting(
+  geometry.bounds(@parties, @wires.map(wire => wire.label)),
+  @frame.0,
+  @frame.1,
+  library.work.has_several_elements(),
+)
 
 pub live is_fitted = @chosen_placement is none
 

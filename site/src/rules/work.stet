@@ -2,8 +2,7 @@
 import json { Json }
 import time { DayNumber }
 import unicode
-import ./block { Block, Right }
-import ./catalog { everything }
+import ./block { Right }
 import ./chain { Reach, reaches }
 import ./contract { Contract, ElementId, PartyId, has_distinct_numbers, to_sell }
 import ./element { Element, can_be_told_apart, has_element }

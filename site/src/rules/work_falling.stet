@@ -85,13 +85,7 @@ fn Work.still_delivering(self, day: DayNumber) -> List<Int> {
   }
 
   var numbers = List<Int>()
-  for at, element in @elements {
-    invariant every contract in @contracts {
-      numbers.has(contract.number) == delivers_from(@elements[..at], @contracts, contract, day)
-    }
-
-    numbers.append(@delivering(element, day))
-  }
+  for element in @elements { numbers.append(@delivering(element, day)) }
 
   numbers
 }

@@ -156,6 +156,8 @@ proof fn reaches_past_two_stops(
   }
 
   stays_mirrored(a, a.contracts, b.contracts, first, right)
+
+  // And again, for the second stop.
   stays_mirrored(a, stopping_at(a.contracts, first), stopping_at(b.contracts, first), second, right)
   reaches_too(a, some_of_a, some_of_b, origin, right)
 }
@@ -185,7 +187,6 @@ proof fn grants_back_alike(a: Survey, b: Survey, x: Contract, y: Contract, right
 
   is_under_alike(a, b, x, y, right)
   stops_alike(a, b, x.seller, a.owner, right)
-  if a.holds(x.buyer, right, to_sell) { stops_alike(a, b, x.seller, x.buyer, right) }
 }
 
 proof fn has_from_too(a: Survey, b: Survey, seller: PartyId, party: PartyId, right: Right) {
@@ -219,6 +220,8 @@ proof fn shuts_out_alike(
     grants_back_alike(a, b, x, y, right)
   } else {
     is_under_alike(a, b, x, y, right)
+
+    // That lemma goes one way, so it's used in each direction.
     has_from_too(a, b, x.seller, party, right)
     has_from_too(b, a, x.seller, party, right)
   }

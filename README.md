@@ -113,6 +113,8 @@ These hold for any contracts, including ones that go round in a circle. The file
 | If no exclusive for a right was its seller's to give, a party may run what it holds and sell what it may pass on, unless it's one of those sellers or their sales lead to it. | agreement.stet |
 | What's left to sell is exactly what the seller may pass on, less what a competing grant rules out. The seller may run all of it, and the table's offers cover just those rights. | market.stet, ../sheets/offers.stet |
 | Ending a contract changes the one with that number, and no other. Afterward a party has a right to one of its elements just if it had a route to it for an earlier day, or one that goes round that contract. | work.stet, ending.stet |
+| The list of contracts that fall has just those that would have delivered something from the chosen day on, for any of their elements, and then deliver nothing for any. Each is listed once, in order of number. Ending them together ends those and the chosen one from that day, and changes nothing else in the work. | work_falling.stet |
+| After that, what each party holds, may run, has signed away and may sell is as it was for every earlier day. For every day, it's just what it would be had the chosen contract been ended alone. | falling.stet, same_answers.stet |
 | Given the work before and after an ending, the preview names exactly what a party loses, is shut out of, or keeps on weaker terms. Whatever it could run or sell before, and can't afterward, is under one of those headings. A right that it "keeps by another route" reaches it on the same terms, can be run and sold as before, and is under no other heading. | ending.stet |
 | A work has at least one element. Each element's owner, and both parties to each contract, are among its parties. A contract covers one or more of its elements, and no others. No two contracts have one number, no two parties one id, and no two elements one id or name. | work.stet |
 | A new element is covered by just the contracts that were named. Renaming or reassigning one changes nothing else. Removing one deletes just the contracts that cover nothing else, and no other element loses a contract. | work_elements.stet |
@@ -142,6 +144,7 @@ The proofs stop at these functions. They don't say that the page hands them the 
 - That a right is listed for sale just when selling it to a new buyer would raise no problem.
 - That in a work with no problems, somebody may run each right, and anyone who shares an exclusive is above or below its buyer. Also that a contract which delivers nothing changes nobody's answer. The panels are compared in every work of up to three contracts for one right among four parties, and in larger random ones.
 - That "The rights come through" has every contract that a plain search finds on a route that meets no party twice. Apart from grants back it has no others, except that it may list one on a circle of three or more parties that hangs off such a route.
+- That ending the contracts that fall leaves the problems for earlier days as they were, and that End early's box, list, count and Undo do as described. What falls is also compared with a plain search.
 - That the lines of one list of rights don't overlap.
 - That May it run? answers for the days in its fields, and that a work which is added twice is kept once.
 - That the works are saved in the area that Stet keeps through a crash. Killing the browser was only tried by hand.
@@ -152,4 +155,4 @@ The proofs stop at these functions. They don't say that the page hands them the 
 
 In site/src, rules/ has no vars or views, and rules/lemmas/ has the longer proofs. state/ has what's saved and what's derived from it, and diagram/, panels/, sheets/, forms/ and parts/ draw it.
 
-It uses Stet's look, data_table, panes, gestures, undo, uploads, icons, dialog, toasts, tabs, menus, tooltips, shortcuts and MultiSelect. Of extra/zoomable it has only the buttons, since its frame is for a picture with edges and the diagram has none. The rights in the side panel are short lists in sentences, and not tables, and so is the list of elements. Elements are chosen by checkboxes and not by MultiSelect, since there are only a few, and one that's left out should stay in view.
+It uses Stet's look, data_table, panes, gestures, undo, uploads, icons, dialog, toasts, tabs, menus, tooltips, shortcuts and MultiSelect. Of extra/zoomable it has only the buttons, since its frame is for a picture with edges and the diagram has none. The rights in the side panel are short lists in sentences, and not tables, and so are the lists of elements and of contracts that fall. Elements are chosen by checkboxes and not by MultiSelect, since there are only a few, and one that's left out should stay in view.

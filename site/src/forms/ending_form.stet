@@ -26,6 +26,9 @@ pub view EndingForm(contract: Contract) {
     none
   }
 
+  // As a live value, this isn't worked out again at each tick.
+  live preview: List<Affected>? = @day.map(ended => affected(contract, ended))
+
   var is_ticked = false
   live falling: List<Contract> = if @day is some(ended) {
     library.work.falling_with(contract.number, ended)
@@ -65,8 +68,8 @@ pub view EndingForm(contract: Contract) {
     if not @falling.is_empty() {
       <Falling contracts={@falling} is_ticked={edit @is_ticked}/>
     }
-    if @day is some(ended) {
-      <Effects affected={affected(contract, ended)}/>
+    if @preview is some(shown) {
+      <Effects affected={shown}/>
     } else if @date is not none {
       <p class="alert warning" role="status">
         "Its last day is {wording.day(contract.scope.last)} anyway."

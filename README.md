@@ -91,40 +91,60 @@ And in detail:
 
 ## What's proved
 
-These hold for any contracts, including ones that go round in a circle. The files are in site/src/rules. A row that doesn't mention elements is about one element, with its own owner and contracts.
+The proofs cover any contracts, including ones that go round in a circle. They have three limits:
 
-| Rule | File |
+- They show that the page's answers follow the rules above, and not that those rules suit every deal. **A yes can still be wrong after a buy-back,** in the two cases under Limits, or where a later sale has superseded a non-exclusive grant back.
+- They stop at the functions that work out an answer or make a change. Reading the fields, handing over the right work, party and day, and drawing the result are only tested. **A territory, language or format that's typed but not picked isn't part of a contract or a question.**
+- They set no limit on time or memory, and assume that neither runs out.
+
+The files are in site/src/rules. The first two tables are about one element, with its own owner and contracts.
+
+| Holdings, problems and sales | File |
 |-|-|
-| Each element's answers are worked out from its owner and the contracts that cover it, and from no others. | surveys.stet |
-| A right is clear for the chosen elements just if the party may run it for each of them. The answer, and which elements would get a yes alone, are as the rules above say. There's no yes unless each element alone gets one. | joint.stet |
-| A right is left to sell for the chosen elements just if it is for each of them, and exclusively just if that's so for each. The seller may run all of it, for all of them. | ../sheets/offers.stet |
-| A problem names a right for an element just if that element by itself has that problem with that right. | problems.stet, findings.stet |
-| Given the work before and after an ending, "can no longer run the whole piece" has exactly the rights that the party could run for every element, and can't afterward. | joint.stet |
-| A party holds a right just if an unbroken route brings it from the owner, and each contract but the last allows passing it on. | chain.stet |
-| Working out the holdings, problems, answers, what's left to sell and a preview always ends, and never panics. | lemmas/progress.stet has the reason |
-| Each right that reaches a party is in just one of its holdings, with the standing that the rules above give it, and no other right is listed. It's listed as the party's to use just if May it run? would say yes, and to pass on just if it's left to sell. | holdings.stet |
-| Every overreach is found, is listed once, and names exactly the rights that are missing. A contract with none gives its buyer all that it promises. | overreach.stet |
-| Every clash, including an unclear order, is found, is between two of the work's contracts, is listed once, and names exactly the territories, languages, formats and days that are shared. | clash.stet |
-| The answer is yes just if the party holds all that was asked, no exclusive shuts it out, and it's party to no unclear order. It's "in part" if that's so of only some. It's "disputed" if the party holds it all, has signed none away, and may run none of it. Otherwise it's no. | clearance.stet |
-| The reasons given with an answer name exactly what isn't held, what each exclusive takes, and what an unclear order takes. None is missed. | clearance.stet |
-| "The rights come through" lists a contract just if the right gets to its seller without passing its buyer or the party, and goes on to the party without passing its seller or the owner, or if it's a grant back to the party. | clearance.stet, survey.stet |
-| A right is disputed only if Problems lists something about it. A party whose only contract for a right clashes with an exclusive that's delivered isn't told yes, if that exclusive's seller had it to give or the party has the right from that seller. If the seller had it to give and the buyer can't pass it on, nobody else is told yes. | agreement.stet |
-| If a buyer grants an exclusive straight back exclusively, and has a second contract for it from that seller, neither is told yes. This leaves out a seller whose own right comes through that buyer. | agreement.stet |
-| If no exclusive for a right was its seller's to give, a party may run what it holds and sell what it may pass on, unless it's one of those sellers or their sales lead to it. | agreement.stet |
-| What's left to sell is exactly what the seller may pass on, less what a competing grant rules out. The seller may run all of it, and the table's offers cover just those rights. | market.stet, ../sheets/offers.stet |
-| Ending a contract changes the one with that number, and no other. Afterward a party has a right to one of its elements just if it had a route to it for an earlier day, or one that goes round that contract. | work.stet, ending.stet |
-| The list of contracts that fall has just those that would have delivered something from the chosen day on, for any of their elements, and then deliver nothing for any. Each is listed once, in order of number. Ending them together ends those and the chosen one from that day, and changes nothing else in the work. | work_falling.stet |
-| After that, what each party holds, may run, has signed away and may sell is as it was for every earlier day. For every day, it's just what it would be had the chosen contract been ended alone. | falling.stet, same_answers.stet |
-| Given the work before and after an ending, the preview names exactly what a party loses, is shut out of, or keeps on weaker terms. Whatever it could run or sell before, and can't afterward, is under one of those headings. A right that it "keeps by another route" reaches it on the same terms, can be run and sold as before, and is under no other heading. | ending.stet |
-| A work has at least one element. Each element's owner, and both parties to each contract, are among its parties. A contract covers one or more of its elements, and no others. No two contracts have one number, no two parties one id, and no two elements one id or name. | work.stet |
-| A new element is covered by just the contracts that were named. Renaming or reassigning one changes nothing else. Removing one deletes just the contracts that cover nothing else, and no other element loses a contract. | work_elements.stet |
-| An older work, once it has been read, becomes one with the same parties and contracts. They all cover one element, which the old owner owns. | work_format.stet |
-| Saving or deleting a contract or a party leaves the others as they were, except that a party's contracts go with it. A new contract never gets a number that's in use, and editing one doesn't reinstate it. | work.stet, ../forms/contract_draft.stet |
-| The contract that's made from a form's values has their parties, elements, terms, territories, languages, formats and days. Until elements are chosen, they're those that the seller owns or has bought, or else all. | ../forms/contract_draft.stet, ../forms/scope_draft.stet |
-| Adding a work leaves the others as they were. It's only left out if there's one that differs in nothing but its id and title. | work.stet |
-| The functions that delete a work and remove an element are only called after a yes to a question. | ../app.stet |
+| A party holds a right just if an unbroken route of contracts brings it from the owner, and each but the last allows passing it on. | chain.stet |
+| Holdings lists each right that reaches a party under just one heading, and lists no others. A right is the party's to use just if May it run? would say yes. It's marked "may pass on" just if it's left to sell, which may be only non-exclusively. | holdings.stet |
+| Every overreach is found, is listed once, and names exactly the rights that are missing. If a contract has none, its buyer holds all that it promises, though a clash may still dispute that. | overreach.stet |
+| Every clash, including an unclear order, is found and listed once. It names two of the work's contracts, and exactly the territories, languages, formats and days that they clash over. | clash.stet |
+| What's left to sell is exactly what the seller may pass on, less what a competing grant rules out. The seller may run all of it, and the table offers just those rights. | market.stet, ../sheets/offers.stet |
+| The functions that find holdings, problems, answers, what's left to sell and a preview always finish, and never panic. Arranging those into the page's lists is only tested. | lemmas/progress.stet has the reason |
 
-The proofs stop at these functions. They don't say that the page hands them the right work, party or day, or draws what they return. They set no limit on time or memory, and assume that neither runs out.
+| May it run? | File |
+|-|-|
+| A right is clear just if the party holds it, no exclusive shuts the party out, and the party is in no unclear order over it. The answer is yes if all that's asked is clear, and "in part" if some is. If none is, it's "disputed" where the party holds it all and has signed none away, and otherwise no. | clearance.stet |
+| The reasons name exactly what isn't held, what each exclusive takes, and what an unclear order takes. None is missed. | clearance.stet |
+| "The rights come through" lists just two kinds of contract. One is on the way to the party: the right gets to its seller without passing its buyer or the party, and goes on without passing its seller or the owner. The other grants the party back a right that it sold exclusively. | clearance.stet, survey.stet |
+| A right is disputed only if Problems lists something about it. | agreement.stet |
+| A party isn't told yes if its only contract for a right clashes with an exclusive that reaches its buyer. This holds where that exclusive was its seller's to give, or the party has the right from that seller. | agreement.stet |
+| If an exclusive was its seller's to give, and its buyer can't pass the right on, nobody else is told yes. | agreement.stet |
+| If a buyer grants an exclusive straight back exclusively, and has a second contract for it from that seller, neither is told yes. This leaves out a seller whose own right comes through that buyer. | agreement.stet |
+| Where every exclusive for a right has "No exclusive to give", they stop only their sellers and the parties that those sellers' sales lead to. Anyone else may run what it holds, and sell non-exclusively what it may pass on. | agreement.stet |
+
+| Several elements | File |
+|-|-|
+| Each element's answers come from its owner and the contracts that cover it, and from no others. | surveys.stet |
+| A right is clear for the chosen elements just if it's clear for each, so there's no yes unless each alone gets one. The other answers, and which elements would get a yes alone, are as under Elements above. | joint.stet |
+| A right is left to sell for the chosen elements just if it is for each, and exclusively just if that's so for each. The seller may run all of it, for all of them. | ../sheets/offers.stet |
+| A problem names a right for an element just if that element by itself has that problem with that right. | problems.stet, findings.stet |
+
+| Ending a contract | File |
+|-|-|
+| Ending a contract changes that one, and no other. Earlier days are held as before. From the chosen day on, a party still holds a right just if it has a route that doesn't use that contract. | work.stet, ending.stet |
+| For each element, the preview names exactly what a party loses, is shut out of, or keeps on weaker terms. That includes all that it could run or sell before, and can't afterward. | ending.stet |
+| A right that a party "keeps by another route" reaches it on the same terms, can be run and sold as before, and is under no other heading. | ending.stet |
+| "Can no longer run the whole piece" has exactly the rights that the party could run for every element before, and can't afterward. | joint.stet |
+| Another contract is listed as falling just if it would have delivered something from the chosen day on, and now delivers nothing from then on for any element. Each is listed once, in order of number. | work_falling.stet |
+| The tick ends just the listed contracts and the chosen one, from that day. That replaces any later ending that they had, and nothing else in the work changes. | work_falling.stet |
+| With the tick, what each party holds, may run, has signed away and may sell is unchanged for earlier days. On every day, it's the same as without the tick. | falling.stet, same_answers.stet |
+
+| Changing a work | File |
+|-|-|
+| A work has at least one element. Each element's owner, and both parties to each contract, are among its parties. A contract covers one or more of its elements, and no others. No two contracts have one number, no two parties one id, and no two elements one id or name. | work.stet |
+| A contract that's made from the form has the parties, elements, terms, days and picked territories, languages and formats that it was given. Until elements are chosen, they're those that the seller owns or has bought, or else all. | ../forms/contract_draft.stet, ../forms/scope_draft.stet |
+| Saving or deleting a contract or a party leaves the others as they were, except that a party's contracts go with it. A new contract never gets a number that's in use, and editing one doesn't reinstate it. | work.stet, ../forms/contract_draft.stet |
+| A new element is covered by just the contracts that were named. Renaming or reassigning one changes nothing else. Removing one deletes just the contracts that cover nothing else, and no other element loses a contract. | work_elements.stet |
+| Once a work from before there were elements has been read, it keeps its parties and contracts. They all cover one element, which the old owner owns. | work_format.stet |
+| Adding a work leaves the others as they were. It's only left out if there's one that differs in nothing but its id and title. | work.stet |
+| The functions that delete a work and remove an element are only called after a yes to a question. That it's the right question is only tested. | ../app.stet |
 
 ## What's checked as it runs
 

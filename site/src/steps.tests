@@ -15,6 +15,12 @@ pub fn pick(tab: BrowserTab, field: Str, name: Str) {
   tab.press("enter")
 }
 
+// The keys have spaces between them. In a date, they start at the month.
+pub fn press_keys(tab: BrowserTab, field: Str, keys: Str) {
+  tab.focus(field)
+  for key in keys.words() { tab.press(key) }
+}
+
 // The headings and the blocks of rights that are listed.
 pub fn listed(tab: BrowserTab) -> List<Text> { tab.texts(css(".finding h3, .finding li")) }
 

@@ -1,9 +1,16 @@
-import test_tabs { BrowserTab, css, open_tab }
-import ../steps { listed, pick }
+import test_tabs { BrowserTab, css, open_tab, role }
+import ../steps { listed, pick, press_keys }
 
 with test_tabs
 
+const last_is_no_date = "The last day isn't a date. Correct it, or clear it."
+
 fn warnings(tab: BrowserTab) -> List<Text> { tab.texts(css(".check h3, .check li, .check .alert")) }
+
+fn start_editing(tab: BrowserTab, label: Str) {
+  tab.click(label)
+  tab.click("Edit")
+}
 
 fn fill_in(tab: BrowserTab, territory: Str, language: Str, format: Str) {
   pick(tab, "territories", territory)
@@ -87,6 +94,58 @@ test "a last day that's half typed isn't saved as no end" {
   tab.press_in("Last day, if any", "backspace")
   tab.click("Save contract")
   expect tab.texts(css(".label[aria-pressed=true]"))[0].ends_with("Jan 2027 – Dec 2027")
+}
+
+test "a last day of 31 September stays as typed after a click on the map, and can be corrected" {
+  tab = open_tab("/")
+  tab.type("Work", "The Salt Harvest")
+  start_editing(tab, "Contract 2")
+  press_keys(tab, "Last day, if any", "0 9 3 1")
+  tab.click("Italy")
+  expect warnings(tab) == [last_is_no_date] and tab.is_disabled("Save contract")
+
+  // Only the day is typed again, so the month and the year have to be there still.
+  press_keys(tab, "Last day, if any", "right 3 0")
+  tab.click("Save contract")
+  expect listed(tab)[1]
+    == "Germany, Austria, Switzerland, Italy German · Print, Web 1 Jan 2027 – 30 Sep 2027 (273 days)"
+  tab.click("Back")
+  expect tab.texts(css(".problem :is(h3, h4, li, .terms button)")) == [
+    "Never acquired",
+    "Photographs",
+    "Germany, Austria German · Print 1 Oct 2027 – 31 Dec 2027 (92 days)",
+    "#3 Fernweh",
+  ]
+  tab.click("May it run?")
+  tab.type("On", "2027-12-01")
+  expect tab.is_visible("No, Fernweh may not run it.")
+}
+
+test "a day that isn't a date stops the form, whatever is clicked next" {
+  (field, keys, advice) = each(
+    ("Last day, if any", "0 6", last_is_no_date),
+    ("Last day, if any", "backspace", last_is_no_date),
+    ("First day", "right right 2 7", "The first day isn't a date. Correct it."),
+  )
+  tab = open_tab("/")
+  start_editing(tab, "Contract 3")
+  press_keys(tab, field, keys)
+  expect warnings(tab) == [advice]
+  for target in ["Italy", "All other languages", css("#formats"), role(:option, "App")] {
+    tab.click(target)
+    expect warnings(tab) == [advice] and tab.is_disabled("Save contract")
+  }
+}
+
+test "a last day that's cleared a part at a time is no end, once it's wholly blank" {
+  tab = open_tab("/")
+  start_editing(tab, "Contract 3")
+  press_keys(tab, "Last day, if any", "backspace right backspace right")
+  expect tab.is_disabled("Save contract")
+  tab.press("backspace")
+  expect warnings(tab).any(it => it.ends_with("From 1 Jan 2030"))
+  tab.click("Save contract")
+  expect listed(tab)[1] == "Germany, Austria, Switzerland German · Print, Web From 1 Jan 2027"
 }
 
 test "a contract with no last day still has none after a reload and an edit" {

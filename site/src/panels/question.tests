@@ -2,7 +2,7 @@ import random
 import test_tabs { BrowserTab, css, open_blank_tab, open_tab, wait }
 import time { Date }
 import ../rules/wording
-import ../steps { listed, pick }
+import ../steps { listed, pick, press_keys }
 
 with test_tabs
 
@@ -20,11 +20,6 @@ fn asking_an_hour_before_midnight() -> BrowserTab {
   tab.set_frame_rate(1)
   tab.click("May it run?")
   tab
-}
-
-fn press_keys(tab: BrowserTab, field: Str, keys: Str) {
-  tab.focus(field)
-  for key in keys.words() { tab.press(key) }
 }
 
 fn verdict(tab: BrowserTab) -> Text { tab.texts(css(".verdict")).join("") }

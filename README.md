@@ -50,6 +50,13 @@ A *right* is one territory, language and format on one day. The brief left these
 - "The rights come through" may list an extra contract, on a circle of three or more parties. That changes no verdict.
 - "Delete this work" asks first, naming the work and how many parties and contracts go with it. Cancel has the focus. The question is withdrawn if another tab changes or deletes that work.
 
+### What's typed
+
+A contract is saved, and a verdict is given, only for exactly what the fields show.
+
+- A day that doesn't exist, is half typed, or has a year outside 1000 to 9999 stays as typed. Until it's corrected, the contract form says which day isn't a date, in place of its check, and won't save. A wholly blank last day means no end.
+- May it run? keeps such a day too, and gives no verdict. Leaving that panel, or opening a contract, drops it.
+
 ### Contracts that fall
 
 A contract *falls* with one that's ended if it would have delivered something on the chosen day or later, and now delivers nothing from that day on. End early lists those in order of number, however far down the chain they are. If there are any, it offers "Also end the contracts that fall with it". Three things always hold:
@@ -139,7 +146,7 @@ The files are in site/src/rules. The first two tables are about one element, wit
 | Changing a work | File |
 |-|-|
 | A work has at least one element. Each element's owner, and both parties to each contract, are among its parties. A contract covers one or more of its elements, and no others. No two contracts have one number, no two parties one id, and no two elements one id or name. | work.stet |
-| A contract that's made from the form has the parties, elements, terms, days and picked territories, languages and formats that it was given. Until elements are chosen, they're those that the seller owns or has bought, or else all. | ../forms/contract_draft.stet, ../forms/scope_draft.stet |
+| A contract that's made from the form has the parties, elements, terms, days and picked territories, languages and formats that it was given. None is made while a day is marked as mistyped. Until elements are chosen, they're those that the seller owns or has bought, or else all. | ../forms/contract_draft.stet, ../forms/scope_draft.stet |
 | Saving or deleting a contract or a party leaves the others as they were, except that a party's contracts go with it. A new contract never gets a number that's in use, and editing one doesn't reinstate it. | work.stet, ../forms/contract_draft.stet |
 | A new element is covered by just the contracts that were named. Renaming or reassigning one changes nothing else. Removing one deletes just the contracts that cover nothing else, and no other element loses a contract. | work_elements.stet |
 | Once a work from before there were elements has been read, it keeps its parties and contracts. They all cover one element, which the old owner owns. | work_format.stet |
@@ -166,6 +173,7 @@ The files are in site/src/rules. The first two tables are about one element, wit
 - That "The rights come through" has every contract that a plain search finds on a route that meets no party twice. Apart from grants back it has no others, except that it may list one on a circle of three or more parties that hangs off such a route.
 - That ending the contracts that fall leaves the problems for earlier days as they were, and that End early's box, list, count and Undo do as described. What falls is also compared with a plain search.
 - That the lines of one list of rights don't overlap.
+- That the contract form keeps what's typed, tells a mistyped day from a blank one, and saves what its fields show.
 - That May it run? answers for the days in its fields, and that a work which is added twice is kept once.
 - That the works are saved in the area that Stet keeps through a crash. Killing the browser was only tried by hand.
 - Which problems the contract form warns of, and that the preview of an ending goes through every party.

@@ -4,6 +4,7 @@ import ../rules/contract { Contract, ElementId, PartyId, Terms }
 import ../rules/element { Element }
 import ../rules/picks { Picks }
 import ../rules/work { Work, has_party }
+import ./day_entry { DayEntry }
 import ./scope_draft { ScopeDraft }
 
 // A new contract gets its number when it's saved. Until its `elements` are chosen, they follow its
@@ -36,8 +37,8 @@ pub fn ContractDraft.blank(seller: PartyId, buyer: PartyId?, today: Date) -> Con
     territories: nothing,
     languages: nothing,
     formats: nothing,
-    first: today,
-    last,
+    first: :date(today),
+    last: DayEntry.of(last),
   }
 
   ContractDraft { seller, buyer, scope }
@@ -111,7 +112,8 @@ pub fn ContractDraft.contract(self, work: Work) -> Contract? {
 
 // The first thing to mend in a draft that makes no contract.
 pub fn ContractDraft.advice(self, work: Work) -> Text {
-  @party_advice(work)
+  @scope.slips()
+    else @party_advice(work)
     else if @ticked(work).is_empty() { scope_draft.choose_an_element } else { @scope.gap().advice }
 }
 

@@ -11,6 +11,7 @@ import ../state/library
 import ../state/review
 import ./contract_check { ContractCheck }
 import ./contract_draft { ContractDraft }
+import ./day_field { DayField }
 import ./picks_field { PicksField }
 import ./scope_draft { ScopeDraft }
 
@@ -96,10 +97,18 @@ view ScopeFields(edit scope: ScopeDraft) {
     on.change={@scope.formats = value}
   />
   <div class="pair">
-    <label>"First day" <input type="date" value={edit @scope.first}/></label>
-    <label>
-      "Last day, if any" <input type="date" value={edit @scope.last}/>
-    </label>
+    <DayField
+      id="first-day"
+      label="First day"
+      entry={@scope.first}
+      on.change={@scope.first = value}
+    />
+    <DayField
+      id="last-day"
+      label="Last day, if any"
+      entry={@scope.last}
+      on.change={@scope.last = value}
+    />
   </div>
 }
 

@@ -92,7 +92,8 @@ test "a last day that's half typed isn't saved as no end" {
   tab.click("Contract 3")
   tab.click("Edit")
   tab.press_in("Last day, if any", "backspace")
-  tab.click("Save contract")
+  expect tab.is_disabled("Save contract")
+  tab.press("enter")
   expect tab.texts(css(".label[aria-pressed=true]"))[0].ends_with("Jan 2027 – Dec 2027")
 }
 

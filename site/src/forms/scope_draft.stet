@@ -1,14 +1,15 @@
 // A block of rights as it stands in a form, where it may be unfinished.
-import time { Date }
+import time { Date, DayNumber }
 import ../rules/block { Block, Right, first_day, last_day }
 import ../rules/picks { Picks }
+import ./day_entry { DayEntry }
 
 pub data ScopeDraft {
   territories: Picks,
   languages: Picks,
   formats: Picks,
-  first: Date?,
-  last: Date?,
+  first: DayEntry,
+  last: DayEntry,
 }
 
 pub const choose_an_element = "Choose at least one element."
@@ -26,8 +27,8 @@ pub fn ScopeDraft.of(block: Block) -> ScopeDraft {
     territories: block.territories,
     languages: block.languages,
     formats: block.formats,
-    first: if block.first == first_day { none } else { Date.from_day_number(block.first) },
-    last: if block.last == last_day { none } else { Date.from_day_number(block.last) },
+    first: entry_for(block.first, first_day),
+    last: entry_for(block.last, last_day),
   }
 }
 
@@ -38,25 +39,34 @@ pub fn ScopeDraft.block(self) -> Block? {
       == (@territories.has(right.territory)
         and @languages.has(right.language)
         and @formats.has(right.format)
-        and @first is some(from)
+        and @first is :date(from)
         and from.day_number() <= right.day
-        and not (@last is some(to) and to.day_number() < right.day))
+        and (@last is :blank or (@last is :date(to) and right.day <= to.day_number())))
   }
 
-  first = try @first
-  Block.of(
-    @territories,
-    @languages,
-    @formats,
-    first.day_number(),
-    @last?.day_number() else last_day,
-  )
+  :date(first) = @first else return none
+  if @last is :mistyped { return none }
+  last = @last.to_date()?.day_number() else last_day
+  Block.of(@territories, @languages, @formats, first.day_number(), last)
 }
 
-// The first thing to mend in a draft that has no block.
+// Names each field that looks filled in, but doesn't count as it stands.
+pub fn ScopeDraft.slips(self) -> Text? {
+  var found = List<Text>()
+  if @first is :mistyped { found.push("The first day isn't a date. Correct it.") }
+  if @last is :mistyped { found.push("The last day isn't a date. Correct it, or clear it.") }
+  if found.is_empty() { none } else { found.join(" ") }
+}
+
+// The first thing to mend in a draft that has no block, and no slips.
 pub fn ScopeDraft.gap(self) -> Gap {
   if @territories.is_empty() { return :territories }
   if @languages.is_empty() { return :languages }
   if @formats.is_empty() { return :formats }
-  if @first is none { :first_day } else { :order }
+  if @first is :blank { :first_day } else { :order }
+}
+
+// An end of the calendar is shown as a blank.
+fn entry_for(day: DayNumber, end: DayNumber) -> DayEntry {
+  if day == end { :blank } else { :date(Date.from_day_number(day)) }
 }

@@ -1,4 +1,5 @@
 // Asks whether a party may run the work, and explains the answer.
+import ../forms/day_field { DayField }
 import ../forms/picks_field { PicksField }
 import ../forms/scope_draft { choose_an_element }
 import ../parts/badges { VerdictIcon }
@@ -15,8 +16,6 @@ import ../rules/wording
 import ../state/focus
 import ../state/library
 import ../state/question
-
-const mistyped_last_day = "#ask-last:invalid"
 
 pub view Question() {
   draft = question.draft
@@ -55,47 +54,29 @@ pub view Question() {
   </div>
   if question.answer is some(answer) {
     <Explanation answer={answer}/>
+  } else if draft.slips() is some(advice) {
+    <p class="alert" role="status">{advice}</p>
   } else if question.chosen.is_empty() {
     <p class="alert" role="status">{choose_an_element}</p>
-  } else if question.is_last_mistyped {
-    <p class="alert" role="status">"The last day isn't a date. Correct it, or clear it."</p>
   } else {
     <p class="alert" role="status">{draft.gap().advice}</p>
   }
 }
 
 view Days() {
-  // These are none while a date is half typed, so an earlier answer isn't left showing.
-  var first = question.draft.first
-  var last = question.draft.last
-
-  task follow_the_date {
-    restart on library.today
-
-    @first = question.draft.first
-  }
-
-  // A field sends no input event as it goes from blank to a day that doesn't exist.
-  task watch_for_a_slip {
-    loop {
-      question.mark_last_day(not Window.find(mistyped_last_day, "id").is_empty())
-      await Window.wait_for_match(mistyped_last_day)
-    }
-  }
-
-  <label>
-    "On"
-    <input type="date" value={edit @first} on.input={question.change(it => it.first = @first)}/>
-  </label>
-  <label>
-    "Through (optional)"
-    <input
-      id="ask-last"
-      type="date"
-      value={edit @last}
-      on.input={question.change(it => it.last = @last)}
-    />
-  </label>
+  // Whatever isn't a date here gets the same advice as a blank, which is to enter the day.
+  <DayField
+    id="ask-first"
+    label="On"
+    entry={question.draft.first}
+    on.change={question.change(it => it.first = if value is :mistyped { :blank } else { value })}
+  />
+  <DayField
+    id="ask-last"
+    label="Through (optional)"
+    entry={question.draft.last}
+    on.change={question.change(it => it.last = value)}
+  />
 }
 
 view Explanation(answer: JointAnswer) {

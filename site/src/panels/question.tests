@@ -109,15 +109,27 @@ test "a run through 31 June gets no yes for its first day alone" {
   expect verdict(tab) == "Only in part."
 }
 
+test "a mistyped last day stays in the question, whatever is clicked next" {
+  tab = asking()
+  press_keys(tab, "Through (optional)", "0 6 3 1 2 0 2 7")
+  for target in ["All other formats", "Meridian Media", "Fernweh", "All other formats"] {
+    tab.click(target)
+    expect tab.count(css("[data-verdict]")) == 0
+  }
+
+  press_keys(tab, "Through (optional)", "right 3 0")
+  expect listed(tab)[1].ends_with("1 Mar 2027 – 30 Jun 2027 (122 days)")
+}
+
 test "a question that's left open overnight shows the day that it's answered for" {
   tab = asking_an_hour_before_midnight()
   wait(71m)
   expect listed(tab)[1].ends_with("2 Mar 2027 (1 day)") and tab.value("On") == "2027-03-02"
 }
 
-table DayField | label: Str {
-  first        | "On"
-  last         | "Through (optional)"
+table Day | label: Str {
+  first   | "On"
+  last    | "Through (optional)"
 }
 
 table Slip    | keys: Str {
@@ -126,9 +138,9 @@ table Slip    | keys: Str {
   short_year  | "0 6 1 5 2 7"
 }
 
-type Step = enter(DayField, month: Int) | mistype(DayField, Slip) | clear(DayField) | leave | sleep
+type Step = enter(Day, month: Int) | mistype(Day, Slip) | clear(Day) | leave | sleep
 
-const edits: List<Step> = DayField.all.flat_map(field => {
+const edits: List<Step> = Day.all.flat_map(field => {
   [Step.enter(field, 4), :enter(field, 8), :clear(field), :leave]
     + Slip.all.map(slip => Step.mistype(field, slip))
 })
@@ -136,8 +148,8 @@ const edits: List<Step> = DayField.all.flat_map(field => {
 // What a person reads in the two fields. It's none unless they make a run of days.
 fn days_on_screen(tab: BrowserTab) -> Text? {
   if tab.count(css(".asking input:invalid")) > 0 { return none }
-  first = try Date.parse(tab.value(DayField.first.label))
-  last = Date.parse(tab.value(DayField.last.label)) else first
+  first = try Date.parse(tab.value(Day.first.label))
+  last = Date.parse(tab.value(Day.last.label)) else first
   if last < first { return none }
   (from, to) = (wording.day(first.day_number()), wording.day(last.day_number()))
   if first == last { from } else { "{from} – {to}" }

@@ -18,16 +18,13 @@ var ticked: List<ElementId>? = none
 pub live chosen = review.chosen(@ticked)
 pub live draft: ScopeDraft = @edited else suggestion()
 
-// The draft has no last day then either, but it mustn't be taken for a blank.
-pub var is_last_mistyped = false
-
 // Here a blank last day means the first day alone.
-pub live asked: Rights? = if @is_last_mistyped or @chosen.is_empty() {
+pub live asked: Rights? = if @chosen.is_empty() {
   none
 } else {
   ScopeDraft {
     ..@draft,
-    last: if @draft.last is none { @draft.first } else { @draft.last },
+    last: if @draft.last is :blank { @draft.first } else { @draft.last },
   }.block().map(Rights.of)
 }
 
@@ -78,8 +75,6 @@ pub fn change(make_change: fn(edit ScopeDraft)) {
 
 pub fn tick(ids: [ElementId]) { @ticked = ids }
 
-pub fn mark_last_day(is_mistyped: Bool) { @is_last_mistyped = is_mistyped }
-
 // Each card shows its verdict on the question as it stands, so choosing one mustn't change that.
 pub fn turn_to(party: PartyId) {
   @edited = @draft
@@ -90,14 +85,14 @@ pub fn verdict_for(party: PartyId) -> Verdict? { joint.ask(@chosen, party, try @
 
 fn suggestion() -> ScopeDraft {
   if library.work.contracts.first_where(it => it.buyer == focus.party.id) is some(contract) {
-    return ScopeDraft { ..ScopeDraft.of(contract.scope), first: library.today, last: none }
+    return ScopeDraft { ..ScopeDraft.of(contract.scope), first: :date(library.today), last: :blank }
   }
 
   ScopeDraft {
     territories: Axis.territory.known("GB"),
     languages: Axis.language.known("en"),
     formats: Axis.format.known("web"),
-    first: library.today,
-    last: none,
+    first: :date(library.today),
+    last: :blank,
   }
 }

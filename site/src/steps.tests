@@ -15,6 +15,12 @@ pub fn pick(tab: BrowserTab, field: Str, name: Str) {
   tab.press("enter")
 }
 
+// Types in such a field, and moves on without picking anything.
+pub fn leave_text(tab: BrowserTab, field: Str, text: Str) {
+  tab.type(css("#{field}"), text)
+  tab.press("tab")
+}
+
 // The keys have spaces between them. In a date, they start at the month.
 pub fn press_keys(tab: BrowserTab, field: Str, keys: Str) {
   tab.focus(field)

@@ -1,5 +1,5 @@
 import test_tabs { BrowserTab, css, open_tab, role }
-import ../steps { listed, pick, press_keys }
+import ../steps { leave_text, listed, pick, press_keys }
 
 with test_tabs
 
@@ -213,4 +213,27 @@ test "Enter after any text in a list's field adds a chip or leaves the text, and
   pick(tab, field, text)
   expect tab.count(css("dialog")) == 1
   expect (tab.value(css("#{field}")) == text) != (tab.texts(css("dialog .fields")) != chips)
+}
+
+test "a name that's typed but not picked stops the form, until it's picked or cleared" {
+  tab = open_tab("/")
+  tab.drag("New contract from Meridian Media", "Tagblatt")
+  tab.click("Exclusive")
+  fill_in(tab, "Poland", "German", "Print")
+  leave_text(tab, "territories", "Germany")
+  expect warnings(tab) == ["“Germany” in Territories isn't picked. Pick it, or clear it."]
+  expect tab.is_disabled("Save contract")
+  pick(tab, "territories", "Germany")
+  clash = warnings(tab)
+  expect clash == ["Sold twice", "Germany German · Print 1 Mar 2027 – 31 Dec 2027 (306 days)"]
+  expect tab.has_text(css(".check"), "Fernweh")
+  for (field, label, text) in [
+    ("languages", "Languages", "Polish"), ("formats", "Formats", "Web"),
+  ] {
+    leave_text(tab, field, text)
+    expect warnings(tab) == ["“{text}” in {label} isn't picked. Pick it, or clear it."]
+    expect tab.is_disabled("Save contract")
+    leave_text(tab, field, "")
+    expect warnings(tab) == clash and tab.is_enabled("Save contract")
+  }
 }

@@ -2,7 +2,7 @@ import random
 import test_tabs { BrowserTab, css, open_blank_tab, open_tab, wait }
 import time { Date }
 import ../rules/wording
-import ../steps { listed, pick, press_keys }
+import ../steps { leave_text, listed, pick, press_keys }
 
 with test_tabs
 
@@ -69,6 +69,18 @@ test "a territory is found by its code" {
   tab = asking()
   pick(tab, "ask-territories", "it")
   expect listed(tab)[1] == "Italy German · Print, Web 1 Mar 2027 (1 day)"
+}
+
+test "a name that's typed but not picked gets no verdict, until it's cleared or picked" {
+  tab = asking()
+  tab.type("Work", "The Salt Harvest")
+  leave_text(tab, "ask-territories", "France")
+  expect verdict(tab) == "" and tab.count(css("[data-verdict]")) == 0
+  expect tab.is_visible("“France” in Territories isn't picked. Pick it, or clear it.")
+  leave_text(tab, "ask-territories", "")
+  expect verdict(tab) == "Yes, Fernweh may run it." and tab.count(css(".place [data-verdict]")) == 5
+  pick(tab, "ask-territories", "France")
+  expect verdict(tab) == "Only in part."
 }
 
 test "a question that's unfinished gets advice and no verdict" {

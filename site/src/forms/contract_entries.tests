@@ -7,7 +7,7 @@ import ../rules/catalog { Axis }
 import ../rules/contract { Contract }
 import ../rules/sample
 import ../rules/work { Library }
-import ../steps { pick, press_keys }
+import ../steps { leave_text, pick, press_keys }
 
 with test_tabs
 
@@ -26,15 +26,31 @@ table Slip    | keys: Str           | value: Str {
 
 type Typed = date(Text) | slip(Slip) | blank
 type Aside = map | format | all_but | switch
-type Step = enter(Day, Typed) | aside(Aside) | save
+type Step = enter(Day, Typed) | leave(Axis, Text) | aside(Aside) | save
 
-// The days are in Day's order. `scope` has the territories, languages and formats.
-data Entered { days: List<Typed>, scope: Block }
+// `days` and `texts` are in the order of Day and Axis. `scope` has what's been picked.
+data Entered { days: List<Typed>, texts: List<Text> = ["", "", ""], scope: Block }
 
-const all_steps: List<Step> = Day.all.flat_map(field => {
+const day_steps: List<Step> = Day.all.flat_map(field => {
   dates = ["2027-04-15", "2027-08-15"].map(date => Typed.date(date))
   (dates + [Typed.blank] + Slip.all.map(slip => Typed.slip(slip))).map(it => Step.enter(field, it))
-}) + Aside.all.flat_map(aside => [Step.aside(aside), :aside(aside), :save])
+})
+
+const text_steps: List<Step> = Axis.all.flat_map(axis => {
+  [
+    Step.leave(axis, axis.entries()[0].name),
+    :leave(axis, "xyz "),
+    :leave(axis, "  "),
+    :leave(axis, ""),
+  ]
+})
+
+const other_steps: List<Step> =
+  Aside.all.flat_map(aside => [Step.aside(aside), :aside(aside), :save])
+
+// Whatever has happened, it can be put right and saved.
+const last_steps: List<Step> = Axis.all.map(axis => Step.leave(axis, ""))
+  + [Step.enter(:first, :date("2027-02-01")), :enter(:last, :blank), :save]
 
 fn Entered.take_step(edit self, tab: BrowserTab, step: Step) {
   match step {
@@ -47,6 +63,10 @@ fn Entered.take_step(edit self, tab: BrowserTab, step: Step) {
         :blank => tab.type(field.label, "")
       }
     }
+    :leave(axis, text) => {
+      @texts[Int(axis)] = text
+      leave_text(tab, axis.label.lower_ascii(), text)
+    }
     :aside(:map) => {
       tab.click("Italy")
       @scope.territories = @scope.territories.toggled(Axis.territory.known("IT").first())
@@ -54,6 +74,7 @@ fn Entered.take_step(edit self, tab: BrowserTab, step: Step) {
     :aside(:format) => {
       left = Axis.format.whole().without(@scope.formats).first()
       pick(tab, "formats", Axis.format.entries()[left].name)
+      @texts[Int(Axis.format)] = ""
       @scope.formats = @scope.formats.toggled(left)
     }
     :aside(:all_but) => {
@@ -66,13 +87,17 @@ fn Entered.take_step(edit self, tab: BrowserTab, step: Step) {
       tab.press_in("First day", "enter")
       expect saved(tab).scope == (@block() else before.scope)
       expect tab.count(css("dialog")) == if @block() is none { 1 } else { 0 }
-      if @block() is not none { tab.click("Edit") }
+      if @block() is not none {
+        tab.click("Edit")
+        @texts.fill("")
+      }
     }
   }
 }
 
 // It's none if there's nothing that could be saved.
 fn Entered.block(self) -> Block? {
+  if not @texts.all(it => it.is_blank()) { return none }
   :date(first) = @days[0] else return none
   last = match @days[1] {
     :date(date) => day(date)
@@ -98,6 +123,12 @@ fn Entered.check(self, tab: BrowserTab) {
     expect tab.has_text(css(".check"), "The {field.name} day isn't a date") == (typed is :slip(_))
   }
 
+  for axis in Axis.all {
+    text = @texts[Int(axis)]
+    expect tab.value(css("#{axis.label.lower_ascii()}")) == text
+    expect tab.has_text(css(".check"), "“{text.trim()}” in {axis.label}") == not text.is_blank()
+  }
+
   expect tab.is_enabled("Save contract") == (@block() is not none)
   expect (tab.count(css(".check :is(.finding, .success)")) > 0) == (@block() is not none)
 }
@@ -109,7 +140,11 @@ fn saved(tab: BrowserTab) -> Contract {
 
 test "the fields keep what's entered, and the form checks and saves just that" {
   set_time_limit(120s)
-  var rng = random.new(each(0..4)), shuffled = all_steps
+  seed = each(0..4)
+  var rng = random.new(seed), shuffled = day_steps + other_steps
+
+  // Left text stops so many saves that some runs go without it.
+  if seed % 2 == 1 { shuffled += text_steps }
   rng.shuffle(edit shuffled)
   tab = open_tab("/")
   for target in ["Contract 3", "Edit"] { tab.click(target) }
@@ -118,8 +153,7 @@ test "the fields keep what's entered, and the form checks and saves just that" {
     scope: saved(tab).scope,
   }
 
-  // Whatever has happened, it can be put right and saved.
-  for step in shuffled + [Step.enter(:first, :date("2027-02-01")), :enter(:last, :blank), :save] {
+  for step in shuffled + last_steps {
     entered.take_step(tab, step)
     entered.check(tab)
   }

@@ -192,3 +192,28 @@ test "there's an answer just when the fields show some days, and it's for those"
     expect (tab.count(css("[data-verdict]")) > 0) == (answered.size == 1)
   }
 }
+
+type ListStep = type_name | type_spaces | pick_name | choose_card | open_contract | leave
+
+test "there's a verdict just when no list has text left in it" {
+  set_time_limit(120s)
+  lists = [("territories", "France"), ("languages", "French"), ("formats", "App")]
+  var rng = random.new(each(0..3))
+  var shuffled = ListStep.all.flat_map(step => lists.map(list => (step, list)))
+  rng.shuffle(edit shuffled)
+  tab = asking()
+  for (step, (list, name)) in shuffled {
+    match step {
+      :type_name => leave_text(tab, "ask-{list}", name)
+      :type_spaces => leave_text(tab, "ask-{list}", " \u{a0}")
+      :pick_name => pick(tab, "ask-{list}", name)
+      :choose_card => tab.click("Boussole")
+      :open_contract => for target in ["Contract 3", "Back"] { tab.click(target) }
+      :leave => for panel in ["Holdings", "May it run?"] { tab.click(panel) }
+    }
+
+    left = lists.filter(it => tab.value(css("#ask-{it.0}")) == it.1).map(it => it.1)
+    expect left.all(text => tab.count(css("aside .alert"), showing: "“{text}”") == 1)
+    expect tab.count(css("[data-verdict]")) == if left.is_empty() { 11 } else { 0 }
+  }
+}

@@ -55,7 +55,8 @@ A *right* is one territory, language and format on one day. The brief left these
 A contract is saved, and a verdict is given, only for exactly what the fields show.
 
 - A day that doesn't exist, is half typed, or has a year outside 1000 to 9999 stays as typed. Until it's corrected, the contract form says which day isn't a date, in place of its check, and won't save. A wholly blank last day means no end.
-- May it run? keeps such a day too, and gives no verdict. Leaving that panel, or opening a contract, drops it.
+- While Territories, Languages or Formats holds text that isn't picked, other than spaces, the form quotes it in place of its check, and won't save.
+- May it run? keeps such a day or such text too, and gives no verdict, in the panel or on the cards. Leaving that panel, or opening a contract, drops them.
 
 ### Contracts that fall
 
@@ -101,7 +102,7 @@ And in detail:
 The proofs cover any contracts, including ones that go round in a circle. They have three limits:
 
 - They show that the page's answers follow the rules above, and not that those rules suit every deal. **A yes can still be wrong after a buy-back,** in the two cases under Limits, or where a later sale has superseded a non-exclusive grant back.
-- They stop at the functions that work out an answer or make a change. Reading the fields, handing over the right work, party and day, and drawing the result are only tested. **A territory, language or format that's typed but not picked isn't part of a contract or a question.**
+- They stop at the functions that work out an answer or make a change. Reading the fields, handing over the right work, party and day, and drawing the result are only tested.
 - They set no limit on time or memory, and assume that neither runs out.
 
 The files are in site/src/rules. The first two tables are about one element, with its own owner and contracts.
@@ -146,7 +147,7 @@ The files are in site/src/rules. The first two tables are about one element, wit
 | Changing a work | File |
 |-|-|
 | A work has at least one element. Each element's owner, and both parties to each contract, are among its parties. A contract covers one or more of its elements, and no others. No two contracts have one number, no two parties one id, and no two elements one id or name. | work.stet |
-| A contract that's made from the form has the parties, elements, terms, days and picked territories, languages and formats that it was given. None is made while a day is marked as mistyped. Until elements are chosen, they're those that the seller owns or has bought, or else all. | ../forms/contract_draft.stet, ../forms/scope_draft.stet |
+| A contract that's made from the form has the parties, elements, terms, days and picked territories, languages and formats that it was given. None is made while a day is marked as mistyped, or a list as holding text that isn't picked. Until elements are chosen, they're those that the seller owns or has bought, or else all. | ../forms/contract_draft.stet, ../forms/scope_draft.stet |
 | Saving or deleting a contract or a party leaves the others as they were, except that a party's contracts go with it. A new contract never gets a number that's in use, and editing one doesn't reinstate it. | work.stet, ../forms/contract_draft.stet |
 | A new element is covered by just the contracts that were named. Renaming or reassigning one changes nothing else. Removing one deletes just the contracts that cover nothing else, and no other element loses a contract. | work_elements.stet |
 | Once a work from before there were elements has been read, it keeps its parties and contracts. They all cover one element, which the old owner owns. | work_format.stet |
@@ -173,8 +174,8 @@ The files are in site/src/rules. The first two tables are about one element, wit
 - That "The rights come through" has every contract that a plain search finds on a route that meets no party twice. Apart from grants back it has no others, except that it may list one on a circle of three or more parties that hangs off such a route.
 - That ending the contracts that fall leaves the problems for earlier days as they were, and that End early's box, list, count and Undo do as described. What falls is also compared with a plain search.
 - That the lines of one list of rights don't overlap.
-- That the contract form keeps what's typed, tells a mistyped day from a blank one, and saves what its fields show.
-- That May it run? answers for the days in its fields, and that a work which is added twice is kept once.
+- That the contract form keeps what's typed, tells a mistyped day from a blank one, notices text that isn't picked, and saves what its fields show.
+- That May it run? answers for the days in its fields, that it gives no verdict beside text that isn't picked, and that a work which is added twice is kept once.
 - That the works are saved in the area that Stet keeps through a crash. Killing the browser was only tried by hand.
 - Which problems the contract form warns of, and that the preview of an ending goes through every party.
 - Putting rights into words, the file format, the layout, and all that the page draws and does. Page tests read back its lists, maps and timelines, and try interrupted drags, two tabs, a phone and a hundred contracts. That nothing overlaps after Tidy is tried on generated works, and measured in a browser for twenty buyers and for three contracts between two parties.

@@ -83,18 +83,21 @@ view ScopeFields(edit scope: ScopeDraft) {
     axis={:territory}
     picks={@scope.territories}
     on.change={@scope.territories = value}
+    on.type={@scope.unpicked.territories = value}
   />
   <PicksField
     id="languages"
     axis={:language}
     picks={@scope.languages}
     on.change={@scope.languages = value}
+    on.type={@scope.unpicked.languages = value}
   />
   <PicksField
     id="formats"
     axis={:format}
     picks={@scope.formats}
     on.change={@scope.formats = value}
+    on.type={@scope.unpicked.formats = value}
   />
   <div class="pair">
     <DayField

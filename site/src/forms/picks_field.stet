@@ -1,11 +1,13 @@
 // A field for some territories, languages or formats, which are shown as chips.
 import text_search
+import unicode
 import widgets/combobox { MultiSelect, Option }
 import ../rules/catalog { Axis, Group }
 import ../rules/picks { Picks }
 import ../rules/wording
 
-pub view PicksField(id: HtmlName, axis: Axis, picks: Picks, on.change: Picks) {
+// `on.type` is given the text that stands beside the chips, which is empty if it's only spaces.
+pub view PicksField(id: HtmlName, axis: Axis, picks: Picks, on.change: Picks, on.type: Text) {
   var search = ""
 
   // Enter is for picking. With nothing to pick, it would send the form without what was typed.
@@ -29,7 +31,10 @@ pub view PicksField(id: HtmlName, axis: Axis, picks: Picks, on.change: Picks) {
       placeholder={if picks.is_empty() { "Type or choose" } else { "" }}
       chosen={wording.grouped(axis, picks).map(group => option(axis, group))}
       options={offered(axis, picks, @search)}
-      on.search={@search = value}
+      on.search={
+        @search = unicode.trim(value)
+        on.type(@search)
+      }
       on.change={on.change(axis.known(value.map(it => it.value).join(" ")))}
     />
   </div>
@@ -37,7 +42,7 @@ pub view PicksField(id: HtmlName, axis: Axis, picks: Picks, on.change: Picks) {
 
 // What's picked already isn't offered. A code, or the start of a name, is the best match.
 fn offered(axis: Axis, picks: Picks, search: Str) -> List<Option> {
-  typed = text_search.fold(search.trim())
+  typed = text_search.fold(search)
   singles = axis.whole()
     .indexes()
     .map(index => Group { name: axis.entries()[index].name, picks: Picks.only(index) })

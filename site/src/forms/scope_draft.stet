@@ -1,8 +1,12 @@
 // A block of rights as it stands in a form, where it may be unfinished.
 import time { Date, DayNumber }
 import ../rules/block { Block, Right, first_day, last_day }
+import ../rules/catalog { Axis }
 import ../rules/picks { Picks }
 import ./day_entry { DayEntry }
+
+// What has been typed in each list and not picked, without the spaces around it.
+pub data Unpicked { territories: Text = "", languages: Text = "", formats: Text = "" }
 
 pub data ScopeDraft {
   territories: Picks,
@@ -10,6 +14,7 @@ pub data ScopeDraft {
   formats: Picks,
   first: DayEntry,
   last: DayEntry,
+  unpicked: Unpicked = Unpicked {},
 }
 
 pub const choose_an_element = "Choose at least one element."
@@ -36,7 +41,8 @@ pub fn ScopeDraft.of(block: Block) -> ScopeDraft {
 pub fn ScopeDraft.block(self) -> Block? {
   claim every right: Right {
     (result is some(block) and block.has(right))
-      == (@territories.has(right.territory)
+      == (@unpicked == Unpicked {}
+        and @territories.has(right.territory)
         and @languages.has(right.language)
         and @formats.has(right.format)
         and @first is :date(from)
@@ -45,7 +51,7 @@ pub fn ScopeDraft.block(self) -> Block? {
   }
 
   :date(first) = @first else return none
-  if @last is :mistyped { return none }
+  if @last is :mistyped or @unpicked != Unpicked {} { return none }
   last = @last.to_date()?.day_number() else last_day
   Block.of(@territories, @languages, @formats, first.day_number(), last)
 }
@@ -53,6 +59,14 @@ pub fn ScopeDraft.block(self) -> Block? {
 // Names each field that looks filled in, but doesn't count as it stands.
 pub fn ScopeDraft.slips(self) -> Text? {
   var found = List<Text>()
+  for (axis, text) in [
+    (Axis.territory, @unpicked.territories),
+    (Axis.language, @unpicked.languages),
+    (Axis.format, @unpicked.formats),
+  ] {
+    if text != "" { found.push("“{text}” in {axis.label} isn't picked. Pick it, or clear it.") }
+  }
+
   if @first is :mistyped { found.push("The first day isn't a date. Correct it.") }
   if @last is :mistyped { found.push("The last day isn't a date. Correct it, or clear it.") }
   if found.is_empty() { none } else { found.join(" ") }

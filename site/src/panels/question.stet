@@ -1,7 +1,7 @@
 // Asks whether a party may run the work, and explains the answer.
 import ../forms/day_field { DayField }
 import ../forms/picks_field { PicksField }
-import ../forms/scope_draft { choose_an_element }
+import ../forms/scope_draft { Unpicked, choose_an_element }
 import ../parts/badges { VerdictIcon }
 import ../parts/element_ticks { ElementTicks }
 import ../parts/party_select { PartySelect }
@@ -18,6 +18,9 @@ import ../state/library
 import ../state/question
 
 pub view Question() {
+  // The lists are drawn afresh, with no text in them.
+  task forget_old_text { question.note_unpicked(it => it = Unpicked {}) }
+
   draft = question.draft
 
   <div class="asking">
@@ -31,6 +34,7 @@ pub view Question() {
       axis={:territory}
       picks={draft.territories}
       on.change={question.change(it => it.territories = value)}
+      on.type={question.note_unpicked(it => it.territories = value)}
     />
     <div class="pair">
       <PicksField
@@ -38,12 +42,14 @@ pub view Question() {
         axis={:language}
         picks={draft.languages}
         on.change={question.change(it => it.languages = value)}
+        on.type={question.note_unpicked(it => it.languages = value)}
       />
       <PicksField
         id="ask-formats"
         axis={:format}
         picks={draft.formats}
         on.change={question.change(it => it.formats = value)}
+        on.type={question.note_unpicked(it => it.formats = value)}
       />
       <Days/>
     </div>

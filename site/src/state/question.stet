@@ -1,5 +1,5 @@
 // The question of whether a party may run the work, and its answer.
-import ../forms/scope_draft { ScopeDraft }
+import ../forms/scope_draft { ScopeDraft, Unpicked }
 import ../rules/catalog { Axis }
 import ../rules/clearance { Verdict }
 import ../rules/contract { Contract, ElementId, PartyId }
@@ -15,8 +15,11 @@ import ./review
 var edited: ScopeDraft? = none
 var ticked: List<ElementId>? = none
 
+// This is kept apart, since text that's typed and then cleared doesn't change the question.
+var unpicked = Unpicked {}
+
 pub live chosen = review.chosen(@ticked)
-pub live draft: ScopeDraft = @edited else suggestion()
+pub live draft: ScopeDraft = ScopeDraft { ..(@edited else suggestion()), unpicked: @unpicked }
 
 // Here a blank last day means the first day alone.
 pub live asked: Rights? = if @chosen.is_empty() {
@@ -72,6 +75,8 @@ pub fn change(make_change: fn(edit ScopeDraft)) {
   make_change(edit changed)
   @edited = changed
 }
+
+pub fn note_unpicked(make_change: fn(edit Unpicked)) { make_change(edit @unpicked) }
 
 pub fn tick(ids: [ElementId]) { @ticked = ids }
 

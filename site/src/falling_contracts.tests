@@ -9,7 +9,7 @@ import ./rules/block { Block }
 import ./rules/catalog { Axis }
 import ./rules/contract { Contract, to_sell }
 import ./rules/work { Library, Party, Work }
-import ./steps { open_with }
+import ./steps { choose, import_file, open_with, pick }
 
 with test_tabs
 
@@ -18,11 +18,16 @@ const second_half = "Germany German · Print 1 Jul 2027 – 31 Dec 2027 (184 day
 const three_ended: List<Text> = ["#1 1 Jul 2027", "#2 1 Jul 2027", "#3 1 Jul 2027"]
 
 fn chain() -> Work {
-  names: List<Text> = ["Owner", "Group", "Agency", "Tagblatt", "Fernweh"]
-  parties = List.filled_by(5, id => Party { id, name: names[id], role: :partner, x: 0, y: 0 })
+  work_of(["Owner", "Group", "Agency", "Tagblatt", "Fernweh"], [(0, 1), (1, 2), (2, 3), (1, 4)])
+}
+
+// The first party is the owner. A sale to the fifth is over by April.
+fn work_of(names: [Text], sales: [(Int, Int)]) -> Work {
+  parties =
+    List.filled_by(names.size, id => Party { id, name: names[id], role: :partner, x: 0, y: 0 })
   var work = Work(1, "A piece", :article, parties[0])
   for party in parties { work.put_party(party) }
-  for (seller, buyer) in [(0, 1), (1, 2), (2, 3), (1, 4)] {
+  for (seller, buyer) in sales {
     scope = Block {
       territories: Axis.territory.known("DE"),
       languages: Axis.language.known("de"),
@@ -59,6 +64,11 @@ fn verdict(tab: BrowserTab, party: Str, date: Str) -> Text? {
 fn end_all(tab: BrowserTab, count: Int) {
   tab.click(box)
   tab.click("End {count} contracts")
+}
+
+fn reinstate(tab: BrowserTab, label: Str) {
+  tab.click(label)
+  tab.click("Reinstate")
 }
 
 fn problems_now(tab: BrowserTab) -> List<Text> {
@@ -155,6 +165,52 @@ test "Reinstate brings back just the one contract" {
   expect ended(tab) == three_ended[1..]
   expect verdict(tab, "Group", "2027-07-01") == "yes"
   expect verdict(tab, "Agency", "2027-07-01") == "no"
+}
+
+test "Reinstate leaves the ending that the tick replaced" {
+  tab = open_work(work_of(["Owner", "Agency", "Tokyo"], [(0, 1), (1, 2)]))
+  start_ending(tab, "Contract 2", "2027-10-01")
+  tab.click("End contract")
+  start_ending(tab, "Contract 1", "2027-07-01")
+  list = falling(tab)
+  end_all(tab, 2)
+  tab.reload()
+  tab.click("Contract 2")
+  details = tab.texts(css("aside .alert"))
+  for label in ["Contract 1", "Contract 2"] { reinstate(tab, label) }
+  expect verdict(tab, "Tokyo", "2027-09-30") == "yes"
+  expect verdict(tab, "Tokyo", "2027-10-01") == "no"
+  expect list == ["#2 Agency → Tokyo, already ended from 1 Oct 2027"]
+  expect details == [
+    "Ended early. It grants nothing from 1 Jul 2027 on. Reinstate would leave it ended from 1 Oct 2027.",
+  ]
+  tab.click("Contract 2")
+  expect tab.texts(css("aside .alert")) == ["Ended early. It grants nothing from 1 Oct 2027 on."]
+  tab.click("Reinstate")
+  expect verdict(tab, "Tokyo", "2027-10-01") == "yes"
+}
+
+test "replaced endings survive an edit and a download, and come back one at a time" {
+  tab = open_work(work_of(["Owner", "Group", "Agency", "Tokyo"], [(0, 1), (1, 2), (2, 3)]))
+  start_ending(tab, "Contract 3", "2027-10-01")
+  tab.click("End contract")
+  for (label, date, count) in [("Contract 2", "2027-07-01", 2), ("Contract 1", "2027-05-01", 3)] {
+    start_ending(tab, label, date)
+    end_all(tab, count)
+  }
+
+  for target in ["Contract 3", "Edit"] { tab.click(target) }
+  pick(tab, "formats", "Web")
+  tab.click("Save contract")
+  choose(tab, "Download all works")
+  other = open_tab("/", browser: "other")
+  import_file(other, tab.downloads()[0].body)
+  other.click("Contract 3")
+  expect other.has_text(css("aside .finding"), "Print, Web")
+  for left in [some("#3 1 Jul 2027"), some("#3 1 Oct 2027"), none] {
+    other.click("Reinstate")
+    expect ended(other)[..2] == ["#1 1 May 2027", "#2 1 May 2027"] and ended(other).get(2) == left
+  }
 }
 
 test "one that hasn't begun falls, and one that delivered nothing keeps its problem" {

@@ -56,7 +56,7 @@ view Actions(contract: Contract) {
         <Icon name={icons.scissors}/>"End early"
       </button>
     } else {
-      <button on.click={reinstate(contract)}><Icon name={icons.rotate_ccw}/>"Reinstate"</button>
+      <button on.click={reinstate(contract.number)}><Icon name={icons.rotate_ccw}/>"Reinstate"</button>
     }
     <button class="ghost end" on.click={delete(contract.number)}>
       <Icon name={icons.trash_2}/>"Delete"
@@ -70,9 +70,7 @@ fn delivered_by(contract: Contract) -> Shares {
   shares
 }
 
-fn reinstate(contract: Contract) {
-  _ = library.change_work(work => work.put_contract(Contract { ..contract, ended: none }))
-}
+fn reinstate(number: Int) { _ = library.change_work(work => work.reinstate(number)) }
 
 fn delete(number: Int) {
   if not library.change_work(work => work.remove_contract(number)) { return }

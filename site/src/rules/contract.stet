@@ -56,6 +56,8 @@ pub fn Contract.ended_from(self, day: DayNumber) -> Contract {
   Contract { ..self, ended: min(@ended else day, day) }
 }
 
+pub fn Contract.reinstated(self) -> Contract { Contract { ..self, ended: none } }
+
 pub fn Contract.promises(self, right: Right) -> Bool {
   @scope.has(right) and not (@ended is some(day) and right.day >= day)
 }

@@ -1,3 +1,4 @@
+import json
 import ./block { Block }
 import ./clearance
 import ./contract { Contract, PartyId, Terms, to_sell, to_sell_exclusively, to_use }
@@ -9,7 +10,7 @@ import ./small_world {
   Link, SmallDay, knot_of, model_holds, model_promises, small_rights, span, wired,
 }
 import ./surveys
-import ./work { Work }
+import ./work { Library, Work }
 import ./catalog
 
 fn falling(work: Work, number: Int, day: Int) -> List<Int> {
@@ -100,6 +101,25 @@ test "what falls is what a plain search finds, and ending it changes no answer" 
 test "and so it is among circles and grants back" (links: List<Link>) {
   work = work_with(knot_of(links))
   for contract in work.contracts { check_ending(work, contract.number, 1) }
+}
+
+test "any run of endings can be saved, and then taken back a step at a time" (
+  piece: Piece,
+  endings: List<(u8, SmallDay, Bool)>,
+) {
+  var work = piece.work(), done = List<(Work, List<Int>)>()
+  if work.contracts.is_empty() { return }
+  for (choice, day, is_ticked) in endings {
+    number = work.contracts[choice % work.contracts.size].number
+    done.push((work, if is_ticked { falling(work, number, day) + [number] } else { [number] }))
+    if is_ticked { work.end_with_falling(number, day) } else { work.end_contract(number, day) }
+  }
+
+  work = copy Library.read(json.encode(Library { works: [work] })).works[0]
+  for (before, numbers) in reverse done {
+    for number in numbers { work.reinstate(number) }
+    expect work == before
+  }
 }
 
 test "a contract that keeps a territory or some later days by another route doesn't fall" {

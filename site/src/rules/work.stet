@@ -232,6 +232,11 @@ pub fn Work.end_contract(edit self, number: Int, day: DayNumber) {
     is_ended_for(element, old @contracts, @contracts, number, day)
   }
 
+  // Reinstating it leaves it as it was.
+  claim every at, contract in old @contracts {
+    if contract.number == number { @contracts[at].reinstated() == contract }
+  }
+
   claim if every contract in old @contracts { contract.number != number } {
     identical(self, old self)
   }
@@ -245,6 +250,14 @@ pub fn Work.end_contract(edit self, number: Int, day: DayNumber) {
   } by {
     ends_for_each(element, old @contracts, @contracts, at, day)
   }
+}
+
+pub fn Work.reinstate(edit self, number: Int) {
+  claim @contracts == (old @contracts).map(it => if it.number == number { it.reinstated() } else { it })
+  claim identical(self, Work { ..old self, contracts: @contracts })
+
+  at = @contracts.find_where(contract => contract.number == number) else return
+  @contracts[at] = @contracts[at].reinstated()
 }
 
 // Returns the id that the work is given, or none if it's here already, with or without a number.

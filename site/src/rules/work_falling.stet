@@ -70,6 +70,12 @@ pub fn Work.end_with_falling(edit self, number: Int, day: DayNumber) {
   claim @contracts == (old self).ended_together(number, day)
   claim identical(self, Work { ..old self, contracts: @contracts })
 
+  // Reinstating each contract that it ended, once each, leaves the work as it was.
+  claim every at, contract in old @contracts {
+    is_ended = contract.number == number or (old self).falls(contract, number, day)
+    contract == if is_ended { @contracts[at].reinstated() } else { @contracts[at] }
+  }
+
   falling = @falling_with(number, day)
   @contracts = @contracts.map(it => if it.number == number or falling.has(it) {
     it.ended_from(day)

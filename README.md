@@ -28,7 +28,7 @@ A first visit opens on a sample that has four problems to find. The third sample
 - **End early,** on a contract, shows who would lose what before it's ended. It lists the contracts that fall with it, and one tick ends those too.
 - **Timeline** has every contract's term. The ⋯ menu starts a work or downloads them all, Undo takes changes back, and `?` shows the keys.
 
-Tabs share the works. A form warns if another tab changes what it's editing, and a change that would erase another tab's is refused. Undo goes back 200 steps, until the page is reloaded or another tab saves. If what the browser has saved can't be read, the ⋯ menu offers it as a download. A copy of the page from before there were elements can't read what this one saves, so reload any tab that has been open since then.
+Tabs share the works. A form warns if another tab changes what it's editing, and a change that would erase another tab's is refused. Undo goes back 200 steps, until the page is reloaded or another tab saves. If what the browser has saved can't be read, the ⋯ menu offers it as a download. A copy of the page from before there were elements can't read what this one saves, and one from before replaced endings were kept drops them when it saves, so reload any tab that has been open since then.
 
 ## The rules
 
@@ -60,18 +60,21 @@ A contract is saved, and a verdict is given, only for exactly what the fields sh
 
 ### Contracts that fall
 
-A contract *falls* with one that's ended if it would have delivered something on the chosen day or later, and now delivers nothing from that day on. End early lists those in order of number, however far down the chain they are. If there are any, it offers "Also end the contracts that fall with it". Three things always hold:
+A contract *falls* with one that's ended if it would have delivered something on the chosen day or later, and now delivers nothing from that day on. End early lists those in order of number, however far down the chain they are. If there are any, it offers "Also end the contracts that fall with it". Four things always hold:
 
 - With the tick, exactly the listed contracts and the chosen one are ended, all from the chosen day. Nothing else about any contract changes.
 - No answer changes for a day before the chosen one.
 - The tick takes no right from anyone, beyond what ending the one contract takes.
+- Reinstating each contract that one step ended, once each, leaves the work as it was before that step.
 
 And in detail:
 
 - **A contract that still delivers anything doesn't fall,** whether that's one territory, some later days or one of its elements. So a sale of Text and Photographs stays when only the photographer withdraws, and has a problem for Photographs. Ending it would take the text away too.
 - One that hasn't begun can fall, and so can one that was ended from a later day. One that's over by then doesn't. Nor does one that would deliver nothing from that day on anyway, which keeps its problem.
 - The box is unticked whenever the dialog opens, and keeps its tick while you try other days. The button and the notice count the chosen contract too.
-- One Undo takes the whole step back. Reinstate acts on one contract, and clears its ending altogether, even if it had a later one before.
+- The list gives a contract's present ending, if it has one.
+- One Undo takes the whole step back. Reinstate acts on one contract, and takes back only its newest ending. It leaves the one that this replaced, however many there have been, and the contract's details say from which day. A double click counts once.
+- Replaced endings survive an edit, a reload and a download. A contract that another tab ends while End early is open gets both endings, and stops on the earlier day.
 
 ### Elements
 
@@ -141,14 +144,15 @@ The files are in site/src/rules. The first two tables are about one element, wit
 | A right that a party "keeps by another route" reaches it on the same terms, can be run and sold as before, and is under no other heading. | ending.stet |
 | "Can no longer run the whole piece" has exactly the rights that the party could run for every element before, and can't afterward. | joint.stet |
 | Another contract is listed as falling just if it would have delivered something from the chosen day on, and now delivers nothing from then on for any element. Each is listed once, in order of number. | work_falling.stet |
-| The tick ends just the listed contracts and the chosen one, from that day. That replaces any later ending that they had, and nothing else in the work changes. | work_falling.stet |
+| The tick ends just the listed contracts and the chosen one, from that day. Any ending that they had is kept as a replaced one, and nothing else in the work changes. | work_falling.stet |
+| Reinstate changes one contract. Reinstating each contract that one step ended, once each, leaves the work as it was before that step, with or without the tick. | work.stet, work_falling.stet |
 | With the tick, what each party holds, may run, has signed away and may sell is unchanged for earlier days. On every day, it's the same as without the tick. | falling.stet, same_answers.stet |
 
 | Changing a work | File |
 |-|-|
 | A work has at least one element. Each element's owner, and both parties to each contract, are among its parties. A contract covers one or more of its elements, and no others. No two contracts have one number, no two parties one id, and no two elements one id or name. | work.stet |
 | A contract that's made from the form has the parties, elements, terms, days and picked territories, languages and formats that it was given. None is made while a day is marked as mistyped, or a list as holding text that isn't picked. Until elements are chosen, they're those that the seller owns or has bought, or else all. | ../forms/contract_draft.stet, ../forms/scope_draft.stet |
-| Saving or deleting a contract or a party leaves the others as they were, except that a party's contracts go with it. A new contract never gets a number that's in use, and editing one doesn't reinstate it. | work.stet, ../forms/contract_draft.stet |
+| Saving or deleting a contract or a party leaves the others as they were, except that a party's contracts go with it. A new contract never gets a number that's in use, and editing one keeps all its endings. | work.stet, ../forms/contract_draft.stet |
 | A new element is covered by just the contracts that were named. Renaming or reassigning one changes nothing else. Removing one deletes just the contracts that cover nothing else, and no other element loses a contract. | work_elements.stet |
 | Once a work from before there were elements has been read, it keeps its parties and contracts. They all cover one element, which the old owner owns. | work_format.stet |
 | Adding a work leaves the others as they were. It's only left out if there's one that differs in nothing but its id and title. | work.stet |
@@ -156,7 +160,7 @@ The files are in site/src/rules. The first two tables are about one element, wit
 
 ## What's checked as it runs
 
-- A file, or what the browser has saved, is refused if a work repeats an id or a contract's number, or an element's name, or names a party or an element that it doesn't list, or has a contract for no element. So is one in which two works have one id, and a file with a field that the page doesn't know.
+- A file, or what the browser has saved, is refused if a work repeats an id or a contract's number, or an element's name, or names a party or an element that it doesn't list, or has a contract for no element, or one with a replaced ending and no present one. So is one in which two works have one id, and a file with a field that the page doesn't know.
 - A change is saved only over the works that it was made from. A browser has no lock for this, so two tabs that save within a few milliseconds may still lose one change.
 
 ## What's only tested
@@ -166,7 +170,7 @@ The files are in site/src/rules. The first two tables are about one element, wit
 - That a party with no line of contracts from the seller of a false exclusive is told just what it would be if that grant were non-exclusive, whatever other exclusives there are.
 - That each element's problems, and the answers for several, are those of separate works of one element. The proof says which contracts an element's answers come from, and these tests build the separate works. They also check that two contracts aren't listed as two problems, one each way round.
 - That Holdings, the reasons for an answer and the preview of an ending put each element's rights under the right heading and name.
-- That files and saves from before there were elements are read as they were.
+- That files and saves from before there were elements, or replaced endings, are read as they were, and that replaced endings survive a save.
 - Which two contracts May it run? names for an unclear order, and the sentence about "Rest of…" and "Other languages".
 - That the question before a deletion names the work that goes, that the one before removing an element counts its contracts, and that Cancel has the focus.
 - That a right is listed for sale just when selling it to a new buyer would raise no problem.

@@ -213,6 +213,26 @@ test "replaced endings survive an edit and a download, and come back one at a ti
   }
 }
 
+test "a double click on Reinstate takes back one ending" {
+  var work = chain()
+  for date in ["2027-10-01", "2027-07-01"] { work.end_contract(3, day(date)) }
+  tab = open_work(work)
+  tab.click("Contract 3")
+  tab.double_click("Reinstate")
+  expect ended(tab) == ["#3 1 Oct 2027"]
+  tab.press_in("Reinstate", "enter")
+  expect ended(tab).is_empty()
+}
+
+test "Reinstate leaves an ending that another tab made while End early was open" {
+  (first, second) = (open_work(chain()), open_tab("/"))
+  start_ending(first, "Contract 3", each("2027-04-01", "2027-05-01", "2027-07-01"))
+  start_ending(second, "Contract 3", "2027-05-01")
+  for tab in [second, first] { tab.click("End contract") }
+  first.click("Reinstate")
+  expect ended(first) == ["#3 1 May 2027"]
+}
+
 test "one that hasn't begun falls, and one that delivered nothing keeps its problem" {
   tab = open_tab("/")
   start_ending(tab, "Contract 1", "2027-07-01")

@@ -64,7 +64,7 @@ pub fn ContractDraft.ticked(self, work: Work) -> List<ElementId> {
   if own.is_empty() { all } else { own.map(it => it.id) }
 }
 
-// Editing a contract that has been ended doesn't reinstate it.
+// Editing a contract that has been ended doesn't reinstate it, or lose an ending that was replaced.
 pub fn ContractDraft.contract(self, work: Work) -> Contract? {
   // There's a contract just if the form names two of the work's parties, an element and some right.
   claim (result is not none)
@@ -94,11 +94,14 @@ pub fn ContractDraft.contract(self, work: Work) -> Contract? {
   }
 
   claim if result is some(made) {
-    every other in work.contracts { other.number != made.number or other.ended == made.ended }
+    every other in work.contracts {
+      other.number != made.number or (other.ended == made.ended and other.replaced == made.replaced)
+    }
   }
 
   if @party_advice(work) is not none or @ticked(work).is_empty() { return none }
   number = @number else work.next_number()
+  before = work.contract(number)
   Contract {
     number,
     seller: @seller,
@@ -106,7 +109,8 @@ pub fn ContractDraft.contract(self, work: Work) -> Contract? {
     elements: @ticked(work),
     scope: try @scope.block(),
     terms: @terms,
-    ended: work.contract(number)?.ended,
+    ended: before?.ended,
+    replaced: before?.replaced else [],
   }
 }
 

@@ -91,7 +91,12 @@ view Falling(contracts: [Contract], edit is_ticked: Bool) {
       "Also end the contracts that fall with it"
     </label>
     <ul aria-label="Contracts that fall with it">
-      for contract in contracts { <li>{library.work.describe(contract)}</li> }
+      for contract in contracts {
+        <li>
+          {library.work.describe(contract)}
+          if contract.ended is some(day) { ", already ended from {wording.day(day)}" }
+        </li>
+      }
     </ul>
   </div>
 }

@@ -64,11 +64,16 @@ pub fn ScopeDraft.slips(self) -> Text? {
     (Axis.language, @unpicked.languages),
     (Axis.format, @unpicked.formats),
   ] {
-    if text != "" { found.push("“{text}” in {axis.label} isn't picked. Pick it, or clear it.") }
+    if text != "" {
+      found.push("“{text}” in {axis.label} isn't picked. Pick it, or clear it.")
+    }
   }
 
   if @first is :mistyped { found.push("The first day isn't a date. Correct it.") }
-  if @last is :mistyped { found.push("The last day isn't a date. Correct it, or clear it.") }
+  if @last is :mistyped {
+    found.push("The last day isn't a date. Correct it, or clear it.")
+  }
+
   if found.is_empty() { none } else { found.join(" ") }
 }
 

@@ -28,7 +28,12 @@ pub view ContractDetails(contract: Contract) {
     <RightsList rights={Rights.of(contract.scope)}/>
   </section>
   if contract.ended is some(day) {
-    <p class="alert">"Ended early. It grants nothing from {wording.day(day)} on."</p>
+    <p class="alert">
+      "Ended early. It grants nothing from {wording.day(day)} on."
+      if contract.reinstated().ended is some(earlier) {
+        " Reinstate would leave it ended from {wording.day(earlier)}."
+      }
+    </p>
   }
   <Actions contract={contract}/>
   <ProblemCards shown={own}/>
@@ -56,7 +61,10 @@ view Actions(contract: Contract) {
         <Icon name={icons.scissors}/>"End early"
       </button>
     } else {
-      <button on.click={reinstate(contract.number)}><Icon name={icons.rotate_ccw}/>"Reinstate"</button>
+      // The button stays if there's an earlier ending, which a double click mustn't take back too.
+      <button on.click={if event.click_count <= 1 { reinstate(contract.number) }}>
+        <Icon name={icons.rotate_ccw}/>"Reinstate"
+      </button>
     }
     <button class="ghost end" on.click={delete(contract.number)}>
       <Icon name={icons.trash_2}/>"Delete"

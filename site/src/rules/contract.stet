@@ -17,7 +17,8 @@ pub const to_use_alone = Terms { is_exclusive: true }
 pub const to_sell = Terms { can_pass_on: true }
 pub const to_sell_exclusively = Terms { is_exclusive: true, can_pass_on: true }
 
-// A contract that was `ended` early grants nothing on that day or after it.
+// A contract that was `ended` early grants nothing on that day or after it. `replaced` has the
+// endings that it had before that one, oldest first.
 pub data Contract {
   key number: Int,
   seller: PartyId,
@@ -26,7 +27,10 @@ pub data Contract {
   scope: Block,
   terms: Terms,
   ended: DayNumber? = none,
-} where seller != buyer, "has to be between two different parties"
+  replaced: List<DayNumber> = [],
+}
+  where seller != buyer and (ended is not none or replaced.is_empty()),
+    "has to be between two different parties, and have an ending if it has replaced one"
 
 pub fn Terms.meet(self, needs: Terms) -> Bool {
   (@is_exclusive or not needs.is_exclusive) and (@can_pass_on or not needs.can_pass_on)
@@ -51,12 +55,23 @@ pub fn Contract.not_for(self, element: ElementId) -> Contract {
   Contract { ..self, elements: @elements.filter(it => it != element) }
 }
 
-// Ending it again never brings anything back.
-pub fn Contract.ended_from(self, day: DayNumber) -> Contract {
-  Contract { ..self, ended: min(@ended else day, day) }
+// Oldest first.
+pub fn Contract.endings(self) -> List<DayNumber> {
+  if @ended is some(day) { @replaced + [day] } else { [] }
 }
 
-pub fn Contract.reinstated(self) -> Contract { Contract { ..self, ended: none } }
+// Ending it again never brings anything back. It's a new ending even so, for Reinstate to take
+// back.
+pub fn Contract.ended_from(self, day: DayNumber) -> Contract {
+  Contract { ..self, ended: min(@ended else day, day), replaced: @endings() }
+}
+
+// Takes back just the newest ending.
+pub fn Contract.reinstated(self) -> Contract {
+  var replaced = copy @replaced
+  ended = replaced.pop()
+  Contract { ..self, ended, replaced }
+}
 
 pub fn Contract.promises(self, right: Right) -> Bool {
   @scope.has(right) and not (@ended is some(day) and right.day >= day)

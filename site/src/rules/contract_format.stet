@@ -7,7 +7,8 @@ import time { Date }
 import ./block { last_day }
 import ./catalog { Axis }
 
-// `elements` is left out of a work that was saved before there were any.
+// `elements` is left out of a work that was saved before there were any, and so is
+// `replaced_endings` from before those were kept.
 pub data SavedContract is Json {
   number: Int,
   seller: PartyId,
@@ -21,6 +22,7 @@ pub data SavedContract is Json {
   is_exclusive: Bool,
   can_pass_on: Bool,
   ended_from: Date?,
+  replaced_endings: List<Date> = [],
 }
 
 pub Contract is StandIn {
@@ -40,11 +42,13 @@ pub Contract is StandIn {
       is_exclusive: @terms.is_exclusive,
       can_pass_on: @terms.can_pass_on,
       ended_from: @ended.map(day => Date.from_day_number(day)),
+      replaced_endings: @replaced.map(day => Date.from_day_number(day)),
     }
   }
 
   fn from_stand_in(take saved: SavedContract) -> Contract? {
     if saved.seller == saved.buyer { return none }
+    if saved.ended_from is none and not saved.replaced_endings.is_empty() { return none }
     Contract {
       number: saved.number,
       seller: saved.seller,
@@ -59,6 +63,7 @@ pub Contract is StandIn {
       ),
       terms: Terms { is_exclusive: saved.is_exclusive, can_pass_on: saved.can_pass_on },
       ended: saved.ended_from?.day_number(),
+      replaced: saved.replaced_endings.map(date => date.day_number()),
     }
   }
 }

@@ -37,7 +37,11 @@ pub spec fn is_ended(before: [Contract], after: [Contract], at: Int, day: DayNum
   after.size == before.size and every i, contract in before {
     after[i]
       == if i == at {
-        Contract { ..contract, ended: min(contract.ended else day, day) }
+        Contract {
+          ..contract,
+          ended: min(contract.ended else day, day),
+          replaced: contract.endings(),
+        }
       } else {
         contract
       }

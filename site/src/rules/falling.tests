@@ -77,7 +77,11 @@ fn check_ending(work: Work, number: Int, day: SmallDay) {
   together.end_with_falling(number, day)
   expect together.contracts == work.contracts.map(it => {
     if listed.has(it.number) {
-      Contract { ..it, ended: day }
+      Contract {
+        ..it,
+        ended: day,
+        replaced: it.replaced + [it.ended].filter_map(earlier => earlier),
+      }
     } else {
       alone.contract(it.number) else it
     }

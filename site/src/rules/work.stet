@@ -253,7 +253,8 @@ pub fn Work.end_contract(edit self, number: Int, day: DayNumber) {
 }
 
 pub fn Work.reinstate(edit self, number: Int) {
-  claim @contracts == (old @contracts).map(it => if it.number == number { it.reinstated() } else { it })
+  claim @contracts
+    == (old @contracts).map(it => if it.number == number { it.reinstated() } else { it })
   claim identical(self, Work { ..old self, contracts: @contracts })
 
   at = @contracts.find_where(contract => contract.number == number) else return

@@ -4,6 +4,7 @@ import ./small_world { Deal, contracts_of }
 import ./wording
 
 const saved_works: Str = embed "saved_works.json"
+const saved_before_replaced_endings: Str = embed "saved_before_replaced_endings.json"
 
 // The samples for 2027, as the page downloaded them before there were elements.
 pub const samples_before_elements: Str = embed "samples_before_elements.json"
@@ -75,6 +76,7 @@ test "a file that makes no sense is refused" {
     (`"elements":[{`, `"elements":[{"id":7,"name":"TEXT","owner":1},{`),
     (`"last_day"`, `"last_date"`),
     (`"can_pass_on"`, `"ended":"2027-06-01","can_pass_on"`),
+    (`"replaced_endings":[]`, `"replaced_endings":["2027-06-01"]`),
     (`"can_pass_on"`, `"can_pass_on":true,"can_pass_on"`),
     (`"2027-10-01"`, `"2037-10-01"`),
   )
@@ -116,6 +118,12 @@ test "a file that was saved earlier still means the same" {
     "#1 Ann → Mer & Côte; Worldwide; All languages · All formats; From 1 Jan 2027; Exclusive, own use only; not ended",
     "#3 Mer & Côte → Shio; Japan, Rest of Asia; Japanese · Print, Book; 1 Feb 2027 – 29 Feb 2028; Non-exclusive, may pass on; 24 Dec 2027",
   ]
+}
+
+test "a save from before replaced endings were kept has just the present ones" {
+  work = Library.read(saved_before_replaced_endings).works[0]
+  expect work.contracts.map(it => it.endings().map(day => wording.day(day)).join(", "))
+    == ["", "1 Jul 2027", "1 Jul 2027"]
 }
 
 test "a work from before there were elements has one, which its kind names" {

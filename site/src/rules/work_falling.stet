@@ -38,7 +38,7 @@ pub spec fn Work.falls(self, contract: Contract, number: Int, day: DayNumber) ->
 // The chosen contract is ended as it would be alone, and those that fall get the very same day.
 pub spec fn Work.ended_together(self, number: Int, day: DayNumber) -> [Contract] {
   @contracts.map(it => if @falls(it, number, day) {
-    Contract { ..it, ended: day }
+    Contract { ..it, ended: day, replaced: it.endings() }
   } else {
     cut_short(it, number, day)
   })

@@ -46,7 +46,7 @@ proof fn ends_just_one(
 
 spec fn cut_short(contract: Contract, number: Int, day: DayNumber) -> Contract {
   if contract.number != number { return contract }
-  Contract { ..contract, ended: min(contract.ended else day, day) }
+  Contract { ..contract, ended: min(contract.ended else day, day), replaced: contract.endings() }
 }
 
 proof fn filters_alike(element: Element, contracts: [Contract], number: Int, day: DayNumber) {

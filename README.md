@@ -15,6 +15,8 @@ It's written in Stet, whose pages are experimental and have been tried mostly in
 - Owner sells an exclusive to Agency, Agency to Tokyo, and Tokyo back to Owner. If Tokyo also has an older licence from Agency for its own use, **Tokyo is told yes with no problem listed,** since the licence counts as a grant back. End that licence.
 - Owner buys an exclusive back from Agency and sells it to Tokyo, which sells it to Agency. That's listed as "Sold twice", but **Owner is still told yes.** End Owner's first sale to Agency, and Agency's grant back.
 
+A list offers a name from its first letters, so **"Niger" offers Nigeria,** and Enter picks it. Niger is part of "Rest of Africa". Likewise "CH" offers Chile once Switzerland has been picked. Read the chip that you get.
+
 ## Using it
 
 A first visit opens on a sample that has four problems to find. The third sample, "The Salt Harvest", has a writer and a photographer. A browser that has saved works already keeps just those.
@@ -57,6 +59,7 @@ A contract is saved, and a verdict is given, only for exactly what the fields sh
 - A day that doesn't exist, is half typed, or has a year outside 1000 to 9999 stays as typed. Until it's corrected, the contract form says which day isn't a date, in place of its check, and won't save. A wholly blank last day means no end.
 - While Territories, Languages or Formats holds text that isn't picked, other than spaces, the form quotes it in place of its check, and won't save.
 - May it run? keeps such a day or such text too, and gives no verdict, in the panel or on the cards. Leaving that panel, or opening a contract, drops them.
+- Those three fields offer an entry only if the text is its code, or matches its name from the start of one of its words, whatever the case and accents. "UK", "USA" and "UAE" also find their countries, ahead of anything else, and offer nothing once that country is picked.
 
 ### Contracts that fall
 
@@ -178,6 +181,7 @@ The files are in site/src/rules. The first two tables are about one element, wit
 - That "The rights come through" has every contract that a plain search finds on a route that meets no party twice. Apart from grants back it has no others, except that it may list one on a circle of three or more parties that hangs off such a route.
 - That ending the contracts that fall leaves the problems for earlier days as they were, and that End early's box, list, count and Undo do as described. What falls is also compared with a plain search.
 - That the lines of one list of rights don't overlap.
+- What Territories, Languages and Formats offer, which is compared with a plain model for every piece of every name and code.
 - That the contract form keeps what's typed, tells a mistyped day from a blank one, notices text that isn't picked, and saves what its fields show.
 - That May it run? answers for the days in its fields, that it gives no verdict beside text that isn't picked, and that a work which is added twice is kept once.
 - That the works are saved in the area that Stet keeps through a crash. Killing the browser was only tried by hand.

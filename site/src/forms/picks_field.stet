@@ -40,20 +40,25 @@ pub view PicksField(id: HtmlName, axis: Axis, picks: Picks, on.change: Picks, on
   </div>
 }
 
-// What's picked already isn't offered. A code, or the start of a name, is the best match.
+// What's picked already isn't offered. A code is the best match, then the start of a name, and then
+// the start of a later word.
 fn offered(axis: Axis, picks: Picks, search: Str) -> List<Option> {
   typed = text_search.fold(search)
+  by_short_name = axis.short_names().first_where(it => text_search.fold(it.name) == typed)?.picks
+
+  // Otherwise a second "UK" would pick Ukraine.
+  if by_short_name is some(country) and picks.includes(country) { return [] }
+  by_code = axis.entries().find_where(it => text_search.fold(it.code) == typed)
+  named = by_short_name else by_code.map(index => Picks.only(index))
   singles = axis.whole()
     .indexes()
     .map(index => Group { name: axis.entries()[index].name, picks: Picks.only(index) })
   groups = [Group { name: axis.whole_name, picks: axis.whole() }] + axis.groups() + singles
   groups
-    .filter(group => not picks.includes(group.picks))
+    .filter(it => not picks.includes(it.picks))
+    .filter(it => it.picks == named or " {text_search.fold(it.name)}".contains(" {typed}"))
+    .sorted_by(it => (it.picks != named, not text_search.fold(it.name).starts_with(typed)))
     .map(group => option(axis, group))
-    .filter(it => text_search.contains(it.label, typed) or text_search.fold(it.value) == typed)
-    .sorted_by(
-      it => (text_search.fold(it.value) != typed, not text_search.fold(it.label).starts_with(typed))
-    )
 }
 
 fn option(axis: Axis, group: Group) -> Option {

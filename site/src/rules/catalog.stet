@@ -62,6 +62,12 @@ const formats: List<Entry> = [
 const territory_groups: List<Group> = Region.all.map(region_group)
   + [Group { name: "Nordics", picks: Axis.territory.known("DK NO SE FI IS") }]
 
+const short_country_names: List<Group> = [
+  Group { name: "UK", picks: Axis.territory.known("GB") },
+  Group { name: "USA", picks: Axis.territory.known("US") },
+  Group { name: "UAE", picks: Axis.territory.known("AE") },
+]
+
 pub const catch_alls: List<CatchAll> = territories.all
     .filter(place => place.code.ends_with("+"))
     .map(place => catch_all(:territory, place.code, region_group(place.region).picks))
@@ -87,6 +93,11 @@ pub fn Axis.entries(self) -> [Entry] {
 // A group comes before any smaller one that's inside it.
 pub fn Axis.groups(self) -> [Group] {
   if self is :territory { territory_groups } else { [] }
+}
+
+// What people type for an entry, which is neither its code nor part of its name.
+pub fn Axis.short_names(self) -> [Group] {
+  if self is :territory { short_country_names } else { [] }
 }
 
 pub fn Axis.whole(self) -> Picks {

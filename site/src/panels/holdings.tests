@@ -1,5 +1,7 @@
-import test_tabs { css, open_tab }
-import ../rules/contract { to_sell_exclusively }
+import test_tabs { BrowserTab, css, open_blank_tab, open_tab, wait }
+import ../deals { day, grant, japan, open_work, show }
+import ../forms/ending_form { start_ending }
+import ../rules/contract { to_sell_exclusively, to_use, to_use_alone }
 import ../steps { listed }
 import ../two_owners { base, findings, open_piece, sale }
 
@@ -78,4 +80,56 @@ test "an owner owns its own element outright, and not one that it has bought" {
   tab.click("Writer")
   expect tab.texts(css(".finding :is(h3, h4)"))
     == ["Owned outright", "Text", "Exclusive, may pass on", "Photographs"]
+}
+
+fn tips(tab: BrowserTab, names: [Text]) -> List<Text?> {
+  names.map(name => tab.attribute(css("aside .tile[aria-label={name}]"), "data-tip"))
+}
+
+fn says_of_fernwehs_market(tab: BrowserTab, standing: Str) -> Bool {
+  names: List<Text> = ["Germany", "Austria", "Switzerland"]
+  tips(tab, names) == names.map(name => some("{name}: {standing}"))
+}
+
+fn end_fernwehs_contract(tab: BrowserTab, date: Str) {
+  start_ending(tab, "Contract 3", date)
+  tab.click("End contract")
+  tab.click("Back")
+  tab.click("Holdings")
+}
+
+test "a territory with only earlier rights is no longer held, though the list still has them" {
+  tab = open_tab("/")
+  end_fernwehs_contract(tab, "2027-03-01")
+  expect says_of_fernwehs_market(tab, "No longer held")
+  expect tab.texts(css("aside .tile.past")) == ["DE", "AT", "CH"]
+  expect tab.texts(css("aside .key li")) == ["No longer held", "Nothing held"]
+  days = "German · Print, Web 1 Jan 2027 – 28 Feb 2027 (59 days)"
+  expect listed(tab) == ["Exclusive, own use only", "Germany, Austria, Switzerland {days}"]
+  tab.click("Austria")
+  expect listed(tab) == ["Exclusive, own use only", "Austria {days}"]
+}
+
+test "a right whose last day is today is shaded until midnight, and no longer" {
+  // A test starts at 09:00 UTC, so the page is opened at 23:07:20 there.
+  tab = open_blank_tab()
+  tab.set_time_zone("Pacific/Kiritimati")
+  wait(7m + 20s)
+  tab.visit("/")
+  tab.set_frame_rate(1)
+  end_fernwehs_contract(tab, "2027-03-02")
+  wait(Duration.from_ms(3_600_000 - Clock.now().ms() % 3_600_000) - 1s)
+  expect says_of_fernwehs_market(tab, "Exclusive")
+  wait(2s)
+  expect says_of_fernwehs_market(tab, "No longer held")
+}
+
+test "an exclusive that's over doesn't hide a licence that's yet to begin" {
+  germany = Block { ..japan, territories: Axis.territory.known("DE") }
+  tab = open_work([
+    grant(:owner, :agency, to_use_alone, scope: Block { ..germany, last: day("2027-02-28") }),
+    grant(:owner, :agency, to_use, scope: Block { ..germany, first: day("2027-06-01") }),
+  ])
+  show(tab, "Holdings", :agency)
+  expect tips(tab, ["Germany"]) == [some("Germany: Non-exclusive")]
 }

@@ -8,6 +8,7 @@ import ../rules/catalog { Axis, everything }
 import ../rules/contract { PartyId }
 import ../rules/findings { Findings }
 import ../rules/holdings { Holding, Standing }
+import ../rules/holdings_map
 import ../rules/picks { Index }
 import ../rules/rights { Rights }
 import ../rules/territories
@@ -16,16 +17,6 @@ import ../state/dialogs
 import ../state/focus
 import ../state/library
 import ../state/review
-
-// A territory that has several standings takes the first of these.
-const by_importance = [
-  Standing.disputed,
-  Standing.order_unclear,
-  Standing.exclusive,
-  Standing.shared,
-  Standing.granted_back,
-  Standing.signed_away,
-]
 
 table tone_of(standing: Standing) -> Tone {
   :exclusive                  => :full
@@ -112,15 +103,12 @@ fn heading(holding: Holding, owner: PartyId) -> Text {
 }
 
 fn shades(held: [Holding]) -> List<Shade> {
-  places = held.map(holding => (holding.standing, holding.rights.territories()))
-  List.filled_by(territories.all.size, index => {
-    first = by_importance.first_where(
-      it => places.any(((standing, picks)) => standing == it and picks.has(index))
-    )
-    if first is some(standing) {
-      Shade { tone: tone_of(standing), meaning: standing.label }
-    } else {
-      Shade { tone: :blank, meaning: "Nothing held" }
-    }
-  })
+  List.filled_by(
+    territories.all.size,
+    index => match holdings_map.mark(held, index, library.today.day_number()) {
+      :held(standing) => Shade { tone: tone_of(standing), meaning: standing.label }
+      :no_longer_held => Shade { tone: :past, meaning: "No longer held" }
+      :nothing_held => Shade { tone: :blank, meaning: "Nothing held" }
+    },
+  )
 }

@@ -3,7 +3,7 @@ import ../rules/picks { Index, Picks }
 import ../rules/territories
 import ./entry_select { EntrySelect }
 
-pub type Tone = full | part | spent | disputed | blank
+pub type Tone = full | part | spent | disputed | past | blank
 
 // One line of a map's key.
 pub data Shade { tone: Tone, meaning: Text }

@@ -47,6 +47,7 @@ A *right* is one territory, language and format on one day. The brief left these
 - Contracts have no date of signing, and the page doesn't guess their order. An exclusive is *bought back* if it's granted back to its seller by exclusives all the way, directly or through other parties. If that seller has another contract giving the same buyer the same right, the two are a clash of their own kind, "Order unclear". Neither party may run or sell that right: a yes becomes disputed, and a no stays a no. Ending the superseded contracts settles it.
 - Two grants back of one sale aren't unclear. A non-exclusive grant back stands whenever it was signed, so if a later sale has superseded one, **its buyer is told yes until you end it.**
 - Ending a contract takes effect from a chosen day, and the grants made under it lose whatever has no other route.
+- The map in Holdings is shaded only by rights for today or later, and never shows a standing that the party has only on earlier days. A territory that has only earlier rights is "No longer held". The list below it has every day.
 - Territories, languages and formats come from fixed lists. A country with no tile is part of an entry such as "Rest of Africa", and can't be sold by itself.
 - If the rights that May it run? clears, or those of a clash in Problems, include a "Rest of…" territory or "Other languages", one sentence names those entries and says to check what the contracts really cover. It changes no verdict. A territory is left out if the rights have its whole region, in each language and format and on each day that they have the territory. So is "Other languages", if they have every language in the same way.
 - "The rights come through" may list an extra contract, on a circle of three or more parties. That changes no verdict.
@@ -117,6 +118,7 @@ The files are in site/src/rules. The first two tables are about one element, wit
 |-|-|
 | A party holds a right just if an unbroken route of contracts brings it from the owner, and each but the last allows passing it on. | chain.stet |
 | Holdings lists each right that reaches a party under just one heading, and lists no others. A right is the party's to use just if May it run? would say yes. It's marked "may pass on" just if it's left to sell, which may be only non-exclusively. | holdings.stet |
+| A territory on the map in Holdings has a standing just if the party has one there today or later, and it's one of those. A dispute on those days is never hidden. Otherwise it's "No longer held" just if there were earlier rights. That today changes at midnight is only tested. | holdings_map.stet |
 | Every overreach is found, is listed once, and names exactly the rights that are missing. If a contract has none, its buyer holds all that it promises, though a clash may still dispute that. | overreach.stet |
 | Every clash, including an unclear order, is found and listed once. It names two of the work's contracts, and exactly the territories, languages, formats and days that they clash over. | clash.stet |
 | What's left to sell is exactly what the seller may pass on, less what a competing grant rules out. The seller may run all of it, and the table offers just those rights. | market.stet, ../sheets/offers.stet |

@@ -31,6 +31,12 @@
   color: var(--foreground);
 }
 
+:is(.map, .key) .past {
+  border: 1px dashed var(--primary);
+  background: var(--background);
+  color: var(--muted-foreground);
+}
+
 .key { display: flex; flex-wrap: wrap; gap: 2px 14px; margin: 0; padding: 0; list-style: none; }
 .key li { display: flex; align-items: center; gap: 5px; margin: 0; color: var(--muted-foreground); font-size: 12px; }
 .key i { width: 12px; height: 12px; border-radius: 3px; }

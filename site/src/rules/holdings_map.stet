@@ -41,7 +41,9 @@ pub fn mark(held: [Holding], territory: Index, today: DayNumber) -> Mark {
   }
 
   first = by_importance.first_where(
-    standing => held.any(it => it.standing == standing and it.rights.territories().has(territory))
+    standing => held.any(it => it.standing == standing and it.rights.has_any_in(territory, today))
   )
-  if first is some(standing) { :held(standing) } else { :nothing_held }
+  if first is some(standing) { return :held(standing) }
+  was_held = held.any(it => it.rights.has_any_in(territory, first_day))
+  if was_held { :no_longer_held } else { :nothing_held }
 }

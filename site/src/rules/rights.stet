@@ -1,6 +1,7 @@
 // Any set of rights. Each operation is proved to give exactly the rights that its name says.
+import time { DayNumber }
 import ./block { Block, Right, has_right }
-import ./picks { Picks }
+import ./picks { Index, Picks }
 
 pub type Rights { pub readonly blocks: List<Block> }
 
@@ -70,6 +71,16 @@ pub fn Rights.without(self, other: Rights) -> Rights {
   var rest = copy self
   for cut in other.blocks { rest = rest.without_block(cut) }
   rest
+}
+
+pub fn Rights.has_any_in(self, territory: Index, from: DayNumber) -> Bool {
+  claim result == any right: Right { right.territory == territory and right.day >= from and @has(right) }
+
+  prove every block in @blocks {
+    block.territories.has(territory) == block.has(Right { ..block.example(), territory, day: block.last })
+  }
+
+  @blocks.any(block => block.territories.has(territory) and block.last >= from)
 }
 
 // Every territory in which there's any of these rights.

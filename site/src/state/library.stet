@@ -44,10 +44,11 @@ pub live is_unreadable = @saved.is_unreadable
 // Saved text that couldn't be read. It's still there after the samples are saved in its place.
 pub var unread: Text? = find_unread()
 
-// A page that's left open overnight moves on to the new day.
+// A page that's left open overnight moves on to the new day. It looks as each minute begins, which
+// meets midnight in any time zone, and catches up soon after the computer has slept.
 task keep_the_date {
   loop {
-    await sleep(10m)
+    await sleep(Duration.from_ms(60_000 - Clock.now().ms().floor_mod(60_000)))
     @today = local_today()
   }
 }

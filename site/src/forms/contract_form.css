@@ -13,7 +13,7 @@
 .pair { display: grid; grid-template-columns: repeat(2, minmax(0, 1fr)); align-items: start; gap: 12px; }
 .check { margin-top: 6px; }
 .check .alert { margin: 0; }
-footer small { flex-basis: 100%; }
+footer small { flex-basis: 100%; overflow-wrap: anywhere; }
 
 @media (width < 760px) {
   .halves { display: block; overflow-y: auto; }

@@ -237,3 +237,12 @@ test "a name that's typed but not picked stops the form, until it's picked or cl
     expect warnings(tab) == clash and tab.is_enabled("Save contract")
   }
 }
+
+test "long text that isn't picked is quoted within a phone's screen" {
+  tab = open_tab("/")
+  start_editing(tab, "Contract 3")
+  tab.resize(390, 800)
+  leave_text(tab, "formats", "x".repeat(60))
+  place = tab.bounding_box(css("dialog footer small"))
+  expect place.x > 0.0 and place.x + place.width < 390.0
+}

@@ -74,10 +74,13 @@ pub fn Rights.without(self, other: Rights) -> Rights {
 }
 
 pub fn Rights.has_any_in(self, territory: Index, from: DayNumber) -> Bool {
-  claim result == any right: Right { right.territory == territory and right.day >= from and @has(right) }
+  claim result == any right: Right {
+    right.territory == territory and right.day >= from and @has(right)
+  }
 
   prove every block in @blocks {
-    block.territories.has(territory) == block.has(Right { ..block.example(), territory, day: block.last })
+    block.territories.has(territory)
+      == block.has(Right { ..block.example(), territory, day: block.last })
   }
 
   @blocks.any(block => block.territories.has(territory) and block.last >= from)

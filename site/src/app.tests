@@ -1,5 +1,5 @@
 import test_tabs { css, open_tab }
-import ./steps { listed, pick }
+import ./kit/steps { listed, pick }
 
 with test_tabs
 

@@ -1,25 +1,24 @@
 // What the page says of an exclusive that its seller has bought back.
 import test_tabs { BrowserTab, css }
-import ./deals { day, grant, holdings, japan, left_to_sell, open_work, problems, show, verdicts }
-import ./rules/block { Block }
+import ./kit/steps { holdings, left_to_sell, listed, open_question, pick, problems, show, verdicts }
+import ./kit/works { Sale, one_owner, sale }
 import ./rules/contract { to_sell_exclusively, to_use, to_use_alone }
-import ./steps { listed, pick }
 
 with test_tabs
 
 const sold_again = [
-  grant(:owner, :agency, to_sell_exclusively),
-  grant(:agency, :owner, to_sell_exclusively),
-  grant(:owner, :agency, to_sell_exclusively, scope: Block { ..japan, first: day("2027-03-01") }),
+  sale(:owner, :agency, to_sell_exclusively),
+  sale(:agency, :owner, to_sell_exclusively),
+  sale(:owner, :agency, to_sell_exclusively, first: "2027-03-01"),
 ]
 
 test "an exclusive that's sold, bought back and sold again is unclear until the old ones end" {
-  tab = open_work(sold_again)
+  tab = open_question(one_owner(sold_again))
   expect verdicts(tab, [:owner, :agency]) == "disputed no"
   expect verdicts(tab, [:owner], date: "2027-02-28") == "yes"
   expect problems(tab) == [
     "Order unclear",
-    "Japan Japanese · Print 1 Mar 2027 – 31 Dec 2027 (306 days)",
+    "Germany German · Print 1 Mar 2027 – 31 Dec 2027 (306 days)",
     "#1 Agency",
     "#3 Agency",
   ]
@@ -36,16 +35,16 @@ test "an exclusive that's sold, bought back and sold again is unclear until the 
 }
 
 test "an older licence gives no yes to a party that granted its exclusive back" {
-  tab = open_work([
-    grant(:owner, :agency, to_use, scope: Block { ..japan, last: day("2027-06-30") }),
-    grant(:owner, :agency, to_sell_exclusively),
-    grant(:agency, :owner, to_use_alone),
-  ])
+  tab = open_question(one_owner([
+    sale(:owner, :agency, to_use, last: "2027-06-30"),
+    sale(:owner, :agency, to_sell_exclusively),
+    sale(:agency, :owner, to_use_alone),
+  ]))
   expect verdicts(tab, [:owner, :agency]) == "disputed disputed"
   expect verdicts(tab, [:owner, :agency], date: "2027-07-01") == "yes no"
   expect problems(tab) == [
     "Order unclear",
-    "Japan Japanese · Print 1 Jan 2027 – 30 Jun 2027 (181 days)",
+    "Germany German · Print 1 Jan 2027 – 30 Jun 2027 (181 days)",
     "#1 Agency",
     "#2 Agency",
   ]
@@ -54,38 +53,38 @@ test "an older licence gives no yes to a party that granted its exclusive back" 
 }
 
 test "two grants back of one sale aren't unclear" {
-  tab = open_work([
-    grant(:owner, :agency, to_sell_exclusively),
-    grant(:agency, :owner, to_use_alone),
-    grant(:agency, :owner, to_use),
-  ])
+  tab = open_question(one_owner([
+    sale(:owner, :agency, to_sell_exclusively),
+    sale(:agency, :owner, to_use_alone),
+    sale(:agency, :owner, to_use),
+  ]))
   expect verdicts(tab, [:owner, :agency]) == "yes no" and problems(tab).is_empty()
 }
 
 test "Problems gives advice, and May it run? and Holdings give the reason" {
-  tab = open_work(
-    sold_again + [grant(:owner, :osaka, to_use, scope: Block { ..japan, first: 0, last: 0 })]
+  tab = open_question(
+    one_owner(sold_again + [sale(:owner, :osaka, to_use, first: "1970-01-01", last: "1970-01-01")])
   )
   show(tab, "May it run?", :owner)
   tab.type("On", "2027-02-28")
   tab.type("Through (optional)", "2027-03-02")
   expect listed(tab)[..4] == [
     "Order unclear between #1, #3 and a buy-back",
-    "Japan Japanese · Print 1 Mar 2027 – 2 Mar 2027 (2 days)",
+    "Germany German · Print 1 Mar 2027 – 2 Mar 2027 (2 days)",
     "Clear to run",
-    "Japan Japanese · Print 28 Feb 2027 (1 day)",
+    "Germany German · Print 28 Feb 2027 (1 day)",
   ]
   expect tab.texts(css(".label:not(.dim) .tag")) == ["#1", "#2", "#3"]
   show(tab, "Holdings", :owner)
   expect tab.texts(css(".order_unclear h3, .order_unclear li, .granted_back li, .tile.disputed"))
     == [
-      "JP",
-      "Japan Japanese · Print 1 Jan 2027 – 28 Feb 2027 (59 days)",
+      "DE",
+      "Germany German · Print 1 Jan 2027 – 28 Feb 2027 (59 days)",
       "Disputed, since the order of a buy-back is unclear",
-      "Japan Japanese · Print 1 Mar 2027 – 31 Dec 2027 (306 days)",
+      "Germany German · Print 1 Mar 2027 – 31 Dec 2027 (306 days)",
     ]
   expect holdings(tab, :agency)
-    == ["Signed away exclusively", "Japan Japanese · Print 1 Jan 2027 – 31 Dec 2027 (365 days)"]
+    == ["Signed away exclusively", "Germany German · Print 1 Jan 2027 – 31 Dec 2027 (365 days)"]
   tab.click("Problems 1")
   expect tab.texts(css(".problem p")) == [
     "Owner granted these to Agency twice, and also bought them back exclusively. "
@@ -95,18 +94,18 @@ test "Problems gives advice, and May it run? and Holdings give the reason" {
 }
 
 test "the form warns of an unclear order, whichever of the contracts is entered last" {
-  var entered: List<deals.Grant> = sold_again
+  var entered: List<Sale> = sold_again
   last = entered.remove(each(0..3))
-  tab = open_work(entered)
+  tab = open_question(one_owner(entered))
   tab.click("New contract from {last.seller.label}")
   tab.type("Buyer", last.buyer.label)
-  for (field, name) in [("territories", "Japan"), ("languages", "Japanese"), ("formats", "Print")] {
+  for (field, name) in [("territories", "Germany"), ("languages", "German"), ("formats", "Print")] {
     pick(tab, field, name)
   }
 
   tab.click("Exclusive")
   expect tab.texts(css(".check h3, .check li"))[..2]
-    == ["Order unclear", "Japan Japanese · Print 1 Mar 2027 – 31 Dec 2027 (306 days)"]
+    == ["Order unclear", "Germany German · Print 1 Mar 2027 – 31 Dec 2027 (306 days)"]
 }
 
 fn end_from_march(tab: BrowserTab, numbers: [Int]) {
@@ -117,24 +116,24 @@ fn end_from_march(tab: BrowserTab, numbers: [Int]) {
 
 // These are the README's two limits.
 test "an older licence further round a circle gives a wrong yes, until it's ended" {
-  tab = open_work([
-    grant(:agency, :tokyo, to_use),
-    grant(:owner, :agency, to_sell_exclusively),
-    grant(:agency, :tokyo, to_sell_exclusively),
-    grant(:tokyo, :owner, to_sell_exclusively),
-  ])
+  tab = open_question(one_owner([
+    sale(:agency, :tokyo, to_use),
+    sale(:owner, :agency, to_sell_exclusively),
+    sale(:agency, :tokyo, to_sell_exclusively),
+    sale(:tokyo, :owner, to_sell_exclusively),
+  ]))
   expect verdicts(tab, [:owner, :agency, :tokyo]) == "yes no yes" and problems(tab).is_empty()
   end_from_march(tab, [1])
   expect verdicts(tab, [:owner, :agency, :tokyo]) == "yes no no"
 }
 
 test "a resale that gets back to the first buyer gives a wrong yes, until the old two are ended" {
-  tab = open_work([
-    grant(:owner, :agency, to_sell_exclusively),
-    grant(:agency, :owner, to_sell_exclusively),
-    grant(:owner, :tokyo, to_sell_exclusively),
-    grant(:tokyo, :agency, to_sell_exclusively),
-  ])
+  tab = open_question(one_owner([
+    sale(:owner, :agency, to_sell_exclusively),
+    sale(:agency, :owner, to_sell_exclusively),
+    sale(:owner, :tokyo, to_sell_exclusively),
+    sale(:tokyo, :agency, to_sell_exclusively),
+  ]))
   expect verdicts(tab, [:owner]) == "yes" and problems(tab)[0] == "Sold twice"
   end_from_march(tab, [1, 2])
   expect verdicts(tab, [:owner, :agency, :tokyo]) == "no yes no"

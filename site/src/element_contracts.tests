@@ -1,7 +1,7 @@
 // Writing and reading the contracts of a work with two owners.
 import test_tabs { BrowserTab, css }
+import ./kit/steps { pick }
 import ./rules/contract { to_use }
-import ./steps { pick }
 import ./two_owners { base, findings, open_piece, sale, tick, ticked }
 
 with test_tabs

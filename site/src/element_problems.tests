@@ -1,7 +1,8 @@
 // What Problems and a contract's details say of a work with two owners.
 import test_tabs { css }
+import ./kit/steps { problems }
 import ./rules/contract { to_use, to_use_alone }
-import ./two_owners { base, findings, open_piece, problems, sale }
+import ./two_owners { base, findings, open_piece, sale }
 
 with test_tabs
 

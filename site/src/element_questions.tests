@@ -1,8 +1,8 @@
 // What May it run? says of a work with two owners.
 import test_tabs { BrowserTab, css, open_tab }
+import ./kit/steps { pick, problems }
 import ./rules/contract { to_sell, to_sell_exclusively, to_use, to_use_alone }
-import ./steps { pick }
-import ./two_owners { answer, ask, base, findings, open_piece, problems, sale, tick, ticked }
+import ./two_owners { answer, ask, base, findings, open_piece, sale, tick, ticked }
 
 with test_tabs
 

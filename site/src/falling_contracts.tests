@@ -2,14 +2,14 @@
 // is for Germany, in German and in print, all through 2027, and may be passed on.
 import json
 import test_tabs { BrowserTab, css, open_tab }
-import ./deals { day, problems }
 import ./diagram/arrange { work_between }
 import ./forms/ending_form { preview, start_ending }
+import ./kit/steps { choose, import_file, open_with, pick, problems }
+import ./kit/works { day }
 import ./rules/block { Block }
 import ./rules/catalog { Axis }
 import ./rules/contract { Contract, to_sell }
 import ./rules/work { Library, Party, Work }
-import ./steps { choose, import_file, open_with, pick }
 
 with test_tabs
 

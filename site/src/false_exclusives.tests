@@ -1,24 +1,23 @@
 // What the page says of an exclusive that its seller never had.
 import test_tabs { css }
-import ./deals { day, grant, holdings, japan, left_to_sell, open_work, problems, verdicts }
-import ./rules/block { Block }
+import ./kit/steps { holdings, left_to_sell, listed, open_question, problems, verdicts }
+import ./kit/works { one_owner, sale }
 import ./rules/contract { to_sell, to_sell_exclusively, to_use, to_use_alone }
-import ./steps { listed }
 
 with test_tabs
 
-const all_year = "Japan Japanese · Print 1 Jan 2027 – 31 Dec 2027 (365 days)"
+const all_year = "Germany German · Print 1 Jan 2027 – 31 Dec 2027 (365 days)"
 
 const false_promise = [
-  grant(:owner, :agency, to_sell),
-  grant(:agency, :tokyo, to_use_alone),
-  grant(:owner, :osaka, to_use),
+  sale(:owner, :agency, to_sell),
+  sale(:agency, :tokyo, to_use_alone),
+  sale(:owner, :osaka, to_use),
 ]
 
-const by_kyoto = [grant(:agency, :kyoto, to_sell), grant(:kyoto, :nara, to_use)]
+const by_kyoto = [sale(:agency, :kyoto, to_sell), sale(:kyoto, :nara, to_use)]
 
 test "an agency's false promise doesn't stop the owner or the owner's buyer" {
-  tab = open_work(false_promise)
+  tab = open_question(one_owner(false_promise))
   expect verdicts(tab, [:owner, :osaka, :tokyo, :agency]) == "yes yes yes no"
   expect problems(tab) == ["No exclusive to give", all_year, "#2 Tokyo"]
   expect holdings(tab, :owner)
@@ -28,7 +27,7 @@ test "an agency's false promise doesn't stop the owner or the owner's buyer" {
 }
 
 test "it does stop those who have the right from the agency" {
-  tab = open_work(false_promise[..] + by_kyoto)
+  tab = open_question(one_owner(false_promise[..] + by_kyoto))
   expect verdicts(tab, [:kyoto, :nara, :owner, :osaka, :tokyo]) == "disputed disputed yes yes yes"
   expect problems(tab) == [
     "Sold twice", all_year, "#2 Tokyo", "#4 Kyoto",
@@ -39,7 +38,7 @@ test "it does stop those who have the right from the agency" {
 }
 
 test "an agency that does have the exclusive shuts out the owner's buyer too" {
-  tab = open_work([grant(:owner, :agency, to_sell_exclusively)] + false_promise[1..])
+  tab = open_question(one_owner([sale(:owner, :agency, to_sell_exclusively)] + false_promise[1..]))
   expect verdicts(tab, [:tokyo, :osaka, :owner, :agency]) == "yes disputed no no"
   expect problems(tab) == [
     "Sold twice", all_year, "#1 Agency", "#3 Osaka",
@@ -48,9 +47,8 @@ test "an agency that does have the exclusive shuts out the owner's buyer too" {
 }
 
 test "a second route doesn't free the agency's other buyer, until the agency's grant ends" {
-  tab = open_work(
-    false_promise[..]
-      + [grant(:agency, :osaka, to_use, scope: Block { ..japan, last: day("2027-03-01") })]
+  tab = open_question(
+    one_owner(false_promise[..] + [sale(:agency, :osaka, to_use, last: "2027-03-01")])
   )
   expect verdicts(tab, [:owner, :osaka]) == "yes disputed"
   expect listed(tab)[0] == "Promised to Tokyo alone in #2, by a seller with no exclusive to give"
@@ -58,28 +56,29 @@ test "a second route doesn't free the agency's other buyer, until the agency's g
 }
 
 test "an exclusive that's backed for half the year shuts out the owner's buyer for that half" {
-  half = Block { ..japan, last: day("2027-06-30") }
-  tab = open_work(false_promise[..] + [grant(:owner, :agency, to_sell_exclusively, scope: half)])
+  tab = open_question(
+    one_owner(false_promise[..] + [sale(:owner, :agency, to_sell_exclusively, last: "2027-06-30")])
+  )
   expect verdicts(tab, [:owner, :osaka], date: "2027-06-30") == "no disputed"
   expect verdicts(tab, [:owner, :osaka], date: "2027-07-01") == "yes yes"
   expect problems(tab)[4..] == [
     "Rival grants",
-    "Japan Japanese · Print 1 Jan 2027 – 30 Jun 2027 (181 days)",
+    "Germany German · Print 1 Jan 2027 – 30 Jun 2027 (181 days)",
     "#2 Tokyo",
     "#3 Osaka",
     "No exclusive to give",
-    "Japan Japanese · Print 1 Jul 2027 – 31 Dec 2027 (184 days)",
+    "Germany German · Print 1 Jul 2027 – 31 Dec 2027 (184 days)",
     "#2 Tokyo",
   ]
 }
 
 test "End early doesn't say that a false exclusive shuts out a party with a licence from the owner" {
-  tab = open_work([
-    grant(:owner, :agency, to_sell),
-    grant(:agency, :tokyo, to_sell_exclusively),
-    grant(:tokyo, :osaka, to_use),
-    grant(:owner, :osaka, to_use),
-  ])
+  tab = open_question(one_owner([
+    sale(:owner, :agency, to_sell),
+    sale(:agency, :tokyo, to_sell_exclusively),
+    sale(:tokyo, :osaka, to_use),
+    sale(:owner, :osaka, to_use),
+  ]))
   for target in ["Contract 3", "End early"] { tab.click(target) }
   expect tab.texts(css("dialog h3")) == ["Osaka keeps these by another route"]
 }

@@ -3,12 +3,12 @@ import json
 import random { Rng }
 import test_tabs { css }
 import ./diagram/arrange
+import ./kit/steps { open_with }
 import ./rules/block { Block }
 import ./rules/catalog { Axis }
 import ./rules/contract { Contract, Terms }
 import ./rules/picks { Picks }
 import ./rules/work { Library, Party, Work }
-import ./steps { open_with }
 import ./two_owners { tick }
 
 fn some_of(axis: Axis, edit rng: Rng) -> Picks {

@@ -1,7 +1,7 @@
 import json
 import test_tabs { TabStorageArea, css, open_tab }
+import ./kit/steps { choose, delete_open_work, import_file, open_with, pick, titles }
 import ./rules/sample
-import ./steps { choose, delete_open_work, import_file, open_with, pick, titles }
 
 with test_tabs
 

@@ -2,13 +2,13 @@
 // a test says otherwise, a contract is for Germany, in German and in print, all through 2027.
 import json
 import test_tabs { BrowserTab, css }
-import ./deals { day }
 import ./diagram/arrange
+import ./kit/steps { open_with }
+import ./kit/works { day }
 import ./rules/block { Block }
 import ./rules/catalog { Axis }
 import ./rules/contract { Contract, ElementId, Terms, to_sell, to_sell_exclusively, to_use }
 import ./rules/work { Library, Party, Role, Work }
-import ./steps { open_with }
 
 pub table Name | label: Str     | role: Role {
   writer       | "Writer"       | :creator
@@ -76,12 +76,6 @@ pub fn work_of(sales: [Sale]) -> Work {
 
 pub fn open_piece(sales: [Sale]) -> BrowserTab {
   open_with(json.encode(Library { works: [work_of(sales)] }))
-}
-
-// Each problem's heading, elements, rights and contracts.
-pub fn problems(tab: BrowserTab) -> List<Text> {
-  tab.click(css("aside [role=tab]:first-of-type"))
-  tab.texts(css(".problem :is(h3, h4, li, .terms button)"))
 }
 
 // The headings, elements and rights that are listed.

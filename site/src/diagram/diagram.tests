@@ -1,7 +1,7 @@
 import json
 import test_tabs { BrowserTab, css, open_tab }
+import ../kit/steps { open_with }
 import ../rules/work { Library }
-import ../steps { open_with }
 import ./arrange { work_between }
 
 with test_tabs

@@ -1,13 +1,13 @@
 // Fills in the contract form in a random order, with slips, and keeps a note of what was entered.
 import random
 import test_tabs { BrowserTab, css, open_tab }
-import ../deals { day }
+import ../kit/steps { leave_text, pick, press_keys }
+import ../kit/works { day }
 import ../rules/block { Block, last_day }
 import ../rules/catalog { Axis }
 import ../rules/contract { Contract }
 import ../rules/sample
 import ../rules/work { Library }
-import ../steps { leave_text, pick, press_keys }
 
 with test_tabs
 

@@ -1,5 +1,5 @@
 import test_tabs { BrowserTab, css, open_tab, role }
-import ../steps { leave_text, listed, pick, press_keys }
+import ../kit/steps { leave_text, listed, pick, press_keys }
 
 with test_tabs
 

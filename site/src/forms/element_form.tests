@@ -1,7 +1,7 @@
 import test_tabs { BrowserTab, css, open_tab }
+import ../kit/steps { choose, import_file, problems }
 import ../rules/work { samples_before_elements }
-import ../steps { choose, import_file }
-import ../two_owners { answer, ask, base, open_piece, problems, tick }
+import ../two_owners { answer, ask, base, open_piece, tick }
 
 with test_tabs
 

@@ -1,6 +1,6 @@
 import test_tabs { BrowserTab, css, open_tab }
+import ../kit/steps { listed }
 import ../rules/contract { to_use }
-import ../steps { listed }
 import ../two_owners { base, findings, open_piece, sale }
 
 with test_tabs

@@ -1,5 +1,5 @@
 import test_tabs { BrowserTab, css, open_tab }
-import ../steps { choose, delete_open_work }
+import ../kit/steps { choose, delete_open_work }
 
 with test_tabs
 

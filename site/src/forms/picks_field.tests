@@ -1,5 +1,5 @@
 import test_tabs { BrowserTab, css, open_tab, role }
-import ../steps { pick }
+import ../kit/steps { pick }
 
 fn new_contract() -> BrowserTab {
   tab = open_tab("/")

@@ -1,8 +1,8 @@
 import json
 import test_tabs { css, open_tab }
+import ../kit/steps { listed, open_with }
 import ../rules/contract { to_sell, to_sell_exclusively, to_use, to_use_alone }
 import ../rules/sample
-import ../steps { listed, open_with }
 
 with test_tabs
 

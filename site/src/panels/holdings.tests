@@ -1,8 +1,8 @@
 import test_tabs { BrowserTab, css, open_blank_tab, open_tab, wait }
-import ../deals { day, grant, japan, open_work, show }
 import ../forms/ending_form { start_ending }
+import ../kit/steps { listed, open_work, show }
+import ../kit/works { one_owner }
 import ../rules/contract { to_sell_exclusively, to_use, to_use_alone }
-import ../steps { listed }
 import ../two_owners { base, findings, open_piece, sale }
 
 with test_tabs
@@ -125,11 +125,10 @@ test "a right whose last day is today is shaded until midnight, and no longer" {
 }
 
 test "an exclusive that's over doesn't hide a licence that's yet to begin" {
-  germany = Block { ..japan, territories: Axis.territory.known("DE") }
-  tab = open_work([
-    grant(:owner, :agency, to_use_alone, scope: Block { ..germany, last: day("2027-02-28") }),
-    grant(:owner, :agency, to_use, scope: Block { ..germany, first: day("2027-06-01") }),
-  ])
+  tab = open_work(one_owner([
+    works.sale(:owner, :agency, to_use_alone, last: "2027-02-28"),
+    works.sale(:owner, :agency, to_use, first: "2027-06-01"),
+  ]))
   show(tab, "Holdings", :agency)
   expect tips(tab, ["Germany"]) == [some("Germany: Non-exclusive")]
 }

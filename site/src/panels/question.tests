@@ -1,8 +1,8 @@
 import random
 import test_tabs { BrowserTab, css, open_blank_tab, open_tab, wait }
 import time { Date }
+import ../kit/steps { leave_text, listed, pick, press_keys }
 import ../rules/wording
-import ../steps { leave_text, listed, pick, press_keys }
 
 with test_tabs
 

@@ -1,8 +1,8 @@
 import json
 import test_tabs { BrowserTab, TabStorageArea, css, open_tab }
+import ../kit/steps { choose, delete_open_work, import_file, open_with, pick, titles }
 import ../rules/contract { Contract }
 import ../rules/work { samples_before_elements }
-import ../steps { choose, delete_open_work, import_file, open_with, pick, titles }
 
 with test_tabs
 

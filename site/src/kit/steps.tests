@@ -1,0 +1,102 @@
+// The steps that page tests share, and how they read the page back.
+import json
+import test_tabs { BrowserTab, TabStorageArea, css, open_tab }
+import ../rules/work { Library, Work }
+import ./works { Who }
+
+// Opens the page in a browser that has this text saved as its works.
+pub fn open_with(text: Str, area: TabStorageArea = :unsent) -> BrowserTab {
+  tab = open_tab("/")
+  tab.store(area, "library", text, is_heard: false)
+  tab.reload()
+  tab
+}
+
+pub fn open_work(work: Work) -> BrowserTab { open_with(json.encode(Library { works: [work] })) }
+
+// Opens May it run? on the market of the work's first contract, which stays whoever is asked about.
+pub fn open_question(work: Work) -> BrowserTab {
+  tab = open_work(work)
+  tab.click("May it run?")
+  tab.type("Party", work.name_of(work.contracts[0].buyer))
+  tab.type("On", "2027-03-01")
+  tab
+}
+
+// Adds a chip to a field of territories, languages or formats.
+pub fn pick(tab: BrowserTab, field: Str, name: Str) {
+  tab.type(css("#{field}"), name)
+  tab.press("enter")
+}
+
+// Types in such a field, and moves on without picking anything.
+pub fn leave_text(tab: BrowserTab, field: Str, text: Str) {
+  tab.type(css("#{field}"), text)
+  tab.press("tab")
+}
+
+// The keys have spaces between them. In a date, they start at the month.
+pub fn press_keys(tab: BrowserTab, field: Str, keys: Str) {
+  tab.focus(field)
+  for key in keys.words() { tab.press(key) }
+}
+
+// The headings and the blocks of rights that are listed.
+pub fn listed(tab: BrowserTab) -> List<Text> { tab.texts(css(".finding h3, .finding li")) }
+
+// Chooses an item of the ⋯ menu.
+pub fn choose(tab: BrowserTab, item: Str) {
+  tab.click("Works")
+  tab.click(item)
+}
+
+pub fn delete_open_work(tab: BrowserTab) {
+  choose(tab, "Delete this work")
+  tab.click("Delete work")
+}
+
+pub fn titles(tab: BrowserTab) -> List<Text> { tab.texts(css("select[aria-label=Work] option")) }
+
+pub fn import_file(tab: BrowserTab, contents: [u8]) {
+  tab.add_file("works.json", "application/json", contents)
+  tab.type(css("input[type=file]"), "works.json")
+}
+
+// What May it run? tells each of them, with spaces between.
+pub fn verdicts(tab: BrowserTab, parties: [Who], date: Str = "2027-03-01") -> Text {
+  tab.click("May it run?")
+  tab.type("On", date)
+  parties
+    .map(who => {
+      tab.type("Party", who.label)
+      tab.attribute(css(".verdict"), "data-verdict") else panic("there's a verdict")
+    })
+    .join(" ")
+}
+
+// Each problem's heading, elements, rights and contracts.
+pub fn problems(tab: BrowserTab) -> List<Text> {
+  tab.click(css("aside [role=tab]:first-of-type"))
+  tab.texts(css(".problem :is(h3, h4, li, .terms button)"))
+}
+
+pub fn show(tab: BrowserTab, panel: Str, who: Who) {
+  tab.click(panel)
+  tab.type("Party", who.label)
+}
+
+pub fn holdings(tab: BrowserTab, who: Who) -> List<Text> {
+  show(tab, "Holdings", who)
+  listed(tab)
+}
+
+// The days and the basis of each offer for Germany, in German and in print, from today.
+pub fn left_to_sell(tab: BrowserTab, who: Who) -> List<Text> {
+  for target in ["Diagram", "Left to sell"] { tab.click(target) }
+  for (field, choice) in [("Seller", who.label), ("Language", "German"), ("Format", "Print")] {
+    tab.type(field, choice)
+  }
+
+  tab.click(css(".sheet .tile", text: "DE"))
+  tab.texts(css("tbody td:nth-child(4), tbody td:nth-child(5)"))
+}

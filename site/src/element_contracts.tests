@@ -1,8 +1,8 @@
 // Writing and reading the contracts of a work with two owners.
 import test_tabs { BrowserTab, css }
-import ./kit/steps { pick }
+import ./kit/steps { findings, open_work, pick, tick, ticked }
+import ./kit/works { sale, short_photographs, two_owners }
 import ./rules/contract { to_use }
-import ./two_owners { base, findings, open_piece, sale, tick, ticked }
 
 with test_tabs
 
@@ -14,7 +14,7 @@ fn fill_in(tab: BrowserTab, buyer: Str) {
 }
 
 test "a label and the Timeline name a contract's elements, unless it covers all" {
-  tab = open_piece(base)
+  tab = open_work(two_owners(short_photographs))
   expect tab.texts(css(".label")) == [
     "#1 Text DE AT CH German · Print, Web Jan 2027 – Dec 2027",
     "#2 Photographs Germany, Austria German · Print Jan 2027 – Jun 2027",
@@ -29,10 +29,10 @@ test "a label and the Timeline name a contract's elements, unless it covers all"
 }
 
 test "a new contract starts with what its seller owns or has bought, or else with all" {
-  tab = open_piece([
-    sale(:photographer, :group, :photographs, to_use),
-    sale(:writer, :photographer, :text, to_use),
-  ])
+  tab = open_work(two_owners([
+    sale(:photographer, :group, to_use, of: :photographs),
+    sale(:writer, :photographer, to_use, of: :text),
+  ]))
   tab.click("New contract")
   for (seller, expected) in [
     ("Writer", "Text"),
@@ -51,7 +51,7 @@ test "a new contract starts with what its seller owns or has bought, or else wit
 }
 
 test "a contract needs an element, and is saved with those that are ticked" {
-  tab = open_piece(base)
+  tab = open_work(two_owners(short_photographs))
   tab.click("New contract from Photographer")
   fill_in(tab, "Rival")
   tick(tab, "dialog", "Photographs")
@@ -64,7 +64,7 @@ test "a contract needs an element, and is saved with those that are ticked" {
 }
 
 test "the form warns of a problem once, with its rights for each element" {
-  tab = open_piece(base)
+  tab = open_work(two_owners(short_photographs))
   tab.click("New contract from Group")
   expect tab.texts(css("dialog .tile.part")) == ["DE", "AT"]
   fill_in(tab, "Rival")
@@ -76,7 +76,7 @@ test "the form warns of a problem once, with its rights for each element" {
 }
 
 test "an edit warns of what it does to one element, and not of what was wrong with another" {
-  tab = open_piece(base)
+  tab = open_work(two_owners(short_photographs))
   for target in ["Contract 1", "Edit"] { tab.click(target) }
   expect ticked(tab, "dialog") == ["Text"] and findings(tab, within: "dialog").is_empty()
   tab.type("Last day, if any", "2027-11-30")

@@ -1,8 +1,8 @@
 // What Problems and a contract's details say of a work with two owners.
 import test_tabs { css }
-import ./kit/steps { problems }
+import ./kit/steps { findings, open_work, problems }
+import ./kit/works { sale, short_photographs, two_owners }
 import ./rules/contract { to_use, to_use_alone }
-import ./two_owners { base, findings, open_piece, sale }
 
 with test_tabs
 
@@ -10,14 +10,17 @@ const second_half = "Germany German · Print 1 Jul 2027 – 31 Dec 2027 (184 day
 const never_acquired: List<Text> = ["Never acquired", "Photographs", second_half, "#3 Fernweh"]
 
 test "a grant that outlasts the photographs overreaches for those alone" {
-  tab = open_piece(base)
+  tab = open_work(two_owners(short_photographs))
   expect problems(tab) == never_acquired
   expect tab.texts(css(".label[data-trouble] .tag")) == ["#3"]
 }
 
 test "an exclusive for the photographs clashes for those alone" {
-  tab = open_piece(
-    base + [sale(:photographer, :rival, :photographs, to_use_alone, first: "2027-06-01")]
+  tab = open_work(
+    two_owners(
+      short_photographs
+        + [sale(:photographer, :rival, to_use_alone, of: :photographs, first: "2027-06-01")]
+    )
   )
   june = "Germany German · Print 1 Jun 2027 – 30 Jun 2027 (30 days)"
   expect problems(tab)
@@ -28,8 +31,11 @@ test "an exclusive for the photographs clashes for those alone" {
 }
 
 test "a clash over both elements is one problem" {
-  tab = open_piece(
-    base + [sale(:group, :rival, :both, to_use_alone, first: "2027-03-01", last: "2027-03-31")]
+  tab = open_work(
+    two_owners(
+      short_photographs
+        + [sale(:group, :rival, to_use_alone, of: :both, first: "2027-03-01", last: "2027-03-31")]
+    )
   )
   march = "Germany German · Print 1 Mar 2027 – 31 Mar 2027 (31 days)"
   expect problems(tab)
@@ -40,7 +46,11 @@ test "a clash over both elements is one problem" {
 }
 
 test "a problem says which rights are for which element" {
-  tab = open_piece(base[..2] + [sale(:group, :fernweh, :both, to_use, last: "2028-01-31")])
+  tab = open_work(
+    two_owners(
+      short_photographs[..2] + [sale(:group, :fernweh, to_use, of: :both, last: "2028-01-31")]
+    )
+  )
   expect problems(tab) == [
     "Never acquired",
     "Text",
@@ -52,7 +62,7 @@ test "a problem says which rights are for which element" {
 }
 
 test "a contract names its elements, and says what arrives of each" {
-  tab = open_piece(base)
+  tab = open_work(two_owners(short_photographs))
   tab.click("Contract 3")
   all_year = "Germany German · Print 1 Jan 2027 – 31 Dec 2027 (365 days)"
   expect findings(tab) == [

@@ -1,8 +1,8 @@
 // What May it run? says of a work with two owners.
 import test_tabs { BrowserTab, css, open_tab }
-import ./kit/steps { pick, problems }
+import ./kit/steps { answer, ask, findings, open_work, pick, problems, tick, ticked }
+import ./kit/works { sale, short_photographs, two_owners }
 import ./rules/contract { to_sell, to_sell_exclusively, to_use, to_use_alone }
-import ./two_owners { answer, ask, base, findings, open_piece, sale, tick, ticked }
 
 with test_tabs
 
@@ -11,7 +11,7 @@ fn marked(tab: BrowserTab, verdict: Str) -> List<Text> {
 }
 
 test "a title may run the piece while it has both elements, and the route of each is shown" {
-  tab = open_piece(base)
+  tab = open_work(two_owners(short_photographs))
   ask(tab, :fernweh)
   expect ticked(tab, "aside") == ["Text", "Photographs"]
   expect answer(tab) == ["Yes, Fernweh may run it."]
@@ -27,7 +27,7 @@ test "a title may run the piece while it has both elements, and the route of eac
 }
 
 test "once the photographs run out, the text alone may run, and the cards follow the choice" {
-  tab = open_piece(base)
+  tab = open_work(two_owners(short_photographs))
   ask(tab, :fernweh, date: "2027-07-01")
   expect answer(tab) == ["No, Fernweh may not run it.", "Text alone may run."]
   expect findings(tab)[..3]
@@ -41,7 +41,7 @@ test "once the photographs run out, the text alone may run, and the cards follow
 }
 
 test "only the days that are clear for both are clear" {
-  tab = open_piece(base)
+  tab = open_work(two_owners(short_photographs))
   ask(tab, :fernweh, date: "2027-06-01")
   tab.type("Through (optional)", "2027-07-31")
   expect answer(tab) == ["Only in part.", "Text alone may run."]
@@ -50,11 +50,11 @@ test "only the days that are clear for both are clear" {
 }
 
 test "the text in one country and the photographs in another make a no" {
-  tab = open_piece([
-    sale(:writer, :group, :text, to_sell_exclusively),
-    sale(:photographer, :group, :photographs, to_sell_exclusively, places: "AT"),
-    sale(:photographer, :rival, :photographs, to_use_alone),
-  ])
+  tab = open_work(two_owners([
+    sale(:writer, :group, to_sell_exclusively, of: :text),
+    sale(:photographer, :group, to_sell_exclusively, of: :photographs, places: "AT"),
+    sale(:photographer, :rival, to_use_alone, of: :photographs),
+  ]))
   expect problems(tab).is_empty()
   ask(tab, :group)
   pick(tab, "ask-territories", "Austria")
@@ -70,8 +70,11 @@ test "the text in one country and the photographs in another make a no" {
 }
 
 test "a dispute over the photographs is a dispute over the piece" {
-  tab = open_piece(
-    base + [sale(:photographer, :rival, :photographs, to_use_alone, first: "2027-06-01")]
+  tab = open_work(
+    two_owners(
+      short_photographs
+        + [sale(:photographer, :rival, to_use_alone, of: :photographs, first: "2027-06-01")]
+    )
   )
   ask(tab, :fernweh, date: "2027-06-15")
   expect answer(tab) == ["Not safely. It's disputed.", "Text alone may run."]
@@ -79,8 +82,11 @@ test "a dispute over the photographs is a dispute over the piece" {
 }
 
 test "an exclusive for both is real for the text and false for the photographs" {
-  tab = open_piece(
-    base + [sale(:group, :rival, :both, to_use_alone, first: "2027-03-01", last: "2027-03-31")]
+  tab = open_work(
+    two_owners(
+      short_photographs
+        + [sale(:group, :rival, to_use_alone, of: :both, first: "2027-03-01", last: "2027-03-31")]
+    )
   )
   ask(tab, :fernweh)
   expect marked(tab, "yes") == ["Rival"] and marked(tab, "disputed") == ["Fernweh"]
@@ -96,12 +102,12 @@ test "an exclusive for both is real for the text and false for the photographs" 
 }
 
 test "an unclear order is a reason only for the element that was bought back" {
-  tab = open_piece([
-    sale(:writer, :fernweh, :text, to_sell_exclusively),
-    sale(:fernweh, :writer, :both, to_use_alone),
-    sale(:writer, :fernweh, :text, to_use),
-    sale(:photographer, :fernweh, :photographs, to_sell),
-  ])
+  tab = open_work(two_owners([
+    sale(:writer, :fernweh, to_sell_exclusively, of: :text),
+    sale(:fernweh, :writer, to_use_alone, of: :both),
+    sale(:writer, :fernweh, to_use, of: :text),
+    sale(:photographer, :fernweh, to_sell, of: :photographs),
+  ]))
   ask(tab, :writer)
   expect answer(tab) == ["Not safely. It's disputed.", "Photographs alone may run."]
   expect tab.texts(css(".blocked :is(h3, h4)"))

@@ -1,15 +1,9 @@
-// Ending a contract together with those that fall with it. Unless a test says otherwise, a contract
-// is for Germany, in German and in print, all through 2027, and may be passed on.
-import json
+// Ending a contract together with those that fall with it.
 import test_tabs { BrowserTab, css, open_tab }
-import ./diagram/arrange { work_between }
 import ./forms/ending_form { preview, start_ending }
-import ./kit/steps { choose, import_file, open_with, pick, problems }
-import ./kit/works { day }
-import ./rules/block { Block }
-import ./rules/catalog { Axis }
+import ./kit/steps { choose, import_file, open_work, pick, problems }
+import ./kit/works { Sale, Who, day, one_owner, sale, work_between }
 import ./rules/contract { Contract, to_sell }
-import ./rules/work { Library, Party, Work }
 
 with test_tabs
 
@@ -17,34 +11,12 @@ const box = "Also end the contracts that fall with it"
 const second_half = "Germany German · Print 1 Jul 2027 – 31 Dec 2027 (184 days)"
 const three_ended: List<Text> = ["#1 1 Jul 2027", "#2 1 Jul 2027", "#3 1 Jul 2027"]
 
-fn chain() -> Work {
-  work_of(["Owner", "Group", "Agency", "Tagblatt", "Fernweh"], [(0, 1), (1, 2), (2, 3), (1, 4)])
-}
-
-// The first party is the owner. A sale to the fifth is over by April.
-fn work_of(names: [Text], sales: [(Int, Int)]) -> Work {
-  parties =
-    List.filled_by(names.size, id => Party { id, name: names[id], role: :partner, x: 0, y: 0 })
-  var work = Work(1, "A piece", :article, parties[0])
-  for party in parties { work.put_party(party) }
-  for (seller, buyer) in sales {
-    scope = Block {
-      territories: Axis.territory.known("DE"),
-      languages: Axis.language.known("de"),
-      formats: Axis.format.known("print"),
-      first: day("2027-01-01"),
-      last: day(if buyer == 4 { "2027-03-31" } else { "2027-12-31" }),
-    }
-
-    number = work.next_number()
-    work.put_contract(Contract { number, seller, buyer, elements: [1], scope, terms: to_sell })
-  }
-
-  for placed in arrange.tidied(work) { work.put_party(placed) }
-  work
-}
-
-fn open_work(work: Work) -> BrowserTab { open_with(json.encode(Library { works: [work] })) }
+const chain: List<Sale> = [
+  sale(:owner, :group, to_sell),
+  sale(:group, :agency, to_sell),
+  sale(:agency, :tagblatt, to_sell),
+  sale(:group, :fernweh, to_sell, last: "2027-03-31"),
+]
 
 fn falling(tab: BrowserTab) -> List<Text> { tab.texts(css(".falling li")) }
 
@@ -77,7 +49,7 @@ fn problems_now(tab: BrowserTab) -> List<Text> {
 }
 
 test "without the tick, the contracts that fall are listed and not ended" {
-  tab = open_work(chain())
+  tab = open_work(one_owner(chain))
   start_ending(tab, "Contract 1", "2027-07-01")
   expect not tab.is_checked(box)
   expect falling(tab) == ["#2 Group → Agency", "#3 Agency → Tagblatt"]
@@ -89,8 +61,11 @@ test "without the tick, the contracts that fall are listed and not ended" {
 }
 
 test "with the tick they're ended in one step, for one element or two" {
-  var work = chain()
-  if each(false, true) { work.add_element("Photographs", 0, [1, 2, 3, 4]) }
+  var work = one_owner(chain)
+  if each(false, true) {
+    work.add_element("Photographs", Int(Who.owner), [1, 2, 3, 4])
+  }
+
   tab = open_work(work)
   start_ending(tab, "Contract 1", "2027-07-01")
   losses = preview(tab)
@@ -111,7 +86,7 @@ test "with the tick they're ended in one step, for one element or two" {
 }
 
 test "the list follows the day, and Cancel forgets the tick" {
-  tab = open_work(chain())
+  tab = open_work(one_owner(chain))
   start_ending(tab, "Contract 1", "2027-03-31")
   expect falling(tab) == ["#2 Group → Agency", "#3 Agency → Tagblatt", "#4 Group → Fernweh"]
   tab.click(box)
@@ -131,7 +106,7 @@ test "the list follows the day, and Cancel forgets the tick" {
 }
 
 test "a contract that was ended from a later day is ended from the chosen one" {
-  var work = chain()
+  var work = one_owner(chain)
   work.end_contract(2, day("2027-10-01"))
   tab = open_work(work)
   start_ending(tab, "Contract 1", "2027-07-01")
@@ -140,7 +115,7 @@ test "a contract that was ended from a later day is ended from the chosen one" {
 }
 
 test "nothing falls under a contract that was ended earlier, even if the box had been ticked" {
-  var work = chain()
+  var work = one_owner(chain)
   work.end_contract(2, day("2027-05-01"))
   tab = open_work(work)
   start_ending(tab, "Contract 1", "2027-04-01")
@@ -158,7 +133,7 @@ test "nothing falls under a contract that was ended earlier, even if the box had
 }
 
 test "Reinstate brings back just the one contract" {
-  tab = open_work(chain())
+  tab = open_work(one_owner(chain))
   start_ending(tab, "Contract 1", "2027-07-01")
   end_all(tab, 3)
   tab.click("Reinstate")
@@ -168,7 +143,7 @@ test "Reinstate brings back just the one contract" {
 }
 
 test "Reinstate leaves the ending that the tick replaced" {
-  tab = open_work(work_of(["Owner", "Agency", "Tokyo"], [(0, 1), (1, 2)]))
+  tab = open_work(one_owner([sale(:owner, :agency, to_sell), sale(:agency, :tokyo, to_sell)]))
   start_ending(tab, "Contract 2", "2027-10-01")
   tab.click("End contract")
   start_ending(tab, "Contract 1", "2027-07-01")
@@ -191,7 +166,7 @@ test "Reinstate leaves the ending that the tick replaced" {
 }
 
 test "replaced endings survive an edit and a download, and come back one at a time" {
-  tab = open_work(work_of(["Owner", "Group", "Agency", "Tokyo"], [(0, 1), (1, 2), (2, 3)]))
+  tab = open_work(one_owner(chain[..2] + [sale(:agency, :tokyo, to_sell)]))
   start_ending(tab, "Contract 3", "2027-10-01")
   tab.click("End contract")
   for (label, date, count) in [("Contract 2", "2027-07-01", 2), ("Contract 1", "2027-05-01", 3)] {
@@ -214,7 +189,7 @@ test "replaced endings survive an edit and a download, and come back one at a ti
 }
 
 test "a double click on Reinstate takes back one ending" {
-  var work = chain()
+  var work = one_owner(chain)
   for date in ["2027-10-01", "2027-07-01"] { work.end_contract(3, day(date)) }
   tab = open_work(work)
   tab.click("Contract 3")
@@ -225,7 +200,7 @@ test "a double click on Reinstate takes back one ending" {
 }
 
 test "Reinstate leaves an ending that another tab made while End early was open" {
-  (first, second) = (open_work(chain()), open_tab("/"))
+  (first, second) = (open_work(one_owner(chain)), open_tab("/"))
   start_ending(first, "Contract 3", each("2027-04-01", "2027-05-01", "2027-07-01"))
   start_ending(second, "Contract 3", "2027-05-01")
   for tab in [second, first] { tab.click("End contract") }
@@ -284,7 +259,7 @@ test "a sale of two elements falls only once neither is delivered" {
 }
 
 test "the list follows another tab's change, and what's ended is what it shows" {
-  (first, second) = (open_work(chain()), open_tab("/"))
+  (first, second) = (open_work(one_owner(chain)), open_tab("/"))
   start_ending(first, "Contract 1", "2027-07-01")
   first.click(box)
   start_ending(second, "Contract 3", "2027-06-01")

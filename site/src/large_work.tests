@@ -3,13 +3,12 @@ import json
 import random { Rng }
 import test_tabs { css }
 import ./diagram/arrange
-import ./kit/steps { open_with }
+import ./kit/steps { open_with, tick }
 import ./rules/block { Block }
 import ./rules/catalog { Axis }
 import ./rules/contract { Contract, Terms }
 import ./rules/picks { Picks }
 import ./rules/work { Library, Party, Work }
-import ./two_owners { tick }
 
 fn some_of(axis: Axis, edit rng: Rng) -> Picks {
   if rng.below(4) == 0 { return axis.whole() }

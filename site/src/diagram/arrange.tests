@@ -1,7 +1,7 @@
-import ../rules/contract { to_sell }
+import ../kit/works { work_between }
 import ../rules/sample
 import ../rules/small_piece { Piece }
-import ../rules/small_world { Deal, contracts_of, span, wired }
+import ../rules/small_world { Deal, contracts_of }
 import ./wiring
 
 fn work_with(deals: [Deal]) -> Work {
@@ -31,19 +31,6 @@ test "no card covers another, as they're added or once they're tidied" (deals: L
 test "a buyer goes below the lowest of its sellers" {
   expect tidied(sample.library(2027).works[0]).map(it => it.y / 200)
     == [0, 1, 1, 2, 2, 2, 2, 2, 3, 3]
-}
-
-// Party 0 owns the work. Each pair is a contract's seller and buyer.
-pub fn work_between(party_count: Int, pairs: [(PartyId, PartyId)]) -> Work {
-  parties =
-    List.filled_by(party_count, id => Party { id, name: "Party {id}", role: :title, x: 0, y: 0 })
-  var work = Work(1, "A test", :article, parties[0])
-  for party in parties { work.put_party(party) }
-  for contract in wired(pairs.map(it => (it.0, it.1, span(:both, 20_819, 21_183), to_sell))) {
-    work.put_contract(contract)
-  }
-
-  work
 }
 
 fn row_sizes(parties: [Party]) -> List<Int> {

@@ -1,8 +1,6 @@
-import json
 import test_tabs { BrowserTab, css, open_tab }
-import ../kit/steps { open_with }
-import ../rules/work { Library }
-import ./arrange { work_between }
+import ../kit/steps { open_work }
+import ../kit/works { work_between }
 
 with test_tabs
 
@@ -100,7 +98,7 @@ test "after Tidy the page draws no label or card over another, and large enough 
     each([(0, 1), (1, 0), (0, 1), (0, 2)], List.filled_by(20, at => (0, at + 1)))
   var work = work_between(Set.of(pairs.map(it => it.1) + [0]).size, pairs)
   work.add_element("A very long name for some photographs", 0, [1, 2])
-  tab = open_with(json.encode(Library { works: [work] }))
+  tab = open_work(work)
   tab.resize(1400, 850)
   tab.click("Tidy")
   boxes = work.parties.map(it => tab.bounding_box(css(".party[aria-label='{it.name}']")))

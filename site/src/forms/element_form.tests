@@ -1,7 +1,7 @@
 import test_tabs { BrowserTab, css, open_tab }
-import ../kit/steps { choose, import_file, problems }
+import ../kit/steps { answer, ask, choose, import_file, open_work, problems, tick }
+import ../kit/works { short_photographs, two_owners }
 import ../rules/work { samples_before_elements }
-import ../two_owners { answer, ask, base, open_piece, tick }
 
 with test_tabs
 
@@ -13,7 +13,7 @@ fn press(tab: BrowserTab, button: Str) {
 fn elements(tab: BrowserTab) -> List<Text> { tab.texts(css("dialog .list li")) }
 
 test "an older file opens with one element, and a second is covered by just what's ticked" {
-  tab = open_piece(base)
+  tab = open_work(two_owners(short_photographs))
   import_file(tab, samples_before_elements)
   before = tab.texts(css(".problem h3"))
   expect before == ["Sold twice", "Never acquired", "Never acquired", "Can't be passed on"]
@@ -41,7 +41,7 @@ test "an older file opens with one element, and a second is covered by just what
 }
 
 test "an element needs an owner and a name of its own" {
-  tab = open_piece(base)
+  tab = open_work(two_owners(short_photographs))
   press(tab, "Add element")
   tab.type("Name", "Map")
   expect tab.is_disabled("Save element")
@@ -59,7 +59,7 @@ test "an element needs an owner and a name of its own" {
 }
 
 test "an element is renamed and reassigned in one step, which Undo takes back" {
-  tab = open_piece(base)
+  tab = open_work(two_owners(short_photographs))
   press(tab, "Edit Photographs")
   tab.type("Name", "Pictures")
   tab.type("Owner", "Group")
@@ -71,7 +71,7 @@ test "an element is renamed and reassigned in one step, which Undo takes back" {
 }
 
 test "a party's form can take over one element, and leaves the others" {
-  tab = open_piece(base)
+  tab = open_work(two_owners(short_photographs))
   for target in [
     "Rival",
     "Edit party",
@@ -86,7 +86,7 @@ test "a party's form can take over one element, and leaves the others" {
 }
 
 test "an owner can't be removed, and its element goes with a contract after a question" {
-  tab = open_piece(base)
+  tab = open_work(two_owners(short_photographs))
   before = problems(tab)
   tab.click("Rival")
   expect tab.is_visible("Remove party")
@@ -114,7 +114,7 @@ test "an owner can't be removed, and its element goes with a contract after a qu
 }
 
 test "the question is withdrawn if another tab changes the work" {
-  first = open_piece(base)
+  first = open_work(two_owners(short_photographs))
   second = open_tab("/")
   press(first, "Remove Photographs")
   for target in ["Contract 3", "Edit"] { second.click(target) }
@@ -125,7 +125,7 @@ test "the question is withdrawn if another tab changes the work" {
 }
 
 test "what's chosen in one tab doesn't turn into another element when a second removes it" {
-  first = open_piece(base)
+  first = open_work(two_owners(short_photographs))
   second = open_tab("/")
   ask(first, :fernweh)
   tick(first, "aside", "Text")
@@ -143,7 +143,7 @@ test "what's chosen in one tab doesn't turn into another element when a second r
 
 test "a work of one element has no choice of elements, and names none" {
   for is_several in [false, true] {
-    tab = if is_several { open_piece(base) } else { open_tab("/") }
+    tab = if is_several { open_work(two_owners(short_photographs)) } else { open_tab("/") }
     for target in ["Holdings", "May it run?", "Left to sell", "Timeline", "New contract"] {
       tab.click(target)
       expect tab.screen().contains("Photographs") == is_several

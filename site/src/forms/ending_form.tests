@@ -1,7 +1,7 @@
 import test_tabs { BrowserTab, css, open_tab }
-import ../kit/steps { listed }
+import ../kit/steps { findings, listed, open_work }
+import ../kit/works { sale, short_photographs, two_owners }
 import ../rules/contract { to_use }
-import ../two_owners { base, findings, open_piece, sale }
 
 with test_tabs
 
@@ -89,8 +89,11 @@ test "the form of an ended contract doesn't vouch for the days that were cut off
 }
 
 test "the preview names the elements, and where the whole piece can no longer run" {
-  tab = open_piece(
-    base + [sale(:photographer, :fernweh, :photographs, to_use, first: "2027-06-01")]
+  tab = open_work(
+    two_owners(
+      short_photographs
+        + [sale(:photographer, :fernweh, to_use, of: :photographs, first: "2027-06-01")]
+    )
   )
   start_ending(tab, "Contract 2", "2027-04-01")
   expect tab.is_visible("This ends it for Photographs.")
@@ -114,7 +117,7 @@ test "the preview names the elements, and where the whole piece can no longer ru
 }
 
 test "a contract ends for all its elements, and the whole piece is lost only where it could run" {
-  tab = open_piece(base)
+  tab = open_work(two_owners(short_photographs))
   start_ending(tab, "Contract 3", "2027-06-01")
   june = "Germany German · Print 1 Jun 2027 – 30 Jun 2027 (30 days)"
   expect findings(tab, within: "dialog") == [

@@ -100,3 +100,27 @@ pub fn left_to_sell(tab: BrowserTab, who: Who) -> List<Text> {
   tab.click(css(".sheet .tile", text: "DE"))
   tab.texts(css("tbody td:nth-child(4), tbody td:nth-child(5)"))
 }
+
+// The headings, elements and rights that are listed.
+pub fn findings(tab: BrowserTab, within: Str = "aside") -> List<Text> {
+  tab.texts(css("{within} .finding :is(h3, h4, li)"))
+}
+
+// Ticks or unticks an element in May it run?, Left to sell or a dialog.
+pub fn tick(tab: BrowserTab, within: Str, element: Str) {
+  tab.click(css("{within} .element-ticks label", text: element))
+}
+
+pub fn ticked(tab: BrowserTab, within: Str) -> List<Text> {
+  tab.texts(css("{within} .element-ticks label:has(:checked)"))
+}
+
+// The first question is about the market of the party's first contract, and later ones keep that.
+pub fn ask(tab: BrowserTab, who: Who, date: Str = "2027-03-01") {
+  tab.click("May it run?")
+  tab.type("Party", who.label)
+  tab.type("On", date)
+}
+
+// The verdict, and then what may run alone.
+pub fn answer(tab: BrowserTab) -> List<Text> { tab.texts(css(".verdict, .alone")) }

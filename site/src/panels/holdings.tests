@@ -1,9 +1,8 @@
 import test_tabs { BrowserTab, css, open_blank_tab, open_tab, wait }
 import ../forms/ending_form { start_ending }
-import ../kit/steps { listed, open_work, show }
-import ../kit/works { one_owner }
+import ../kit/steps { findings, listed, open_work, show }
+import ../kit/works { one_owner, sale, short_photographs, two_owners }
 import ../rules/contract { to_sell_exclusively, to_use, to_use_alone }
-import ../two_owners { base, findings, open_piece, sale }
 
 with test_tabs
 
@@ -60,7 +59,7 @@ test "an owner that has sold everything holds what was granted back to it" {
 }
 
 test "each heading names its elements, and what they have" {
-  tab = open_piece(base)
+  tab = open_work(two_owners(short_photographs))
   tab.click("Fernweh")
   expect findings(tab) == [
     "Non-exclusive, own use only",
@@ -76,7 +75,7 @@ test "each heading names its elements, and what they have" {
 }
 
 test "an owner owns its own element outright, and not one that it has bought" {
-  tab = open_piece([sale(:photographer, :writer, :photographs, to_sell_exclusively)])
+  tab = open_work(two_owners([sale(:photographer, :writer, to_sell_exclusively, of: :photographs)]))
   tab.click("Writer")
   expect tab.texts(css(".finding :is(h3, h4)"))
     == ["Owned outright", "Text", "Exclusive, may pass on", "Photographs"]
@@ -126,8 +125,8 @@ test "a right whose last day is today is shaded until midnight, and no longer" {
 
 test "an exclusive that's over doesn't hide a licence that's yet to begin" {
   tab = open_work(one_owner([
-    works.sale(:owner, :agency, to_use_alone, last: "2027-02-28"),
-    works.sale(:owner, :agency, to_use, first: "2027-06-01"),
+    sale(:owner, :agency, to_use_alone, last: "2027-02-28"),
+    sale(:owner, :agency, to_use, first: "2027-06-01"),
   ]))
   show(tab, "Holdings", :agency)
   expect tips(tab, ["Germany"]) == [some("Germany: Non-exclusive")]

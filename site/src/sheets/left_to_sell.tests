@@ -1,6 +1,7 @@
 import test_tabs { BrowserTab, css, open_tab }
+import ../kit/steps { open_work, tick, ticked }
+import ../kit/works { sale, short_photographs, two_owners }
 import ../rules/contract { to_sell_exclusively, to_use_alone }
-import ../two_owners { base, open_piece, sale, tick, ticked }
 
 with test_tabs
 
@@ -76,7 +77,7 @@ test "the list can be narrowed to one territory without a pointer" {
 }
 
 test "what's left for both elements is what's left for each, on the weaker basis" {
-  tab = open_piece(base)
+  tab = open_work(two_owners(short_photographs))
   tab.click("Left to sell")
   expect rows(tab)
     == ["Germany, Austria German Print 1 Mar 2027 – 30 Jun 2027 Non-exclusive only Sell"]
@@ -97,7 +98,7 @@ test "what's left for both elements is what's left for each, on the weaker basis
 }
 
 test "one element alone has more left, and Sell fills in just that one" {
-  tab = open_piece(base)
+  tab = open_work(two_owners(short_photographs))
   tab.click("Left to sell")
   tick(tab, ".sheet", "Photographs")
   expect rows(tab) == [
@@ -113,11 +114,11 @@ test "one element alone has more left, and Sell fills in just that one" {
 }
 
 test "the text in one country and the photographs in another leave nothing to sell for both" {
-  tab = open_piece([
-    sale(:writer, :group, :text, to_sell_exclusively),
-    sale(:photographer, :group, :photographs, to_sell_exclusively, places: "AT"),
-    sale(:photographer, :rival, :photographs, to_use_alone),
-  ])
+  tab = open_work(two_owners([
+    sale(:writer, :group, to_sell_exclusively, of: :text),
+    sale(:photographer, :group, to_sell_exclusively, of: :photographs, places: "AT"),
+    sale(:photographer, :rival, to_use_alone, of: :photographs),
+  ]))
   tab.click("Left to sell")
   expect tab.is_visible("Group has nothing here to sell.")
 }

@@ -1,5 +1,5 @@
 import test_tabs { css, open_tab }
-import ./kit/steps { listed, pick }
+import ./kit/steps { answer, fill_in, findings, start_editing }
 
 with test_tabs
 
@@ -25,15 +25,12 @@ test "another work has its own diagram" {
 test "every panel tells one story about a right that's granted back and sold again" {
   tab = open_tab("/")
   tab.type("Work", "A City That Plans in Centuries")
-  tab.click("Contract 2")
-  tab.click("Edit")
+  start_editing(tab, "Contract 2")
   tab.click("The buyer may pass these rights on")
   tab.click("Save contract")
   tab.click("New contract from Longitude")
   tab.type("Buyer", "El Faro Sur")
-  pick(tab, "territories", "Ireland")
-  pick(tab, "languages", "English")
-  pick(tab, "formats", "Web")
+  fill_in(tab, "Ireland", "English", "Web")
   tab.click("The buyer may pass these rights on")
   tab.click("Save contract")
   sold = "Ireland English · Web 1 Mar 2027 – 29 Feb 2028 (366 days)"
@@ -44,13 +41,13 @@ test "every panel tells one story about a right that's granted back and sold aga
   expect tab.texts(css(".finding.disputed li")) == [sold]
   tab.click("Longitude")
   tab.click("Ireland")
-  expect listed(tab).has("Sold exclusively, and granted back")
+  expect findings(tab).has("Sold exclusively, and granted back")
 
   tab.click("May it run?")
-  expect tab.texts(css(".verdict")) == ["Yes, Longitude may run it."]
+  expect answer(tab) == ["Yes, Longitude may run it."]
   tab.click("El Faro Sur")
-  expect tab.texts(css(".verdict")) == ["No, El Faro Sur may not run it."]
-  expect listed(tab)[listed(tab).size - 4..] == [
+  expect answer(tab) == ["No, El Faro Sur may not run it."]
+  expect findings(tab)[findings(tab).size - 4..] == [
     "Exclusive to Meridian Media, under #1",
     "Ireland English · Web 1 Mar 2027 (1 day)",
     "The rights come through",

@@ -1,6 +1,8 @@
 // What the page says of an exclusive that its seller has bought back.
 import test_tabs { BrowserTab, css }
-import ./kit/steps { holdings, left_to_sell, listed, open_question, pick, problems, show, verdicts }
+import ./kit/steps {
+  fill_in, findings, holdings, left_to_sell, open_question, problems, show, start_ending, verdicts,
+}
 import ./kit/works { Sale, one_owner, sale }
 import ./rules/contract { to_sell_exclusively, to_use, to_use_alone }
 
@@ -22,14 +24,7 @@ test "an exclusive that's sold, bought back and sold again is unclear until the 
     "#1 Agency",
     "#3 Agency",
   ]
-  for number in [1, 2] {
-    tab.click("Contract {number}")
-    tab.click("End early")
-    tab.type("First day without it", "2027-03-01")
-    tab.click("End contract")
-    tab.click("Back")
-  }
-
+  end_from_march(tab, [1, 2])
   expect problems(tab).is_empty()
   expect verdicts(tab, [:owner, :agency]) == "no yes"
 }
@@ -68,7 +63,7 @@ test "Problems gives advice, and May it run? and Holdings give the reason" {
   show(tab, "May it run?", :owner)
   tab.type("On", "2027-02-28")
   tab.type("Through (optional)", "2027-03-02")
-  expect listed(tab)[..4] == [
+  expect findings(tab)[..4] == [
     "Order unclear between #1, #3 and a buy-back",
     "Germany German · Print 1 Mar 2027 – 2 Mar 2027 (2 days)",
     "Clear to run",
@@ -99,10 +94,7 @@ test "the form warns of an unclear order, whichever of the contracts is entered 
   tab = open_question(one_owner(entered))
   tab.click("New contract from {last.seller.label}")
   tab.type("Buyer", last.buyer.label)
-  for (field, name) in [("territories", "Germany"), ("languages", "German"), ("formats", "Print")] {
-    pick(tab, field, name)
-  }
-
+  fill_in(tab, "Germany", "German", "Print")
   tab.click("Exclusive")
   expect tab.texts(css(".check h3, .check li"))[..2]
     == ["Order unclear", "Germany German · Print 1 Mar 2027 – 31 Dec 2027 (306 days)"]
@@ -110,7 +102,8 @@ test "the form warns of an unclear order, whichever of the contracts is entered 
 
 fn end_from_march(tab: BrowserTab, numbers: [Int]) {
   for number in numbers {
-    for target in ["Contract {number}", "End early", "End contract", "Back"] { tab.click(target) }
+    start_ending(tab, "Contract {number}", "2027-03-01")
+    tab.click("End contract")
   }
 }
 

@@ -1,6 +1,6 @@
 // What the page says of an entry that stands for many countries or languages.
 import test_tabs { BrowserTab, css }
-import ./kit/steps { listed, open_question, pick, problems, verdicts }
+import ./kit/steps { findings, open_question, pick, problems, verdicts }
 import ./kit/works { Sale, Who, one_owner, sale }
 import ./rules/contract { Terms, to_use, to_use_alone }
 
@@ -23,11 +23,11 @@ test "a yes for the rest of Africa says to check the countries, and a no doesn't
 
 test "a yes for all of Africa, or for Nigeria, needs no checking" {
   tab = open_question(one_owner([on_the_web(:owner, :accra, to_use, "MA EG NG KE ZA AF+")]))
-  expect listed(tab)[1] == "Africa English · Web 1 Mar 2027 (1 day)"
+  expect findings(tab)[1] == "Africa English · Web 1 Mar 2027 (1 day)"
   expect verdicts(tab, [:accra]) == "yes" and cautions(tab).is_empty()
   tab.press_in(css("#ask-territories"), "backspace")
   pick(tab, "ask-territories", "Nigeria")
-  expect listed(tab)[1] == "Nigeria English · Web 1 Mar 2027 (1 day)"
+  expect findings(tab)[1] == "Nigeria English · Web 1 Mar 2027 (1 day)"
   expect verdicts(tab, [:accra]) == "yes" and cautions(tab).is_empty()
 }
 

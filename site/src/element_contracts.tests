@@ -1,17 +1,10 @@
 // Writing and reading the contracts of a work with two owners.
 import test_tabs { BrowserTab, css }
-import ./kit/steps { findings, open_work, pick, tick, ticked }
+import ./kit/steps { fill_in, findings, open_work, start_editing, tick, ticked }
 import ./kit/works { sale, short_photographs, two_owners }
 import ./rules/contract { to_use }
 
 with test_tabs
-
-fn fill_in(tab: BrowserTab, buyer: Str) {
-  tab.type("Buyer", buyer)
-  for (field, name) in [("territories", "Germany"), ("languages", "German"), ("formats", "Print")] {
-    pick(tab, field, name)
-  }
-}
 
 test "a label and the Timeline name a contract's elements, unless it covers all" {
   tab = open_work(two_owners(short_photographs))
@@ -53,7 +46,8 @@ test "a new contract starts with what its seller owns or has bought, or else wit
 test "a contract needs an element, and is saved with those that are ticked" {
   tab = open_work(two_owners(short_photographs))
   tab.click("New contract from Photographer")
-  fill_in(tab, "Rival")
+  tab.type("Buyer", "Rival")
+  fill_in(tab, "Germany", "German", "Print")
   tick(tab, "dialog", "Photographs")
   expect tab.texts(css(".check .alert")) == ["Choose at least one element."]
   expect tab.is_disabled("Save contract")
@@ -67,7 +61,8 @@ test "the form warns of a problem once, with its rights for each element" {
   tab = open_work(two_owners(short_photographs))
   tab.click("New contract from Group")
   expect tab.texts(css("dialog .tile.part")) == ["DE", "AT"]
-  fill_in(tab, "Rival")
+  tab.type("Buyer", "Rival")
+  fill_in(tab, "Germany", "German", "Print")
   tab.type("Last day, if any", "2027-03-31")
   tab.click("Exclusive")
   march = "Germany German · Print 1 Mar 2027 – 31 Mar 2027 (31 days)"
@@ -77,7 +72,7 @@ test "the form warns of a problem once, with its rights for each element" {
 
 test "an edit warns of what it does to one element, and not of what was wrong with another" {
   tab = open_work(two_owners(short_photographs))
-  for target in ["Contract 1", "Edit"] { tab.click(target) }
+  start_editing(tab, "Contract 1")
   expect ticked(tab, "dialog") == ["Text"] and findings(tab, within: "dialog").is_empty()
   tab.type("Last day, if any", "2027-11-30")
   expect findings(tab, within: "dialog")

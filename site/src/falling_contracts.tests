@@ -1,7 +1,9 @@
 // Ending a contract together with those that fall with it.
 import test_tabs { BrowserTab, css, open_tab }
-import ./forms/ending_form { preview, start_ending }
-import ./kit/steps { choose, import_file, open_work, pick, problems }
+import ./kit/steps {
+  choose, ended, findings, import_file, open_work, pick, problems, start_editing, start_ending,
+  verdicts,
+}
 import ./kit/works { Sale, Who, day, one_owner, sale, work_between }
 import ./rules/contract { Contract, to_sell }
 
@@ -20,19 +22,6 @@ const chain: List<Sale> = [
 
 fn falling(tab: BrowserTab) -> List<Text> { tab.texts(css(".falling li")) }
 
-// The number of each contract that's ended, and the day, as its label gives them.
-fn ended(tab: BrowserTab) -> List<Text> {
-  tab.texts(css(".label.ended")).map(it => "{it.cut(' ').0} {it.cut_text("Ended from ").1 else ""}")
-}
-
-fn verdict(tab: BrowserTab, party: Str, date: Str) -> Text? {
-  if tab.is_visible("Back") { tab.click("Back") }
-  tab.click("May it run?")
-  tab.type("Party", party)
-  tab.type("On", date)
-  tab.attribute(css(".verdict"), "data-verdict")
-}
-
 fn end_all(tab: BrowserTab, count: Int) {
   tab.click(box)
   tab.click("End {count} contracts")
@@ -43,11 +32,6 @@ fn reinstate(tab: BrowserTab, label: Str) {
   tab.click("Reinstate")
 }
 
-fn problems_now(tab: BrowserTab) -> List<Text> {
-  tab.click("Back")
-  problems(tab)
-}
-
 test "without the tick, the contracts that fall are listed and not ended" {
   tab = open_work(one_owner(chain))
   start_ending(tab, "Contract 1", "2027-07-01")
@@ -56,7 +40,7 @@ test "without the tick, the contracts that fall are listed and not ended" {
   tab.click("End contract")
   expect tab.is_visible("Contract #1 grants nothing from 1 Jul 2027 on.")
   expect ended(tab) == ["#1 1 Jul 2027"]
-  expect problems_now(tab)
+  expect problems(tab)
     == ["Never acquired", second_half, "#2 Agency", "Never acquired", second_half, "#3 Tagblatt"]
 }
 
@@ -68,15 +52,15 @@ test "with the tick they're ended in one step, for one element or two" {
 
   tab = open_work(work)
   start_ending(tab, "Contract 1", "2027-07-01")
-  losses = preview(tab)
+  losses = findings(tab, within: "dialog")
   tab.click(box)
   expect falling(tab) == ["#2 Group → Agency", "#3 Agency → Tagblatt"]
-  expect preview(tab) == losses and losses.has("Tagblatt loses")
+  expect findings(tab, within: "dialog") == losses and losses.has("Tagblatt loses")
   tab.click("End 3 contracts")
   expect tab.is_visible("Ended 3 contracts. They grant nothing from 1 Jul 2027 on.")
-  expect ended(tab) == three_ended and problems_now(tab).is_empty()
-  expect verdict(tab, "Tagblatt", "2027-06-30") == "yes"
-  expect verdict(tab, "Tagblatt", "2027-07-01") == "no"
+  expect ended(tab) == three_ended and problems(tab).is_empty()
+  expect verdicts(tab, [:tagblatt], date: "2027-06-30") == "yes"
+  expect verdicts(tab, [:tagblatt], date: "2027-07-01") == "no"
   tab.click(css("button[aria-label=Undo]"))
   expect ended(tab).is_empty() and tab.is_disabled("Undo")
   tab.click("Redo")
@@ -125,7 +109,7 @@ test "nothing falls under a contract that was ended earlier, even if the box had
   tab.click("End contract")
   expect tab.is_visible("Contract #1 grants nothing from 1 Jul 2027 on.")
   expect ended(tab) == ["#1 1 Jul 2027", "#2 1 May 2027"]
-  expect problems_now(tab) == [
+  expect problems(tab) == [
     "Never acquired",
     "Germany German · Print 1 May 2027 – 31 Dec 2027 (245 days)",
     "#3 Tagblatt",
@@ -138,8 +122,8 @@ test "Reinstate brings back just the one contract" {
   end_all(tab, 3)
   tab.click("Reinstate")
   expect ended(tab) == three_ended[1..]
-  expect verdict(tab, "Group", "2027-07-01") == "yes"
-  expect verdict(tab, "Agency", "2027-07-01") == "no"
+  expect verdicts(tab, [:group], date: "2027-07-01") == "yes"
+  expect verdicts(tab, [:agency], date: "2027-07-01") == "no"
 }
 
 test "Reinstate leaves the ending that the tick replaced" {
@@ -153,8 +137,8 @@ test "Reinstate leaves the ending that the tick replaced" {
   tab.click("Contract 2")
   details = tab.texts(css("aside .alert"))
   for label in ["Contract 1", "Contract 2"] { reinstate(tab, label) }
-  expect verdict(tab, "Tokyo", "2027-09-30") == "yes"
-  expect verdict(tab, "Tokyo", "2027-10-01") == "no"
+  expect verdicts(tab, [:tokyo], date: "2027-09-30") == "yes"
+  expect verdicts(tab, [:tokyo], date: "2027-10-01") == "no"
   expect list == ["#2 Agency → Tokyo, already ended from 1 Oct 2027"]
   expect details == [
     "Ended early. It grants nothing from 1 Jul 2027 on. Reinstate would leave it ended from 1 Oct 2027.",
@@ -162,7 +146,7 @@ test "Reinstate leaves the ending that the tick replaced" {
   tab.click("Contract 2")
   expect tab.texts(css("aside .alert")) == ["Ended early. It grants nothing from 1 Oct 2027 on."]
   tab.click("Reinstate")
-  expect verdict(tab, "Tokyo", "2027-10-01") == "yes"
+  expect verdicts(tab, [:tokyo], date: "2027-10-01") == "yes"
 }
 
 test "replaced endings survive an edit and a download, and come back one at a time" {
@@ -174,7 +158,7 @@ test "replaced endings survive an edit and a download, and come back one at a ti
     end_all(tab, count)
   }
 
-  for target in ["Contract 3", "Edit"] { tab.click(target) }
+  start_editing(tab, "Contract 3")
   pick(tab, "formats", "Web")
   tab.click("Save contract")
   choose(tab, "Download all works")
@@ -220,7 +204,7 @@ test "one that hasn't begun falls, and one that delivered nothing keeps its prob
   ]
   end_all(tab, 6)
   expect ended(tab) == [1, 3, 4, 5, 6, 7].map(number => "#{number} 1 Jul 2027")
-  expect problems_now(tab) == [
+  expect problems(tab) == [
     "Never acquired",
     "France, Belgium, Switzerland French · Audio 1 Mar 2027 – 30 Jun 2027 (122 days)",
     "#5 Boussole",
@@ -248,7 +232,7 @@ test "a sale of two elements falls only once neither is delivered" {
   tab = open_tab("/")
   tab.type("Work", "The Salt Harvest")
   start_ending(tab, "Contract 2", "2027-04-01")
-  expect preview(tab).has("Fernweh loses") and not tab.is_visible(box)
+  expect findings(tab, within: "dialog").has("Fernweh loses") and not tab.is_visible(box)
   tab.click("Cancel")
 
   // The photographs run out on 30 June.

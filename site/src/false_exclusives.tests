@@ -1,6 +1,6 @@
 // What the page says of an exclusive that its seller never had.
 import test_tabs { css }
-import ./kit/steps { holdings, left_to_sell, listed, open_question, problems, verdicts }
+import ./kit/steps { findings, holdings, left_to_sell, open_question, problems, verdicts }
 import ./kit/works { one_owner, sale }
 import ./rules/contract { to_sell, to_sell_exclusively, to_use, to_use_alone }
 
@@ -51,7 +51,7 @@ test "a second route doesn't free the agency's other buyer, until the agency's g
     one_owner(false_promise[..] + [sale(:agency, :osaka, to_use, last: "2027-03-01")])
   )
   expect verdicts(tab, [:owner, :osaka]) == "yes disputed"
-  expect listed(tab)[0] == "Promised to Tokyo alone in #2, by a seller with no exclusive to give"
+  expect findings(tab)[0] == "Promised to Tokyo alone in #2, by a seller with no exclusive to give"
   expect verdicts(tab, [:owner, :osaka], date: "2027-03-02") == "yes yes"
 }
 

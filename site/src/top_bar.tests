@@ -1,6 +1,6 @@
 import json
 import test_tabs { TabStorageArea, css, open_tab }
-import ./kit/steps { choose, delete_open_work, import_file, open_with, pick, titles }
+import ./kit/steps { choose, delete_open_work, fill_in, import_file, open_with, titles }
 import ./rules/sample
 
 with test_tabs
@@ -116,10 +116,7 @@ test "a contract can be added to a work from a file that has the largest number"
   text = json.encode(sample.library(2027))
   import_file(tab, text.replace(`"number":10`, "\"number\":{Int.max_value()}"))
   tab.drag("New contract from Ingrid Solheim", "Tagblatt")
-  for (field, name) in [("territories", "Peru"), ("languages", "Dutch"), ("formats", "Book")] {
-    pick(tab, field, name)
-  }
-
+  fill_in(tab, "Peru", "Dutch", "Book")
   tab.click("Save contract")
   expect tab.count(css(".label")) == 11
 }

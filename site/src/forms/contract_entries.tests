@@ -1,7 +1,7 @@
 // Fills in the contract form in a random order, with slips, and keeps a note of what was entered.
 import random
 import test_tabs { BrowserTab, css, open_tab }
-import ../kit/steps { leave_text, pick, press_keys }
+import ../kit/steps { leave_text, pick, press_keys, start_editing }
 import ../kit/works { day }
 import ../rules/block { Block, last_day }
 import ../rules/catalog { Axis }
@@ -147,7 +147,7 @@ test "the fields keep what's entered, and the form checks and saves just that" {
   if seed % 2 == 1 { shuffled += text_steps }
   rng.shuffle(edit shuffled)
   tab = open_tab("/")
-  for target in ["Contract 3", "Edit"] { tab.click(target) }
+  start_editing(tab, "Contract 3")
   var entered = Entered {
     days: [:date("2027-01-01"), :date("2027-12-31")],
     scope: saved(tab).scope,

@@ -1,22 +1,13 @@
 import test_tabs { BrowserTab, css, open_tab, role }
-import ../kit/steps { leave_text, listed, pick, press_keys }
+import ../kit/steps {
+  answer, ask, fill_in, findings, leave_text, pick, press_keys, problems, start_editing,
+}
 
 with test_tabs
 
 const last_is_no_date = "The last day isn't a date. Correct it, or clear it."
 
 fn warnings(tab: BrowserTab) -> List<Text> { tab.texts(css(".check h3, .check li, .check .alert")) }
-
-fn start_editing(tab: BrowserTab, label: Str) {
-  tab.click(label)
-  tab.click("Edit")
-}
-
-fn fill_in(tab: BrowserTab, territory: Str, language: Str, format: Str) {
-  pick(tab, "territories", territory)
-  pick(tab, "languages", language)
-  pick(tab, "formats", format)
-}
 
 test "a wire that's dragged to a buyer becomes a contract, once it's filled in" {
   tab = open_tab("/")
@@ -29,7 +20,7 @@ test "a wire that's dragged to a buyer becomes a contract, once it's filled in" 
   tab.click("Save contract")
   expect tab.is_visible("Contract #11")
     and tab.texts(css("aside h2")) == ["Meridian Media → Tagblatt"]
-  expect listed(tab) == [
+  expect findings(tab) == [
     "Non-exclusive, may pass on",
     "Nordics except Iceland German · App 1 Mar 2027 – 29 Feb 2028 (366 days)",
   ]
@@ -69,8 +60,7 @@ test "a clash and an overreach are shown before the contract is saved" {
 
 test "moving a contract's first day settles its clash" {
   tab = open_tab("/")
-  tab.click("Contract 4")
-  tab.click("Edit")
+  start_editing(tab, "Contract 4")
   tab.type("First day", "2029-01-01")
   expect warnings(tab) == ["The last day can't be before the first."]
   tab.type("First day", "2028-01-01")
@@ -80,8 +70,7 @@ test "moving a contract's first day settles its clash" {
 
 test "an edit warns of what it would break further down" {
   tab = open_tab("/")
-  tab.click("Contract 2")
-  tab.click("Edit")
+  start_editing(tab, "Contract 2")
   tab.click("All other formats")
   expect warnings(tab)
     == ["Never acquired", "Japan Japanese · Print, Web 1 Jan 2027 – 31 Dec 2028 (731 days)"]
@@ -89,8 +78,7 @@ test "an edit warns of what it would break further down" {
 
 test "a last day that's half typed isn't saved as no end" {
   tab = open_tab("/")
-  tab.click("Contract 3")
-  tab.click("Edit")
+  start_editing(tab, "Contract 3")
   tab.press_in("Last day, if any", "backspace")
   expect tab.is_disabled("Save contract")
   tab.press("enter")
@@ -108,18 +96,16 @@ test "a last day of 31 September stays as typed after a click on the map, and ca
   // Only the day is typed again, so the month and the year have to be there still.
   press_keys(tab, "Last day, if any", "right 3 0")
   tab.click("Save contract")
-  expect listed(tab)[1]
+  expect findings(tab)[2]
     == "Germany, Austria, Switzerland, Italy German · Print, Web 1 Jan 2027 – 30 Sep 2027 (273 days)"
-  tab.click("Back")
-  expect tab.texts(css(".problem :is(h3, h4, li, .terms button)")) == [
+  expect problems(tab) == [
     "Never acquired",
     "Photographs",
     "Germany, Austria German · Print 1 Oct 2027 – 31 Dec 2027 (92 days)",
     "#3 Fernweh",
   ]
-  tab.click("May it run?")
-  tab.type("On", "2027-12-01")
-  expect tab.is_visible("No, Fernweh may not run it.")
+  ask(tab, :fernweh, date: "2027-12-01")
+  expect answer(tab) == ["No, Fernweh may not run it.", "Text alone may run."]
 }
 
 test "a day that isn't a date stops the form, whatever is clicked next" {
@@ -146,21 +132,19 @@ test "a last day that's cleared a part at a time is no end, once it's wholly bla
   tab.press("backspace")
   expect warnings(tab).any(it => it.ends_with("From 1 Jan 2030"))
   tab.click("Save contract")
-  expect listed(tab)[1] == "Germany, Austria, Switzerland German · Print, Web From 1 Jan 2027"
+  expect findings(tab)[1] == "Germany, Austria, Switzerland German · Print, Web From 1 Jan 2027"
 }
 
 test "a contract with no last day still has none after a reload and an edit" {
   tab = open_tab("/")
-  tab.click("Contract 10")
-  tab.click("Edit")
+  start_editing(tab, "Contract 10")
   tab.type("Last day, if any", "")
   tab.click("Save contract")
   tab.reload()
-  tab.click("Contract 10")
-  tab.click("Edit")
+  start_editing(tab, "Contract 10")
   expect tab.value("Last day, if any") == ""
   tab.click("Save contract")
-  expect listed(tab) == ["Non-exclusive, own use only", "Japan Japanese · Print From 1 Jan 2027"]
+  expect findings(tab) == ["Non-exclusive, own use only", "Japan Japanese · Print From 1 Jan 2027"]
 }
 
 test "a contract that's written after a deletion replaces no other" {
@@ -196,8 +180,7 @@ test "the map shades where the chosen seller has something to pass on" {
 
 test "Enter after a territory that isn't listed doesn't save the contract without it" {
   tab = open_tab("/")
-  tab.click("Contract 4")
-  tab.click("Edit")
+  start_editing(tab, "Contract 4")
   tab.click("Exclusive")
   pick(tab, "territories", "Liechtenstein")
   expect tab.count(css("dialog")) == 1 and tab.stored(:unsent, "library") is none
@@ -207,8 +190,7 @@ test "Enter after any text in a list's field adds a chip or leaves the text, and
   field = each("territories", "languages", "formats")
   text = each("xyz", "Austria", "German", "Print", "a", "Web, App")
   tab = open_tab("/")
-  tab.click("Contract 4")
-  tab.click("Edit")
+  start_editing(tab, "Contract 4")
   chips = tab.texts(css("dialog .fields"))
   pick(tab, field, text)
   expect tab.count(css("dialog")) == 1

@@ -1,5 +1,5 @@
 import test_tabs { BrowserTab, css, open_tab }
-import ../kit/steps { answer, ask, choose, import_file, open_work, problems, tick }
+import ../kit/steps { answer, ask, choose, import_file, open_work, problems, start_editing, tick }
 import ../kit/works { short_photographs, two_owners }
 import ../rules/work { samples_before_elements }
 
@@ -117,7 +117,7 @@ test "the question is withdrawn if another tab changes the work" {
   first = open_work(two_owners(short_photographs))
   second = open_tab("/")
   press(first, "Remove Photographs")
-  for target in ["Contract 3", "Edit"] { second.click(target) }
+  start_editing(second, "Contract 3")
   tick(second, "dialog", "Text")
   expect first.is_visible("Remove element")
   second.click("Save contract")

@@ -1,22 +1,14 @@
-import test_tabs { BrowserTab, css, open_tab }
-import ../kit/steps { findings, listed, open_work }
+import test_tabs { css, open_tab }
+import ../kit/steps { findings, open_work, start_ending }
 import ../kit/works { sale, short_photographs, two_owners }
 import ../rules/contract { to_use }
 
 with test_tabs
 
-pub fn start_ending(tab: BrowserTab, contract: Str, day: Str) {
-  tab.click(contract)
-  tab.click("End early")
-  tab.type("First day without it", day)
-}
-
-pub fn preview(tab: BrowserTab) -> List<Text> { tab.texts(css("dialog .effects :is(h3, li)")) }
-
 test "ending a contract takes only what has no other route, as its preview says" {
   tab = open_tab("/")
   start_ending(tab, "Contract 2", "2028-01-01")
-  expect preview(tab) == [
+  expect findings(tab, within: "dialog") == [
     "Northlight Agency loses",
     "Asia, Oceania All languages · Print, Web 1 Jan 2028 – 31 Dec 2028 (366 days)",
     "Kaze Shobo loses",
@@ -29,7 +21,7 @@ test "ending a contract takes only what has no other route, as its preview says"
   expect tab.texts(css(".label[data-trouble=overreach] .tag")) == ["#5", "#7", "#8", "#9"]
   tab.reload()
   tab.click("Kaze Shobo")
-  expect listed(tab)[1..] == [
+  expect findings(tab)[1..] == [
     "Japan Japanese · Print, Web 1 Jan 2027 – 31 Dec 2027 (365 days)",
     "Japan Japanese · Print 1 Jan 2028 – 31 Dec 2029 (731 days)",
   ]
@@ -52,7 +44,7 @@ test "the contract that's ended is the one that was opened, once an earlier one 
   tab.click("Contract 4")
   tab.click("Delete")
   start_ending(tab, "Contract 9", "2028-01-01")
-  expect preview(tab)[..2]
+  expect findings(tab, within: "dialog")[..2]
     == ["Kaze Shobo loses", "Japan Japanese · Web 1 Jan 2028 – 31 Dec 2028 (366 days)"]
   tab.click("End contract")
   expect tab.texts(css(".label")).filter(it => it.contains("Ended"))
@@ -63,7 +55,7 @@ test "the preview warns an owner that depends on a grant back" {
   tab = open_tab("/")
   tab.type("Work", "A City That Plans in Centuries")
   start_ending(tab, "Contract 2", "2031-01-01")
-  expect preview(tab) == [
+  expect findings(tab, within: "dialog") == [
     "Longitude is shut out of these by an exclusive",
     "United Kingdom, Ireland English · All formats 1 Jan 2031 – 31 Dec 2031 (365 days)",
   ]

@@ -1,5 +1,5 @@
 import test_tabs { BrowserTab, css, open_tab }
-import ../kit/steps { choose, delete_open_work }
+import ../kit/steps { choose, delete_open_work, start_editing }
 
 with test_tabs
 
@@ -9,10 +9,7 @@ fn is_warned(tab: BrowserTab) -> Bool {
 
 test "a contract's form warns before it puts back dates that another tab has corrected" {
   (first, second) = (open_tab("/"), open_tab("/"))
-  for tab in [first, second] {
-    tab.click("Contract 4")
-    tab.click("Edit")
-  }
+  for tab in [first, second] { start_editing(tab, "Contract 4") }
 
   second.type("First day", "2028-01-01")
   expect not is_warned(first)
@@ -49,7 +46,7 @@ type Editor = contract | party | work
 
 fn open_editor(tab: BrowserTab, editor: Editor) {
   match editor {
-    :contract => for target in ["Contract 4", "Edit"] { tab.click(target) }
+    :contract => start_editing(tab, "Contract 4")
     :party => for target in ["Alpenblick", "Edit party"] { tab.click(target) }
     :work => choose(tab, "Rename this work…")
   }

@@ -1,6 +1,6 @@
 import json
 import test_tabs { css, open_tab }
-import ../kit/steps { listed, open_with }
+import ../kit/steps { findings, open_with }
 import ../rules/contract { to_sell, to_sell_exclusively, to_use, to_use_alone }
 import ../rules/sample
 
@@ -9,7 +9,7 @@ with test_tabs
 test "a contract shows what it says, and what of that arrives" {
   tab = open_tab("/")
   tab.click("#7 Harbor Review")
-  expect listed(tab) == [
+  expect findings(tab) == [
     "Non-exclusive, own use only",
     "United States English · Web 1 Jul 2027 – 30 Jun 2029 (731 days)",
     "What does reach Harbor Review",
@@ -43,7 +43,7 @@ test "an exclusive that its seller never had isn't said to reach the buyer" {
     tab.click(css(".party, [role=tab]", showing: target))
   }
 
-  expect listed(tab) == ["Clear to run", "Japan Japanese · Print, Web 1 Mar 2027 (1 day)"]
+  expect findings(tab) == ["Clear to run", "Japan Japanese · Print, Web 1 Mar 2027 (1 day)"]
 }
 
 // Northlight buys on one set of terms in #2, and sells to Kaze on another in #9.
@@ -66,5 +66,5 @@ test "a contract is vouched for, or called exclusive, just when its seller's ter
     tab.click(css(".party, [role=tab]", showing: target))
   }
 
-  expect listed(tab).has("Exclusive to Kaze Shobo, under #9") == (is_backed and sold.is_exclusive)
+  expect findings(tab).has("Exclusive to Kaze Shobo, under #9") == (is_backed and sold.is_exclusive)
 }

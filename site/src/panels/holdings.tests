@@ -1,6 +1,5 @@
 import test_tabs { BrowserTab, css, open_blank_tab, open_tab, wait }
-import ../forms/ending_form { start_ending }
-import ../kit/steps { findings, listed, open_work, show }
+import ../kit/steps { findings, open_work, show, start_ending }
 import ../kit/works { one_owner, sale, short_photographs, two_owners }
 import ../rules/contract { to_sell_exclusively, to_use, to_use_alone }
 
@@ -9,7 +8,7 @@ with test_tabs
 test "a party holds only the part of its contract that its seller had" {
   tab = open_tab("/")
   tab.click("Boussole")
-  expect listed(tab) == [
+  expect findings(tab) == [
     "Exclusive, own use only",
     "France, Belgium, Switzerland French · Print, Web 1 Mar 2027 – 30 Jun 2028 (488 days)",
   ]
@@ -20,7 +19,7 @@ test "a party holds only the part of its contract that its seller had" {
 test "what was sold twice is disputed, and the rest is not" {
   tab = open_tab("/")
   tab.click("Alpenblick")
-  expect listed(tab) == [
+  expect findings(tab) == [
     "Exclusive, own use only",
     "Austria, Switzerland German · Print 1 Jan 2028 – 31 Mar 2028 (91 days)",
     "Disputed by someone else's exclusive",
@@ -32,16 +31,16 @@ test "what was sold twice is disputed, and the rest is not" {
 test "a buyer of something that couldn't be passed on holds nothing" {
   tab = open_tab("/")
   tab.click("Tagblatt")
-  expect tab.is_visible("No rights reach Tagblatt.") and listed(tab).is_empty()
+  expect tab.is_visible("No rights reach Tagblatt.") and findings(tab).is_empty()
 }
 
 test "a tile narrows the list to its territory" {
   tab = open_tab("/")
   tab.click("Ingrid Solheim")
   tab.click("Brazil")
-  expect listed(tab) == ["Owned outright", "Brazil All languages · All formats At any time"]
+  expect findings(tab) == ["Owned outright", "Brazil All languages · All formats At any time"]
   tab.type("Party", "Kaze Shobo")
-  expect listed(tab) == [
+  expect findings(tab) == [
     "Non-exclusive, own use only",
     "Japan Japanese · Print, Web 1 Jan 2027 – 31 Dec 2028 (731 days)",
     "Japan Japanese · Print 1 Jan 2029 – 31 Dec 2029 (365 days)",
@@ -104,9 +103,9 @@ test "a territory with only earlier rights is no longer held, though the list st
   expect tab.texts(css("aside .tile.past")) == ["DE", "AT", "CH"]
   expect tab.texts(css("aside .key li")) == ["No longer held", "Nothing held"]
   days = "German · Print, Web 1 Jan 2027 – 28 Feb 2027 (59 days)"
-  expect listed(tab) == ["Exclusive, own use only", "Germany, Austria, Switzerland {days}"]
+  expect findings(tab) == ["Exclusive, own use only", "Germany, Austria, Switzerland {days}"]
   tab.click("Austria")
-  expect listed(tab) == ["Exclusive, own use only", "Austria {days}"]
+  expect findings(tab) == ["Exclusive, own use only", "Austria {days}"]
 }
 
 test "a right whose last day is today is shaded until midnight, and no longer" {

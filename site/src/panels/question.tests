@@ -1,7 +1,7 @@
 import random
 import test_tabs { BrowserTab, css, open_blank_tab, open_tab, wait }
 import time { Date }
-import ../kit/steps { leave_text, listed, pick, press_keys }
+import ../kit/steps { answer, findings, leave_text, pick, press_keys }
 import ../rules/wording
 
 with test_tabs
@@ -22,12 +22,10 @@ fn asking_an_hour_before_midnight() -> BrowserTab {
   tab
 }
 
-fn verdict(tab: BrowserTab) -> Text { tab.texts(css(".verdict")).join("") }
-
 test "a title may run the work in its own market, and the route is shown" {
   tab = asking()
-  expect verdict(tab) == "Yes, Fernweh may run it."
-  expect listed(tab) == [
+  expect answer(tab) == ["Yes, Fernweh may run it."]
+  expect findings(tab) == [
     "Clear to run",
     "Germany, Austria, Switzerland German · Print, Web 1 Mar 2027 (1 day)",
     "The rights come through",
@@ -42,8 +40,8 @@ test "a run that outlasts the term and meets a rival is split to the day" {
   tab = asking()
   tab.type("On", "2027-12-31")
   tab.type("Through (optional)", "2028-01-02")
-  expect verdict(tab) == "Only in part."
-  expect listed(tab)[..4] == [
+  expect answer(tab) == ["Only in part."]
+  expect findings(tab)[..4] == [
     "These don't reach Fernweh",
     "Germany, Austria, Switzerland German · Print, Web 1 Jan 2028 – 2 Jan 2028 (2 days)",
     "Exclusive to Alpenblick, under #4",
@@ -54,39 +52,40 @@ test "a run that outlasts the term and meets a rival is split to the day" {
 test "the same question can be put for another party by its card" {
   tab = asking()
   tab.click("Meridian Media")
-  expect verdict(tab) == "No, Meridian Media may not run it."
-  expect listed(tab)[0] == "Signed away to Fernweh, in #3"
+  expect answer(tab) == ["No, Meridian Media may not run it."]
+  expect findings(tab)[0] == "Signed away to Fernweh, in #3"
 }
 
 test "a right that was sold twice is disputed" {
   tab = asking()
   tab.type("Party", "Alpenblick")
   tab.type("On", "2027-11-01")
-  expect verdict(tab) == "Not safely. It's disputed."
+  expect answer(tab) == ["Not safely. It's disputed."]
 }
 
 test "a territory is found by its code" {
   tab = asking()
   pick(tab, "ask-territories", "it")
-  expect listed(tab)[1] == "Italy German · Print, Web 1 Mar 2027 (1 day)"
+  expect findings(tab)[1] == "Italy German · Print, Web 1 Mar 2027 (1 day)"
 }
 
 test "a name that's typed but not picked gets no verdict, until it's cleared or picked" {
   tab = asking()
   tab.type("Work", "The Salt Harvest")
   leave_text(tab, "ask-territories", "France")
-  expect verdict(tab) == "" and tab.count(css("[data-verdict]")) == 0
+  expect answer(tab).is_empty() and tab.count(css("[data-verdict]")) == 0
   expect tab.is_visible("“France” in Territories isn't picked. Pick it, or clear it.")
   leave_text(tab, "ask-territories", "")
-  expect verdict(tab) == "Yes, Fernweh may run it." and tab.count(css(".place [data-verdict]")) == 5
+  expect answer(tab) == ["Yes, Fernweh may run it."]
+    and tab.count(css(".place [data-verdict]")) == 5
   pick(tab, "ask-territories", "France")
-  expect verdict(tab) == "Only in part."
+  expect answer(tab) == ["Only in part.", "None of these elements would get a yes alone."]
 }
 
 test "a question that's unfinished gets advice and no verdict" {
   tab = asking()
   tab.type("Through (optional)", "2027-02-28")
-  expect tab.is_visible("The last day can't be before the first.") and verdict(tab) == ""
+  expect tab.is_visible("The last day can't be before the first.") and answer(tab).is_empty()
   tab.press_in(css("#ask-languages"), "backspace")
   expect tab.is_visible("Choose at least one language.") and tab.count(css("[data-verdict]")) == 0
 }
@@ -96,17 +95,17 @@ test "a date that's being corrected keeps its other parts" {
   tab.press_in("On", "backspace")
   expect tab.is_visible("Enter the first day.")
   tab.press("5")
-  expect tab.value("On") == "2027-05-01" and listed(tab)[1].contains("1 May 2027")
+  expect tab.value("On") == "2027-05-01" and findings(tab)[1].contains("1 May 2027")
 }
 
 test "a group that has granted an exclusive back to the owner may not run it there" {
   tab = asking()
   tab.type("Work", "A City That Plans in Centuries")
-  expect verdict(tab) == "Yes, Longitude may run it."
+  expect answer(tab) == ["Yes, Longitude may run it."]
   expect tab.texts(css(".route li")) == ["#2 Meridian Media → Longitude"]
   tab.click("Meridian Media")
-  expect verdict(tab) == "No, Meridian Media may not run it."
-  expect listed(tab)[..2] == [
+  expect answer(tab) == ["No, Meridian Media may not run it."]
+  expect findings(tab)[..2] == [
     "Signed away to Longitude, in #2",
     "United Kingdom, Ireland English · All formats 1 Mar 2027 (1 day)",
   ]
@@ -115,10 +114,10 @@ test "a group that has granted an exclusive back to the owner may not run it the
 test "a run through 31 June gets no yes for its first day alone" {
   tab = asking()
   press_keys(tab, "Through (optional)", "0 6 3 1 2 0 2 8")
-  expect verdict(tab) == "" and tab.count(css("[data-verdict]")) == 0
+  expect answer(tab).is_empty() and tab.count(css("[data-verdict]")) == 0
   expect tab.is_visible("The last day isn't a date. Correct it, or clear it.")
   tab.type("Through (optional)", "2028-06-30")
-  expect verdict(tab) == "Only in part."
+  expect answer(tab) == ["Only in part."]
 }
 
 test "a mistyped last day stays in the question, whatever is clicked next" {
@@ -130,13 +129,13 @@ test "a mistyped last day stays in the question, whatever is clicked next" {
   }
 
   press_keys(tab, "Through (optional)", "right 3 0")
-  expect listed(tab)[1].ends_with("1 Mar 2027 – 30 Jun 2027 (122 days)")
+  expect findings(tab)[1].ends_with("1 Mar 2027 – 30 Jun 2027 (122 days)")
 }
 
 test "a question that's left open overnight shows the day that it's answered for" {
   tab = asking_an_hour_before_midnight()
   wait(71m)
-  expect listed(tab)[1].ends_with("2 Mar 2027 (1 day)") and tab.value("On") == "2027-03-02"
+  expect findings(tab)[1].ends_with("2 Mar 2027 (1 day)") and tab.value("On") == "2027-03-02"
 }
 
 table Day | label: Str {

@@ -1,4 +1,5 @@
 import test_tabs { css, open_tab }
+import ../kit/steps { start_ending }
 
 with test_tabs
 
@@ -22,9 +23,7 @@ test "contracts can be searched and opened, and each has its own marks" {
 
 test "the bar of a contract that was ended stops there" {
   tab = open_tab("/")
-  tab.click("Contract 1")
-  tab.click("End early")
-  tab.type("First day without it", "2028-01-01")
+  start_ending(tab, "Contract 1", "2028-01-01")
   tab.click("End contract")
   tab.click("Timeline")
   expect tab.count(css("tbody tr:first-child i.term[style*='width: 33.3%']")) == 1

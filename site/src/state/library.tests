@@ -1,6 +1,6 @@
 import json
 import test_tabs { BrowserTab, TabStorageArea, css, open_tab }
-import ../kit/steps { choose, delete_open_work, import_file, open_with, pick, titles }
+import ../kit/steps { choose, delete_open_work, fill_in, import_file, open_with, titles }
 import ../rules/contract { Contract }
 import ../rules/work { samples_before_elements }
 
@@ -57,10 +57,7 @@ fn make(tab: BrowserTab, change: Change) {
     :add_contract => {
       tab.click("New contract")
       tab.type("Buyer", "Tagblatt")
-      for (field, name) in [("territories", "Peru"), ("languages", "Dutch"), ("formats", "Book")] {
-        pick(tab, field, name)
-      }
-
+      fill_in(tab, "Peru", "Dutch", "Book")
       tab.click("Save contract")
     }
     :end_contract => for target in ["Contract 3", "End early", "End contract"] { tab.click(target) }

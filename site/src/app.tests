@@ -1,5 +1,6 @@
 import test_tabs { css, open_tab }
-import ./kit/steps { answer, fill_in, findings, start_editing }
+import ./kit/steps { answer, fill_in, findings, open_work, start_editing, tick }
+import ./kit/works { tangled }
 
 with test_tabs
 
@@ -120,4 +121,21 @@ test "a highlight lights just one element's contracts, until another work is ope
   tab.type("Highlight", "Highlight Photographs")
   tab.type("Work", "The Last Ice Road")
   expect tab.count(css(".dim")) == 0
+}
+
+test "a tangle of a hundred contracts can be opened and looked through" {
+  set_time_limit(120s)
+  tab = open_work(tangled(30, 100, element_count: each(1, 3)))
+  expect tab.count(css(".label")) == 100
+  tab.click("Holdings")
+  tab.type("Party", "Party 0")
+  expect tab.is_visible("Owned outright")
+  tab.click("May it run?")
+  expect tab.count(css(".flag[data-verdict]")) == 30
+  tab.click("Left to sell")
+  if tab.is_visible("Elements") {
+    for name in ["Element 1", "Element 2"] { tick(tab, ".sheet", name) }
+  }
+
+  expect tab.count(css("tbody tr")) == 25
 }

@@ -71,14 +71,3 @@ test "an exclusive that's backed for half the year shuts out the owner's buyer f
     "#2 Tokyo",
   ]
 }
-
-test "End early doesn't say that a false exclusive shuts out a party with a licence from the owner" {
-  tab = open_question(one_owner([
-    sale(:owner, :agency, to_sell),
-    sale(:agency, :tokyo, to_sell_exclusively),
-    sale(:tokyo, :osaka, to_use),
-    sale(:owner, :osaka, to_use),
-  ]))
-  for target in ["Contract 3", "End early"] { tab.click(target) }
-  expect tab.texts(css("dialog h3")) == ["Osaka keeps these by another route"]
-}

@@ -84,6 +84,14 @@ pub fn start_ending(tab: BrowserTab, contract: Str, date: Str) {
   tab.type("First day without it", date)
 }
 
+// Ticks the box in End early, and ends this many contracts.
+pub fn end_all(tab: BrowserTab, count: Int) {
+  tab.click("Also end the contracts that fall with it")
+  tab.click("End {count} contracts")
+}
+
+pub fn falling(tab: BrowserTab) -> List<Text> { tab.texts(css(".falling li")) }
+
 // The number of each contract that's ended, and the day, as its label gives them.
 pub fn ended(tab: BrowserTab) -> List<Text> {
   tab.texts(css(".label.ended")).map(it => "{it.cut(' ').0} {it.cut_text("Ended from ").1 else ""}")

@@ -1,4 +1,5 @@
 // The works that tests start from.
+import random { Rng }
 import time { Date, DayNumber }
 import ../diagram/arrange
 import ../rules/block { Block }
@@ -6,6 +7,7 @@ import ../rules/catalog { Axis }
 import ../rules/contract {
   Contract, ElementId, PartyId, Terms, to_sell, to_sell_exclusively, to_use,
 }
+import ../rules/picks { Picks }
 import ../rules/small_world { span, wired }
 import ../rules/work { Party, Role, Work }
 
@@ -38,6 +40,14 @@ pub const short_photographs: List<Sale> = [
   sale(:writer, :group, to_sell_exclusively, of: :text, places: "DE AT CH", formats: "print web"),
   sale(:photographer, :group, to_sell, of: :photographs, places: "DE AT", last: "2027-06-30"),
   sale(:group, :fernweh, to_use, of: :both),
+]
+
+// Group sells on down a chain, and also to Fernweh until the end of March.
+pub const long_chain: List<Sale> = [
+  sale(:owner, :group, to_sell),
+  sale(:group, :agency, to_sell),
+  sale(:agency, :tagblatt, to_sell),
+  sale(:group, :fernweh, to_sell, last: "2027-03-31"),
 ]
 
 pub fn day(date: Str) -> DayNumber { Date.parse(date)?.day_number() else panic("that's a date") }
@@ -90,6 +100,44 @@ pub fn work_between(party_count: Int, pairs: [(PartyId, PartyId)]) -> Work {
   work
 }
 
+// A work that's far larger and more tangled than a real one, with contracts drawn at random.
+pub fn tangled(party_count: Int, contract_count: Int, element_count: Int = 1) -> Work {
+  var rng = random.new(7)
+  var work =
+    Work(1, "A tangle", :article, Party { id: 0, name: "Party 0", role: :creator, x: 0, y: 0 })
+  for id in 1..party_count {
+    work.put_party(Party { id, name: "Party {id}", role: :title, x: 0, y: 0 })
+  }
+
+  for at in 1..element_count { work.add_element("Element {at}", at, []) }
+  for number in 1..=contract_count {
+    buyer = 1 + number % (party_count - 1)
+    first = 20_800 + rng.below(700)
+    scope = Block {
+      territories: some_of(:territory, edit rng),
+      languages: some_of(:language, edit rng),
+      formats: some_of(:format, edit rng),
+      first,
+      last: first + 200 + rng.below(1500),
+    }
+
+    elements =
+      work.elements.map(it => it.id).filter(id => element_count == 1 or (number + id) % 4 > 0)
+    terms = Terms { is_exclusive: rng.below(2) == 0, can_pass_on: rng.below(4) > 0 }
+    work.put_contract(Contract {
+      number,
+      seller: rng.below(1 + buyer / 3),
+      buyer,
+      elements,
+      scope,
+      terms,
+    })
+  }
+
+  for placed in arrange.tidied(work) { work.put_party(placed) }
+  work
+}
+
 // Adds the parties that the sales name, numbers the contracts from 1, and tidies the diagram.
 fn with_sales(take work: Work, sales: [Sale]) -> Work {
   for Sale { seller, buyer, terms, cover, scope } in sales {
@@ -110,4 +158,19 @@ fn with_sales(take work: Work, sales: [Sale]) -> Work {
 
 fn party(who: Who) -> Party {
   Party { id: Int(who), name: who.label, role: who.role, x: 0, y: 0 }
+}
+
+fn some_of(axis: Axis, edit rng: Rng) -> Picks {
+  if rng.below(4) == 0 { return axis.whole() }
+  var picks = if axis is :territory and rng.below(2) == 0 {
+    axis.groups()[rng.below(8)].picks
+  } else {
+    Picks.empty()
+  }
+
+  for _ in 0..1 + rng.below(4) {
+    picks = picks.union(Picks.only(rng.below(axis.entries().size)))
+  }
+
+  picks
 }

@@ -1,6 +1,10 @@
 import json
 import test_tabs { css, open_tab }
-import ../kit/steps { findings, open_with }
+import ../kit/steps {
+  choose, end_all, ended, falling, findings, import_file, open_with, open_work, pick, start_editing,
+  start_ending, verdicts,
+}
+import ../kit/works { day, long_chain, one_owner, sale }
 import ../rules/contract { to_sell, to_sell_exclusively, to_use, to_use_alone }
 import ../rules/sample
 
@@ -67,4 +71,80 @@ test "a contract is vouched for, or called exclusive, just when its seller's ter
   }
 
   expect findings(tab).has("Exclusive to Kaze Shobo, under #9") == (is_backed and sold.is_exclusive)
+}
+
+test "Reinstate brings back just the one contract" {
+  tab = open_work(one_owner(long_chain))
+  start_ending(tab, "Contract 1", "2027-07-01")
+  end_all(tab, 3)
+  tab.click("Reinstate")
+  expect ended(tab) == ["#2 1 Jul 2027", "#3 1 Jul 2027"]
+  expect verdicts(tab, [:group], date: "2027-07-01") == "yes"
+  expect verdicts(tab, [:agency], date: "2027-07-01") == "no"
+}
+
+test "Reinstate leaves the ending that the tick replaced" {
+  tab = open_work(one_owner([sale(:owner, :agency, to_sell), sale(:agency, :tokyo, to_sell)]))
+  start_ending(tab, "Contract 2", "2027-10-01")
+  tab.click("End contract")
+  start_ending(tab, "Contract 1", "2027-07-01")
+  list = falling(tab)
+  end_all(tab, 2)
+  tab.reload()
+  tab.click("Contract 2")
+  details = tab.texts(css("aside .alert"))
+  for target in ["Contract 1", "Reinstate", "Contract 2", "Reinstate"] { tab.click(target) }
+  expect verdicts(tab, [:tokyo], date: "2027-09-30") == "yes"
+  expect verdicts(tab, [:tokyo], date: "2027-10-01") == "no"
+  expect list == ["#2 Agency → Tokyo, already ended from 1 Oct 2027"]
+  expect details == [
+    "Ended early. It grants nothing from 1 Jul 2027 on. Reinstate would leave it ended from 1 Oct 2027.",
+  ]
+  tab.click("Contract 2")
+  expect tab.texts(css("aside .alert")) == ["Ended early. It grants nothing from 1 Oct 2027 on."]
+  tab.click("Reinstate")
+  expect verdicts(tab, [:tokyo], date: "2027-10-01") == "yes"
+}
+
+test "replaced endings survive an edit and a download, and come back one at a time" {
+  tab = open_work(one_owner(long_chain[..2] + [sale(:agency, :tokyo, to_sell)]))
+  start_ending(tab, "Contract 3", "2027-10-01")
+  tab.click("End contract")
+  for (label, date, count) in [("Contract 2", "2027-07-01", 2), ("Contract 1", "2027-05-01", 3)] {
+    start_ending(tab, label, date)
+    end_all(tab, count)
+  }
+
+  start_editing(tab, "Contract 3")
+  pick(tab, "formats", "Web")
+  tab.click("Save contract")
+  choose(tab, "Download all works")
+  other = open_tab("/", browser: "other")
+  import_file(other, tab.downloads()[0].body)
+  other.click("Contract 3")
+  expect other.has_text(css("aside .finding"), "Print, Web")
+  for left in [some("#3 1 Jul 2027"), some("#3 1 Oct 2027"), none] {
+    other.click("Reinstate")
+    expect ended(other)[..2] == ["#1 1 May 2027", "#2 1 May 2027"] and ended(other).get(2) == left
+  }
+}
+
+test "a double click on Reinstate takes back one ending" {
+  var work = one_owner(long_chain)
+  for date in ["2027-10-01", "2027-07-01"] { work.end_contract(3, day(date)) }
+  tab = open_work(work)
+  tab.click("Contract 3")
+  tab.double_click("Reinstate")
+  expect ended(tab) == ["#3 1 Oct 2027"]
+  tab.press_in("Reinstate", "enter")
+  expect ended(tab).is_empty()
+}
+
+test "Reinstate leaves an ending that another tab made while End early was open" {
+  (first, second) = (open_work(one_owner(long_chain)), open_tab("/"))
+  start_ending(first, "Contract 3", each("2027-04-01", "2027-05-01", "2027-07-01"))
+  start_ending(second, "Contract 3", "2027-05-01")
+  for tab in [second, first] { tab.click("End contract") }
+  first.click("Reinstate")
+  expect ended(first) == ["#3 1 May 2027"]
 }

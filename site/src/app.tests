@@ -1,27 +1,9 @@
+// Tests of the page as a whole. Those of one panel, form or sheet are beside it.
 import test_tabs { css, open_tab }
 import ./kit/steps { answer, fill_in, findings, open_work, start_editing, tick }
 import ./kit/works { tangled }
 
 with test_tabs
-
-test "the diagram draws each contract's terms, and marks those in trouble" {
-  tab = open_tab("/")
-  expect tab.texts(css(".party")).size == 10
-  expect tab.texts("Contract 4") == ["#4 Austria, Switzerland German · Print Oct 2027 – Mar 2028"]
-  expect tab.texts(css(".label[data-trouble=clash] .tag")) == ["#3", "#4"]
-  expect tab.texts(css(".label[data-trouble=overreach] .tag")) == ["#5", "#7", "#8"]
-  expect tab.count(css(".wire.exclusive[data-number]")) == 5
-  expect tab.count(css(".wire[data-number='2'] .head")) == 2
-  expect tab.count(css(".wire[data-number='3'] .head")) == 1
-}
-
-test "another work has its own diagram" {
-  tab = open_tab("/")
-  tab.type("Work", "A City That Plans in Centuries")
-  expect tab.texts(css(".party strong"))
-    == ["Longitude", "Meridian Media", "Fernweh", "El Faro Sur"]
-  expect tab.count(css("[data-trouble]")) == 0
-}
 
 test "every panel tells one story about a right that's granted back and sold again" {
   tab = open_tab("/")
@@ -91,36 +73,6 @@ test "a letter that's typed in a select or a field is no shortcut" {
   tab.click("May it run?")
   tab.press_in(each("Party", "Territories"), "p")
   expect tab.count(css("dialog")) == 0
-}
-
-test "the third sample has two owners, and photographs that run out first" {
-  tab = open_tab("/")
-  tab.type("Work", "The Salt Harvest")
-  expect tab.texts(css(".party small"))[..2] == ["Owns Text", "Owns Photographs"]
-  expect tab.texts(css(".problem :is(h3, h4, li)")) == [
-    "Never acquired",
-    "Photographs",
-    "Germany, Austria German · Print 1 Jul 2027 – 31 Dec 2027 (184 days)",
-  ]
-}
-
-test "a highlight lights just one element's contracts, until another work is opened" {
-  tab = open_tab("/")
-  expect not tab.is_visible("Highlight")
-  tab.type("Work", "The Salt Harvest")
-  for (choice, lit) in [
-    ("Highlight Photographs", "#2 #3 #5"),
-    ("No highlight", "#1 #2 #3 #4 #5"),
-    ("Highlight Text", "#1 #3 #4"),
-  ] {
-    tab.type("Highlight", choice)
-    expect tab.texts(css(".label:not(.dim) .tag")).join(" ") == lit
-  }
-
-  expect tab.count(css(".wire.dim")) == 2
-  tab.type("Highlight", "Highlight Photographs")
-  tab.type("Work", "The Last Ice Road")
-  expect tab.count(css(".dim")) == 0
 }
 
 test "a tangle of a hundred contracts can be opened and looked through" {

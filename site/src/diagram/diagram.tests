@@ -1,6 +1,6 @@
 import test_tabs { BrowserTab, css, open_tab }
 import ../kit/steps { open_work }
-import ../kit/works { work_between }
+import ../kit/works { short_photographs, two_owners, work_between }
 
 with test_tabs
 
@@ -14,6 +14,25 @@ fn start_dragging(tab: BrowserTab, name: Str) {
   tab.point_at(name, 20.0, 20.0)
   tab.pointer_down()
   tab.point_at(name, 120.0, 60.0)
+}
+
+test "the diagram draws each contract's terms, and marks those in trouble" {
+  tab = open_tab("/")
+  expect tab.texts(css(".party")).size == 10
+  expect tab.texts("Contract 4") == ["#4 Austria, Switzerland German · Print Oct 2027 – Mar 2028"]
+  expect tab.texts(css(".label[data-trouble=clash] .tag")) == ["#3", "#4"]
+  expect tab.texts(css(".label[data-trouble=overreach] .tag")) == ["#5", "#7", "#8"]
+  expect tab.count(css(".wire.exclusive[data-number]")) == 5
+  expect tab.count(css(".wire[data-number='2'] .head")) == 2
+  expect tab.count(css(".wire[data-number='3'] .head")) == 1
+}
+
+test "another work has its own diagram" {
+  tab = open_tab("/")
+  tab.type("Work", "A City That Plans in Centuries")
+  expect tab.texts(css(".party strong"))
+    == ["Longitude", "Meridian Media", "Fernweh", "El Faro Sur"]
+  expect tab.count(css("[data-trouble]")) == 0
 }
 
 test "a dragged card follows the pointer, is saved, and is one step to undo" {
@@ -119,4 +138,47 @@ test "the fitted diagram keeps its cards and their marks below the highlight lis
     mark = tab.bounding_box(css(".party[aria-label='{name}'] + .flag"))
     expect mark.y > list.y + list.height
   }
+}
+
+test "a label and the Timeline name a contract's elements, unless it covers all" {
+  tab = open_work(two_owners(short_photographs))
+  expect tab.texts(css(".label")) == [
+    "#1 Text DE AT CH German · Print, Web Jan 2027 – Dec 2027",
+    "#2 Photographs Germany, Austria German · Print Jan 2027 – Jun 2027",
+    "#3 Germany German · Print Jan 2027 – Dec 2027",
+  ]
+  tab.click("Timeline")
+  expect tab.texts(css("tbody td:nth-child(3)")) == [
+    "Text Germany, Austria, Switzerland German · Print, Web",
+    "Photographs Germany, Austria German · Print",
+    "Germany German · Print",
+  ]
+}
+
+test "a highlight lights just one element's contracts, until another work is opened" {
+  tab = open_tab("/")
+  expect not tab.is_visible("Highlight")
+  tab.type("Work", "The Salt Harvest")
+  for (choice, lit) in [
+    ("Highlight Photographs", "#2 #3 #5"),
+    ("No highlight", "#1 #2 #3 #4 #5"),
+    ("Highlight Text", "#1 #3 #4"),
+  ] {
+    tab.type("Highlight", choice)
+    expect tab.texts(css(".label:not(.dim) .tag")).join(" ") == lit
+  }
+
+  expect tab.count(css(".wire.dim")) == 2
+  tab.type("Highlight", "Highlight Photographs")
+  tab.type("Work", "The Last Ice Road")
+  expect tab.count(css(".dim")) == 0
+}
+
+test "Tidy lines the cards up in one step" {
+  tab = open_tab("/")
+  tab.press_in("Alpenblick", "down")
+  tab.click("Tidy")
+  expect tab.bounding_box("Alpenblick").y == tab.bounding_box("Boussole").y
+  tab.click("Undo")
+  expect tab.bounding_box("Alpenblick").y > tab.bounding_box("Boussole").y
 }

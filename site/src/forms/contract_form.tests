@@ -1,7 +1,10 @@
 import test_tabs { BrowserTab, css, open_tab, role }
 import ../kit/steps {
-  answer, ask, fill_in, findings, leave_text, pick, press_keys, problems, start_editing,
+  answer, ask, fill_in, findings, leave_text, open_question, open_work, pick, press_keys, problems,
+  start_editing, tick, ticked,
 }
+import ../kit/works { Sale, one_owner, sale, short_photographs, sold_again, two_owners }
+import ../rules/contract { to_use }
 
 with test_tabs
 
@@ -227,4 +230,74 @@ test "long text that isn't picked is quoted within a phone's screen" {
   leave_text(tab, "formats", "x".repeat(60))
   place = tab.bounding_box(css("dialog footer small"))
   expect place.x > 0.0 and place.x + place.width < 390.0
+}
+
+test "the form warns of an unclear order, whichever of the contracts is entered last" {
+  var entered: List<Sale> = sold_again
+  last = entered.remove(each(0..3))
+  tab = open_question(one_owner(entered))
+  tab.click("New contract from {last.seller.label}")
+  tab.type("Buyer", last.buyer.label)
+  fill_in(tab, "Germany", "German", "Print")
+  tab.click("Exclusive")
+  expect tab.texts(css(".check h3, .check li"))[..2]
+    == ["Order unclear", "Germany German · Print 1 Mar 2027 – 31 Dec 2027 (306 days)"]
+}
+
+test "a new contract starts with what its seller owns or has bought, or else with all" {
+  tab = open_work(two_owners([
+    sale(:photographer, :group, to_use, of: :photographs),
+    sale(:writer, :photographer, to_use, of: :text),
+  ]))
+  tab.click("New contract")
+  for (seller, expected) in [
+    ("Writer", "Text"),
+    ("Photographer", "Text Photographs"),
+    ("Group", "Photographs"),
+    ("Rival", "Text Photographs"),
+  ] {
+    tab.type("Seller", seller)
+    expect ticked(tab, "dialog").join(" ") == expected
+  }
+
+  // Once they've been chosen, they stay.
+  tick(tab, "dialog", "Text")
+  tab.type("Seller", "Writer")
+  expect ticked(tab, "dialog") == ["Photographs"]
+}
+
+test "a contract needs an element, and is saved with those that are ticked" {
+  tab = open_work(two_owners(short_photographs))
+  tab.click("New contract from Photographer")
+  tab.type("Buyer", "Rival")
+  fill_in(tab, "Germany", "German", "Print")
+  tick(tab, "dialog", "Photographs")
+  expect tab.texts(css(".check .alert")) == ["Choose at least one element."]
+  expect tab.is_disabled("Save contract")
+  tick(tab, "dialog", "Photographs")
+  tab.click("Save contract")
+  tab.reload()
+  expect tab.texts(css(".covers")) == ["Text", "Photographs", "Photographs"]
+}
+
+test "the form warns of a problem once, with its rights for each element" {
+  tab = open_work(two_owners(short_photographs))
+  tab.click("New contract from Group")
+  expect tab.texts(css("dialog .tile.part")) == ["DE", "AT"]
+  tab.type("Buyer", "Rival")
+  fill_in(tab, "Germany", "German", "Print")
+  tab.type("Last day, if any", "2027-03-31")
+  tab.click("Exclusive")
+  march = "Germany German · Print 1 Mar 2027 – 31 Mar 2027 (31 days)"
+  expect findings(tab, within: "dialog")
+    == ["Sold twice", "Text and Photographs", march, "No exclusive to give", "Photographs", march]
+}
+
+test "an edit warns of what it does to one element, and not of what was wrong with another" {
+  tab = open_work(two_owners(short_photographs))
+  start_editing(tab, "Contract 1")
+  expect ticked(tab, "dialog") == ["Text"] and findings(tab, within: "dialog").is_empty()
+  tab.type("Last day, if any", "2027-11-30")
+  expect findings(tab, within: "dialog")
+    == ["Never acquired", "Text", "Germany German · Print 1 Dec 2027 – 31 Dec 2027 (31 days)"]
 }

@@ -36,12 +36,3 @@ test "a party is removed with its contracts, and Undo brings them all back" {
   tab.press("ctrl+z")
   expect tab.count(css(".label")) == 10 and tab.count(css(".party")) == 10
 }
-
-test "Tidy lines the cards up in one step" {
-  tab = open_tab("/")
-  tab.press_in("Alpenblick", "down")
-  tab.click("Tidy")
-  expect tab.bounding_box("Alpenblick").y == tab.bounding_box("Boussole").y
-  tab.click("Undo")
-  expect tab.bounding_box("Alpenblick").y > tab.bounding_box("Boussole").y
-}

@@ -109,6 +109,8 @@ pub fn problems(tab: BrowserTab) -> List<Text> {
   tab.texts(css(".problem :is(h3, h4, li, .terms button)"))
 }
 
+pub fn cautions(tab: BrowserTab) -> List<Text> { tab.texts(css(".caution")) }
+
 // Turns Holdings or May it run? to this party.
 pub fn show(tab: BrowserTab, panel: Str, who: Who) {
   close_contract(tab)

@@ -50,6 +50,16 @@ pub const long_chain: List<Sale> = [
   sale(:group, :fernweh, to_sell, last: "2027-03-31"),
 ]
 
+// Owner buys an exclusive back from Agency, and sells it to Agency again from March.
+pub const sold_again: List<Sale> = [
+  sale(:owner, :agency, to_sell_exclusively),
+  sale(:agency, :owner, to_sell_exclusively),
+  sale(:owner, :agency, to_sell_exclusively, first: "2027-03-01"),
+]
+
+pub const rest_of_africa_caution =
+  "“Rest of Africa” stands for many, so check which countries the contracts really cover."
+
 pub fn day(date: Str) -> DayNumber { Date.parse(date)?.day_number() else panic("that's a date") }
 
 pub fn sale(
@@ -72,6 +82,10 @@ pub fn sale(
   }
 
   Sale { seller, buyer, terms, cover: of, scope }
+}
+
+pub fn english_web_sale(seller: Who, buyer: Who, terms: Terms, places: Str) -> Sale {
+  sale(seller, buyer, terms, places: places, languages: "en", formats: "web")
 }
 
 // Owner owns Text, which is the only element.

@@ -4,7 +4,7 @@ import ../kit/steps {
   choose, end_all, ended, falling, findings, import_file, open_with, open_work, pick, start_editing,
   start_ending, verdicts,
 }
-import ../kit/works { day, long_chain, one_owner, sale }
+import ../kit/works { day, long_chain, one_owner, sale, short_photographs, two_owners }
 import ../rules/contract { to_sell, to_sell_exclusively, to_use, to_use_alone }
 import ../rules/sample
 
@@ -147,4 +147,22 @@ test "Reinstate leaves an ending that another tab made while End early was open"
   for tab in [second, first] { tab.click("End contract") }
   first.click("Reinstate")
   expect ended(first) == ["#3 1 May 2027"]
+}
+
+test "a contract names its elements, and says what arrives of each" {
+  tab = open_work(two_owners(short_photographs))
+  tab.click("Contract 3")
+  all_year = "Germany German · Print 1 Jan 2027 – 31 Dec 2027 (365 days)"
+  expect findings(tab) == [
+    "Non-exclusive, own use only",
+    "Text and Photographs",
+    all_year,
+    "What does reach Fernweh",
+    "Text",
+    all_year,
+    "Photographs",
+    "Germany German · Print 1 Jan 2027 – 30 Jun 2027 (181 days)",
+  ]
+  tab.click("Contract 2")
+  expect tab.is_visible("All that it grants reaches Group.")
 }

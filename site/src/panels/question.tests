@@ -1,23 +1,18 @@
-import random
-import test_tabs { BrowserTab, css, open_blank_tab, open_tab, wait }
-import time { Date }
-import ../kit/steps { answer, findings, leave_text, pick, press_keys }
-import ../rules/wording
+import test_tabs { BrowserTab, css, open_tab }
+import ../kit/steps {
+  answer, ask, cautions, findings, holdings, leave_text, left_to_sell, open_question, open_work,
+  pick, press_keys, problems, start_ending, tick, ticked, verdicts,
+}
+import ../kit/works {
+  english_web_sale, one_owner, rest_of_africa_caution, sale, short_photographs, sold_again,
+  two_owners,
+}
+import ../rules/contract { to_sell, to_sell_exclusively, to_use, to_use_alone }
 
 with test_tabs
 
 fn asking() -> BrowserTab {
   tab = open_tab("/")
-  tab.click("May it run?")
-  tab
-}
-
-// A test starts at 09:00 UTC, which is 23:00 there.
-fn asking_an_hour_before_midnight() -> BrowserTab {
-  tab = open_blank_tab()
-  tab.set_time_zone("Pacific/Kiritimati")
-  tab.visit("/")
-  tab.set_frame_rate(1)
   tab.click("May it run?")
   tab
 }
@@ -132,87 +127,277 @@ test "a mistyped last day stays in the question, whatever is clicked next" {
   expect findings(tab)[1].ends_with("1 Mar 2027 – 30 Jun 2027 (122 days)")
 }
 
-test "a question that's left open overnight shows the day that it's answered for" {
-  tab = asking_an_hour_before_midnight()
-  wait(71m)
-  expect findings(tab)[1].ends_with("2 Mar 2027 (1 day)") and tab.value("On") == "2027-03-02"
+fn marked(tab: BrowserTab, verdict: Str) -> List<Text> {
+  tab.texts(css(".place:has([data-verdict={verdict}]) strong"))
 }
 
-table Day | label: Str {
-  first   | "On"
-  last    | "Through (optional)"
+test "a title may run the piece while it has both elements, and the route of each is shown" {
+  tab = open_work(two_owners(short_photographs))
+  ask(tab, :fernweh)
+  expect ticked(tab, "aside") == ["Text", "Photographs"]
+  expect answer(tab) == ["Yes, Fernweh may run it."]
+  expect findings(tab) == [
+    "Clear to run",
+    "Text and Photographs",
+    "Germany German · Print 1 Mar 2027 (1 day)",
+    "The rights come through",
+    "#1 Writer → Group Text",
+    "#2 Photographer → Group Photographs",
+    "#3 Group → Fernweh Text and Photographs",
+  ]
 }
 
-table Slip    | keys: Str {
-  half_typed  | "backspace 0 6"
-  no_such_day | "0 6 3 1 2 0 2 7"
-  short_year  | "0 6 1 5 2 7"
+test "once the photographs run out, the text alone may run, and the cards follow the choice" {
+  tab = open_work(two_owners(short_photographs))
+  ask(tab, :fernweh, date: "2027-07-01")
+  expect answer(tab) == ["No, Fernweh may not run it.", "Text alone may run."]
+  expect findings(tab)[..3]
+    == ["These don't reach Fernweh", "Photographs", "Germany German · Print 1 Jul 2027 (1 day)"]
+  expect marked(tab, "yes").is_empty()
+  tick(tab, "aside", "Photographs")
+  expect answer(tab) == ["Yes, Fernweh may run it."] and marked(tab, "yes") == ["Group", "Fernweh"]
+  expect tab.texts(css(".label:not(.dim) .tag")) == ["#1", "#3"]
+  tick(tab, "aside", "Text")
+  expect tab.is_visible("Choose at least one element.") and tab.count(css("[data-verdict]")) == 0
 }
 
-type Step = enter(Day, month: Int) | mistype(Day, Slip) | clear(Day) | leave | sleep
-
-const edits: List<Step> = Day.all.flat_map(field => {
-  [Step.enter(field, 4), :enter(field, 8), :clear(field), :leave]
-    + Slip.all.map(slip => Step.mistype(field, slip))
-})
-
-// What a person reads in the two fields. It's none unless they make a run of days.
-fn days_on_screen(tab: BrowserTab) -> Text? {
-  if tab.count(css(".asking input:invalid")) > 0 { return none }
-  first = try Date.parse(tab.value(Day.first.label))
-  last = Date.parse(tab.value(Day.last.label)) else first
-  if last < first { return none }
-  (from, to) = (wording.day(first.day_number()), wording.day(last.day_number()))
-  if first == last { from } else { "{from} – {to}" }
+test "only the days that are clear for both are clear" {
+  tab = open_work(two_owners(short_photographs))
+  ask(tab, :fernweh, date: "2027-06-01")
+  tab.type("Through (optional)", "2027-07-31")
+  expect answer(tab) == ["Only in part.", "Text alone may run."]
+  expect tab.texts(css(".clear li"))
+    == ["Germany German · Print 1 Jun 2027 – 30 Jun 2027 (30 days)"]
 }
 
-// Fernweh is clear on all of these days, so its answer has one line, with all that was asked.
-test "there's an answer just when the fields show some days, and it's for those" {
-  set_time_limit(120s)
-  seed = each(0..3)
-  var rng = random.new(seed), steps = edits + edits
-  rng.shuffle(edit steps)
-  steps.insert(seed, :sleep)
-  tab = asking_an_hour_before_midnight()
-  for step in steps {
-    match step {
-      :enter(field, month) => tab.type(field.label, "2027-0{month}-15")
-      :mistype(field, slip) => {
-        tab.focus("Party")
-        press_keys(tab, field.label, slip.keys)
-      }
-      :clear(field) => tab.type(field.label, "")
-      :leave => for panel in ["Holdings", "May it run?"] { tab.click(panel) }
-      :sleep => wait(71m)
-    }
+test "the text in one country and the photographs in another make a no" {
+  tab = open_work(two_owners([
+    sale(:writer, :group, to_sell_exclusively, of: :text),
+    sale(:photographer, :group, to_sell_exclusively, of: :photographs, places: "AT"),
+    sale(:photographer, :rival, to_use_alone, of: :photographs),
+  ]))
+  expect problems(tab).is_empty()
+  ask(tab, :group)
+  pick(tab, "ask-territories", "Austria")
+  expect answer(tab)
+    == ["No, Group may not run it.", "None of these elements would get a yes alone."]
+  expect findings(tab)[..5] == [
+    "These don't reach Group",
+    "Text",
+    "Austria German · Print 1 Mar 2027 (1 day)",
+    "Photographs",
+    "Germany German · Print 1 Mar 2027 (1 day)",
+  ]
+}
 
-    answered = tab.texts(css(".clear li span:last-child")).map(it => "{it.cut_text(" (").0}")
-    expect answered.first() == days_on_screen(tab)
-    expect (tab.count(css("[data-verdict]")) > 0) == (answered.size == 1)
+test "a dispute over the photographs is a dispute over the piece" {
+  tab = open_work(
+    two_owners(
+      short_photographs
+        + [sale(:photographer, :rival, to_use_alone, of: :photographs, first: "2027-06-01")]
+    )
+  )
+  ask(tab, :fernweh, date: "2027-06-15")
+  expect answer(tab) == ["Not safely. It's disputed.", "Text alone may run."]
+  expect findings(tab)[..2] == ["Exclusive to Rival, under #4", "Photographs"]
+}
+
+test "an exclusive for both is real for the text and false for the photographs" {
+  tab = open_work(
+    two_owners(
+      short_photographs
+        + [sale(:group, :rival, to_use_alone, of: :both, first: "2027-03-01", last: "2027-03-31")]
+    )
+  )
+  ask(tab, :fernweh)
+  expect marked(tab, "yes") == ["Rival"] and marked(tab, "disputed") == ["Fernweh"]
+  expect tab.texts(css(".blocked :is(h3, h4)")) == [
+    "Exclusive to Rival, under #4",
+    "Text",
+    "Promised to Rival alone in #4, by a seller with no exclusive to give",
+    "Photographs",
+  ]
+  ask(tab, :group)
+  expect answer(tab)[0] == "No, Group may not run it."
+  expect findings(tab)[..2] == ["Signed away to Rival, in #4", "Text and Photographs"]
+}
+
+test "an unclear order is a reason only for the element that was bought back" {
+  tab = open_work(two_owners([
+    sale(:writer, :fernweh, to_sell_exclusively, of: :text),
+    sale(:fernweh, :writer, to_use_alone, of: :both),
+    sale(:writer, :fernweh, to_use, of: :text),
+    sale(:photographer, :fernweh, to_sell, of: :photographs),
+  ]))
+  ask(tab, :writer)
+  expect answer(tab) == ["Not safely. It's disputed.", "Photographs alone may run."]
+  expect tab.texts(css(".blocked :is(h3, h4)"))
+    == ["Order unclear between #1, #3 and a buy-back", "Text"]
+}
+
+test "another work starts with all its elements chosen" {
+  tab = open_tab("/")
+  tab.type("Work", "The Salt Harvest")
+  ask(tab, :fernweh)
+  tick(tab, "aside", "Text")
+  tab.type("Work", "The Last Ice Road")
+  expect answer(tab) == ["Yes, Fernweh may run it."]
+  tab.type("Work", "The Salt Harvest")
+  expect ticked(tab, "aside") == ["Text", "Photographs"]
+}
+
+const all_year = "Germany German · Print 1 Jan 2027 – 31 Dec 2027 (365 days)"
+
+const false_promise = [
+  sale(:owner, :agency, to_sell),
+  sale(:agency, :tokyo, to_use_alone),
+  sale(:owner, :osaka, to_use),
+]
+
+const by_kyoto = [sale(:agency, :kyoto, to_sell), sale(:kyoto, :nara, to_use)]
+
+test "an agency's false promise doesn't stop the owner or the owner's buyer" {
+  tab = open_question(one_owner(false_promise))
+  expect verdicts(tab, [:owner, :osaka, :tokyo, :agency]) == "yes yes yes no"
+  expect problems(tab) == ["No exclusive to give", all_year, "#2 Tokyo"]
+  expect holdings(tab, :owner)
+    == ["Owned outright", "Worldwide All languages · All formats At any time"]
+  expect left_to_sell(tab, :owner)
+    == ["From 1 Jan 2028", "Exclusive or not", "1 Mar 2027 – 31 Dec 2027", "Non-exclusive only"]
+}
+
+test "a false promise does stop those who have the right from the agency" {
+  tab = open_question(one_owner(false_promise[..] + by_kyoto))
+  expect verdicts(tab, [:kyoto, :nara, :owner, :osaka, :tokyo]) == "disputed disputed yes yes yes"
+  expect problems(tab) == [
+    "Sold twice", all_year, "#2 Tokyo", "#4 Kyoto",
+    "Rival grants", all_year, "#2 Tokyo", "#5 Nara",
+    "No exclusive to give", all_year, "#2 Tokyo",
+  ]
+  expect left_to_sell(tab, :kyoto).is_empty()
+}
+
+test "an agency that does have the exclusive shuts out the owner's buyer too" {
+  tab = open_question(one_owner([sale(:owner, :agency, to_sell_exclusively)] + false_promise[1..]))
+  expect verdicts(tab, [:tokyo, :osaka, :owner, :agency]) == "yes disputed no no"
+  expect problems(tab) == [
+    "Sold twice", all_year, "#1 Agency", "#3 Osaka",
+    "Rival grants", all_year, "#2 Tokyo", "#3 Osaka",
+  ]
+}
+
+test "a second route doesn't free the agency's other buyer, until the agency's grant ends" {
+  tab = open_question(
+    one_owner(false_promise[..] + [sale(:agency, :osaka, to_use, last: "2027-03-01")])
+  )
+  expect verdicts(tab, [:owner, :osaka]) == "yes disputed"
+  expect findings(tab)[0] == "Promised to Tokyo alone in #2, by a seller with no exclusive to give"
+  expect verdicts(tab, [:owner, :osaka], date: "2027-03-02") == "yes yes"
+}
+
+test "an exclusive that's backed for half the year shuts out the owner's buyer for that half" {
+  tab = open_question(
+    one_owner(false_promise[..] + [sale(:owner, :agency, to_sell_exclusively, last: "2027-06-30")])
+  )
+  expect verdicts(tab, [:owner, :osaka], date: "2027-06-30") == "no disputed"
+  expect verdicts(tab, [:owner, :osaka], date: "2027-07-01") == "yes yes"
+  expect problems(tab)[4..] == [
+    "Rival grants",
+    "Germany German · Print 1 Jan 2027 – 30 Jun 2027 (181 days)",
+    "#2 Tokyo",
+    "#3 Osaka",
+    "No exclusive to give",
+    "Germany German · Print 1 Jul 2027 – 31 Dec 2027 (184 days)",
+    "#2 Tokyo",
+  ]
+}
+
+fn end_from_march(tab: BrowserTab, numbers: [Int]) {
+  for number in numbers {
+    start_ending(tab, "Contract {number}", "2027-03-01")
+    tab.click("End contract")
   }
 }
 
-type ListStep = type_name | type_spaces | pick_name | choose_card | open_contract | leave
+test "an exclusive that's sold, bought back and sold again is unclear until the old ones end" {
+  tab = open_question(one_owner(sold_again))
+  expect verdicts(tab, [:owner, :agency]) == "disputed no"
+  expect verdicts(tab, [:owner], date: "2027-02-28") == "yes"
+  expect problems(tab) == [
+    "Order unclear",
+    "Germany German · Print 1 Mar 2027 – 31 Dec 2027 (306 days)",
+    "#1 Agency",
+    "#3 Agency",
+  ]
+  end_from_march(tab, [1, 2])
+  expect problems(tab).is_empty()
+  expect verdicts(tab, [:owner, :agency]) == "no yes"
+}
 
-test "there's a verdict just when no list has text left in it" {
-  set_time_limit(120s)
-  lists = [("territories", "France"), ("languages", "French"), ("formats", "App")]
-  var rng = random.new(each(0..3))
-  var shuffled = ListStep.all.flat_map(step => lists.map(list => (step, list)))
-  rng.shuffle(edit shuffled)
-  tab = asking()
-  for (step, (list, name)) in shuffled {
-    match step {
-      :type_name => leave_text(tab, "ask-{list}", name)
-      :type_spaces => leave_text(tab, "ask-{list}", " \u{a0}")
-      :pick_name => pick(tab, "ask-{list}", name)
-      :choose_card => tab.click("Boussole")
-      :open_contract => for target in ["Contract 3", "Back"] { tab.click(target) }
-      :leave => for panel in ["Holdings", "May it run?"] { tab.click(panel) }
-    }
+test "an older licence gives no yes to a party that granted its exclusive back" {
+  tab = open_question(one_owner([
+    sale(:owner, :agency, to_use, last: "2027-06-30"),
+    sale(:owner, :agency, to_sell_exclusively),
+    sale(:agency, :owner, to_use_alone),
+  ]))
+  expect verdicts(tab, [:owner, :agency]) == "disputed disputed"
+  expect verdicts(tab, [:owner, :agency], date: "2027-07-01") == "yes no"
+  expect problems(tab) == [
+    "Order unclear",
+    "Germany German · Print 1 Jan 2027 – 30 Jun 2027 (181 days)",
+    "#1 Agency",
+    "#2 Agency",
+  ]
+  expect left_to_sell(tab, :owner) == ["From 1 Jan 2028", "Exclusive or not"]
+  expect left_to_sell(tab, :agency).is_empty()
+}
 
-    left = lists.filter(it => tab.value(css("#ask-{it.0}")) == it.1).map(it => it.1)
-    expect left.all(text => tab.count(css("aside .alert"), showing: "“{text}”") == 1)
-    expect tab.count(css("[data-verdict]")) == if left.is_empty() { 11 } else { 0 }
-  }
+test "two grants back of one sale aren't unclear" {
+  tab = open_question(one_owner([
+    sale(:owner, :agency, to_sell_exclusively),
+    sale(:agency, :owner, to_use_alone),
+    sale(:agency, :owner, to_use),
+  ]))
+  expect verdicts(tab, [:owner, :agency]) == "yes no" and problems(tab).is_empty()
+}
+
+// README.md gives this and the next among its limits.
+test "an older licence further round a circle gives a wrong yes, until it's ended" {
+  tab = open_question(one_owner([
+    sale(:agency, :tokyo, to_use),
+    sale(:owner, :agency, to_sell_exclusively),
+    sale(:agency, :tokyo, to_sell_exclusively),
+    sale(:tokyo, :owner, to_sell_exclusively),
+  ]))
+  expect verdicts(tab, [:owner, :agency, :tokyo]) == "yes no yes" and problems(tab).is_empty()
+  end_from_march(tab, [1])
+  expect verdicts(tab, [:owner, :agency, :tokyo]) == "yes no no"
+}
+
+test "a resale that gets back to the first buyer gives a wrong yes, until the old two are ended" {
+  tab = open_question(one_owner([
+    sale(:owner, :agency, to_sell_exclusively),
+    sale(:agency, :owner, to_sell_exclusively),
+    sale(:owner, :tokyo, to_sell_exclusively),
+    sale(:tokyo, :agency, to_sell_exclusively),
+  ]))
+  expect verdicts(tab, [:owner]) == "yes" and problems(tab)[0] == "Sold twice"
+  end_from_march(tab, [1, 2])
+  expect verdicts(tab, [:owner, :agency, :tokyo]) == "no yes no"
+}
+
+test "a yes for the rest of Africa says to check the countries, and a no doesn't" {
+  tab = open_question(one_owner([english_web_sale(:owner, :accra, to_use, "AF+")]))
+  expect verdicts(tab, [:accra]) == "yes" and cautions(tab) == [rest_of_africa_caution]
+  expect verdicts(tab, [:accra], date: "2028-01-01") == "no" and cautions(tab).is_empty()
+}
+
+test "a yes for all of Africa, or for Nigeria, needs no checking" {
+  tab = open_question(one_owner([english_web_sale(:owner, :accra, to_use, "MA EG NG KE ZA AF+")]))
+  expect findings(tab)[1] == "Africa English · Web 1 Mar 2027 (1 day)"
+  expect verdicts(tab, [:accra]) == "yes" and cautions(tab).is_empty()
+  tab.press_in(css("#ask-territories"), "backspace")
+  pick(tab, "ask-territories", "Nigeria")
+  expect findings(tab)[1] == "Nigeria English · Web 1 Mar 2027 (1 day)"
+  expect verdicts(tab, [:accra]) == "yes" and cautions(tab).is_empty()
 }

@@ -223,6 +223,42 @@ test "a name that's typed but not picked stops the form, until it's picked or cl
   }
 }
 
+test "the form names every slip at once, with the lists before the days" {
+  tab = open_tab("/")
+  start_editing(tab, "Contract 3")
+  press_keys(tab, "First day", "0 6 3 1 2 0 2 7")
+  leave_text(tab, "formats", "Radio")
+  expect warnings(tab) == [
+    "“Radio” in Formats isn't picked. Pick it, or clear it. The first day isn't a date. Correct it.",
+  ]
+}
+
+test "the form asks for one missing thing at a time, once there's no slip" {
+  tab = open_work(two_owners(short_photographs))
+  tab.click("New contract from Writer")
+  tick(tab, "dialog", "Text")
+  tab.type("First day", "")
+  leave_text(tab, "formats", "Radio")
+  expect warnings(tab) == ["“Radio” in Formats isn't picked. Pick it, or clear it."]
+  leave_text(tab, "formats", "")
+  expect warnings(tab) == ["Choose a buyer."]
+  tab.type("Buyer", "Writer")
+  expect warnings(tab) == ["The buyer has to be someone other than the seller."]
+  tab.type("Buyer", "Rival")
+  expect warnings(tab) == ["Choose at least one element."]
+  tick(tab, "dialog", "Text")
+  for (field, noun, name) in [
+    ("territories", "territory", "Germany"),
+    ("languages", "language", "German"),
+    ("formats", "format", "Print"),
+  ] {
+    expect warnings(tab) == ["Choose at least one {noun}."]
+    pick(tab, field, name)
+  }
+
+  expect warnings(tab) == ["Enter the first day."]
+}
+
 test "long text that isn't picked is quoted within a phone's screen" {
   tab = open_tab("/")
   start_editing(tab, "Contract 3")

@@ -1,5 +1,7 @@
 import test_tabs { BrowserTab, css, open_tab }
-import ../kit/steps { answer, ask, choose, import_file, open_work, problems, start_editing, tick }
+import ../kit/steps {
+  add_element, answer, ask, choose, import_file, open_work, problems, start_editing, tick,
+}
 import ../kit/works { short_photographs, two_owners }
 import ../rules/work { samples_before_elements }
 
@@ -111,6 +113,17 @@ test "an owner can't be removed, and its element goes with a contract after a qu
     expect answer(tab) == ["No, Fernweh may not run it.", "Text alone may run."]
     tab.reload()
   }
+}
+
+test "the question before removing an element counts the contracts that go with it" {
+  tab = open_tab("/")
+  tab.type("Work", "The Salt Harvest")
+  press(tab, "Remove Text")
+  expect tab.is_visible("2 contracts cover nothing else, and will go with it.")
+  for target in ["Cancel", "Close"] { tab.click(target) }
+  add_element(tab, "Map", "Fernweh")
+  tab.click("Remove Map")
+  expect tab.is_visible("No contract will go with it.")
 }
 
 test "the question is withdrawn if another tab changes the work" {

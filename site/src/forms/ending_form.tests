@@ -69,6 +69,21 @@ test "the preview warns an owner that depends on a grant back" {
   ]
 }
 
+test "the day that's suggested is today, or the first of a contract that hasn't begun" {
+  tab = open_tab("/")
+  for (number, suggested) in [(3, "2027-03-01"), (4, "2027-10-01"), (8, "2027-04-01")] {
+    for target in ["Contract {number}", "End early"] { tab.click(target) }
+    expect tab.value("First day without it") == suggested
+    tab.click("Cancel")
+  }
+}
+
+test "a contract that delivers nothing can be ended at no loss" {
+  tab = open_tab("/")
+  for target in ["Contract 8", "End early"] { tab.click(target) }
+  expect tab.is_visible("Nobody would lose anything.") and not tab.is_visible(box)
+}
+
 test "a contract can't be ended after it has run out, and Cancel changes nothing" {
   tab = open_tab("/")
   start_ending(tab, "Contract 3", "2028-01-01")

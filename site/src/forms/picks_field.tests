@@ -1,14 +1,10 @@
 import test_tabs { BrowserTab, css, open_tab, role }
-import ../kit/steps { pick }
+import ../kit/steps { chips, pick }
 
 fn new_contract() -> BrowserTab {
   tab = open_tab("/")
   tab.click("New contract")
   tab
-}
-
-fn chips(tab: BrowserTab) -> List<Text> {
-  tab.texts(css("dialog .chip")).map(it => "{it.replace("×", "").trim()}")
 }
 
 test "Enter picks what the text names" with test_tabs {
@@ -23,7 +19,7 @@ test "Enter picks what the text names" with test_tabs {
     ("languages", "uk", "Ukrainian"),
   ] {
     pick(tab, field, text)
-    expect chips(tab) == [name]
+    expect chips(tab, "dialog") == [name]
     tab.click("Remove: {name}")
   }
 }
@@ -42,16 +38,16 @@ test "a name isn't offered for text from the middle of a word" with test_tabs {
   }
 
   tab.press("enter")
-  expect chips(tab).is_empty() and tab.value("Territories") == "Oman"
+  expect chips(tab, "dialog").is_empty() and tab.value("Territories") == "Oman"
 }
 
 test "UK doesn't pick Ukraine when the United Kingdom is there already" with test_tabs {
   tab = new_contract()
   for text in ["GB", "UK"] { pick(tab, "territories", text) }
-  expect chips(tab) == ["United Kingdom"] and tab.value("Territories") == "UK"
+  expect chips(tab, "dialog") == ["United Kingdom"] and tab.value("Territories") == "UK"
   tab.type("Territories", "Ukr")
   tab.click(role(:option, "Ukraine"))
-  expect chips(tab) == ["United Kingdom", "Ukraine"] and tab.is_visible("Choose a buyer.")
+  expect chips(tab, "dialog") == ["United Kingdom", "Ukraine"] and tab.is_visible("Choose a buyer.")
 }
 
 // Every name that a list can show, with its code if it has one.

@@ -32,6 +32,15 @@ pub fn delete_open_work(tab: BrowserTab) {
   tab.click("Delete work")
 }
 
+// No contract covers it, and the list of elements is left open.
+pub fn add_element(tab: BrowserTab, name: Str, owner: Str) {
+  choose(tab, "Elements…")
+  tab.click("Add element")
+  tab.type("Name", name)
+  tab.type("Owner", owner)
+  tab.click("Save element")
+}
+
 pub fn import_file(tab: BrowserTab, contents: [u8]) {
   tab.add_file("works.json", "application/json", contents)
   tab.type(css("input[type=file]"), "works.json")
@@ -50,6 +59,10 @@ pub fn fill_in(tab: BrowserTab, territory: Str, language: Str, format: Str) {
   pick(tab, "territories", territory)
   pick(tab, "languages", language)
   pick(tab, "formats", format)
+}
+
+pub fn chips(tab: BrowserTab, within: Str) -> List<Text> {
+  tab.texts(css("{within} .chip")).map(it => "{it.replace("×", "").trim()}")
 }
 
 // Types in such a list, and moves on without picking anything.

@@ -1,7 +1,7 @@
 import test_tabs { BrowserTab, css, open_blank_tab, open_tab, wait }
 import ../kit/steps { findings, open_work, show, start_ending }
 import ../kit/works { one_owner, sale, short_photographs, two_owners }
-import ../rules/contract { to_sell_exclusively, to_use, to_use_alone }
+import ../rules/contract { to_sell, to_sell_exclusively, to_use, to_use_alone }
 
 with test_tabs
 
@@ -78,6 +78,28 @@ test "an owner owns its own element outright, and not one that it has bought" {
   tab.click("Writer")
   expect tab.texts(css(".finding :is(h3, h4)"))
     == ["Owned outright", "Text", "Exclusive, may pass on", "Photographs"]
+}
+
+test "five lines of rights are all listed, but of six the last two wait for a click" {
+  count = each(5, 6)
+  months = [
+    ("01", "Jan"), ("03", "Mar"), ("05", "May"), ("07", "Jul"), ("09", "Sep"), ("11", "Nov"),
+  ]
+  tab = open_work(
+    one_owner(
+      months[..count].map(
+        it => sale(:owner, :agency, to_sell, first: "2027-{it.0}-01", last: "2027-{it.0}-10")
+      )
+    )
+  )
+  lines = months.map(it => "Germany German · Print 1 {it.1} 2027 – 10 {it.1} 2027 (10 days)")
+  show(tab, "Holdings", :agency)
+  if count == 6 {
+    expect findings(tab)[1..] == lines[..4]
+    tab.click("Show 2 more")
+  }
+
+  expect findings(tab)[1..] == lines[..count] and tab.count(css("aside .more")) == 0
 }
 
 fn tips(tab: BrowserTab, names: [Text]) -> List<Text?> {

@@ -1,10 +1,12 @@
 import test_tabs { css, open_tab }
-import ../kit/steps { cautions, findings, holdings, open_question, open_work, problems, show }
+import ../kit/steps {
+  cautions, findings, holdings, open_question, open_work, problems, show, start_editing,
+}
 import ../kit/works {
   english_web_sale, one_owner, rest_of_africa_caution, sale, short_photographs, sold_again,
   two_owners,
 }
-import ../rules/contract { to_use, to_use_alone }
+import ../rules/contract { to_sell, to_sell_exclusively, to_use, to_use_alone }
 
 with test_tabs
 
@@ -167,4 +169,16 @@ test "the third sample has two owners, and photographs that run out first" {
     "Photographs",
     "Germany, Austria German · Print 1 Jul 2027 – 31 Dec 2027 (184 days)",
   ]
+}
+
+test "Problems lists one seller's clash first, while the form's check goes by the contracts" {
+  tab = open_work(one_owner([
+    sale(:agency, :tokyo, to_sell_exclusively),
+    sale(:owner, :agency, to_sell_exclusively),
+    sale(:owner, :osaka, to_sell),
+  ]))
+  expect tab.texts(css(".problem :is(h3, .terms button)"))
+    == ["Sold twice", "#2 Agency", "#3 Osaka", "Rival grants", "#1 Tokyo", "#3 Osaka"]
+  start_editing(tab, "Contract 3")
+  expect tab.texts(css(".check h3")) == ["Rival grants", "Sold twice"]
 }

@@ -1,7 +1,7 @@
 import test_tabs { BrowserTab, css, open_tab }
 import ../kit/steps {
-  answer, ask, cautions, findings, holdings, leave_text, left_to_sell, open_question, open_work,
-  pick, press_keys, problems, start_ending, tick, ticked, verdicts,
+  answer, ask, cautions, chips, findings, holdings, leave_text, left_to_sell, open_question,
+  open_work, pick, press_keys, problems, start_ending, tick, ticked, verdicts,
 }
 import ../kit/works {
   english_web_sale, one_owner, rest_of_africa_caution, sale, short_photographs, sold_again,
@@ -16,6 +16,10 @@ fn asking() -> BrowserTab {
   tab.click("May it run?")
   tab
 }
+
+fn advice(tab: BrowserTab) -> List<Text> { tab.texts(css("aside .alert")) }
+
+fn market(tab: BrowserTab) -> Text { chips(tab, "aside").join(", ") }
 
 test "a title may run the work in its own market, and the route is shown" {
   tab = asking()
@@ -83,6 +87,41 @@ test "a question that's unfinished gets advice and no verdict" {
   expect tab.is_visible("The last day can't be before the first.") and answer(tab).is_empty()
   tab.press_in(css("#ask-languages"), "backspace")
   expect tab.is_visible("Choose at least one language.") and tab.count(css("[data-verdict]")) == 0
+}
+
+test "a mistyped first day is asked for as a blank is, after any slip or empty list" {
+  tab = asking()
+  press_keys(tab, "On", "0 6 3 1 2 0 2 7")
+  expect advice(tab) == ["Enter the first day."]
+  leave_text(tab, "ask-formats", "Radio")
+  expect advice(tab) == ["“Radio” in Formats isn't picked. Pick it, or clear it."]
+  leave_text(tab, "ask-formats", "")
+  tab.click("Remove: German")
+  expect advice(tab) == ["Choose at least one language."]
+}
+
+test "the market follows the party in the list, until the question is changed" {
+  tab = asking()
+  tab.type("Party", "Ingrid Solheim")
+  expect market(tab) == "United Kingdom, English, Web"
+  for text in ["Spain", ""] { leave_text(tab, "ask-territories", text) }
+  tab.type("Party", "Kaze Shobo")
+  expect market(tab) == "Japan, Japanese, Print, Web"
+  pick(tab, "ask-territories", "Spain")
+  tab.type("Party", "Boussole")
+  expect market(tab) == "Spain, Japan, Japanese, Print, Web"
+}
+
+test "text that isn't picked stops the verdict until its field is drawn afresh" {
+  tab = asking()
+  leave_text(tab, "ask-formats", "Radio")
+  tab.click("Contract 3")
+  expect tab.count(css("[data-verdict]")) == 0
+  tab.click("Back")
+  expect answer(tab) == ["Yes, Fernweh may run it."]
+  leave_text(tab, "ask-formats", "Radio")
+  tab.resize(390, 800)
+  expect tab.value(css("#ask-formats")) == "" and answer(tab) == ["Yes, Fernweh may run it."]
 }
 
 test "a date that's being corrected keeps its other parts" {

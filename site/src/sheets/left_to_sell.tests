@@ -1,7 +1,7 @@
 import test_tabs { BrowserTab, css, open_tab }
-import ../kit/steps { open_work, tick, ticked }
-import ../kit/works { sale, short_photographs, two_owners }
-import ../rules/contract { to_sell_exclusively, to_use_alone }
+import ../kit/steps { add_element, holdings, open_work, press_keys, tick, ticked }
+import ../kit/works { Who, one_owner, sale, short_photographs, two_owners }
+import ../rules/contract { to_sell, to_sell_exclusively, to_use_alone }
 
 with test_tabs
 
@@ -121,4 +121,46 @@ test "the text in one country and the photographs in another leave nothing to se
   ]))
   tab.click("Left to sell")
   expect tab.is_visible("Group has nothing here to sell.")
+}
+
+test "Left to sell has its own choice of elements, which it forgets, while May it run? keeps its" {
+  tab = open_tab("/")
+  tab.type("Work", "The Salt Harvest")
+  tab.click("May it run?")
+  tick(tab, "aside", "Photographs")
+  tab.click("Left to sell")
+  expect ticked(tab, ".sheet") == ["Text", "Photographs"]
+  tick(tab, ".sheet", "Text")
+  expect ticked(tab, ".sheet") == ["Photographs"] and ticked(tab, "aside") == ["Text"]
+  for sheet in ["Diagram", "Left to sell"] { tab.click(sheet) }
+  expect ticked(tab, ".sheet") == ["Text", "Photographs"]
+  for panel in ["Holdings", "May it run?"] { tab.click(panel) }
+  expect ticked(tab, "aside") == ["Text"]
+}
+
+test "both choices start over when an element is added, and stay so when that's undone" {
+  tab = open_work(two_owners(short_photographs))
+  for target in ["May it run?", "Left to sell"] { tab.click(target) }
+  for within in ["aside", ".sheet"] { tick(tab, within, "Text") }
+  add_element(tab, "Map", "Rival")
+  for within in ["aside", ".sheet"] { expect ticked(tab, within) == ["Text", "Photographs", "Map"] }
+  for target in ["Close", "Undo"] { tab.click(target) }
+  for within in ["aside", ".sheet"] { expect ticked(tab, within) == ["Text", "Photographs"] }
+}
+
+// README.md gives Holdings' heading and the mistyped day among its limits.
+test "an own-use exclusive beside an ordinary licence leaves only ordinary ones to sell" {
+  tab = open_work(one_owner([sale(:owner, :agency, to_use_alone), sale(:owner, :agency, to_sell)]))
+  expect holdings(tab, :agency)
+    == ["Exclusive, may pass on", "Germany German · Print 1 Jan 2027 – 31 Dec 2027 (365 days)"]
+  tab.click("Left to sell")
+  expect tab.value("Seller") == "{Int(Who.owner)}"
+  tab.type("Seller", "Agency")
+  from_today = "Germany German Print 1 Mar 2027 – 31 Dec 2027 Non-exclusive only Sell"
+  expect rows(tab) == [from_today]
+  tab.type("From", "2027-06-01")
+  expect rows(tab) == ["Germany German Print 1 Jun 2027 – 31 Dec 2027 Non-exclusive only Sell"]
+  tab.focus("Seller")
+  press_keys(tab, "From", "0 6 3 1 2 0 2 7")
+  expect rows(tab) == [from_today]
 }

@@ -1,6 +1,8 @@
 import json
 import test_tabs { BrowserTab, TabStorageArea, css, open_tab }
-import ../kit/steps { choose, delete_open_work, fill_in, import_file, open_with, titles }
+import ../kit/steps {
+  add_element, choose, delete_open_work, fill_in, import_file, open_with, titles,
+}
 import ../rules/contract { Contract }
 import ../rules/work { samples_before_elements }
 
@@ -47,13 +49,7 @@ fn make(tab: BrowserTab, change: Change) {
       tab.click("Save party")
     }
     :remove_party => for target in ["Tagblatt", "Remove party"] { tab.click(target) }
-    :add_element => {
-      choose(tab, "Elements…")
-      tab.click("Add element")
-      tab.type("Name", "Map")
-      tab.type("Owner", "Tagblatt")
-      tab.click("Save element")
-    }
+    :add_element => add_element(tab, "Map", "Tagblatt")
     :add_contract => {
       tab.click("New contract")
       tab.type("Buyer", "Tagblatt")

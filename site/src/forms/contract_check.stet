@@ -3,10 +3,10 @@
 import ../parts/badges { TroubleIcon }
 import ../parts/rights_list { SharesList }
 import ../rules/contract { Contract }
+import ../rules/element_survey
 import ../rules/findings { Shares }
 import ../rules/problems
 import ../rules/story { Story }
-import ../rules/surveys
 import ../rules/wording
 import ../state/library
 import ../state/review { Trouble }
@@ -41,7 +41,7 @@ pub view ContractCheck(contract: Contract) {
 fn warnings_for(contract: Contract) -> List<(Trouble, Story, Shares)> {
   var work = copy library.work
   work.put_contract(contract)
-  by_element = surveys.of_each(work.elements, work.contracts)
+  by_element = element_survey.of_each(work.elements, work.contracts)
   due = problems.due_to(contract, review.found, problems.find(by_element))
   problems.in_order(due, work.contracts)
     .map(it => (review.trouble_of(it.fault), story.of(work, by_element, it), it.shares))

@@ -3,7 +3,7 @@ import random
 import test_tabs { BrowserTab, css, open_tab }
 import ../kit/steps { leave_text, pick, press_keys, start_editing }
 import ../kit/works { day }
-import ../rules/block { Block, last_day }
+import ../rules/block { Block, calendar_end }
 import ../rules/catalog { Axis }
 import ../rules/contract { Contract }
 import ../rules/sample
@@ -101,7 +101,7 @@ fn Entered.block(self) -> Block? {
   :date(first) = @days[0] else return none
   last = match @days[1] {
     :date(date) => day(date)
-    :blank => last_day
+    :blank => calendar_end
     :slip(_) => return none
   }
 

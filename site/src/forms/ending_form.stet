@@ -2,11 +2,11 @@
 import time { Date, DayNumber }
 import ../parts/rights_list { RightsList, SharesList }
 import ../rules/contract { Contract }
+import ../rules/element_survey { ElementSurvey }
 import ../rules/ending { Change }
 import ../rules/findings { Findings, Shares }
 import ../rules/joint
 import ../rules/rights { Rights }
-import ../rules/surveys { ElementSurvey }
 import ../rules/wording
 import ../rules/work { Party }
 import ../state/dialogs
@@ -124,7 +124,7 @@ view Effects(affected: [Affected]) {
 fn affected(contract: Contract, day: DayNumber) -> List<Affected> {
   var work = copy library.work
   work.end_contract(contract.number, day)
-  after = surveys.of_each(work.elements, work.contracts)
+  after = element_survey.of_each(work.elements, work.contracts)
   work.parties
     .map(party => Affected {
       party,

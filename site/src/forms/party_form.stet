@@ -13,7 +13,7 @@ pub view PartyForm(existing: Party?) {
   var role = existing?.role else Role.title
   var will_own: List<ElementId> = []
   live id = existing?.id else library.work.next_party_id()
-  live is_taken = library.work.is_name_taken(@name, @id)
+  live is_taken = library.work.is_party_name_taken(@name, @id)
   live can_save = not unicode.trim(@name).is_empty() and not @is_taken
 
   fn submit() {

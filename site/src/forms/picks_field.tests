@@ -56,7 +56,7 @@ fn names_in(axis: Axis) -> List<(Text, Text?)> {
   groups.map(name => (name, none)) + axis.entries().map(it => (it.name, some(it.code)))
 }
 
-// A plain model, from the ticket's words.
+// A plain model, from the README's words.
 fn model_matches(name: Str, code: Text?, text: Str) -> Bool {
   typed = text_search.fold(text)
   words = text_search.fold(name).split(' ').list()

@@ -1,6 +1,6 @@
 // A block of rights as it stands in a form, where it may be unfinished.
 import time { Date, DayNumber }
-import ../rules/block { Block, Right, first_day, last_day }
+import ../rules/block { Block, Right, calendar_end, calendar_start }
 import ../rules/catalog { Axis }
 import ../rules/picks { Picks }
 import ./day_entry { DayEntry }
@@ -32,8 +32,8 @@ pub fn ScopeDraft.of(block: Block) -> ScopeDraft {
     territories: block.territories,
     languages: block.languages,
     formats: block.formats,
-    first: entry_for(block.first, first_day),
-    last: entry_for(block.last, last_day),
+    first: entry_for(block.first, calendar_start),
+    last: entry_for(block.last, calendar_end),
   }
 }
 
@@ -52,7 +52,7 @@ pub fn ScopeDraft.block(self) -> Block? {
 
   :date(first) = @first else return none
   if @last is :mistyped or @unpicked != Unpicked {} { return none }
-  last = @last.to_date()?.day_number() else last_day
+  last = @last.to_date()?.day_number() else calendar_end
   Block.of(@territories, @languages, @formats, first.day_number(), last)
 }
 

@@ -79,7 +79,7 @@ view Footer(label: Str, can_save: Bool) {
 
 // The groups go under the owner, and the titles under those. One of them may be the owner itself.
 fn bring(edit work: Work, ours: [Party]) {
-  others = ours.filter(party => not work.is_name_taken(party.name, work.next_party_id()))
+  others = ours.filter(party => not work.is_party_name_taken(party.name, work.next_party_id()))
   (groups, titles) =
     (others.filter(it => it.role is :group), others.filter(it => it.role is :title))
   title_row = if groups.is_empty() { 1 } else { 2 }

@@ -1,6 +1,6 @@
 // The run of whole years that a work's timelines share.
 import time { Date, DayNumber }
-import ../rules/block { last_day }
+import ../rules/block { calendar_end }
 import ../rules/contract { Contract }
 import ../rules/rights { Rights }
 
@@ -11,9 +11,10 @@ pub data Stretch { left: F64, width: F64 }
 
 // It takes in today and every date that's named, and a year more if a contract has no end.
 pub fn Calendar.around(contracts: [Contract], today: Date) -> Calendar {
-  named = contracts.flat_map(it => [it.scope.first, it.scope.last]).filter(day => day != last_day)
+  named =
+    contracts.flat_map(it => [it.scope.first, it.scope.last]).filter(day => day != calendar_end)
   years = named.map(day => Int(Date.from_day_number(day).year)) + [Int(today.year)]
-  spare = if contracts.any(it => it.scope.last == last_day) { 1 } else { 0 }
+  spare = if contracts.any(it => it.scope.last == calendar_end) { 1 } else { 0 }
   Calendar { first_year: years.min() else 0, last_year: (years.max() else 0) + spare }
 }
 
@@ -45,5 +46,5 @@ pub fn Calendar.position(self, day: Int) -> F64 {
 
 // A year past the last that a date can have starts where the calendar ends.
 fn start_of(year: Int) -> Int {
-  if Date.of(year, 1, 1) is some(date) { date.day_number() } else { last_day + 1 }
+  if Date.of(year, 1, 1) is some(date) { date.day_number() } else { calendar_end + 1 }
 }

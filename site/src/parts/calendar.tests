@@ -10,8 +10,9 @@ test "a term takes its share of the years, counting its last day" {
 }
 
 test "a term with no end runs off the edge, and centuries get only a few marks" {
-  calendar = Calendar.around(wired([(0, 1, span(:both, 0, last_day), to_use)]), today)
-  expect calendar.last_year == 1971 and calendar.stretch(0, last_day).width == 100.0
-  expect Calendar.around(wired([(0, 1, span(:both, 0, last_day - 1), to_use)]), today).marks().size
+  calendar = Calendar.around(wired([(0, 1, span(:both, 0, calendar_end), to_use)]), today)
+  expect calendar.last_year == 1971 and calendar.stretch(0, calendar_end).width == 100.0
+  expect Calendar.around(wired([(0, 1, span(:both, 0, calendar_end - 1), to_use)]), today)
+      .marks().size
     == 6
 }

@@ -3,8 +3,8 @@ import time { DayNumber }
 import ./picks { Index, Picks }
 
 // The ends of the calendar stand for "always" and "with no end".
-pub const first_day: DayNumber = -719_528
-pub const last_day: DayNumber = 2_932_896
+pub const calendar_start: DayNumber = -719_528
+pub const calendar_end: DayNumber = 2_932_896
 
 // The right to run the work in one territory, language and format, on one day.
 pub data Right { territory: Index, language: Index, format: Index, day: DayNumber }
@@ -38,7 +38,7 @@ pub fn Block.of(
   first: Int,
   last: Int,
 ) -> Block? {
-  require first >= first_day and last <= last_day
+  require first >= calendar_start and last <= calendar_end
   claim every right: Right {
     (result is some(block) and block.has(right))
       == (territories.has(right.territory)

@@ -1,3 +1,4 @@
+import ./catalog { everything }
 import ./clash
 import ./contract { to_sell, to_use, to_use_alone }
 import ./market
@@ -5,7 +6,6 @@ import ./small_world {
   Deal, Link, contracts_of, each_tiny_work, knot_of, model_holds, model_promises, small_rights,
   span, the_right, wired,
 }
-import ./catalog { everything }
 
 const term = span(:both, 1, 30)
 

@@ -1,5 +1,5 @@
 // The territories, languages and formats that a contract can name.
-import ./block { Block, first_day, last_day }
+import ./block { Block, calendar_end, calendar_start }
 import ./picks { Index, Picks }
 import ./territories { Region }
 
@@ -73,13 +73,13 @@ pub const catch_alls: List<CatchAll> = territories.all
     .map(place => catch_all(:territory, place.code, region_group(place.region).picks))
   + [catch_all(:language, "other", Axis.language.whole())]
 
-// Every right that there is, which is what a work's owner starts with.
+// Every right that there is, which is what an element's owner starts with.
 pub const everything = Block {
   territories: Axis.territory.whole(),
   languages: Axis.language.whole(),
   formats: Axis.format.whole(),
-  first: first_day,
-  last: last_day,
+  first: calendar_start,
+  last: calendar_end,
 }
 
 pub fn Axis.entries(self) -> [Entry] {

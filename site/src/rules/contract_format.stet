@@ -4,7 +4,7 @@ part of contract
 
 import json { Json }
 import time { Date }
-import ./block { last_day }
+import ./block { calendar_end }
 import ./catalog { Axis }
 
 // `elements` is left out of a work that was saved before there were any, and so is
@@ -38,7 +38,7 @@ pub Contract is StandIn {
       languages: Axis.language.codes(@scope.languages),
       formats: Axis.format.codes(@scope.formats),
       first_day: Date.from_day_number(@scope.first),
-      last_day: if @scope.last == last_day { none } else { Date.from_day_number(@scope.last) },
+      last_day: if @scope.last == calendar_end { none } else { Date.from_day_number(@scope.last) },
       is_exclusive: @terms.is_exclusive,
       can_pass_on: @terms.can_pass_on,
       ended_from: @ended.map(day => Date.from_day_number(day)),
@@ -59,7 +59,7 @@ pub Contract is StandIn {
         try Axis.language.read(saved.languages),
         try Axis.format.read(saved.formats),
         saved.first_day.day_number(),
-        saved.last_day?.day_number() else last_day,
+        saved.last_day?.day_number() else calendar_end,
       ),
       terms: Terms { is_exclusive: saved.is_exclusive, can_pass_on: saved.can_pass_on },
       ended: saved.ended_from?.day_number(),

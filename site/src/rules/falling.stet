@@ -7,7 +7,7 @@ import ./same_answers { are_same_answers, are_twins, is_mirrored }
 import ./survey { Survey }
 import ./work { Work }
 
-// This is what surveys.of_each gives for the element.
+// This is what element_survey.of_each gives for the element.
 pub spec fn is_survey_of(survey: Survey, element: Element, contracts: [Contract]) -> Bool {
   survey.owner == element.owner
     and survey.contracts == contracts.filter(it => it.covers(element.id))

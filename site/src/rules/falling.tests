@@ -1,7 +1,9 @@
 import json
 import ./block { Block }
+import ./catalog
 import ./clearance
 import ./contract { Contract, PartyId, Terms, to_sell, to_sell_exclusively, to_use }
+import ./element_survey
 import ./market
 import ./problems
 import ./rights { Rights }
@@ -9,15 +11,13 @@ import ./small_piece { Piece, work_with }
 import ./small_world {
   Link, SmallDay, knot_of, model_holds, model_promises, small_rights, span, wired,
 }
-import ./surveys
 import ./work { Library, Work }
-import ./catalog
 
 fn falling(work: Work, number: Int, day: Int) -> List<Int> {
   work.falling_with(number, day).map(it => it.number)
 }
 
-// A plain model, from the ticket's words, which tries one right of one element at a time.
+// A plain model, from the README's words, which tries one right of one element at a time.
 fn model_delivers(work: Work, contracts: [Contract], contract: Contract, day: Int) -> Bool {
   work.elements.any(element => {
     covering = contracts.filter(it => it.elements.has(element.id))
@@ -43,7 +43,7 @@ fn model_falling(work: Work, number: Int, day: Int) -> List<Int> {
 fn answers(work: Work, about: Block) -> List<(Text, Rights)> {
   asked = Rights.of(about)
   var lines = List<(Text, Rights)>()
-  for it in surveys.of_each(work.elements, work.contracts) {
+  for it in element_survey.of_each(work.elements, work.contracts) {
     for party in 0..5 {
       answer = clearance.ask(it.survey, party, asked)
       lines.push(("{answer.verdict(party)}", answer.clear))
@@ -57,7 +57,7 @@ fn answers(work: Work, about: Block) -> List<(Text, Rights)> {
 }
 
 fn faults(work: Work, about: Block) -> List<(Text, Rights)> {
-  surveys.of_each(work.elements, work.contracts)
+  element_survey.of_each(work.elements, work.contracts)
     .flat_map(it => problems.in_order(problems.find([it]), work.contracts))
     .map(it => ("{it.fault.id()}", it.shares.all[0].rights.shared_with(Rights.of(about))))
     .filter(it => not it.1.is_empty())

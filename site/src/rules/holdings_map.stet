@@ -1,6 +1,6 @@
 // What the map in Holdings says of a territory.
 import time { DayNumber }
-import ./block { Right, first_day }
+import ./block { Right, calendar_start }
 import ./holdings { Holding, Standing }
 import ./picks { Index }
 
@@ -32,7 +32,7 @@ pub fn mark(held: [Holding], territory: Index, today: DayNumber) -> Mark {
   // It shows one if there's any, and otherwise says whether there used to be.
   claim (result is :held(_)) == any standing: Standing { stands(held, standing, territory, today) }
   claim (result is :nothing_held)
-    == every standing: Standing { not stands(held, standing, territory, first_day) }
+    == every standing: Standing { not stands(held, standing, territory, calendar_start) }
 
   // A dispute is never hidden.
   claim if stands(held, :disputed, territory, today)
@@ -44,6 +44,6 @@ pub fn mark(held: [Holding], territory: Index, today: DayNumber) -> Mark {
     standing => held.any(it => it.standing == standing and it.rights.has_any_in(territory, today))
   )
   if first is some(standing) { return :held(standing) }
-  was_held = held.any(it => it.rights.has_any_in(territory, first_day))
+  was_held = held.any(it => it.rights.has_any_in(territory, calendar_start))
   if was_held { :no_longer_held } else { :nothing_held }
 }

@@ -5,9 +5,9 @@ import ./chain
 import ./clearance { Answer, Verdict, has_signed_away, may_run, verdict_on }
 import ./contract { PartyId, to_use }
 import ./element { Element }
+import ./element_survey { ElementSurvey }
 import ./rights { Rights }
 import ./survey { Survey }
-import ./surveys { ElementSurvey }
 
 // The reasons are in `by_element`. `alone` has the elements that would get a yes by themselves.
 pub data JointAnswer {
@@ -56,7 +56,7 @@ pub fn ask(chosen: [ElementSurvey], party: PartyId, asked: Rights) -> JointAnswe
     }
   }
 
-  // One element gets the answer that it always did.
+  // With one element chosen, the verdict is that element's own.
   claim if chosen.size == 1 { result.verdict == verdict_on(chosen[0].survey, party, asked) }
 
   // The harm to rule out: a party is told yes, or told yes in part, on the strength of one element.

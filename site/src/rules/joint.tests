@@ -1,7 +1,7 @@
+import ./contract { Contract, to_use_alone }
 import ./ending
 import ./small_piece { Mix, Piece, ids_in }
 import ./small_world { SmallBlock, SmallDay, block_of, small_rights, span, wired }
-import ./contract { Contract, to_use_alone }
 
 // A plain model, from the README's words, which asks about one right of one element at a time.
 fn verdicts_alone(alone: [ElementSurvey], party: PartyId, right: Right) -> List<Verdict> {
@@ -45,7 +45,7 @@ test "elements that are each clear only where the other is disputed are disputed
     (0, 2, span(:second, 1, 1), to_use_alone),
   ])
   covers: List<List<Int>> = [[1, 2], [1], [2]]
-  chosen = surveys.of_each(
+  chosen = element_survey.of_each(
     [1, 2].map(id => Element { id, name: "{id}", owner: 0 }),
     contracts.map(it => Contract { ..it, elements: covers[it.number - 1] }),
   )
@@ -61,7 +61,7 @@ test "a party loses the whole piece just where it could run it, and some element
   var work = piece.work()
   ended = copy (work.contracts.first() else return)
   work.end_contract(ended.number, day)
-  (before, after) = (piece.surveys(), surveys.of_each(work.elements, work.contracts))
+  (before, after) = (piece.surveys(), element_survey.of_each(work.elements, work.contracts))
   for party in 0..5 {
     gone = lost(before, after, party)
     losses = ended.elements

@@ -3,11 +3,11 @@ import ./block { Right }
 import ./clash { clash_over }
 import ./contract { Contract }
 import ./element { Element }
+import ./element_survey { ElementSurvey }
 import ./findings { Findings, Share, Shares }
 import ./overreach { Lack, overreaches }
 import ./rights { Rights }
 import ./survey { Survey }
-import ./surveys { ElementSurvey }
 
 // A clash's `first` comes before its `second` in the list of contracts.
 pub type Fault = clash(first: Contract, second: Contract) | overreach(Contract, Lack)

@@ -27,7 +27,7 @@ test "elements are named together just where a problem has the same rights for t
     (1, 2, span(:both, 1, 30), to_use),
   ])
   (contracts[0].elements, contracts[1].elements, contracts[2].elements) = ([1, 3], [2], [1, 2, 3])
-  each_one = surveys.of_each(
+  each_one = element_survey.of_each(
     [1, 2, 3].map(id => Element { id, name: elements[id - 1], owner: 0 }),
     contracts,
   )

@@ -1,7 +1,7 @@
 // Small works of three elements, for generated tests.
 import ./contract { Contract, ElementId }
+import ./element_survey { ElementSurvey }
 import ./small_world { Deal, Seat, contracts_of }
-import ./surveys { ElementSurvey }
 import ./work { Party, Work }
 
 // Which of the three elements are meant, as bits.
@@ -21,19 +21,19 @@ pub fn Piece.work(self) -> Work {
   work
 }
 
-// The element as it had to be entered before, in a work that has nothing else.
+// The element by itself, in a work that has just its owner and its contracts.
 pub fn Piece.alone(self, id: ElementId) -> ElementSurvey {
   var work = with_five_parties(@owners[id - 1])
   for at, contract in contracts_of(@deals.map(it => it.0)) {
     if ids_in(@deals[at].1).has(id) { work.put_contract(contract) }
   }
 
-  surveys.of_each(work.elements, work.contracts)[0]
+  element_survey.of_each(work.elements, work.contracts)[0]
 }
 
 pub fn Piece.surveys(self, mix: Mix = 7) -> List<ElementSurvey> {
   work = @work()
-  surveys.of_each(work.elements, work.contracts).filter(it => ids_in(mix).has(it.element.id))
+  element_survey.of_each(work.elements, work.contracts).filter(it => ids_in(mix).has(it.element.id))
 }
 
 // A work of one element, which party 0 owns.

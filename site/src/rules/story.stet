@@ -1,10 +1,10 @@
 // Says what a problem is. Each sentence leads up to a list of the rights that it's about.
 import ./clearance
 import ./contract { Contract }
+import ./element_survey { ElementSurvey }
 import ./findings { Shares }
 import ./overreach { Lack }
 import ./problems { Problem }
-import ./surveys { ElementSurvey }
 import ./work { Work }
 
 pub data Story { heading: Text, sentence: Text }

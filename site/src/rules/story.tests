@@ -10,7 +10,7 @@ fn stories(contracts: [Contract]) -> List<Text> {
     work.put_party(Party { id: at + 1, name, role: :title, x: 0, y: 0 })
   }
 
-  each_one = surveys.of_each(work.elements, contracts)
+  each_one = element_survey.of_each(work.elements, contracts)
   told = problems.in_order(problems.find(each_one), contracts).map(it => of(work, each_one, it))
   told.map(story => "{story.heading}. {story.sentence}")
 }

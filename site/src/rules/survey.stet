@@ -1,4 +1,4 @@
-// Who holds what of one work. It's worked out once, and every question is answered from it.
+// Who holds what of one element. It's worked out once, and every question is answered from it.
 import ./block { Right }
 import ./chain { Reach, reaches, stopping_at }
 import ./contract { Contract, PartyId, Terms, to_sell, to_sell_exclusively, to_use, to_use_alone }

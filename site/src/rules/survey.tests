@@ -1,8 +1,8 @@
+import ./catalog { everything }
 import ./small_world {
   Deal, Link, contracts_of, each_tiny_work, knot_of, model_promises, small_rights, span, the_right,
   wired,
 }
-import ./catalog { everything }
 
 // A plain search, which lists every way to go on from `path` that meets no party twice.
 fn paths(

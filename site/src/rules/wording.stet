@@ -1,6 +1,6 @@
 // Puts blocks of rights into words. Nothing is rounded or left out, except in the brief forms.
 import time { Date, DayNumber }
-import ./block { Block, first_day, last_day }
+import ./block { Block, calendar_end, calendar_start }
 import ./catalog { Axis, Group }
 import ./contract { Contract, Terms }
 import ./element { Element }
@@ -60,9 +60,9 @@ pub fn day(number: DayNumber) -> Text {
 }
 
 pub fn days(block: Block) -> Text {
-  if block.first == first_day and block.last == last_day { return "At any time" }
-  if block.first == first_day { return "Until {day(block.last)}" }
-  if block.last == last_day { return "From {day(block.first)}" }
+  if block.first == calendar_start and block.last == calendar_end { return "At any time" }
+  if block.first == calendar_start { return "Until {day(block.last)}" }
+  if block.last == calendar_end { return "From {day(block.first)}" }
   if block.first == block.last { return day(block.first) }
   "{day(block.first)} – {day(block.last)}"
 }
@@ -70,7 +70,7 @@ pub fn days(block: Block) -> Text {
 // The months in which a contract starts and stops, for a label.
 pub fn brief_days(contract: Contract) -> Text {
   if contract.ended is some(ended) { return "Ended from {day(ended)}" }
-  if contract.scope.last == last_day { return "From {month(contract.scope.first)}" }
+  if contract.scope.last == calendar_end { return "From {month(contract.scope.first)}" }
   "{month(contract.scope.first)} – {month(contract.scope.last)}"
 }
 
@@ -87,7 +87,7 @@ pub fn terms(given: Terms) -> Text {
 
 // Counts both the first day and the last. It's none if the block has no start or no end.
 pub fn day_count(block: Block) -> Text? {
-  if block.first == first_day or block.last == last_day { return none }
+  if block.first == calendar_start or block.last == calendar_end { return none }
   (block.last - block.first + 1).with_noun("day", "days")
 }
 

@@ -33,8 +33,9 @@ test "grouping names each entry exactly once" (axis: Axis, wanted: Picks) {
 test "both ends of a term count" {
   expect days(term(0, 30)) == "1 Jan 1970 – 31 Jan 1970" and day_count(term(0, 30)) == "31 days"
   expect days(term(31, 31)) == "1 Feb 1970" and day_count(term(31, 31)) == "1 day"
-  expect days(term(0, last_day)) == "From 1 Jan 1970" and day_count(term(0, last_day)) is none
-  expect days(term(first_day, 0)) == "Until 1 Jan 1970"
+  expect days(term(0, calendar_end)) == "From 1 Jan 1970"
+    and day_count(term(0, calendar_end)) is none
+  expect days(term(calendar_start, 0)) == "Until 1 Jan 1970"
   expect days(catalog.everything) == "At any time"
 }
 

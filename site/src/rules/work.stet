@@ -118,7 +118,7 @@ pub fn Work.next_number(self) -> Int {
 }
 
 // Two parties with one name couldn't be told apart in any list.
-pub fn Work.is_name_taken(self, name: Str, by_other_than: PartyId) -> Bool {
+pub fn Work.is_party_name_taken(self, name: Str, by_other_than: PartyId) -> Bool {
   key = unicode.name_key(name)
   @parties.any(party => party.id != by_other_than and unicode.name_key(party.name) == key)
 }
@@ -280,6 +280,7 @@ pub fn Library.add(edit self, take work: Work) -> Int? {
   var count = 1
   while @works.any(other => other.title == work.title) {
     for other in @works {
+      // An id only means something in one library, so it mustn't make two works differ.
       work.id = other.id
       if work == other { return none }
     }

@@ -43,7 +43,8 @@ test "a contract is ended by its number, and ending it again brings nothing back
 }
 
 test "a name is taken whatever its case, but not by the party that has it" {
-  expect ice_road().is_name_taken("FERNWEH", 5) and not ice_road().is_name_taken("Fernweh", 4)
+  expect ice_road().is_party_name_taken("FERNWEH", 5)
+    and not ice_road().is_party_name_taken("Fernweh", 4)
 }
 
 test "a library reads back as it was written" (deals: List<Deal>) {

@@ -5,10 +5,10 @@ import ../parts/territory_map { Shade }
 import ../rules/block { Block, Right }
 import ../rules/clearance { may_run }
 import ../rules/contract { PartyId, to_sell }
+import ../rules/element_survey { ElementSurvey }
 import ../rules/joint { may_run_all }
 import ../rules/market { is_for_sale }
 import ../rules/rights { Rights, shared_by }
-import ../rules/surveys { ElementSurvey }
 import ../rules/territories
 import ../rules/wording
 

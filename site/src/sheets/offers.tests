@@ -16,7 +16,7 @@ test "a right is offered just when selling it for those elements to a newcomer w
       .filter(it => it.is_exclusive or not terms.is_exclusive)
     sale = Contract { number: 99, seller, buyer: 5, elements: ids_in(mix), scope, terms }
     work = piece.work()
-    found = problems.find(surveys.of_each(work.elements, work.contracts + [sale]))
+    found = problems.find(element_survey.of_each(work.elements, work.contracts + [sale]))
     marked = found.list().filter(it => it.0.involves(sale)).flat_map(it => it.1.all)
     for right in small_rights().filter(it => scope.has(it)) {
       expect listed.any(it => it.block.has(right)) == not marked.any(it => it.rights.has(right))

@@ -1,8 +1,8 @@
 // What the rules make of the open work.
 import ../rules/contract { Contract, ElementId }
+import ../rules/element_survey { ElementSurvey }
 import ../rules/problems { Fault, Problem }
 import ../rules/rights { Rights }
-import ../rules/surveys { ElementSurvey }
 import ./library
 
 // The worst that's wrong with a contract.
@@ -12,7 +12,7 @@ pub type Trouble = clash | overreach
 live contracts = library.work.contracts
 live elements = library.work.elements
 
-pub live by_element: List<ElementSurvey> = surveys.of_each(@elements, @contracts)
+pub live by_element: List<ElementSurvey> = element_survey.of_each(@elements, @contracts)
 pub live found = problems.find(@by_element)
 
 pub live listed: List<Problem> =

@@ -2,14 +2,14 @@
 // each round but the last gives some buyer one that it didn't have.
 part of chain
 
-import ../block { first_day, last_day }
+import ../block { calendar_start, calendar_end }
 
 spec fn all_rights() -> [Right] {
   opaque
 
   claim every right: Right { result.has(right) }
 
-  rights_through(Right { territory: 63, language: 63, format: 63, day: last_day })
+  rights_through(Right { territory: 63, language: 63, format: 63, day: calendar_end })
 }
 
 // Lists the rights from the very first to this one, in the order that an odometer would.
@@ -21,27 +21,35 @@ spec fn rights_through(last: Right) -> [Right] {
     if rank(right) <= rank(last) { result.has(right) }
   }
 
-  if last.day > first_day {
+  if last.day > calendar_start {
     return rights_through(Right { ..last, day: last.day - 1 }) + [last]
   }
 
   if last.format > 0 {
-    return rights_through(Right { ..last, format: last.format - 1, day: last_day }) + [last]
+    return rights_through(Right { ..last, format: last.format - 1, day: calendar_end }) + [last]
   }
 
   if last.language > 0 {
-    return rights_through(Right { ..last, language: last.language - 1, format: 63, day: last_day })
-      + [last]
+    return rights_through(Right {
+      ..last,
+      language: last.language - 1,
+      format: 63,
+      day: calendar_end,
+    }) + [last]
   }
 
   if last.territory == 0 { return [last] }
-  rights_through(Right { territory: last.territory - 1, language: 63, format: 63, day: last_day })
-    + [last]
+  rights_through(Right {
+    territory: last.territory - 1,
+    language: 63,
+    format: 63,
+    day: calendar_end,
+  }) + [last]
 }
 
 spec fn rank(right: Right) -> Int {
   market = (right.territory * 64 + right.language) * 64 + right.format
-  market * (last_day - first_day + 1) + right.day - first_day
+  market * (calendar_end - calendar_start + 1) + right.day - calendar_start
 }
 
 spec fn Reach.lacks(self, party: PartyId, rights: [Right]) -> Int {

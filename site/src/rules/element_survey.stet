@@ -1,4 +1,4 @@
-// Each element is surveyed as a work of its own, so every rule applies to it separately.
+// Gives each of a work's elements a survey of its own, so every rule applies to it separately.
 import ./contract { Contract }
 import ./element { Element }
 import ./survey { Survey }

@@ -3,7 +3,8 @@ import time { Date, DayNumber }
 import ../parts/rights_list { RightsList, SharesList }
 import ../rules/contract { Contract }
 import ../rules/element_survey { ElementSurvey }
-import ../rules/ending { Change }
+import ../rules/ending/falling
+import ../rules/ending/preview { Change }
 import ../rules/findings { Findings, Shares }
 import ../rules/joint
 import ../rules/rights { Rights }
@@ -27,16 +28,16 @@ pub view EndingForm(contract: Contract) {
   }
 
   // As a live value, this isn't worked out again at each tick.
-  live preview: List<Affected>? = @day.map(ended => affected(contract, ended))
+  live losses: List<Affected>? = @day.map(ended => affected(contract, ended))
 
   var is_ticked = false
-  live falling: List<Contract> = if @day is some(ended) {
-    library.work.falling_with(contract.number, ended)
+  live fallen: List<Contract> = if @day is some(ended) {
+    falling.find(library.work, contract.number, ended)
   } else {
     []
   }
 
-  live count = if @is_ticked { 1 + @falling.size } else { 1 }
+  live count = if @is_ticked { 1 + @fallen.size } else { 1 }
 
   fn submit() {
     (ended, ended_count) = (@day else return, @count)
@@ -65,10 +66,10 @@ pub view EndingForm(contract: Contract) {
       </p>
     }
     <label>"First day without it" <input type="date" required value={edit @date}/></label>
-    if not @falling.is_empty() {
-      <Falling contracts={@falling} is_ticked={edit @is_ticked}/>
+    if not @fallen.is_empty() {
+      <Falling contracts={@fallen} is_ticked={edit @is_ticked}/>
     }
-    if @preview is some(shown) {
+    if @losses is some(shown) {
       <Effects affected={shown}/>
     } else if @date is not none {
       <p class="alert warning" role="status">
@@ -147,7 +148,7 @@ fn effects_on(
   var found = Findings<Change>()
   for at, before in review.by_element {
     if not contract.covers(before.element.id) { continue }
-    for effect in ending.effects(before.survey, after[at].survey, contract, day, party.id) {
+    for effect in preview.effects(before.survey, after[at].survey, contract, day, party.id) {
       found.add(effect.change, before.element, effect.rights)
     }
   }

@@ -41,9 +41,11 @@ pub fn mark(held: [Holding], territory: Index, today: DayNumber) -> Mark {
   }
 
   first = by_importance.first_where(
-    standing => held.any(it => it.standing == standing and it.rights.has_any_in(territory, today))
+    standing => held.any(
+      it => it.standing == standing and it.rights.has_any_from(today, only: territory)
+    )
   )
   if first is some(standing) { return :held(standing) }
-  was_held = held.any(it => it.rights.has_any_in(territory, calendar_start))
+  was_held = held.any(it => it.rights.has_any_from(calendar_start, only: territory))
   if was_held { :no_longer_held } else { :nothing_held }
 }

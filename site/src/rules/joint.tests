@@ -1,5 +1,5 @@
 import ./contract { Contract, to_use_alone }
-import ./ending
+import ./ending/preview
 import ./small_piece { Mix, Piece, ids_in }
 import ./small_world { SmallBlock, SmallDay, block_of, small_rights, span, wired }
 
@@ -66,7 +66,7 @@ test "a party loses the whole piece just where it could run it, and some element
     gone = lost(before, after, party)
     losses = ended.elements
       .flat_map(
-        id => ending.effects(before[id - 1].survey, after[id - 1].survey, ended, day, party)
+        id => preview.effects(before[id - 1].survey, after[id - 1].survey, ended, day, party)
       )
       .filter(it => it.change is :loses | :is_shut_out)
     for right in small_rights() {

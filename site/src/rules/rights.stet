@@ -73,17 +73,19 @@ pub fn Rights.without(self, other: Rights) -> Rights {
   rest
 }
 
-pub fn Rights.has_any_in(self, territory: Index, from: DayNumber) -> Bool {
+// Whether there's any right for `day` or later, in the one territory if that's given.
+pub fn Rights.has_any_from(self, day: DayNumber, only: Index? = none) -> Bool {
   claim result == any right: Right {
-    right.territory == territory and right.day >= from and @has(right)
+    (only is none or right.territory == only) and right.day >= day and @has(right)
   }
 
   prove every block in @blocks {
-    block.territories.has(territory)
-      == block.has(Right { ..block.example(), territory, day: block.last })
+    example = block.example()
+    territory = only else example.territory
+    block.territories.has(territory) == block.has(Right { ..example, territory, day: block.last })
   }
 
-  @blocks.any(block => block.territories.has(territory) and block.last >= from)
+  @blocks.any(block => block.last >= day and (only.map(it => block.territories.has(it)) else true))
 }
 
 // Every territory in which there's any of these rights.

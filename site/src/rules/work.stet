@@ -1,17 +1,12 @@
 // What a rights manager enters: works, their elements and parties, and the contracts between those.
 import json { Json }
-import time { DayNumber }
 import unicode
-import ./block { Right }
-import ./chain { Reach, reaches }
-import ./contract { Contract, ElementId, PartyId, has_distinct_numbers, to_sell }
+import ./contract { Contract, ElementId, PartyId, has_distinct_numbers }
 import ./element { Element, can_be_told_apart, has_element }
-import ./ending
-import ./rights { Rights }
 
-part lemmas/work
+part ending/ending
+part lemmas/ending
 part work_elements
-part work_falling
 part work_format
 part work_library
 
@@ -199,64 +194,6 @@ pub fn Work.remove_contract(edit self, number: Int) {
   claim identical(self, Work { ..old self, contracts: @contracts })
 
   @contracts.retain(contract => contract.number != number)
-}
-
-pub spec fn is_ended_for(
-  element: Element,
-  all_before: [Contract],
-  all_after: [Contract],
-  number: Int,
-  day: DayNumber,
-) -> Bool {
-  before = all_before.filter(it => it.covers(element.id))
-  after = all_after.filter(it => it.covers(element.id))
-  (after == before or any contract in before { contract.number == number })
-    and every at, contract in before {
-      if contract.number == number {
-        ending.is_ended(before, after, at, day)
-          and ending.spares_other_routes(before, after, at, day, element.owner)
-      }
-    }
-}
-
-pub fn Work.end_contract(edit self, number: Int, day: DayNumber) {
-  // The contract with that number is the one that's ended, wherever it is in the list.
-  claim every at, contract in old @contracts {
-    if contract.number == number { ending.is_ended(old @contracts, @contracts, at, day) }
-  }
-
-  // It ends for each of its elements as it would in a work of that one, and no other is touched.
-  claim every element in @elements {
-    is_ended_for(element, old @contracts, @contracts, number, day)
-  }
-
-  // Reinstating it leaves it as it was.
-  claim every at, contract in old @contracts {
-    if contract.number == number { @contracts[at].reinstated() == contract }
-  }
-
-  claim if every contract in old @contracts { contract.number != number } {
-    identical(self, old self)
-  }
-
-  claim identical(self, Work { ..old self, contracts: @contracts })
-
-  at = @contracts.find_where(contract => contract.number == number) else return
-  @contracts = ending.end(@contracts, at, day)
-  prove every element in @elements {
-    is_ended_for(element, old @contracts, @contracts, number, day)
-  } by {
-    ends_for_each(element, old @contracts, @contracts, at, day)
-  }
-}
-
-pub fn Work.reinstate(edit self, number: Int) {
-  claim @contracts
-    == (old @contracts).map(it => if it.number == number { it.reinstated() } else { it })
-  claim identical(self, Work { ..old self, contracts: @contracts })
-
-  at = @contracts.find_where(contract => contract.number == number) else return
-  @contracts[at] = @contracts[at].reinstated()
 }
 
 fn has_distinct_ids(parties: [Party]) -> Bool {

@@ -1,15 +1,13 @@
-// Ends a contract early, and works out who is affected.
+// Works out who would lose what if a contract were ended early.
 import time { DayNumber }
-import ./block { Block, Right }
-import ./catalog { everything }
-import ./chain { Route, is_route, reaches }
-import ./clearance { is_relied_on, may_run }
-import ./contract { Contract, PartyId, Terms, to_sell, to_sell_exclusively, to_use, to_use_alone }
-import ./market { is_for_sale }
-import ./rights { Rights }
-import ./survey { Survey }
-
-part lemmas/ending
+import ../block { Block, Right }
+import ../catalog { everything }
+import ../chain
+import ../clearance { is_relied_on, may_run }
+import ../contract { Contract, PartyId, Terms, to_sell, to_sell_exclusively, to_use, to_use_alone }
+import ../market { is_for_sale }
+import ../rights { Rights }
+import ../survey { Survey }
 
 // Each label follows a party's name.
 pub table Change       | label: Str {
@@ -22,77 +20,6 @@ pub table Change       | label: Str {
 }
 
 pub data Effect { change: Change, rights: Rights }
-
-// The contract grants nothing from `day` on.
-pub fn end(contracts: [Contract], at: Size, day: DayNumber) -> List<Contract> {
-  require at < contracts.size
-  claim is_ended(contracts, result, at, day)
-
-  var after: List<Contract> = contracts
-  after[at] = contracts[at].ended_from(day)
-  after
-}
-
-pub spec fn is_ended(before: [Contract], after: [Contract], at: Int, day: DayNumber) -> Bool {
-  after.size == before.size and every i, contract in before {
-    after[i]
-      == if i == at {
-        Contract {
-          ..contract,
-          ended: min(contract.ended else day, day),
-          replaced: contract.endings(),
-        }
-      } else {
-        contract
-      }
-  }
-}
-
-// Afterward, a party has a right just if it had a route to it that's for an earlier day, or that
-// goes round the contract. So nothing else is lost, and nothing is gained.
-pub spec fn spares_other_routes(
-  before: [Contract],
-  after: [Contract],
-  at: Int,
-  day: DayNumber,
-  owner: PartyId,
-) -> Bool {
-  every party: PartyId {
-    every right: Right {
-      every needs: Terms {
-        reaches(after, owner, party, right, needs) == any route: Route {
-          is_route(before, route.links, owner, party, right, needs)
-            and (right.day < day or not route.links.has(at))
-        }
-      }
-    }
-  }
-}
-
-pub proof fn only_rights_with_no_other_route_are_lost(
-  before: [Contract],
-  after: [Contract],
-  at: Int,
-  day: DayNumber,
-  owner: PartyId,
-) {
-  require is_ended(before, after, at, day)
-  claim spares_other_routes(before, after, at, day, owner)
-
-  prove every party: PartyId {
-    every right: Right {
-      every needs: Terms {
-        every route: Route {
-          is_route(after, route.links, owner, party, right, needs)
-            == (is_route(before, route.links, owner, party, right, needs)
-              and (right.day < day or not route.links.has(at)))
-        }
-      }
-    }
-  } by {
-    route_survives(before, after, at, day, route.links, owner, party, right, needs)
-  }
-}
 
 pub spec fn is_lost(
   before: Survey,

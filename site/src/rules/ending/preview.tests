@@ -1,11 +1,14 @@
-import ./small_world { Few, span, wired }
+import ../small_piece { work_with }
+import ../small_world { Few, span, wired }
 
 fn on_ending_the_first(
   contracts: [Contract],
   day: DayNumber,
   party: PartyId,
 ) -> List<(Change, List<Block>)> {
-  (before, after) = (Survey(contracts, 0), Survey(end(contracts, 0, day), 0))
+  var ended = work_with(contracts)
+  ended.end_contract(contracts[0].number, day)
+  (before, after) = (Survey(contracts, 0), Survey(ended.contracts, 0))
   effects(before, after, contracts[0], day, party).map(it => (it.change, it.rights.blocks))
 }
 

@@ -1,20 +1,20 @@
 import json
-import ./block { Block }
-import ./catalog
-import ./clearance
-import ./contract { Contract, PartyId, Terms, to_sell, to_sell_exclusively, to_use }
-import ./element_survey
-import ./market
-import ./problems
-import ./rights { Rights }
-import ./small_piece { Piece, work_with }
-import ./small_world {
+import ../block { Block }
+import ../catalog
+import ../clearance
+import ../contract { Contract, PartyId, Terms, to_sell, to_sell_exclusively, to_use }
+import ../element_survey
+import ../market
+import ../problems
+import ../rights { Rights }
+import ../small_piece { Piece, work_with }
+import ../small_world {
   Link, SmallDay, knot_of, model_holds, model_promises, small_rights, span, wired,
 }
-import ./work { Library, Work }
+import ../work { Library, Work }
 
 fn falling(work: Work, number: Int, day: Int) -> List<Int> {
-  work.falling_with(number, day).map(it => it.number)
+  find(work, number, day).map(it => it.number)
 }
 
 // A plain model, from the README's words, which tries one right of one element at a time.

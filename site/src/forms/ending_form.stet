@@ -2,20 +2,12 @@
 import time { Date, DayNumber }
 import ../parts/rights_list { RightsList, SharesList }
 import ../rules/contract { Contract }
-import ../rules/element_survey { ElementSurvey }
 import ../rules/ending/falling
-import ../rules/ending/preview { Change }
-import ../rules/findings { Findings, Shares }
-import ../rules/joint
-import ../rules/rights { Rights }
+import ../rules/ending/preview { Affected }
 import ../rules/wording
-import ../rules/work { Party }
 import ../state/dialogs
 import ../state/library
 import ../state/review
-
-// `whole_piece` is what the party can no longer run with every element.
-data Affected { party: Party, effects: List<(Change, Shares)>, whole_piece: Rights }
 
 pub view EndingForm(contract: Contract) {
   var date: Date? = Date.from_day_number(
@@ -28,7 +20,8 @@ pub view EndingForm(contract: Contract) {
   }
 
   // As a live value, this isn't worked out again at each tick.
-  live losses: List<Affected>? = @day.map(ended => affected(contract, ended))
+  live losses: List<Affected>? =
+    @day.map(ended => preview.of(library.work, review.by_element, contract, ended))
 
   var is_ticked = false
   live fallen: List<Contract> = if @day is some(ended) {
@@ -120,38 +113,4 @@ view Effects(affected: [Affected]) {
     }
     if affected.is_empty() { <p class="muted">"Nobody would lose anything."</p> }
   </div>
-}
-
-fn affected(contract: Contract, day: DayNumber) -> List<Affected> {
-  var work = copy library.work
-  work.end_contract(contract.number, day)
-  after = element_survey.of_each(work.elements, work.contracts)
-  work.parties
-    .map(party => Affected {
-      party,
-      effects: effects_on(party, after, contract, day),
-      whole_piece: if work.has_several_elements() {
-        joint.lost(review.by_element, after, party.id)
-      } else {
-        Rights.empty()
-      },
-    })
-    .filter(it => not it.effects.is_empty() or not it.whole_piece.is_empty())
-}
-
-fn effects_on(
-  party: Party,
-  after: [ElementSurvey],
-  contract: Contract,
-  day: DayNumber,
-) -> List<(Change, Shares)> {
-  var found = Findings<Change>()
-  for at, before in review.by_element {
-    if not contract.covers(before.element.id) { continue }
-    for effect in preview.effects(before.survey, after[at].survey, contract, day, party.id) {
-      found.add(effect.change, before.element, effect.rights)
-    }
-  }
-
-  found.list().sorted_by(it => Int(it.0))
 }

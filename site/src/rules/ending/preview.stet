@@ -5,9 +5,13 @@ import ../catalog { everything }
 import ../chain
 import ../clearance { is_relied_on, may_run }
 import ../contract { Contract, PartyId, Terms, to_sell, to_sell_exclusively, to_use, to_use_alone }
+import ../element_survey { ElementSurvey }
+import ../findings { Findings, Shares }
+import ../joint
 import ../market { is_for_sale }
 import ../rights { Rights }
 import ../survey { Survey }
+import ../work { Party, Work }
 
 // Each label follows a party's name.
 pub table Change       | label: Str {
@@ -20,6 +24,50 @@ pub table Change       | label: Str {
 }
 
 pub data Effect { change: Change, rights: Rights }
+
+// `whole_piece` is what the party can no longer run with every element.
+pub data Affected { party: Party, effects: List<(Change, Shares)>, whole_piece: Rights }
+
+// Each party that's affected if the contract is ended from `day`. `before` has the work's surveys.
+pub fn of(
+  work: Work,
+  before: [ElementSurvey],
+  contract: Contract,
+  day: DayNumber,
+) -> List<Affected> {
+  var ended = copy work
+  ended.end_contract(contract.number, day)
+  after = element_survey.of_each(ended.elements, ended.contracts)
+  work.parties
+    .map(party => Affected {
+      party,
+      effects: effects_by_element(before, after, contract, day, party.id),
+      whole_piece: if work.has_several_elements() {
+        joint.lost(before, after, party.id)
+      } else {
+        Rights.empty()
+      },
+    })
+    .filter(it => not it.effects.is_empty() or not it.whole_piece.is_empty())
+}
+
+fn effects_by_element(
+  before: [ElementSurvey],
+  after: [ElementSurvey],
+  contract: Contract,
+  day: DayNumber,
+  party: PartyId,
+) -> List<(Change, Shares)> {
+  var found = Findings<Change>()
+  for at, one in before {
+    if not contract.covers(one.element.id) { continue }
+    for effect in effects(one.survey, after[at].survey, contract, day, party) {
+      found.add(effect.change, one.element, effect.rights)
+    }
+  }
+
+  found.list().sorted_by(it => Int(it.0))
+}
 
 pub spec fn is_lost(
   before: Survey,

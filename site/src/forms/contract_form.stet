@@ -2,6 +2,7 @@
 import ../parts/element_ticks { ElementTicks }
 import ../parts/party_select { PartySelect }
 import ../parts/territory_map { MapKey, Shade, TerritoryMap }
+import ../rules/catalog { Axis }
 import ../rules/contract { to_sell }
 import ../rules/rights
 import ../rules/territories
@@ -78,27 +79,15 @@ view Parties(edit draft: ContractDraft) {
 }
 
 view ScopeFields(edit scope: ScopeDraft) {
-  <PicksField
-    id="territories"
-    axis={:territory}
-    picks={@scope.territories}
-    on.change={@scope.territories = value}
-    on.type={@scope.unpicked.territories = value}
-  />
-  <PicksField
-    id="languages"
-    axis={:language}
-    picks={@scope.languages}
-    on.change={@scope.languages = value}
-    on.type={@scope.unpicked.languages = value}
-  />
-  <PicksField
-    id="formats"
-    axis={:format}
-    picks={@scope.formats}
-    on.change={@scope.formats = value}
-    on.type={@scope.unpicked.formats = value}
-  />
+  for axis in Axis.all {
+    <PicksField
+      id={"{picks_field.id_of(axis)}"}
+      axis={axis}
+      scope={@scope}
+      on.change={@scope.picks(axis) = value}
+      on.type={@scope.unpicked[axis] = value}
+    />
+  }
   <div class="pair">
     <DayField
       id="first-day"

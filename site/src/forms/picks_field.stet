@@ -5,10 +5,23 @@ import widgets/combobox { MultiSelect, Option }
 import ../rules/catalog { Axis, Group }
 import ../rules/picks { Picks }
 import ../rules/wording
+import ./scope_draft { ScopeDraft }
+
+pub table id_of(axis: Axis) -> Literal {
+  :territory => "territories"
+  :language  => "languages"
+  :format    => "formats"
+}
 
 // `on.type` is given the text that stands beside the chips, which is empty if it's only spaces.
-pub view PicksField(id: HtmlName, axis: Axis, picks: Picks, on.change: Picks, on.type: Text) {
+pub view PicksField(id: HtmlName, axis: Axis, scope: ScopeDraft, on.change: Picks, on.type: Text) {
   var search = ""
+  live picks = scope.picks(axis)
+
+  // The field starts with no text, even if the draft has some from the last time that it was drawn.
+  task report_no_text {
+    if scope.unpicked_in(axis) != "" { on.type("") }
+  }
 
   // Enter is for picking. With nothing to pick, it would send the form without what was typed.
   <div
@@ -16,21 +29,21 @@ pub view PicksField(id: HtmlName, axis: Axis, picks: Picks, on.change: Picks, on
     on.keydown={if event.key == "Enter" and event.in_text_field { event.prevent_default() }}
   >
     <label for={id}>{axis.label}</label>
-    if not picks.is_empty() and picks != axis.whole() {
+    if not @picks.is_empty() and @picks != axis.whole() {
       <button
         type="button"
         class="link"
         aria-label="All other {axis.label.lower_ascii()}"
-        on.click={on.change(axis.whole().without(picks))}
+        on.click={on.change(axis.whole().without(@picks))}
       >
         "All but these"
       </button>
     }
     <MultiSelect
       id={id}
-      placeholder={if picks.is_empty() { "Type or choose" } else { "" }}
-      chosen={wording.grouped(axis, picks).map(group => option(axis, group))}
-      options={offered(axis, picks, @search)}
+      placeholder={if @picks.is_empty() { "Type or choose" } else { "" }}
+      chosen={wording.grouped(axis, @picks).map(group => option(axis, group))}
+      options={offered(axis, @picks, @search)}
       on.search={
         @search = unicode.trim(value)
         on.type(@search)

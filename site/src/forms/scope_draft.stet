@@ -5,16 +5,14 @@ import ../rules/catalog { Axis }
 import ../rules/picks { Picks }
 import ./day_entry { DayEntry }
 
-// What has been typed in each list and not picked, without the spaces around it.
-pub data Unpicked { territories: Text = "", languages: Text = "", formats: Text = "" }
-
+// `unpicked` has what's been typed in a list and not picked, without the spaces around it.
 pub data ScopeDraft {
   territories: Picks,
   languages: Picks,
   formats: Picks,
   first: DayEntry,
   last: DayEntry,
-  unpicked: Unpicked = Unpicked {},
+  unpicked: Map<Axis, Text> = Map(),
 }
 
 pub const choose_an_element = "Choose at least one element."
@@ -37,11 +35,21 @@ pub fn ScopeDraft.of(block: Block) -> ScopeDraft {
   }
 }
 
+pub fn ScopeDraft.picks(self, axis: Axis) -> edit Picks {
+  match axis {
+    :territory => @territories
+    :language => @languages
+    :format => @formats
+  }
+}
+
+pub fn ScopeDraft.unpicked_in(self, axis: Axis) -> Text { @unpicked.get(axis) else "" }
+
 // A blank last day means that there's no end.
 pub fn ScopeDraft.block(self) -> Block? {
   claim every right: Right {
     (result is some(block) and block.has(right))
-      == (@unpicked == Unpicked {}
+      == ((every axis: Axis { @unpicked_in(axis) == "" })
         and @territories.has(right.territory)
         and @languages.has(right.language)
         and @formats.has(right.format)
@@ -51,7 +59,7 @@ pub fn ScopeDraft.block(self) -> Block? {
   }
 
   :date(first) = @first else return none
-  if @last is :mistyped or @unpicked != Unpicked {} { return none }
+  if @last is :mistyped or Axis.all.any(axis => @unpicked_in(axis) != "") { return none }
   last = @last.to_date()?.day_number() else calendar_end
   Block.of(@territories, @languages, @formats, first.day_number(), last)
 }
@@ -59,11 +67,8 @@ pub fn ScopeDraft.block(self) -> Block? {
 // Names each field that looks filled in, but doesn't count as it stands.
 pub fn ScopeDraft.slips(self) -> Text? {
   var found = List<Text>()
-  for (axis, text) in [
-    (Axis.territory, @unpicked.territories),
-    (Axis.language, @unpicked.languages),
-    (Axis.format, @unpicked.formats),
-  ] {
+  for axis in Axis.all {
+    text = @unpicked_in(axis)
     if text != "" {
       found.push("“{text}” in {axis.label} isn't picked. Pick it, or clear it.")
     }

@@ -1,8 +1,8 @@
 .asking { display: grid; gap: 10px; font-size: 13px; }
 .sentence { display: flex; align-items: center; gap: 8px; font: 600 17px var(--font-heading); white-space: nowrap; }
 .sentence :global(select) { flex: 1; min-width: 0; font: 600 14px var(--font-sans); }
-.pair { display: grid; grid-template-columns: repeat(2, minmax(0, 1fr)); gap: 10px; }
-.pair > label { gap: 4px; }
+.scope { display: grid; grid-template-columns: repeat(2, minmax(0, 1fr)); gap: 10px; }
+.scope > :global(:first-child) { grid-column: 1 / -1; }
 
 .verdict {
   display: flex;

@@ -1,11 +1,12 @@
 // Asks whether a party may run the work, and explains the answer.
 import ../forms/day_field { DayField }
 import ../forms/picks_field { PicksField }
-import ../forms/scope_draft { Unpicked, choose_an_element }
+import ../forms/scope_draft { choose_an_element }
 import ../parts/badges { VerdictIcon }
 import ../parts/element_ticks { ElementTicks }
 import ../parts/party_select { PartySelect }
 import ../parts/rights_list { Caution, ElementNames, RightsList, SharesList }
+import ../rules/catalog { Axis }
 import ../rules/clearance { Obstacle, Verdict }
 import ../rules/contract { to_sell_exclusively }
 import ../rules/findings { Findings, Shares }
@@ -18,9 +19,6 @@ import ../state/library
 import ../state/question
 
 pub view Question() {
-  // The lists are drawn afresh, with no text in them.
-  task forget_old_text { question.note_unpicked(it => it = Unpicked {}) }
-
   draft = question.draft
 
   <div class="asking">
@@ -29,28 +27,16 @@ pub view Question() {
       <PartySelect aria-label="Party" chosen={focus.party.id} on.choose={focus.show_party(value)}/>
       " run it in…"
     </div>
-    <PicksField
-      id="ask-territories"
-      axis={:territory}
-      picks={draft.territories}
-      on.change={question.change(it => it.territories = value)}
-      on.type={question.note_unpicked(it => it.territories = value)}
-    />
-    <div class="pair">
-      <PicksField
-        id="ask-languages"
-        axis={:language}
-        picks={draft.languages}
-        on.change={question.change(it => it.languages = value)}
-        on.type={question.note_unpicked(it => it.languages = value)}
-      />
-      <PicksField
-        id="ask-formats"
-        axis={:format}
-        picks={draft.formats}
-        on.change={question.change(it => it.formats = value)}
-        on.type={question.note_unpicked(it => it.formats = value)}
-      />
+    <div class="scope">
+      for axis in Axis.all {
+        <PicksField
+          id="ask-{picks_field.id_of(axis)}"
+          axis={axis}
+          scope={draft}
+          on.change={question.change(it => it.picks(axis) = value)}
+          on.type={question.note_unpicked(axis, value)}
+        />
+      }
       <Days/>
     </div>
     <ElementTicks

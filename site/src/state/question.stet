@@ -1,5 +1,5 @@
 // The question of whether a party may run the work, and its answer.
-import ../forms/scope_draft { ScopeDraft, Unpicked }
+import ../forms/scope_draft { ScopeDraft }
 import ../rules/catalog { Axis }
 import ../rules/clearance { Verdict }
 import ../rules/contract { Contract, ElementId, PartyId }
@@ -16,7 +16,7 @@ var edited: ScopeDraft? = none
 var ticked: List<ElementId>? = none
 
 // This is kept apart, since text that's typed and then cleared doesn't change the question.
-var unpicked = Unpicked {}
+var unpicked = Map<Axis, Text>()
 
 pub live chosen = review.chosen(@ticked)
 pub live draft: ScopeDraft = ScopeDraft { ..(@edited else suggestion()), unpicked: @unpicked }
@@ -76,7 +76,7 @@ pub fn change(make_change: fn(edit ScopeDraft)) {
   @edited = changed
 }
 
-pub fn note_unpicked(make_change: fn(edit Unpicked)) { make_change(edit @unpicked) }
+pub fn note_unpicked(axis: Axis, text: Str) { @unpicked[axis] = text }
 
 pub fn tick(ids: [ElementId]) { @ticked = ids }
 

@@ -5,6 +5,7 @@ import ../rules/element { Element }
 import ../rules/picks { Picks }
 import ../rules/work { Work, has_party }
 import ./day_entry { DayEntry }
+import ./flaws { Flaw }
 import ./scope_draft { ScopeDraft }
 
 // A new contract gets its number when it's saved. Until its `elements` are chosen, they follow its
@@ -75,6 +76,9 @@ pub fn ContractDraft.contract(self, work: Work) -> Contract? {
       and not @ticked(work).is_empty()
       and @scope.block() is not none)
 
+  // So a form that can't be saved always has a flaw to name.
+  claim (result is none) == not @flaws(work).is_empty()
+
   // It says what the form says.
   claim if result is some(made) {
     made.seller == @seller
@@ -99,7 +103,7 @@ pub fn ContractDraft.contract(self, work: Work) -> Contract? {
     }
   }
 
-  if @party_advice(work) is not none or @ticked(work).is_empty() { return none }
+  if not @flaws(work).is_empty() { return none }
   number = @number else work.next_number()
   before = work.contract(number)
   Contract {
@@ -114,20 +118,15 @@ pub fn ContractDraft.contract(self, work: Work) -> Contract? {
   }
 }
 
-// The first thing to mend in a draft that makes no contract.
-pub fn ContractDraft.advice(self, work: Work) -> Text {
-  @scope.slips()
-    else @party_advice(work)
-    else if @ticked(work).is_empty() { scope_draft.choose_an_element } else { @scope.gap().advice }
+pub fn ContractDraft.flaws(self, work: Work) -> List<Flaw> {
+  var found = @scope.flaws()
+  if not has_party(work.parties, @seller) { found.push(:no_seller) }
+  if not (@buyer is some(buyer) and has_party(work.parties, buyer)) { found.push(:no_buyer) }
+  if @buyer == @seller { found.push(:buyer_is_seller) }
+  if @ticked(work).is_empty() { found.push(:no_element) }
+  found
 }
 
 fn owns_or_has_bought(work: Work, party: PartyId, element: Element) -> Bool {
   element.owner == party or work.contracts.any(it => it.buyer == party and it.covers(element.id))
-}
-
-fn ContractDraft.party_advice(self, work: Work) -> Text? {
-  if work.party(@seller) is none { return "Choose a seller." }
-  if not (@buyer is some(buyer) and work.party(buyer) is not none) { return "Choose a buyer." }
-  if @buyer == @seller { return "The buyer has to be someone other than the seller." }
-  none
 }

@@ -13,12 +13,14 @@ import ../state/review
 import ./contract_check { ContractCheck }
 import ./contract_draft { ContractDraft }
 import ./day_field { DayField }
+import ./flaws
 import ./picks_field { PicksField }
 import ./scope_draft { ScopeDraft }
 
 pub view ContractForm(start: ContractDraft) {
   var draft = start
   live contract = @draft.contract(library.work)
+  live advice = flaws.advice(@draft.flaws(library.work))
 
   fn submit() {
     finished = copy @contract else return
@@ -50,14 +52,14 @@ pub view ContractForm(start: ContractDraft) {
           if @contract is some(finished) {
             <ContractCheck contract={finished}/>
           } else {
-            <p class="alert">{@draft.advice(library.work)}</p>
+            <p class="alert">{@advice}</p>
           }
         </div>
       </div>
     </div>
     <footer>
       if @contract is none {
-        <small class="narrow-only">{@draft.advice(library.work)}</small>
+        <small class="narrow-only">{@advice}</small>
       }
       <button type="button" on.click={dialogs.close()}>"Cancel"</button>
       <button class="primary" disabled={@contract is none}>"Save contract"</button>

@@ -4,6 +4,7 @@ import ../rules/block { Block, Right, calendar_end, calendar_start }
 import ../rules/catalog { Axis }
 import ../rules/picks { Picks }
 import ./day_entry { DayEntry }
+import ./flaws { Flaw }
 
 // `unpicked` has what's been typed in a list and not picked, without the spaces around it.
 pub data ScopeDraft {
@@ -13,16 +14,6 @@ pub data ScopeDraft {
   first: DayEntry,
   last: DayEntry,
   unpicked: Map<Axis, Text> = Map(),
-}
-
-pub const choose_an_element = "Choose at least one element."
-
-pub table Gap | advice: Str {
-  territories | "Choose at least one territory."
-  languages   | "Choose at least one language."
-  formats     | "Choose at least one format."
-  first_day   | "Enter the first day."
-  order       | "The last day can't be before the first."
 }
 
 pub fn ScopeDraft.of(block: Block) -> ScopeDraft {
@@ -64,30 +55,24 @@ pub fn ScopeDraft.block(self) -> Block? {
   Block.of(@territories, @languages, @formats, first.day_number(), last)
 }
 
-// Names each field that looks filled in, but doesn't count as it stands.
-pub fn ScopeDraft.slips(self) -> Text? {
-  var found = List<Text>()
+pub fn ScopeDraft.flaws(self) -> List<Flaw> {
+  claim result.is_empty() == (@block() is not none)
+
+  var found = List<Flaw>()
   for axis in Axis.all {
     text = @unpicked_in(axis)
-    if text != "" {
-      found.push("“{text}” in {axis.label} isn't picked. Pick it, or clear it.")
-    }
+    if text != "" { found.push(:unpicked(axis, text)) }
+    if @picks(axis).is_empty() { found.push(:nothing_picked(axis)) }
   }
 
-  if @first is :mistyped { found.push("The first day isn't a date. Correct it.") }
-  if @last is :mistyped {
-    found.push("The last day isn't a date. Correct it, or clear it.")
+  if @first is :mistyped { found.push(:mistyped_first_day) }
+  if @last is :mistyped { found.push(:mistyped_last_day) }
+  if @first is :blank { found.push(:no_first_day) }
+  if @first is :date(first) and @last is :date(last) and last.day_number() < first.day_number() {
+    found.push(:days_out_of_order)
   }
 
-  if found.is_empty() { none } else { found.join(" ") }
-}
-
-// The first thing to mend in a draft that has no block, and no slips.
-pub fn ScopeDraft.gap(self) -> Gap {
-  if @territories.is_empty() { return :territories }
-  if @languages.is_empty() { return :languages }
-  if @formats.is_empty() { return :formats }
-  if @first is :blank { :first_day } else { :order }
+  found
 }
 
 // An end of the calendar is shown as a blank.

@@ -1,7 +1,6 @@
 // Asks whether a party may run the work, and explains the answer.
 import ../forms/day_field { DayField }
 import ../forms/picks_field { PicksField }
-import ../forms/scope_draft { choose_an_element }
 import ../parts/badges { VerdictIcon }
 import ../parts/element_ticks { ElementTicks }
 import ../parts/party_select { PartySelect }
@@ -37,7 +36,18 @@ pub view Question() {
           on.type={question.note_unpicked(axis, value)}
         />
       }
-      <Days/>
+      <DayField
+        id="ask-first"
+        label="On"
+        entry={draft.first}
+        on.change={question.change(it => it.first = value)}
+      />
+      <DayField
+        id="ask-last"
+        label="Through (optional)"
+        entry={draft.last}
+        on.change={question.change(it => it.last = value)}
+      />
     </div>
     <ElementTicks
       ticked={question.chosen.map(it => it.element.id)}
@@ -46,29 +56,9 @@ pub view Question() {
   </div>
   if question.answer is some(answer) {
     <Explanation answer={answer}/>
-  } else if draft.slips() is some(advice) {
-    <p class="alert" role="status">{advice}</p>
-  } else if question.chosen.is_empty() {
-    <p class="alert" role="status">{choose_an_element}</p>
   } else {
-    <p class="alert" role="status">{draft.gap().advice}</p>
+    <p class="alert" role="status">{question.advice}</p>
   }
-}
-
-view Days() {
-  // Whatever isn't a date here gets the same advice as a blank, which is to enter the day.
-  <DayField
-    id="ask-first"
-    label="On"
-    entry={question.draft.first}
-    on.change={question.change(it => it.first = if value is :mistyped { :blank } else { value })}
-  />
-  <DayField
-    id="ask-last"
-    label="Through (optional)"
-    entry={question.draft.last}
-    on.change={question.change(it => it.last = value)}
-  />
 }
 
 view Explanation(answer: JointAnswer) {

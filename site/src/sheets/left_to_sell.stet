@@ -4,7 +4,8 @@ import icons { Icon }
 import time { Date }
 import extra/data_table { column }
 import ../forms/contract_draft { ContractDraft }
-import ../forms/scope_draft { ScopeDraft, choose_an_element }
+import ../forms/flaws { Flaw }
+import ../forms/scope_draft { ScopeDraft }
 import ../parts/element_ticks { ElementTicks }
 import ../parts/entry_select { EntrySelect }
 import ../parts/party_select { PartySelect }
@@ -89,7 +90,7 @@ view OfferTable(seller: PartyId, elements: [Element], listed: List<Offer>) {
     class="in-pane"
     empty={
       if elements.is_empty() {
-        choose_an_element
+        Flaw.no_element.sentence()
       } else {
         "{library.work.name_of(seller)} has nothing here to sell."
       }

@@ -1,4 +1,5 @@
 // The question of whether a party may run the work, and its answer.
+import ../forms/flaws
 import ../forms/scope_draft { ScopeDraft }
 import ../rules/catalog { Axis }
 import ../rules/clearance { Verdict }
@@ -29,6 +30,14 @@ pub live asked: Rights? = if @chosen.is_empty() {
     ..@draft,
     last: if @draft.last is :blank { @draft.first } else { @draft.last },
   }.block().map(Rights.of)
+}
+
+// What to mend when nothing is asked. Whatever "On" has that isn't a date, the advice is to enter
+// the day.
+pub live advice: Text = {
+  var found = @draft.flaws().map(it => if it is :mistyped_first_day { :no_first_day } else { it })
+  if @chosen.is_empty() { found.push(:no_element) }
+  flaws.advice(found)
 }
 
 pub live answer: JointAnswer? = @asked.map(rights => joint.ask(@chosen, focus.party.id, rights))

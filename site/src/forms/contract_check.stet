@@ -5,11 +5,11 @@ import ../parts/rights_list { SharesList }
 import ../rules/contract { Contract }
 import ../rules/element_survey
 import ../rules/findings { Shares }
-import ../rules/problems
-import ../rules/story { Story }
+import ../rules/problems { Kind }
+import ../rules/story
 import ../rules/wording
 import ../state/library
-import ../state/review { Trouble }
+import ../state/review
 
 pub view ContractCheck(contract: Contract) {
   live warnings = warnings_for(contract)
@@ -19,10 +19,10 @@ pub view ContractCheck(contract: Contract) {
       "Ended early. It grants nothing from {wording.day(day)} on, so only earlier days are checked."
     </p>
   }
-  for i, (trouble, told, shares) in @warnings key i {
-    <section class="finding" data-trouble={trouble}>
-      <h3><TroubleIcon trouble={trouble}/>" {told.heading}"</h3>
-      <p>{told.sentence}</p>
+  for i, (kind, sentence, shares) in @warnings key i {
+    <section class="finding" data-trouble={kind.trouble}>
+      <h3><TroubleIcon trouble={kind.trouble}/>" {kind.heading}"</h3>
+      <p>{sentence}</p>
       <SharesList shares={shares}/>
     </section>
   }
@@ -38,11 +38,11 @@ pub view ContractCheck(contract: Contract) {
 }
 
 // These are the contract's own problems, and any that it would cause further down the chain.
-fn warnings_for(contract: Contract) -> List<(Trouble, Story, Shares)> {
+fn warnings_for(contract: Contract) -> List<(Kind, Text, Shares)> {
   var work = copy library.work
   work.put_contract(contract)
   by_element = element_survey.of_each(work.elements, work.contracts)
   due = problems.due_to(contract, review.found, problems.find(by_element))
-  problems.in_order(due, work.contracts)
-    .map(it => (review.trouble_of(it.fault), story.of(work, by_element, it), it.shares))
+  problems.in_order(due, work.contracts, :check)
+    .map(it => (it.fault.kind(), story.of(work, by_element, it), it.shares))
 }

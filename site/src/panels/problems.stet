@@ -31,20 +31,19 @@ pub view ProblemCards(shown: [Problem]) {
 }
 
 view ProblemCard(problem: Problem) {
-  (trouble, contracts) = (review.trouble_of(problem.fault), problem.fault.contracts())
-  told = story.of(library.work, review.by_element, problem)
+  (kind, contracts) = (problem.fault.kind(), problem.fault.contracts())
   numbers = contracts.map(contract => contract.number)
 
   <article
     class="problem"
-    data-trouble={trouble}
+    data-trouble={kind.trouble}
     on.pointerenter={focus.point_at(numbers)}
     on.pointerleave={focus.point_at([])}
   >
-    <h3><TroubleIcon trouble={trouble}/>{told.heading}</h3>
-    <p>{told.sentence}</p>
+    <h3><TroubleIcon trouble={kind.trouble}/>{kind.heading}</h3>
+    <p>{story.of(library.work, review.by_element, problem)}</p>
     <SharesList shares={problem.shares}/>
-    if trouble is :clash { <Caution about={problem.shares.all.map(it => it.rights)}/> }
+    if kind.trouble is :clash { <Caution about={problem.shares.all.map(it => it.rights)}/> }
     <div class="terms">
       for contract in contracts {
         <button class="link" on.click={focus.show_contract(contract.number)}>

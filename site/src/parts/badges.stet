@@ -1,8 +1,8 @@
 // The small marks that stand for a role, a trouble or a verdict, wherever it's shown.
 import icons { Icon }
 import ../rules/clearance { Verdict }
+import ../rules/problems { Trouble }
 import ../rules/work { Role }
-import ../state/review { Trouble }
 
 pub view RoleIcon(role: Role) {
   match role {

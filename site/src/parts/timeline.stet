@@ -1,8 +1,8 @@
 // A contract's term as a bar, with the days that are in trouble marked on it.
 import ../rules/contract { Contract }
+import ../rules/problems { Trouble }
 import ../rules/rights { Rights }
 import ../state/library
-import ../state/review { Trouble }
 import ./calendar { Calendar, Stretch }
 
 live shown = Calendar.around(library.work.contracts, library.today)

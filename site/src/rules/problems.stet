@@ -1,4 +1,4 @@
-// The clashes and overreaches of all a work's elements, each listed once.
+// The kinds of problem, and those that a work's elements have, each listed once.
 import ./block { Right }
 import ./clash { clash_over }
 import ./contract { Contract }
@@ -9,10 +9,38 @@ import ./overreach { Lack, overreaches }
 import ./rights { Rights }
 import ./survey { Survey }
 
+// How a problem is colored and marked. A clash is the worse.
+pub type Trouble = clash | overreach
+
+// Problems are listed in the Problems panel, and in the contract form's check.
+pub type Listing = panel | check
+
+// The last two columns give a kind's rank in each listing. The panel has one seller's clashes ahead
+// of the rival grants, which often follow from them. The check has all its clashes together.
+pub table Kind   | heading: Str           | trouble: Trouble | in_panel: Int | in_check: Int {
+  sold_twice     | "Sold twice"           | :clash           | 0             | 0
+  order_unclear  | "Order unclear"        | :clash           | 0             | 0
+  rival_grants   | "Rival grants"         | :clash           | 1             | 0
+  never_acquired | "Never acquired"       | :overreach       | 2             | 1
+  cannot_pass_on | "Can't be passed on"   | :overreach       | 2             | 1
+  not_exclusive  | "No exclusive to give" | :overreach       | 2             | 1
+}
+
 // A clash's `first` comes before its `second` in the list of contracts.
 pub type Fault = clash(first: Contract, second: Contract) | overreach(Contract, Lack)
 
 pub data Problem { fault: Fault, shares: Shares }
+
+pub fn Fault.kind(self) -> Kind {
+  match self {
+    :clash(first, second) if first.buyer == second.buyer => :order_unclear
+    :clash(first, second) if first.seller == second.seller => :sold_twice
+    :clash(_, _) => :rival_grants
+    :overreach(_, :never_acquired) => :never_acquired
+    :overreach(_, :cannot_pass_on) => :cannot_pass_on
+    :overreach(_, :not_exclusive) => :not_exclusive
+  }
+}
 
 pub fn Fault.contracts(self) -> List<Contract> {
   match self {
@@ -32,10 +60,6 @@ pub fn Fault.involves(self, contract: Contract) -> Bool {
     :clash(first, second) => first == contract or second == contract
     :overreach(only, _) => only == contract
   }
-}
-
-pub fn Fault.is_by_one_seller(self) -> Bool {
-  self is :clash(first, second) and first.seller == second.seller
 }
 
 pub spec fn is_at_fault(survey: Survey, fault: Fault, right: Right) -> Bool {
@@ -103,12 +127,16 @@ pub fn due_to(
   due
 }
 
-// The clashes come first. Each kind is in the order of the contracts, whatever its elements are.
-pub fn in_order(found: Findings<Fault>, contracts: [Contract]) -> List<Problem> {
+// Problems of one rank are in the order of their contracts, whatever their elements are.
+pub fn in_order(found: Findings<Fault>, contracts: [Contract], listing: Listing) -> List<Problem> {
   var places = Map<Int, Int>()
   for at, contract in contracts { places[contract.number] = at }
-  found.list().map(((fault, shares)) => Problem { fault, shares }).sorted_by(it => match it.fault {
-    :clash(first, second) => (0, places[second.number], places[first.number])
-    :overreach(contract, lack) => (1, places[contract.number], Int(lack))
+  found.list().map(((fault, shares)) => Problem { fault, shares }).sorted_by(it => {
+    kind = it.fault.kind()
+    rank = if listing is :panel { kind.in_panel } else { kind.in_check }
+    match it.fault {
+      :clash(first, second) => (rank, places[second.number], places[first.number])
+      :overreach(contract, lack) => (rank, places[contract.number], Int(lack))
+    }
   })
 }

@@ -4,7 +4,7 @@ import ./small_world { span, wired }
 
 test "each element has the problems that it would as a work of its own" (piece: Piece) {
   work = piece.work()
-  listed = in_order(find(piece.surveys()), work.contracts)
+  listed = in_order(find(piece.surveys()), work.contracts, :check)
   expect Set.of(listed.map(it => (it.fault.id().0.sorted(), it.fault.id().1))).size == listed.size
   expect listed.all(it => not it.shares.is_empty())
   for element in work.elements {
@@ -31,7 +31,14 @@ test "elements are named together just where a problem has the same rights for t
     [1, 2, 3].map(id => Element { id, name: elements[id - 1], owner: 0 }),
     contracts,
   )
-  [problem] = in_order(find(each_one), contracts) else panic("there's one problem")
+  [problem] = in_order(find(each_one), contracts, :panel) else panic("there's one problem")
   expect problem.shares.all.map(it => (it.elements.map(element => element.name), it.rights.blocks))
     == [(["Text", "Map"], [span(:both, 11, 30)]), (["Photographs"], [span(:both, 21, 30)])]
+}
+
+test "the panel has the check's order, but with one seller's clashes first" (piece: Piece) {
+  (found, contracts) = (find(piece.surveys()), piece.work().contracts)
+  by_one_seller_first = in_order(found, contracts, :check)
+    .sorted_by(it => not (it.fault is :clash(first, second) and first.seller == second.seller))
+  expect in_order(found, contracts, :panel) == by_one_seller_first
 }

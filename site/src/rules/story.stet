@@ -4,17 +4,16 @@ import ./contract { Contract }
 import ./element_survey { ElementSurvey }
 import ./findings { Shares }
 import ./overreach { Lack }
-import ./problems { Problem }
+import ./problems { Kind, Problem }
 import ./work { Work }
 
-pub data Story { heading: Text, sentence: Text }
-
-pub fn of(work: Work, surveys: [ElementSurvey], problem: Problem) -> Story {
+pub fn of(work: Work, surveys: [ElementSurvey], problem: Problem) -> Text {
+  kind = problem.fault.kind()
   match problem.fault {
-    :clash(first, second) if first.buyer == second.buyer => of_unclear_order(work, first)
+    :clash(first, _) if kind is :order_unclear => of_unclear_order(work, first)
     :clash(first, second) if is_the_exclusive(surveys, first, second, problem.shares) =>
-      of_clash(work, first, second)
-    :clash(first, second) => of_clash(work, second, first)
+      of_clash(work, kind, first, second)
+    :clash(first, second) => of_clash(work, kind, second, first)
     :overreach(contract, lack) => of_overreach(work, contract, lack)
   }
 }
@@ -32,43 +31,28 @@ fn is_the_exclusive(
 }
 
 // It's told from the side of a grant that counts as exclusive.
-fn of_clash(work: Work, sole: Contract, other: Contract) -> Story {
+fn of_clash(work: Work, kind: Kind, sole: Contract, other: Contract) -> Text {
   promise = "{work.name_of(sole.seller)} promised these to {work.name_of(sole.buyer)} alone"
   buyer = work.name_of(other.buyer)
-  if sole.seller == other.seller {
-    Story { heading: "Sold twice", sentence: "{promise}, and also sold them to {buyer}:" }
+  if kind is :sold_twice {
+    "{promise}, and also sold them to {buyer}:"
   } else {
-    Story {
-      heading: "Rival grants",
-      sentence: "{promise}, but {work.name_of(other.seller)} sold them to {buyer}:",
-    }
+    "{promise}, but {work.name_of(other.seller)} sold them to {buyer}:"
   }
 }
 
-fn of_unclear_order(work: Work, sale: Contract) -> Story {
+fn of_unclear_order(work: Work, sale: Contract) -> Text {
   (seller, buyer) = (work.name_of(sale.seller), work.name_of(sale.buyer))
   facts = "{seller} granted these to {buyer} twice, and also bought them back exclusively."
   advice = "End whichever contracts were superseded, which may include the grant back:"
-  Story {
-    heading: "Order unclear",
-    sentence: "{facts} The page can't tell which came last. {advice}",
-  }
+  "{facts} The page can't tell which came last. {advice}"
 }
 
-fn of_overreach(work: Work, contract: Contract, lack: Lack) -> Story {
+fn of_overreach(work: Work, contract: Contract, lack: Lack) -> Text {
   grant = "{work.name_of(contract.seller)} granted these to {work.name_of(contract.buyer)}"
   match lack {
-    :never_acquired => Story {
-      heading: "Never acquired",
-      sentence: "{grant}, but doesn't hold them:",
-    }
-    :cannot_pass_on => Story {
-      heading: "Can't be passed on",
-      sentence: "{grant}, but may only use them itself:",
-    }
-    :not_exclusive => Story {
-      heading: "No exclusive to give",
-      sentence: "{grant} exclusively, but has no exclusive to pass on:",
-    }
+    :never_acquired => "{grant}, but doesn't hold them:"
+    :cannot_pass_on => "{grant}, but may only use them itself:"
+    :not_exclusive => "{grant} exclusively, but has no exclusive to pass on:"
   }
 }

@@ -11,8 +11,8 @@ fn stories(contracts: [Contract]) -> List<Text> {
   }
 
   each_one = element_survey.of_each(work.elements, contracts)
-  told = problems.in_order(problems.find(each_one), contracts).map(it => of(work, each_one, it))
-  told.map(story => "{story.heading}. {story.sentence}")
+  problems.in_order(problems.find(each_one), contracts, :check)
+    .map(it => "{it.fault.kind().heading}. {of(work, each_one, it)}")
 }
 
 test "a clash is told from the side of the exclusive, whichever came first" {

@@ -56,11 +56,9 @@ pub live suppliers: List<(Contract, List<Element>)> = if @asked is some(rights) 
 pub live unclear_pairs = {
   var pairs = Findings<(Contract, Contract)>()
   for problem in review.listed {
+    if problem.fault.kind() is not :order_unclear { continue }
     :clash(first, second) = problem.fault else continue
-    if first.buyer != second.buyer or not [first.seller, first.buyer].has(focus.party.id) {
-      continue
-    }
-
+    if not [first.seller, first.buyer].has(focus.party.id) { continue }
     for (element, given) in @answer?.by_element else [] {
       pairs.add(
         (first, second),

@@ -1,12 +1,9 @@
 // What the rules make of the open work.
 import ../rules/contract { Contract, ElementId }
 import ../rules/element_survey { ElementSurvey }
-import ../rules/problems { Fault, Problem }
+import ../rules/problems { Problem, Trouble }
 import ../rules/rights { Rights }
 import ./library
-
-// The worst that's wrong with a contract.
-pub type Trouble = clash | overreach
 
 // These two keep a change of layout from working everything out again.
 live contracts = library.work.contracts
@@ -14,13 +11,7 @@ live elements = library.work.elements
 
 pub live by_element: List<ElementSurvey> = element_survey.of_each(@elements, @contracts)
 pub live found = problems.find(@by_element)
-
-pub live listed: List<Problem> =
-  problems.in_order(@found, @contracts).sorted_by(it => not it.fault.is_by_one_seller())
-
-pub fn trouble_of(fault: Fault) -> Trouble {
-  if fault is :clash(_, _) { :clash } else { :overreach }
-}
+pub live listed: List<Problem> = problems.in_order(@found, @contracts, :panel)
 
 // Until a choice is made, every element is chosen.
 pub fn chosen(ids: List<ElementId>?) -> List<ElementSurvey> {
@@ -37,12 +28,12 @@ pub fn problems_of(contract: Contract) -> List<Problem> {
 
 // The clashes are listed first.
 pub fn trouble_with(contract: Contract) -> Trouble? {
-  @listed.first_where(it => it.fault.involves(contract)).map(it => trouble_of(it.fault))
+  @listed.first_where(it => it.fault.involves(contract)).map(it => it.fault.kind().trouble)
 }
 
 // The rights that are in trouble. Clashes come last, so that they're drawn on top.
 pub fn marks(shown: [Problem]) -> List<(Trouble, Rights)> {
   shown
-    .flat_map(it => it.shares.all.map(share => (trouble_of(it.fault), share.rights)))
+    .flat_map(it => it.shares.all.map(share => (it.fault.kind().trouble, share.rights)))
     .sorted_by(it => it.0 is :clash)
 }

@@ -58,7 +58,7 @@ fn answers(work: Work, about: Block) -> List<(Text, Rights)> {
 
 fn faults(work: Work, about: Block) -> List<(Text, Rights)> {
   element_survey.of_each(work.elements, work.contracts)
-    .flat_map(it => problems.in_order(problems.find([it]), work.contracts))
+    .flat_map(it => problems.in_order(problems.find([it]), work.contracts, :check))
     .map(it => ("{it.fault.id()}", it.shares.all[0].rights.shared_with(Rights.of(about))))
     .filter(it => not it.1.is_empty())
 }

@@ -108,7 +108,7 @@ view ScopeFields(edit scope: ScopeDraft) {
 
 view MapField(edit draft: ContractDraft) {
   live sellable = rights.shared_by(
-    review.chosen(@draft.ticked(library.work)).map(it => it.survey.held(@draft.seller, to_sell))
+    review.surveys_of(@draft.ticked(library.work)).map(it => it.survey.held(@draft.seller, to_sell))
   ).territories()
 
   picked = @draft.scope.territories

@@ -74,7 +74,10 @@ view Actions(contract: Contract) {
 
 fn delivered_by(contract: Contract) -> Shares {
   var shares = Shares.empty()
-  for it in review.surveys_of(contract) { shares.add(it.element, it.survey.delivered(contract)) }
+  for it in review.surveys_of(contract.elements) {
+    shares.add(it.element, it.survey.delivered(contract))
+  }
+
   shares
 }
 

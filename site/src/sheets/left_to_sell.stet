@@ -12,13 +12,13 @@ import ../parts/party_select { PartySelect }
 import ../parts/territory_map { FilterMap }
 import ../rules/block { Block }
 import ../rules/catalog { Axis, everything }
-import ../rules/contract { ElementId, PartyId, Terms }
+import ../rules/contract { PartyId, Terms }
 import ../rules/element { Element }
 import ../rules/picks { Index }
 import ../rules/wording
 import ../state/dialogs
+import ../state/element_choice { ElementChoice }
 import ../state/library
-import ../state/review
 import ./offers { Offer, Stock }
 
 const columns = [
@@ -32,14 +32,14 @@ const columns = [
 
 pub view LeftToSell() {
   var chosen_seller: PartyId? = none
-  var ticked: List<ElementId>? = none
+  var choice: ElementChoice? = none
   var from: Date? = library.today
   var territory: Index? = none
   var language: Index? = none
   var format: Index? = none
 
   live seller: PartyId = seller_or_default(@chosen_seller)
-  live chosen = review.chosen(@ticked)
+  live chosen = element_choice.surveys(@choice)
   live elements = @chosen.map(it => it.element)
   live among = Block {
     ..everything,
@@ -52,19 +52,16 @@ pub view LeftToSell() {
   live listed =
     @stock.offers(Block { ..@among, territories: Axis.territory.narrowed_to(@territory) })
 
-  task choose_every_element {
-    restart on library.element_ids
-
-    @ticked = none
-  }
-
   <div class="sheet">
     <div class="overview">
       <div class="controls">
         <label class="whole">
           "Seller" <PartySelect chosen={@seller} on.choose={@chosen_seller = value}/>
         </label>
-        <ElementTicks ticked={@elements.map(it => it.id)} on.change={@ticked = value}/>
+        <ElementTicks
+          ticked={@elements.map(it => it.id)}
+          on.change={@choice = element_choice.of(value)}
+        />
         <label>"Language" <EntrySelect axis={:language} only={edit @language}/></label>
         <label>"Format" <EntrySelect axis={:format} only={edit @format}/></label>
         <label>"From" <input type="date" value={edit @from}/></label>

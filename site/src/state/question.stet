@@ -8,18 +8,19 @@ import ../rules/element { Element }
 import ../rules/findings { Findings }
 import ../rules/joint { JointAnswer }
 import ../rules/rights { Rights }
+import ./element_choice { ElementChoice }
 import ./focus
 import ./library
 import ./review
 
 // Until the person changes the question, it's about today, in the party's own market.
 var edited: ScopeDraft? = none
-var ticked: List<ElementId>? = none
+var choice: ElementChoice? = none
 
 // This is kept apart, since text that's typed and then cleared doesn't change the question.
 var unpicked = Map<Axis, Text>()
 
-pub live chosen = review.chosen(@ticked)
+pub live chosen = element_choice.surveys(@choice)
 pub live draft: ScopeDraft = ScopeDraft { ..(@edited else suggestion()), unpicked: @unpicked }
 
 // Here a blank last day means the first day alone.
@@ -71,12 +72,6 @@ pub live unclear_pairs = {
   pairs.list()
 }
 
-task choose_every_element {
-  restart on library.element_ids
-
-  @ticked = none
-}
-
 pub fn change(make_change: fn(edit ScopeDraft)) {
   var changed = copy @draft
   make_change(edit changed)
@@ -85,7 +80,7 @@ pub fn change(make_change: fn(edit ScopeDraft)) {
 
 pub fn note_unpicked(axis: Axis, text: Str) { @unpicked[axis] = text }
 
-pub fn tick(ids: [ElementId]) { @ticked = ids }
+pub fn tick(ids: [ElementId]) { @choice = element_choice.of(ids) }
 
 // Each card shows its verdict on the question as it stands, so choosing one mustn't change that.
 pub fn turn_to(party: PartyId) {

@@ -13,13 +13,8 @@ pub live by_element: List<ElementSurvey> = element_survey.of_each(@elements, @co
 pub live found = problems.find(@by_element)
 pub live listed: List<Problem> = problems.in_order(@found, @contracts, :panel)
 
-// Until a choice is made, every element is chosen.
-pub fn chosen(ids: List<ElementId>?) -> List<ElementSurvey> {
-  @by_element.filter(it => ids?.has(it.element.id) else true)
-}
-
-pub fn surveys_of(contract: Contract) -> List<ElementSurvey> {
-  @by_element.filter(it => contract.covers(it.element.id))
+pub fn surveys_of(ids: [ElementId]) -> List<ElementSurvey> {
+  @by_element.filter(it => ids.has(it.element.id))
 }
 
 pub fn problems_of(contract: Contract) -> List<Problem> {

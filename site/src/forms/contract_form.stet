@@ -1,6 +1,6 @@
 // Writes or edits a contract, and checks it against the others as it's filled in.
 import ../parts/element_ticks { ElementTicks }
-import ../parts/party_select { PartySelect }
+import ../parts/party_select { OptionalPartySelect, PartySelect }
 import ../parts/territory_map { MapKey, Shade, TerritoryMap }
 import ../rules/catalog { Axis }
 import ../rules/contract { to_sell }
@@ -70,13 +70,7 @@ pub view ContractForm(start: ContractDraft) {
 view Parties(edit draft: ContractDraft) {
   <div class="pair">
     <label>"Seller" <PartySelect chosen={@draft.seller} on.choose={@draft.seller = value}/></label>
-    <label>
-      "Buyer"
-      <select value={edit @draft.buyer}>
-        <option value="">"Choose…"</option>
-        for party in library.work.parties { <option value={party.id}>{party.name}</option> }
-      </select>
-    </label>
+    <label>"Buyer" <OptionalPartySelect chosen={edit @draft.buyer}/></label>
   </div>
 }
 

@@ -233,6 +233,20 @@ test "the form names every slip at once, with the lists before the days" {
   ]
 }
 
+test "the form asks again for a party that another tab removes, until that's undone" {
+  (first, second) = (open_tab("/"), open_tab("/"))
+  first.click("New contract from Boussole")
+  first.type("Buyer", "Tagblatt")
+  for (name, advice) in [("Tagblatt", "Choose a buyer."), ("Boussole", "Choose a seller.")] {
+    for target in [name, "Remove party"] { second.click(target) }
+    expect warnings(first) == [advice]
+  }
+
+  for _ in 0..2 { second.press("ctrl+z") }
+  expect (first.value("Seller"), first.value("Buyer")) == ("6", "10")
+  expect warnings(first) == ["Choose at least one territory."]
+}
+
 test "the form asks for one missing thing at a time, once there's no slip" {
   tab = open_work(two_owners(short_photographs))
   tab.click("New contract from Writer")

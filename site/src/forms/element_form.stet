@@ -1,5 +1,8 @@
 // Adds an element, or renames and reassigns one.
 import unicode
+import ../parts/footer { Footer }
+import ../parts/party_select { OptionalPartySelect }
+import ../parts/tick_box { TickBox }
 import ../rules/contract { PartyId }
 import ../rules/element { Element }
 import ../rules/wording
@@ -37,20 +40,11 @@ pub view ElementForm(existing: Element?) {
     if @is_taken {
       <p class="danger" role="alert">"Another element has that name."</p>
     }
-    <label>
-      "Owner"
-      <select value={edit @owner}>
-        <option value="">"Choose…"</option>
-        for party in library.work.parties { <option value={party.id}>{party.name}</option> }
-      </select>
-    </label>
+    <label>"Owner" <OptionalPartySelect chosen={edit @owner}/></label>
     if existing is none and not library.work.contracts.is_empty() {
       <ContractTicks ticked={edit @ticked}/>
     }
-    <footer>
-      <button type="button" on.click={dialogs.open(:elements)}>"Cancel"</button>
-      <button class="primary" disabled={not @can_save}>"Save element"</button>
-    </footer>
+    <Footer label="Save element" can_save={@can_save} on.cancel={dialogs.open(:elements)}/>
   </form>
 }
 
@@ -60,17 +54,10 @@ view ContractTicks(edit ticked: List<Int>) {
     <div class="contracts">
       for contract in library.work.contracts {
         <label>
-          <input
-            type="checkbox"
+          <TickBox
             aria-label={library.work.describe(contract)}
-            checked={@ticked.has(contract.number)}
-            on.change={
-              if checked {
-                @ticked.push(contract.number)
-              } else {
-                @ticked.retain(it => it != contract.number)
-              }
-            }
+            item={contract.number}
+            ticked={edit @ticked}
           />
           <span>
             {library.work.describe(contract)}

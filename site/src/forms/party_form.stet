@@ -3,6 +3,8 @@ import unicode
 import ../diagram/arrange
 import ../diagram/geometry
 import ../diagram/stage
+import ../parts/footer { Footer }
+import ../parts/tick_box { TickBox }
 import ../rules/contract { ElementId }
 import ../rules/work { Party, Role }
 import ../state/dialogs
@@ -50,24 +52,11 @@ pub view PartyForm(existing: Party?) {
     for element in library.work.elements.filter(it => it.owner != @id) {
       owned = if library.work.has_several_elements() { element.name } else { "the work" }
       <label>
-        <input
-          type="checkbox"
-          checked={@will_own.has(element.id)}
-          on.change={
-            if checked {
-              @will_own.push(element.id)
-            } else {
-              @will_own.retain(it => it != element.id)
-            }
-          }
-        />
+        <TickBox item={element.id} ticked={edit @will_own}/>
         "Owns {owned}, in place of {library.work.name_of(element.owner)}"
       </label>
     }
-    <footer>
-      <button type="button" on.click={dialogs.close()}>"Cancel"</button>
-      <button class="primary" disabled={not @can_save}>"Save party"</button>
-    </footer>
+    <Footer label="Save party" can_save={@can_save} on.cancel={dialogs.close()}/>
   </form>
 }
 

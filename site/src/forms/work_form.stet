@@ -2,6 +2,7 @@
 import unicode
 import widgets/toasts
 import ../diagram/arrange
+import ../parts/footer { Footer }
 import ../rules/work { Kind, Party, Role, Work }
 import ../state/dialogs
 import ../state/library
@@ -37,7 +38,7 @@ pub view NewWorkForm() {
         "Also start with {@ours.map(party => party.name).join(", ")}"
       </label>
     }
-    <Footer label="Create work" can_save={@can_save}/>
+    <Footer label="Create work" can_save={@can_save} on.cancel={dialogs.close()}/>
   </form>
 }
 
@@ -56,7 +57,7 @@ pub view RenameForm() {
   <form on.submit={submit()}>
     <h2>"Rename this work"</h2>
     <TitleFields title={edit @title} kind={edit @kind}/>
-    <Footer label="Save work" can_save={@can_save}/>
+    <Footer label="Save work" can_save={@can_save} on.cancel={dialogs.close()}/>
   </form>
 }
 
@@ -68,13 +69,6 @@ view TitleFields(edit title: Text, edit kind: Kind) {
       for choice in Kind.all { <option value={choice.name}>{choice.label}</option> }
     </select>
   </label>
-}
-
-view Footer(label: Str, can_save: Bool) {
-  <footer>
-    <button type="button" on.click={dialogs.close()}>"Cancel"</button>
-    <button class="primary" disabled={not can_save}>{label}</button>
-  </footer>
 }
 
 // The groups go under the owner, and the titles under those. One of them may be the owner itself.

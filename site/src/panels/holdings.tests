@@ -152,3 +152,18 @@ test "an exclusive that's over doesn't hide a licence that's yet to begin" {
   show(tab, "Holdings", :agency)
   expect tips(tab, ["Germany"]) == [some("Germany: Non-exclusive")]
 }
+
+test "the list of parties shows the one whose holdings these are, as parties come and go" {
+  tab = open_tab("/")
+  tab.click("Tagblatt")
+  for (work, party) in [("A City That Plans in Centuries", "1"), ("The Last Ice Road", "4")] {
+    tab.type("Work", work)
+    expect tab.value("Party") == party
+  }
+
+  tab.type("Party", "Tagblatt")
+  for target in ["Remove party", "Holdings"] { tab.click(target) }
+  expect tab.value("Party") == "4"
+  tab.press("ctrl+z")
+  expect tab.value("Party") == "10" and tab.is_visible("No rights reach Tagblatt.")
+}

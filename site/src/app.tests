@@ -1,9 +1,41 @@
 // Tests of the page as a whole. Those of one panel, form or sheet are beside it.
-import test_tabs { css, open_tab }
-import ./kit/steps { answer, fill_in, findings, open_work, start_editing, tick }
+import test_tabs { css, open_blank_tab, open_tab, wait }
+import ./kit/steps { answer, fill_in, findings, open_work, problems, start_editing, tick }
 import ./kit/works { tangled }
 
 with test_tabs
+
+// The first visit is on 1 March 2027, on the last day of that year, or in a later one.
+test "README.md's example runs as it says, whatever the day" {
+  (days_later, year) = each((0, 2027), (305, 2027), (306, 2028), (1341, 2030))
+  tab = open_blank_tab()
+  wait(24h * days_later)
+  tab.visit("/")
+  expect tab.is_visible("Problems 4")
+  expect problems(tab)[..4] == [
+    "Sold twice",
+    "Austria, Switzerland German · Print 1 Oct {year} – 31 Dec {year} (92 days)",
+    "#3 Fernweh",
+    "#4 Alpenblick",
+  ]
+
+  tab.click("May it run?")
+  tab.type("On", "{year}-06-01")
+  expect answer(tab) == ["Yes, Fernweh may run it."]
+  tab.type("On", "{year}-11-01")
+  expect answer(tab) == ["Only in part."]
+  expect findings(tab)[..2] == [
+    "Exclusive to Alpenblick, under #4",
+    "Austria, Switzerland German · Print 1 Nov {year} (1 day)",
+  ]
+
+  tab.click("Left to sell")
+  tab.type("Language", "German")
+  tab.type("Format", "Print")
+  tab.click(css(".sheet .tile", text: "AT"))
+  expect tab.texts(css("tbody tr"))
+    == ["Austria German Print 1 Apr {year + 1} – 31 Dec {year + 2} Exclusive or not Sell"]
+}
 
 test "every panel tells one story about a right that's granted back and sold again" {
   tab = open_tab("/")
